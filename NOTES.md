@@ -1,0 +1,23 @@
+# Notes
+
+## Open questions about the spec
+- **Which debug protocol?** The spec names none, so the relay has its own, in PROTOCOL.md. An
+  existing game or editor needs a small adapter.
+- **Do hit counts survive a restart of the game?** Decided: no. They count the hits of one run, so
+  "skip the first two" means the same in every run.
+- **Do holds survive a restart?** Decided: no. A hold is on the run that ended, and the new run
+  starts as soon as its breakpoints are in.
+- **What does "no longer fit" mean?** Decided: the game refuses the place. The breakpoint is kept,
+  and is tried again at the next restart.
+- **Who evaluates a condition?** Decided: the relay, on the variables that the game sends with a
+  stop. If it can't be evaluated, the game stops for that tool, which is told why.
+
+## Rules that must always hold
+1. Nobody else can remove or change my breakpoint, even if theirs is at the same place.
+2. While I'm holding the game, it doesn't move until I let go or disconnect.
+3. The game is never left stopped with nobody holding it.
+4. A stop that meets nobody's conditions is resumed, and no tool hears of it.
+5. My conditions and hit counts are mine: what others set has no effect on when I stop.
+6. The answer to my question comes to me, and to nobody else.
+7. After a restart, all my breakpoints are back before the game runs, and I'm told of each one that
+   no longer fits.
