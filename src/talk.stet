@@ -1,0 +1,99 @@
+// Handles one connection, whether it's the game's or a tool's.
+import json
+import net
+import shared_state
+import tasks
+import server/listener
+import ./hub { Shared }
+import ./messages { ClientId, Farewell, Goodbye, Hello, max_line_size }
+
+const max_hello_size = 4096
+
+pub const options: listener.Options = listener.Options {
+  shutdown_timeout: 4s,
+  files_per_connection: 0,
+}
+
+// However the connection ends, even in a panic, the client leaves the relay.
+unique type Member { client: ClientId } cleanup forget(client)
+
+fn forget(client: ClientId) {
+  shared_state.change(Shared, (state, tx) => state.forget(edit tx, client))
+}
+
+fn close(client: ClientId) {
+  shared_state.change(Shared, (state, tx) => state.close(edit tx, client))
+}
+
+fn is_closed(client: ClientId) -> Bool {
+  shared_state.read(Shared, state => state.is_closed(client))
+}
+
+pub fn handle_connection(edit connection: listener.Connection) {
+  connection.mark_idle()
+  line = connection.read_line(max_hello_size)
+  client = join(line) catch goodbye { return connection.send(goodbye.line()) }
+  member = Member { client }
+
+  // Someone may look at one stop for hours. TCP keepalive drops a client that has vanished.
+  connection.idle_timeout = forever
+
+  // Reading and writing have a task each. With one, a game that's busy writing a large answer and a
+  // relay that's busy writing a large question would each wait for the other.
+  socket = connection.socket
+  (ending, _) = tasks.all(
+    () => read_until_closed(edit connection, member.client),
+    () => write_until_closed(socket, client),
+  )
+  if ending is some(reason) { fail reason }
+}
+
+fn join(line: [u8]) -> ClientId fails Goodbye {
+  hello = json.decode_strict<Hello>(line) catch e { fail messages.bad_message(e) }
+  shared_state.change(Shared, (state, tx) => state.join(edit tx, hello))
+}
+
+// Returns why the connection ended, or none if the hub closed it.
+fn read_until_closed(
+  edit connection: listener.Connection,
+  client: ClientId,
+) -> listener.EndReason? {
+  while not is_closed(client) {
+    connection.mark_idle()
+    _ = connection.read_line_or(
+      max_line_size,
+      hub.changes_for(client),
+      () => is_closed(client),
+    ) catch reason {
+      close(client)
+      return reason
+    }
+  }
+
+  none
+}
+
+fn write_until_closed(socket: net.ConnId, client: ClientId) {
+  while hub.changes_for(client).wait_until(forever, () => has_work(client)) {
+    batch = shared_state.change(Shared, (state, _) => state.take_output(client))
+    if batch.is_empty() or Net.write(socket, batch) is not :sent { break }
+  }
+
+  close(client)
+}
+
+fn has_work(client: ClientId) -> Bool {
+  shared_state.read(Shared, state => state.has_output(client) or state.is_closed(client))
+}
+
+// The listener calls this whenever a connection ends, unless handle_connection returned normally.
+pub fn send_goodbye(socket: net.Conn, ending: listener.EndReason) {
+  reason: Farewell = match ending {
+    :full => :full
+    :draining => :shutting_down
+    :too_long => :too_long
+    :idle | :stopped(_) | :closed | :aborted => return
+  }
+
+  _ = Net.write(socket, Goodbye { reason }.line())
+}
