@@ -8,6 +8,11 @@ A tool's first line is `{"type":"tool","name":"ann"}`. The relay answers
 `{"type":"welcome","tool":1,"name":"ann"}`, with a number that tells apart tools of the same name.
 To leave, close the connection.
 
+The game's first line is `{"type":"game","name":"Lantern"}`. It then waits for `{"type":"resume"}`
+before it runs. Tools get `{"type":"game_joined","name":"Lantern"}`, also if they join later, and
+`{"type":"game_left"}`. There's one game at a time. One that adds `"replace":true` takes the place
+of the one that's connected, which is useful when that one's machine has crashed.
+
 When the relay ends a connection, its last line is `{"type":"goodbye","reason":"full"}`, sometimes
 with a `detail` for people to read.
 
@@ -16,4 +21,29 @@ with a `detail` for people to read.
 | `bad_message` | The first line, or a line from the game, wasn't understood |
 | `too_long` | A line was over the limit |
 | `full` | There's no room for another client |
+| `game_running` | Another game is connected |
+| `replaced` | Another game took this one's place |
 | `shutting_down` | The relay was told to stop |
+
+## Requests
+After its hello, each line from a tool is a request with an integer `id` of the tool's choosing. It
+gets exactly one reply with that id. A request that's refused changes nothing, and gets
+`{"type":"error","id":7,"reason":"no_game"}`, sometimes with a `detail`.
+
+| Reason | Meaning |
+|-|-|
+| `bad_message` | The line wasn't understood. If its id couldn't be read, the reply has none |
+| `no_game` | No game is connected, or it left before it answered |
+| `too_many` | The tool is at one of its limits |
+
+## Questions
+Anything that doesn't move the game, such as reading a variable or the stack, is a question. Its
+`body` is any JSON that the tools and the game agree on.
+
+    tool  > {"id":7,"type":"ask","body":{"get":"gold"}}
+    game  < {"type":"ask","id":1,"body":{"get":"gold"}}
+    game  > {"type":"answer","id":1,"body":12}
+    tool  < {"type":"answer","id":7,"body":12}
+
+The game answers every question, in any order. It must not resume or change its breakpoints because
+of one, since the relay wouldn't know.

@@ -1,8 +1,9 @@
 // The state that all connections share: the relay, and an outbox for each client. Each event is one
 // change, so every client sees the events in the same order.
+import json
 import shared_state { Queue, SharedState, Table, Tx, Visitor }
 import tasks
-import ./messages { ClientId, Goodbye, Hello, line_of }
+import ./messages { ClientId, Goodbye, Hello, Report, line_of }
 import ./relay { Relay }
 
 const batch_size = 64 << 10
@@ -40,12 +41,27 @@ pub fn Hub.join(edit self, edit tx: Tx, hello: Hello) -> ClientId fails Goodbye 
   client
 }
 
+// Acts on a line that a client sent after its hello.
+pub fn Hub.receive(edit self, edit tx: Tx, client: ClientId, line: [u8]) {
+  if @is_closed(client) { return }
+  if @relay.is_game(client) {
+    // Skipping the line could leave the game stopped with nobody told, so the game has to go.
+    @relay.handle_report(json.decode_strict<Report>(line)) catch e {
+      @dismiss(edit tx, client, messages.bad_message(e))
+    }
+  } else {
+    // A tool stays, since a typing mistake shouldn't cost it its breakpoints or its hold.
+    @relay.handle_request(client, messages.parse_request(line)) catch rejection {
+      @relay.reject(client, rejection)
+    }
+  }
+
+  @deliver(edit tx)
+}
+
 // Takes the client out of the relay. It's safe to call this again.
 pub fn Hub.close(edit self, edit tx: Tx, client: ClientId) {
-  if @is_closed(client) { return }
-  @outboxes.at_to_edit(client).is_closed = true
-  tx.wake_all(changes_for(client))
-  @relay.leave(client)
+  @dismiss(edit tx, client, none)
   @deliver(edit tx)
 }
 
@@ -71,8 +87,19 @@ fn Hub.deliver(edit self, edit tx: Tx) {
   for letter in @relay.take_letters() {
     match letter {
       :to_tool(tool, notice) => @post(edit tx, tool, line_of(notice))
+      :to_game(game, order) => @post(edit tx, game, line_of(order))
+      :dismiss(client, goodbye) => @dismiss(edit tx, client, goodbye)
     }
   }
+}
+
+fn Hub.dismiss(edit self, edit tx: Tx, client: ClientId, goodbye: Goodbye?) {
+  if @is_closed(client) { return }
+  edit outbox = @outboxes.at_to_edit(client)
+  if goodbye is some(last) { outbox.lines.push_back(last.line()) }
+  outbox.is_closed = true
+  tx.wake_all(changes_for(client))
+  @relay.leave(client)
 }
 
 fn Hub.post(edit self, edit tx: Tx, client: ClientId, take line: Text) {

@@ -1,6 +1,8 @@
 // These tests run the real main on a simulated network and clock, and check the exact lines that
 // cross the wire.
+import tasks
 import server/scenarios { checkpoint, close, send_sigterm, wait, write_bytes }
+import ./questions
 import ./relay
 
 with scenarios
@@ -23,6 +25,22 @@ fn send(connection: Str, line: Str) -> List<Text> { exchange(connection, "{line}
 fn receive(connection: Str) -> List<Text> { exchange(connection, "") }
 
 fn join_tool(name: Str) -> List<Text> { send(name, "\{\"type\":\"tool\",\"name\":\"{name}\"}") }
+
+fn join_game() -> List<Text> { send("game", `{"type":"game","name":"Lantern"}`) }
+
+const resume = `{"type":"resume"}`
+const game_joined = `{"type":"game_joined","name":"Lantern"}`
+const game_left = `{"type":"game_left"}`
+
+// Starts the relay with the game and two tools, ann and bo, connected and nothing left to read.
+fn with_team(scenario: fn()) {
+  with_relay(() => {
+    _ = join_game()
+    _ = join_tool("ann")
+    _ = join_tool("bo")
+    scenario()
+  })
+}
 
 test "each tool is welcomed with a number of its own, and may then stay silent" {
   with_relay(() => {
@@ -58,5 +76,98 @@ test "a shutdown says goodbye, and doesn't wait for a silent tool" {
     expect since.exit_codes() == [0]
     expect checkpoint().at - since.at < 1000
     expect receive("ann") == [`{"type":"goodbye","reason":"shutting_down"}`, "closed"]
+  })
+}
+
+test "tools are told when the game comes and goes, whichever came first" {
+  with_relay(() => {
+    _ = join_tool("ann")
+    expect join_game() == [resume]
+    expect join_tool("bo") == [`{"type":"welcome","tool":3,"name":"bo"}`, game_joined]
+    close("game")
+    expect receive("ann") == [game_joined, game_left]
+    expect receive("bo") == [game_left]
+  })
+}
+
+test "a second game is turned away, unless it asks to replace the first" {
+  with_relay(() => {
+    _ = join_game()
+    _ = join_tool("ann")
+    expect send("copy", `{"type":"game","name":"Copy"}`)
+      == [`{"type":"goodbye","reason":"game_running"}`, "closed"]
+    expect receive("ann") == []
+
+    expect send("new", `{"type":"game","name":"Lantern","replace":true}`) == [resume]
+    expect receive("game") == [`{"type":"goodbye","reason":"replaced"}`, "closed"]
+    expect receive("ann") == [game_left, game_joined]
+  })
+}
+
+test "answers go to whoever asked, in any order, though both used the same id" {
+  with_team(() => {
+    expect send("ann", `{"id":7,"type":"ask","body":{"get":"gold"}}`) == []
+    expect send("bo", `{"id":7,"type":"ask","body":"stack"}`) == []
+    expect receive("game")
+      == [`{"type":"ask","id":1,"body":{"get":"gold"}}`, `{"type":"ask","id":2,"body":"stack"}`]
+
+    _ = send("game", `{"type":"answer","id":2,"body":["main"]}`)
+    _ = send("game", `{"type":"answer","id":1,"body":12.50}`)
+    _ = send("game", `{"type":"answer","id":1,"body":"again"}`)
+    expect receive("ann") == [`{"type":"answer","id":7,"body":12.50}`]
+    expect receive("bo") == [`{"type":"answer","id":7,"body":["main"]}`]
+  })
+}
+
+test "tools that ask at the same time each get their own answer" {
+  with_relay(() => {
+    _ = join_game()
+    for number in 0..3 { _ = join_tool("tool{number}") }
+    _ = simulate(only: [], () => tasks.map_index(3, number => {
+      send("tool{number}", "\{\"id\":1,\"type\":\"ask\",\"body\":{number}}")
+    }))
+
+    for question in receive("game") { _ = send("game", question.replace("ask", "answer")) }
+    for number in 0..3 {
+      expect receive("tool{number}") == ["\{\"type\":\"answer\",\"id\":1,\"body\":{number}}"]
+    }
+  })
+}
+
+test "a question fails if the game leaves, and its answer is dropped if the tool does" {
+  with_team(() => {
+    _ = send("ann", `{"id":1,"type":"ask","body":null}`)
+    _ = send("bo", `{"id":2,"type":"ask","body":null}`)
+    close("ann")
+    _ = join_tool("cy")
+    _ = send("game", `{"type":"answer","id":1,"body":"for ann"}`)
+    close("game")
+    expect receive("cy") == [game_left]
+    expect receive("bo") == [`{"type":"error","id":2,"reason":"no_game"}`, game_left]
+    expect send("bo", `{"id":3,"type":"ask","body":1}`)
+      == [`{"type":"error","id":3,"reason":"no_game"}`]
+  })
+}
+
+test "a tool with too many questions waiting doesn't crowd out another" {
+  with_team(() => {
+    question = `{"id":1,"type":"ask","body":0}` + "\n"
+    expect exchange("ann", question.repeat(questions.max_per_tool + 1))
+      == [`{"type":"error","id":1,"reason":"too_many"}`]
+    expect exchange("bo", question) == []
+    expect receive("game").size == questions.max_per_tool + 1
+  })
+}
+
+test "a bad line gets a tool an error, and ends the game's connection" {
+  with_team(() => {
+    [misspelled] = send("ann", `{"id":4,"type":"ask","body":1,"bodie":2}`) else panic("no reply")
+    expect misspelled.starts_with(`{"type":"error","id":4,"reason":"bad_message","detail":`)
+    [garbled] = send("ann", "help") else panic("no reply")
+    expect garbled.starts_with(`{"type":"error","reason":"bad_message","detail":`)
+
+    [goodbye, "closed"] = send("game", `{"type":"answer"}`) else panic("it wasn't closed")
+    expect goodbye.starts_with(`{"type":"goodbye","reason":"bad_message","detail":`)
+    expect receive("ann") == [game_left]
   })
 }

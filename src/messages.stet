@@ -1,5 +1,6 @@
 // Everything that crosses the wire, as PROTOCOL.md describes it. Each message is a line of JSON.
-import json { Json }
+import format { Flat }
+import json { Json, RawJson }
 
 pub const max_line_size = 1 << 20
 
@@ -9,23 +10,52 @@ pub type ClientId = Int
 pub type Name = Text where 1 <= it.size <= 100
 
 // The first line of every connection.
-pub type Hello = tool(ToolHello)
+pub type Hello = tool(ToolHello) | game(GameHello)
 pub Hello is Json { tag = :member("type") }
 
 pub data ToolHello { name: Name }
+pub data GameHello { name: Name, replace: Bool = false }
+
+// What a tool sends after its hello. Each gets one reply, which has the same id.
+pub data Request is Json { id: Int, command: Flat<Command> }
+
+pub type Command = ask(Question)
+pub Command is Json { tag = :member("type") }
+
+pub data Question { body: RawJson }
+
+// A question or an answer. The relay doesn't look inside the body.
+pub data Parcel { id: Int, body: RawJson }
+
+// What the game sends after its hello.
+pub type Report = answer(Parcel)
+pub Report is Json { tag = :member("type") }
 
 // What the relay sends to a tool.
-pub type Notice = welcome(Tool)
+pub type Notice =
+  | welcome(Tool)
+  | game_joined(GameName)
+  | game_left
+  | answer(Parcel)
+  | error(Rejection)
+
 pub Notice is Json { tag = :member("type") }
 
 pub data Tool { tool: ClientId, name: Text }
+pub data GameName { name: Text }
+pub data Rejection { id: Int?, reason: Refusal, detail: Text? = none }
+pub type Refusal = bad_message | no_game | too_many
+
+// What the relay sends to the game.
+pub type Order = resume | ask(Parcel)
+pub Order is Json { tag = :member("type") }
 
 // The last line of a connection that the relay ends.
 pub type Ending = goodbye(Goodbye)
 pub Ending is Json { tag = :member("type") }
 
 pub data Goodbye { reason: Farewell, detail: Text? = none }
-pub type Farewell = bad_message | too_long | full | shutting_down
+pub type Farewell = bad_message | too_long | full | game_running | replaced | shutting_down
 
 pub fn line_of<T: Json>(message: T) -> Text { "{json.encode(message)}\n" }
 
@@ -33,4 +63,12 @@ pub fn Goodbye.line(self) -> Text { line_of(Ending.goodbye(self)) }
 
 pub fn bad_message(error: json.Error) -> Goodbye {
   Goodbye { reason: :bad_message, detail: error.public_message() }
+}
+
+// Fails with the reply that the tool should get, which has the request's id if that can be read.
+pub fn parse_request(line: [u8]) -> Request fails Rejection {
+  json.decode_strict<Request>(line) catch e {
+    id = json.parse(line).at("id").as_int() catch _ { none }
+    fail Rejection { id, reason: :bad_message, detail: e.public_message() }
+  }
 }

@@ -1,13 +1,21 @@
 // The relay's rules. Each method takes one event, changes the state, and leaves letters for the hub
 // to deliver. Nothing here waits or touches a socket.
-import ./messages { ClientId, Goodbye, Hello, Notice, Tool }
+import ./messages {
+  ClientId, GameHello, GameName, Goodbye, Hello, Notice, Order, Parcel, Question, Refusal,
+  Rejection, Report, Request, Tool,
+}
+import ./questions { Asker, Questions }
 
 pub const max_tools = 16
 
-pub type Letter = to_tool(ClientId, Notice)
+pub type Letter = to_tool(ClientId, Notice) | to_game(ClientId, Order) | dismiss(ClientId, Goodbye)
+
+data Game { client: ClientId, name: Text }
 
 pub type Relay {
   tools: Map<ClientId, Text> = Map(),  // Their names, in the order that they joined.
+  game: Game? = none,
+  questions: Questions = Questions.new(),
   letters: List<Letter> = [],
 }
 
@@ -18,18 +26,88 @@ pub fn Relay.take_letters(edit self) -> List<Letter> { replace(edit @letters, []
 pub fn Relay.join(edit self, client: ClientId, hello: Hello) fails Goodbye {
   match hello {
     :tool(tool) => @add_tool(client, tool.name)
+    :game(game) => @add_game(client, game)
   }
 }
 
-pub fn Relay.leave(edit self, client: ClientId) { @remove_tool(client) }
+pub fn Relay.leave(edit self, client: ClientId) {
+  if @is_game(client) { @remove_game() } else { @remove_tool(client) }
+}
+
+pub fn Relay.is_game(self, client: ClientId) -> Bool { @game?.client == client }
+
+pub fn Relay.handle_request(edit self, tool: ClientId, request: Request) {
+  id = request.id
+  match request.command.value {
+    :ask(question) => @ask(tool, id, question)
+  } catch reason {
+    @reject(tool, Rejection { id, reason })
+  }
+}
+
+pub fn Relay.handle_report(edit self, report: Report) {
+  match report {
+    :answer(answer) => @pass_on_answer(answer)
+  }
+}
+
+pub fn Relay.reject(edit self, tool: ClientId, take rejection: Rejection) {
+  @tell(tool, :error(rejection))
+}
 
 fn Relay.add_tool(edit self, tool: ClientId, name: Str) fails Goodbye {
   if @tools.size >= max_tools { fail Goodbye { reason: :full } }
   @tools[tool] = name
   @tell(tool, :welcome(Tool { tool, name }))
+  if @game is some(game) { @tell(tool, :game_joined(GameName { name: game.name })) }
 }
 
-fn Relay.remove_tool(edit self, tool: ClientId) { @tools.retain((other, _) => other != tool) }
+fn Relay.remove_tool(edit self, tool: ClientId) {
+  @tools.retain((other, _) => other != tool)
+  @questions.forget_tool(tool)
+}
+
+fn Relay.add_game(edit self, client: ClientId, hello: GameHello) fails Goodbye {
+  if @game is some(running) {
+    // A copy that someone starts by accident mustn't take the relay from the one being debugged.
+    if not hello.replace { fail Goodbye { reason: :game_running } }
+    @letters.push(:dismiss(running.client, Goodbye { reason: :replaced }))
+    @remove_game()
+  }
+
+  @game = Game { client, name: hello.name }
+  @tell_everyone(:game_joined(GameName { name: hello.name }))
+  @order(:resume)
+}
+
+fn Relay.remove_game(edit self) {
+  @game = none
+  for asker in @questions.abandon() {
+    @reject(asker.tool, Rejection { id: asker.id, reason: :no_game })
+  }
+
+  @tell_everyone(:game_left)
+}
+
+fn Relay.ask(edit self, tool: ClientId, id: Int, question: Question) fails Refusal {
+  if @game is none { fail :no_game }
+  number = @questions.ask(Asker { tool, id }) else fail :too_many
+  @order(:ask(Parcel { id: number, body: question.body }))
+}
+
+fn Relay.pass_on_answer(edit self, answer: Parcel) {
+  asker = @questions.answer(answer.id) else return
+  @tell(asker.tool, :answer(Parcel { id: asker.id, body: answer.body }))
+}
+
+// Every order to the game goes through here. With no game, there's nobody to tell.
+fn Relay.order(edit self, take order: Order) {
+  if @game is some(game) { @letters.push(:to_game(game.client, order)) }
+}
+
+fn Relay.tell_everyone(edit self, notice: Notice) {
+  for tool in @tools.keys() { @tell(tool, notice) }
+}
 
 fn Relay.tell(edit self, tool: ClientId, take notice: Notice) {
   @letters.push(:to_tool(tool, notice))

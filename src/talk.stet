@@ -60,7 +60,7 @@ fn read_until_closed(
 ) -> listener.EndReason? {
   while not is_closed(client) {
     connection.mark_idle()
-    _ = connection.read_line_or(
+    arrived = connection.read_line_or(
       max_line_size,
       hub.changes_for(client),
       () => is_closed(client),
@@ -68,6 +68,9 @@ fn read_until_closed(
       close(client)
       return reason
     }
+
+    line = arrived else continue
+    shared_state.change(Shared, (state, tx) => state.receive(edit tx, client, line))
   }
 
   none

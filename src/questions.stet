@@ -1,0 +1,30 @@
+// The questions that the game has yet to answer. Tools choose their ids freely, so the game gets
+// each question under a number of the relay's.
+import ./messages { ClientId }
+
+pub const max_per_tool = 32
+
+// Who asked a question, and the id that they gave it.
+pub data Asker { tool: ClientId, id: Int }
+
+pub type Questions { pub readonly waiting: Map<Int, Asker> = Map(), last_number: Int = 0 }
+
+pub fn Questions.new() -> Questions { Questions {} }
+
+// Returns the question's number, or none if the tool has too many waiting.
+pub fn Questions.ask(edit self, asker: Asker) -> Int? {
+  if @waiting.count((_, other) => other.tool == asker.tool) >= max_per_tool { return none }
+  @last_number += 1
+  @waiting[@last_number] = asker
+  @last_number
+}
+
+// Returns who is waiting for this answer, if anyone still is.
+pub fn Questions.answer(edit self, number: Int) -> Asker? { @waiting.swap_remove(number) }
+
+pub fn Questions.forget_tool(edit self, tool: ClientId) {
+  @waiting.retain((_, asker) => asker.tool != tool)
+}
+
+// Gives up on every question, and returns who was waiting.
+pub fn Questions.abandon(edit self) -> List<Asker> { replace(edit @waiting, Map()).values() }
