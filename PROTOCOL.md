@@ -34,6 +34,7 @@ gets exactly one reply with that id. A request that's refused changes nothing, a
 |-|-|
 | `bad_message` | The line wasn't understood. If its id couldn't be read, the reply has none |
 | `no_game` | No game is connected, or it left before it answered |
+| `no_breakpoint` | The tool has no breakpoint at that place |
 | `too_many` | The tool is at one of its limits |
 
 ## Questions
@@ -47,3 +48,22 @@ Anything that doesn't move the game, such as reading a variable or the stack, is
 
 The game answers every question, in any order. It must not resume or change its breakpoints because
 of one, since the relay wouldn't know.
+
+## Breakpoints
+A place is a file and a line from 1. Each tool has at most one breakpoint at a place, and its
+breakpoints go when it disconnects.
+
+| Request | Reply |
+|-|-|
+| `{"id":1,"type":"set","at":{"file":"inn.ink","line":12}}` | `{"type":"ok","id":1}` |
+| `{"id":2,"type":"clear","at":{"file":"inn.ink","line":12}}` | `{"type":"ok","id":2}` |
+| `{"id":3,"type":"list"}` | `{"type":"breakpoints","id":3,"breakpoints":[…]}` |
+
+The game gets `{"type":"set","at":…}` when a place is first wanted, and `{"type":"clear","at":…}`
+when nobody wants it any more. It answers each `set` with `{"type":"installed","at":…}` or
+`{"type":"unfit","at":…,"reason":"no such line"}`, and may change its answer later, as when it
+reloads a script. The tools with a breakpoint there get the same message, even if they set it
+later. A listed breakpoint has `at`, a `state` of `pending`, `installed` or `unfit`, and any `reason`.
+
+Places are compared exactly. So the game must know each file by one name, and answer `unfit` to any
+other spelling. Likewise it must not move a breakpoint to a nearby line.

@@ -24,6 +24,7 @@ type Outbox { lines: Queue<Text> = Queue(), is_closed: Bool = false }
 fn Outbox.visit_tables(edit self, edit visitor: Visitor) { @lines.visit(edit visitor) }
 
 fn Hub.visit_tables(edit self, edit visitor: Visitor) {
+  @relay.visit_tables(edit visitor)
   @outboxes.visit_with_rows(edit visitor, Outbox.visit_tables)
 }
 

@@ -42,6 +42,17 @@ fn with_team(scenario: fn()) {
   })
 }
 
+// These build messages about a line of inn.ink. `more` is JSON for any further members.
+fn place(line: Int) -> Text { `"at":{"file":"inn.ink","line":` + "{line}}" }
+
+fn about(kind: Str, line: Int, more: Str = "") -> Text {
+  "\{\"type\":\"{kind}\",{place(line)}{more}}"
+}
+
+fn request(kind: Str, line: Int, more: Str = "") -> Text { about(kind, line, `,"id":1` + more) }
+
+const ok = `{"type":"ok","id":1}`
+
 test "each tool is welcomed with a number of its own, and may then stay silent" {
   with_relay(() => {
     expect join_tool("ann") == [`{"type":"welcome","tool":1,"name":"ann"}`]
@@ -169,5 +180,62 @@ test "a bad line gets a tool an error, and ends the game's connection" {
     [goodbye, "closed"] = send("game", `{"type":"answer"}`) else panic("it wasn't closed")
     expect goodbye.starts_with(`{"type":"goodbye","reason":"bad_message","detail":`)
     expect receive("ann") == [game_left]
+  })
+}
+
+test "the game has one breakpoint for a place, until the last tool clears it or leaves" {
+  with_team(() => {
+    expect send("ann", request("set", 12)) == [ok]
+    expect send("game", about("installed", 12)) == [about("set", 12)]
+    expect receive("ann") == [about("installed", 12)]
+    expect send("bo", request("set", 12)) == [ok, about("installed", 12)]
+
+    expect send("ann", request("clear", 12)) == [ok]
+    expect send("ann", request("clear", 12)) == [`{"type":"error","id":1,"reason":"no_breakpoint"}`]
+    expect receive("game") == []
+
+    if each(true, false) { close("bo") } else { _ = send("bo", request("clear", 12)) }
+    expect receive("game") == [about("clear", 12)]
+  })
+}
+
+test "tools that set and clear at the same time leave the game with just what's wanted" {
+  with_team(() => {
+    scripts: List<(Text, Text)> = [
+      ("ann", "{request("set", 5)}\n{request("clear", 5)}"),
+      ("bo", request("set", 5)),
+    ]
+    _ = simulate(only: [], () => tasks.map(scripts, ((name, lines)) => send(name, lines)))
+    orders = receive("game")
+    expect orders == [about("set", 5)]
+      or orders == [about("set", 5), about("clear", 5), about("set", 5)]
+  })
+}
+
+test "a tool lists only its own breakpoints, in order, with what the game said of each" {
+  with_team(() => {
+    for line in [30, 4, 12] { _ = send("ann", request("set", line)) }
+    _ = send("bo", request("set", 99))
+    _ = send("game", about("installed", 4))
+    _ = send("game", about("unfit", 12, `,"reason":"a comment"`))
+    expect receive("bo") == []
+    expect receive("ann") == [about("installed", 4), about("unfit", 12, `,"reason":"a comment"`)]
+
+    entries = [
+      "\{{place(4)}," + `"state":"installed"}`,
+      "\{{place(12)}," + `"state":"unfit","reason":"a comment"}`,
+      "\{{place(30)}," + `"state":"pending"}`,
+    ]
+    expect send("ann", `{"id":2,"type":"list"}`)
+      == [`{"type":"breakpoints","id":2,"breakpoints":[` + entries.join(",") + "]}"]
+  })
+}
+
+test "a place needs a file and a line from 1" {
+  with_team(() => {
+    bad = each(`{"file":"","line":1}`, `{"file":"a","line":0}`, `{"file":"a\n","line":1}`, `{}`)
+    [reply] = send("ann", `{"id":1,"type":"set","at":` + bad + "}") else panic("no reply")
+    expect reply.starts_with(`{"type":"error","id":1,"reason":"bad_message"`)
+    expect receive("game") == []
   })
 }

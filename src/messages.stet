@@ -9,6 +9,32 @@ pub type ClientId = Int
 
 pub type Name = Text where 1 <= it.size <= 100
 
+// A line of the game's source. The game decides what its files are called.
+pub data Place { file: FileName, line: LineNumber }
+pub Place is Ordered
+
+pub type LineNumber = Int where it >= 1
+pub type FileName = Text where 1 <= it.size <= 512 and it.bytes.all(byte => byte >= ' ')
+
+// What the running game has said of a place.
+pub type Fit = pending | installed | unfit(reason: Text)
+pub type FitState = pending | installed | unfit
+
+pub fn Fit.state(self) -> FitState {
+  match self {
+    :pending => :pending
+    :installed => :installed
+    :unfit(_) => :unfit
+  }
+}
+
+pub fn Fit.reason(self) -> Text? {
+  if self is :unfit(reason) { reason } else { none }
+}
+
+pub data At { at: Place }
+pub data Unfit { at: Place, reason: Text }
+
 // The first line of every connection.
 pub type Hello = tool(ToolHello) | game(GameHello)
 pub Hello is Json { tag = :member("type") }
@@ -19,7 +45,7 @@ pub data GameHello { name: Name, replace: Bool = false }
 // What a tool sends after its hello. Each gets one reply, which has the same id.
 pub data Request is Json { id: Int, command: Flat<Command> }
 
-pub type Command = ask(Question)
+pub type Command = ask(Question) | set(At) | clear(At) | list
 pub Command is Json { tag = :member("type") }
 
 pub data Question { body: RawJson }
@@ -28,7 +54,7 @@ pub data Question { body: RawJson }
 pub data Parcel { id: Int, body: RawJson }
 
 // What the game sends after its hello.
-pub type Report = answer(Parcel)
+pub type Report = answer(Parcel) | installed(At) | unfit(Unfit)
 pub Report is Json { tag = :member("type") }
 
 // What the relay sends to a tool.
@@ -37,17 +63,24 @@ pub type Notice =
   | game_joined(GameName)
   | game_left
   | answer(Parcel)
+  | ok(Done)
   | error(Rejection)
+  | breakpoints(Listing)
+  | installed(At)
+  | unfit(Unfit)
 
 pub Notice is Json { tag = :member("type") }
 
 pub data Tool { tool: ClientId, name: Text }
 pub data GameName { name: Text }
+pub data Done { id: Int }
+pub data Listing { id: Int, breakpoints: List<Listed> }
+pub data Listed { at: Place, state: FitState, reason: Text? }
 pub data Rejection { id: Int?, reason: Refusal, detail: Text? = none }
-pub type Refusal = bad_message | no_game | too_many
+pub type Refusal = bad_message | no_game | no_breakpoint | too_many
 
 // What the relay sends to the game.
-pub type Order = resume | ask(Parcel)
+pub type Order = resume | ask(Parcel) | set(At) | clear(At)
 pub Order is Json { tag = :member("type") }
 
 // The last line of a connection that the relay ends.

@@ -1,12 +1,15 @@
 // The relay's rules. Each method takes one event, changes the state, and leaves letters for the hub
 // to deliver. Nothing here waits or touches a socket.
+import shared_state { Visitor }
+import ./breakpoints { Breakpoints }
 import ./messages {
-  ClientId, GameHello, GameName, Goodbye, Hello, Notice, Order, Parcel, Question, Refusal,
-  Rejection, Report, Request, Tool,
+  At, Command, Done, Fit, Listing, Place, Unfit, ClientId, GameHello, GameName, Goodbye, Hello,
+  Notice, Order, Parcel, Question, Refusal, Rejection, Report, Request, Tool,
 }
 import ./questions { Asker, Questions }
 
 pub const max_tools = 16
+const max_reason_size = 1000
 
 pub type Letter = to_tool(ClientId, Notice) | to_game(ClientId, Order) | dismiss(ClientId, Goodbye)
 
@@ -15,11 +18,16 @@ data Game { client: ClientId, name: Text }
 pub type Relay {
   tools: Map<ClientId, Text> = Map(),  // Their names, in the order that they joined.
   game: Game? = none,
+  breakpoints: Breakpoints = Breakpoints.new(),
   questions: Questions = Questions.new(),
   letters: List<Letter> = [],
 }
 
 pub fn Relay.new() -> Relay { Relay {} }
+
+pub fn Relay.visit_tables(edit self, edit visitor: Visitor) {
+  @breakpoints.visit_tables(edit visitor)
+}
 
 pub fn Relay.take_letters(edit self) -> List<Letter> { replace(edit @letters, []) }
 
@@ -38,16 +46,24 @@ pub fn Relay.is_game(self, client: ClientId) -> Bool { @game?.client == client }
 
 pub fn Relay.handle_request(edit self, tool: ClientId, request: Request) {
   id = request.id
-  match request.command.value {
+  @obey(tool, id, request.command.value) catch reason { @reject(tool, Rejection { id, reason }) }
+}
+
+// Each command checks everything that could refuse it before it changes anything.
+fn Relay.obey(edit self, tool: ClientId, id: Int, command: Command) fails Refusal {
+  match command {
     :ask(question) => @ask(tool, id, question)
-  } catch reason {
-    @reject(tool, Rejection { id, reason })
+    :set(wanted) => @set(tool, id, wanted.at)
+    :clear(unwanted) => @clear(tool, id, unwanted.at)
+    :list => @tell(tool, :breakpoints(Listing { id, breakpoints: @breakpoints.list(tool) }))
   }
 }
 
 pub fn Relay.handle_report(edit self, report: Report) {
   match report {
     :answer(answer) => @pass_on_answer(answer)
+    :installed(installed) => @record_fit(installed.at, :installed)
+    :unfit(unfit) => @record_fit(unfit.at, :unfit(unfit.reason.first_bytes(max_reason_size)))
   }
 }
 
@@ -65,6 +81,7 @@ fn Relay.add_tool(edit self, tool: ClientId, name: Str) fails Goodbye {
 fn Relay.remove_tool(edit self, tool: ClientId) {
   @tools.retain((other, _) => other != tool)
   @questions.forget_tool(tool)
+  for place in @breakpoints.places_of(tool) { @remove_breakpoint(tool, place) }
 }
 
 fn Relay.add_game(edit self, client: ClientId, hello: GameHello) fails Goodbye {
@@ -98,6 +115,37 @@ fn Relay.ask(edit self, tool: ClientId, id: Int, question: Question) fails Refus
 fn Relay.pass_on_answer(edit self, answer: Parcel) {
   asker = @questions.answer(answer.id) else return
   @tell(asker.tool, :answer(Parcel { id: asker.id, body: answer.body }))
+}
+
+fn Relay.set(edit self, tool: ClientId, id: Int, place: Place) fails Refusal {
+  if not @breakpoints.has_room(tool, place) { fail :too_many }
+  known_fit = @breakpoints.fit(place)
+  @breakpoints.set(tool, place)
+  @tell(tool, :ok(Done { id }))
+  if known_fit is some(fit) { @tell_fit(tool, place, fit) } else { @order(:set(At { at: place })) }
+}
+
+fn Relay.clear(edit self, tool: ClientId, id: Int, place: Place) fails Refusal {
+  if not @breakpoints.has(tool, place) { fail :no_breakpoint }
+  @tell(tool, :ok(Done { id }))
+  @remove_breakpoint(tool, place)
+}
+
+fn Relay.remove_breakpoint(edit self, tool: ClientId, place: Place) {
+  @breakpoints.clear(tool, place)
+  if not @breakpoints.is_wanted(place) { @order(:clear(At { at: place })) }
+}
+
+fn Relay.record_fit(edit self, place: Place, fit: Fit) {
+  for tool in @breakpoints.record_fit(place, fit) { @tell_fit(tool, place, fit) }
+}
+
+fn Relay.tell_fit(edit self, tool: ClientId, place: Place, fit: Fit) {
+  match fit {
+    :pending => {}
+    :installed => @tell(tool, :installed(At { at: place }))
+    :unfit(reason) => @tell(tool, :unfit(Unfit { at: place, reason }))
+  }
 }
 
 // Every order to the game goes through here. With no game, there's nobody to tell.

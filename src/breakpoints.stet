@@ -1,0 +1,59 @@
+// Every tool's breakpoints, merged by place. The game has one breakpoint for each site here.
+import shared_state { Table, Visitor }
+import ./messages { ClientId, Fit, Listed, Place }
+
+pub const max_per_tool = 1000
+
+// A place where at least one tool has a breakpoint.
+data Site { fit: Fit = :pending, owners: Set<ClientId> = Set() }
+
+pub type Breakpoints { sites: Table<Place, Site> = Table() }
+
+pub fn Breakpoints.new() -> Breakpoints { Breakpoints {} }
+
+pub fn Breakpoints.visit_tables(edit self, edit visitor: Visitor) { @sites.visit(edit visitor) }
+
+pub fn Breakpoints.has(self, tool: ClientId, place: Place) -> Bool {
+  @sites.get(place) is some(site) and site.owners.has(tool)
+}
+
+// Whether any tool has a breakpoint at this place.
+pub fn Breakpoints.is_wanted(self, place: Place) -> Bool { @sites.has(place) }
+
+pub fn Breakpoints.fit(self, place: Place) -> Fit? { @sites.get(place)?.fit }
+
+pub fn Breakpoints.places_of(self, tool: ClientId) -> List<Place> {
+  @sites.keys_where((_, site) => site.owners.has(tool)).sorted()
+}
+
+pub fn Breakpoints.list(self, tool: ClientId) -> List<Listed> {
+  @places_of(tool).map(place => {
+    site = @sites.at(place)
+    Listed { at: place, state: site.fit.state(), reason: site.fit.reason() }
+  })
+}
+
+pub fn Breakpoints.has_room(self, tool: ClientId, place: Place) -> Bool {
+  @has(tool, place) or @sites.count((_, site) => site.owners.has(tool)) < max_per_tool
+}
+
+pub fn Breakpoints.set(edit self, tool: ClientId, place: Place) {
+  var site = @sites.get(place) else Site {}
+  site.owners.add(tool)
+  @sites.put(place, site)
+}
+
+pub fn Breakpoints.clear(edit self, tool: ClientId, place: Place) {
+  var site = copy (@sites.get(place) else return)
+  site.owners.swap_remove(tool)
+  if site.owners.is_empty() { @sites.remove(place) } else { @sites.put(place, site) }
+}
+
+// Records what the game said of a place, and returns the tools for which that's news.
+pub fn Breakpoints.record_fit(edit self, place: Place, fit: Fit) -> List<ClientId> {
+  // The last breakpoint there may have been cleared while the game's report was on its way.
+  edit site = @sites.get_to_edit(place) else return []
+  if site.fit == fit { return [] }
+  site.fit = fit
+  site.owners.keys()
+}
