@@ -67,3 +67,9 @@ later. A listed breakpoint has `at`, a `state` of `pending`, `installed` or `unf
 
 Places are compared exactly. So the game must know each file by one name, and answer `unfit` to any
 other spelling. Likewise it must not move a breakpoint to a nearby line.
+
+## Restarts
+Tools may set and clear breakpoints while no game is connected. A game that joins gets a `set` for
+every place and then its first `resume`, and has to act on its messages in order. Each tool then
+gets `installed` or `unfit` for each of its breakpoints. One that no longer fits is kept, and tried
+again at the next restart.

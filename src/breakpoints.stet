@@ -22,6 +22,8 @@ pub fn Breakpoints.is_wanted(self, place: Place) -> Bool { @sites.has(place) }
 
 pub fn Breakpoints.fit(self, place: Place) -> Fit? { @sites.get(place)?.fit }
 
+pub fn Breakpoints.places(self) -> List<Place> { @sites.keys().sorted() }
+
 pub fn Breakpoints.places_of(self, tool: ClientId) -> List<Place> {
   @sites.keys_where((_, site) => site.owners.has(tool)).sorted()
 }
@@ -56,4 +58,9 @@ pub fn Breakpoints.record_fit(edit self, place: Place, fit: Fit) -> List<ClientI
   if site.fit == fit { return [] }
   site.fit = fit
   site.owners.keys()
+}
+
+// The next game may have other source files, so nothing is known of what fits it.
+pub fn Breakpoints.forget_fits(edit self) {
+  for place in @sites.keys() { @sites.at_to_edit(place).fit = :pending }
 }

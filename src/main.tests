@@ -239,3 +239,28 @@ test "a place needs a file and a line from 1" {
     expect receive("game") == []
   })
 }
+
+test "a restart reinstalls everything before the game runs, and reports what no longer fits" {
+  with_team(() => {
+    for line in [12, 30] { _ = send("ann", request("set", line)) }
+    _ = send("bo", request("set", 12))
+    for line in [12, 30] { _ = send("game", about("installed", line)) }
+    close("game")
+    _ = receive("ann")
+    _ = receive("bo")
+    expect send("bo", request("set", 4)) == [ok]
+
+    expect join_game() == [about("set", 4), about("set", 12), about("set", 30), resume]
+    gone = about("unfit", 30, `,"reason":"the file has 25 lines"`)
+    for report in [about("installed", 4), about("installed", 12), gone] { _ = send("game", report) }
+    expect receive("ann") == [game_joined, about("installed", 12), gone]
+    expect receive("bo") == [game_joined, about("installed", 4), about("installed", 12)]
+
+    // One that didn't fit is kept, and each new run's verdict is reported, even if it's the same.
+    close("game")
+    expect join_game().has(about("set", 30))
+    verdict = each(gone, about("installed", 30))
+    _ = send("game", verdict)
+    expect receive("ann") == [game_left, game_joined, verdict]
+  })
+}

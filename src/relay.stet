@@ -94,11 +94,15 @@ fn Relay.add_game(edit self, client: ClientId, hello: GameHello) fails Goodbye {
 
   @game = Game { client, name: hello.name }
   @tell_everyone(:game_joined(GameName { name: hello.name }))
+
+  // The game takes its orders in turn, so it has every breakpoint before it runs its first line.
+  for place in @breakpoints.places() { @order(:set(At { at: place })) }
   @order(:resume)
 }
 
 fn Relay.remove_game(edit self) {
   @game = none
+  @breakpoints.forget_fits()
   for asker in @questions.abandon() {
     @reject(asker.tool, Rejection { id: asker.id, reason: :no_game })
   }
