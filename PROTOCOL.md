@@ -35,6 +35,7 @@ gets exactly one reply with that id. A request that's refused changes nothing, a
 | `bad_message` | The line wasn't understood. If its id couldn't be read, the reply has none |
 | `no_game` | No game is connected, or it left before it answered |
 | `no_breakpoint` | The tool has no breakpoint at that place |
+| `stale_stop` | The game is no longer at the stop that the request names |
 | `too_many` | The tool is at one of its limits |
 
 ## Questions
@@ -68,8 +69,31 @@ later. A listed breakpoint has `at`, a `state` of `pending`, `installed` or `unf
 Places are compared exactly. So the game must know each file by one name, and answer `unfit` to any
 other spelling. Likewise it must not move a breakpoint to a nearby line.
 
+## Stops and holds
+Whenever the game stops, it says so and waits for `{"type":"resume"}`, answering other messages
+meanwhile. The `cause` is `breakpoint` if it has just reached one, and otherwise `pause`, where `at`
+may be left out. It stops as soon as it can after `{"type":"pause"}`, which it ignores if it's
+stopped already. If it loses the relay, it should drop its breakpoints and run on.
+
+    game  > {"type":"stopped","cause":"breakpoint","at":…,"variables":{"gold":3}}
+    tools < {"type":"holders","tools":[{"tool":2,"name":"ann"}]}
+    tools < {"type":"stopped","stop":1,"cause":"breakpoint","at":…,"variables":{"gold":3}}
+
+The tools whose breakpoints stopped the game now hold it. Every tool hears of the stop, even one
+that joins later, and gets `holders` whenever they change. If nobody holds the game, the relay
+resumes it and tells no tool.
+
+| Request | Meaning |
+|-|-|
+| `{"id":4,"type":"pause"}` | Hold the game, and stop it if it's running |
+| `{"id":5,"type":"resume"}` | Let go, if this tool is holding it |
+| `{"id":5,"type":"resume","stop":1}` | The same, but only if the game is still at that stop |
+
+Each is answered with `ok`. Disconnecting lets go too, but clearing a breakpoint doesn't. When the
+last holder lets go, the game gets `resume` and the tools get `{"type":"running"}`.
+
 ## Restarts
 Tools may set and clear breakpoints while no game is connected. A game that joins gets a `set` for
 every place and then its first `resume`, and has to act on its messages in order. Each tool then
 gets `installed` or `unfit` for each of its breakpoints. One that no longer fits is kept, and tried
-again at the next restart.
+again at the next restart. Holds end when the game leaves.

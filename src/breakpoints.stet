@@ -51,6 +51,12 @@ pub fn Breakpoints.clear(edit self, tool: ClientId, place: Place) {
   if site.owners.is_empty() { @sites.remove(place) } else { @sites.put(place, site) }
 }
 
+// The game has reached a place. Returns the tools that want it to stay there.
+pub fn Breakpoints.reach(self, place: Place) -> List<ClientId> {
+  site = @sites.get(place) else return []
+  site.owners.keys()
+}
+
 // Records what the game said of a place, and returns the tools for which that's news.
 pub fn Breakpoints.record_fit(edit self, place: Place, fit: Fit) -> List<ClientId> {
   // The last breakpoint there may have been cleared while the game's report was on its way.

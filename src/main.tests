@@ -52,6 +52,31 @@ fn about(kind: Str, line: Int, more: Str = "") -> Text {
 fn request(kind: Str, line: Int, more: Str = "") -> Text { about(kind, line, `,"id":1` + more) }
 
 const ok = `{"type":"ok","id":1}`
+const pause = `{"type":"pause"}`
+const running = `{"type":"running"}`
+const hold = `{"id":1,"type":"pause"}`
+const let_go = `{"id":1,"type":"resume"}`
+
+// The game's report that it has reached a breakpoint.
+fn reached(line: Int, more: Str = "") -> Text {
+  about("stopped", line, `,"cause":"breakpoint"` + more)
+}
+
+fn stopped(number: Int, cause: Str, line: Int, more: Str = "") -> Text {
+  "\{\"type\":\"stopped\",\"stop\":{number},\"cause\":\"{cause}\",{place(line)}{more}}"
+}
+
+// These have the numbers that with_team's tools get.
+const ann = `{"tool":2,"name":"ann"}`
+const bo = `{"tool":3,"name":"bo"}`
+
+fn holders(tools: [Str]) -> Text { `{"type":"holders","tools":[` + tools.join(",") + "]}" }
+
+// Sets a breakpoint, and reads what that sends to the game.
+fn set(tool: Str, line: Int, more: Str = "") {
+  expect send(tool, request("set", line, more)) == [ok]
+  _ = receive("game")
+}
 
 test "each tool is welcomed with a number of its own, and may then stay silent" {
   with_relay(() => {
@@ -262,5 +287,95 @@ test "a restart reinstalls everything before the game runs, and reports what no 
     verdict = each(gone, about("installed", 30))
     _ = send("game", verdict)
     expect receive("ann") == [game_left, game_joined, verdict]
+  })
+}
+
+test "the game resumes only when every holder has let go or disconnected" {
+  with_team(() => {
+    set("ann", 12)
+    set("bo", 12)
+    expect send("game", reached(12)) == []
+    expect receive("ann") == [holders([ann, bo]), stopped(1, "breakpoint", 12)]
+
+    expect send("ann", let_go) == [ok, holders([bo])]
+    expect send("ann", let_go) == [ok]
+    expect receive("game") == []
+
+    if each(true, false) { close("bo") } else { _ = send("bo", let_go) }
+    expect receive("game") == [resume]
+    expect receive("ann") == [holders([]), running]
+  })
+}
+
+test "holders that let go and disconnect at the same time resume the game once" {
+  with_team(() => {
+    _ = join_tool("cy")
+    tools = ["ann", "bo", "cy"]
+    for tool in tools { set(tool, 12) }
+    _ = send("game", reached(12))
+    _ = simulate(only: [], () => tasks.map(tools, tool => {
+      if tool == "cy" { close(tool) } else { _ = send(tool, let_go) }
+    }))
+
+    expect receive("game") == [resume]
+  })
+}
+
+test "a tool sees someone else's stop, even if it joins later, and can hold it too" {
+  with_team(() => {
+    set("ann", 12)
+    variables = `,"variables":{"gold":3}`
+    _ = send("game", reached(12, variables))
+    stop = stopped(1, "breakpoint", 12, variables)
+    expect join_tool("cy")[1..] == [game_joined, holders([ann]), stop]
+    expect send("bo", hold) == [holders([ann]), stop, ok, holders([ann, bo])]
+
+    _ = send("ann", let_go)
+    expect receive("game") == []
+  })
+}
+
+test "a pause is sent once, and holds the game wherever it stops" {
+  with_team(() => {
+    expect send("ann", hold) == [ok, holders([ann])]
+    _ = send("bo", hold)
+    expect send("game", `{"type":"stopped","cause":"pause"}`) == [pause]
+    expect receive("bo") == [`{"type":"stopped","stop":1,"cause":"pause"}`]
+  })
+}
+
+test "a stop that nobody wants any more is resumed, and no tool hears of it" {
+  with_team(() => {
+    set("ann", 12)
+    for line in [request("clear", 12), hold, let_go] { _ = send("ann", line) }
+    _ = receive("bo")
+    expect send("game", each(reached(12), about("stopped", 7, `,"cause":"pause"`)))
+      == [about("clear", 12), pause, resume]
+    expect receive("ann") == [] and receive("bo") == []
+  })
+}
+
+test "a late resume that names its stop doesn't let go of the next" {
+  with_team(() => {
+    set("ann", 12)
+    _ = send("game", reached(12))
+    first = `{"id":1,"type":"resume","stop":1}`
+    _ = send("ann", first)
+    expect send("game", reached(12)) == [resume]
+    expect send("ann", first).last() == `{"type":"error","id":1,"reason":"stale_stop"}`
+    expect receive("game") == []
+  })
+}
+
+test "holds end with the run that they were on" {
+  with_team(() => {
+    set("ann", 12)
+    _ = send("game", reached(12))
+    _ = receive("ann")
+    close("game")
+    expect receive("ann") == [holders([]), game_left]
+    expect send("ann", hold) == [`{"type":"error","id":1,"reason":"no_game"}`]
+    expect join_game() == [about("set", 12), resume]
+    expect join_tool("cy")[1..] == [game_joined]
   })
 }

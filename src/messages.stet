@@ -45,17 +45,25 @@ pub data GameHello { name: Name, replace: Bool = false }
 // What a tool sends after its hello. Each gets one reply, which has the same id.
 pub data Request is Json { id: Int, command: Flat<Command> }
 
-pub type Command = ask(Question) | set(At) | clear(At) | list
+pub type Command = ask(Question) | set(At) | clear(At) | list | pause | resume(Release)
 pub Command is Json { tag = :member("type") }
 
 pub data Question { body: RawJson }
+
+// With a stop's number, this lets go of that stop only, and not of one that came in the meantime.
+pub data Release { stop: Int? = none }
 
 // A question or an answer. The relay doesn't look inside the body.
 pub data Parcel { id: Int, body: RawJson }
 
 // What the game sends after its hello.
-pub type Report = answer(Parcel) | installed(At) | unfit(Unfit)
+pub type Report = answer(Parcel) | installed(At) | unfit(Unfit) | stopped(Stop)
 pub Report is Json { tag = :member("type") }
+
+pub type Cause = breakpoint | pause
+
+pub data Stop { cause: Cause, at: Place? = none, variables: RawJson? = none }
+  where cause != :breakpoint or at is not none, "a stop at a breakpoint needs `at`"
 
 // What the relay sends to a tool.
 pub type Notice =
@@ -68,19 +76,24 @@ pub type Notice =
   | breakpoints(Listing)
   | installed(At)
   | unfit(Unfit)
+  | holders(Holders)
+  | stopped(Stopped)
+  | running
 
 pub Notice is Json { tag = :member("type") }
 
 pub data Tool { tool: ClientId, name: Text }
 pub data GameName { name: Text }
+pub data Holders { tools: List<Tool> }
+pub data Stopped { stop: Int, details: Flat<Stop> }
 pub data Done { id: Int }
 pub data Listing { id: Int, breakpoints: List<Listed> }
 pub data Listed { at: Place, state: FitState, reason: Text? }
 pub data Rejection { id: Int?, reason: Refusal, detail: Text? = none }
-pub type Refusal = bad_message | no_game | no_breakpoint | too_many
+pub type Refusal = bad_message | no_game | no_breakpoint | stale_stop | too_many
 
 // What the relay sends to the game.
-pub type Order = resume | ask(Parcel) | set(At) | clear(At)
+pub type Order = pause | resume | ask(Parcel) | set(At) | clear(At)
 pub Order is Json { tag = :member("type") }
 
 // The last line of a connection that the relay ends.

@@ -1,10 +1,13 @@
 // The relay's rules. Each method takes one event, changes the state, and leaves letters for the hub
 // to deliver. Nothing here waits or touches a socket.
+import format { Flat }
 import shared_state { Visitor }
 import ./breakpoints { Breakpoints }
+import ./holds { Holds, Move }
 import ./messages {
-  At, Command, Done, Fit, Listing, Place, Unfit, ClientId, GameHello, GameName, Goodbye, Hello,
-  Notice, Order, Parcel, Question, Refusal, Rejection, Report, Request, Tool,
+  At, ClientId, Command, Done, Fit, GameHello, GameName, Goodbye, Hello, Holders, Listing, Notice,
+  Order, Parcel, Place, Question, Refusal, Rejection, Release, Report, Request, Stop, Stopped, Tool,
+  Unfit,
 }
 import ./questions { Asker, Questions }
 
@@ -19,6 +22,9 @@ pub type Relay {
   tools: Map<ClientId, Text> = Map(),  // Their names, in the order that they joined.
   game: Game? = none,
   breakpoints: Breakpoints = Breakpoints.new(),
+  holds: Holds = Holds.new(),
+  stop: Frozen<Stopped>? = none,  // Where the game is, while it's stopped.
+  last_stop_number: Int = 0,
   questions: Questions = Questions.new(),
   letters: List<Letter> = [],
 }
@@ -56,6 +62,8 @@ fn Relay.obey(edit self, tool: ClientId, id: Int, command: Command) fails Refusa
     :set(wanted) => @set(tool, id, wanted.at)
     :clear(unwanted) => @clear(tool, id, unwanted.at)
     :list => @tell(tool, :breakpoints(Listing { id, breakpoints: @breakpoints.list(tool) }))
+    :pause => @pause(tool, id)
+    :resume(release) => @resume(tool, id, release)
   }
 }
 
@@ -64,6 +72,7 @@ pub fn Relay.handle_report(edit self, report: Report) {
     :answer(answer) => @pass_on_answer(answer)
     :installed(installed) => @record_fit(installed.at, :installed)
     :unfit(unfit) => @record_fit(unfit.at, :unfit(unfit.reason.first_bytes(max_reason_size)))
+    :stopped(stop) => @judge_stop(stop)
   }
 }
 
@@ -76,12 +85,17 @@ fn Relay.add_tool(edit self, tool: ClientId, name: Str) fails Goodbye {
   @tools[tool] = name
   @tell(tool, :welcome(Tool { tool, name }))
   if @game is some(game) { @tell(tool, :game_joined(GameName { name: game.name })) }
+  if not @holds.holders.is_empty() { @tell(tool, @holders_notice()) }
+  if @stop is some(stop) { @tell(tool, :stopped(stop.value)) }
 }
 
 fn Relay.remove_tool(edit self, tool: ClientId) {
   @tools.retain((other, _) => other != tool)
   @questions.forget_tool(tool)
   for place in @breakpoints.places_of(tool) { @remove_breakpoint(tool, place) }
+
+  // This comes last, or the game could run into a breakpoint that's about to be cleared.
+  @let_go(tool)
 }
 
 fn Relay.add_game(edit self, client: ClientId, hello: GameHello) fails Goodbye {
@@ -107,6 +121,10 @@ fn Relay.remove_game(edit self) {
     @reject(asker.tool, Rejection { id: asker.id, reason: :no_game })
   }
 
+  holder_count = @holds.holders.size
+  @holds = Holds.new()
+  @stop = none
+  @announce_holders(holder_count)
   @tell_everyone(:game_left)
 }
 
@@ -150,6 +168,67 @@ fn Relay.tell_fit(edit self, tool: ClientId, place: Place, fit: Fit) {
     :installed => @tell(tool, :installed(At { at: place }))
     :unfit(reason) => @tell(tool, :unfit(Unfit { at: place, reason }))
   }
+}
+
+fn Relay.pause(edit self, tool: ClientId, id: Int) fails Refusal {
+  if @game is none { fail :no_game }
+  @tell(tool, :ok(Done { id }))
+  holder_count = @holds.holders.size
+  move = @holds.hold(tool)
+  @announce_holders(holder_count)
+  @make(move)
+}
+
+fn Relay.resume(edit self, tool: ClientId, id: Int, release: Release) fails Refusal {
+  if release.stop is some(number) and @stop?.stop != number { fail :stale_stop }
+  @tell(tool, :ok(Done { id }))
+  @let_go(tool)
+}
+
+fn Relay.let_go(edit self, tool: ClientId) {
+  holder_count = @holds.holders.size
+  move = @holds.let_go(tool)
+  @announce_holders(holder_count)
+  @make(move)
+}
+
+fn Relay.judge_stop(edit self, stop: Stop) {
+  interested: List<ClientId> = if stop.cause == :breakpoint and stop.at is some(place) {
+    @breakpoints.reach(place)
+  } else {
+    []
+  }
+
+  holder_count = @holds.holders.size
+  move = @holds.stop(interested)
+  if move is not none { return @make(move) }
+
+  @last_stop_number += 1
+  stopped = Stopped { stop: @last_stop_number, details: Flat(stop) }
+  @stop = Frozen.of(stopped)
+  @announce_holders(holder_count)
+  @tell_everyone(:stopped(stopped))
+}
+
+fn Relay.make(edit self, move: Move?) {
+  match move {
+    none => return
+    some(:pause) => @order(:pause)
+    some(:resume) => @order(:resume)
+  }
+
+  // Tools only hear that the game runs if they heard that it had stopped.
+  if @holds.phase != :stopped and @stop.take() is not none { @tell_everyone(:running) }
+}
+
+// No event both adds and removes holders, so their count shows whether they changed.
+fn Relay.announce_holders(edit self, count_before: Int) {
+  if @holds.holders.size != count_before { @tell_everyone(@holders_notice()) }
+}
+
+fn Relay.holders_notice(self) -> Notice {
+  holding = @tools.keys().filter(tool => @holds.holders.has(tool))
+  :holders(Holders { tools: holding.map(tool => Tool { tool, name: @tools[tool] }) })
 }
 
 // Every order to the game goes through here. With no game, there's nobody to tell.
