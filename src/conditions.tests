@@ -1,0 +1,87 @@
+const inn =
+  `{"gold":12,"luck":0.5,"met":true,"sword":null,"npc":{"name":"Mira \"M\"","año":3},"bag":[]}`
+
+fn evaluate(source: Str, variables: Str = inn) -> Bool {
+  parse(source).is_met(RawJson.read_json(variables) else panic("the test's JSON is wrong"))
+}
+
+expect evaluate("gold>=12") and not evaluate("gold > 12")
+expect evaluate("gold == 12.0") and evaluate("luck < 1e0") and evaluate("-1 < luck")
+expect evaluate(`npc.name == "Mira \"M\""`) and evaluate(`npc.name < "Z and or"`)
+expect evaluate("npc.año < gold")
+expect evaluate("met") and not evaluate("not met") and evaluate("met != false")
+expect evaluate("sword == null") and evaluate("bag != null") and not evaluate("gold == null")
+expect not evaluate("id == 9007199254740993", `{"id":9007199254740992}`)
+
+test "every operator agrees with the language's own" (a: Int, b: Int, is_tie: Bool) {
+  right = if is_tie { a } else { b }
+  answers =
+    ["==", "!=", "<", "<=", ">", ">="].map(symbol => evaluate("a {symbol} {right}", "\{\"a\":{a}}"))
+  expect answers == [a == right, a != right, a < right, a <= right, a > right, a >= right]
+}
+
+test "`and` binds tighter than `or`" {
+  a = each(true, false)
+  b = each(true, false)
+  c = each(true, false)
+  expect evaluate("{a} or {b} and not {c}") == (a or (b and not c))
+  expect evaluate("{a} and {b} or {c}") == ((a and b) or c)
+}
+
+test "a check that isn't needed isn't evaluated" {
+  expect not evaluate("sword != null and sword.edge > 2")
+  expect evaluate("met or nonsense")
+}
+
+test "a condition that can't be evaluated says why" {
+  expect evaluate("glod > 1") fails Problem { message: "there's no variable glod" }
+  expect evaluate("gold.coins > 1") fails Problem { message: "there's no variable gold.coins" }
+  expect evaluate(`gold == "12"`) fails Problem { message: "can't use == on a number and a string" }
+  expect evaluate(each("gold", "met < true", "sword >= 1", "bag == bag")) fails Problem { .. }
+  expect evaluate("met", each("[]", `{"met":true,"met":false}`)) fails Problem { .. }
+  expect parse("met").is_met(none) fails Problem { message: "the game sent no variables" }
+}
+
+test "a malformed condition is refused" {
+  source = each(
+    "",
+    " ",
+    "gold = 1",
+    "gold >",
+    "a b",
+    "a and",
+    "or a",
+    "a or or b",
+    "not a == 1",
+    "(a)",
+    "a..b",
+    "a-1 > 0",
+    "1x > 0",
+    "a < b < c",
+    `a == "open`,
+    `a == "\`,
+    `a == "\q"`,
+    `a == "\é"`,
+  )
+  expect parse(source) fails Problem { .. }
+}
+
+test "no text makes the parser or the evaluator panic" (noise: Text, picks: List<u8>) {
+  pieces = [
+    "gold",
+    "npc",
+    ".",
+    " and ",
+    " or ",
+    "not ",
+    "<",
+    "==",
+    "\"",
+    "\\",
+    "é",
+    "1",
+    "e",
+    noise,
+  ]
+  _ = evaluate(picks.map(pick => pieces[Int(pick) % pieces.size]).join("")) catch _ { false }
+}
