@@ -33,6 +33,7 @@ gets exactly one reply with that id. A request that's refused changes nothing, a
 | Reason | Meaning |
 |-|-|
 | `bad_message` | The line wasn't understood. If its id couldn't be read, the reply has none |
+| `bad_condition` | The condition couldn't be parsed |
 | `no_game` | No game is connected, or it left before it answered |
 | `no_breakpoint` | The tool has no breakpoint at that place |
 | `stale_stop` | The game is no longer at the stop that the request names |
@@ -64,10 +65,31 @@ The game gets `{"type":"set","at":…}` when a place is first wanted, and `{"typ
 when nobody wants it any more. It answers each `set` with `{"type":"installed","at":…}` or
 `{"type":"unfit","at":…,"reason":"no such line"}`, and may change its answer later, as when it
 reloads a script. The tools with a breakpoint there get the same message, even if they set it
-later. A listed breakpoint has `at`, a `state` of `pending`, `installed` or `unfit`, and any `reason`.
+later. A listed breakpoint has its options, its `hits`, a `state` of `pending`, `installed` or
+`unfit`, and any `reason`.
 
 Places are compared exactly. So the game must know each file by one name, and answer `unfit` to any
 other spelling. Likewise it must not move a breakpoint to a nearby line.
+
+## Conditions and hit counts
+A `set` may have these options, which belong to that tool alone. Setting a place again replaces
+them, and starts the count again.
+
+| Option | Meaning |
+|-|-|
+| `"when":"gold >= 10"` | Reaching the place is a hit only if this is true |
+| `"skip":2` | Don't stop at the first two hits |
+| `"interval":5` | After those, stop at every fifth hit |
+
+A condition is one or more checks, joined by `and` and `or`, where `and` binds tighter. There are no
+parentheses. A check is `flag`, `not flag`, or two values with one of `== != < <= > >=` between them.
+A value is a JSON number, string, `true`, `false` or `null`, or a member of the `variables` that the
+game sends with the stop, as in `npc.name == "Mira"`. Numbers and strings can be ordered, and
+anything can be tested against `null`.
+
+A tool whose breakpoint stops the game gets `"hit":{"hits":3}` in its `stopped`. If its condition
+names a missing variable or compares different kinds, the game stops for it with no hit counted, and
+`hit` has a `problem` too.
 
 ## Stops and holds
 Whenever the game stops, it says so and waits for `{"type":"resume"}`, answering other messages
@@ -96,4 +118,5 @@ last holder lets go, the game gets `resume` and the tools get `{"type":"running"
 Tools may set and clear breakpoints while no game is connected. A game that joins gets a `set` for
 every place and then its first `resume`, and has to act on its messages in order. Each tool then
 gets `installed` or `unfit` for each of its breakpoints. One that no longer fits is kept, and tried
-again at the next restart. Holds end when the game leaves.
+again at the next restart. Holds end when the game leaves, and hit counts start again when the next
+one joins.

@@ -1,11 +1,13 @@
 // Every tool's breakpoints, merged by place. The game has one breakpoint for each site here.
+import json { RawJson }
 import shared_state { Table, Visitor }
-import ./messages { ClientId, Fit, Listed, Place }
+import ./messages { ClientId, Fit, Hit, Listed, Place }
+import ./trigger { Trigger }
 
 pub const max_per_tool = 1000
 
 // A place where at least one tool has a breakpoint.
-data Site { fit: Fit = :pending, owners: Set<ClientId> = Set() }
+data Site { fit: Fit = :pending, triggers: Map<ClientId, Trigger> = Map() }
 
 pub type Breakpoints { sites: Table<Place, Site> = Table() }
 
@@ -14,7 +16,7 @@ pub fn Breakpoints.new() -> Breakpoints { Breakpoints {} }
 pub fn Breakpoints.visit_tables(edit self, edit visitor: Visitor) { @sites.visit(edit visitor) }
 
 pub fn Breakpoints.has(self, tool: ClientId, place: Place) -> Bool {
-  @sites.get(place) is some(site) and site.owners.has(tool)
+  @sites.get(place) is some(site) and site.triggers.has(tool)
 }
 
 // Whether any tool has a breakpoint at this place.
@@ -25,36 +27,51 @@ pub fn Breakpoints.fit(self, place: Place) -> Fit? { @sites.get(place)?.fit }
 pub fn Breakpoints.places(self) -> List<Place> { @sites.keys().sorted() }
 
 pub fn Breakpoints.places_of(self, tool: ClientId) -> List<Place> {
-  @sites.keys_where((_, site) => site.owners.has(tool)).sorted()
+  @sites.keys_where((_, site) => site.triggers.has(tool)).sorted()
 }
 
 pub fn Breakpoints.list(self, tool: ClientId) -> List<Listed> {
   @places_of(tool).map(place => {
     site = @sites.at(place)
-    Listed { at: place, state: site.fit.state(), reason: site.fit.reason() }
+    trigger = site.triggers[tool]
+    Listed {
+      at: place,
+      state: site.fit.state(),
+      reason: site.fit.reason(),
+      when: trigger.condition?.source,
+      skip: trigger.skip,
+      interval: trigger.interval,
+      hits: trigger.hits,
+    }
   })
 }
 
 pub fn Breakpoints.has_room(self, tool: ClientId, place: Place) -> Bool {
-  @has(tool, place) or @sites.count((_, site) => site.owners.has(tool)) < max_per_tool
+  @has(tool, place) or @sites.count((_, site) => site.triggers.has(tool)) < max_per_tool
 }
 
-pub fn Breakpoints.set(edit self, tool: ClientId, place: Place) {
+// Replaces any breakpoint that the tool has there.
+pub fn Breakpoints.set(edit self, tool: ClientId, place: Place, take trigger: Trigger) {
   var site = @sites.get(place) else Site {}
-  site.owners.add(tool)
+  site.triggers[tool] = trigger
   @sites.put(place, site)
 }
 
 pub fn Breakpoints.clear(edit self, tool: ClientId, place: Place) {
   var site = copy (@sites.get(place) else return)
-  site.owners.swap_remove(tool)
-  if site.owners.is_empty() { @sites.remove(place) } else { @sites.put(place, site) }
+  site.triggers.swap_remove(tool)
+  if site.triggers.is_empty() { @sites.remove(place) } else { @sites.put(place, site) }
 }
 
 // The game has reached a place. Returns the tools that want it to stay there.
-pub fn Breakpoints.reach(self, place: Place) -> List<ClientId> {
-  site = @sites.get(place) else return []
-  site.owners.keys()
+pub fn Breakpoints.reach(edit self, place: Place, variables: RawJson?) -> Map<ClientId, Hit> {
+  var hits = Map<ClientId, Hit>()
+  edit site = @sites.get_to_edit(place) else return hits
+  for tool, edit trigger in site.triggers {
+    if trigger.reach(variables) is some(hit) { hits[tool] = hit }
+  }
+
+  hits
 }
 
 // Records what the game said of a place, and returns the tools for which that's news.
@@ -63,10 +80,16 @@ pub fn Breakpoints.record_fit(edit self, place: Place, fit: Fit) -> List<ClientI
   edit site = @sites.get_to_edit(place) else return []
   if site.fit == fit { return [] }
   site.fit = fit
-  site.owners.keys()
+  site.triggers.keys()
 }
 
 // The next game may have other source files, so nothing is known of what fits it.
 pub fn Breakpoints.forget_fits(edit self) {
   for place in @sites.keys() { @sites.at_to_edit(place).fit = :pending }
+}
+
+pub fn Breakpoints.reset_hits(edit self) {
+  for place in @sites.keys() {
+    for _, edit trigger in @sites.at_to_edit(place).triggers { trigger.reset() }
+  }
 }

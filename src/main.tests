@@ -66,6 +66,10 @@ fn stopped(number: Int, cause: Str, line: Int, more: Str = "") -> Text {
   "\{\"type\":\"stopped\",\"stop\":{number},\"cause\":\"{cause}\",{place(line)}{more}}"
 }
 
+fn hit(hits: Int) -> Text { `,"hit":{"hits":` + "{hits}}" }
+
+fn gold(coins: Int) -> Text { `,"variables":{"gold":` + "{coins}}" }
+
 // These have the numbers that with_team's tools get.
 const ann = `{"tool":2,"name":"ann"}`
 const bo = `{"tool":3,"name":"bo"}`
@@ -246,10 +250,11 @@ test "a tool lists only its own breakpoints, in order, with what the game said o
     expect receive("bo") == []
     expect receive("ann") == [about("installed", 4), about("unfit", 12, `,"reason":"a comment"`)]
 
+    plain = `"skip":0,"interval":1,"hits":0}`
     entries = [
-      "\{{place(4)}," + `"state":"installed"}`,
-      "\{{place(12)}," + `"state":"unfit","reason":"a comment"}`,
-      "\{{place(30)}," + `"state":"pending"}`,
+      "\{{place(4)}," + `"state":"installed",` + plain,
+      "\{{place(12)}," + `"state":"unfit","reason":"a comment",` + plain,
+      "\{{place(30)}," + `"state":"pending",` + plain,
     ]
     expect send("ann", `{"id":2,"type":"list"}`)
       == [`{"type":"breakpoints","id":2,"breakpoints":[` + entries.join(",") + "]}"]
@@ -295,7 +300,7 @@ test "the game resumes only when every holder has let go or disconnected" {
     set("ann", 12)
     set("bo", 12)
     expect send("game", reached(12)) == []
-    expect receive("ann") == [holders([ann, bo]), stopped(1, "breakpoint", 12)]
+    expect receive("ann") == [holders([ann, bo]), stopped(1, "breakpoint", 12, hit(1))]
 
     expect send("ann", let_go) == [ok, holders([bo])]
     expect send("ann", let_go) == [ok]
@@ -324,9 +329,8 @@ test "holders that let go and disconnect at the same time resume the game once" 
 test "a tool sees someone else's stop, even if it joins later, and can hold it too" {
   with_team(() => {
     set("ann", 12)
-    variables = `,"variables":{"gold":3}`
-    _ = send("game", reached(12, variables))
-    stop = stopped(1, "breakpoint", 12, variables)
+    _ = send("game", reached(12, gold(3)))
+    stop = stopped(1, "breakpoint", 12, gold(3))
     expect join_tool("cy")[1..] == [game_joined, holders([ann]), stop]
     expect send("bo", hold) == [holders([ann]), stop, ok, holders([ann, bo])]
 
@@ -377,5 +381,52 @@ test "holds end with the run that they were on" {
     expect send("ann", hold) == [`{"type":"error","id":1,"reason":"no_game"}`]
     expect join_game() == [about("set", 12), resume]
     expect join_tool("cy")[1..] == [game_joined]
+  })
+}
+
+test "each tool has its own condition and hit count, and a stop that meets neither is silent" {
+  with_team(() => {
+    set("ann", 12, `,"when":"gold >= 10"`)
+    set("bo", 12, `,"skip":2`)
+    expect send("game", reached(12, gold(3))) == [resume]
+    expect receive("ann") == [] and receive("bo") == []
+
+    expect send("game", reached(12, gold(10))) == []
+    expect receive("ann") == [holders([ann]), stopped(1, "breakpoint", 12, gold(10) + hit(1))]
+    expect receive("bo") == [holders([ann]), stopped(1, "breakpoint", 12, gold(10))]
+    _ = send("ann", let_go)
+
+    expect send("game", reached(12, gold(0))) == [resume]
+    expect receive("bo")[2..] == [holders([bo]), stopped(2, "breakpoint", 12, gold(0) + hit(3))]
+  })
+}
+
+test "setting a breakpoint again starts its count again, and so does a restart" {
+  with_team(() => {
+    for tool in ["ann", "bo"] { set(tool, 12, `,"when":"gold > 0","skip":9`) }
+    _ = send("game", reached(12, gold(1)))
+    set("ann", 12, `,"interval":5`)
+    close("game")
+
+    list = `{"id":1,"type":"list"}`
+    expect send("ann", list)[1].ends_with(`"state":"pending","skip":0,"interval":5,"hits":0}]}`)
+    expect send("bo", list)[1].ends_with(`"when":"gold > 0","skip":9,"interval":1,"hits":1}]}`)
+    _ = join_game()
+    expect send("bo", list)[1].ends_with(`"when":"gold > 0","skip":9,"interval":1,"hits":0}]}`)
+  })
+}
+
+test "a malformed condition is refused, and one that can't be evaluated stops the game" {
+  with_team(() => {
+    set("ann", 12, `,"when":"glod > 1"`)
+    expect send("ann", request("set", 12, `,"when":"gold = 1"`)) == [
+      "\{\"type\":\"error\",\"id\":1,\"reason\":\"bad_condition\",\"detail\":\"didn't expect `=`\"}",
+    ]
+    bad_option = each(`,"interval":0`, `,"skip":-1`, `,"wen":"gold > 1"`)
+    expect send("ann", request("set", 12, bad_option))[0].contains("bad_message")
+
+    expect send("game", reached(12, gold(3))) == []
+    problem = `,"hit":{"hits":0,"problem":"there's no variable glod"}`
+    expect receive("ann") == [holders([ann]), stopped(1, "breakpoint", 12, gold(3) + problem)]
   })
 }

@@ -45,10 +45,14 @@ pub data GameHello { name: Name, replace: Bool = false }
 // What a tool sends after its hello. Each gets one reply, which has the same id.
 pub data Request is Json { id: Int, command: Flat<Command> }
 
-pub type Command = ask(Question) | set(At) | clear(At) | list | pause | resume(Release)
+pub type Command = ask(Question) | set(Wanted) | clear(At) | list | pause | resume(Release)
 pub Command is Json { tag = :member("type") }
 
 pub data Question { body: RawJson }
+
+pub data Wanted { at: Place, when: ConditionText? = none, skip: Size = 0, interval: Interval = 1 }
+pub type ConditionText = Text where it.size <= 1000
+pub type Interval = Int where it >= 1
 
 // With a stop's number, this lets go of that stop only, and not of one that came in the meantime.
 pub data Release { stop: Int? = none }
@@ -85,12 +89,23 @@ pub Notice is Json { tag = :member("type") }
 pub data Tool { tool: ClientId, name: Text }
 pub data GameName { name: Text }
 pub data Holders { tools: List<Tool> }
-pub data Stopped { stop: Int, details: Flat<Stop> }
+pub data Stopped { stop: Int, details: Flat<Stop>, hit: Hit? = none }
+pub data Hit { hits: Size, problem: Text? = none }
 pub data Done { id: Int }
 pub data Listing { id: Int, breakpoints: List<Listed> }
-pub data Listed { at: Place, state: FitState, reason: Text? }
+
+pub data Listed {
+  at: Place,
+  state: FitState,
+  reason: Text?,
+  when: Text?,
+  skip: Size,
+  interval: Interval,
+  hits: Size,
+}
+
 pub data Rejection { id: Int?, reason: Refusal, detail: Text? = none }
-pub type Refusal = bad_message | no_game | no_breakpoint | stale_stop | too_many
+pub type Refusal = bad_message | bad_condition | no_game | no_breakpoint | stale_stop | too_many
 
 // What the relay sends to the game.
 pub type Order = pause | resume | ask(Parcel) | set(At) | clear(At)

@@ -5,11 +5,12 @@ import shared_state { Visitor }
 import ./breakpoints { Breakpoints }
 import ./holds { Holds, Move }
 import ./messages {
-  At, ClientId, Command, Done, Fit, GameHello, GameName, Goodbye, Hello, Holders, Listing, Notice,
-  Order, Parcel, Place, Question, Refusal, Rejection, Release, Report, Request, Stop, Stopped, Tool,
-  Unfit,
+  At, ClientId, Command, Done, Fit, GameHello, GameName, Goodbye, Hello, Hit, Holders, Listing,
+  Notice, Order, Parcel, Place, Question, Refusal, Rejection, Release, Report, Request, Stop,
+  Stopped, Tool, Unfit, Wanted,
 }
 import ./questions { Asker, Questions }
+import ./trigger { Trigger }
 
 pub const max_tools = 16
 const max_reason_size = 1000
@@ -59,7 +60,7 @@ pub fn Relay.handle_request(edit self, tool: ClientId, request: Request) {
 fn Relay.obey(edit self, tool: ClientId, id: Int, command: Command) fails Refusal {
   match command {
     :ask(question) => @ask(tool, id, question)
-    :set(wanted) => @set(tool, id, wanted.at)
+    :set(wanted) => @set(tool, id, wanted)
     :clear(unwanted) => @clear(tool, id, unwanted.at)
     :list => @tell(tool, :breakpoints(Listing { id, breakpoints: @breakpoints.list(tool) }))
     :pause => @pause(tool, id)
@@ -107,6 +108,7 @@ fn Relay.add_game(edit self, client: ClientId, hello: GameHello) fails Goodbye {
   }
 
   @game = Game { client, name: hello.name }
+  @breakpoints.reset_hits()
   @tell_everyone(:game_joined(GameName { name: hello.name }))
 
   // The game takes its orders in turn, so it has every breakpoint before it runs its first line.
@@ -139,10 +141,15 @@ fn Relay.pass_on_answer(edit self, answer: Parcel) {
   @tell(asker.tool, :answer(Parcel { id: asker.id, body: answer.body }))
 }
 
-fn Relay.set(edit self, tool: ClientId, id: Int, place: Place) fails Refusal {
+fn Relay.set(edit self, tool: ClientId, id: Int, wanted: Wanted) fails Refusal {
+  trigger = Trigger(wanted) catch problem {
+    return @reject(tool, Rejection { id, reason: :bad_condition, detail: problem.message })
+  }
+
+  place = wanted.at
   if not @breakpoints.has_room(tool, place) { fail :too_many }
   known_fit = @breakpoints.fit(place)
-  @breakpoints.set(tool, place)
+  @breakpoints.set(tool, place, trigger)
   @tell(tool, :ok(Done { id }))
   if known_fit is some(fit) { @tell_fit(tool, place, fit) } else { @order(:set(At { at: place })) }
 }
@@ -193,21 +200,22 @@ fn Relay.let_go(edit self, tool: ClientId) {
 }
 
 fn Relay.judge_stop(edit self, stop: Stop) {
-  interested: List<ClientId> = if stop.cause == :breakpoint and stop.at is some(place) {
-    @breakpoints.reach(place)
-  } else {
-    []
+  var hits = Map<ClientId, Hit>()
+  if stop.cause == :breakpoint and stop.at is some(place) {
+    hits = @breakpoints.reach(place, stop.variables)
   }
 
   holder_count = @holds.holders.size
-  move = @holds.stop(interested)
+  move = @holds.stop(hits.keys())
   if move is not none { return @make(move) }
 
   @last_stop_number += 1
   stopped = Stopped { stop: @last_stop_number, details: Flat(stop) }
   @stop = Frozen.of(stopped)
   @announce_holders(holder_count)
-  @tell_everyone(:stopped(stopped))
+  for tool in @tools.keys() {
+    @tell(tool, :stopped(Stopped { ..stopped, hit: hits.get(tool) }))
+  }
 }
 
 fn Relay.make(edit self, move: Move?) {

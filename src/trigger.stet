@@ -1,0 +1,37 @@
+// When one tool's breakpoint stops the game: its condition, and its count of hits.
+import json { RawJson }
+import ./conditions { Condition }
+import ./messages { Hit, Interval, Wanted }
+
+pub type Trigger {
+  pub readonly condition: Condition?,
+  pub readonly skip: Size,
+  pub readonly interval: Interval,
+  pub readonly hits: Size = 0,  // How often this run of the game got here and met the condition.
+}
+
+pub fn Trigger.new(wanted: Wanted) -> Trigger fails conditions.Problem {
+  condition: Condition? = if wanted.when is some(source) { conditions.parse(source) } else { none }
+  Trigger { condition, skip: wanted.skip, interval: wanted.interval }
+}
+
+// The game has reached the breakpoint. Returns none if it may go on.
+pub fn Trigger.reach(edit self, variables: RawJson?) -> Hit? {
+  if @condition is some(condition) {
+    // Going on would hide the mistake, and its author would wait for a stop that never comes.
+    is_met = condition.is_met(variables) catch problem {
+      return Hit { hits: @hits, problem: problem.message }
+    }
+
+    if not is_met { return none }
+  }
+
+  @hits += 1
+  if is_due(@hits, @skip, @interval) { Hit { hits: @hits } } else { none }
+}
+
+pub fn Trigger.reset(edit self) { @hits = 0 }
+
+fn is_due(hits: Size, skip: Size, interval: Interval) -> Bool {
+  hits > skip and (hits - skip) % interval == 0
+}
