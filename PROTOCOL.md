@@ -36,6 +36,7 @@ gets exactly one reply with that id. A request that's refused changes nothing, a
 | `bad_condition` | The condition couldn't be parsed |
 | `no_game` | No game is connected, or it left before it answered |
 | `no_breakpoint` | The tool has no breakpoint at that place |
+| `not_stopped` | A step needs a stopped game |
 | `stale_stop` | The game is no longer at the stop that the request names |
 | `too_many` | The tool is at one of its limits |
 
@@ -92,10 +93,11 @@ names a missing variable or compares different kinds, the game stops for it with
 `hit` has a `problem` too.
 
 ## Stops and holds
-Whenever the game stops, it says so and waits for `{"type":"resume"}`, answering other messages
-meanwhile. The `cause` is `breakpoint` if it has just reached one, and otherwise `pause`, where `at`
-may be left out. It stops as soon as it can after `{"type":"pause"}`, which it ignores if it's
-stopped already. If it loses the relay, it should drop its breakpoints and run on.
+Whenever the game stops, it says so and waits for `resume` or `step`, answering other messages
+meanwhile. The `cause` is `breakpoint` if it has just reached one, even in a step. Otherwise it's
+`pause` or `step`, and `at` may be left out. The game stops as soon as it can after
+`{"type":"pause"}`, which it ignores if it's stopped already. If it loses the relay, it should drop
+its breakpoints and run on.
 
     game  > {"type":"stopped","cause":"breakpoint","at":…,"variables":{"gold":3}}
     tools < {"type":"holders","tools":[{"tool":2,"name":"ann"}]}
@@ -110,9 +112,12 @@ resumes it and tells no tool.
 | `{"id":4,"type":"pause"}` | Hold the game, and stop it if it's running |
 | `{"id":5,"type":"resume"}` | Let go, if this tool is holding it |
 | `{"id":5,"type":"resume","stop":1}` | The same, but only if the game is still at that stop |
+| `{"id":6,"type":"step"}` | Let go, and hold the game again at its next line. It may have a `stop` too |
 
 Each is answered with `ok`. Disconnecting lets go too, but clearing a breakpoint doesn't. When the
-last holder lets go, the game gets `resume` and the tools get `{"type":"running"}`.
+last holder lets go, the game gets `resume` and the tools get `{"type":"running"}`. If a tool asked
+to step, the game gets `{"type":"step"}` instead, and stops at its next line. A `pause` or a `resume`
+takes back that tool's step.
 
 ## Restarts
 Tools may set and clear breakpoints while no game is connected. A game that joins gets a `set` for

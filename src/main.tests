@@ -430,3 +430,25 @@ test "a malformed condition is refused, and one that can't be evaluated stops th
     expect receive("ann") == [holders([ann]), stopped(1, "breakpoint", 12, gold(3) + problem)]
   })
 }
+
+test "a step waits for the other holders, and only the stepper holds the next line" {
+  with_team(() => {
+    step = `{"id":1,"type":"step"}`
+    expect send("ann", step) == [`{"type":"error","id":1,"reason":"not_stopped"}`]
+    set("ann", 12)
+    set("bo", 12)
+    _ = send("game", reached(12))
+    _ = send("ann", step)
+    expect receive("game") == []
+
+    _ = send("bo", let_go)
+    expect send("game", about("stopped", 13, `,"cause":"step"`)) == [`{"type":"step"}`]
+    expect receive("bo") == [holders([ann]), stopped(2, "step", 13)]
+
+    // A step that its tool has walked away from isn't held.
+    _ = send("ann", step)
+    close("ann")
+    expect send("game", about("stopped", 14, `,"cause":"step"`)) == [`{"type":"step"}`, resume]
+    expect receive("bo") == [holders([]), running]
+  })
+}

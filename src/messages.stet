@@ -45,7 +45,15 @@ pub data GameHello { name: Name, replace: Bool = false }
 // What a tool sends after its hello. Each gets one reply, which has the same id.
 pub data Request is Json { id: Int, command: Flat<Command> }
 
-pub type Command = ask(Question) | set(Wanted) | clear(At) | list | pause | resume(Release)
+pub type Command =
+  | ask(Question)
+  | set(Wanted)
+  | clear(At)
+  | list
+  | pause
+  | resume(Release)
+  | step(Release)
+
 pub Command is Json { tag = :member("type") }
 
 pub data Question { body: RawJson }
@@ -64,7 +72,7 @@ pub data Parcel { id: Int, body: RawJson }
 pub type Report = answer(Parcel) | installed(At) | unfit(Unfit) | stopped(Stop)
 pub Report is Json { tag = :member("type") }
 
-pub type Cause = breakpoint | pause
+pub type Cause = breakpoint | pause | step
 
 pub data Stop { cause: Cause, at: Place? = none, variables: RawJson? = none }
   where cause != :breakpoint or at is not none, "a stop at a breakpoint needs `at`"
@@ -105,10 +113,18 @@ pub data Listed {
 }
 
 pub data Rejection { id: Int?, reason: Refusal, detail: Text? = none }
-pub type Refusal = bad_message | bad_condition | no_game | no_breakpoint | stale_stop | too_many
+
+pub type Refusal =
+  | bad_message
+  | bad_condition
+  | no_game
+  | no_breakpoint
+  | not_stopped
+  | stale_stop
+  | too_many
 
 // What the relay sends to the game.
-pub type Order = pause | resume | ask(Parcel) | set(At) | clear(At)
+pub type Order = pause | resume | step | ask(Parcel) | set(At) | clear(At)
 pub Order is Json { tag = :member("type") }
 
 // The last line of a connection that the relay ends.

@@ -64,7 +64,8 @@ fn Relay.obey(edit self, tool: ClientId, id: Int, command: Command) fails Refusa
     :clear(unwanted) => @clear(tool, id, unwanted.at)
     :list => @tell(tool, :breakpoints(Listing { id, breakpoints: @breakpoints.list(tool) }))
     :pause => @pause(tool, id)
-    :resume(release) => @resume(tool, id, release)
+    :resume(release) => @resume(tool, id, release, wants_step: false)
+    :step(release) => @resume(tool, id, release, wants_step: true)
   }
 }
 
@@ -96,7 +97,7 @@ fn Relay.remove_tool(edit self, tool: ClientId) {
   for place in @breakpoints.places_of(tool) { @remove_breakpoint(tool, place) }
 
   // This comes last, or the game could run into a breakpoint that's about to be cleared.
-  @let_go(tool)
+  @let_go(tool, wants_step: false)
 }
 
 fn Relay.add_game(edit self, client: ClientId, hello: GameHello) fails Goodbye {
@@ -186,15 +187,17 @@ fn Relay.pause(edit self, tool: ClientId, id: Int) fails Refusal {
   @make(move)
 }
 
-fn Relay.resume(edit self, tool: ClientId, id: Int, release: Release) fails Refusal {
+fn Relay.resume(edit self, tool: ClientId, id: Int, release: Release, wants_step: Bool)
+    fails Refusal {
+  if wants_step and @stop is none { fail :not_stopped }
   if release.stop is some(number) and @stop?.stop != number { fail :stale_stop }
   @tell(tool, :ok(Done { id }))
-  @let_go(tool)
+  @let_go(tool, wants_step)
 }
 
-fn Relay.let_go(edit self, tool: ClientId) {
+fn Relay.let_go(edit self, tool: ClientId, wants_step: Bool) {
   holder_count = @holds.holders.size
-  move = @holds.let_go(tool)
+  move = @holds.let_go(tool, wants_step)
   @announce_holders(holder_count)
   @make(move)
 }
@@ -223,6 +226,7 @@ fn Relay.make(edit self, move: Move?) {
     none => return
     some(:pause) => @order(:pause)
     some(:resume) => @order(:resume)
+    some(:step) => @order(:step)
   }
 
   // Tools only hear that the game runs if they heard that it had stopped.
