@@ -19,7 +19,8 @@ with a `detail` for people to read.
 | Reason | Meaning |
 |-|-|
 | `bad_message` | The first line, or a line from the game, wasn't understood |
-| `too_long` | A line was over the limit |
+| `too_long` | The first line, or a line from the game, was over the limit |
+| `too_slow` | The client fell too far behind in reading |
 | `full` | There's no room for another client |
 | `game_running` | Another game is connected |
 | `replaced` | Another game took this one's place |
@@ -39,6 +40,8 @@ gets exactly one reply with that id. A request that's refused changes nothing, a
 | `not_stopped` | A step needs a stopped game |
 | `stale_stop` | The game is no longer at the stop that the request names |
 | `too_many` | The tool is at one of its limits |
+| `too_long` | The line was over the limit, and was skipped. The reply has no id |
+| `game_busy` | The game is far behind in reading, so try this `ask` or `set` later |
 
 ## Questions
 Anything that doesn't move the game, such as reading a variable or the stack, is a question. Its
@@ -125,3 +128,17 @@ every place and then its first `resume`, and has to act on its messages in order
 gets `installed` or `unfit` for each of its breakpoints. One that no longer fits is kept, and tried
 again at the next restart. Holds end when the game leaves, and hit counts start again when the next
 one joins.
+
+## Limits
+| What | At most |
+|-|-|
+| Tools | 16 |
+| Breakpoints of one tool | 1,000 |
+| Unanswered questions of one tool | 32 |
+| A line | 1 MiB, or 4 KiB for the first |
+| A name, a file's name, a condition | 100, 512 and 1,000 bytes. A file's name has no control characters |
+| The `reason` of an `unfit` | 1,000 bytes, and a longer one is cut there |
+| Output that a client has yet to read | 64 MiB. The game is busy from 8 MiB |
+
+A client is also disconnected if it's silent for a minute before its hello, or if its network
+buffers stay full for 30 seconds.

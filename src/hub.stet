@@ -3,7 +3,7 @@
 import json
 import shared_state { Queue, SharedState, Table, Tx, Visitor }
 import tasks
-import ./messages { ClientId, Goodbye, Hello, Report, line_of }
+import ./messages { ClientId, Command, Goodbye, Hello, Rejection, Report, line_of }
 import ./relay { Relay }
 
 const batch_size = 64 << 10
@@ -15,11 +15,17 @@ pub type Hub {
   relay: Relay = Relay.new(),
   outboxes: Table<ClientId, Outbox> = Table(),
   last_client: ClientId = 0,
+  max_outbox_size: Size = 64 << 20,  // A client that falls further behind is dismissed.
 }
 
 // What a client has yet to be sent. Once it's closed, the client has left the relay, and its
 // connection ends after these lines.
-type Outbox { lines: Queue<Text> = Queue(), is_closed: Bool = false }
+type Outbox { lines: Queue<Text> = Queue(), size: Size = 0, is_closed: Bool = false }
+
+fn Outbox.push(edit self, take line: Text) {
+  @size += line.size
+  @lines.push_back(line)
+}
 
 fn Outbox.visit_tables(edit self, edit visitor: Visitor) { @lines.visit(edit visitor) }
 
@@ -52,12 +58,41 @@ pub fn Hub.receive(edit self, edit tx: Tx, client: ClientId, line: [u8]) {
     }
   } else {
     // A tool stays, since a typing mistake shouldn't cost it its breakpoints or its hold.
-    @relay.handle_request(client, messages.parse_request(line)) catch rejection {
-      @relay.reject(client, rejection)
-    }
+    @receive_request(client, line) catch rejection { @relay.reject(client, rejection) }
   }
 
   @deliver(edit tx)
+}
+
+// The same, for a line that was too long to read.
+pub fn Hub.receive_too_long(edit self, edit tx: Tx, client: ClientId) {
+  if @relay.is_game(client) {
+    @dismiss(edit tx, client, Goodbye { reason: :too_long })
+  } else {
+    @relay.reject(client, Rejection { id: none, reason: :too_long })
+  }
+
+  @deliver(edit tx)
+}
+
+fn Hub.receive_request(edit self, tool: ClientId, line: [u8]) fails Rejection {
+  request = messages.parse_request(line)
+  if can_flood(request.command.value) and @is_game_busy() {
+    fail Rejection { id: request.id, reason: :game_busy }
+  }
+
+  @relay.handle_request(tool, request)
+}
+
+// Refusing these while the game is behind keeps any tool from getting it dismissed. The others can
+// only undo a `set`, or send the game two short lines for each stop.
+table can_flood(command: Command) -> Bool {
+  :ask(_) or :set(_)                                     => true
+  :clear(_) or :list or :pause or :resume(_) or :step(_) => false
+}
+
+fn Hub.is_game_busy(self) -> Bool {
+  @relay.game_client() is some(game) and @outboxes.at(game).size > @max_outbox_size / 8
 }
 
 // Takes the client out of the relay. It's safe to call this again.
@@ -81,15 +116,21 @@ pub fn Hub.take_output(edit self, client: ClientId) -> Text {
   edit outbox = @outboxes.at_to_edit(client)
   var batch = ""
   while batch.size < batch_size { batch.add(outbox.lines.pop_front() else break) }
+  outbox.size -= batch.size
   batch
 }
 
 fn Hub.deliver(edit self, edit tx: Tx) {
-  for letter in @relay.take_letters() {
-    match letter {
-      :to_tool(tool, notice) => @post(edit tx, tool, line_of(notice))
-      :to_game(game, order) => @post(edit tx, game, line_of(order))
-      :dismiss(client, goodbye) => @dismiss(edit tx, client, goodbye)
+  // Delivering may dismiss a client, and then the relay has more to say.
+  loop {
+    letters = @relay.take_letters()
+    if letters.is_empty() { return }
+    for letter in letters {
+      match letter {
+        :to_tool(tool, notice) => @post(edit tx, tool, line_of(notice))
+        :to_game(game, order) => @post(edit tx, game, line_of(order))
+        :dismiss(client, goodbye) => @dismiss(edit tx, client, goodbye)
+      }
     }
   }
 }
@@ -97,13 +138,18 @@ fn Hub.deliver(edit self, edit tx: Tx) {
 fn Hub.dismiss(edit self, edit tx: Tx, client: ClientId, goodbye: Goodbye?) {
   if @is_closed(client) { return }
   edit outbox = @outboxes.at_to_edit(client)
-  if goodbye is some(last) { outbox.lines.push_back(last.line()) }
+  if goodbye is some(last) { outbox.push(last.line()) }
   outbox.is_closed = true
   tx.wake_all(changes_for(client))
   @relay.leave(client)
 }
 
 fn Hub.post(edit self, edit tx: Tx, client: ClientId, take line: Text) {
-  @outboxes.at_to_edit(client).lines.push_back(line)
+  if @is_closed(client) { return }
+  if @outboxes.at(client).size + line.size > @max_outbox_size {
+    return @dismiss(edit tx, client, Goodbye { reason: :too_slow })
+  }
+
+  @outboxes.at_to_edit(client).push(line)
   tx.wake_all(changes_for(client))
 }

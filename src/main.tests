@@ -2,6 +2,7 @@
 // cross the wire.
 import tasks
 import server/scenarios { checkpoint, close, send_sigterm, wait, write_bytes }
+import ./messages
 import ./questions
 import ./relay
 
@@ -450,5 +451,26 @@ test "a step waits for the other holders, and only the stepper holds the next li
     close("ann")
     expect send("game", about("stopped", 14, `,"cause":"step"`)) == [`{"type":"step"}`, resume]
     expect receive("bo") == [holders([]), running]
+  })
+}
+
+test "a line that's too long gets a tool an error, and ends the game's connection" {
+  with_team(() => {
+    long = "x".repeat(messages.max_line_size + 1)
+    expect send("ann", "{long}\n{let_go}") == [`{"type":"error","reason":"too_long"}`, ok]
+    expect send("game", long) == [`{"type":"goodbye","reason":"too_long"}`, "closed"]
+  })
+}
+
+test "a holder that stops reading delays nobody, and in the end is disconnected" {
+  with_team(() => {
+    set("ann", 12)
+    _ = send("game", reached(12, `,"variables":"` + "x".repeat(200_000) + `"`))
+    expect receive("bo").size == 2
+    expect send("bo", let_go) == [ok]
+    expect receive("game") == []
+
+    wait(3m)
+    expect receive("game") == [about("clear", 12), resume]
   })
 }

@@ -122,6 +122,8 @@ pub type Refusal =
   | not_stopped
   | stale_stop
   | too_many
+  | too_long
+  | game_busy
 
 // What the relay sends to the game.
 pub type Order = pause | resume | step | ask(Parcel) | set(At) | clear(At)
@@ -132,7 +134,15 @@ pub type Ending = goodbye(Goodbye)
 pub Ending is Json { tag = :member("type") }
 
 pub data Goodbye { reason: Farewell, detail: Text? = none }
-pub type Farewell = bad_message | too_long | full | game_running | replaced | shutting_down
+
+pub type Farewell =
+  | bad_message
+  | too_long
+  | too_slow
+  | full
+  | game_running
+  | replaced
+  | shutting_down
 
 pub fn line_of<T: Json>(message: T) -> Text { "{json.encode(message)}\n" }
 

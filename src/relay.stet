@@ -49,7 +49,9 @@ pub fn Relay.leave(edit self, client: ClientId) {
   if @is_game(client) { @remove_game() } else { @remove_tool(client) }
 }
 
-pub fn Relay.is_game(self, client: ClientId) -> Bool { @game?.client == client }
+pub fn Relay.game_client(self) -> ClientId? { @game?.client }
+
+pub fn Relay.is_game(self, client: ClientId) -> Bool { @game_client() == client }
 
 pub fn Relay.handle_request(edit self, tool: ClientId, request: Request) {
   id = request.id

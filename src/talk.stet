@@ -59,21 +59,29 @@ fn read_until_closed(
   client: ClientId,
 ) -> listener.EndReason? {
   while not is_closed(client) {
-    connection.mark_idle()
-    arrived = connection.read_line_or(
-      max_line_size,
-      hub.changes_for(client),
-      () => is_closed(client),
-    ) catch reason {
+    read_one_line(edit connection, client) catch reason {
       close(client)
       return reason
     }
-
-    line = arrived else continue
-    shared_state.change(Shared, (state, tx) => state.receive(edit tx, client, line))
   }
 
   none
+}
+
+fn read_one_line(edit connection: listener.Connection, client: ClientId) {
+  connection.mark_idle()
+  arrived = connection.read_line_or(
+    max_line_size,
+    hub.changes_for(client),
+    () => is_closed(client),
+  ) catch :too_long {
+    shared_state.change(Shared, (state, tx) => state.receive_too_long(edit tx, client))
+    if not is_closed(client) { connection.skip_line() }
+    return
+  }
+
+  line = arrived else return
+  shared_state.change(Shared, (state, tx) => state.receive(edit tx, client, line))
 }
 
 fn write_until_closed(socket: net.ConnId, client: ClientId) {

@@ -1,0 +1,67 @@
+import ./breakpoints
+import ./messages { GameHello, ToolHello }
+
+const game = 1
+const ann = 2
+const bo = 3
+
+fn team(max_outbox_size: Size) -> Hub {
+  var hub = Hub { max_outbox_size }, tx = Tx.for_test()
+  _ = hub.join(edit tx, :game(GameHello { name: "Lantern" }))
+  for name in ["ann", "bo"] { _ = hub.join(edit tx, :tool(ToolHello { name })) }
+  for client in [game, ann, bo] { _ = hub.take_output(client) }
+  hub
+}
+
+// Returns what the sender has to read afterward.
+fn Hub.send(edit self, client: ClientId, line: Str) -> Text {
+  var tx = Tx.for_test()
+  @receive(edit tx, client, line)
+  @take_output(client)
+}
+
+fn request(kind: Str, line: Int) -> Text {
+  "\{\"id\":1,\"type\":\"{kind}\",\"at\":\{\"file\":\"inn.ink\",\"line\":{line}}}"
+}
+
+const ok = `{"type":"ok","id":1}` + "\n"
+
+test "a tool that falls too far behind is dismissed, which lets go of its hold" {
+  var hub = team(max_outbox_size: 1000)
+  _ = hub.send(ann, `{"id":1,"type":"pause"}`)
+  _ = hub.send(game, `{"type":"stopped","cause":"pause"}`)
+  for _ in 0..10 {
+    _ = hub.send(bo, `{"id":1,"type":"pause"}`)
+    _ = hub.send(bo, `{"id":1,"type":"resume"}`)
+  }
+
+  expect hub.is_closed(ann) and not hub.is_closed(bo)
+  expect hub.take_output(ann).lines().last() == `{"type":"goodbye","reason":"too_slow"}`
+  expect hub.take_output(game).lines().first() == `{"type":"resume"}`
+
+  // What it had already sent is ignored.
+  expect hub.send(ann, request("set", 1)) == "" and not hub.has_output(game)
+}
+
+test "a tool can't flood a slow game off the relay" {
+  var hub = team(max_outbox_size: 1000)
+  for _ in 0..100 {
+    for kind in ["set", "clear"] { _ = hub.send(ann, request(kind, 1)) }
+    for kind in ["pause", "resume"] { _ = hub.send(ann, "\{\"id\":1,\"type\":\"{kind}\"}") }
+    _ = hub.send(ann, `{"id":1,"type":"ask","body":0}`)
+    _ = hub.take_output(bo)
+  }
+
+  expect not hub.is_closed(game)
+  expect hub.send(bo, request("set", 2)).contains("game_busy")
+  _ = hub.take_output(game)
+  expect hub.send(bo, request("set", 2)) == ok
+}
+
+test "a tool with all the breakpoints that it may have can still change one, and others add theirs" {
+  var hub = team(max_outbox_size: 1 << 20)
+  for line in 1..=breakpoints.max_per_tool { expect hub.send(ann, request("set", line)) == ok }
+  expect hub.send(ann, request("set", 5000)).contains("too_many")
+  expect hub.send(ann, request("set", 1)) == ok
+  expect hub.send(bo, request("set", 5000)) == ok
+}
