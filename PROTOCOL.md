@@ -13,6 +13,8 @@ before it runs. Tools get `{"type":"game_joined","name":"Lantern"}`, also if the
 `{"type":"game_left"}`. There's one game at a time. One that adds `"replace":true` takes the place
 of the one that's connected, which is useful when that one's machine has crashed.
 
+If the relay was started with tokens, each first line also needs one, as `"token":"…"`.
+
 When the relay ends a connection, its last line is `{"type":"goodbye","reason":"full"}`, sometimes
 with a `detail` for people to read.
 
@@ -20,6 +22,8 @@ with a `detail` for people to read.
 |-|-|
 | `bad_message` | The first line, or a line from the game, wasn't understood |
 | `too_long` | The first line, or a line from the game, was over the limit |
+| `bad_token` | The token is missing or wrong |
+| `try_later` | This address has tried too many wrong tokens |
 | `too_slow` | The client fell too far behind in reading |
 | `full` | There's no room for another client |
 | `game_running` | Another game is connected |
@@ -135,7 +139,7 @@ one joins.
 | Tools | 16 |
 | Breakpoints of one tool | 1,000 |
 | Unanswered questions of one tool | 32 |
-| A line | 1 MiB, or 4 KiB for the first |
+| A line sent to the relay | 1 MiB, or 4 KiB for the first |
 | A name, a file's name, a condition | 100, 512 and 1,000 bytes. A file's name has no control characters |
 | The `reason` of an `unfit` | 1,000 bytes, and a longer one is cut there |
 | Output that a client has yet to read | 64 MiB. The game is busy from 8 MiB |

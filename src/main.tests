@@ -474,3 +474,17 @@ test "a holder that stops reading delays nobody, and in the end is disconnected"
     expect receive("game") == [about("clear", 12), resume]
   })
 }
+
+test "with TOKENS set, neither a tool nor a game joins without one" {
+  arguments: List<Text> = ["--listen", "0.0.0.0:8090", "TOKENS=team:0123456789abcdef"]
+  scenarios.run(main, settings: arguments, () => {
+    token = `,"token":"0123456789abcdef"}`
+    expect send("game", `{"type":"game","name":"Lantern"` + token) == [resume]
+    expect send("ann", `{"type":"tool","name":"ann"` + token).last() == game_joined
+
+    hello = each(`{"type":"tool","name":"eve"`, `{"type":"game","name":"Eve","replace":true`)
+    expect send("eve", hello + each("}", `,"token":"0123456789abcdeX"}`, `,"token":""}`))
+      == [`{"type":"goodbye","reason":"bad_token"}`, "closed"]
+    expect receive("game") == [] and receive("ann") == []
+  })
+}

@@ -39,8 +39,15 @@ pub data Unfit { at: Place, reason: Text }
 pub type Hello = tool(ToolHello) | game(GameHello)
 pub Hello is Json { tag = :member("type") }
 
-pub data ToolHello { name: Name }
-pub data GameHello { name: Name, replace: Bool = false }
+pub data ToolHello { name: Name, token: Text? = none }
+pub data GameHello { name: Name, token: Text? = none, replace: Bool = false }
+
+pub fn Hello.token(self) -> Text? {
+  match self {
+    :tool(tool) => tool.token
+    :game(game) => game.token
+  }
+}
 
 // What a tool sends after its hello. Each gets one reply, which has the same id.
 pub data Request is Json { id: Int, command: Flat<Command> }
@@ -138,6 +145,8 @@ pub data Goodbye { reason: Farewell, detail: Text? = none }
 pub type Farewell =
   | bad_message
   | too_long
+  | bad_token
+  | try_later
   | too_slow
   | full
   | game_running

@@ -3,6 +3,8 @@ import json
 import net
 import shared_state
 import tasks
+import server/auth_throttle
+import server/config
 import server/listener
 import ./hub { Shared }
 import ./messages { ClientId, Farewell, Goodbye, Hello, max_line_size }
@@ -29,10 +31,13 @@ fn is_closed(client: ClientId) -> Bool {
   shared_state.read(Shared, state => state.is_closed(client))
 }
 
-pub fn handle_connection(edit connection: listener.Connection) {
+pub fn handle_connection(edit connection: listener.Connection, tokens: config.Tokens?) {
   connection.mark_idle()
   line = connection.read_line(max_hello_size)
-  client = join(line) catch goodbye { return connection.send(goodbye.line()) }
+  client = join(connection.socket, line, tokens) catch goodbye {
+    return connection.send(goodbye.line())
+  }
+
   member = Member { client }
 
   // Someone may look at one stop for hours. TCP keepalive drops a client that has vanished.
@@ -48,9 +53,19 @@ pub fn handle_connection(edit connection: listener.Connection) {
   if ending is some(reason) { fail reason }
 }
 
-fn join(line: [u8]) -> ClientId fails Goodbye {
+fn join(socket: net.Conn, line: [u8], tokens: config.Tokens?) -> ClientId fails Goodbye {
   hello = json.decode_strict<Hello>(line) catch e { fail messages.bad_message(e) }
+  if tokens is some(known) { check_token(socket, hello, known) }
   shared_state.change(Shared, (state, tx) => state.join(edit tx, hello))
+}
+
+fn check_token(socket: net.Conn, hello: Hello, tokens: config.Tokens) fails Goodbye {
+  token = hello.token() else fail Goodbye { reason: :bad_token }
+  match auth_throttle.verify_token_text(socket, token, tokens) {
+    :valid(_) => {}
+    :invalid => fail Goodbye { reason: :bad_token }
+    :try_later => fail Goodbye { reason: :try_later }
+  }
 }
 
 // Returns why the connection ended, or none if the hub closed it.
