@@ -1,0 +1,141 @@
+// Runs the built relay on real sockets, at the largest sizes that PROTOCOL.md allows, and logs how
+// long each part takes. The program's path is in PROGRAM, and a free port in PORT.
+import exec
+import net
+import settings
+import server/listener
+
+const tool_count = 16
+const breakpoints_per_tool = 1000
+const questions_per_tool = 32
+const max_line_size = 1 << 20
+const silent_stops = 5000
+const resume = `{"type":"resume"}`
+
+type Client { _socket: net.Conn, connection: listener.Connection }
+
+fn connect(port: net.Port, hello: Str) -> Client {
+  socket = net.connect("127.0.0.1", port)
+  connection = listener.wrap_outgoing(socket.id(), 60s)
+  var client = Client { _socket: socket, connection }
+  client.send(hello)
+  client
+}
+
+fn Client.send(edit self, line: Str) {
+  @connection.send("{line}\n")
+  @connection.flush()
+}
+
+// Reads a line, which has to begin with `start`.
+fn Client.receive(edit self, start: Str) -> Text {
+  line = @connection.read_line(16 * max_line_size).utf8_lossy()
+  if not line.starts_with(start) { panic("wanted {start}, but got {line.first_bytes(200)}") }
+  line
+}
+
+fn Client.skip(edit self, count: Int, kind: Str) {
+  for _ in 0..count { _ = @receive("\{\"type\":\"{kind}\"") }
+}
+
+fn place(line: Int) -> Text { "\"at\":\{\"file\":\"{"f".repeat(512)}\",\"line\":{line}}" }
+
+// Makes a line of the largest size, by putting a long string between `start` and `end`.
+fn longest(start: Str, end: Str) -> Text {
+  "{start}\"{"x".repeat(max_line_size - start.size - end.size - 2)}\"{end}"
+}
+
+fn timed<E>(part: Str, run: fn() fails E) {
+  start = Clock.monotonic()
+  run()
+  Log.line("{part}: {Clock.monotonic() - start}")
+}
+
+// Every tool has a breakpoint at line 1, and its others are at places of their own.
+fn set_breakpoints(edit tools: List<Client>) {
+  when = "gold > 5".pad_end(1000)
+  for index, edit tool in tools {
+    for number in 0..breakpoints_per_tool {
+      line = if number == 0 { 1 } else { 1 + index * breakpoints_per_tool + number }
+      tool.send("\{\"id\":1,\"type\":\"set\",{place(line)},\"when\":\"{when}\"}")
+    }
+
+    tool.skip(breakpoints_per_tool, "ok")
+  }
+}
+
+fn start_game(port: net.Port, edit tools: List<Client>) -> Client {
+  var game = connect(port, `{"type":"game","name":"Lantern"}`)
+  for _ in 0..1 + tool_count * (breakpoints_per_tool - 1) {
+    game.send(game.receive(`{"type":"set"`).replace(`"set"`, `"unfit","reason":"gone"`))
+  }
+
+  _ = game.receive(resume)
+  for edit tool in tools {
+    tool.skip(1, "game_joined")
+    tool.skip(breakpoints_per_tool, "unfit")
+    tool.send(`{"id":2,"type":"list"}`)
+    listing = tool.receive(`{"type":"breakpoints"`)
+    if listing.count(`"state":"unfit"`) != breakpoints_per_tool { panic("a breakpoint is missing") }
+  }
+
+  game
+}
+
+// The game writes large answers without reading, while large questions wait for it.
+fn cross_questions(edit game: Client, edit tools: List<Client>) {
+  for _ in 0..questions_per_tool { tools[0].send(`{"id":3,"type":"ask","body":0}`) }
+  game.skip(questions_per_tool, "ask")
+  for _ in 0..7 { tools[1].send(longest(`{"id":4,"type":"ask","body":`, "}")) }
+  for id in 1..=questions_per_tool {
+    game.send(longest("\{\"type\":\"answer\",\"id\":{id},\"body\":", "}"))
+  }
+
+  tools[0].skip(questions_per_tool, "answer")
+  game.skip(7, "ask")
+}
+
+fn stop_at_line_1() -> Text {
+  `{"type":"stopped","cause":"breakpoint",` + place(1) + `,"variables":`
+}
+
+fn pass_silent_stops(edit game: Client) {
+  for _ in 0..silent_stops {
+    game.send(stop_at_line_1() + `{"gold":0}}`)
+    _ = game.receive(resume)
+  }
+}
+
+fn hold_and_leave(edit game: Client, edit tools: List<Client>) {
+  game.send(longest(stop_at_line_1() + `{"gold":9,"scene":`, "}}"))
+  for edit tool in tools {
+    tool.skip(1, "holders")
+    tool.skip(1, "stopped")
+  }
+
+  tools.clear()
+  game.skip(1 + tool_count * (breakpoints_per_tool - 1), "clear")
+  _ = game.receive(resume)
+}
+
+fn main() {
+  program = Env.get("PROGRAM") else panic("PROGRAM isn't set")
+  port = settings.port("PORT") else panic("PORT isn't set")
+  command = exec.any_program(program, ["--listen", "127.0.0.1:{port}"])
+  :started(relay) = exec.start(command, exec.Start { output: :pipe, error: :inherit })
+    else panic("the relay didn't start")
+  if Exec.stream(relay, :output)?.next() is none { panic("the relay didn't start") }
+
+  var tools = List<Client>()
+  for _ in 0..tool_count { tools.push(connect(port, `{"type":"tool","name":"ann"}`)) }
+  for edit tool in tools { tool.skip(1, "welcome") }
+
+  timed("setting every breakpoint", () => set_breakpoints(edit tools))
+  var game = start_game(port, edit tools)
+  timed("the largest questions and answers", () => cross_questions(edit game, edit tools))
+  timed("{silent_stops} silent stops", () => pass_silent_stops(edit game))
+  timed("the largest stop, and leaving", () => hold_and_leave(edit game, edit tools))
+
+  if exec.stop(relay, :term, 10s) is not :exited(0) { panic("the relay didn't stop cleanly") }
+  _ = game.receive(`{"type":"goodbye","reason":"shutting_down"}`)
+}
