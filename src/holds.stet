@@ -12,10 +12,24 @@ pub type Holds {
   pub readonly holders: Set<ClientId> = Set(),
   pub readonly steppers: Set<ClientId> = Set(),  // They've let go, and will hold the next stop.
 }
+  // The game is never left stopped with nobody holding it.
+  claim if @phase == :stopped { not @holders.is_empty() }
+  // Nor is it left running while somebody is.
+  claim if @phase == :running { @holders.is_empty() }
 
 pub fn Holds.new() -> Holds { Holds {} }
 
 pub fn Holds.hold(edit self, tool: ClientId) -> Move? {
+  claim every other: ClientId {
+    @holders.has(other) == (other == tool or (old @holders).has(other))
+  }
+
+  claim if old @phase == :running {
+    result == :pause and @phase == :pausing
+  } else {
+    result is none and @phase == old @phase
+  }
+
   @holders.add(tool)
   @steppers.swap_remove(tool)
   if @phase != :running { return none }
@@ -25,6 +39,13 @@ pub fn Holds.hold(edit self, tool: ClientId) -> Move? {
 
 // With `wants_step`, the game will only go as far as its next line.
 pub fn Holds.let_go(edit self, tool: ClientId, wants_step: Bool) -> Move? {
+  claim every other: ClientId {
+    @holders.has(other) == (other != tool and (old @holders).has(other))
+  }
+
+  claim (result is some(:resume | :step)) == (old @phase == :stopped and @holders.is_empty())
+  claim result != :pause
+
   @holders.swap_remove(tool)
   if wants_step { @steppers.add(tool) } else { @steppers.swap_remove(tool) }
   if @phase != :stopped or not @holders.is_empty() { return none }
@@ -34,6 +55,13 @@ pub fn Holds.let_go(edit self, tool: ClientId, wants_step: Bool) -> Move? {
 
 // The game has stopped, and `interested` are the tools whose breakpoints it met.
 pub fn Holds.stop(edit self, interested: [ClientId]) -> Move? {
+  claim every tool: ClientId {
+    @holders.has(tool)
+      == (interested.has(tool) or (old @holders).has(tool) or (old @steppers).has(tool))
+  }
+
+  claim if @holders.is_empty() { result == :resume } else { result is none and @phase == :stopped }
+
   @holders.extend(interested)
   @holders.add_all(@steppers)
   @steppers = Set()

@@ -29,6 +29,7 @@ pub type Relay {
   questions: Questions = Questions.new(),
   letters: List<Letter> = [],
 }
+  claim if @game is none { @holds.holders.is_empty() }
 
 pub fn Relay.new() -> Relay { Relay {} }
 
@@ -72,6 +73,8 @@ fn Relay.obey(edit self, tool: ClientId, id: Int, command: Command) fails Refusa
 }
 
 pub fn Relay.handle_report(edit self, report: Report) {
+  proved require @game is not none
+
   match report {
     :answer(answer) => @pass_on_answer(answer)
     :installed(installed) => @record_fit(installed.at, :installed)
@@ -120,15 +123,15 @@ fn Relay.add_game(edit self, client: ClientId, hello: GameHello) fails Goodbye {
 }
 
 fn Relay.remove_game(edit self) {
+  holder_count = @holds.holders.size
+  @holds = Holds.new()
+  @stop = none
   @game = none
   @breakpoints.forget_fits()
   for asker in @questions.abandon() {
     @reject(asker.tool, Rejection { id: asker.id, reason: :no_game })
   }
 
-  holder_count = @holds.holders.size
-  @holds = Holds.new()
-  @stop = none
   @announce_holders(holder_count)
   @tell_everyone(:game_left)
 }
@@ -205,6 +208,15 @@ fn Relay.let_go(edit self, tool: ClientId, wants_step: Bool) {
 }
 
 fn Relay.judge_stop(edit self, stop: Stop) {
+  proved require @game is not none
+
+  // If nobody holds this stop, the only letter is the one that resumes the game.
+  claim if @holds.holders.is_empty() and old @stop is none and @game is some(game) {
+    @letters.size == old @letters.size + 1
+      and @letters.last() is some(:to_game(client, :resume))
+      and client == game.client
+  }
+
   var hits = Map<ClientId, Hit>()
   if stop.cause == :breakpoint and stop.at is some(place) {
     hits = @breakpoints.reach(place, stop.variables)
@@ -224,6 +236,8 @@ fn Relay.judge_stop(edit self, stop: Stop) {
 }
 
 fn Relay.make(edit self, move: Move?) {
+  proved require if move is some(:resume | :step) { @holds.holders.is_empty() }
+
   match move {
     none => return
     some(:pause) => @order(:pause)
@@ -247,6 +261,14 @@ fn Relay.holders_notice(self) -> Notice {
 
 // Every order to the game goes through here. With no game, there's nobody to tell.
 fn Relay.order(edit self, take order: Order) {
+  // The game doesn't move while anyone is holding it.
+  proved require if order is :resume | :step { @holds.holders.is_empty() }
+
+  // The game doesn't lose a breakpoint that any tool still has.
+  proved require if order is :clear(unwanted) {
+    every tool: ClientId { not @breakpoints.has(tool, unwanted.at) }
+  }
+
   if @game is some(game) { @letters.push(:to_game(game.client, order)) }
 }
 
