@@ -15,6 +15,19 @@ pub fn Breakpoints.new() -> Breakpoints { Breakpoints {} }
 
 pub fn Breakpoints.visit_tables(edit self, edit visitor: Visitor) { @sites.visit(edit visitor) }
 
+// A tool's breakpoint at a place, with its condition and its count.
+pub spec fn Breakpoints.trigger(self, tool: ClientId, place: Place) -> Trigger? {
+  site = try @sites.get(place)
+  site.triggers.get(tool)
+}
+
+// Whether the two are the same for every tool but this one.
+pub spec fn same_for_others(a: Breakpoints, b: Breakpoints, tool: ClientId) -> Bool {
+  every other: ClientId, place: Place {
+    other == tool or identical(a.trigger(other, place), b.trigger(other, place))
+  }
+}
+
 pub fn Breakpoints.has(self, tool: ClientId, place: Place) -> Bool {
   @sites.get(place) is some(site) and site.triggers.has(tool)
 }
@@ -52,12 +65,18 @@ pub fn Breakpoints.has_room(self, tool: ClientId, place: Place) -> Bool {
 
 // Replaces any breakpoint that the tool has there.
 pub fn Breakpoints.set(edit self, tool: ClientId, place: Place, take trigger: Trigger) {
+  claim identical(@trigger(tool, place), some(trigger))
+  claim same_for_others(self, old self, tool)
+
   var site = @sites.get(place) else Site {}
   site.triggers[tool] = trigger
   @sites.put(place, site)
 }
 
 pub fn Breakpoints.clear(edit self, tool: ClientId, place: Place) {
+  claim not @has(tool, place)
+  claim same_for_others(self, old self, tool)
+
   var site = copy (@sites.get(place) else return)
   site.triggers.swap_remove(tool)
   if site.triggers.is_empty() { @sites.remove(place) } else { @sites.put(place, site) }

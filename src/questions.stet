@@ -8,11 +8,17 @@ pub const max_per_tool = 32
 pub data Asker { tool: ClientId, id: Int }
 
 pub type Questions { pub readonly waiting: Map<Int, Asker> = Map(), last_number: Int = 0 }
+  claim every number, _ in @waiting { number <= @last_number }
+  claim every method { @last_number >= old @last_number }
 
 pub fn Questions.new() -> Questions { Questions {} }
 
 // Returns the question's number, or none if the tool has too many waiting.
 pub fn Questions.ask(edit self, asker: Asker) -> Int? {
+  // No number is used twice, so a late answer can't be taken for the answer to a newer question.
+  claim if result is some(number) { old @last_number < number and @waiting.get(number) == asker }
+  claim every number, other in old @waiting { @waiting.get(number) == other }
+
   if @waiting.count((_, other) => other.tool == asker.tool) >= max_per_tool { return none }
   @last_number += 1
   @waiting[@last_number] = asker
@@ -20,7 +26,14 @@ pub fn Questions.ask(edit self, asker: Asker) -> Int? {
 }
 
 // Returns who is waiting for this answer, if anyone still is.
-pub fn Questions.answer(edit self, number: Int) -> Asker? { @waiting.swap_remove(number) }
+pub fn Questions.answer(edit self, number: Int) -> Asker? {
+  claim result == (old @waiting).get(number) and not @waiting.has(number)
+  claim every other: Int {
+    other == number or @waiting.get(other) == (old @waiting).get(other)
+  }
+
+  @waiting.swap_remove(number)
+}
 
 pub fn Questions.forget_tool(edit self, tool: ClientId) {
   @waiting.retain((_, asker) => asker.tool != tool)

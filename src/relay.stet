@@ -2,7 +2,7 @@
 // to deliver. Nothing here waits or touches a socket.
 import format { Flat }
 import shared_state { Visitor }
-import ./breakpoints { Breakpoints }
+import ./breakpoints { Breakpoints, same_for_others }
 import ./holds { Holds, Move }
 import ./messages {
   At, ClientId, Command, Done, Fit, GameHello, GameName, Goodbye, Hello, Hit, Holders, Listing,
@@ -31,6 +31,13 @@ pub type Relay {
 }
   claim if @game is none { @holds.holders.is_empty() }
 
+// Whether every tool but this one still has the same breakpoints, and the same hold or none.
+spec fn spares_others(before: Relay, after: Relay, tool: ClientId) -> Bool {
+  same_for_others(after.breakpoints, before.breakpoints, tool) and every other: ClientId {
+    other == tool or after.holds.holders.has(other) == before.holds.holders.has(other)
+  }
+}
+
 pub fn Relay.new() -> Relay { Relay {} }
 
 pub fn Relay.visit_tables(edit self, edit visitor: Visitor) {
@@ -47,6 +54,9 @@ pub fn Relay.join(edit self, client: ClientId, hello: Hello) fails Goodbye {
 }
 
 pub fn Relay.leave(edit self, client: ClientId) {
+  claim not @holds.holders.has(client)
+  claim if not (old self).is_game(client) { spares_others(old self, self, client) }
+
   if @is_game(client) { @remove_game() } else { @remove_tool(client) }
 }
 
@@ -55,6 +65,8 @@ pub fn Relay.game_client(self) -> ClientId? { @game?.client }
 pub fn Relay.is_game(self, client: ClientId) -> Bool { @game_client() == client }
 
 pub fn Relay.handle_request(edit self, tool: ClientId, request: Request) {
+  claim spares_others(old self, self, tool)
+
   id = request.id
   @obey(tool, id, request.command.value) catch reason { @reject(tool, Rejection { id, reason }) }
 }
@@ -74,6 +86,9 @@ fn Relay.obey(edit self, tool: ClientId, id: Int, command: Command) fails Refusa
 
 pub fn Relay.handle_report(edit self, report: Report) {
   proved require @game is not none
+
+  // Nothing that the game reports takes a hold away.
+  claim every tool in old @holds.holders { @holds.holders.has(tool) }
 
   match report {
     :answer(answer) => @pass_on_answer(answer)
