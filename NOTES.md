@@ -21,3 +21,14 @@
 6. The answer to my question comes to me, and to nobody else.
 7. After a restart, all my breakpoints are back before the game runs, and I'm told of each one that
    no longer fits.
+
+## Other rules that a user would notice
+- A hold has no time limit. A tool that stays connected and keeps reading can hold the game all day.
+- A tool that reconnects is a new tool, and has to set its breakpoints again.
+- A breakpoint is a line number, and doesn't follow its text. If an edit moves the text and the game
+  still accepts that line, nothing is reported.
+- Hit counts can still be listed after the game has left, until the next one joins.
+- A pause or a step that ends on a line with a breakpoint is a hit only if the game gives
+  `breakpoint` as its cause.
+- Any valid token lets a client join under any name, as a tool or as the game.
+- Without TOKENS, the relay refuses to start on anything but a loopback address, and exits with 2.

@@ -140,6 +140,7 @@ one joins.
 | Breakpoints of one tool | 1,000 |
 | Unanswered questions of one tool | 32 |
 | A line sent to the relay | 1 MiB, or 4 KiB for the first |
+| Nesting in a line | About 10,000 levels |
 | A name, a file's name, a condition | 100, 512 and 1,000 bytes. A file's name has no control characters |
 | The `reason` of an `unfit` | 1,000 bytes, and a longer one is cut there |
 | Output that a client has yet to read | 64 MiB. The game is busy from 8 MiB |
