@@ -9,6 +9,9 @@ const line_count = 3
 // One of the model's breakpoints. With `least_gold`, its condition is that there's that much gold.
 data Mark { tool: ClientId, line: Int, least_gold: Int?, skip: Size, interval: Int, hits: Int = 0 }
 
+// A question that's waiting for its answer. No two in a session have the same `topic`.
+data Asked { tool: ClientId, id: Int, topic: Int }
+
 // A game that keeps to PROTOCOL.md.
 data FakeGame {
   client: ClientId,
@@ -17,6 +20,7 @@ data FakeGame {
   is_stopped: Bool = true,
   must_stop: Cause? = none,
   unread: Deque<Order> = Deque(),
+  questions: List<Parcel> = [],
   unsent: Deque<(Report, Int)> = Deque(),  // Each is with the gold that the game had then.
 }
 
@@ -24,6 +28,7 @@ data Session {
   relay: Relay = Relay.new(),
   rng: random.Rng,
   last_client: ClientId = 0,
+  last_topic: Int = 0,
   game: FakeGame? = none,
 
   // The model.
@@ -32,7 +37,7 @@ data Session {
   holders: Set<ClientId> = Set(),
   steppers: Set<ClientId> = Set(),
   is_stop_shown: Bool = false,
-  unanswered: List<ClientId> = [],
+  unanswered: List<Asked> = [],
 
   // What each tool was last told of each line in this run: whether it's installed.
   told: Map<(ClientId, Int), Bool> = Map(),
@@ -53,11 +58,22 @@ fn FakeGame.read_order(edit self) {
       @unsent.push_back((:installed(wanted), 0))
     }
     :clear(unwanted) => _ = @installed.swap_remove(unwanted.at.line)
-    :ask(question) => @unsent.push_back((:answer(question), 0))
+    :ask(question) => @questions.push(question)
     :pause => if not @is_stopped { @must_stop = :pause }
     :resume => @go(none)
     :step => @go(:step)
   }
+}
+
+// Answers any one of the questions that it has read, by putting its body in brackets.
+fn FakeGame.answer(edit self, pick: Size) {
+  if @questions.is_empty() { return }
+  question = @questions.remove(pick % @questions.size)
+  @unsent.push_back((:answer(Parcel { id: question.id, body: raw("[{question.body.text()}]") }), 0))
+}
+
+fn FakeGame.is_idle(self) -> Bool {
+  @unread.is_empty() and @questions.is_empty() and @unsent.is_empty() and @must_stop is none
 }
 
 fn FakeGame.go(edit self, must_stop: Cause?) {
@@ -112,16 +128,44 @@ fn Session.deliver_notice(edit self, tool: ClientId, notice: Notice) {
     :installed(installed) => @told[(tool, installed.at.line)] = true
     :unfit(unfit) => @told[(tool, unfit.at.line)] = false
     :answer(answer) => {
-      expect answer.body.text() == "{tool}"
-      @unanswered.remove(@unanswered.find(tool) else panic("an answer to no question"))
+      index = @unanswered.find_where(asked => answer.body.text() == "[{asked.topic}]")
+        else panic("an answer to no question")
+      asked = @unanswered.remove(index)
+      expect asked.tool == tool and asked.id == answer.id
     }
     else => {}
   }
 }
 
-fn Session.request(edit self, tool: ClientId, take command: Command) {
-  @relay.handle_request(tool, Request { id: 1, command: Flat(command) })
-  _ = @deliver()
+// Picks out the notices that reply to a request.
+fn replies(notices: [(ClientId, Notice)]) -> List<(ClientId, Notice)> {
+  notices.filter(((_, notice)) => notice is :ok(_) | :error(_) | :answer(_) | :breakpoints(_))
+}
+
+// There are few ids, so that they collide with each other and with the relay's own numbers.
+fn Session.pick_id(edit self) -> Int { @rng.below(8) - 1 }
+
+// Returns the replies that anyone gets.
+fn Session.send(
+  edit self,
+  tool: ClientId,
+  id: Int,
+  take command: Command,
+) -> List<(ClientId, Notice)> {
+  @relay.handle_request(tool, Request { id, command: Flat(command) })
+  replies(@deliver())
+}
+
+// Sends a request whose only reply has to be this refusal, or else `ok`.
+fn Session.request(edit self, tool: ClientId, take command: Command, refusal: Refusal? = none) {
+  id = @pick_id()
+  reply: Notice = if refusal is some(reason) {
+    :error(Rejection { id, reason })
+  } else {
+    :ok(Done { id })
+  }
+
+  expect @send(tool, id, command) == [(tool, reply)]
 }
 
 fn Session.unmark(edit self, tool: ClientId, line: Int) {
@@ -143,10 +187,29 @@ fn Session.tool_sets(edit self, tool: ClientId, line: Int) {
   @request(tool, :set(Wanted { at: place(line), when, skip: mark.skip, interval: mark.interval }))
 }
 
+fn Session.tool_clears(edit self, tool: ClientId, line: Int) {
+  is_set = @marks.any(mark => mark.tool == tool and mark.line == line)
+  @unmark(tool, line)
+  @request(tool, :clear(At { at: place(line) }), if is_set { none } else { :no_breakpoint })
+}
+
+fn Session.tool_asks(edit self, tool: ClientId) {
+  @last_topic += 1
+  command: Command = :ask(Question { body: raw("{@last_topic}") })
+  if @game is none { return @request(tool, command, :no_game) }
+  if @unanswered.count(asked => asked.tool == tool) == 32 {
+    return @request(tool, command, :too_many)
+  }
+
+  id = @pick_id()
+  @unanswered.push(Asked { tool, id, topic: @last_topic })
+  expect @send(tool, id, command).is_empty()
+}
+
 fn Session.tool_leaves(edit self, tool: ClientId) {
   @tools.retain(other => other != tool)
   @marks.retain(mark => mark.tool != tool)
-  @unanswered.retain(other => other != tool)
+  @unanswered.retain(asked => asked.tool != tool)
   @let_go(tool)
   @relay.leave(tool)
   _ = @deliver()
@@ -163,32 +226,23 @@ fn Session.tool_acts(edit self) {
 
   tool = @tools[@rng.below(@tools.size)]
   line = 1 + @rng.below(line_count)
-  match @rng.below(16) {
+  match @rng.below(17) {
     0 => @tool_leaves(tool)
     1..=3 => @tool_sets(tool, line)
-    4 => {
-      @unmark(tool, line)
-      @request(tool, :clear(At { at: place(line) }))
-    }
-    5 => {
-      if @game is not none and @unanswered.count(each => each == tool) < 32 {
-        @unanswered.push(tool)
-      }
-
-      @request(tool, :ask(Question { body: raw("{tool}") }))
-    }
-    6 => {
+    4 => @tool_clears(tool, line)
+    5 | 6 => @tool_asks(tool)
+    7 => {
       @let_go(tool)
       if @game is not none { @holders.add(tool) }
-      @request(tool, :pause)
+      @request(tool, :pause, if @game is none { :no_game } else { none })
     }
-    7 | 8 => {
+    8 | 9 => {
       if @is_stop_shown {
         @let_go(tool)
         @steppers.add(tool)
       }
 
-      @request(tool, :step(Release {}))
+      @request(tool, :step(Release {}), if @is_stop_shown { none } else { :not_stopped })
     }
     else => {
       @let_go(tool)
@@ -255,8 +309,15 @@ fn Session.end_run(edit self, restarts: Bool) {
     @relay.leave(client)
   }
 
-  refused = @deliver().filter(((_, notice)) => notice is :error(_)).map(((tool, _)) => tool)
-  expect refused.sorted() == replace(edit @unanswered, []).sorted()
+  refused = replies(@deliver())
+  expect refused.size == @unanswered.size
+  for asked in @unanswered {
+    refusal = (asked.tool, Notice.error(Rejection { id: asked.id, reason: :no_game }))
+    expect refused.count(reply => reply == refusal)
+      == @unanswered.count(other => other.tool == asked.tool and other.id == asked.id)
+  }
+
+  @unanswered = []
   if @game is some(game) {
     expect game.unread.last() == :resume
     expect @marks.all(mark => game.unread.any(order => order == :set(At { at: place(mark.line) })))
@@ -265,10 +326,10 @@ fn Session.end_run(edit self, restarts: Bool) {
 
 // Lets every message arrive, and checks that the game and the tools have ended up in agreement.
 fn Session.settle(edit self) {
-  while @game is some(game)
-      and not (game.unread.is_empty() and game.unsent.is_empty() and game.must_stop is none) {
+  while @game is some(game) and not game.is_idle() {
     if edit @game is some(running) {
       running.read_order()
+      running.answer(0)
       if running.must_stop is not none { running.run_line(1, 0) }
     }
 
@@ -288,6 +349,7 @@ test "random sessions keep to the rules" (seed: u64) {
   for _ in 0..300 {
     line = 1 + session.rng.below(line_count)
     gold = session.rng.below(4)
+    pick = session.rng.below(60)
     match session.rng.below(100) {
       0 => session.end_run(restarts: false)
       1..=3 => session.end_run(restarts: true)
@@ -295,6 +357,7 @@ test "random sessions keep to the rules" (seed: u64) {
       8..=39 => session.tool_acts()
       40..=59 => session.relay_reads_report()
       60..=79 => if edit session.game is some(game) { game.read_order() }
+      80..=82 => if edit session.game is some(game) { game.answer(pick) }
       else => if edit session.game is some(game) { game.run_line(line, gold) }
     }
   }
