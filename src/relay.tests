@@ -2,27 +2,71 @@
 // directions, and compares what everyone is told with a plain model of the rules.
 import json
 import random
-import ./messages { Cause, ToolHello }
+import ./fake_game { FakeGame, Scene, npc_names, pick_place, pick_scene, raw }
+import ./messages { Interval, ToolHello }
 
-const line_count = 3
+// One of the model's breakpoints. Its condition is met if all the clauses of any alternative are.
+data Mark {
+  tool: ClientId,
+  at: Place,
+  alternatives: List<List<Clause>>,  // With none, it has no condition.
+  skip: Size,
+  interval: Interval,
+  hits: Size = 0,
+}
 
-// One of the model's breakpoints. With `least_gold`, its condition is that there's that much gold.
-data Mark { tool: ClientId, line: Int, least_gold: Int?, skip: Size, interval: Int, hits: Int = 0 }
+type Clause = gold_from(Int) | gold_under(Int) | has_key(Bool) | npc_is(Text) | misspelled
+
+fn pick_clause(edit rng: random.Rng) -> Clause {
+  match rng.below(9) {
+    0 | 1 => :gold_from(rng.below(4))
+    2 | 3 => :gold_under(rng.below(4))
+    4 | 5 => :has_key(rng.below(2) == 0)
+    6 | 7 => :npc_is(npc_names[rng.below(2)])
+    else => :misspelled
+  }
+}
+
+fn Clause.source(self) -> Text {
+  match self {
+    :gold_from(least) => "gold >= {least}"
+    :gold_under(limit) => "{limit} > gold"
+    :has_key(wanted) => if wanted { "has_key" } else { "not has_key" }
+    :npc_is(name) => "npc.name == \"{name}\""
+    :misspelled => "glod != 0"
+  }
+}
+
+// Returns none if it can't be evaluated.
+fn Clause.is_true(self, scene: Scene) -> Bool? {
+  match self {
+    :gold_from(least) => scene.gold >= least
+    :gold_under(limit) => scene.gold < limit
+    :has_key(wanted) => scene.has_key == wanted
+    :npc_is(name) => scene.npc.name == name
+    :misspelled => none
+  }
+}
+
+fn Mark.when(self) -> Text? {
+  if @alternatives.is_empty() { return none }
+  @alternatives.map(clauses => clauses.map(clause => clause.source()).join(" and ")).join(" or ")
+}
+
+// Returns none if the condition can't be evaluated.
+fn Mark.is_met(self, scene: Scene?) -> Bool? {
+  if @alternatives.is_empty() { return true }
+  known = try scene
+  for clauses in @alternatives {
+    deciding = clauses.first_where(clause => clause.is_true(known) != true) else return true
+    if deciding.is_true(known) is none { return none }
+  }
+
+  false
+}
 
 // A question that's waiting for its answer. No two in a session have the same `topic`.
 data Asked { tool: ClientId, id: Int, topic: Int }
-
-// A game that keeps to PROTOCOL.md.
-data FakeGame {
-  client: ClientId,
-  missing_line: Int,
-  installed: Set<Int> = Set(),
-  is_stopped: Bool = true,
-  must_stop: Cause? = none,
-  unread: Deque<Order> = Deque(),
-  questions: List<Parcel> = [],
-  unsent: Deque<(Report, Int)> = Deque(),  // Each is with the gold that the game had then.
-}
 
 data Session {
   relay: Relay = Relay.new(),
@@ -37,58 +81,11 @@ data Session {
   holders: Set<ClientId> = Set(),
   steppers: Set<ClientId> = Set(),
   is_stop_shown: Bool = false,
+  last_stop: Int = 0,
   unanswered: List<Asked> = [],
 
-  // What each tool was last told of each line in this run: whether it's installed.
-  told: Map<(ClientId, Int), Bool> = Map(),
-}
-
-fn place(line: Int) -> Place { Place { file: "inn.ink", line } }
-
-fn raw(text: Str) -> json.RawJson { json.RawJson.read_json(text) else panic("it isn't JSON") }
-
-fn FakeGame.read_order(edit self) {
-  order = @unread.pop_front() else return
-  match order {
-    :set(wanted) if wanted.at.line == @missing_line => {
-      @unsent.push_back((:unfit(Unfit { at: wanted.at, reason: "gone" }), 0))
-    }
-    :set(wanted) => {
-      @installed.add(wanted.at.line)
-      @unsent.push_back((:installed(wanted), 0))
-    }
-    :clear(unwanted) => _ = @installed.swap_remove(unwanted.at.line)
-    :ask(question) => @questions.push(question)
-    :pause => if not @is_stopped { @must_stop = :pause }
-    :resume => @go(none)
-    :step => @go(:step)
-  }
-}
-
-// Answers any one of the questions that it has read, by putting its body in brackets.
-fn FakeGame.answer(edit self, pick: Size) {
-  if @questions.is_empty() { return }
-  question = @questions.remove(pick % @questions.size)
-  @unsent.push_back((:answer(Parcel { id: question.id, body: raw("[{question.body.text()}]") }), 0))
-}
-
-fn FakeGame.is_idle(self) -> Bool {
-  @unread.is_empty() and @questions.is_empty() and @unsent.is_empty() and @must_stop is none
-}
-
-fn FakeGame.go(edit self, must_stop: Cause?) {
-  expect @is_stopped
-  @is_stopped = false
-  @must_stop = must_stop
-}
-
-fn FakeGame.run_line(edit self, line: Int, gold: Int) {
-  if @is_stopped { return }
-  cause: Cause = if @installed.has(line) { :breakpoint } else { @must_stop else return }
-  @is_stopped = true
-  @must_stop = none
-  stop = Stop { cause, at: place(line), variables: raw("\{\"gold\":{gold}}") }
-  @unsent.push_back((:stopped(stop), gold))
+  // What each tool was last told of each place in this run: whether it's installed.
+  told: Map<(ClientId, Place), Bool> = Map(),
 }
 
 // Hands out the relay's letters, checks each against the model, and returns the tools' notices.
@@ -109,7 +106,7 @@ fn Session.deliver(edit self) -> List<(ClientId, Notice)> {
 }
 
 fn Session.deliver_order(edit self, client: ClientId, order: Order) {
-  if order is :clear(unwanted) { expect @marks.all(mark => mark.line != unwanted.at.line) }
+  if order is :clear(unwanted) { expect @marks.all(mark => mark.at != unwanted.at) }
   if order is :resume | :step {
     expect @holders.is_empty()
     expect (order is :step) == not @steppers.is_empty()
@@ -125,8 +122,9 @@ fn Session.deliver_notice(edit self, tool: ClientId, notice: Notice) {
   expect @tools.has(tool)
   match notice {
     :holders(holders) => expect Set.of(holders.tools.map(each => each.tool)) == @holders
-    :installed(installed) => @told[(tool, installed.at.line)] = true
-    :unfit(unfit) => @told[(tool, unfit.at.line)] = false
+    :installed(installed) => @told[(tool, installed.at)] = true
+    :unfit(unfit) => @told[(tool, unfit.at)] = false
+    :stopped(stopped) => expect stopped.stop == @last_stop
     :answer(answer) => {
       index = @unanswered.find_where(asked => answer.body.text() == "[{asked.topic}]")
         else panic("an answer to no question")
@@ -168,9 +166,9 @@ fn Session.request(edit self, tool: ClientId, take command: Command, refusal: Re
   expect @send(tool, id, command) == [(tool, reply)]
 }
 
-fn Session.unmark(edit self, tool: ClientId, line: Int) {
-  @marks.retain(mark => mark.tool != tool or mark.line != line)
-  @told.swap_remove((tool, line))
+fn Session.unmark(edit self, tool: ClientId, at: Place) {
+  @marks.retain(mark => mark.tool != tool or mark.at != at)
+  @told.swap_remove((tool, at))
 }
 
 fn Session.let_go(edit self, tool: ClientId) {
@@ -178,19 +176,65 @@ fn Session.let_go(edit self, tool: ClientId) {
   @steppers.swap_remove(tool)
 }
 
-fn Session.tool_sets(edit self, tool: ClientId, line: Int) {
-  least_gold: Int? = if @rng.below(2) == 0 { none } else { @rng.below(4) }
-  mark = Mark { tool, line, least_gold, skip: @rng.below(2), interval: 1 + @rng.below(2) }
-  @unmark(tool, line)
+fn Session.tool_sets(edit self, tool: ClientId, at: Place) {
+  if @rng.below(10) == 0 {
+    // Any breakpoint that the tool has there stays as it was.
+    [(replied_to, :error(rejection))] = @send(tool, 9, :set(Wanted { at, when: "gold >" }))
+      else panic("a malformed condition wasn't refused")
+    expect replied_to == tool and rejection.id == 9 and rejection.reason == :bad_condition
+    return
+  }
+
+  var mark = Mark { tool, at, alternatives: [], skip: @rng.below(2), interval: 1 + @rng.below(2) }
+  for _ in 0..@rng.below(3) {
+    var clauses = List<Clause>()
+    for _ in 0..=@rng.below(2) { clauses.push(pick_clause(edit @rng)) }
+    mark.alternatives.push(clauses)
+  }
+
+  @unmark(tool, at)
   @marks.push(mark)
-  when = least_gold.map(gold => "gold >= {gold}")
-  @request(tool, :set(Wanted { at: place(line), when, skip: mark.skip, interval: mark.interval }))
+  @request(tool, :set(Wanted { at, when: mark.when(), skip: mark.skip, interval: mark.interval }))
 }
 
-fn Session.tool_clears(edit self, tool: ClientId, line: Int) {
-  is_set = @marks.any(mark => mark.tool == tool and mark.line == line)
-  @unmark(tool, line)
-  @request(tool, :clear(At { at: place(line) }), if is_set { none } else { :no_breakpoint })
+fn Session.tool_clears(edit self, tool: ClientId, at: Place) {
+  is_set = @marks.any(mark => mark.tool == tool and mark.at == at)
+  @unmark(tool, at)
+  @request(tool, :clear(At { at }), if is_set { none } else { :no_breakpoint })
+}
+
+fn Session.tool_lists(edit self, tool: ClientId) {
+  id = @pick_id()
+  [(replied_to, :breakpoints(listing))] = @send(tool, id, :list) else panic("there's no list")
+  expect replied_to == tool and listing.id == id
+  marks = @marks.filter(mark => mark.tool == tool).sorted_by(mark => mark.at)
+  expect listing.breakpoints.map(each => (each.at, each.when, each.skip, each.interval, each.hits))
+    == marks.map(mark => (mark.at, mark.when(), mark.skip, mark.interval, mark.hits))
+  for listed in listing.breakpoints {
+    expect listed.state == match @told.get((tool, listed.at)) {
+      none => :pending
+      some(is_installed) => if is_installed { :installed } else { :unfit }
+    }
+  }
+}
+
+// It may name the latest stop, whether or not the game is still there, or the one before or after.
+fn Session.tool_lets_go(edit self, tool: ClientId, wants_step: Bool) {
+  stop: Int? = match @rng.below(6) {
+    0..=2 => none
+    3 | 4 => @last_stop
+    else => @last_stop - 1 + 2 * @rng.below(2)
+  }
+
+  command: Command = if wants_step { :step(Release { stop }) } else { :resume(Release { stop }) }
+  if wants_step and not @is_stop_shown { return @request(tool, command, :not_stopped) }
+  if stop is not none and not (@is_stop_shown and stop == @last_stop) {
+    return @request(tool, command, :stale_stop)
+  }
+
+  @let_go(tool)
+  if wants_step { @steppers.add(tool) }
+  @request(tool, command)
 }
 
 fn Session.tool_asks(edit self, tool: ClientId) {
@@ -225,41 +269,36 @@ fn Session.tool_acts(edit self) {
   }
 
   tool = @tools[@rng.below(@tools.size)]
-  line = 1 + @rng.below(line_count)
-  match @rng.below(17) {
+  at = pick_place(edit @rng)
+  match @rng.below(22) {
     0 => @tool_leaves(tool)
-    1..=3 => @tool_sets(tool, line)
-    4 => @tool_clears(tool, line)
-    5 | 6 => @tool_asks(tool)
-    7 => {
+    1..=6 => @tool_sets(tool, at)
+    7 => @tool_clears(tool, at)
+    8 => @tool_lists(tool)
+    9 | 10 => @tool_asks(tool)
+    11 => {
       @let_go(tool)
       if @game is not none { @holders.add(tool) }
       @request(tool, :pause, if @game is none { :no_game } else { none })
     }
-    8 | 9 => {
-      if @is_stop_shown {
-        @let_go(tool)
-        @steppers.add(tool)
-      }
-
-      @request(tool, :step(Release {}), if @is_stop_shown { none } else { :not_stopped })
-    }
-    else => {
-      @let_go(tool)
-      @request(tool, :resume(Release {}))
-    }
+    12 | 13 => @tool_lets_go(tool, wants_step: true)
+    else => @tool_lets_go(tool, wants_step: false)
   }
 }
 
-// Returns each tool whose breakpoint stops the game here, with its count of hits.
-fn Session.count_hits(edit self, line: Int, gold: Int) -> Map<ClientId, Int> {
-  var due = Map<ClientId, Int>()
+// Returns each tool whose breakpoint stops the game here, with its count of hits, and whether
+// that's because its condition can't be evaluated.
+fn Session.count_hits(edit self, at: Place, scene: Scene?) -> Map<ClientId, (Int, Bool)> {
+  var due = Map<ClientId, (Int, Bool)>()
   for edit mark in @marks {
-    if mark.line != line or (mark.least_gold is some(least) and gold < least) { continue }
+    if mark.at != at { continue }
+    is_met = mark.is_met(scene)
+    if is_met is none { due[mark.tool] = (mark.hits, true) }
+    if is_met != true { continue }
     mark.hits += 1
     var next_stop = mark.skip + mark.interval
     while next_stop < mark.hits { next_stop += mark.interval }
-    if next_stop == mark.hits { due[mark.tool] = mark.hits }
+    if next_stop == mark.hits { due[mark.tool] = (mark.hits, false) }
   }
 
   due
@@ -267,25 +306,30 @@ fn Session.count_hits(edit self, line: Int, gold: Int) -> Map<ClientId, Int> {
 
 fn Session.relay_reads_report(edit self) {
   edit game = @game else return
-  (report, gold) = game.unsent.pop_front() else return
+  report = game.unsent.pop_front() else return
   @relay.handle_report(report)
   :stopped(stop) = report else {
     _ = @deliver()
     return
   }
 
-  var due = Map<ClientId, Int>()
-  if stop.cause == :breakpoint and stop.at is some(at) { due = @count_hits(at.line, gold) }
+  var due = Map<ClientId, (Int, Bool)>()
+  if stop.cause == :breakpoint and stop.at is some(at) {
+    due = @count_hits(at, stop.variables.map(sent => json.decode<Scene>(sent.text())))
+  }
+
   @holders.extend(due.keys() + @steppers.keys())
   @steppers = Set()
   @is_stop_shown = not @holders.is_empty()
+  if @is_stop_shown { @last_stop += 1 }
 
   notices = @deliver()
   if not @is_stop_shown { expect notices.is_empty() }
   var shown = List<ClientId>()
   for (tool, notice) in notices {
     :stopped(stopped) = notice else continue
-    expect stopped.hit?.hits == due.get(tool)
+    expect stopped.details.value == stop
+    expect stopped.hit.map(hit => (hit.hits, hit.problem is not none)) == due.get(tool)
     shown.push(tool)
   }
 
@@ -302,7 +346,7 @@ fn Session.end_run(edit self, restarts: Bool) {
   @told = Map()
   if restarts {
     @last_client += 1
-    @game = FakeGame { client: @last_client, missing_line: @rng.below(line_count + 3) }
+    @game = FakeGame { client: @last_client, missing: pick_place(edit @rng) }
     for edit mark in @marks { mark.hits = 0 }
     @relay.join(@last_client, :game(GameHello { name: "Lantern", replace: true }))
   } else if old_client is some(client) {
@@ -320,7 +364,7 @@ fn Session.end_run(edit self, restarts: Bool) {
   @unanswered = []
   if @game is some(game) {
     expect game.unread.last() == :resume
-    expect @marks.all(mark => game.unread.any(order => order == :set(At { at: place(mark.line) })))
+    expect @marks.all(mark => game.unread.any(order => order == :set(At { at: mark.at })))
   }
 }
 
@@ -330,7 +374,7 @@ fn Session.settle(edit self) {
     if edit @game is some(running) {
       running.read_order()
       running.answer(0)
-      if running.must_stop is not none { running.run_line(1, 0) }
+      if running.must_stop is not none { running.run_line(pick_place(edit @rng), none) }
     }
 
     @relay_reads_report()
@@ -338,17 +382,16 @@ fn Session.settle(edit self) {
 
   game = @game else return
   expect game.is_stopped == not @holders.is_empty()
-  expect game.installed
-    == Set.of(@marks.map(mark => mark.line).filter(line => line != game.missing_line))
-  expect @marks.all(mark => @told.get((mark.tool, mark.line)) == (mark.line != game.missing_line))
+  expect game.installed == Set.of(@marks.map(mark => mark.at).filter(at => at != game.missing))
+  expect @marks.all(mark => @told.get((mark.tool, mark.at)) == (mark.at != game.missing))
   expect @unanswered.is_empty()
 }
 
 test "random sessions keep to the rules" (seed: u64) {
   var session = Session { rng: random.new(seed) }
-  for _ in 0..300 {
-    line = 1 + session.rng.below(line_count)
-    gold = session.rng.below(4)
+  for _ in 0..600 {
+    at = pick_place(edit session.rng)
+    scene = pick_scene(edit session.rng)
     pick = session.rng.below(60)
     match session.rng.below(100) {
       0 => session.end_run(restarts: false)
@@ -358,7 +401,7 @@ test "random sessions keep to the rules" (seed: u64) {
       40..=59 => session.relay_reads_report()
       60..=79 => if edit session.game is some(game) { game.read_order() }
       80..=82 => if edit session.game is some(game) { game.answer(pick) }
-      else => if edit session.game is some(game) { game.run_line(line, gold) }
+      else => if edit session.game is some(game) { game.run_line(at, scene) }
     }
   }
 
