@@ -34,6 +34,9 @@ fn Hub.visit_tables(edit self, edit visitor: Visitor) {
   @outboxes.visit_with_rows(edit visitor, Outbox.visit_tables)
 }
 
+// A test can have a small limit, which slow clients soon reach.
+pub fn Hub.new(max_outbox_size: Size) -> Hub { Hub { max_outbox_size } }
+
 pub fn new() -> SharedState<Hub> { shared_state.new(Hub {}, Hub.visit_tables) }
 
 // Is woken when the client's outbox gets a line or is closed.

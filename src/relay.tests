@@ -1,9 +1,11 @@
 // Plays random sessions against the relay, with a game whose messages are delayed in both
-// directions, and compares what everyone is told with a plain model of the rules.
+// directions, and compares what everyone is told with a plain model of the rules. Each event also
+// goes through a hub (wire.tests), which dismisses the clients that fall behind.
 import json
 import random
 import ./fake_game { FakeGame, Scene, npc_names, pick_place, pick_scene, raw }
 import ./messages { Interval, ToolHello }
+import ./wire { Wire }
 
 // One of the model's breakpoints. Its condition is met if all the clauses of any alternative are.
 data Mark {
@@ -66,14 +68,17 @@ fn Mark.is_met(self, scene: Scene?) -> Bool? {
 }
 
 // A question that's waiting for its answer. No two in a session have the same `topic`.
-data Asked { tool: ClientId, id: Int, topic: Int }
+data Asked { tool: ClientId, id: Int, topic: Text }
 
 data Session {
   relay: Relay = Relay.new(),
+  wire: Wire,
   rng: random.Rng,
   last_client: ClientId = 0,
   last_topic: Int = 0,
   game: FakeGame? = none,
+  dismissed_games: Int = 0,
+  dismissed_holders: Int = 0,
 
   // The model.
   tools: List<ClientId> = [],
@@ -92,6 +97,7 @@ data Session {
 fn Session.deliver(edit self) -> List<(ClientId, Notice)> {
   var notices = List<(ClientId, Notice)>()
   for letter in @relay.take_letters() {
+    @wire.expect_letter(letter)
     match letter {
       :to_game(client, order) => @deliver_order(client, order)
       :to_tool(tool, notice) => {
@@ -150,7 +156,9 @@ fn Session.send(
   id: Int,
   take command: Command,
 ) -> List<(ClientId, Notice)> {
-  @relay.handle_request(tool, Request { id, command: Flat(command) })
+  request = Request { id, command: Flat(command) }
+  @relay.handle_request(tool, request)
+  @wire.send(tool, json.encode(request))
   replies(@deliver())
 }
 
@@ -166,6 +174,25 @@ fn Session.request(edit self, tool: ClientId, take command: Command, refusal: Re
   expect @send(tool, id, command) == [(tool, reply)]
 }
 
+fn Session.join(edit self, hello: Hello) {
+  @relay.join(@last_client, hello)
+  @wire.connect(@last_client, hello)
+}
+
+fn Session.leave(edit self, client: ClientId) {
+  @relay.leave(client)
+  @wire.disconnect(client)
+}
+
+fn Session.is_game_busy(self) -> Bool { @game is some(game) and @wire.is_busy(game.client) }
+
+// The hub refuses this request by itself, so the relay never sees it.
+fn Session.request_while_busy(edit self, tool: ClientId, take command: Command) {
+  id = @pick_id()
+  @wire.send(tool, json.encode(Request { id, command: Flat(command) }))
+  @wire.expect_letter(:to_tool(tool, :error(Rejection { id, reason: :game_busy })))
+}
+
 fn Session.unmark(edit self, tool: ClientId, at: Place) {
   @marks.retain(mark => mark.tool != tool or mark.at != at)
   @told.swap_remove((tool, at))
@@ -177,6 +204,7 @@ fn Session.let_go(edit self, tool: ClientId) {
 }
 
 fn Session.tool_sets(edit self, tool: ClientId, at: Place) {
+  if @is_game_busy() { return @request_while_busy(tool, :set(Wanted { at })) }
   if @rng.below(10) == 0 {
     // Any breakpoint that the tool has there stays as it was.
     [(replied_to, :error(rejection))] = @send(tool, 9, :set(Wanted { at, when: "gold >" }))
@@ -239,14 +267,19 @@ fn Session.tool_lets_go(edit self, tool: ClientId, wants_step: Bool) {
 
 fn Session.tool_asks(edit self, tool: ClientId) {
   @last_topic += 1
-  command: Command = :ask(Question { body: raw("{@last_topic}") })
+
+  // A long question may be more than the game's outbox can take.
+  padding = if @rng.below(8) == 0 { @rng.below(2000) } else { 0 }
+  topic = json.quote("{@last_topic}".pad_end(padding))
+  command: Command = :ask(Question { body: raw(topic) })
+  if @is_game_busy() { return @request_while_busy(tool, command) }
   if @game is none { return @request(tool, command, :no_game) }
   if @unanswered.count(asked => asked.tool == tool) == 32 {
     return @request(tool, command, :too_many)
   }
 
   id = @pick_id()
-  @unanswered.push(Asked { tool, id, topic: @last_topic })
+  @unanswered.push(Asked { tool, id, topic })
   expect @send(tool, id, command).is_empty()
 }
 
@@ -255,7 +288,7 @@ fn Session.tool_leaves(edit self, tool: ClientId) {
   @marks.retain(mark => mark.tool != tool)
   @unanswered.retain(asked => asked.tool != tool)
   @let_go(tool)
-  @relay.leave(tool)
+  @leave(tool)
   _ = @deliver()
 }
 
@@ -263,7 +296,7 @@ fn Session.tool_acts(edit self) {
   if @tools.size <= @rng.below(3) {
     @last_client += 1
     @tools.push(@last_client)
-    @relay.join(@last_client, :tool(ToolHello { name: "ann" }))
+    @join(:tool(ToolHello { name: "ann" }))
     expect @deliver().any(((_, notice)) => notice is :stopped(_)) == @is_stop_shown
     return
   }
@@ -308,6 +341,7 @@ fn Session.relay_reads_report(edit self) {
   edit game = @game else return
   report = game.unsent.pop_front() else return
   @relay.handle_report(report)
+  @wire.send(game.client, json.encode(report))
   :stopped(stop) = report else {
     _ = @deliver()
     return
@@ -348,9 +382,9 @@ fn Session.end_run(edit self, restarts: Bool) {
     @last_client += 1
     @game = FakeGame { client: @last_client, missing: pick_place(edit @rng) }
     for edit mark in @marks { mark.hits = 0 }
-    @relay.join(@last_client, :game(GameHello { name: "Lantern", replace: true }))
+    @join(:game(GameHello { name: "Lantern", replace: true }))
   } else if old_client is some(client) {
-    @relay.leave(client)
+    @leave(client)
   }
 
   refused = replies(@deliver())
@@ -368,6 +402,24 @@ fn Session.end_run(edit self, restarts: Bool) {
   }
 }
 
+// The hub has already taken each dismissed client out of its own relay, in the middle of the event.
+// For everyone else, that has to be the same as if the client had left just after it.
+fn Session.finish_event(edit self) {
+  while @wire.next_dismissed() is some(client) {
+    if @game?.client == client {
+      @dismissed_games += 1
+      @end_run(restarts: false)
+    } else if @tools.has(client) {
+      if @holders.has(client) { @dismissed_holders += 1 }
+      @tool_leaves(client)
+    } else {
+      @wire.disconnect(client)  // It's a game that was replaced.
+    }
+  }
+
+  @wire.let_clients_read()
+}
+
 // Lets every message arrive, and checks that the game and the tools have ended up in agreement.
 fn Session.settle(edit self) {
   while @game is some(game) and not game.is_idle() {
@@ -378,6 +430,7 @@ fn Session.settle(edit self) {
     }
 
     @relay_reads_report()
+    @finish_event()
   }
 
   game = @game else return
@@ -387,8 +440,10 @@ fn Session.settle(edit self) {
   expect @unanswered.is_empty()
 }
 
-test "random sessions keep to the rules" (seed: u64) {
-  var session = Session { rng: random.new(seed) }
+fn play(seed: u64) -> Session {
+  var rng = random.new(seed)
+  outbox_limit = if rng.below(3) == 0 { 1 << 20 } else { 300 + rng.below(1500) }
+  var session = Session { wire: Wire(outbox_limit), rng }
   for _ in 0..600 {
     at = pick_place(edit session.rng)
     scene = pick_scene(edit session.rng)
@@ -401,9 +456,21 @@ test "random sessions keep to the rules" (seed: u64) {
       40..=59 => session.relay_reads_report()
       60..=79 => if edit session.game is some(game) { game.read_order() }
       80..=82 => if edit session.game is some(game) { game.answer(pick) }
+      83 | 84 => session.wire.toggle_stall(pick)
       else => if edit session.game is some(game) { game.run_line(at, scene) }
     }
+
+    session.finish_event()
   }
 
   session.settle()
+  session
+}
+
+test "random sessions keep to the rules" (seed: u64) { _ = play(seed) }
+
+test "the random sessions do dismiss games, and tools that are holding one" {
+  sessions = List.filled_by(20, seed => play(u64(seed)))
+  expect sessions.sum(session => session.dismissed_games) >= 5
+  expect sessions.sum(session => session.dismissed_holders) >= 5
 }

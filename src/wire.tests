@@ -1,0 +1,85 @@
+// Runs a real hub beside a random session, and gives it the session's events as lines of JSON. Each
+// client has to read exactly the letters that the session has checked, and is dismissed exactly
+// when one of them doesn't fit in its outbox.
+import shared_state { Tx }
+import ./hub { Hub }
+import ./messages { ClientId, Goodbye, Hello, line_of }
+import ./relay { Letter }
+
+// The model of an outbox.
+data Pipe { unread: Text = "", is_closed: Bool = false, is_stalled: Bool = false }
+
+pub type Wire {
+  hub: Hub,
+  pub readonly limit: Size,
+  pipes: Map<ClientId, Pipe> = Map(),
+  dismissed: Deque<ClientId> = Deque(),  // The session has yet to act on their leaving.
+}
+
+pub fn Wire.new(limit: Size) -> Wire { Wire { hub: Hub.new(limit), limit } }
+
+pub fn Wire.connect(edit self, client: ClientId, hello: Hello) {
+  var tx = Tx.for_test()
+  expect @hub.join(edit tx, hello) == client
+  @pipes[client] = Pipe {}
+}
+
+pub fn Wire.send(edit self, client: ClientId, line: Str) {
+  var tx = Tx.for_test()
+  @hub.receive(edit tx, client, line)
+}
+
+pub fn Wire.disconnect(edit self, client: ClientId) {
+  expect @hub.is_closed(client) == @pipes[client].is_closed
+  @read(client)
+  var tx = Tx.for_test()
+  @hub.forget(edit tx, client)
+  @pipes.swap_remove(client)
+}
+
+pub fn Wire.expect_letter(edit self, letter: Letter) {
+  match letter {
+    :to_tool(tool, notice) => @expect_line(tool, line_of(notice))
+    :to_game(game, order) => @expect_line(game, line_of(order))
+    :dismiss(client, goodbye) => @expect_goodbye(client, goodbye)
+  }
+}
+
+fn Wire.expect_line(edit self, client: ClientId, line: Str) {
+  edit pipe = @pipes[client]
+  if pipe.is_closed { return }
+  if pipe.unread.size + line.size <= @limit { return pipe.unread.add(line) }
+  @expect_goodbye(client, Goodbye { reason: :too_slow })
+}
+
+fn Wire.expect_goodbye(edit self, client: ClientId, goodbye: Goodbye) {
+  edit pipe = @pipes[client]
+  pipe.unread.add(goodbye.line())
+  pipe.is_closed = true
+  @dismissed.push_back(client)
+}
+
+pub fn Wire.next_dismissed(edit self) -> ClientId? { @dismissed.pop_front() }
+
+pub fn Wire.is_busy(self, game: ClientId) -> Bool { @pipes[game].unread.size > @limit / 8 }
+
+// Makes one of the clients stop reading, or start again.
+pub fn Wire.toggle_stall(edit self, pick: Size) {
+  if @pipes.is_empty() { return }
+  edit pipe = @pipes[@pipes.keys()[pick % @pipes.size]]
+  pipe.is_stalled = not pipe.is_stalled
+}
+
+// Call this once the session has acted on every dismissal.
+pub fn Wire.let_clients_read(edit self) {
+  for client in @pipes.keys() {
+    expect not @hub.is_closed(client)
+    if not @pipes[client].is_stalled { @read(client) }
+  }
+}
+
+fn Wire.read(edit self, client: ClientId) {
+  var output = ""
+  while @hub.has_output(client) { output.add(@hub.take_output(client)) }
+  expect output == replace(edit @pipes[client].unread, "")
+}
