@@ -8,6 +8,7 @@ fn evaluate(source: Str, variables: Str = inn) -> Bool {
 expect evaluate("gold>=12") and not evaluate("gold > 12")
 expect evaluate("gold == 12.0") and evaluate("luck < 1e0") and evaluate("-1 < luck")
 expect evaluate(`npc.name == "Mira \"M\""`) and evaluate(`npc.name < "Z and or"`)
+expect evaluate(`npc.name > "M"`) and not evaluate(`npc.name <= "M"`)
 expect evaluate("npc.año < gold")
 expect evaluate("met") and not evaluate("not met") and evaluate("met != false")
 expect evaluate("sword == null") and evaluate("bag != null") and not evaluate("gold == null")
@@ -37,6 +38,10 @@ test "a condition that can't be evaluated says why" {
   expect evaluate("glod > 1") fails Problem { message: "there's no variable glod" }
   expect evaluate("gold.coins > 1") fails Problem { message: "there's no variable gold.coins" }
   expect evaluate(`gold == "12"`) fails Problem { message: "can't use == on a number and a string" }
+  expect evaluate("gold < 1e99999999999999999999") fails Problem {
+    message: "a number is too large",
+  }
+
   expect evaluate(each("gold", "met < true", "sword >= 1", "bag == bag")) fails Problem { .. }
   expect evaluate("met", each("[]", `{"met":true,"met":false}`)) fails Problem { .. }
   expect parse("met").is_met(none) fails Problem { message: "the game sent no variables" }

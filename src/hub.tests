@@ -43,6 +43,20 @@ test "a tool that falls too far behind is dismissed, which lets go of its hold" 
   expect hub.send(ann, request("set", 1)) == "" and not hub.has_output(game)
 }
 
+test "what a replaced game had already sent is ignored" {
+  var hub = team(max_outbox_size: 1000), tx = Tx.for_test()
+  _ = hub.send(ann, request("set", 1))
+  new_game = hub.join(edit tx, :game(GameHello { name: "Lantern", replace: true }))
+  for client in [new_game, ann] { _ = hub.take_output(client) }
+
+  place = `"at":{"file":"inn.ink","line":1}}`
+  report = each(`{"type":"stopped","cause":"breakpoint",`, `{"type":"unfit","reason":"gone",`)
+  _ = hub.send(game, report + place)
+  hub.forget(edit tx, game)
+  expect not hub.has_output(ann) and not hub.has_output(new_game)
+  expect hub.send(ann, `{"id":1,"type":"pause"}`).starts_with(ok)
+}
+
 test "a tool can't flood a slow game off the relay" {
   var hub = team(max_outbox_size: 1000)
   for _ in 0..100 {

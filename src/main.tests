@@ -100,6 +100,14 @@ test "a connection that doesn't begin with a hello is closed" {
   })
 }
 
+test "a hello may have 4 KiB, and no more" {
+  with_relay(() => {
+    hello = `{"type":"tool","name":"ann"}`
+    expect send("ann", hello.pad_end(4096)) == [`{"type":"welcome","tool":1,"name":"ann"}`]
+    expect send("bo", hello.pad_end(4097)) == [`{"type":"goodbye","reason":"too_long"}`, "closed"]
+  })
+}
+
 test "one tool too many is turned away, until another leaves" {
   with_relay(() => {
     for number in 0..relay.max_tools { _ = join_tool("tool{number}") }
@@ -262,6 +270,18 @@ test "a tool lists only its own breakpoints, in order, with what the game said o
   })
 }
 
+test "the game may change its answer about a place, and a long reason is cut between characters" {
+  with_team(() => {
+    set("ann", 12)
+    start = "x".repeat(999)
+    unfit = about("unfit", 12, ",\"reason\":\"{start}é\"")
+    for report in [about("installed", 12), unfit, unfit] { _ = send("game", report) }
+    cut = about("unfit", 12, ",\"reason\":\"{start}\"")
+    expect receive("ann") == [about("installed", 12), cut]
+    expect send("bo", request("set", 12)) == [ok, cut]
+  })
+}
+
 test "a place needs a file and a line from 1" {
   with_team(() => {
     bad = each(`{"file":"","line":1}`, `{"file":"a","line":0}`, `{"file":"a\n","line":1}`, `{}`)
@@ -357,6 +377,16 @@ test "a stop that nobody wants any more is resumed, and no tool hears of it" {
     expect send("game", each(reached(12), about("stopped", 7, `,"cause":"pause"`)))
       == [about("clear", 12), pause, resume]
     expect receive("ann") == [] and receive("bo") == []
+  })
+}
+
+test "a pause or a step that ends on a breakpoint's line isn't a hit" {
+  with_team(() => {
+    set("ann", 12)
+    expect send("game", about("stopped", 12, each(`,"cause":"pause"`, `,"cause":"step"`)))
+      == [resume]
+    [listing] = send("ann", `{"id":1,"type":"list"}`) else panic("it heard of the stop")
+    expect listing.ends_with(`"hits":0}]}`)
   })
 }
 
@@ -487,4 +517,39 @@ test "with TOKENS set, neither a tool nor a game joins without one" {
       == [`{"type":"goodbye","reason":"bad_token"}`, "closed"]
     expect receive("game") == [] and receive("ann") == []
   })
+}
+
+test "without TOKENS, it won't listen where other machines can connect" {
+  scenarios.run(main, autostart: false, () => {
+    result = scenarios.run_command("--listen {each("0.0.0.0", "[::]", "192.0.2.1")}:8090")
+    expect result.exit_code == 2 and result.stderr.contains("set TOKENS")
+  })
+}
+
+// Returns all that a stranger and the team are sent, when this is the team's token.
+fn lines_sent_with(token: Str) -> List<List<Text>> {
+  var lines = List<List<Text>>()
+  arguments: List<Text> = ["--listen", "0.0.0.0:8090", "TOKENS=team:{token}"]
+  scenarios.run(main, settings: arguments, () => {
+    since = checkpoint()
+    member = ",\"token\":\"{token}\""
+    lines.push(send("game", `{"type":"game","name":"Lantern"` + member + "}"))
+    lines.push(send("ann", `{"type":"tool","name":"ann"` + member + "}"))
+    lines.push(send("typo", `{"type":"tool","nmae":"bo"` + member + "}"))
+    for number, guess in ["", `,"token":"0123"`, `,"token":"0123456789abcdeX"`, `,"token":7`] {
+      lines.push(send("eve{number}", `{"type":"tool","name":"eve"` + guess + "}"))
+    }
+
+    lines.push(send("ann", hold))
+    lines.push(receive("game"))
+    expect since.places_reached(token) == []
+  })
+
+  lines
+}
+
+test "nothing that's sent depends on the token, and it isn't logged" {
+  lines = lines_sent_with("0123456789abcdef")
+  expect lines.last() == [pause]
+  expect lines == lines_sent_with("another-token-of-another-size")
 }
