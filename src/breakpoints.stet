@@ -2,7 +2,7 @@
 import json { RawJson }
 import shared_state { Table, Visitor }
 import ./messages { ClientId, Fit, Hit, Listed, Place }
-import ./trigger { Trigger }
+import ./trigger { Trigger, same_options }
 
 pub const max_per_tool = 1000
 
@@ -25,6 +25,22 @@ pub spec fn Breakpoints.trigger(self, tool: ClientId, place: Place) -> Trigger? 
 pub spec fn same_for_others(a: Breakpoints, b: Breakpoints, tool: ClientId) -> Bool {
   every other: ClientId, place: Place {
     other == tool or identical(a.trigger(other, place), b.trigger(other, place))
+  }
+}
+
+// Whether every tool has the same breakpoints in both, with the same counts.
+pub spec fn same_triggers(a: Breakpoints, b: Breakpoints) -> Bool {
+  every tool: ClientId, place: Place { identical(a.trigger(tool, place), b.trigger(tool, place)) }
+}
+
+// The same, except that the counts may differ.
+pub spec fn same_but_for_hits(a: Breakpoints, b: Breakpoints) -> Bool {
+  every tool: ClientId, place: Place {
+    match (a.trigger(tool, place), b.trigger(tool, place)) {
+      (some(one), some(other)) => same_options(one, other)
+      (none, none) => true
+      else => false
+    }
   }
 }
 
@@ -84,6 +100,8 @@ pub fn Breakpoints.clear(edit self, tool: ClientId, place: Place) {
 
 // The game has reached a place. Returns the tools that want it to stay there.
 pub fn Breakpoints.reach(edit self, place: Place, variables: RawJson?) -> Map<ClientId, Hit> {
+  claim same_but_for_hits(self, old self)
+
   var hits = Map<ClientId, Hit>()
   edit site = @sites.get_to_edit(place) else return hits
   for tool, edit trigger in site.triggers {
@@ -95,6 +113,8 @@ pub fn Breakpoints.reach(edit self, place: Place, variables: RawJson?) -> Map<Cl
 
 // Records what the game said of a place, and returns the tools for which that's news.
 pub fn Breakpoints.record_fit(edit self, place: Place, fit: Fit) -> List<ClientId> {
+  claim same_triggers(self, old self)
+
   // The last breakpoint there may have been cleared while the game's report was on its way.
   edit site = @sites.get_to_edit(place) else return []
   if site.fit == fit { return [] }
@@ -104,10 +124,14 @@ pub fn Breakpoints.record_fit(edit self, place: Place, fit: Fit) -> List<ClientI
 
 // The next game may have other source files, so nothing is known of what fits it.
 pub fn Breakpoints.forget_fits(edit self) {
+  claim same_triggers(self, old self)
+
   for place in @sites.keys() { @sites.at_to_edit(place).fit = :pending }
 }
 
 pub fn Breakpoints.reset_hits(edit self) {
+  claim same_but_for_hits(self, old self)
+
   for place in @sites.keys() {
     for _, edit trigger in @sites.at_to_edit(place).triggers { trigger.reset() }
   }

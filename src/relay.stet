@@ -2,7 +2,7 @@
 // to deliver. Nothing here waits or touches a socket.
 import format { Flat }
 import shared_state { Visitor }
-import ./breakpoints { Breakpoints, same_for_others }
+import ./breakpoints { Breakpoints, same_but_for_hits, same_for_others, same_triggers }
 import ./holds { Holds, Move }
 import ./messages {
   At, ClientId, Command, Done, Fit, GameHello, GameName, Goodbye, Hello, Hit, Holders, Listing,
@@ -47,6 +47,13 @@ pub fn Relay.visit_tables(edit self, edit visitor: Visitor) {
 pub fn Relay.take_letters(edit self) -> List<Letter> { replace(edit @letters, []) }
 
 pub fn Relay.join(edit self, client: ClientId, hello: Hello) fails Goodbye {
+  // Nobody's joining removes or changes a breakpoint. Only a new run has any effect on counts or
+  // holds.
+  claim same_but_for_hits(@breakpoints, old @breakpoints)
+  claim if hello is :tool(_) or fails {
+    same_triggers(@breakpoints, old @breakpoints) and identical(@holds, old @holds)
+  }
+
   match hello {
     :tool(tool) => @add_tool(client, tool.name)
     :game(game) => @add_game(client, game)
@@ -56,6 +63,7 @@ pub fn Relay.join(edit self, client: ClientId, hello: Hello) fails Goodbye {
 pub fn Relay.leave(edit self, client: ClientId) {
   claim not @holds.holders.has(client)
   claim if not (old self).is_game(client) { spares_others(old self, self, client) }
+  claim if (old self).is_game(client) { same_triggers(@breakpoints, old @breakpoints) }
 
   if @is_game(client) { @remove_game() } else { @remove_tool(client) }
 }
@@ -66,6 +74,13 @@ pub fn Relay.is_game(self, client: ClientId) -> Bool { @game_client() == client 
 
 pub fn Relay.handle_request(edit self, tool: ClientId, request: Request) {
   claim spares_others(old self, self, tool)
+
+  // A well-formed breakpoint is accepted if the tool has room for it.
+  claim if request.command.value is :set(wanted) and (old @breakpoints).has_room(tool, wanted.at) {
+    if Trigger(wanted) returns trigger {
+      identical(@breakpoints.trigger(tool, wanted.at), some(trigger))
+    }
+  }
 
   id = request.id
   @obey(tool, id, request.command.value) catch reason { @reject(tool, Rejection { id, reason }) }
@@ -87,7 +102,8 @@ fn Relay.obey(edit self, tool: ClientId, id: Int, command: Command) fails Refusa
 pub fn Relay.handle_report(edit self, report: Report) {
   proved require @game is not none
 
-  // Nothing that the game reports takes a hold away.
+  // Nothing that the game reports takes a hold away, or removes or changes a breakpoint.
+  claim same_but_for_hits(@breakpoints, old @breakpoints)
   claim every tool in old @holds.holders { @holds.holders.has(tool) }
 
   match report {

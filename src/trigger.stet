@@ -10,7 +10,24 @@ pub type Trigger {
   pub readonly hits: Size = 0,  // How often this run of the game got here and met the condition.
 }
 
+// Whether the two differ in nothing but their counts.
+pub spec fn same_options(a: Trigger, b: Trigger) -> Bool {
+  identical(a.condition, b.condition) and a.skip == b.skip and a.interval == b.interval
+}
+
 pub fn Trigger.new(wanted: Wanted) -> Trigger fails conditions.Problem {
+  claim if succeeds {
+    result.skip == wanted.skip and result.interval == wanted.interval and result.hits == 0
+  }
+
+  claim if wanted.when is some(source) {
+    if conditions.parse(source) returns parsed {
+      succeeds and identical(result.condition, some(parsed))
+    }
+  } else {
+    succeeds and result.condition is none
+  }
+
   condition: Condition? = if wanted.when is some(source) { conditions.parse(source) } else { none }
   Trigger { condition, skip: wanted.skip, interval: wanted.interval }
 }
