@@ -45,6 +45,15 @@ pub fn Holds.let_go(edit self, tool: ClientId, wants_step: Bool) -> Move? {
 
   claim (result is some(:resume | :step)) == (old @phase == :stopped and @holders.is_empty())
   claim result != :pause
+  claim if result is none {
+    @phase == old @phase
+  } else {
+    @phase == :running and (result == :resume) == @steppers.is_empty()
+  }
+
+  claim every other: ClientId {
+    @steppers.has(other) == if other == tool { wants_step } else { (old @steppers).has(other) }
+  }
 
   @holders.swap_remove(tool)
   if wants_step { @steppers.add(tool) } else { @steppers.swap_remove(tool) }

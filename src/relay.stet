@@ -31,6 +31,45 @@ pub type Relay {
 }
   claim if @game is none { @holds.holders.is_empty() }
 
+  // Once a letter is written, it's left for the hub.
+  claim every method except [take_letters] { (old @letters).is_prefix_of(@letters) }
+
+// The letters that tell the game to move.
+spec fn Relay.moves(self) -> [Letter] {
+  @letters.filter(letter => letter is :to_game(_, :resume | :step))
+}
+
+// Whether the game has been sent this move, once, and no other.
+spec fn sends_move(before: Relay, after: Relay, order: Order) -> Bool {
+  after.game is some(game)
+    and identical(after.moves(), before.moves() + [:to_game(game.client, order)])
+}
+
+// Whether a stopped game was sent on if its last holder has gone, and otherwise left as it was.
+spec fn moves_once_free(before: Relay, after: Relay) -> Bool {
+  was_stopped = before.holds.phase == :stopped
+  if was_stopped and after.holds.holders.is_empty() {
+    sends_move(before, after, if after.holds.steppers.is_empty() { :resume } else { :step })
+  } else {
+    identical(after.moves(), before.moves()) and (after.holds.phase == :stopped) == was_stopped
+  }
+}
+
+// Whether nothing has changed but that tools have been told something.
+spec fn only_tells(before: Relay, after: Relay) -> Bool {
+  identical(after, Relay { ..before, letters: after.letters })
+    and identical(after.moves(), before.moves())
+}
+
+// Whether PROTOCOL.md has this command let go of the game.
+spec fn Relay.is_release(self, command: Command) -> Bool {
+  match command {
+    :resume(release) => release.stop is none or release.stop == @stop?.stop
+    :step(release) => @stop is some(stop) and (release.stop is none or release.stop == stop.stop)
+    :ask(_) | :set(_) | :clear(_) | :list | :pause => false
+  }
+}
+
 // Whether every tool but this one still has the same breakpoints, and the same hold or none.
 spec fn spares_others(before: Relay, after: Relay, tool: ClientId) -> Bool {
   same_for_others(after.breakpoints, before.breakpoints, tool) and every other: ClientId {
@@ -63,6 +102,7 @@ pub fn Relay.join(edit self, client: ClientId, hello: Hello) fails Goodbye {
 pub fn Relay.leave(edit self, client: ClientId) {
   claim not @holds.holders.has(client)
   claim if not (old self).is_game(client) { spares_others(old self, self, client) }
+  claim if not (old self).is_game(client) { moves_once_free(old self, self) }
   claim if (old self).is_game(client) { same_triggers(@breakpoints, old @breakpoints) }
 
   if @is_game(client) { @remove_game() } else { @remove_tool(client) }
@@ -74,6 +114,15 @@ pub fn Relay.is_game(self, client: ClientId) -> Bool { @game_client() == client 
 
 pub fn Relay.handle_request(edit self, tool: ClientId, request: Request) {
   claim spares_others(old self, self, tool)
+  claim moves_once_free(old self, self)
+
+  // A tool's hold begins with its `pause`, and lasts until it lets go.
+  claim @holds.holders.has(tool)
+    == if request.command.value is :pause {
+      @game is not none
+    } else {
+      (old @holds.holders).has(tool) and not (old self).is_release(request.command.value)
+    }
 
   // A well-formed breakpoint is accepted if the tool has room for it.
   claim if request.command.value is :set(wanted) and (old @breakpoints).has_room(tool, wanted.at) {
@@ -106,6 +155,15 @@ pub fn Relay.handle_report(edit self, report: Report) {
   claim same_but_for_hits(@breakpoints, old @breakpoints)
   claim every tool in old @holds.holders { @holds.holders.has(tool) }
 
+  // Every stop is either resumed or held.
+  claim if report is not :stopped(_) {
+    identical(@holds, old @holds) and identical(@moves(), (old self).moves())
+  } else if @holds.holders.is_empty() {
+    sends_move(old self, self, :resume)
+  } else {
+    @holds.phase == :stopped and identical(@moves(), (old self).moves())
+  }
+
   match report {
     :answer(answer) => @pass_on_answer(answer)
     :installed(installed) => @record_fit(installed.at, :installed)
@@ -130,10 +188,18 @@ fn Relay.add_tool(edit self, tool: ClientId, name: Str) fails Goodbye {
 fn Relay.remove_tool(edit self, tool: ClientId) {
   @tools.retain((other, _) => other != tool)
   @questions.forget_tool(tool)
-  for place in @breakpoints.places_of(tool) { @remove_breakpoint(tool, place) }
+  @remove_breakpoints(tool)
 
   // This comes last, or the game could run into a breakpoint that's about to be cleared.
   @let_go(tool, wants_step: false)
+}
+
+fn Relay.remove_breakpoints(edit self, tool: ClientId) {
+  claim identical(self, Relay { ..old self, letters: @letters, breakpoints: @breakpoints })
+  claim same_for_others(@breakpoints, old @breakpoints, tool)
+  claim identical(@moves(), (old self).moves())
+
+  for place in @breakpoints.places_of(tool) { @remove_breakpoint(tool, place) }
 }
 
 fn Relay.add_game(edit self, client: ClientId, hello: GameHello) fails Goodbye {
@@ -203,6 +269,8 @@ fn Relay.remove_breakpoint(edit self, tool: ClientId, place: Place) {
 }
 
 fn Relay.record_fit(edit self, place: Place, fit: Fit) {
+  claim identical(@moves(), (old self).moves())
+
   for tool in @breakpoints.record_fit(place, fit) { @tell_fit(tool, place, fit) }
 }
 
@@ -232,6 +300,8 @@ fn Relay.resume(edit self, tool: ClientId, id: Int, release: Release, wants_step
 }
 
 fn Relay.let_go(edit self, tool: ClientId, wants_step: Bool) {
+  claim moves_once_free(old self, self)
+
   holder_count = @holds.holders.size
   move = @holds.let_go(tool, wants_step)
   @announce_holders(holder_count)
@@ -261,6 +331,12 @@ fn Relay.judge_stop(edit self, stop: Stop) {
   stopped = Stopped { stop: @last_stop_number, details: Flat(stop) }
   @stop = Frozen.of(stopped)
   @announce_holders(holder_count)
+  @announce_stop(stopped, hits)
+}
+
+fn Relay.announce_stop(edit self, stopped: Stopped, hits: Map<ClientId, Hit>) {
+  claim only_tells(old self, self)
+
   for tool in @tools.keys() {
     @tell(tool, :stopped(Stopped { ..stopped, hit: hits.get(tool) }))
   }
@@ -268,6 +344,12 @@ fn Relay.judge_stop(edit self, stop: Stop) {
 
 fn Relay.make(edit self, move: Move?) {
   proved require if move is some(:resume | :step) { @holds.holders.is_empty() }
+  claim identical(self, Relay { ..old self, letters: @letters, stop: @stop })
+  claim match move {
+    some(:resume) if @game is not none => sends_move(old self, self, :resume)
+    some(:step) if @game is not none => sends_move(old self, self, :step)
+    else => identical(@moves(), (old self).moves())
+  }
 
   match move {
     none => return
@@ -282,6 +364,8 @@ fn Relay.make(edit self, move: Move?) {
 
 // No event both adds and removes holders, so their count shows whether they changed.
 fn Relay.announce_holders(edit self, count_before: Int) {
+  claim only_tells(old self, self)
+
   if @holds.holders.size != count_before { @tell_everyone(@holders_notice()) }
 }
 
@@ -304,6 +388,8 @@ fn Relay.order(edit self, take order: Order) {
 }
 
 fn Relay.tell_everyone(edit self, notice: Notice) {
+  claim only_tells(old self, self)
+
   for tool in @tools.keys() { @tell(tool, notice) }
 }
 
