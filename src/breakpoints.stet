@@ -44,6 +44,27 @@ pub spec fn same_but_for_hits(a: Breakpoints, b: Breakpoints) -> Bool {
   }
 }
 
+// Whether the tool has a breakpoint here that stops the game. It reads no other tool's.
+pub spec fn Breakpoints.stops(self, tool: ClientId, place: Place, variables: RawJson?) -> Bool {
+  @trigger(tool, place) is some(trigger) and trigger.stops(variables)
+}
+
+// Whether each breakpoint at `reached` whose own condition is met has one more hit, and no other
+// count has changed.
+pub spec fn counts_hits(
+  before: Breakpoints,
+  after: Breakpoints,
+  reached: Place,
+  variables: RawJson?,
+) -> Bool {
+  every tool: ClientId, place: Place {
+    if before.trigger(tool, place) is some(was) {
+      after.trigger(tool, place) is some(now)
+        and now.hits == was.hits + Int(place == reached and was.is_hit(variables))
+    }
+  }
+}
+
 pub fn Breakpoints.has(self, tool: ClientId, place: Place) -> Bool {
   @sites.get(place) is some(site) and site.triggers.has(tool)
 }
@@ -100,11 +121,33 @@ pub fn Breakpoints.clear(edit self, tool: ClientId, place: Place) {
 
 // The game has reached a place. Returns the tools that want it to stay there.
 pub fn Breakpoints.reach(edit self, place: Place, variables: RawJson?) -> Map<ClientId, Hit> {
+  claim every tool: ClientId { result.has(tool) == (old self).stops(tool, place, variables) }
+  claim counts_hits(old self, self, place, variables)
   claim same_but_for_hits(self, old self)
 
+  edit site = @sites.get_to_edit(place) else return Map()
+  site.reach(variables)
+}
+
+fn Site.reach(edit self, variables: RawJson?) -> Map<ClientId, Hit> {
+  claim @fit == old @fit
+  claim every tool: ClientId {
+    if (old @triggers).get(tool) is some(was) {
+      @triggers.get(tool) is some(now)
+        and same_options(now, was)
+        and now.hits == was.hits + Int(was.is_hit(variables))
+        and result.has(tool) == was.stops(variables)
+    } else {
+      not @triggers.has(tool) and not result.has(tool)
+    }
+  }
+
   var hits = Map<ClientId, Hit>()
-  edit site = @sites.get_to_edit(place) else return hits
-  for tool, edit trigger in site.triggers {
+  for tool, edit trigger in @triggers {
+    invariant every done, _ in hits {
+      not _rest.has(done) and (old @triggers).get(done) is some(was) and was.stops(variables)
+    }
+
     if trigger.reach(variables) is some(hit) { hits[tool] = hit }
   }
 

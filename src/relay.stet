@@ -2,7 +2,7 @@
 // to deliver. Nothing here waits or touches a socket.
 import format { Flat }
 import shared_state { Visitor }
-import ./breakpoints { Breakpoints, same_but_for_hits, same_for_others, same_triggers }
+import ./breakpoints { Breakpoints, counts_hits, same_but_for_hits, same_for_others, same_triggers }
 import ./holds { Holds, Move }
 import ./messages {
   At, ClientId, Command, Done, Fit, GameHello, GameName, Goodbye, Hello, Hit, Holders, Listing,
@@ -59,6 +59,24 @@ spec fn moves_once_free(before: Relay, after: Relay) -> Bool {
 spec fn only_tells(before: Relay, after: Relay) -> Bool {
   identical(after, Relay { ..before, letters: after.letters })
     and identical(after.moves(), before.moves())
+}
+
+// Whether a tool wants this stop, going by nothing but its own hold, step and breakpoint.
+spec fn Relay.wants(self, tool: ClientId, stop: Stop) -> Bool {
+  @holds.holders.has(tool)
+    or @holds.steppers.has(tool)
+    or (stop.cause == :breakpoint
+      and stop.at is some(place)
+      and @breakpoints.stops(tool, place, stop.variables))
+}
+
+// Whether a letter tells the tool of this stop.
+spec fn Relay.shows_stop(self, tool: ClientId, stop: Stop) -> Bool {
+  any letter in @letters {
+    letter is :to_tool(to, :stopped(stopped))
+      and to == tool
+      and identical(stopped.details.value, stop)
+  }
 }
 
 // Whether PROTOCOL.md has this command let go of the game.
@@ -154,6 +172,27 @@ pub fn Relay.handle_report(edit self, report: Report) {
   // Nothing that the game reports takes a hold away, or removes or changes a breakpoint.
   claim same_but_for_hits(@breakpoints, old @breakpoints)
   claim every tool in old @holds.holders { @holds.holders.has(tool) }
+
+  // A stop is held by just the tools that want it.
+  claim if report is :stopped(stop) {
+    every tool: ClientId { @holds.holders.has(tool) == (old self).wants(tool, stop) }
+  }
+
+  // Every tool hears of a stop that's held, and none hears of one that isn't.
+  claim if report is :stopped(stop) and not @holds.holders.is_empty() {
+    every tool, _ in @tools { @shows_stop(tool, stop) }
+  }
+
+  claim if report is :stopped(_) and @holds.holders.is_empty() and old @stop is none {
+    @game is some(game) and identical(@letters, old @letters + [:to_game(game.client, :resume)])
+  }
+
+  // Only reaching a breakpoint changes a count.
+  claim if report is :stopped(stop) and stop.cause == :breakpoint and stop.at is some(place) {
+    counts_hits(old @breakpoints, @breakpoints, place, stop.variables)
+  } else {
+    same_triggers(@breakpoints, old @breakpoints)
+  }
 
   // Every stop is either resumed or held.
   claim if report is not :stopped(_) {
@@ -336,6 +375,7 @@ fn Relay.judge_stop(edit self, stop: Stop) {
 
 fn Relay.announce_stop(edit self, stopped: Stopped, hits: Map<ClientId, Hit>) {
   claim only_tells(old self, self)
+  claim every tool, _ in @tools { @shows_stop(tool, stopped.details.value) }
 
   for tool in @tools.keys() {
     @tell(tool, :stopped(Stopped { ..stopped, hit: hits.get(tool) }))

@@ -15,6 +15,19 @@ pub spec fn same_options(a: Trigger, b: Trigger) -> Bool {
   identical(a.condition, b.condition) and a.skip == b.skip and a.interval == b.interval
 }
 
+// Whether reaching the breakpoint with these variables is a hit.
+pub spec fn Trigger.is_hit(self, variables: RawJson?) -> Bool {
+  if @condition is some(condition) { condition.is_met(variables) returns true } else { true }
+}
+
+// Whether reaching it stops the game, as PROTOCOL.md has it: the condition can't be evaluated, or
+// this hit is past those to skip, by a whole number of intervals.
+pub spec fn Trigger.stops(self, variables: RawJson?) -> Bool {
+  is_broken = @condition is some(condition) and condition.is_met(variables) fails _
+  past_skip = @hits + 1 - @skip
+  is_broken or (@is_hit(variables) and past_skip >= 1 and past_skip % @interval == 0)
+}
+
 pub fn Trigger.new(wanted: Wanted) -> Trigger fails conditions.Problem {
   claim if succeeds {
     result.skip == wanted.skip and result.interval == wanted.interval and result.hits == 0
@@ -34,6 +47,10 @@ pub fn Trigger.new(wanted: Wanted) -> Trigger fails conditions.Problem {
 
 // The game has reached the breakpoint. Returns none if it may go on.
 pub fn Trigger.reach(edit self, variables: RawJson?) -> Hit? {
+  claim (result is not none) == (old self).stops(variables)
+  claim @hits == old @hits + Int((old self).is_hit(variables))
+  claim same_options(self, old self)
+
   if @condition is some(condition) {
     // Going on would hide the mistake, and its author would wait for a stop that never comes.
     is_met = condition.is_met(variables) catch problem {
