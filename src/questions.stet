@@ -7,19 +7,28 @@ pub const max_per_tool = 32
 // Who asked a question, and the id that they gave it.
 pub data Asker { tool: ClientId, id: Int }
 
-pub type Questions { pub readonly waiting: Map<Int, Asker> = Map(), last_number: Int = 0 }
+pub type Questions {
+  pub readonly waiting: Map<Int, Asker> = Map(),
+  pub readonly last_number: Int = 0,
+}
   claim every number, _ in @waiting { number <= @last_number }
   claim every method { @last_number >= old @last_number }
 
 pub fn Questions.new() -> Questions { Questions {} }
 
+pub fn Questions.has_room(self, tool: ClientId) -> Bool {
+  @waiting.count((_, asker) => asker.tool == tool) < max_per_tool
+}
+
 // Returns the question's number, or none if the tool has too many waiting.
 pub fn Questions.ask(edit self, asker: Asker) -> Int? {
+  claim (result is not none) == (old self).has_room(asker.tool)
+
   // No number is used twice, so a late answer can't be taken for the answer to a newer question.
   claim if result is some(number) { old @last_number < number and @waiting.get(number) == asker }
   claim every number, other in old @waiting { @waiting.get(number) == other }
 
-  if @waiting.count((_, other) => other.tool == asker.tool) >= max_per_tool { return none }
+  if not @has_room(asker.tool) { return none }
   @last_number += 1
   @waiting[@last_number] = asker
   @last_number
@@ -36,6 +45,11 @@ pub fn Questions.answer(edit self, number: Int) -> Asker? {
 }
 
 pub fn Questions.forget_tool(edit self, tool: ClientId) {
+  claim every number, asker in old @waiting { asker.tool == tool or @waiting.get(number) == asker }
+  claim every number, asker in @waiting {
+    asker.tool != tool and (old @waiting).get(number) == asker
+  }
+
   @waiting.retain((_, asker) => asker.tool != tool)
 }
 

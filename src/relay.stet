@@ -34,6 +34,22 @@ pub type Relay {
   // Once a letter is written, it's left for the hub.
   claim every method except [take_letters] { (old @letters).is_prefix_of(@letters) }
 
+  // No event but the game's answer sends anyone an answer.
+  claim every method except [handle_report, pass_on_answer, tell, tell_everyone, take_letters] {
+    identical(@answers(), (old self).answers())
+  }
+
+  claim every method { @questions.last_number >= old @questions.last_number }
+
+spec fn Relay.answers(self) -> [Letter] {
+  @letters.filter(letter => letter is :to_tool(_, :answer(_)))
+}
+
+// Whether this is the one letter that has been written.
+spec fn sends_only(before: Relay, after: Relay, letter: Letter) -> Bool {
+  identical(after.letters, before.letters + [letter])
+}
+
 // The letters that tell the game to move.
 spec fn Relay.moves(self) -> [Letter] {
   @letters.filter(letter => letter is :to_game(_, :resume | :step))
@@ -55,10 +71,16 @@ spec fn moves_once_free(before: Relay, after: Relay) -> Bool {
   }
 }
 
-// Whether nothing has changed but that tools have been told something.
+// Whether nothing has changed but the letters, and none of the new ones moves the game.
 spec fn only_tells(before: Relay, after: Relay) -> Bool {
   identical(after, Relay { ..before, letters: after.letters })
     and identical(after.moves(), before.moves())
+}
+
+// The same, except that this tool's breakpoints may have changed too.
+spec fn only_edits_breakpoints(before: Relay, after: Relay, tool: ClientId) -> Bool {
+  only_tells(Relay { ..before, breakpoints: after.breakpoints }, after)
+    and same_for_others(after.breakpoints, before.breakpoints, tool)
 }
 
 // Whether a tool wants this stop, going by nothing but its own hold, step and breakpoint.
@@ -108,7 +130,9 @@ pub fn Relay.join(edit self, client: ClientId, hello: Hello) fails Goodbye {
   // holds.
   claim same_but_for_hits(@breakpoints, old @breakpoints)
   claim if hello is :tool(_) or fails {
-    same_triggers(@breakpoints, old @breakpoints) and identical(@holds, old @holds)
+    same_triggers(@breakpoints, old @breakpoints)
+      and identical(@holds, old @holds)
+      and identical(@questions, old @questions)
   }
 
   match hello {
@@ -121,6 +145,12 @@ pub fn Relay.leave(edit self, client: ClientId) {
   claim not @holds.holders.has(client)
   claim if not (old self).is_game(client) { spares_others(old self, self, client) }
   claim if not (old self).is_game(client) { moves_once_free(old self, self) }
+  claim if not (old self).is_game(client) {
+    every number, asker in old @questions.waiting {
+      asker.tool == client or @questions.waiting.get(number) == asker
+    }
+  }
+
   claim if (old self).is_game(client) { same_triggers(@breakpoints, old @breakpoints) }
 
   if @is_game(client) { @remove_game() } else { @remove_tool(client) }
@@ -148,6 +178,21 @@ pub fn Relay.handle_request(edit self, tool: ClientId, request: Request) {
       identical(@breakpoints.trigger(tool, wanted.at), some(trigger))
     }
   }
+
+  // A question goes to the game under a new number, where it's filed with its tool and its id.
+  claim if request.command.value is :ask(question)
+      and @game is some(game)
+      and (old @questions).has_room(tool) {
+    number = @questions.last_number
+    number > old @questions.last_number
+      and @questions.waiting.get(number) == Asker { tool, id: request.id }
+      and sends_only(old self, self, :to_game(game.client, :ask(Parcel {
+        id: number,
+        body: question.body,
+      })))
+  }
+
+  claim every number, asker in old @questions.waiting { @questions.waiting.get(number) == asker }
 
   id = request.id
   @obey(tool, id, request.command.value) catch reason { @reject(tool, Rejection { id, reason }) }
@@ -184,7 +229,24 @@ pub fn Relay.handle_report(edit self, report: Report) {
   }
 
   claim if report is :stopped(_) and @holds.holders.is_empty() and old @stop is none {
-    @game is some(game) and identical(@letters, old @letters + [:to_game(game.client, :resume)])
+    @game is some(game) and sends_only(old self, self, :to_game(game.client, :resume))
+  }
+
+  // An answer goes to whoever asked, under their own id, and to nobody else.
+  claim if report is :answer(answer) and (old @questions.waiting).get(answer.id) is some(asker) {
+    sends_only(old self, self, :to_tool(asker.tool, :answer(Parcel {
+      id: asker.id,
+      body: answer.body,
+    })))
+  } else {
+    identical(@answers(), (old self).answers())
+  }
+
+  // A question waits for its own answer, and gets no second one.
+  claim every number: Int {
+    is_answered = report is :answer(answer) and answer.id == number
+    @questions.waiting.get(number)
+      == if is_answered { none } else { (old @questions.waiting).get(number) }
   }
 
   // Only reaching a breakpoint changes a count.
@@ -234,9 +296,7 @@ fn Relay.remove_tool(edit self, tool: ClientId) {
 }
 
 fn Relay.remove_breakpoints(edit self, tool: ClientId) {
-  claim identical(self, Relay { ..old self, letters: @letters, breakpoints: @breakpoints })
-  claim same_for_others(@breakpoints, old @breakpoints, tool)
-  claim identical(@moves(), (old self).moves())
+  claim only_edits_breakpoints(old self, self, tool)
 
   for place in @breakpoints.places_of(tool) { @remove_breakpoint(tool, place) }
 }
@@ -254,8 +314,14 @@ fn Relay.add_game(edit self, client: ClientId, hello: GameHello) fails Goodbye {
   @tell_everyone(:game_joined(GameName { name: hello.name }))
 
   // The game takes its orders in turn, so it has every breakpoint before it runs its first line.
-  for place in @breakpoints.places() { @order(:set(At { at: place })) }
+  @install_breakpoints()
   @order(:resume)
+}
+
+fn Relay.install_breakpoints(edit self) {
+  claim only_tells(old self, self)
+
+  for place in @breakpoints.places() { @order(:set(At { at: place })) }
 }
 
 fn Relay.remove_game(edit self) {
@@ -264,15 +330,22 @@ fn Relay.remove_game(edit self) {
   @stop = none
   @game = none
   @breakpoints.forget_fits()
-  for asker in @questions.abandon() {
-    @reject(asker.tool, Rejection { id: asker.id, reason: :no_game })
-  }
-
+  @refuse_questions(@questions.abandon())
   @announce_holders(holder_count)
   @tell_everyone(:game_left)
 }
 
+fn Relay.refuse_questions(edit self, askers: [Asker]) {
+  claim only_tells(old self, self)
+
+  for asker in askers {
+    @reject(asker.tool, Rejection { id: asker.id, reason: :no_game })
+  }
+}
+
 fn Relay.ask(edit self, tool: ClientId, id: Int, question: Question) fails Refusal {
+  claim only_tells(Relay { ..old self, questions: @questions }, self)
+
   if @game is none { fail :no_game }
   number = @questions.ask(Asker { tool, id }) else fail :too_many
   @order(:ask(Parcel { id: number, body: question.body }))
@@ -284,6 +357,8 @@ fn Relay.pass_on_answer(edit self, answer: Parcel) {
 }
 
 fn Relay.set(edit self, tool: ClientId, id: Int, wanted: Wanted) fails Refusal {
+  claim only_edits_breakpoints(old self, self, tool)
+
   trigger = Trigger(wanted) catch problem {
     return @reject(tool, Rejection { id, reason: :bad_condition, detail: problem.message })
   }
@@ -297,6 +372,8 @@ fn Relay.set(edit self, tool: ClientId, id: Int, wanted: Wanted) fails Refusal {
 }
 
 fn Relay.clear(edit self, tool: ClientId, id: Int, place: Place) fails Refusal {
+  claim only_edits_breakpoints(old self, self, tool)
+
   if not @breakpoints.has(tool, place) { fail :no_breakpoint }
   @tell(tool, :ok(Done { id }))
   @remove_breakpoint(tool, place)
@@ -322,6 +399,8 @@ fn Relay.tell_fit(edit self, tool: ClientId, place: Place, fit: Fit) {
 }
 
 fn Relay.pause(edit self, tool: ClientId, id: Int) fails Refusal {
+  claim moves_once_free(old self, self)
+
   if @game is none { fail :no_game }
   @tell(tool, :ok(Done { id }))
   holder_count = @holds.holders.size
@@ -332,6 +411,8 @@ fn Relay.pause(edit self, tool: ClientId, id: Int) fails Refusal {
 
 fn Relay.resume(edit self, tool: ClientId, id: Int, release: Release, wants_step: Bool)
     fails Refusal {
+  claim moves_once_free(old self, self)
+
   if wants_step and @stop is none { fail :not_stopped }
   if release.stop is some(number) and @stop?.stop != number { fail :stale_stop }
   @tell(tool, :ok(Done { id }))
@@ -429,6 +510,7 @@ fn Relay.order(edit self, take order: Order) {
 
 fn Relay.tell_everyone(edit self, notice: Notice) {
   claim only_tells(old self, self)
+  claim notice is :answer(_) or identical(@answers(), (old self).answers())
 
   for tool in @tools.keys() { @tell(tool, notice) }
 }
