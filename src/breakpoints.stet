@@ -10,6 +10,7 @@ pub const max_per_tool = 1000
 data Site { fit: Fit = :pending, triggers: Map<ClientId, Trigger> = Map() }
 
 pub type Breakpoints { sites: Table<Place, Site> = Table() }
+  claim every method except [record_fit] { learns_no_fit(old self, self) }
 
 pub fn Breakpoints.new() -> Breakpoints { Breakpoints {} }
 
@@ -44,6 +45,23 @@ pub spec fn same_but_for_hits(a: Breakpoints, b: Breakpoints) -> Bool {
   }
 }
 
+// Whether no place is newly down as installed or unfit.
+pub spec fn learns_no_fit(before: Breakpoints, after: Breakpoints) -> Bool {
+  every place: Place {
+    after.fit(place) is none | some(:pending) or after.fit(place) == before.fit(place)
+  }
+}
+
+pub spec fn Breakpoints.is_all_pending(self) -> Bool {
+  every place: Place { @fit(place) is none | some(:pending) }
+}
+
+pub spec fn Breakpoints.has_no_hits(self) -> Bool {
+  every tool: ClientId, place: Place {
+    if @trigger(tool, place) is some(trigger) { trigger.hits == 0 }
+  }
+}
+
 // Whether the tool has a breakpoint here that stops the game. It reads no other tool's.
 pub spec fn Breakpoints.stops(self, tool: ClientId, place: Place, variables: RawJson?) -> Bool {
   @trigger(tool, place) is some(trigger) and trigger.stops(variables)
@@ -74,7 +92,11 @@ pub fn Breakpoints.is_wanted(self, place: Place) -> Bool { @sites.has(place) }
 
 pub fn Breakpoints.fit(self, place: Place) -> Fit? { @sites.get(place)?.fit }
 
-pub fn Breakpoints.places(self) -> List<Place> { @sites.keys().sorted() }
+pub fn Breakpoints.places(self) -> List<Place> {
+  claim every place: Place { result.has(place) == @is_wanted(place) }
+
+  @sites.keys().sorted()
+}
 
 pub fn Breakpoints.places_of(self, tool: ClientId) -> List<Place> {
   @sites.keys_where((_, site) => site.triggers.has(tool)).sorted()
@@ -157,6 +179,11 @@ fn Site.reach(edit self, variables: RawJson?) -> Map<ClientId, Hit> {
 // Records what the game said of a place, and returns the tools for which that's news.
 pub fn Breakpoints.record_fit(edit self, place: Place, fit: Fit) -> List<ClientId> {
   claim same_triggers(self, old self)
+  claim if @is_wanted(place) { @fit(place) == fit }
+  claim every other: Place { other == place or @fit(other) == (old self).fit(other) }
+  claim every tool: ClientId {
+    result.has(tool) == (@has(tool, place) and (old self).fit(place) != fit)
+  }
 
   // The last breakpoint there may have been cleared while the game's report was on its way.
   edit site = @sites.get_to_edit(place) else return []
@@ -168,14 +195,47 @@ pub fn Breakpoints.record_fit(edit self, place: Place, fit: Fit) -> List<ClientI
 // The next game may have other source files, so nothing is known of what fits it.
 pub fn Breakpoints.forget_fits(edit self) {
   claim same_triggers(self, old self)
+  claim @is_all_pending()
 
-  for place in @sites.keys() { @sites.at_to_edit(place).fit = :pending }
+  places = @sites.keys()
+  for index, place in places {
+    invariant every other: Place {
+      @fit(other) is none | some(:pending) or places[index..].has(other)
+    }
+
+    @sites.at_to_edit(place).fit = :pending
+  }
 }
 
 pub fn Breakpoints.reset_hits(edit self) {
   claim same_but_for_hits(self, old self)
+  claim @has_no_hits()
 
-  for place in @sites.keys() {
-    for _, edit trigger in @sites.at_to_edit(place).triggers { trigger.reset() }
+  places = @sites.keys()
+  prove every place: Place {
+    if @is_wanted(place) { places.has(place) }
   }
+
+  for index, place in places {
+    invariant same_but_for_hits(self, old self)
+    invariant every other: Place { @fit(other) == (old self).fit(other) }
+    invariant every tool: ClientId, other: Place {
+      if @trigger(tool, other) is some(trigger) { trigger.hits == 0 or places[index..].has(other) }
+    }
+
+    @sites.at_to_edit(place).reset_hits()
+  }
+}
+
+fn Site.reset_hits(edit self) {
+  claim @fit == old @fit
+  claim every tool: ClientId {
+    if (old @triggers).get(tool) is some(was) {
+      @triggers.get(tool) is some(now) and same_options(now, was) and now.hits == 0
+    } else {
+      not @triggers.has(tool)
+    }
+  }
+
+  for _, edit trigger in @triggers { trigger.reset() }
 }

@@ -2,7 +2,9 @@
 // to deliver. Nothing here waits or touches a socket.
 import format { Flat }
 import shared_state { Visitor }
-import ./breakpoints { Breakpoints, counts_hits, same_but_for_hits, same_for_others, same_triggers }
+import ./breakpoints {
+  Breakpoints, counts_hits, learns_no_fit, same_but_for_hits, same_for_others, same_triggers,
+}
 import ./holds { Holds, Move }
 import ./messages {
   At, ClientId, Command, Done, Fit, GameHello, GameName, Goodbye, Hello, Hit, Holders, Listing,
@@ -29,7 +31,12 @@ pub type Relay {
   questions: Questions = Questions.new(),
   letters: List<Letter> = [],
 }
-  claim if @game is none { @holds.holders.is_empty() }
+  claim if @game is none { @holds.holders.is_empty() and @breakpoints.is_all_pending() }
+
+  // Only the game can say whether a breakpoint fits.
+  claim every method except [handle_report, record_fit] {
+    learns_no_fit(old @breakpoints, @breakpoints)
+  }
 
   // Once a letter is written, it's left for the hub.
   claim every method except [take_letters] { (old @letters).is_prefix_of(@letters) }
@@ -101,6 +108,20 @@ spec fn Relay.shows_stop(self, tool: ClientId, stop: Stop) -> Bool {
   }
 }
 
+// Whether the letters tell this game to set every tool's every breakpoint.
+spec fn Relay.installs_all(self, game: ClientId) -> Bool {
+  every tool: ClientId, place: Place {
+    if @breakpoints.has(tool, place) { @letters.has(:to_game(game, :set(At { at: place }))) }
+  }
+}
+
+// Whether each tool with a breakpoint at this place is told that it doesn't fit.
+spec fn Relay.reports_unfit(self, unfit: Unfit) -> Bool {
+  every tool: ClientId {
+    if @breakpoints.has(tool, unfit.at) { @letters.has(:to_tool(tool, :unfit(unfit))) }
+  }
+}
+
 // Whether PROTOCOL.md has this command let go of the game.
 spec fn Relay.is_release(self, command: Command) -> Bool {
   match command {
@@ -133,6 +154,19 @@ pub fn Relay.join(edit self, client: ClientId, hello: Hello) fails Goodbye {
     same_triggers(@breakpoints, old @breakpoints)
       and identical(@holds, old @holds)
       and identical(@questions, old @questions)
+  }
+
+  claim if hello is :game(game) { succeeds == (old @game is none or game.replace) }
+
+  // A new game is sent every breakpoint, and then one `resume`. What fitted the last run is
+  // forgotten, so whatever this one says of a place is news.
+  claim if hello is :game(_) and succeeds {
+    @is_game(client)
+      and @installs_all(client)
+      and sends_move(old self, self, :resume)
+      and @letters.last() is some(:to_game(_, :resume))
+      and @breakpoints.is_all_pending()
+      and @breakpoints.has_no_hits()
   }
 
   match hello {
@@ -249,6 +283,18 @@ pub fn Relay.handle_report(edit self, report: Report) {
       == if is_answered { none } else { (old @questions.waiting).get(number) }
   }
 
+  // The tools are told when a place doesn't fit, unless this run has said so already.
+  claim if report is :unfit(unfit) and (old @breakpoints).fit(unfit.at) is not some(:unfit(_)) {
+    @reports_unfit(Unfit { at: unfit.at, reason: unfit.reason.first_bytes(max_reason_size) })
+  }
+
+  claim every place: Place {
+    if @breakpoints.fit(place) is some(:unfit(_))
+        and (old @breakpoints).fit(place) is not some(:unfit(_)) {
+      report is :unfit(unfit) and unfit.at == place
+    }
+  }
+
   // Only reaching a breakpoint changes a count.
   claim if report is :stopped(stop) and stop.cause == :breakpoint and stop.at is some(place) {
     counts_hits(old @breakpoints, @breakpoints, place, stop.variables)
@@ -320,8 +366,16 @@ fn Relay.add_game(edit self, client: ClientId, hello: GameHello) fails Goodbye {
 
 fn Relay.install_breakpoints(edit self) {
   claim only_tells(old self, self)
+  claim if @game is some(game) { @installs_all(game.client) }
 
-  for place in @breakpoints.places() { @order(:set(At { at: place })) }
+  places = @breakpoints.places()
+  for index, place in places {
+    invariant if @game is some(game) {
+      every done in places[..index] { @letters.has(:to_game(game.client, :set(At { at: done }))) }
+    }
+
+    @order(:set(At { at: place }))
+  }
 }
 
 fn Relay.remove_game(edit self) {
@@ -385,9 +439,22 @@ fn Relay.remove_breakpoint(edit self, tool: ClientId, place: Place) {
 }
 
 fn Relay.record_fit(edit self, place: Place, fit: Fit) {
+  proved require @game is not none
   claim identical(@moves(), (old self).moves())
+  claim if fit is :unfit(reason) and (old @breakpoints).fit(place) != fit {
+    @reports_unfit(Unfit { at: place, reason })
+  }
 
-  for tool in @breakpoints.record_fit(place, fit) { @tell_fit(tool, place, fit) }
+  tools = @breakpoints.record_fit(place, fit)
+  for index, tool in tools {
+    invariant if fit is :unfit(reason) {
+      every done in tools[..index] {
+        @letters.has(:to_tool(done, :unfit(Unfit { at: place, reason })))
+      }
+    }
+
+    @tell_fit(tool, place, fit)
+  }
 }
 
 fn Relay.tell_fit(edit self, tool: ClientId, place: Place, fit: Fit) {
