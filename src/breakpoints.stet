@@ -99,7 +99,16 @@ pub fn Breakpoints.places(self) -> List<Place> {
 }
 
 pub fn Breakpoints.places_of(self, tool: ClientId) -> List<Place> {
-  @sites.keys_where((_, site) => site.triggers.has(tool)).sorted()
+  claim every place: Place {
+    if @has(tool, place) { result.has(place) }
+  }
+
+  places = @sites.keys_where((_, site) => site.triggers.has(tool))
+  prove every place: Place {
+    if @has(tool, place) { places.has(place) }
+  }
+
+  places.sorted()
 }
 
 pub fn Breakpoints.list(self, tool: ClientId) -> List<Listed> {
@@ -134,6 +143,10 @@ pub fn Breakpoints.set(edit self, tool: ClientId, place: Place, take trigger: Tr
 
 pub fn Breakpoints.clear(edit self, tool: ClientId, place: Place) {
   claim not @has(tool, place)
+  claim every other: Place {
+    other == place or identical(@trigger(tool, other), (old self).trigger(tool, other))
+  }
+
   claim same_for_others(self, old self, tool)
 
   var site = copy (@sites.get(place) else return)

@@ -24,6 +24,10 @@ pub fn Holds.hold(edit self, tool: ClientId) -> Move? {
     @holders.has(other) == (other == tool or (old @holders).has(other))
   }
 
+  claim every other: ClientId {
+    @steppers.has(other) == (other != tool and (old @steppers).has(other))
+  }
+
   claim if old @phase == :running {
     result == :pause and @phase == :pausing
   } else {
@@ -69,6 +73,7 @@ pub fn Holds.stop(edit self, interested: [ClientId]) -> Move? {
       == (interested.has(tool) or (old @holders).has(tool) or (old @steppers).has(tool))
   }
 
+  claim @steppers.is_empty()
   claim if @holders.is_empty() { result == :resume } else { result is none and @phase == :stopped }
 
   @holders.extend(interested)

@@ -17,6 +17,7 @@ pub type Hub {
   last_client: ClientId = 0,
   max_outbox_size: Size = 64 << 20,  // A client that falls further behind is dismissed.
 }
+  claim @relay.is_consistent()
 
 // What a client has yet to be sent. Once it's closed, the client has left the relay, and its
 // connection ends after these lines.

@@ -131,14 +131,34 @@ spec fn Relay.is_release(self, command: Command) -> Bool {
   }
 }
 
-// Whether every tool but this one still has the same breakpoints, and the same hold or none.
+// Whether every tool but this one still has the same breakpoints, hold and step.
 spec fn spares_others(before: Relay, after: Relay, tool: ClientId) -> Bool {
   same_for_others(after.breakpoints, before.breakpoints, tool) and every other: ClientId {
-    other == tool or after.holds.holders.has(other) == before.holds.holders.has(other)
+    other == tool
+      or (after.holds.holders.has(other) == before.holds.holders.has(other)
+        and after.holds.steppers.has(other) == before.holds.steppers.has(other))
   }
 }
 
-pub fn Relay.new() -> Relay { Relay {} }
+// Whether a client has nothing here that could hold the game, now or at a later stop.
+spec fn Relay.has_no_stake(self, client: ClientId) -> Bool {
+  not @holds.holders.has(client)
+    and not @holds.steppers.has(client)
+    and every place: Place { not @breakpoints.has(client, place) }
+}
+
+// This holds between events, though not in the middle of one. Only a tool that's connected can hold
+// the game, and a stop is on show just while the game is stopped.
+pub spec fn Relay.is_consistent(self) -> Bool {
+  (@stop is not none) == (@holds.phase == :stopped)
+    and every client: ClientId { @tools.has(client) or @has_no_stake(client) }
+}
+
+pub fn Relay.new() -> Relay {
+  claim result.is_consistent()
+
+  Relay {}
+}
 
 pub fn Relay.visit_tables(edit self, edit visitor: Visitor) {
   @breakpoints.visit_tables(edit visitor)
@@ -147,6 +167,9 @@ pub fn Relay.visit_tables(edit self, edit visitor: Visitor) {
 pub fn Relay.take_letters(edit self) -> List<Letter> { replace(edit @letters, []) }
 
 pub fn Relay.join(edit self, client: ClientId, hello: Hello) fails Goodbye {
+  proved require @is_consistent()
+  claim @is_consistent()
+
   // Nobody's joining removes or changes a breakpoint. Only a new run has any effect on counts or
   // holds.
   claim same_but_for_hits(@breakpoints, old @breakpoints)
@@ -176,7 +199,10 @@ pub fn Relay.join(edit self, client: ClientId, hello: Hello) fails Goodbye {
 }
 
 pub fn Relay.leave(edit self, client: ClientId) {
+  proved require @is_consistent()
+  claim @is_consistent()
   claim not @holds.holders.has(client)
+  claim if not (old self).is_game(client) { not @tools.has(client) }
   claim if not (old self).is_game(client) { spares_others(old self, self, client) }
   claim if not (old self).is_game(client) { moves_once_free(old self, self) }
   claim if not (old self).is_game(client) {
@@ -195,6 +221,9 @@ pub fn Relay.game_client(self) -> ClientId? { @game?.client }
 pub fn Relay.is_game(self, client: ClientId) -> Bool { @game_client() == client }
 
 pub fn Relay.handle_request(edit self, tool: ClientId, request: Request) {
+  require @tools.has(tool)
+  proved require @is_consistent()
+  claim @is_consistent()
   claim spares_others(old self, self, tool)
   claim moves_once_free(old self, self)
 
@@ -246,7 +275,8 @@ fn Relay.obey(edit self, tool: ClientId, id: Int, command: Command) fails Refusa
 }
 
 pub fn Relay.handle_report(edit self, report: Report) {
-  proved require @game is not none
+  proved require @game is not none and @is_consistent()
+  claim @is_consistent()
 
   // Nothing that the game reports takes a hold away, or removes or changes a breakpoint.
   claim same_but_for_hits(@breakpoints, old @breakpoints)
@@ -262,7 +292,7 @@ pub fn Relay.handle_report(edit self, report: Report) {
     every tool, _ in @tools { @shows_stop(tool, stop) }
   }
 
-  claim if report is :stopped(_) and @holds.holders.is_empty() and old @stop is none {
+  claim if report is :stopped(_) and @holds.holders.is_empty() {
     @game is some(game) and sends_only(old self, self, :to_game(game.client, :resume))
   }
 
@@ -343,8 +373,16 @@ fn Relay.remove_tool(edit self, tool: ClientId) {
 
 fn Relay.remove_breakpoints(edit self, tool: ClientId) {
   claim only_edits_breakpoints(old self, self, tool)
+  claim every place: Place { not @breakpoints.has(tool, place) }
 
-  for place in @breakpoints.places_of(tool) { @remove_breakpoint(tool, place) }
+  places = @breakpoints.places_of(tool)
+  for index, place in places {
+    invariant every left: Place {
+      if @breakpoints.has(tool, left) { places[index..].has(left) }
+    }
+
+    @remove_breakpoint(tool, place)
+  }
 }
 
 fn Relay.add_game(edit self, client: ClientId, hello: GameHello) fails Goodbye {
@@ -533,6 +571,7 @@ fn Relay.announce_stop(edit self, stopped: Stopped, hits: Map<ClientId, Hit>) {
 fn Relay.make(edit self, move: Move?) {
   proved require if move is some(:resume | :step) { @holds.holders.is_empty() }
   claim identical(self, Relay { ..old self, letters: @letters, stop: @stop })
+  claim (@stop is none) == (old @stop is none or (move is not none and @holds.phase != :stopped))
   claim match move {
     some(:resume) if @game is not none => sends_move(old self, self, :resume)
     some(:step) if @game is not none => sends_move(old self, self, :step)
