@@ -46,6 +46,11 @@ pub type Relay {
     identical(@answers(), (old self).answers())
   }
 
+  // Only joining and leaving change who is connected.
+  claim every method except [join, add_tool, add_game, leave, remove_tool, remove_game] {
+    identical(@tools, old @tools) and identical(@game, old @game)
+  }
+
   claim every method { @questions.last_number >= old @questions.last_number }
 
 spec fn Relay.answers(self) -> [Letter] {
@@ -177,6 +182,13 @@ pub fn Relay.join(edit self, client: ClientId, hello: Hello) fails Goodbye {
     same_triggers(@breakpoints, old @breakpoints)
       and identical(@holds, old @holds)
       and identical(@questions, old @questions)
+      and identical(@game, old @game)
+      and identical(@moves(), (old self).moves())
+  }
+
+  claim every tool: ClientId {
+    @tools.has(tool)
+      == ((old @tools).has(tool) or (tool == client and hello is :tool(_) and succeeds))
   }
 
   claim if hello is :game(game) { succeeds == (old @game is none or game.replace) }
@@ -202,7 +214,14 @@ pub fn Relay.leave(edit self, client: ClientId) {
   proved require @is_consistent()
   claim @is_consistent()
   claim not @holds.holders.has(client)
-  claim if not (old self).is_game(client) { not @tools.has(client) }
+  claim if (old self).is_game(client) {
+    @game is none and identical(@tools, old @tools)
+  } else {
+    identical(@game, old @game) and every tool: ClientId {
+      @tools.has(tool) == (tool != client and (old @tools).has(tool))
+    }
+  }
+
   claim if not (old self).is_game(client) { spares_others(old self, self, client) }
   claim if not (old self).is_game(client) { moves_once_free(old self, self) }
   claim if not (old self).is_game(client) {
@@ -233,6 +252,15 @@ pub fn Relay.handle_request(edit self, tool: ClientId, request: Request) {
       @game is not none
     } else {
       (old @holds.holders).has(tool) and not (old self).is_release(request.command.value)
+    }
+
+  // It has a step coming from when it asks for one until it takes that back.
+  claim @holds.steppers.has(tool)
+    == if (old self).is_release(request.command.value) {
+      request.command.value is :step(_)
+    } else {
+      (old @holds.steppers).has(tool)
+        and not (request.command.value is :pause and @game is not none)
     }
 
   // A well-formed breakpoint is accepted if the tool has room for it.
