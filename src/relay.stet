@@ -1,5 +1,7 @@
 // The relay's rules. Each method takes one event, changes the state, and leaves letters for the hub
-// to deliver. Nothing here waits or touches a socket.
+// to deliver. Nothing here waits or touches a socket. The claims number the rules as NOTES.md does.
+part relay_terms
+
 import format { Flat }
 import shared_state { Visitor }
 import ./breakpoints {
@@ -53,112 +55,6 @@ pub type Relay {
 
   claim every method { @questions.last_number >= old @questions.last_number }
 
-spec fn Relay.answers(self) -> [Letter] {
-  @letters.filter(letter => letter is :to_tool(_, :answer(_)))
-}
-
-// Whether this is the one letter that has been written.
-spec fn sends_only(before: Relay, after: Relay, letter: Letter) -> Bool {
-  identical(after.letters, before.letters + [letter])
-}
-
-// The letters that tell the game to move.
-spec fn Relay.moves(self) -> [Letter] {
-  @letters.filter(letter => letter is :to_game(_, :resume | :step))
-}
-
-// Whether the game has been sent this move, once, and no other.
-spec fn sends_move(before: Relay, after: Relay, order: Order) -> Bool {
-  after.game is some(game)
-    and identical(after.moves(), before.moves() + [:to_game(game.client, order)])
-}
-
-// Whether a stopped game was sent on if its last holder has gone, and otherwise left as it was.
-spec fn moves_once_free(before: Relay, after: Relay) -> Bool {
-  was_stopped = before.holds.phase == :stopped
-  if was_stopped and after.holds.holders.is_empty() {
-    sends_move(before, after, if after.holds.steppers.is_empty() { :resume } else { :step })
-  } else {
-    identical(after.moves(), before.moves()) and (after.holds.phase == :stopped) == was_stopped
-  }
-}
-
-// Whether nothing has changed but the letters, and none of the new ones moves the game.
-spec fn only_tells(before: Relay, after: Relay) -> Bool {
-  identical(after, Relay { ..before, letters: after.letters })
-    and identical(after.moves(), before.moves())
-}
-
-// The same, except that this tool's breakpoints may have changed too.
-spec fn only_edits_breakpoints(before: Relay, after: Relay, tool: ClientId) -> Bool {
-  only_tells(Relay { ..before, breakpoints: after.breakpoints }, after)
-    and same_for_others(after.breakpoints, before.breakpoints, tool)
-}
-
-// Whether a tool wants this stop, going by nothing but its own hold, step and breakpoint.
-spec fn Relay.wants(self, tool: ClientId, stop: Stop) -> Bool {
-  @holds.holders.has(tool)
-    or @holds.steppers.has(tool)
-    or (stop.cause == :breakpoint
-      and stop.at is some(place)
-      and @breakpoints.stops(tool, place, stop.variables))
-}
-
-// Whether a letter tells the tool of this stop.
-spec fn Relay.shows_stop(self, tool: ClientId, stop: Stop) -> Bool {
-  any letter in @letters {
-    letter is :to_tool(to, :stopped(stopped))
-      and to == tool
-      and identical(stopped.details.value, stop)
-  }
-}
-
-// Whether the letters tell this game to set every tool's every breakpoint.
-spec fn Relay.installs_all(self, game: ClientId) -> Bool {
-  every tool: ClientId, place: Place {
-    if @breakpoints.has(tool, place) { @letters.has(:to_game(game, :set(At { at: place }))) }
-  }
-}
-
-// Whether each tool with a breakpoint at this place is told that it doesn't fit.
-spec fn Relay.reports_unfit(self, unfit: Unfit) -> Bool {
-  every tool: ClientId {
-    if @breakpoints.has(tool, unfit.at) { @letters.has(:to_tool(tool, :unfit(unfit))) }
-  }
-}
-
-// Whether PROTOCOL.md has this command let go of the game.
-spec fn Relay.is_release(self, command: Command) -> Bool {
-  match command {
-    :resume(release) => release.stop is none or release.stop == @stop?.stop
-    :step(release) => @stop is some(stop) and (release.stop is none or release.stop == stop.stop)
-    :ask(_) | :set(_) | :clear(_) | :list | :pause => false
-  }
-}
-
-// Whether every tool but this one still has the same breakpoints, hold and step.
-spec fn spares_others(before: Relay, after: Relay, tool: ClientId) -> Bool {
-  same_for_others(after.breakpoints, before.breakpoints, tool) and every other: ClientId {
-    other == tool
-      or (after.holds.holders.has(other) == before.holds.holders.has(other)
-        and after.holds.steppers.has(other) == before.holds.steppers.has(other))
-  }
-}
-
-// Whether a client has nothing here that could hold the game, now or at a later stop.
-spec fn Relay.has_no_stake(self, client: ClientId) -> Bool {
-  not @holds.holders.has(client)
-    and not @holds.steppers.has(client)
-    and every place: Place { not @breakpoints.has(client, place) }
-}
-
-// This holds between events, though not in the middle of one. Only a tool that's connected can hold
-// the game, and a stop is on show just while the game is stopped.
-pub spec fn Relay.is_consistent(self) -> Bool {
-  (@stop is not none) == (@holds.phase == :stopped)
-    and every client: ClientId { @tools.has(client) or @has_no_stake(client) }
-}
-
 pub fn Relay.new() -> Relay {
   claim result.is_consistent()
 
@@ -175,8 +71,8 @@ pub fn Relay.join(edit self, client: ClientId, hello: Hello) fails Goodbye {
   proved require @is_consistent()
   claim @is_consistent()
 
-  // Nobody's joining removes or changes a breakpoint. Only a new run has any effect on counts or
-  // holds.
+  // Rules 1 and 2: nobody's joining removes or changes a breakpoint, and only a new run ends the
+  // counts and the holds.
   claim same_but_for_hits(@breakpoints, old @breakpoints)
   claim if hello is :tool(_) or fails {
     same_triggers(@breakpoints, old @breakpoints)
@@ -193,7 +89,7 @@ pub fn Relay.join(edit self, client: ClientId, hello: Hello) fails Goodbye {
 
   claim if hello is :game(game) { succeeds == (old @game is none or game.replace) }
 
-  // A new game is sent every breakpoint, and then one `resume`. What fitted the last run is
+  // Rule 7: a new game is sent every breakpoint, and then one `resume`. What fitted the last run is
   // forgotten, so whatever this one says of a place is news.
   claim if hello is :game(_) and succeeds {
     @is_game(client)
@@ -213,7 +109,6 @@ pub fn Relay.join(edit self, client: ClientId, hello: Hello) fails Goodbye {
 pub fn Relay.leave(edit self, client: ClientId) {
   proved require @is_consistent()
   claim @is_consistent()
-  claim not @holds.holders.has(client)
   claim if (old self).is_game(client) {
     @game is none and identical(@tools, old @tools)
   } else {
@@ -222,15 +117,18 @@ pub fn Relay.leave(edit self, client: ClientId) {
     }
   }
 
+  // Rules 1 to 3.
+  claim not @holds.holders.has(client)
+  claim if (old self).is_game(client) { same_triggers(@breakpoints, old @breakpoints) }
   claim if not (old self).is_game(client) { spares_others(old self, self, client) }
   claim if not (old self).is_game(client) { moves_once_free(old self, self) }
+
+  // Rule 6: the others' questions are still waiting.
   claim if not (old self).is_game(client) {
     every number, asker in old @questions.waiting {
       asker.tool == client or @questions.waiting.get(number) == asker
     }
   }
-
-  claim if (old self).is_game(client) { same_triggers(@breakpoints, old @breakpoints) }
 
   if @is_game(client) { @remove_game() } else { @remove_tool(client) }
 }
@@ -243,6 +141,8 @@ pub fn Relay.handle_request(edit self, tool: ClientId, request: Request) {
   require @tools.has(tool)
   proved require @is_consistent()
   claim @is_consistent()
+
+  // Rules 1 to 3.
   claim spares_others(old self, self, tool)
   claim moves_once_free(old self, self)
 
@@ -270,17 +170,16 @@ pub fn Relay.handle_request(edit self, tool: ClientId, request: Request) {
     }
   }
 
-  // A question goes to the game under a new number, where it's filed with its tool and its id.
+  // Rule 6: a question goes to the game under a new number, where it's filed with its tool and its
+  // id.
   claim if request.command.value is :ask(question)
       and @game is some(game)
       and (old @questions).has_room(tool) {
     number = @questions.last_number
+    parcel = Parcel { id: number, body: question.body }
     number > old @questions.last_number
       and @questions.waiting.get(number) == Asker { tool, id: request.id }
-      and sends_only(old self, self, :to_game(game.client, :ask(Parcel {
-        id: number,
-        body: question.body,
-      })))
+      and sends_only(old self, self, :to_game(game.client, :ask(parcel)))
   }
 
   claim every number, asker in old @questions.waiting { @questions.waiting.get(number) == asker }
@@ -306,16 +205,21 @@ pub fn Relay.handle_report(edit self, report: Report) {
   proved require @game is not none and @is_consistent()
   claim @is_consistent()
 
-  // Nothing that the game reports takes a hold away, or removes or changes a breakpoint.
+  // Rules 1 and 2: nothing that the game reports takes a hold away, or removes or changes a
+  // breakpoint.
   claim same_but_for_hits(@breakpoints, old @breakpoints)
   claim every tool in old @holds.holders { @holds.holders.has(tool) }
 
-  // A stop is held by just the tools that want it.
-  claim if report is :stopped(stop) {
-    every tool: ClientId { @holds.holders.has(tool) == (old self).wants(tool, stop) }
+  // Rule 3: every stop is either resumed or held.
+  claim if report is not :stopped(_) {
+    identical(@holds, old @holds) and identical(@moves(), (old self).moves())
+  } else if @holds.holders.is_empty() {
+    sends_move(old self, self, :resume)
+  } else {
+    @holds.phase == :stopped and identical(@moves(), (old self).moves())
   }
 
-  // Every tool hears of a stop that's held, and none hears of one that isn't.
+  // Rule 4: every tool hears of a stop that's held, and none hears of one that isn't.
   claim if report is :stopped(stop) and not @holds.holders.is_empty() {
     every tool, _ in @tools { @shows_stop(tool, stop) }
   }
@@ -324,12 +228,22 @@ pub fn Relay.handle_report(edit self, report: Report) {
     @game is some(game) and sends_only(old self, self, :to_game(game.client, :resume))
   }
 
-  // An answer goes to whoever asked, under their own id, and to nobody else.
+  // Rule 5: a stop is held by just the tools that want it.
+  claim if report is :stopped(stop) {
+    every tool: ClientId { @holds.holders.has(tool) == (old self).wants(tool, stop) }
+  }
+
+  // Only reaching a breakpoint changes a count.
+  claim if report is :stopped(stop) and stop.cause == :breakpoint and stop.at is some(place) {
+    counts_hits(old @breakpoints, @breakpoints, place, stop.variables)
+  } else {
+    same_triggers(@breakpoints, old @breakpoints)
+  }
+
+  // Rule 6: an answer goes to whoever asked, under their own id, and to nobody else.
   claim if report is :answer(answer) and (old @questions.waiting).get(answer.id) is some(asker) {
-    sends_only(old self, self, :to_tool(asker.tool, :answer(Parcel {
-      id: asker.id,
-      body: answer.body,
-    })))
+    parcel = Parcel { id: asker.id, body: answer.body }
+    sends_only(old self, self, :to_tool(asker.tool, :answer(parcel)))
   } else {
     identical(@answers(), (old self).answers())
   }
@@ -341,32 +255,17 @@ pub fn Relay.handle_report(edit self, report: Report) {
       == if is_answered { none } else { (old @questions.waiting).get(number) }
   }
 
-  // The tools are told when a place doesn't fit, unless this run has said so already.
+  // Rule 7: the tools are told when a place doesn't fit, unless this run has said so already.
   claim if report is :unfit(unfit) and (old @breakpoints).fit(unfit.at) is not some(:unfit(_)) {
     @reports_unfit(Unfit { at: unfit.at, reason: unfit.reason.first_bytes(max_reason_size) })
   }
 
+  // No other report can make that seem to have been said.
   claim every place: Place {
     if @breakpoints.fit(place) is some(:unfit(_))
         and (old @breakpoints).fit(place) is not some(:unfit(_)) {
       report is :unfit(unfit) and unfit.at == place
     }
-  }
-
-  // Only reaching a breakpoint changes a count.
-  claim if report is :stopped(stop) and stop.cause == :breakpoint and stop.at is some(place) {
-    counts_hits(old @breakpoints, @breakpoints, place, stop.variables)
-  } else {
-    same_triggers(@breakpoints, old @breakpoints)
-  }
-
-  // Every stop is either resumed or held.
-  claim if report is not :stopped(_) {
-    identical(@holds, old @holds) and identical(@moves(), (old self).moves())
-  } else if @holds.holders.is_empty() {
-    sends_move(old self, self, :resume)
-  } else {
-    @holds.phase == :stopped and identical(@moves(), (old self).moves())
   }
 
   match report {
