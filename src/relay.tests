@@ -181,7 +181,7 @@ fn Session.join(edit self, hello: Hello) {
 
 fn Session.leave(edit self, client: ClientId) {
   @relay.leave(client)
-  @wire.disconnect(client)
+  @wire.leave(client)
 }
 
 fn Session.is_game_busy(self) -> Bool { @game is some(game) and @wire.is_busy(game.client) }
@@ -412,8 +412,6 @@ fn Session.finish_event(edit self) {
     } else if @tools.has(client) {
       if @holders.has(client) { @dismissed_holders += 1 }
       @tool_leaves(client)
-    } else {
-      @wire.disconnect(client)  // It's a game that was replaced.
     }
   }
 

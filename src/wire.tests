@@ -29,8 +29,13 @@ pub fn Wire.send(edit self, client: ClientId, line: Str) {
   @hub.receive(edit tx, client, line)
 }
 
-pub fn Wire.disconnect(edit self, client: ClientId) {
-  expect @hub.is_closed(client) == @pipes[client].is_closed
+// A dismissed client's connection lasts until it has read its goodbye. Nobody else may have to wait
+// for that, so the hub hears nothing of it here.
+pub fn Wire.leave(edit self, client: ClientId) {
+  if not @pipes[client].is_closed { @disconnect(client) }
+}
+
+fn Wire.disconnect(edit self, client: ClientId) {
   @read(client)
   var tx = Tx.for_test()
   @hub.forget(edit tx, client)
@@ -73,8 +78,12 @@ pub fn Wire.toggle_stall(edit self, pick: Size) {
 // Call this once the session has acted on every dismissal.
 pub fn Wire.let_clients_read(edit self) {
   for client in @pipes.keys() {
-    expect not @hub.is_closed(client)
+    expect @hub.is_closed(client) == @pipes[client].is_closed
     if not @pipes[client].is_stalled { @read(client) }
+  }
+
+  for client in @pipes.keys() {
+    if @pipes[client].is_closed and not @pipes[client].is_stalled { @disconnect(client) }
   }
 }
 
