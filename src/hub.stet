@@ -15,7 +15,7 @@ pub type Hub {
   relay: Relay = Relay.new(),
   outboxes: Table<ClientId, Outbox> = Table(),
   last_client: ClientId = 0,
-  max_outbox_size: Size = 64 << 20,  // A client that falls further behind is dismissed.
+  max_outbox_size: Size,  // A client that falls further behind is dismissed.
 }
   claim @relay.is_consistent()
 
@@ -36,9 +36,9 @@ fn Hub.visit_tables(edit self, edit visitor: Visitor) {
 }
 
 // A test can have a small limit, which slow clients soon reach.
-pub fn Hub.new(max_outbox_size: Size) -> Hub { Hub { max_outbox_size } }
+pub fn Hub.new(max_outbox_size: Size = 64 << 20) -> Hub { Hub { max_outbox_size } }
 
-pub fn new() -> SharedState<Hub> { shared_state.new(Hub {}, Hub.visit_tables) }
+pub fn new() -> SharedState<Hub> { shared_state.new(Hub.new(), Hub.visit_tables) }
 
 // Is woken when the client's outbox gets a line or is closed.
 pub fn changes_for(client: ClientId) -> tasks.Notify { outbox_changed.derive(client) }
