@@ -48,25 +48,49 @@ The second suits both, and the game waits for both.
 
 ## What's proved
 These are proved of the relay's rules (src/relay.stet and the modules that it uses), for any event
-that's handled without a panic:
+that's handled without a panic. The numbers are those of the rules in NOTES.md. Each proof starts at
+a message that has been parsed, and ends when the relay has addressed what it sends. Getting that
+from there to the socket is only tested.
 
-- No request from a tool, and no tool's leaving, changes another tool's breakpoints, conditions or
-  hit counts, or takes away its hold.
-- The game is never told to clear a place where any tool still has a breakpoint.
-- The game is never told to resume or step while a tool is holding it. No report from the game takes
-  a hold away, and a tool that has left holds nothing.
-- The relay never has the game down as stopped with nobody holding it.
-- When a running game stops and nobody ends up holding it, the only message is its `resume`. Deciding
-  whose conditions a stop meets is only tested.
-- A question never gets a number that was used before, and an answer finds the asker that's filed
-  under its number. Sending the answer to that tool is only tested.
+1. **Breakpoints.** A tool's breakpoints and their options are changed by nothing but its own
+   requests and its leaving: not by another tool, a report, the game's leaving, or anyone's joining.
+   A well-formed one is accepted if the tool has room. The game is never told to clear a place where
+   any tool still has one. That holds for what goes through `Relay.order`, as every order does.
+2. **Holds.** A hold begins with a tool's `pause` or a stop that it wants. It lasts until the tool
+   lets go or leaves, or the run ends. The game is never sent `resume` or `step` while it's held.
+3. **Resuming.** Every stop is either held or resumed. When a stopped game's last holder lets go or
+   leaves, the game is sent one `resume`, or one `step` if a tool is waiting for that. A tool that
+   has left has no hold, step or breakpoint left to stop the game with.
+4. **Silent stops.** If no tool wants a stop, the only message is the game's `resume`. Otherwise
+   every tool is sent the stop.
+5. **Conditions and counts.** A stop is held by exactly the tools that were holding or stepping, and
+   those whose own breakpoint there is due or has a condition that can't be evaluated. Reaching a
+   place adds one to the count of each breakpoint there whose own condition is met, and no report
+   changes any other count. Parsing and evaluating a condition are only tested.
+6. **Answers.** If there's a game and the tool has room, its question goes to the game under a
+   number that was never used before. The answer with that number is addressed to that tool alone,
+   once, with its own id and the game's body. Nothing else sends an answer. A question waits until
+   then, or until its tool or the game leaves.
+7. **Restarts.** A game that joins is sent a `set` for every tool's every breakpoint, and then its
+   one `resume`, and the counts are back at zero. The first time that this run says a place doesn't
+   fit, each tool with a breakpoint there is told.
 
-The two about what the game is told are proved of `Relay.order`, which every order goes through.
+## What's checked as it runs
+Each request is checked to come from a tool that's still connected, which the proofs rely on. If
+that or any other check panics, the event changes nothing, and only its sender is disconnected.
 
 ## What's only tested
-Everything else: conditions and hit counts, steps, restarts, sending the `resume` when the last
-holder lets go, tokens, limits, JSON and sockets. Random sessions, with a game whose messages lag,
-are compared with a model of the rules. Simulated connections check the exact lines, races and slow
-clients, and test/run.stet runs the built relay at its largest sizes.
+Everything else. That's the hub's outboxes and its dismissing of slow clients, conditions, the `set`
+for a new breakpoint and the `clear` for an unwanted one, replies other than answers, the other
+notices and the `hit` in a stop, tokens, limits (including whether a tool has room), JSON and
+sockets.
 
-The relay can't check that the game keeps to its side of the protocol.
+- Random sessions, with a game whose messages lag, are compared with a model of the rules. They also
+  go through the hub as lines of JSON, where clients stall and are dismissed in the middle of
+  events.
+- Simulated connections check the exact lines, races and slow clients, and that nothing that's sent
+  depends on the token.
+- test/run.stet runs the built relay at its largest sizes.
+
+No test reaches the goodbye `try_later`, which only a public address gets, or the `full` for too
+many connections. The relay can't check that the game keeps to its side of the protocol.
