@@ -10,6 +10,7 @@ const breakpoints_per_tool = 1000
 const questions_per_tool = 32
 const max_line_size = 1 << 20
 const silent_stops = 5000
+const game_hello = `{"type":"game","name":"Lantern"}`
 const resume = `{"type":"resume"}`
 
 type Client { _socket: net.Conn, connection: listener.Connection }
@@ -65,7 +66,7 @@ fn set_breakpoints(edit tools: List<Client>) {
 }
 
 fn start_game(port: net.Port, edit tools: List<Client>) -> Client {
-  var game = connect(port, `{"type":"game","name":"Lantern"}`)
+  var game = connect(port, game_hello)
   for _ in 0..1 + tool_count * (breakpoints_per_tool - 1) {
     game.send(game.receive(`{"type":"set"`).replace(`"set"`, `"unfit","reason":"gone"`))
   }
@@ -118,6 +119,16 @@ fn hold_and_leave(edit game: Client, edit tools: List<Client>) {
   _ = game.receive(resume)
 }
 
+// The relay is still reading the old run's last lines when the new one's hello arrives.
+fn restart_at_once(port: net.Port, take old_game: Client) -> Client {
+  late_answer = `{"type":"answer","id":0,"body":0}`
+  old_game.send("{late_answer}\n".repeat(5000) + late_answer)
+  _ = take old_game
+  var game = connect(port, game_hello)
+  _ = game.receive(resume)
+  game
+}
+
 fn main() {
   program = Env.get("PROGRAM") else panic("PROGRAM isn't set")
   port = settings.port("PORT") else panic("PORT isn't set")
@@ -135,6 +146,7 @@ fn main() {
   timed("the largest questions and answers", () => cross_questions(edit game, edit tools))
   timed("{silent_stops} silent stops", () => pass_silent_stops(edit game))
   timed("the largest stop, and leaving", () => hold_and_leave(edit game, edit tools))
+  game = restart_at_once(port, game)
 
   if exec.stop(relay, :term, 10s) is not :exited(0) { panic("the relay didn't stop cleanly") }
   _ = game.receive(`{"type":"goodbye","reason":"shutting_down"}`)
