@@ -316,6 +316,31 @@ test "a restart reinstalls everything before the game runs, and reports what no 
   })
 }
 
+// How much later than the next run's hello the relay finds out that a run has ended.
+type Lag = Int where 0 <= it <= 1500
+
+test "a restart gets its breakpoints, though the runs before it are slow to leave" (
+  lag_ms: Lag,
+  has_failed_start: Bool,
+  is_held: Bool,
+) {
+  with_team(() => {
+    set("ann", 12)
+    if is_held { _ = send("game", reached(12)) }
+    hello = `{"type":"game","name":"Lantern"}` + "\n"
+    if has_failed_start {
+      _ = write_bytes("failed", hello, 1ms)
+      close("failed")
+    }
+
+    _ = write_bytes("new", hello, 1ms)
+    wait(Duration.from_ms(lag_ms))
+    close("game")
+    expect receive("new") == [about("set", 12), resume]
+    expect receive("ann").last() == game_joined
+  })
+}
+
 test "the game resumes only when every holder has let go or disconnected" {
   with_team(() => {
     set("ann", 12)
