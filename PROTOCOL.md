@@ -10,8 +10,9 @@ To leave, close the connection.
 
 The game's first line is `{"type":"game","name":"Lantern"}`. It then waits for `{"type":"resume"}`
 before it runs. Tools get `{"type":"game_joined","name":"Lantern"}`, also if they join later, and
-`{"type":"game_left"}`. There's one game at a time. One that adds `"replace":true` takes the place
-of the one that's connected, which is useful when that one's machine has crashed.
+`{"type":"game_left"}`. There's one game at a time. A second waits up to 2 seconds for the first to
+leave, and is then turned away. One that adds `"replace":true` takes the place of the one that's
+connected, which is useful when that one's machine has crashed.
 
 If the relay was started with tokens, each first line also needs one, as `"token":"…"`.
 

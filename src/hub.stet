@@ -8,6 +8,7 @@ import ./relay { Relay }
 
 const batch_size = 64 << 10
 const outbox_changed = tasks.Notify.new()
+pub const game_left = tasks.Notify.new()
 
 pub shared port Shared = SharedState<Hub>
 
@@ -113,6 +114,8 @@ pub fn Hub.forget(edit self, edit tx: Tx, client: ClientId) {
 
 pub fn Hub.is_closed(self, client: ClientId) -> Bool { @outboxes.get(client)?.is_closed else true }
 
+pub fn Hub.has_game(self) -> Bool { @relay.game_client() is not none }
+
 pub fn Hub.has_output(self, client: ClientId) -> Bool { not @outboxes.at(client).lines.is_empty() }
 
 // Returns the next whole lines to send.
@@ -145,6 +148,7 @@ fn Hub.dismiss(edit self, edit tx: Tx, client: ClientId, goodbye: Goodbye?) {
   if goodbye is some(last) { outbox.push(last.line()) }
   outbox.is_closed = true
   tx.wake_all(changes_for(client))
+  if @relay.is_game(client) { tx.wake_all(game_left) }
   @relay.leave(client)
 }
 

@@ -143,8 +143,9 @@ test "a second game is turned away, unless it asks to replace the first" {
   with_relay(() => {
     _ = join_game()
     _ = join_tool("ann")
-    expect send("copy", `{"type":"game","name":"Copy"}`)
-      == [`{"type":"goodbye","reason":"game_running"}`, "closed"]
+    expect send("copy", `{"type":"game","name":"Copy"}`) == []
+    wait(1s)
+    expect receive("copy") == [`{"type":"goodbye","reason":"game_running"}`, "closed"]
     expect receive("ann") == []
 
     expect send("new", `{"type":"game","name":"Lantern","replace":true}`) == [resume]

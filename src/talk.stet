@@ -11,6 +11,9 @@ import ./messages { ClientId, Farewell, Goodbye, Hello, max_line_size }
 
 const max_hello_size = 4096
 
+// How long a new game waits for the one that's connected to leave.
+const restart_wait = 2s
+
 pub const options: listener.Options = listener.Options {
   shutdown_timeout: 4s,
   files_per_connection: 0,
@@ -30,6 +33,8 @@ fn close(client: ClientId) {
 fn is_closed(client: ClientId) -> Bool {
   shared_state.read(Shared, state => state.is_closed(client))
 }
+
+fn has_game() -> Bool { shared_state.read(Shared, state => state.has_game()) }
 
 pub fn handle_connection(edit connection: listener.Connection, tokens: config.Tokens?) {
   connection.mark_idle()
@@ -56,6 +61,12 @@ pub fn handle_connection(edit connection: listener.Connection, tokens: config.To
 fn join(socket: net.Conn, line: [u8], tokens: config.Tokens?) -> ClientId fails Goodbye {
   hello = json.decode_strict<Hello>(line) catch e { fail messages.bad_message(e) }
   if tokens is some(known) { check_token(socket, hello, known) }
+
+  // A game that has exited still counts as connected until its last lines have been read.
+  if hello is :game(game) and not game.replace {
+    _ = hub.game_left.wait_until(restart_wait, () => not has_game())
+  }
+
   shared_state.change(Shared, (state, tx) => state.join(edit tx, hello))
 }
 
