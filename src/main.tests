@@ -169,6 +169,20 @@ test "answers go to whoever asked, in any order, though both used the same id" {
   })
 }
 
+test "an answer that repeats a name is passed on, and costs nobody their hold" {
+  with_team(() => {
+    _ = send("bo", hold)
+    _ = send("game", `{"type":"stopped","cause":"pause"}`)
+    _ = send("ann", `{"id":1,"type":"ask","body":"locals"}`)
+    _ = receive("bo")
+    _ = receive("game")
+
+    answer = `{"type":"answer","id":1,"body":{"i":1,"i":2}}`
+    expect send("game", answer) == []
+    expect receive("ann") == [answer] and receive("bo") == []
+  })
+}
+
 test "tools that ask at the same time each get their own answer" {
   with_relay(() => {
     _ = join_game()
