@@ -47,6 +47,21 @@ test "a condition that can't be evaluated says why" {
   expect parse("met").is_met(none) fails Problem { message: "the game sent no variables" }
 }
 
+type Variable = gold | luck | i
+
+test "a repeated name is a problem only for a condition that reads it" (
+  members: List<(Variable, Int)>,
+  is_nested: Bool,
+) {
+  object = "\{{members.map(((variable, value)) => "\"{variable.name}\":{value}").join(",")}}"
+  variables = if is_nested { `{"npc":` + object + "}" } else { object }
+  source = if is_nested { "npc.gold > 0" } else { "gold > 0" }
+  match members.filter(((variable, _)) => variable == :gold) {
+    [(_, gold)] => expect evaluate(source, variables) == (gold > 0)
+    else => expect evaluate(source, variables) fails Problem { .. }
+  }
+}
+
 test "a malformed condition is refused" {
   source = each(
     "",

@@ -1,9 +1,8 @@
 // The state that all connections share: the relay, and an outbox for each client. Each event is one
 // change, so every client sees the events in the same order.
-import json
 import shared_state { Queue, SharedState, Table, Tx, Visitor }
 import tasks
-import ./messages { ClientId, Command, Goodbye, Hello, Rejection, Report, line_of }
+import ./messages { ClientId, Command, Goodbye, Hello, Rejection, line_of }
 import ./relay { Relay }
 
 const batch_size = 64 << 10
@@ -58,7 +57,7 @@ pub fn Hub.receive(edit self, edit tx: Tx, client: ClientId, line: [u8]) {
   if @is_closed(client) { return }
   if @relay.is_game(client) {
     // Skipping the line could leave the game stopped with nobody told, so the game has to go.
-    @relay.handle_report(json.decode_strict<Report>(line)) catch e {
+    @relay.handle_report(messages.parse_report(line)) catch e {
       @dismiss(edit tx, client, messages.bad_message(e))
     }
   } else {

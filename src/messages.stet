@@ -168,3 +168,5 @@ pub fn parse_request(line: [u8]) -> Request fails Rejection {
     fail Rejection { id, reason: :bad_message, detail: e.public_message() }
   }
 }
+
+pub fn parse_report(line: [u8]) -> Report fails json.Error { json.decode_strict<Report>(line) }
