@@ -97,8 +97,8 @@ game sends with the stop, as in `npc.name == "Mira"`. Numbers and strings can be
 anything can be tested against `null`.
 
 A tool whose breakpoint stops the game gets `"hit":{"hits":3}` in its `stopped`. If its condition
-names a missing variable or compares different kinds, the game stops for it with no hit counted, and
-`hit` has a `problem` too.
+names a variable that's missing or that the game sent twice, or compares different kinds, the game
+stops for it with no hit counted, and `hit` has a `problem` too.
 
 ## Stops and holds
 Whenever the game stops, it says so and waits for `resume` or `step`, answering other messages

@@ -1,6 +1,7 @@
 // A breakpoint's condition, such as `gold >= 10 and npc.name == "Mira"`. The relay evaluates it on
 // the variables that come with a stop, so one tool's condition can't have an effect on the game.
 import json { RawJson }
+import ./messages
 
 pub type Condition {
   pub readonly source: Text,
@@ -122,7 +123,7 @@ fn is_name(name: Str) -> Bool {
 // Goes from left to right, and only as far as it has to.
 pub fn Condition.is_met(self, variables: RawJson?) -> Bool fails Problem {
   source = variables else fail Problem { message: "the game sent no variables" }
-  document = json.parse(source.text()) catch e {
+  document = messages.parse_leniently(source.text()) catch e {
     fail Problem { message: "the variables can't be read: {e.public_message()}" }
   }
 
@@ -161,7 +162,7 @@ fn Operand.value(self, variables: json.Node) -> Value fails Problem {
 
 fn look_up(path: Str, variables: json.Node) -> Value fails Problem {
   var node = variables
-  for name in path.split('.') { node = node.at(name) }
+  for name in path.split('.') { node = only_member(node, name) }
   match node.value() {
     :missing => fail Problem { message: "there's no variable {path}" }
     :null => :null
@@ -170,6 +171,19 @@ fn look_up(path: Str, variables: json.Node) -> Value fails Problem {
     :text(text) => :text(text)
     :list(_) | :object(_) | :raw => :compound
   }
+}
+
+// Unlike `Node.at`, this doesn't guess which of two members was meant.
+fn only_member(parent: json.Node, name: Str) -> json.Node fails Problem {
+  members = parent.as_object() else return parent.at(name)
+  var found: json.Node? = none
+  for member in members {
+    if member.name != name { continue }
+    if found is not none { fail Problem { message: "there's more than one {name}" } }
+    found = member.value
+  }
+
+  found else parent.at(name)
 }
 
 table Value.kind(self) -> Str {

@@ -3,6 +3,7 @@ import format { Flat }
 import json { Json, RawJson }
 
 pub const max_line_size = 1 << 20
+const max_depth = 10_000
 
 // The relay's number for a connection. No number is used twice.
 pub type ClientId = Int
@@ -163,10 +164,36 @@ pub fn bad_message(error: json.Error) -> Goodbye {
 
 // Fails with the reply that the tool should get, which has the request's id if that can be read.
 pub fn parse_request(line: [u8]) -> Request fails Rejection {
-  json.decode_strict<Request>(line) catch e {
-    id = json.parse(line).at("id").as_int() catch _ { none }
+  decode<Request>(line) catch e {
+    id = parse_leniently(line).at("id").as_int() catch _ { none }
     fail Rejection { id, reason: :bad_message, detail: e.public_message() }
   }
 }
 
-pub fn parse_report(line: [u8]) -> Report fails json.Error { json.decode_strict<Report>(line) }
+pub fn parse_report(line: [u8]) -> Report fails json.Error { decode<Report>(line) }
+
+// Like `json.parse`, except that an object may repeat a name.
+pub fn parse_leniently(text: [u8]) -> json.Doc fails json.Error {
+  json.parse_with(text, json.Options { allow_duplicates: true, keep_deeper_raw: true })
+}
+
+// Like `json.decode_strict`, except that a body or a stop's variables may repeat a name, as they do
+// when one local shadows another.
+fn decode<T: Json + Owned>(line: [u8]) -> T fails json.Error {
+  json.decode_strict<T>(line) catch e {
+    if e.cause is not :duplicate_name { fail e }
+    _ = json.decode_strict<T>(without_payload(line))
+    json.decode<T>(line)
+  }
+}
+
+// Returns the message with null in place of its body or its variables.
+fn without_payload(line: [u8]) -> Text fails json.Error {
+  message = json.parse_with(line, json.Options { allow_duplicates: true, max_depth })
+  members = message.root().entries().map(member => {
+    value = if member.name is "body" | "variables" { "null" } else { member.value.json() }
+    "{json.quote(member.name)}:{value}"
+  })
+
+  "\{{members.join(",")}}"
+}
