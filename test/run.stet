@@ -10,6 +10,7 @@ const breakpoints_per_tool = 1000
 const questions_per_tool = 32
 const max_line_size = 1 << 20
 const silent_stops = 5000
+const tool_hello = `{"type":"tool","name":"ann"}`
 const game_hello = `{"type":"game","name":"Lantern"}`
 const resume = `{"type":"resume"}`
 
@@ -119,6 +120,29 @@ fn hold_and_leave(edit game: Client, edit tools: List<Client>) {
   _ = game.receive(resume)
 }
 
+// Every tool's condition reads one variable as often as it can, and the game sends this for it.
+fn read_long_value(port: net.Port, edit game: Client, value: Str) {
+  when = "a<a or ".repeat(142) + "true"
+  var tools = List<Client>()
+  for _ in 0..tool_count {
+    var tool = connect(port, tool_hello)
+    tool.send("\{\"id\":1,\"type\":\"set\",{place(1)},\"when\":\"{when}\"}")
+    for kind in ["welcome", "game_joined", "ok"] { tool.skip(1, kind) }
+    tools.push(tool)
+  }
+
+  game.skip(1, "set")
+  game.send(stop_at_line_1() + `{"a":` + value + "}}")
+  for edit tool in tools {
+    tool.skip(1, "holders")
+    tool.skip(1, "stopped")
+  }
+
+  tools.clear()
+  game.skip(1, "clear")
+  _ = game.receive(resume)
+}
+
 // The relay is still reading the old run's last lines when the new one's hello arrives.
 fn restart_at_once(port: net.Port, take old_game: Client) -> Client {
   late_answer = `{"type":"answer","id":0,"body":0}`
@@ -138,7 +162,7 @@ fn main() {
   if Exec.stream(relay, :output)?.next() is none { panic("the relay didn't start") }
 
   var tools = List<Client>()
-  for _ in 0..tool_count { tools.push(connect(port, `{"type":"tool","name":"ann"}`)) }
+  for _ in 0..tool_count { tools.push(connect(port, tool_hello)) }
   for edit tool in tools { tool.skip(1, "welcome") }
 
   timed("setting every breakpoint", () => set_breakpoints(edit tools))
@@ -146,6 +170,7 @@ fn main() {
   timed("the largest questions and answers", () => cross_questions(edit game, edit tools))
   timed("{silent_stops} silent stops", () => pass_silent_stops(edit game))
   timed("the largest stop, and leaving", () => hold_and_leave(edit game, edit tools))
+  timed("the longest number", () => read_long_value(port, edit game, "1".repeat(1_000_000)))
   game = restart_at_once(port, game)
 
   if exec.stop(relay, :term, 10s) is not :exited(0) { panic("the relay didn't stop cleanly") }
