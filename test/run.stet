@@ -1,6 +1,7 @@
 // Runs the built relay on real sockets, at the largest sizes that PROTOCOL.md allows, and logs how
 // long each part takes. The program's path is in PROGRAM, and a free port in PORT.
 import exec
+import json
 import net
 import settings
 import server/listener
@@ -143,6 +144,16 @@ fn read_long_value(port: net.Port, edit game: Client, value: Str) {
   _ = game.receive(resume)
 }
 
+fn read_long_values(port: net.Port, edit game: Client) {
+  for size in [1000, 1_000_000] {
+    digits = "1".repeat(size - 2)
+    text = json.quote("\n".repeat(size / 2))
+    for value in ["11{digits}", "0.{digits}", "1e{digits}", text, "[{text}]"] {
+      read_long_value(port, edit game, value)
+    }
+  }
+}
+
 // The relay is still reading the old run's last lines when the new one's hello arrives.
 fn restart_at_once(port: net.Port, take old_game: Client) -> Client {
   late_answer = `{"type":"answer","id":0,"body":0}`
@@ -170,7 +181,7 @@ fn main() {
   timed("the largest questions and answers", () => cross_questions(edit game, edit tools))
   timed("{silent_stops} silent stops", () => pass_silent_stops(edit game))
   timed("the largest stop, and leaving", () => hold_and_leave(edit game, edit tools))
-  timed("the longest number", () => read_long_value(port, edit game, "1".repeat(1_000_000)))
+  timed("the longest values", () => read_long_values(port, edit game))
   game = restart_at_once(port, game)
 
   if exec.stop(relay, :term, 10s) is not :exited(0) { panic("the relay didn't stop cleanly") }
