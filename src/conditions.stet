@@ -29,6 +29,10 @@ table Operator | symbol: Str | if_less: Bool | if_equal: Bool | if_greater: Bool
 
 type Token = operand(Operand) | operator(Operator) | and_word | or_word | not_word
 
+// Every check reads its numbers anew, and nobody else is served meanwhile. No condition has room
+// for a longer one than this.
+const max_number_size = 1000
+
 const word_bytes =
   ascii_set_where(c => c is 'a'..='z' | 'A'..='Z' | '0'..='9' | '_' | '$' | '.' | '-' | '+')
 
@@ -167,6 +171,9 @@ fn look_up(path: Str, variables: json.Node) -> Value fails Problem {
     :missing => fail Problem { message: "there's no variable {path}" }
     :null => :null
     :bool(flag) => :bool(flag)
+    :number(digits) if digits.size > max_number_size => fail Problem {
+      message: "{path} has too many digits",
+    }
     :number(digits) => :number(json.Number.of(digits) else panic("the parser checked this number"))
     :text(text) => :text(text)
     :list(_) | :object(_) | :raw => :compound

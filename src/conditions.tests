@@ -42,6 +42,11 @@ test "a condition that can't be evaluated says why" {
     message: "a number is too large",
   }
 
+  expect evaluate("n > 0", `{"n":` + "1".repeat(1000) + "}")
+  expect evaluate("n > 0", `{"n":` + "1".repeat(1001) + "}") fails Problem {
+    message: "n has too many digits",
+  }
+
   expect evaluate(each("gold", "met < true", "sword >= 1", "bag == bag")) fails Problem { .. }
   expect evaluate("met", each("[]", `{"met":true,"met":false}`)) fails Problem { .. }
   expect parse("met").is_met(none) fails Problem { message: "the game sent no variables" }
