@@ -56,7 +56,7 @@ fn timed<E>(part: Str, run: fn() fails E) {
 
 // Every tool has a breakpoint at line 1, and its others are at places of their own.
 fn set_breakpoints(edit tools: List<Client>) {
-  when = "gold > 5".pad_end(1000)
+  when = "gold > 5" + " or a".repeat(198)
   for index, edit tool in tools {
     for number in 0..breakpoints_per_tool {
       line = if number == 0 { 1 } else { 1 + index * breakpoints_per_tool + number }
@@ -104,7 +104,7 @@ fn stop_at_line_1() -> Text {
 
 fn pass_silent_stops(edit game: Client) {
   for _ in 0..silent_stops {
-    game.send(stop_at_line_1() + `{"gold":0}}`)
+    game.send(stop_at_line_1() + `{"gold":0,"a":false}}`)
     _ = game.receive(resume)
   }
 }
@@ -168,8 +168,9 @@ fn main() {
   program = Env.get("PROGRAM") else panic("PROGRAM isn't set")
   port = settings.port("PORT") else panic("PORT isn't set")
   command = exec.any_program(program, ["--listen", "127.0.0.1:{port}"])
-  :started(relay) = exec.start(command, exec.Start { output: :pipe, error: :inherit })
-    else panic("the relay didn't start")
+  memory = exec.EnvVar { name: "STET_MEMORY", value: "1G" }
+  start = exec.Start { output: :pipe, error: :inherit, settings: [memory] }
+  :started(relay) = exec.start(command, start) else panic("the relay didn't start")
   if Exec.stream(relay, :output)?.next() is none { panic("the relay didn't start") }
 
   var tools = List<Client>()
