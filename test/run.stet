@@ -56,8 +56,9 @@ fn timed<E>(part: Str, run: fn() fails E) {
 
 // Every tool has a breakpoint at line 1, and its others are at places of their own.
 fn set_breakpoints(edit tools: List<Client>) {
-  when = "gold > 5" + " or a".repeat(198)
   for index, edit tool in tools {
+    more = [" or a", " and a", " or 1<0", " or not true"][index % 4]
+    when = ("gold > 5" + more.repeat(992 / more.size)).pad_end(1000)
     for number in 0..breakpoints_per_tool {
       line = if number == 0 { 1 } else { 1 + index * breakpoints_per_tool + number }
       tool.send("\{\"id\":1,\"type\":\"set\",{place(line)},\"when\":\"{when}\"}")
@@ -168,7 +169,9 @@ fn main() {
   program = Env.get("PROGRAM") else panic("PROGRAM isn't set")
   port = settings.port("PORT") else panic("PORT isn't set")
   command = exec.any_program(program, ["--listen", "127.0.0.1:{port}"])
-  memory = exec.EnvVar { name: "STET_MEMORY", value: "1G" }
+
+  // The breakpoints come to 25 MB of text, and what's kept has to be in proportion.
+  memory = exec.EnvVar { name: "STET_MEMORY", value: "400M" }
   start = exec.Start { output: :pipe, error: :inherit, settings: [memory] }
   :started(relay) = exec.start(command, start) else panic("the relay didn't start")
   if Exec.stream(relay, :output)?.next() is none { panic("the relay didn't start") }
