@@ -3,10 +3,8 @@
 import json { RawJson }
 import ./messages
 
-pub type Condition {
-  pub readonly source: Text,
-  alternatives: List<List<Check>>,  // It's met if all the checks of any of these pass.
-}
+// It's parsed again for each stop, since its checks can take 25 times the memory of its text.
+pub type Condition { pub readonly source: Text }
 
 // Why a condition can't be parsed or evaluated, in words for whoever wrote it.
 pub data Problem { message: Text }
@@ -37,6 +35,12 @@ const word_bytes =
   ascii_set_where(c => c is 'a'..='z' | 'A'..='Z' | '0'..='9' | '_' | '$' | '.' | '-' | '+')
 
 pub fn parse(source: Str) -> Condition fails Problem {
+  _ = parse_alternatives(source)
+  Condition { source }
+}
+
+// A condition is met if all the checks of any of these pass.
+fn parse_alternatives(source: Str) -> List<List<Check>> fails Problem {
   var alternatives = List<List<Check>>()
   tokens = tokenize(source)
   for alternative in tokens.split_where(token => token is :or_word) {
@@ -48,7 +52,7 @@ pub fn parse(source: Str) -> Condition fails Problem {
     alternatives.push(checks)
   }
 
-  Condition { source, alternatives }
+  alternatives
 }
 
 fn parse_check(tokens: [Token]) -> Check fails Problem {
@@ -131,7 +135,8 @@ pub fn Condition.is_met(self, variables: RawJson?) -> Bool fails Problem {
     fail Problem { message: "the variables can't be read: {e.public_message()}" }
   }
 
-  @alternatives.any(checks => checks.all(check => check.passes(document.root())))
+  alternatives = parse_alternatives(@source) catch _ { panic("it parsed when it was set") }
+  alternatives.any(checks => checks.all(check => check.passes(document.root())))
 }
 
 fn Check.passes(self, variables: json.Node) -> Bool fails Problem {
