@@ -30,6 +30,20 @@ test "`and` binds tighter than `or`" {
   expect evaluate("{a} and {b} or {c}") == ((a and b) or c)
 }
 
+// Returns none if it can't be evaluated.
+fn outcome(source: Str, variables: RawJson?) -> Bool? {
+  condition = parse(source)
+  condition.is_met(variables) catch _ { none }
+}
+
+test "a check and its opposite never agree, whatever the values are" {
+  values = ["null", "true", "false", "0", "1", `""`, `"a"`, "[]", `{}`]
+  variables = RawJson.read_json("\{\"a\":{each(values)},\"b\":{each(values)}}")
+  (check, opposite) =
+    each(("a", "not a"), ("a == b", "a != b"), ("a < b", "a >= b"), ("a > b", "a <= b"))
+  expect outcome(opposite, variables) == outcome(check, variables).map(is_met => not is_met)
+}
+
 test "a check that isn't needed isn't evaluated" {
   expect not evaluate("sword != null and sword.edge > 2")
   expect evaluate("met or nonsense")
