@@ -94,7 +94,8 @@ A condition is one or more checks, joined by `and` and `or`, where `and` binds t
 parentheses. A check is `flag`, `not flag`, or two values with one of `== != < <= > >=` between them.
 A value is a JSON number, string, `true`, `false` or `null`, or a member of the `variables` that the
 game sends with the stop, as in `npc.name == "Mira"`. Numbers and strings can be ordered, and
-anything can be tested against `null`.
+anything can be tested against `null`. A flag has to be `true`, `false` or `null`, which counts as
+`false`.
 
 A tool whose breakpoint stops the game gets `"hit":{"hits":3}` in its `stopped`. If its condition
 names a variable that's missing or that the game sent twice, or compares different kinds, the game

@@ -61,8 +61,8 @@ fn parse_check(tokens: [Token]) -> Check fails Problem {
     [:operand(flag)] => Check { left: flag, operator: :equal, right: :literal(:bool(true)) }
     [:not_word, :operand(flag)] => Check {
       left: flag,
-      operator: :equal,
-      right: :literal(:bool(false)),
+      operator: :unequal,
+      right: :literal(:bool(true)),
     }
     else => fail Problem {
       message: "expected `a == b`, `flag` or `not flag`, joined by `and` or `or`",
