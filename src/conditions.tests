@@ -13,6 +13,7 @@ expect evaluate("npc.año < gold")
 expect evaluate("met") and not evaluate("not met") and evaluate("met != false")
 expect evaluate("sword == null") and evaluate("bag != null") and not evaluate("gold == null")
 expect evaluate("not sword") and not evaluate("sword")
+expect not parse("false").is_met(none)
 expect not evaluate("id == 9007199254740993", `{"id":9007199254740992}`)
 
 test "every operator agrees with the language's own" (a: Int, b: Int, is_tie: Bool) {
