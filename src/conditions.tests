@@ -45,6 +45,12 @@ test "a check and its opposite never agree, whatever the values are" {
   expect outcome(opposite, variables) == outcome(check, variables).map(is_met => not is_met)
 }
 
+test "a stop with no variables is judged like one whose variables are empty" {
+  checks = ["true", "false", "not null", "1 > 2", `"a" < "b"`, "met", "gold > 1"]
+  source = each(checks) + each(" and ", " or ") + each(checks)
+  expect outcome(source, none) == outcome(source, RawJson.read_json(`{}`))
+}
+
 test "a check that isn't needed isn't evaluated" {
   expect not evaluate("sword != null and sword.edge > 2")
   expect evaluate("met or nonsense")
