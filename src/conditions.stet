@@ -130,16 +130,16 @@ fn is_name(name: Str) -> Bool {
 
 // Goes from left to right, and only as far as it has to.
 pub fn Condition.is_met(self, variables: RawJson?) -> Bool fails Problem {
-  source = variables else fail Problem { message: "the game sent no variables" }
-  document = messages.parse_leniently(source.text()) catch e {
-    fail Problem { message: "the variables can't be read: {e.public_message()}" }
-  }
-
+  document: json.Doc? = if variables is some(sent) { read_variables(sent) } else { none }
   alternatives = parse_alternatives(@source) catch _ { panic("it parsed when it was set") }
-  alternatives.any(checks => checks.all(check => check.passes(document.root())))
+  alternatives.any(checks => checks.all(check => check.passes(document)))
 }
 
-fn Check.passes(self, variables: json.Node) -> Bool fails Problem {
+fn read_variables(sent: RawJson) -> json.Doc {
+  messages.parse_leniently(sent.text()) catch _ { panic("a RawJson is valid JSON") }
+}
+
+fn Check.passes(self, variables: json.Doc?) -> Bool fails Problem {
   left = @left.value(variables)
   right = @right.value(variables)
   order = match (left, right) {
@@ -162,15 +162,16 @@ fn Check.passes(self, variables: json.Node) -> Bool fails Problem {
   }
 }
 
-fn Operand.value(self, variables: json.Node) -> Value fails Problem {
+fn Operand.value(self, variables: json.Doc?) -> Value fails Problem {
   match self {
     :literal(value) => value
     :variable(path) => look_up(path, variables)
   }
 }
 
-fn look_up(path: Str, variables: json.Node) -> Value fails Problem {
-  var node = variables
+fn look_up(path: Str, variables: json.Doc?) -> Value fails Problem {
+  document = variables else fail Problem { message: "the game sent no variables" }
+  var node = document.root()
   for name in path.split('.') { node = only_member(node, name) }
   match node.value() {
     :missing => fail Problem { message: "there's no variable {path}" }
