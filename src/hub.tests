@@ -79,3 +79,14 @@ test "a tool with all the breakpoints that it may have can still change one, and
   expect hub.send(ann, request("set", 1)) == ok
   expect hub.send(bo, request("set", 5000)) == ok
 }
+
+test "tools that leave without reading can't pile up their outboxes without end" {
+  var hub = team(max_outbox_size: 1000), tx = Tx.for_test()
+  for _ in 0..100 {
+    tool = hub.join(edit tx, :tool(ToolHello { name: "cy" })) catch _ { continue }
+    for _ in 0..30 { hub.receive(edit tx, tool, `{"id":1,"type":"list"}`) }
+    expect hub.is_closed(tool)
+  }
+
+  expect hub.outboxes.keys().sum(client => hub.outboxes.at(client).size) <= 32 * 1000
+}
