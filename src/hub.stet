@@ -5,6 +5,9 @@ import tasks
 import ./messages { ClientId, Command, Goodbye, Hello, Rejection, line_of }
 import ./relay { Relay }
 
+// This counts those that have left the relay, since each keeps its outbox until it has read it.
+const max_clients = 32
+
 const batch_size = 64 << 10
 const outbox_changed = tasks.Notify.new()
 pub const game_left = tasks.Notify.new()
@@ -18,6 +21,7 @@ pub type Hub {
   max_outbox_size: Size,  // A client that falls further behind is dismissed.
 }
   claim @relay.is_consistent()
+  claim @outboxes.size() <= max_clients
 
 // What a client has yet to be sent. Once it's closed, the client has left the relay, and its
 // connection ends after these lines.
