@@ -139,6 +139,7 @@ one joins.
 | What | At most |
 |-|-|
 | Tools | 16 |
+| Clients, counting those that have left but are still being sent their last lines | 32 |
 | Breakpoints of one tool | 1,000 |
 | Unanswered questions of one tool | 32 |
 | A line sent to the relay | 1 MiB, or 4 KiB for the first |

@@ -48,6 +48,7 @@ pub fn new() -> SharedState<Hub> { shared_state.new(Hub.new(), Hub.visit_tables)
 pub fn changes_for(client: ClientId) -> tasks.Notify { outbox_changed.derive(client) }
 
 pub fn Hub.join(edit self, edit tx: Tx, hello: Hello) -> ClientId fails Goodbye {
+  if @outboxes.size() >= max_clients { fail Goodbye { reason: :full } }
   @last_client += 1
   client = @last_client
   @outboxes.put(client, Outbox {})

@@ -89,4 +89,8 @@ test "tools that leave without reading can't pile up their outboxes without end"
   }
 
   expect hub.outboxes.keys().sum(client => hub.outboxes.at(client).size) <= 32 * 1000
+
+  // There's room again as soon as one of their connections ends.
+  hub.forget(edit tx, bo + 1)
+  _ = hub.join(edit tx, :tool(ToolHello { name: "cy" }))
 }
