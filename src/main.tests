@@ -545,6 +545,22 @@ test "a holder that stops reading delays nobody, and in the end is disconnected"
   })
 }
 
+// Has ann send this and then stop reading, and returns the last thing that she finds later.
+fn last_after_stalling(text: Str) -> Text? {
+  set("bo", 12)
+  _ = exchange("ann", text)
+  _ = send("game", reached(12, `,"variables":"` + "x".repeat(200_000) + `"`))
+  _ = receive("bo")
+  wait(3m)
+  receive("ann").last().map(line => line.first_bytes(100))
+}
+
+test "a tool that stalls partway through a line that's too long is disconnected" {
+  with_team(() => {
+    expect last_after_stalling("x".repeat(messages.max_line_size + 100)) == "closed"
+  })
+}
+
 test "with TOKENS set, neither a tool nor a game joins without one" {
   arguments: List<Text> = ["--listen", "0.0.0.0:8090", "TOKENS=team:0123456789abcdef"]
   scenarios.run(main, settings: arguments, () => {
