@@ -545,19 +545,15 @@ test "a holder that stops reading delays nobody, and in the end is disconnected"
   })
 }
 
-// Has ann send this and then stop reading, and returns the last thing that she finds later.
-fn last_after_stalling(text: Str) -> Text? {
-  set("bo", 12)
-  _ = exchange("ann", text)
-  _ = send("game", reached(12, `,"variables":"` + "x".repeat(200_000) + `"`))
-  _ = receive("bo")
-  wait(3m)
-  receive("ann").last().map(line => line.first_bytes(100))
-}
-
-test "a tool that stalls partway through a line that's too long is disconnected" {
+test "a tool that stops reading is disconnected, however far it has got with a line" {
   with_team(() => {
-    expect last_after_stalling("x".repeat(messages.max_line_size + 100)) == "closed"
+    set("bo", 12)
+    limit = messages.max_line_size
+    _ = exchange("ann", "x".repeat(each(0, 1, limit, limit + 1, limit + 100, 2 * limit + 100)))
+    _ = send("game", reached(12, `,"variables":"` + "x".repeat(200_000) + `"`))
+    _ = receive("bo")
+    wait(3m)
+    expect receive("ann").last() == "closed"
   })
 }
 
