@@ -102,12 +102,21 @@ fn read_one_line(edit connection: listener.Connection, client: ClientId) {
     () => is_closed(client),
   ) catch :too_long {
     shared_state.change(Shared, (state, tx) => state.receive_too_long(edit tx, client))
-    if not is_closed(client) { connection.skip_line() }
-    return
+    return skip_line(edit connection, client)
   }
 
   line = arrived else return
   shared_state.change(Shared, (state, tx) => state.receive(edit tx, client, line))
+}
+
+// Unlike `Connection.skip_line`, this gives up when the hub closes the client.
+fn skip_line(edit connection: listener.Connection, client: ClientId) {
+  while not is_closed(client) {
+    if connection.buffered().find('\n') is some(end) { return connection.skip(end + 1) }
+    connection.skip(connection.buffered_size())
+    connection.mark_idle()
+    _ = connection.wait_for_input_or(hub.changes_for(client), forever, () => is_closed(client))
+  }
 }
 
 fn write_until_closed(socket: net.ConnId, client: ClientId) {
