@@ -48,6 +48,12 @@ pub type Relay {
     identical(@answers(), (old self).answers())
   }
 
+  // A dismissed tool would lose its breakpoints and its hold. Only a game's joining dismisses
+  // anyone.
+  claim every method except [join, add_game, take_letters] {
+    identical(@dismissals(), (old self).dismissals())
+  }
+
   // Only joining and leaving change who is connected.
   claim every method except [join, add_tool, add_game, leave, remove_tool, remove_game] {
     identical(@tools, old @tools) and identical(@game, old @game)
@@ -153,6 +159,21 @@ pub fn Relay.handle_request(edit self, tool: ClientId, request: Request) {
     } else {
       (old @holds.holders).has(tool) and not (old self).is_release(request.command.value)
     }
+
+  // A hold on a running game tells it to stop.
+  claim if request.command.value is :pause
+      and old @holds.phase == :running
+      and @game is some(game) {
+    @letters.last() == :to_game(game.client, :pause)
+  }
+
+  // The first breakpoint at a place is sent to the game.
+  claim if request.command.value is :set(wanted)
+      and not (old @breakpoints).is_wanted(wanted.at)
+      and @breakpoints.has(tool, wanted.at)
+      and @game is some(game) {
+    @letters.last() == :to_game(game.client, :set(At { at: wanted.at }))
+  }
 
   // It has a step coming from when it asks for one until it takes that back.
   claim @holds.steppers.has(tool)
@@ -277,6 +298,8 @@ pub fn Relay.handle_report(edit self, report: Report) {
 }
 
 pub fn Relay.reject(edit self, tool: ClientId, take rejection: Rejection) {
+  claim only_tells(old self, self)
+
   @tell(tool, :error(rejection))
 }
 
@@ -498,6 +521,10 @@ fn Relay.announce_stop(edit self, stopped: Stopped, hits: Map<ClientId, Hit>) {
 fn Relay.make(edit self, move: Move?) {
   proved require if move is some(:resume | :step) { @holds.holders.is_empty() }
   claim identical(self, Relay { ..old self, letters: @letters, stop: @stop })
+  claim if move == :pause and old @stop is none and @game is some(game) {
+    @letters.last() == :to_game(game.client, :pause)
+  }
+
   claim (@stop is none) == (old @stop is none or (move is not none and @holds.phase != :stopped))
   claim match move {
     some(:resume) if @game is not none => sends_move(old self, self, :resume)

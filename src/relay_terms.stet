@@ -52,6 +52,9 @@ spec fn Relay.answers(self) -> [Letter] {
   @letters.filter(letter => letter is :to_tool(_, :answer(_)))
 }
 
+// The letters that end a connection.
+spec fn Relay.dismissals(self) -> [Letter] { @letters.filter(letter => letter is :dismiss(_, _)) }
+
 // Whether this is the one letter that has been written.
 spec fn sends_only(before: Relay, after: Relay, letter: Letter) -> Bool {
   identical(after.letters, before.letters + [letter])
