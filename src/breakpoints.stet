@@ -134,6 +134,10 @@ pub fn Breakpoints.has_room(self, tool: ClientId, place: Place) -> Bool {
 // Replaces any breakpoint that the tool has there.
 pub fn Breakpoints.set(edit self, tool: ClientId, place: Place, take trigger: Trigger) {
   claim identical(@trigger(tool, place), some(trigger))
+  claim every other: Place {
+    other == place or identical(@trigger(tool, other), (old self).trigger(tool, other))
+  }
+
   claim same_for_others(self, old self, tool)
 
   var site = @sites.get(place) else Site {}

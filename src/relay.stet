@@ -93,6 +93,14 @@ pub fn Relay.join(edit self, client: ClientId, hello: Hello) fails Goodbye {
       == ((old @tools).has(tool) or (tool == client and hello is :tool(_) and succeeds))
   }
 
+  // Only the game that's replaced is dismissed.
+  claim if hello is :game(_) and succeeds and old @game is some(running) {
+    goodbye = Goodbye { reason: :replaced }
+    identical(@dismissals(), (old self).dismissals() + [:dismiss(running.client, goodbye)])
+  } else {
+    identical(@dismissals(), (old self).dismissals())
+  }
+
   claim if hello is :game(game) { succeeds == (old @game is none or game.replace) }
 
   // Rule 7: a new game is sent every breakpoint, and then one `resume`. What fitted the last run is
@@ -183,6 +191,14 @@ pub fn Relay.handle_request(edit self, tool: ClientId, request: Request) {
       (old @holds.steppers).has(tool)
         and not (request.command.value is :pause and @game is not none)
     }
+
+  // A request changes no breakpoint but the one that it names.
+  claim every place: Place {
+    names_place(request.command.value, place)
+      or identical(@breakpoints.trigger(tool, place), (old @breakpoints).trigger(tool, place))
+  }
+
+  claim if request.command.value is :clear(unwanted) { not @breakpoints.has(tool, unwanted.at) }
 
   // A well-formed breakpoint is accepted if the tool has room for it.
   claim if request.command.value is :set(wanted) and (old @breakpoints).has_room(tool, wanted.at) {

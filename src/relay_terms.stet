@@ -33,6 +33,14 @@ spec fn Relay.is_release(self, command: Command) -> Bool {
   }
 }
 
+spec fn names_place(command: Command, place: Place) -> Bool {
+  match command {
+    :set(wanted) => wanted.at == place
+    :clear(unwanted) => unwanted.at == place
+    :ask(_) | :list | :pause | :resume(_) | :step(_) => false
+  }
+}
+
 // Whether a tool wants this stop, going by nothing but its own hold, step and breakpoint.
 spec fn Relay.wants(self, tool: ClientId, stop: Stop) -> Bool {
   @holds.holders.has(tool)
