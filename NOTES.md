@@ -11,6 +11,17 @@
   and is tried again at the next restart.
 - **Who evaluates a condition?** Decided: the relay, on the variables that the game sends with a
   stop. If it can't be evaluated, the game stops for that tool, which is told why.
+- **Should one bad line from the game end everyone's holds?** Today it does. An answer of over 1 MiB
+  to Ann's question disconnects the game, which then runs on though Bo was holding it. The relay
+  could skip the line, but if it was a stop, the game would wait with nobody told.
+- **Should a tool lose its breakpoints for being slow?** Today it does. Every tool is sent every
+  held stop with its variables, so Bo's stops can fill the outbox of Ann, who isn't reading, and
+  she's disconnected. The relay could send the variables only to the tools that hold the stop.
+- **Should a holder have to show that it's still there?** Today it doesn't. If its machine sleeps or
+  loses the network, the game stays stopped until TCP gives up, which takes minutes. Heartbeats
+  would shorten that, but every tool would have to send them.
+- **Should a short token be refused?** Today it only gets a warning, and guesses from a private
+  address aren't limited. The relay could refuse to start with a token of under 16 bytes.
 
 ## Rules that must always hold
 1. Nobody else can remove or change my breakpoint, even if theirs is at the same place.
@@ -32,3 +43,4 @@
   `breakpoint` as its cause.
 - Any valid token lets a client join under any name, as a tool or as the game.
 - Without TOKENS, the relay refuses to start on anything but a loopback address, and exits with 2.
+  An empty TOKENS counts as none.

@@ -144,7 +144,7 @@ one joins.
 | Unanswered questions of one tool | 32 |
 | A line sent to the relay | 1 MiB, or 4 KiB for the first |
 | Nesting in a line | About 10,000 levels |
-| A name, a file's name, a condition | 100, 512 and 1,000 bytes. A file's name has no control characters |
+| A name, a file's name, a condition | 100, 512 and 1,000 bytes. A file's name has no character below U+0020 |
 | A number that a condition reads | 1,000 bytes, and a longer one is a `problem` |
 | The `reason` of an `unfit` | 1,000 bytes, and a longer one is cut there |
 | Output that a client has yet to read | 64 MiB. The game is busy from 8 MiB |

@@ -52,12 +52,14 @@ that's handled without a panic. The numbers are those of the rules in NOTES.md. 
 a message that has been parsed, and ends when the relay has addressed what it sends. Getting that
 from there to the socket is only tested.
 
-1. **Breakpoints.** A tool's breakpoints and their options are changed by nothing but its own
-   requests and its leaving: not by another tool, a report, the game's leaving, or anyone's joining.
-   A well-formed one is accepted if the tool has room. The game is never told to clear a place where
-   any tool still has one. That holds for what goes through `Relay.order`, as every order does.
+1. **Breakpoints.** A tool's breakpoint and its options are changed by nothing but that tool's `set`
+   or `clear` of that place, and its leaving: not by another tool, a report, the game's leaving, or
+   anyone's joining. A well-formed one is accepted if the tool has room, and the first at a place is
+   sent to the game. The game is never told to clear a place where any tool still has one. That
+   holds for what goes through `Relay.order`, as every order does.
 2. **Holds.** A hold begins with a tool's `pause` or a stop that it wants. It lasts until the tool
-   lets go or leaves, or the run ends. The game is never sent `resume` or `step` while it's held.
+   lets go or leaves, or the run ends. A `pause` is sent on to a running game that hasn't been asked
+   to stop yet. The game is never sent `resume` or `step` while it's held.
 3. **Resuming.** Every stop is either held or resumed. When a stopped game's last holder lets go or
    leaves, the game is sent one `resume`, or one `step` if a tool is waiting for that. A tool that
    has left has no hold, step or breakpoint left to stop the game with.
@@ -75,22 +77,28 @@ from there to the socket is only tested.
    one `resume`, and the counts are back at zero. The first time that this run says a place doesn't
    fit, each tool with a breakpoint there is told.
 
+The rules dismiss nobody but a game that's replaced. The hub also dismisses a client that falls too
+far behind and a game that sends a bad line, and the rules above count that as leaving. It's proved
+to keep at most 32 outboxes.
+
 ## What's checked as it runs
 Each request is checked to come from a tool that's still connected, which the proofs rely on. If
 that or any other check panics, the event changes nothing, and only its sender is disconnected.
 
 ## What's only tested
-Everything else. That's the hub's outboxes and its dismissing of slow clients, conditions, the `set`
-for a new breakpoint and the `clear` for an unwanted one, replies other than answers, the other
-notices and the `hit` in a stop, tokens, limits (including whether a tool has room), JSON and
-sockets.
+Everything else. That's what goes in the hub's outboxes and whom it dismisses, a new game's wait for
+the old one to leave, conditions, the `clear` for an unwanted breakpoint, replies other than
+answers, the other notices and the `hit` in a stop, tokens, the other limits (including whether a
+tool has room), JSON and sockets.
 
 - Random sessions, with a game whose messages lag, are compared with a model of the rules. They also
   go through the hub as lines of JSON, where clients stall and are dismissed in the middle of
   events.
 - Simulated connections check the exact lines, races and slow clients, and that nothing that's sent
   depends on the token.
-- test/run.stet runs the built relay at its largest sizes.
+- Generated JSON has to get through unchanged as a question, an answer or a stop's variables.
+- test/run.stet runs the built relay at its largest sizes, in 400 MB. Clients that don't read can
+  make it use more, up to 64 MiB each.
 
-No test reaches the goodbye `try_later`, which only a public address gets, or the `full` for too
-many connections. The relay can't check that the game keeps to its side of the protocol.
+No test reaches the goodbye `try_later`, which only a public address gets, or the listener's own
+`full` for too many sockets. The relay can't check that the game keeps to its side of the protocol.
