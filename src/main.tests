@@ -14,14 +14,14 @@ fn with_relay(scenario: fn()) {
 
 // Sends text on the named connection, and returns the lines that arrive within a second, followed
 // by "closed" if the relay has closed it.
-fn exchange(connection: Str, text: Str) -> List<Text> {
+fn exchange(connection: Str, text: [u8]) -> List<Text> {
   reply = write_bytes(connection, text, 1s)
   var lines: List<Text> = reply.bytes().utf8_lossy().lines().map(line => copy line)
   if reply.is_closed() { lines.push("closed") }
   lines
 }
 
-fn send(connection: Str, line: Str) -> List<Text> { exchange(connection, "{line}\n") }
+fn send(connection: Str, line: [u8]) -> List<Text> { exchange(connection, concat([line, "\n"])) }
 
 fn receive(connection: Str) -> List<Text> { exchange(connection, "") }
 
@@ -529,6 +529,75 @@ test "a line that's too long gets a tool an error, and ends the game's connectio
     long = "x".repeat(messages.max_line_size + 1)
     expect send("ann", "{long}\n{let_go}") == [`{"type":"error","reason":"too_long"}`, ok]
     expect send("game", long) == [`{"type":"goodbye","reason":"too_long"}`, "closed"]
+  })
+}
+
+// Puts … in place of each `detail`, since its words are only for people.
+fn brief(lines: [Text]) -> List<Text> {
+  lines.map(line => {
+    (start, detail) = line.cut_text(`"detail":"`)
+    if detail is none { line } else { start + `"detail":…}` }
+  })
+}
+
+const too_long = `{"type":"error","reason":"too_long"}`
+const bad_message = `{"type":"error","reason":"bad_message","detail":…}`
+
+fn bad_answer(id: Int) -> Text {
+  `{"type":"error","id":` + "{id}" + `,"reason":"bad_answer","detail":…}`
+}
+
+fn ask(tool: Str, id: Int) {
+  expect send(tool, "\{\"id\":{id},\"type\":\"ask\",\"body\":0}") == []
+  expect receive("game").size == 1
+}
+
+fn answer_line(id: Int, body: [u8]) -> List<u8> {
+  concat(["\{\"type\":\"answer\",\"id\":{id},\"body\":", body, "}"])
+}
+
+fn huge_string() -> Text { `"` + "x".repeat(2 << 20) + `"` }
+
+// Has Bo hold the game at a stop, and leaves nothing to read.
+fn stop_for_bo() {
+  _ = send("bo", hold)
+  expect send("game", `{"type":"stopped","cause":"pause"}`) == [pause]
+  for tool in ["ann", "bo"] { _ = receive(tool) }
+}
+
+test "an answer that's too long fails its own question, and the game stays held" {
+  with_team(() => {
+    stop_for_bo()
+    for tool in ["ann", "bo"] { ask(tool, 7) }
+    expect send("game", answer_line(1, huge_string())) == [too_long]
+    expect brief(receive("ann")) == [bad_answer(7)] and receive("bo") == []
+
+    expect send("game", answer_line(2, "12")) == []
+    expect send("game", answer_line(1, "0")) == []
+    expect receive("ann") == [] and receive("bo") == [`{"type":"answer","id":7,"body":12}`]
+    _ = send("bo", let_go)
+    expect receive("game") == [resume]
+  })
+}
+
+test "an answer that can't be parsed fails its own question, which makes room for another" {
+  with_team(() => {
+    body = each(
+      concat(["NaN"]),
+      concat([`"`, [u8(0xe9)], `"`]),
+      concat(["[".repeat(20_000), "]".repeat(20_000)]),
+    )
+    for number in 1..=40 {
+      ask("ann", 3)
+      line = concat(["\{ \"id\": {number}, \"type\": \"answer\", \"body\": ", body, " }"])
+      expect brief(send("game", line)) == [bad_message]
+      expect brief(receive("ann")) == [bad_answer(3)]
+    }
+
+    ask("ann", 3)
+    close("ann")
+    expect brief(send("game", answer_line(41, body))) == [bad_message]
+    expect receive("bo") == []
   })
 }
 
