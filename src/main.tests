@@ -2,6 +2,7 @@
 // cross the wire.
 import tasks
 import server/scenarios { checkpoint, close, send_sigterm, wait, write_bytes }
+import ./bad_lines { Fault }
 import ./messages
 import ./questions
 import ./relay
@@ -598,6 +599,45 @@ test "an answer that can't be parsed fails its own question, which makes room fo
     close("ann")
     expect brief(send("game", answer_line(41, body))) == [bad_message]
     expect receive("bo") == []
+  })
+}
+
+// What the game may be doing when it sends a line. Any hold or step is Bo's.
+type Situation = running | pausing | held | stepping | resumed
+
+// Leaves nothing to read.
+fn bring_about(situation: Situation) {
+  if situation is :held | :stepping | :resumed { stop_for_bo() }
+  match situation {
+    :running | :held => {}
+    :pausing => _ = send("bo", hold)
+    :stepping => _ = send("bo", `{"id":1,"type":"step"}`)
+    :resumed => _ = send("bo", let_go)
+  }
+
+  for client in ["game", "ann"] { _ = receive(client) }
+}
+
+fn error_for(fault: Fault) -> Text {
+  if fault == :too_long { too_long } else { bad_message }
+}
+
+test "a bad answer affects no tool but the one that asked" (
+  situation: Situation,
+  fault: Fault,
+  seed: u64,
+) {
+  with_team(() => {
+    bring_about(situation)
+    for tool in ["ann", "bo"] { ask(tool, 7) }
+    line = bad_lines.write(`{"type":"answer","id":1}`, "body", fault, seed)
+
+    // The second time, nobody is waiting for it.
+    for _ in 0..2 { expect brief(send("game", line)) == [error_for(fault)] }
+    for number in [1, 2] { expect send("game", answer_line(number, "12")) == [] }
+    expect brief(receive("ann")) == [bad_answer(7)]
+    expect receive("bo") == [`{"type":"answer","id":7,"body":12}`]
+    expect join_tool("cy").has(holders([bo])) == (situation is :pausing | :held)
   })
 }
 
