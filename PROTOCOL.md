@@ -21,8 +21,8 @@ with a `detail` for people to read.
 
 | Reason | Meaning |
 |-|-|
-| `bad_message` | The first line, or a line from the game, wasn't understood |
-| `too_long` | The first line, or a line from the game, was over the limit |
+| `bad_message` | The first line, or a line from the game, wasn't understood (see Bad lines) |
+| `too_long` | The first line, or a line from the game, was over the limit (see Bad lines) |
 | `bad_token` | The token is missing or wrong |
 | `try_later` | This address has tried too many wrong tokens |
 | `too_slow` | The client fell too far behind in reading |
@@ -47,6 +47,7 @@ gets exactly one reply with that id. A request that's refused changes nothing, a
 | `too_many` | The tool is at one of its limits |
 | `too_long` | The line was over the limit, and was skipped. The reply has no id |
 | `game_busy` | The game is far behind in reading, so try this `ask` or `set` later |
+| `bad_answer` | The game got this `ask`, but its answer couldn't be carried. The `detail` says why |
 
 ## Questions
 Anything that doesn't move the game, such as reading a variable or the stack, is a question. Its
@@ -134,6 +135,28 @@ every place and then its first `resume`, and has to act on its messages in order
 gets `installed` or `unfit` for each of its breakpoints. One that no longer fits is kept, and tried
 again at the next restart. Holds end when the game leaves, and hit counts start again when the next
 one joins.
+
+## Bad lines
+**A game should put `body` and `variables` last.** A good line may have its members in any order,
+but only that one lets the relay tell what a bad line was.
+
+A *bad line* is one from the game, after its hello, that's over the limit or isn't understood, as
+when it has `NaN`, a byte that isn't UTF-8 or too much nesting. Its *head* is its members before
+`body` or `variables`, and a line with neither has none. A head is *readable* if it ends within the
+first 4 KiB, and would make a valid `answer` or `stopped` with a good body or good variables after
+it. The order and spacing of its members don't matter, and nothing after it is used.
+
+| Bad line | What happens |
+|-|-|
+| An answer with a readable head | Whoever is waiting for it gets `bad_answer` as the question's one reply. No other tool hears of it |
+| Any other | It may have been a stop, so the game is disconnected |
+
+A game that stays gets `{"type":"error","reason":"too_long"}`, or `bad_message` with a `detail`,
+once for each bad line, and before anything else that the line causes.
+
+    game  > {"type":"answer","id":1,"body":NaN}
+    game  < {"type":"error","reason":"bad_message","detail":"…"}
+    tool  < {"type":"error","id":7,"reason":"bad_answer","detail":"…"}
 
 ## Limits
 | What | At most |

@@ -53,6 +53,7 @@ pub fn FakeGame.read_order(edit self) {
     :pause => if not @is_stopped { @must_stop = :pause }
     :resume => @go(none)
     :step => @go(:step)
+    :error(_) => {}
   }
 }
 

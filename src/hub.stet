@@ -2,7 +2,8 @@
 // change, so every client sees the events in the same order.
 import shared_state { Queue, SharedState, Table, Tx, Visitor }
 import tasks
-import ./messages { ClientId, Command, Goodbye, Hello, Rejection, line_of }
+import ./heads { read_head }
+import ./messages { BadLine, ClientId, Command, Flaw, Goodbye, Hello, Rejection, line_of }
 import ./relay { Relay }
 
 // This counts those that have left the relay, since each keeps its outbox until it has read it.
@@ -61,9 +62,8 @@ pub fn Hub.join(edit self, edit tx: Tx, hello: Hello) -> ClientId fails Goodbye 
 pub fn Hub.receive(edit self, edit tx: Tx, client: ClientId, line: [u8]) {
   if @is_closed(client) { return }
   if @relay.is_game(client) {
-    // Skipping the line could leave the game stopped with nobody told, so the game has to go.
     @relay.handle_report(messages.parse_report(line)) catch e {
-      @dismiss(edit tx, client, messages.bad_message(e))
+      @receive_bad_line(edit tx, client, line, :bad_message(e.public_message()))
     }
   } else {
     // A tool stays, since a typing mistake shouldn't cost it its breakpoints or its hold.
@@ -73,15 +73,23 @@ pub fn Hub.receive(edit self, edit tx: Tx, client: ClientId, line: [u8]) {
   @deliver(edit tx)
 }
 
-// The same, for a line that was too long to read.
-pub fn Hub.receive_too_long(edit self, edit tx: Tx, client: ClientId) {
+// The same, for a line that was too long to read more than the start of.
+pub fn Hub.receive_too_long(edit self, edit tx: Tx, client: ClientId, start: [u8]) {
   if @relay.is_game(client) {
-    @dismiss(edit tx, client, Goodbye { reason: :too_long })
+    @receive_bad_line(edit tx, client, start, :too_long)
   } else {
     @relay.reject(client, Rejection { id: none, reason: :too_long })
   }
 
   @deliver(edit tx)
+}
+
+fn Hub.receive_bad_line(edit self, edit tx: Tx, game: ClientId, line: [u8], flaw: Flaw) {
+  proved require @relay.is_game(game)
+
+  @relay.handle_bad_line(BadLine { flaw, head: read_head(line) }) catch goodbye {
+    @dismiss(edit tx, game, goodbye)
+  }
 }
 
 fn Hub.receive_request(edit self, tool: ClientId, line: [u8]) fails Rejection {

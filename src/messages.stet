@@ -85,6 +85,33 @@ pub type Cause = breakpoint | pause | step
 pub data Stop { cause: Cause, at: Place? = none, variables: RawJson? = none }
   where cause != :breakpoint or at is not none, "a stop at a breakpoint needs `at`"
 
+// A line from the game that can't be read as a Report, with its head if that's readable.
+pub data BadLine { flaw: Flaw, head: Head? }
+pub type Flaw = too_long | bad_message(detail: Text)
+pub type Head = answer(number: Int)
+
+// What the game is told if it stays.
+pub fn Flaw.error(self) -> Order {
+  match self {
+    :too_long => :error(Rejection { id: none, reason: :too_long })
+    :bad_message(detail) => :error(Rejection { id: none, reason: :bad_message, detail })
+  }
+}
+
+pub fn Flaw.goodbye(self) -> Goodbye {
+  match self {
+    :too_long => Goodbye { reason: :too_long }
+    :bad_message(detail) => Goodbye { reason: :bad_message, detail }
+  }
+}
+
+pub fn Flaw.detail(self) -> Text {
+  match self {
+    :too_long => "the game's line was too long"
+    :bad_message(detail) => detail
+  }
+}
+
 // What the relay sends to a tool.
 pub type Notice =
   | welcome(Tool)
@@ -132,9 +159,10 @@ pub type Refusal =
   | too_many
   | too_long
   | game_busy
+  | bad_answer
 
 // What the relay sends to the game.
-pub type Order = pause | resume | step | ask(Parcel) | set(At) | clear(At)
+pub type Order = pause | resume | step | ask(Parcel) | set(At) | clear(At) | error(Rejection)
 pub Order is Json { tag = :member("type") }
 
 // The last line of a connection that the relay ends.

@@ -9,9 +9,9 @@ import ./breakpoints {
 }
 import ./holds { Holds, Move }
 import ./messages {
-  At, ClientId, Command, Done, Fit, GameHello, GameName, Goodbye, Hello, Hit, Holders, Listing,
-  Notice, Order, Parcel, Place, Question, Refusal, Rejection, Release, Report, Request, Stop,
-  Stopped, Tool, Unfit, Wanted,
+  At, BadLine, ClientId, Command, Done, Fit, Flaw, GameHello, GameName, Goodbye, Hello, Hit,
+  Holders, Listing, Notice, Order, Parcel, Place, Question, Refusal, Rejection, Release, Report,
+  Request, Stop, Stopped, Tool, Unfit, Wanted,
 }
 import ./questions { Asker, Questions }
 import ./trigger { Trigger }
@@ -313,6 +313,19 @@ pub fn Relay.handle_report(edit self, report: Report) {
   }
 }
 
+// Fails if the game has to go.
+pub fn Relay.handle_bad_line(edit self, line: BadLine) fails Goodbye {
+  proved require @game is not none and @is_consistent()
+  claim @is_consistent()
+
+  // Skipping the line could leave the game stopped with nobody told.
+  head = line.head else fail line.flaw.goodbye()
+  @order(line.flaw.error())
+  match head {
+    :answer(number) => @fail_question(number, line.flaw)
+  }
+}
+
 pub fn Relay.reject(edit self, tool: ClientId, take rejection: Rejection) {
   claim only_tells(old self, self)
 
@@ -412,6 +425,11 @@ fn Relay.ask(edit self, tool: ClientId, id: Int, question: Question) fails Refus
 fn Relay.pass_on_answer(edit self, answer: Parcel) {
   asker = @questions.answer(answer.id) else return
   @tell(asker.tool, :answer(Parcel { id: asker.id, body: answer.body }))
+}
+
+fn Relay.fail_question(edit self, number: Int, flaw: Flaw) {
+  asker = @questions.answer(number) else return
+  @reject(asker.tool, Rejection { id: asker.id, reason: :bad_answer, detail: flaw.detail() })
 }
 
 fn Relay.set(edit self, tool: ClientId, id: Int, wanted: Wanted) fails Refusal {

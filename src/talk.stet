@@ -101,7 +101,8 @@ fn read_one_line(edit connection: listener.Connection, client: ClientId) {
     hub.changes_for(client),
     () => is_closed(client),
   ) catch :too_long {
-    shared_state.change(Shared, (state, tx) => state.receive_too_long(edit tx, client))
+    start = connection.buffered().first_items(max_line_size)
+    shared_state.change(Shared, (state, tx) => state.receive_too_long(edit tx, client, start))
     return skip_line(edit connection, client)
   }
 
