@@ -641,6 +641,32 @@ test "a bad answer affects no tool but the one that asked" (
   })
 }
 
+const with_nan = `,"variables":{"gold":3,"speed":NaN}`
+
+test "a stop whose variables can't be carried is shown without them" {
+  with_team(() => {
+    set("ann", 12)
+    set("bo", 12, `,"when":"gold > 5"`)
+    with_scene = `,"variables":{"gold":3,"scene":` + huge_string() + "}"
+    is_long = each(false, true)
+    expect brief(send("game", reached(12, if is_long { with_scene } else { with_nan })))
+      == [if is_long { too_long } else { bad_message }]
+
+    problem = `,"hit":{"hits":0,"problem":"the game sent no variables"}`
+    expect receive("ann") == [holders([ann, bo]), stopped(1, "breakpoint", 12, hit(1))]
+    expect receive("bo") == [holders([ann, bo]), stopped(1, "breakpoint", 12, problem)]
+  })
+}
+
+test "a stop whose variables can't be carried is counted, and resumed if nobody wants it" {
+  with_team(() => {
+    set("ann", 12, `,"skip":1`)
+    expect brief(send("game", reached(12, with_nan))) == [bad_message, resume]
+    expect receive("ann") == [] and receive("bo") == []
+    expect send("ann", `{"id":1,"type":"list"}`)[0].ends_with(`"hits":1}]}`)
+  })
+}
+
 test "a holder that stops reading delays nobody, and in the end is disconnected" {
   with_team(() => {
     set("ann", 12)
