@@ -667,6 +667,46 @@ test "a stop whose variables can't be carried is counted, and resumed if nobody 
   })
 }
 
+// What Ann has at the place where the game stops.
+type Interest = no_breakpoint | always | second_hit | if_rich
+
+// Returns what the game, Ann, Bo and a newcomer are sent, from this line on.
+fn lines_after(line: [u8], situation: Situation, interest: Interest) -> List<List<Text>> {
+  var lines = List<List<Text>>()
+  with_team(() => {
+    match interest {
+      :no_breakpoint => {}
+      :always => set("ann", 12)
+      :second_hit => set("ann", 12, `,"skip":1`)
+      :if_rich => set("ann", 12, `,"when":"gold > 5"`)
+    }
+
+    bring_about(situation)
+    lines.push(brief(send("game", line)))
+    lines.push(send("ann", `{"id":1,"type":"list"}`))
+    lines.push(receive("bo"))
+    lines.push(join_tool("cy"))
+  })
+
+  lines
+}
+
+test "a bad stop is the same as one with no variables, after the game's error" (
+  situation: Situation,
+  interest: Interest,
+  cause: messages.Cause,
+  has_place: Bool,
+  fault: Fault,
+  seed: u64,
+) {
+  at = if has_place or cause == :breakpoint { ",{place(12)}" } else { "" }
+  head = "\{\"type\":\"stopped\",\"cause\":\"{cause.name}\"{at}}"
+  var expected = lines_after(head, situation, interest)
+  expected[0].insert(0, error_for(fault))
+  line = bad_lines.write(head, "variables", fault, seed)
+  expect lines_after(line, situation, interest) == expected
+}
+
 test "a holder that stops reading delays nobody, and in the end is disconnected" {
   with_team(() => {
     set("ann", 12)
