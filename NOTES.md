@@ -33,6 +33,7 @@
 7. After a restart, all my breakpoints are back before the game runs, and I'm told of each one that
    no longer fits.
 8. An answer that can't be carried affects no tool but the one that asked.
+9. A bad line never leaves the game stopped with nobody holding it.
 
 ## Other rules that a user would notice
 - A hold has no time limit. A tool that stays connected and keeps reading can hold the game all day.

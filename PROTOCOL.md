@@ -149,6 +149,7 @@ it. The order and spacing of its members don't matter, and nothing after it is u
 | Bad line | What happens |
 |-|-|
 | An answer with a readable head | Whoever is waiting for it gets `bad_answer` as the question's one reply. No other tool hears of it |
+| A stop with a readable head | It counts as the same stop with no `variables`, so a condition that reads one has a `problem` |
 | Any other | It may have been a stop, so the game is disconnected |
 
 A game that stays gets `{"type":"error","reason":"too_long"}`, or `bad_message` with a `detail`,

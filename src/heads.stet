@@ -1,6 +1,6 @@
 // Reads the head of a bad line from the game, which is its members before `body` or `variables`.
 import json
-import ./messages { Head }
+import ./messages { Head, Report, Stop }
 
 const max_head_size = 4096
 
@@ -8,10 +8,11 @@ const max_head_size = 4096
 pub fn read_head(line: [u8]) -> Head? {
   head = try find_head(line)
   if complete(head, "body") is some(:answer(answer)) { return :answer(answer.id) }
-  none
+  some(:stopped(stop)) = complete(head, "variables") else return none
+  :stopped(Stop { ..stop, variables: none })
 }
 
-fn complete(head: [u8], last_name: Str) -> messages.Report? {
+fn complete(head: [u8], last_name: Str) -> Report? {
   messages.parse_report(concat([head, ",\"{last_name}\":null}"])) catch _ { return none }
 }
 

@@ -31,3 +31,11 @@ test "a head may end at 4 KiB, and no later" {
   expect read_head(start.pad_end(4095) + rest) == :answer(7)
   expect read_head(start.pad_end(4096) + rest) is none
 }
+
+test "a head doesn't end inside a file's name" (place: messages.Place) {
+  ending = each("", ",", `\`, `","variables":`, `,"body"`, "},", "é")
+  file = messages.FileName.of(place.file.first_bytes(400) + ending) else panic("it's a valid name")
+  stop = Stop { cause: :breakpoint, at: messages.Place { ..place, file } }
+  good = json.encode(Report.stopped(stop))
+  expect read_head(good[..good.size - 1] + `,"variables":NaN}`) == :stopped(stop)
+}

@@ -707,6 +707,19 @@ test "a bad stop is the same as one with no variables, after the game's error" (
   expect lines_after(line, situation, interest) == expected
 }
 
+test "a bad line that may have been a stop ends the game's connection" {
+  with_team(() => {
+    bring_about(each(Situation.all.filter(situation => situation != :held)))
+    line = each(
+      `{"variables":{"speed":NaN},"type":"stopped","cause":"pause"}`,
+      `{"type":"stopped","cause":"breakpoint","variables":NaN,"at":{"file":"inn.ink","line":12}}`,
+    )
+    expect brief(send("game", line))
+      == [`{"type":"goodbye","reason":"bad_message","detail":…}`, "closed"]
+    for tool in ["ann", "bo"] { expect receive(tool).last() == game_left }
+  })
+}
+
 test "a holder that stops reading delays nobody, and in the end is disconnected" {
   with_team(() => {
     set("ann", 12)

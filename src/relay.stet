@@ -323,6 +323,7 @@ pub fn Relay.handle_bad_line(edit self, line: BadLine) fails Goodbye {
   @order(line.flaw.error())
   match head {
     :answer(number) => @fail_question(number, line.flaw)
+    :stopped(stop) => @handle_report(:stopped(stop))
   }
 }
 
