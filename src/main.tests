@@ -720,6 +720,21 @@ test "a bad line that may have been a stop ends the game's connection" {
   })
 }
 
+test "a bad line with no readable head is skipped at a stop that's held" {
+  with_team(() => {
+    stop_for_bo()
+    ask("ann", 7)
+    for line in ["autosave done", `{"body":NaN,"id":1,"type":"answer"}`] {
+      expect brief(send("game", line)) == [bad_message]
+    }
+
+    expect receive("ann") == [] and receive("bo") == []
+    expect send("game", `{"body":null,"id":1,"type":"answer"}`) == []
+    expect receive("ann") == [`{"type":"answer","id":7,"body":null}`]
+    expect send("bo", let_go) == [ok, holders([]), running]
+  })
+}
+
 test "a holder that stops reading delays nobody, and in the end is disconnected" {
   with_team(() => {
     set("ann", 12)
