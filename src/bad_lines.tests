@@ -1,8 +1,9 @@
-// Writes lines from the game that begin well, and go wrong in their body or their variables.
+// Writes bad lines for the game to send.
 import json
 import random
 import ./messages { max_line_size }
 
+// How a line that begins well goes wrong, in its body or its variables.
 pub type Fault =
   | nan
   | not_utf8
@@ -40,4 +41,22 @@ pub fn write(head: Str, last_name: Str, fault: Fault, seed: u64) -> List<u8> {
   words.append([json.quote(last_name), ":"])
   start = words.map(word => ["", " ", " \t "][rng.below(3)] + word).join("")
   concat([start, fault.ending()])
+}
+
+// One of the game's messages, with a stretch of it replaced by any bytes. It may still be good.
+pub data Damaged { original: Original, kept: u8, dropped: u8, noise: List<u8>, is_long: Bool }
+
+pub table Original | line: Str {
+  answer           | `{"type":"answer","id":1,"body":[1]}`
+  stopped          | `{"type":"stopped","cause":"step","at":{"file":"a","line":1},"variables":{}}`
+  installed        | `{"type":"installed","at":{"file":"a","line":1}}`
+  unfit            | `{"type":"unfit","at":{"file":"a","line":1},"reason":"gone"}`
+  hello            | `{"type":"game","name":"Lantern","replace":true}`
+}
+
+pub fn Damaged.line(self) -> List<u8> {
+  good = @original.line.bytes
+  start = good.first_items(@kept)
+  end = good[min(start.size + @dropped, good.size)..]
+  concat([start, @noise, if @is_long { "x".repeat(max_line_size) } else { "" }, end])
 }

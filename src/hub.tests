@@ -72,6 +72,18 @@ test "a tool can't flood a slow game off the relay" {
   expect hub.send(bo, request("set", 2)) == ok
 }
 
+test "no number of bad lines ends a hold, though the game is too busy writing to read its errors" {
+  var hub = team(max_outbox_size: 1000), tx = Tx.for_test()
+  _ = hub.send(bo, `{"id":1,"type":"pause"}`)
+  _ = hub.send(game, `{"type":"stopped","cause":"pause"}`)
+  line = each(`{"type":"answer","id":1,"body":NaN}`, "", "\{\"{"x".repeat(2000)}\":NaN}")
+  for _ in 0..100 { hub.receive(edit tx, game, line) }
+  expect not hub.is_closed(game)
+
+  _ = hub.send(bo, `{"id":1,"type":"resume"}`)
+  expect hub.take_output(game).lines().last() == `{"type":"resume"}`
+}
+
 test "a tool with all the breakpoints that it may have can still change one, and others add theirs" {
   var hub = team(max_outbox_size: 1 << 20)
   for line in 1..=breakpoints.max_per_tool { expect hub.send(ann, request("set", line)) == ok }

@@ -735,6 +735,20 @@ test "a bad line with no readable head is skipped at a stop that's held" {
   })
 }
 
+test "no line from a game that's held ends the hold" (lines: [bad_lines.Damaged; 3]) {
+  with_team(() => {
+    stop_for_bo()
+    ask("ann", 7)
+    for damaged in lines {
+      orders = send("game", damaged.line())
+      expect orders.all(order => order.starts_with(`{"type":"error"`))
+    }
+
+    expect send("bo", let_go).last_items(3) == [ok, holders([]), running]
+    expect receive("game") == [resume]
+  })
+}
+
 test "a holder that stops reading delays nobody, and in the end is disconnected" {
   with_team(() => {
     set("ann", 12)
