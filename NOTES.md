@@ -34,6 +34,7 @@
    no longer fits.
 8. An answer that can't be carried affects no tool but the one that asked.
 9. A bad line never leaves the game stopped with nobody holding it.
+10. While I'm holding a stopped game, no line that it sends ends my hold.
 
 ## Other rules that a user would notice
 - A hold has no time limit. A tool that stays connected and keeps reading can hold the game all day.

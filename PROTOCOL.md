@@ -150,10 +150,12 @@ it. The order and spacing of its members don't matter, and nothing after it is u
 |-|-|
 | An answer with a readable head | Whoever is waiting for it gets `bad_answer` as the question's one reply. No other tool hears of it |
 | A stop with a readable head | It counts as the same stop with no `variables`, so a condition that reads one has a `problem` |
-| Any other | It may have been a stop, so the game is disconnected |
+| Any other, at a stop that's held | It's skipped. No tool hears of it, and questions keep waiting |
+| Any other, at any other time | It may have been a stop, so the game is disconnected, even with a `pause` or a `step` on its way |
 
 A game that stays gets `{"type":"error","reason":"too_long"}`, or `bad_message` with a `detail`,
-once for each bad line, and before anything else that the line causes.
+once for each bad line, and before anything else that the line causes. One that's far behind in
+reading misses some (see Limits).
 
     game  > {"type":"answer","id":1,"body":NaN}
     game  < {"type":"error","reason":"bad_message","detail":"…"}
@@ -171,7 +173,7 @@ once for each bad line, and before anything else that the line causes.
 | A name, a file's name, a condition | 100, 512 and 1,000 bytes. A file's name has no character below U+0020 |
 | A number that a condition reads | 1,000 bytes, and a longer one is a `problem` |
 | The `reason` of an `unfit` | 1,000 bytes, and a longer one is cut there |
-| Output that a client has yet to read | 64 MiB. The game is busy from 8 MiB |
+| Output that a client has yet to read | 64 MiB. The game is busy from 8 MiB, and isn't sent an `error` that would take it past 32 MiB |
 
 A client is also disconnected if it's silent for a minute before its hello, or if its network
 buffers stay full for 30 seconds.

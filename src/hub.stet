@@ -147,6 +147,7 @@ fn Hub.deliver(edit self, edit tx: Tx) {
     for letter in letters {
       match letter {
         :to_tool(tool, notice) => @post(edit tx, tool, line_of(notice))
+        :to_game(game, order) if order is :error(_) => @post_error(edit tx, game, line_of(order))
         :to_game(game, order) => @post(edit tx, game, line_of(order))
         :dismiss(client, goodbye) => @dismiss(edit tx, client, goodbye)
       }
@@ -172,4 +173,10 @@ fn Hub.post(edit self, edit tx: Tx, client: ClientId, take line: Text) {
 
   @outboxes.at_to_edit(client).push(line)
   tx.wake_all(changes_for(client))
+}
+
+// The game's own bad lines mustn't get it dismissed as too slow, which would end every hold. So
+// their errors leave half of its outbox for orders.
+fn Hub.post_error(edit self, edit tx: Tx, game: ClientId, take line: Text) {
+  if @outboxes.at(game).size + line.size <= @max_outbox_size / 2 { @post(edit tx, game, line) }
 }

@@ -224,7 +224,7 @@ test "a tool with too many questions waiting doesn't crowd out another" {
   })
 }
 
-test "a bad line gets a tool an error, and ends the game's connection" {
+test "a bad line gets a tool an error, and with no head ends a running game's connection" {
   with_team(() => {
     [misspelled] = send("ann", `{"id":4,"type":"ask","body":1,"bodie":2}`) else panic("no reply")
     expect misspelled.starts_with(`{"type":"error","id":4,"reason":"bad_message","detail":`)
@@ -525,7 +525,7 @@ test "a step waits for the other holders, and only the stepper holds the next li
   })
 }
 
-test "a line that's too long gets a tool an error, and ends the game's connection" {
+test "a line that's too long gets a tool an error, and with no head ends a running game's connection" {
   with_team(() => {
     long = "x".repeat(messages.max_line_size + 1)
     expect send("ann", "{long}\n{let_go}") == [`{"type":"error","reason":"too_long"}`, ok]

@@ -318,12 +318,13 @@ pub fn Relay.handle_bad_line(edit self, line: BadLine) fails Goodbye {
   proved require @game is not none and @is_consistent()
   claim @is_consistent()
 
-  // Skipping the line could leave the game stopped with nobody told.
-  head = line.head else fail line.flaw.goodbye()
+  // The line may have been a stop, and skipping that would leave the game waiting with nobody told.
+  if line.head is none and @stop is none { fail line.flaw.goodbye() }
   @order(line.flaw.error())
-  match head {
-    :answer(number) => @fail_question(number, line.flaw)
-    :stopped(stop) => @handle_report(:stopped(stop))
+  match line.head {
+    some(:answer(number)) => @fail_question(number, line.flaw)
+    some(:stopped(stop)) => @handle_report(:stopped(stop))
+    none => {}
   }
 }
 
