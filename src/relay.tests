@@ -3,8 +3,9 @@
 // goes through a hub (wire.tests), which dismisses the clients that fall behind.
 import json
 import random
+import ./bad_lines
 import ./fake_game { FakeGame, Scene, npc_names, pick_place, pick_scene, raw }
-import ./messages { Interval, ToolHello }
+import ./messages { Head, Interval, ToolHello }
 import ./wire { Wire }
 
 // One of the model's breakpoints. Its condition is met if all the clauses of any alternative are.
@@ -78,6 +79,7 @@ data Session {
   last_topic: Int = 0,
   game: FakeGame? = none,
   dismissed_games: Int = 0,
+  garbled_games: Int = 0,  // Those that were dismissed for a bad line, and not for being slow.
   dismissed_holders: Int = 0,
 
   // The model.
@@ -132,13 +134,16 @@ fn Session.deliver_notice(edit self, tool: ClientId, notice: Notice) {
     :unfit(unfit) => @told[(tool, unfit.at)] = false
     :stopped(stopped) => expect stopped.stop == @last_stop
     :answer(answer) => {
-      index = @unanswered.find_where(asked => answer.body.text() == "[{asked.topic}]")
-        else panic("an answer to no question")
-      asked = @unanswered.remove(index)
+      asked = @take_question(answer) else panic("an answer to no question")
       expect asked.tool == tool and asked.id == answer.id
     }
     else => {}
   }
+}
+
+fn Session.take_question(edit self, answer: Parcel) -> Asked? {
+  index = try @unanswered.find_where(asked => answer.body.text() == "[{asked.topic}]")
+  @unanswered.remove(index)
 }
 
 // Picks out the notices that reply to a request.
@@ -340,13 +345,60 @@ fn Session.count_hits(edit self, at: Place, scene: Scene?) -> Map<ClientId, (Int
 fn Session.relay_reads_report(edit self) {
   edit game = @game else return
   report = game.unsent.pop_front() else return
-  @relay.handle_report(report)
-  @wire.send(game.client, json.encode(report))
-  :stopped(stop) = report else {
-    _ = @deliver()
-    return
+  client = game.client
+  match (report, @rng.below(40)) {
+    (:answer(answer), 0..=9) => @read_bad_answer(client, answer)
+    (:stopped(_), 0 | 1) => @read_stray_line(client)  // The stop is garbled beyond recognition.
+    (:stopped(stop), 2..=7) => @read_bad_stop(client, Stop { ..stop, variables: none })
+    else => {
+      @relay.handle_report(report)
+      @wire.send(client, json.encode(report))
+      if report is :stopped(stop) { @check_stop(stop) } else { _ = @deliver() }
+    }
+  }
+}
+
+// The relay is given the head, and the hub has to find it. Returns whether the game stays.
+fn Session.read_bad_line(edit self, game: ClientId, line: [u8], head: Head?) -> Bool {
+  @wire.send(game, line)
+  @relay.handle_bad_line(BadLine { flaw: flaw_of(line), head }) catch goodbye {
+    @wire.expect_letter(:dismiss(game, goodbye))
+    @garbled_games += 1
+    return false
   }
 
+  true
+}
+
+fn flaw_of(line: [u8]) -> Flaw {
+  _ = messages.parse_report(line) catch e { return :bad_message(e.public_message()) }
+  panic("the line is good")
+}
+
+fn Session.read_bad_answer(edit self, game: ClientId, answer: Parcel) {
+  line = bad_lines.write("\{\"type\":\"answer\",\"id\":{answer.id}}", "body", :nan, @rng.next())
+  expect @read_bad_line(game, line, :answer(answer.id))
+  if @take_question(answer) is some(asked) {
+    rejection = Rejection { id: asked.id, reason: :bad_answer, detail: flaw_of(line).detail() }
+    expect @deliver() == [(asked.tool, Notice.error(rejection))]
+  } else {
+    expect @deliver().is_empty()  // The tool that asked has left.
+  }
+}
+
+fn Session.read_bad_stop(edit self, game: ClientId, stop: Stop) {
+  line = bad_lines.write(json.encode(Report.stopped(stop)), "variables", :nan, @rng.next())
+  expect @read_bad_line(game, line, :stopped(stop))
+  @check_stop(stop)
+}
+
+fn Session.read_stray_line(edit self, game: ClientId) {
+  expect @read_bad_line(game, "autosave done", none) == @is_stop_shown
+  expect @deliver().is_empty()
+}
+
+// The relay has just read this stop.
+fn Session.check_stop(edit self, stop: Stop) {
   var due = Map<ClientId, (Int, Bool)>()
   if stop.cause == :breakpoint and stop.at is some(at) {
     due = @count_hits(at, stop.variables.map(sent => json.decode<Scene>(sent.text())))
@@ -455,6 +507,9 @@ fn play(seed: u64) -> Session {
       60..=79 => if edit session.game is some(game) { game.read_order() }
       80..=82 => if edit session.game is some(game) { game.answer(pick) }
       83 | 84 => session.wire.toggle_stall(pick)
+      85 if session.is_stop_shown => if session.game?.client is some(game) {
+        session.read_stray_line(game)
+      }
       else => if edit session.game is some(game) { game.run_line(at, scene) }
     }
 
@@ -468,7 +523,8 @@ fn play(seed: u64) -> Session {
 test "random sessions keep to the rules" (seed: u64) { _ = play(seed) }
 
 test "the random sessions do dismiss games, and tools that are holding one" {
-  sessions = List.filled_by(20, seed => play(u64(seed)))
-  expect sessions.sum(session => session.dismissed_games) >= 5
-  expect sessions.sum(session => session.dismissed_holders) >= 5
+  sessions = List.filled_by(100, seed => play(u64(seed)))
+  expect sessions.sum(session => session.dismissed_games - session.garbled_games) >= 25
+  expect sessions.sum(session => session.garbled_games) >= 25
+  expect sessions.sum(session => session.dismissed_holders) >= 25
 }

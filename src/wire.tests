@@ -24,7 +24,7 @@ pub fn Wire.connect(edit self, client: ClientId, hello: Hello) {
   @pipes[client] = Pipe {}
 }
 
-pub fn Wire.send(edit self, client: ClientId, line: Str) {
+pub fn Wire.send(edit self, client: ClientId, line: [u8]) {
   var tx = Tx.for_test()
   @hub.receive(edit tx, client, line)
 }
@@ -45,6 +45,10 @@ fn Wire.disconnect(edit self, client: ClientId) {
 pub fn Wire.expect_letter(edit self, letter: Letter) {
   match letter {
     :to_tool(tool, notice) => @expect_line(tool, line_of(notice))
+    :to_game(game, order) if order is :error(_) => {
+      line = line_of(order)
+      if @pipes[game].unread.size + line.size <= @limit / 2 { @expect_line(game, line) }
+    }
     :to_game(game, order) => @expect_line(game, line_of(order))
     :dismiss(client, goodbye) => @expect_goodbye(client, goodbye)
   }
