@@ -795,6 +795,16 @@ test "without TOKENS, it won't listen where other machines can connect" {
   })
 }
 
+test "it won't start with a token of under 16 bytes, even on loopback" {
+  scenarios.run(main, autostart: false, () => {
+    tokens = each("", "ann:another-token-of-another-size,") + "team:0123456789abcde"
+    result = scenarios.run_command("TOKENS={tokens} --listen {each("127.0.0.1", "0.0.0.0")}:8090")
+    expect result.exit_code == 2 and result.stdout == ""
+    expect result.stderr.contains("at least 16 bytes")
+    expect not result.stderr.contains("0123456789") and not result.stderr.contains("another-token")
+  })
+}
+
 // Returns all that a stranger and the team are sent, when this is the team's token.
 fn lines_sent_with(token: Str) -> List<List<Text>> {
   var lines = List<List<Text>>()
