@@ -1,5 +1,6 @@
 // These tests run the real main on a simulated network and clock, and check the exact lines that
 // cross the wire.
+import shlex
 import tasks
 import server/scenarios { checkpoint, close, send_sigterm, wait, write_bytes }
 import ./bad_lines { Fault }
@@ -802,6 +803,40 @@ test "it won't start with a token of under 16 bytes, even on loopback" {
     expect result.exit_code == 2 and result.stdout == ""
     expect result.stderr.contains("at least 16 bytes")
     expect not result.stderr.contains("0123456789") and not result.stderr.contains("another-token")
+  })
+}
+
+// A token of `size` bytes. Its parts may be taken for a name, or be miscounted.
+data DrawnToken { size: TokenSize, has_colon: Bool, has_accent: Bool, has_long_name: Bool }
+type TokenSize = Int where 14 <= it <= 20
+
+fn write_tokens(tokens: [DrawnToken], as_json: Bool) -> Text {
+  var entries = List<Text>()
+  for index, drawn in tokens {
+    name = if drawn.has_long_name { "the-dialogue-team" } else { "bo" }
+    start = "{index}{":".repeat(Int(drawn.has_colon))}{"é".repeat(Int(drawn.has_accent))}"
+    padding = drawn.size - start.size
+    entries.push(
+      if as_json {
+        "\"{start}{`\u0078`.repeat(padding)}\":\"{name}\""
+      } else {
+        "{name}:{start}{"x".repeat(padding)}"
+      }
+    )
+  }
+
+  if as_json { " \{{entries.join(",")}}" } else { entries.join(",") }
+}
+
+test "it starts exactly when every token has 16 bytes, however TOKENS is written" (
+  tokens: [DrawnToken; 3],
+  as_json: Bool,
+) {
+  scenarios.run(main, autostart: false, () => {
+    setting = shlex.quote(write_tokens(tokens, as_json))
+    process = scenarios.start_command("TOKENS={setting} --listen 127.0.0.1:8090")
+    wait(1s)
+    expect process.stdout().contains("listening") == tokens.all(token => token.size >= 16)
   })
 }
 
