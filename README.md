@@ -14,7 +14,8 @@ The game and the tools all connect to that port, and send lines of JSON.
 [PROTOCOL.md](PROTOCOL.md) describes them. The relay saves nothing.
 
 For other machines to connect, it needs a token, which each client then puts in its first line.
-Nothing is encrypted, so use a network that you trust, or a tunnel.
+If any token in TOKENS is under 16 bytes, the relay refuses to start, on any address, and exits
+with 2. Nothing is encrypted, so use a network that you trust, or a tunnel.
 
     export TOKEN=$(python3 -c 'import secrets; print(secrets.token_hex(16))')
     TOKENS=team:$TOKEN tmp/main --listen 0.0.0.0:4711

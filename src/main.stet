@@ -4,6 +4,7 @@
 // and the tools send. With TOKENS=name:token,… in the environment, each has to give a token.
 
 import cli
+import json
 import net
 import settings
 import tasks
@@ -12,15 +13,34 @@ import server/listener
 import ./hub { Shared }
 import ./talk
 
+const min_token_size = 16
+
 data Options is cli.Cli {
   listen: net.Address,  // where the game and the tools connect
 }
 
 // A debugger can do anything to the game, so only this machine may connect without a token.
 fn read_tokens(address: net.Address) -> config.Tokens? {
-  if settings.has("TOKENS") { return config.tokens_from_env("TOKENS") }
+  if settings.has("TOKENS") {
+    tokens = config.tokens_from_env("TOKENS")
+    if token_sizes().all(size => size >= min_token_size) { return tokens }
+    fail config.exit_error(2, "each token in TOKENS needs at least {min_token_size} bytes")
+  }
+
   if net.is_loopback(address.host) { return none }
   fail config.exit_error(2, "set TOKENS to listen on an address that other machines can reach")
+}
+
+// A `config.Tokens` only keeps hashes, so this reads TOKENS again, once config has checked its
+// form. That's `name:token` pairs, or a JSON object that maps each token to a name.
+fn token_sizes() -> List<Int> {
+  secret = settings.secret("TOKENS") else panic("TOKENS is set")
+  text = secret.expose()
+  if text.trim_start().starts_with("\{") {
+    return json.parse(text).root().entries().map(member => member.name.size)
+  }
+
+  text.split(',').map(pair => (pair.cut(':').1 else panic("each pair has a colon")).size)
 }
 
 // The exit code is 2 for a bad option, and 1 for any other failure.
