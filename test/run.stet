@@ -11,6 +11,7 @@ const breakpoints_per_tool = 1000
 const questions_per_tool = 32
 const max_line_size = 1 << 20
 const silent_stops = 5000
+const stray_lines = 100_000
 const tool_hello = `{"type":"tool","name":"ann"}`
 const game_hello = `{"type":"game","name":"Lantern"}`
 const resume = `{"type":"resume"}`
@@ -155,6 +156,33 @@ fn read_long_values(port: net.Port, edit game: Client) {
   }
 }
 
+// The game is held throughout, and sends the largest bad lines of each kind, and then a great many.
+fn send_bad_lines(port: net.Port, edit game: Client) {
+  var tool = connect(port, tool_hello)
+  tool.send(`{"id":1,"type":"pause"}`)
+  for kind in ["welcome", "game_joined", "ok", "holders"] { tool.skip(1, kind) }
+  game.skip(1, "pause")
+
+  values = [
+    "x".repeat(100 * max_line_size),
+    "[".repeat(1_000_000),
+    `{"a":0,"a":[` + "0,".repeat(500_000) + "NaN]}",
+    "0,\"{"x".repeat(1_000_000)}\":0",
+  ]
+  for value in values {
+    game.send(stop_at_line_1() + value + "}")
+    tool.skip(1, "stopped")
+    game.send(",".repeat(4000) + value)
+    game.skip(2, "error")
+  }
+
+  game.send("autosave done\n".repeat(stray_lines - 1) + "autosave done")
+  game.skip(stray_lines, "error")
+  tool.send(`{"id":2,"type":"resume"}`)
+  tool.skip(1, "ok")
+  _ = game.receive(resume)
+}
+
 // The relay is still reading the old run's last lines when the new one's hello arrives.
 fn restart_at_once(port: net.Port, take old_game: Client) -> Client {
   late_answer = `{"type":"answer","id":0,"body":0}`
@@ -186,6 +214,7 @@ fn main() {
   timed("{silent_stops} silent stops", () => pass_silent_stops(edit game))
   timed("the largest stop, and leaving", () => hold_and_leave(edit game, edit tools))
   timed("the longest values", () => read_long_values(port, edit game))
+  timed("the largest bad lines", () => send_bad_lines(port, edit game))
   game = restart_at_once(port, game)
 
   if exec.stop(relay, :term, 10s) is not :exited(0) { panic("the relay didn't stop cleanly") }
