@@ -318,6 +318,78 @@ pub fn Relay.handle_bad_line(edit self, line: BadLine) fails Goodbye {
   proved require @game is not none and @is_consistent()
   claim @is_consistent()
 
+  // Rules 1 and 10: no bad line takes a hold away, or removes or changes a breakpoint, and a game
+  // that's held at a stop stays there.
+  claim same_but_for_hits(@breakpoints, old @breakpoints)
+  claim every tool in old @holds.holders { @holds.holders.has(tool) }
+  claim if old @holds.phase == :stopped {
+    succeeds and @holds.phase == :stopped and identical(@moves(), (old self).moves())
+  }
+
+  // Rule 9: after any line that may have been a stop, the game goes, is held or is resumed.
+  claim if line.head is not some(:answer(_)) {
+    fails
+      or (@holds.phase == :stopped and not @holds.holders.is_empty())
+      or sends_move(old self, self, :resume)
+  }
+
+  // A game that stays is sent its error before anything else.
+  claim fails == (line.head is none and old @holds.phase != :stopped)
+  claim if succeeds and @game is some(game) {
+    (old @letters + [error_letter(game, line)]).is_prefix_of(@letters)
+  }
+
+  claim if fails { identical(self, old self) }
+
+  // Rule 8: a bad answer ends its own question, and only whoever asked is told.
+  claim if line.head is some(:answer(_)) {
+    only_tells(Relay { ..old self, questions: @questions }, self)
+  }
+
+  claim every number: Int {
+    is_answered = line.head is some(:answer(answered)) and answered == number
+    @questions.waiting.get(number)
+      == if is_answered { none } else { (old @questions.waiting).get(number) }
+  }
+
+  claim if line.head is some(:answer(number)) and @game is some(game) {
+    if (old @questions.waiting).get(number) is some(asker) {
+      rejection = Rejection { id: asker.id, reason: :bad_answer, detail: line.flaw.detail() }
+      identical(
+        @letters,
+        old @letters + [error_letter(game, line), :to_tool(asker.tool, :error(rejection))],
+      )
+    } else {
+      sends_only(old self, self, error_letter(game, line))
+    }
+  }
+
+  // Rules 4 and 5: a bad stop is held by just the tools that want it, and shown only if it's held.
+  claim if line.head is some(:stopped(stop)) {
+    every tool: ClientId { @holds.holders.has(tool) == (old self).wants(tool, stop) }
+  }
+
+  claim if line.head is some(:stopped(stop)) and @game is some(game) {
+    if @holds.holders.is_empty() {
+      identical(@letters, old @letters + [error_letter(game, line), :to_game(game.client, :resume)])
+    } else {
+      every tool, _ in @tools { @shows_stop(tool, stop) }
+    }
+  }
+
+  claim if line.head is some(:stopped(stop))
+      and stop.cause == :breakpoint
+      and stop.at is some(place) {
+    counts_hits(old @breakpoints, @breakpoints, place, stop.variables)
+  } else {
+    same_triggers(@breakpoints, old @breakpoints)
+  }
+
+  // A line that's skipped changes nothing, and no tool hears of it.
+  claim if line.head is none and succeeds and @game is some(game) {
+    only_tells(old self, self) and sends_only(old self, self, error_letter(game, line))
+  }
+
   // The line may have been a stop, and skipping that would leave the game waiting with nobody told.
   if line.head is none and @stop is none { fail line.flaw.goodbye() }
   @order(line.flaw.error())

@@ -63,6 +63,11 @@ spec fn Relay.answers(self) -> [Letter] {
 // The letters that end a connection.
 spec fn Relay.dismissals(self) -> [Letter] { @letters.filter(letter => letter is :dismiss(_, _)) }
 
+// The letter that tells the game of its bad line.
+spec fn error_letter(game: Game, line: BadLine) -> Letter {
+  :to_game(game.client, line.flaw.error())
+}
+
 // Whether this is the one letter that has been written.
 spec fn sends_only(before: Relay, after: Relay, letter: Letter) -> Bool {
   identical(after.letters, before.letters + [letter])
