@@ -750,6 +750,20 @@ test "no line from a game that's held ends the hold" (lines: [bad_lines.Damaged;
   })
 }
 
+test "a bad line gets one error, however slowly it arrives, and the next line is read" {
+  with_team(() => {
+    stop_for_bo()
+    for tool in ["ann", "bo"] { ask(tool, 7) }
+    lines = concat([answer_line(1, huge_string()), "\n", answer_line(2, "12")])
+    split = each(10, messages.max_line_size, messages.max_line_size + 100)
+    early = exchange("game", lines[..split])
+    wait(3h)
+    expect early + send("game", lines[split..]) == [too_long]
+    expect brief(receive("ann")) == [bad_answer(7)]
+    expect receive("bo") == [`{"type":"answer","id":7,"body":12}`]
+  })
+}
+
 test "a holder that stops reading delays nobody, and in the end is disconnected" {
   with_team(() => {
     set("ann", 12)
