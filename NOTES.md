@@ -1,27 +1,15 @@
 # Notes
 
 ## Open questions about the spec
-- **Which debug protocol?** The spec names none, so the relay has its own, in PROTOCOL.md. An
-  existing game or editor needs a small adapter.
-- **Do hit counts survive a restart of the game?** Decided: no. They count the hits of one run, so
-  "skip the first two" means the same in every run.
-- **Do holds survive a restart?** Decided: no. A hold is on the run that ended, and the new run
-  starts as soon as its breakpoints are in.
-- **What does "no longer fit" mean?** Decided: the game refuses the place. The breakpoint is kept,
-  and is tried again at the next restart.
-- **Who evaluates a condition?** Decided: the relay, on the variables that the game sends with a
-  stop. If it can't be evaluated, the game stops for that tool, which is told why.
-- **Should one bad line from the game end everyone's holds?** Today it does. An answer of over 1 MiB
-  to Ann's question disconnects the game, which then runs on though Bo was holding it. The relay
-  could skip the line, but if it was a stop, the game would wait with nobody told.
-- **Should a tool lose its breakpoints for being slow?** Today it does. Every tool is sent every
-  held stop with its variables, so Bo's stops can fill the outbox of Ann, who isn't reading, and
-  she's disconnected. The relay could send the variables only to the tools that hold the stop.
-- **Should a holder have to show that it's still there?** Today it doesn't. If its machine sleeps or
-  loses the network, the game stays stopped until TCP gives up, which takes minutes. Heartbeats
-  would shorten that, but every tool would have to send them.
-- **Should a short token be refused?** Today it only gets a warning, and guesses from a private
-  address aren't limited. The relay could refuse to start with a token of under 16 bytes.
+- **What if a held game sends bad lines faster than it reads their errors?** An error for each would
+  fill its outbox, and disconnect it against rule 10. Decided: errors are left out once it's 32 MiB
+  behind. A game that reads nothing for 30 seconds with its buffers full is still disconnected.
+- **Does a line with neither `body` nor `variables` have a head?** Decided: no. So
+  `{"type":"answer","id":1}` is skipped at a held stop, and otherwise disconnects the game. It could
+  fail just that question instead.
+- **What if a stop follows an answer with no line break between them?** Nothing after a head is
+  used, so that's one bad answer, and the game waits at a stop that the relay never saw. The relay
+  can't tell it from a garbled body, so rule 9 relies on each message having its own line.
 
 ## Rules that must always hold
 1. Nobody else can remove or change my breakpoint, even if theirs is at the same place.
@@ -37,6 +25,15 @@
 10. While I'm holding a stopped game, no line that it sends ends my hold.
 
 ## Other rules that a user would notice
+- The relay speaks only its own protocol, so an existing game or editor needs a small adapter.
+- The relay evaluates conditions itself, on the variables that the game sends with a stop. If one
+  can't be evaluated, the game stops for that tool, which is told why.
+- Holds and hit counts belong to one run of the game.
+- A breakpoint "no longer fits" when the game refuses its place. It's kept, and is tried again at
+  the next restart.
+- Every tool gets every held stop with its variables. One that falls too far behind is disconnected,
+  and loses its breakpoints.
+- A line that's too long is judged by its first 1 MiB, without waiting for its end.
 - A hold has no time limit. A tool that stays connected and keeps reading can hold the game all day.
 - A tool that reconnects is a new tool, and has to set its breakpoints again.
 - A breakpoint is a line number, and doesn't follow its text. If an edit moves the text and the game

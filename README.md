@@ -47,6 +47,21 @@ The second suits both, and the game waits for both.
     bo   > {"id":2,"type":"resume"}
     game < {"type":"resume"}
 
+## When something goes wrong
+The relay can't carry a line of over 1 MiB, or one with `NaN`, a byte that isn't UTF-8 or too much
+nesting. If that's an answer, only its question fails. If it's a stop, it counts as one with no
+variables. Either way the game is sent an error, and stays.
+
+The game is still disconnected, which ends every hold, when:
+- it isn't at a stop that's held, and sends a bad line whose head can't be read, since that may have
+  been a stop. The head is the members before `body` or `variables`, so a game should put those last
+  (see "Bad lines" in PROTOCOL.md)
+- it falls too far behind in reading
+- another game replaces it, or the relay shuts down.
+
+There are no heartbeats. A holder whose machine vanishes keeps the game stopped until TCP gives up,
+or the game is restarted.
+
 ## What's proved
 These are proved of the relay's rules (src/relay.stet and the modules that it uses), for any event
 that's handled without a panic. The numbers are those of the rules in NOTES.md. Each proof starts at
@@ -73,14 +88,22 @@ from there to the socket is only tested.
 6. **Answers.** If there's a game and the tool has room, its question goes to the game under a
    number that was never used before. The answer with that number is addressed to that tool alone,
    once, with its own id and the game's body. Nothing else sends an answer. A question waits until
-   then, or until its tool or the game leaves.
+   then, until a bad answer fails it, or until its tool or the game leaves.
 7. **Restarts.** A game that joins is sent a `set` for every tool's every breakpoint, and then its
    one `resume`, and the counts are back at zero. The first time that this run says a place doesn't
    fit, each tool with a breakpoint there is told.
+8. **Bad answers.** A bad line with an answer's head ends that question, and changes nothing else.
+   The game is addressed its error, whoever is waiting is addressed `bad_answer` with its own id,
+   and there's no other message.
+9. **Bad stops.** One with a stop's head is counted, and then held and shown or silently resumed, as
+   in 4 and 5, after the game's error. One with no readable head has the rules ask for the game's
+   dismissal, unless it's at a stop that's held. There, its only effect is the game's error.
+10. **Bad lines and holds.** No report or bad line has the rules take a hold from a stopped game,
+    move it or ask for its dismissal. In 8 to 10, finding and reading the head are only tested.
 
 The rules dismiss nobody but a game that's replaced. The hub also dismisses a client that falls too
-far behind and a game that sends a bad line, and the rules above count that as leaving. It's proved
-to keep at most 32 outboxes.
+far behind and a game whose bad line may have been a stop, and the rules above count that as
+leaving. It's proved to keep at most 32 outboxes.
 
 ## What's checked as it runs
 Each request is checked to come from a tool that's still connected, which the proofs rely on. If
@@ -92,12 +115,14 @@ the old one to leave, conditions, the `clear` for an unwanted breakpoint, replie
 answers, the other notices and the `hit` in a stop, tokens, the other limits (including whether a
 tool has room), JSON and sockets.
 
-- Random sessions, with a game whose messages lag, are compared with a model of the rules. They also
-  go through the hub as lines of JSON, where clients stall and are dismissed in the middle of
-  events.
+- Random sessions, with a game whose messages lag and are sometimes bad, are compared with a model
+  of the rules. They also go through the hub as lines of JSON, where clients stall and are dismissed
+  in the middle of events.
 - Simulated connections check the exact lines, races and slow clients, and that nothing that's sent
   depends on the token.
 - Generated JSON has to get through unchanged as a question, an answer or a stop's variables.
+- Generated bad lines have to fail just one question, count as a stop with no variables, or leave a
+  hold alone. A flood of them mustn't fill the game's outbox.
 - test/run.stet runs the built relay at its largest sizes, in 400 MB. Clients that don't read can
   make it use more, up to 64 MiB each.
 
