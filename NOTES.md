@@ -1,15 +1,13 @@
 # Notes
 
 ## Open questions about the spec
-- **What if a held game sends bad lines faster than it reads their errors?** An error for each would
-  fill its outbox, and disconnect it against rule 10. Decided: errors are left out once it's 32 MiB
-  behind. A game that reads nothing for 30 seconds with its buffers full is still disconnected.
-- **Does a line with neither `body` nor `variables` have a head?** Decided: no. So
-  `{"type":"answer","id":1}` is skipped at a held stop, and otherwise disconnects the game. It could
-  fail just that question instead.
-- **What if a stop follows an answer with no line break between them?** Nothing after a head is
-  used, so that's one bad answer, and the game waits at a stop that the relay never saw. The relay
-  can't tell it from a garbled body, so rule 9 relies on each message having its own line.
+- **What if a held game reloads its scripts faster than it reads the orders that they cause?** Those
+  would fill its outbox, and disconnect it against rule 10. Decided: once it's 32 MiB behind, its
+  `set` and `clear` orders wait, and one that's undone meanwhile is never sent. It gets the rest
+  when it has caught up, or before any other order.
+- **What about a script whose `source` is over 1 MiB?** That's a bad line with no head, so the relay
+  can't tell which file it was for. At a stop that's held it's skipped, and the file keeps its last
+  source, which may be out of date. At any other time it disconnects the game.
 
 ## Rules that must always hold
 1. Nobody else can remove or change my breakpoint, even if theirs is at the same place.
@@ -23,6 +21,10 @@
 8. An answer that can't be carried affects no tool but the one that asked.
 9. A bad line never leaves the game stopped with nobody holding it.
 10. While I'm holding a stopped game, no line that it sends ends my hold.
+11. While the relay has my file's source, my breakpoint with a text stops the game only on a line
+    with that text. If it lands nowhere, I'm told.
+12. A game that loads its sources has every breakpoint where it lands before it runs.
+13. Wherever other breakpoints move from or to, mine keeps its place, its options and its count.
 
 ## Other rules that a user would notice
 - The relay speaks only its own protocol, so an existing game or editor needs a small adapter.
@@ -34,11 +36,23 @@
 - Every tool gets every held stop with its variables. One that falls too far behind is disconnected,
   and loses its breakpoints.
 - A line that's too long is judged by its first 1 MiB, without waiting for its end.
+- A game's bad lines get no errors once it's 32 MiB behind in reading. One that reads nothing for
+  30 seconds with its buffers full is still disconnected, even if it's held.
+- A line with neither `body` nor `variables` has no head. So `{"type":"answer","id":1}` is skipped
+  at a held stop, and otherwise disconnects the game.
+- A stop that follows an answer with no line break is one bad answer, and the game waits at a stop
+  that the relay never saw. So rule 9 relies on each message having its own line.
 - A hold has no time limit. A tool that stays connected and keeps reading can hold the game all day.
 - A tool that reconnects is a new tool, and has to set its breakpoints again.
-- A breakpoint is a line number, and doesn't follow its text. If an edit moves the text and the game
-  still accepts that line, nothing is reported.
-- Hit counts can still be listed after the game has left, until the next one joins.
+- A breakpoint follows its text only if it was set with one, and the game sends its file's source.
+  Any other is a line number, and nothing is reported when an edit puts other words there.
+- A breakpoint that moves keeps its own count too.
+- A source counts toward the 16 MiB by the bytes of its line, without the line break, and in place
+  of the one that it replaces. If it's refused, the error comes before the orders that follow.
+- The tools see nothing of a loading game's sources. But a game that it replaces has left at once.
+- Loading has no time limit.
+- Hit counts can still be listed after the game has left, until the next one joins, which for a
+  loading game is at `ready`.
 - A pause or a step that ends on a line with a breakpoint is a hit only if the game gives
   `breakpoint` as its cause.
 - Any valid token lets a client join under any name, as a tool or as the game.
