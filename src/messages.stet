@@ -17,6 +17,15 @@ pub Place is Ordered
 pub type LineNumber = Int where it >= 1
 pub type FileName = Text where 1 <= it.size <= 512 and it.bytes.all(byte => byte >= ' ')
 
+// The words that a breakpoint stays with, as the tool gave them.
+pub type LineText = Text where it.size <= 1000 and not trim_line(it).is_empty(),
+  "must have at most 1,000 bytes, and not be blank"
+
+const padding = ascii_set(" \t\r")
+
+// The part of a text or a line that's compared.
+pub fn trim_line(line: Str) -> Str { line.trim_chars(padding) }
+
 // What the running game has said of a place.
 pub type Fit = pending | installed | unfit(reason: Text)
 pub type FitState = pending | installed | unfit
