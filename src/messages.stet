@@ -89,6 +89,10 @@ pub data Parcel { id: Int, body: RawJson }
 pub type Report = answer(Parcel) | installed(At) | unfit(Unfit) | stopped(Stop)
 pub Report is Json { tag = :member("type") }
 
+// A file's source. `size` is the bytes of the line that it came in.
+pub data Script { file: FileName, lines: List<Text>, size: Size = 0 }
+pub Script is Json { skip size }
+
 pub type Cause = breakpoint | pause | step
 
 pub data Stop { cause: Cause, at: Place? = none, variables: RawJson? = none }
