@@ -1,25 +1,34 @@
 // Every tool's breakpoints, merged by place. The game has one breakpoint for each site here.
 import json { RawJson }
 import shared_state { Table, Visitor }
-import ./messages { ClientId, Fit, Hit, Listed, Place }
+import ./messages { ClientId, Fit, Hit, LineNumber, Listed, Place }
 import ./trigger { Trigger, same_options }
 
 pub const max_per_tool = 1000
 
-// A place where at least one tool has a breakpoint.
-data Site { fit: Fit = :pending, triggers: Map<ClientId, Trigger> = Map() }
+// A breakpoint is known by its tool and the place that it was set with.
+pub data Id { tool: ClientId, at: Place }
+pub Id is Ordered
 
-pub type Breakpoints { sites: Table<Place, Site> = Table() }
+data Breakpoint { trigger: Trigger }
+
+// A place that the game is told of, and the breakpoints there. Their ids leave out the file, which
+// is the site's, since each change copies the whole row.
+data Site { fit: Fit = :pending, users: Set<(ClientId, LineNumber)> = Set() }
+
+pub type Breakpoints { all: Table<Id, Breakpoint> = Table(), sites: Table<Place, Site> = Table() }
   claim every method except [record_fit] { learns_no_fit(old self, self) }
 
 pub fn Breakpoints.new() -> Breakpoints { Breakpoints {} }
 
-pub fn Breakpoints.visit_tables(edit self, edit visitor: Visitor) { @sites.visit(edit visitor) }
+pub fn Breakpoints.visit_tables(edit self, edit visitor: Visitor) {
+  @all.visit(edit visitor)
+  @sites.visit(edit visitor)
+}
 
 // A tool's breakpoint at a place, with its condition and its count.
 pub spec fn Breakpoints.trigger(self, tool: ClientId, place: Place) -> Trigger? {
-  site = try @sites.get(place)
-  site.triggers.get(tool)
+  @all.get(Id { tool, at: place })?.trigger
 }
 
 // Whether the two are the same for every tool but this one.
@@ -84,7 +93,7 @@ pub spec fn counts_hits(
 }
 
 pub fn Breakpoints.has(self, tool: ClientId, place: Place) -> Bool {
-  @sites.get(place) is some(site) and site.triggers.has(tool)
+  @all.has(Id { tool, at: place })
 }
 
 // Whether any tool has a breakpoint at this place.
@@ -103,18 +112,19 @@ pub fn Breakpoints.places_of(self, tool: ClientId) -> List<Place> {
     if @has(tool, place) { result.has(place) }
   }
 
-  places = @sites.keys_where((_, site) => site.triggers.has(tool))
-  prove every place: Place {
-    if @has(tool, place) { places.has(place) }
-  }
+  @all.keys_where((id, _) => id.tool == tool).map(id => id.at).sorted()
+}
 
-  places.sorted()
+// The breakpoints at a place, in order.
+fn Breakpoints.ids_at(self, place: Place) -> List<Id> {
+  site = @sites.get(place) else return []
+  site.users.keys().sorted().map(((tool, line)) => Id { tool, at: Place { ..place, line } })
 }
 
 pub fn Breakpoints.list(self, tool: ClientId) -> List<Listed> {
   @places_of(tool).map(place => {
     site = @sites.at(place)
-    trigger = site.triggers[tool]
+    trigger = @all.at(Id { tool, at: place }).trigger
     Listed {
       at: place,
       state: site.fit.state(),
@@ -128,7 +138,7 @@ pub fn Breakpoints.list(self, tool: ClientId) -> List<Listed> {
 }
 
 pub fn Breakpoints.has_room(self, tool: ClientId, place: Place) -> Bool {
-  @has(tool, place) or @sites.count((_, site) => site.triggers.has(tool)) < max_per_tool
+  @has(tool, place) or @all.count((id, _) => id.tool == tool) < max_per_tool
 }
 
 // Replaces any breakpoint that the tool has there.
@@ -140,9 +150,8 @@ pub fn Breakpoints.set(edit self, tool: ClientId, place: Place, take trigger: Tr
 
   claim same_for_others(self, old self, tool)
 
-  var site = @sites.get(place) else Site {}
-  site.triggers[tool] = trigger
-  @sites.put(place, site)
+  @all.put(Id { tool, at: place }, Breakpoint { trigger })
+  @sites.get_or_insert(place, Site {}).users.add((tool, place.line))
 }
 
 pub fn Breakpoints.clear(edit self, tool: ClientId, place: Place) {
@@ -153,9 +162,10 @@ pub fn Breakpoints.clear(edit self, tool: ClientId, place: Place) {
 
   claim same_for_others(self, old self, tool)
 
-  var site = copy (@sites.get(place) else return)
-  site.triggers.swap_remove(tool)
-  if site.triggers.is_empty() { @sites.remove(place) } else { @sites.put(place, site) }
+  @all.remove(Id { tool, at: place })
+  edit site = @sites.get_to_edit(place) else return
+  site.users.swap_remove((tool, place.line))
+  if site.users.is_empty() { @sites.remove(place) }
 }
 
 // The game has reached a place. Returns the tools that want it to stay there.
@@ -164,30 +174,9 @@ pub fn Breakpoints.reach(edit self, place: Place, variables: RawJson?) -> Map<Cl
   claim counts_hits(old self, self, place, variables)
   claim same_but_for_hits(self, old self)
 
-  edit site = @sites.get_to_edit(place) else return Map()
-  site.reach(variables)
-}
-
-fn Site.reach(edit self, variables: RawJson?) -> Map<ClientId, Hit> {
-  claim @fit == old @fit
-  claim every tool: ClientId {
-    if (old @triggers).get(tool) is some(was) {
-      @triggers.get(tool) is some(now)
-        and same_options(now, was)
-        and now.hits == was.hits + Int(was.is_hit(variables))
-        and result.has(tool) == was.stops(variables)
-    } else {
-      not @triggers.has(tool) and not result.has(tool)
-    }
-  }
-
   var hits = Map<ClientId, Hit>()
-  for tool, edit trigger in @triggers {
-    invariant every done, _ in hits {
-      not _rest.has(done) and (old @triggers).get(done) is some(was) and was.stops(variables)
-    }
-
-    if trigger.reach(variables) is some(hit) { hits[tool] = hit }
+  for id in @ids_at(place) {
+    if @all.at_to_edit(id).trigger.reach(variables) is some(hit) { hits[id.tool] = hit }
   }
 
   hits
@@ -206,7 +195,7 @@ pub fn Breakpoints.record_fit(edit self, place: Place, fit: Fit) -> List<ClientI
   edit site = @sites.get_to_edit(place) else return []
   if site.fit == fit { return [] }
   site.fit = fit
-  site.triggers.keys()
+  @ids_at(place).map(id => id.tool)
 }
 
 // The next game may have other source files, so nothing is known of what fits it.
@@ -228,31 +217,5 @@ pub fn Breakpoints.reset_hits(edit self) {
   claim same_but_for_hits(self, old self)
   claim @has_no_hits()
 
-  places = @sites.keys()
-  prove every place: Place {
-    if @is_wanted(place) { places.has(place) }
-  }
-
-  for index, place in places {
-    invariant same_but_for_hits(self, old self)
-    invariant every other: Place { @fit(other) == (old self).fit(other) }
-    invariant every tool: ClientId, other: Place {
-      if @trigger(tool, other) is some(trigger) { trigger.hits == 0 or places[index..].has(other) }
-    }
-
-    @sites.at_to_edit(place).reset_hits()
-  }
-}
-
-fn Site.reset_hits(edit self) {
-  claim @fit == old @fit
-  claim every tool: ClientId {
-    if (old @triggers).get(tool) is some(was) {
-      @triggers.get(tool) is some(now) and same_options(now, was) and now.hits == 0
-    } else {
-      not @triggers.has(tool)
-    }
-  }
-
-  for _, edit trigger in @triggers { trigger.reset() }
+  for id in @all.keys() { @all.at_to_edit(id).trigger.reset() }
 }

@@ -18,8 +18,9 @@ pub type LineNumber = Int where it >= 1
 pub type FileName = Text where 1 <= it.size <= 512 and it.bytes.all(byte => byte >= ' ')
 
 // The words that a breakpoint stays with, as the tool gave them.
-pub type LineText = Text where it.size <= 1000 and not trim_line(it).is_empty(),
-  "must have at most 1,000 bytes, and not be blank"
+pub type LineText = Text
+  where it.size <= 1000 and not trim_line(it).is_empty(),
+    "must have at most 1,000 bytes, and not be blank"
 
 const padding = ascii_set(" \t\r")
 
