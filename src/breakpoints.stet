@@ -129,6 +129,7 @@ pub fn Breakpoints.list(self, tool: ClientId) -> List<Listed> {
       at: place,
       state: site.fit.state(),
       reason: site.fit.reason(),
+      text: trigger.text,
       when: trigger.condition?.source,
       skip: trigger.skip,
       interval: trigger.interval,
@@ -176,7 +177,10 @@ pub fn Breakpoints.reach(edit self, place: Place, variables: RawJson?) -> Map<Cl
 
   var hits = Map<ClientId, Hit>()
   for id in @ids_at(place) {
-    if @all.at_to_edit(id).trigger.reach(variables) is some(hit) { hits[id.tool] = hit }
+    edit trigger = @all.at_to_edit(id).trigger
+    var hit = trigger.reach(variables) else continue
+    if trigger.text is not none { hit.at = id.at }
+    hits[id.tool] = hit
   }
 
   hits

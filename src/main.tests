@@ -1,5 +1,6 @@
 // These tests run the real main on a simulated network and clock, and check the exact lines that
 // cross the wire.
+import json
 import shlex
 import tasks
 import server/scenarios { checkpoint, close, send_sigterm, wait, write_bytes }
@@ -481,7 +482,6 @@ test "setting a breakpoint again starts its count again, and so does a restart" 
     set("ann", 12, `,"interval":5`)
     close("game")
 
-    list = `{"id":1,"type":"list"}`
     expect send("ann", list)[1].ends_with(`"state":"pending","skip":0,"interval":5,"hits":0}]}`)
     expect send("bo", list)[1].ends_with(`"when":"gold > 0","skip":9,"interval":1,"hits":1}]}`)
     _ = join_game()
@@ -786,6 +786,43 @@ test "a tool that stops reading is disconnected, however far it has got with a l
     _ = receive("bo")
     wait(3m)
     expect receive("ann").last() == "closed"
+  })
+}
+
+fn text(words: Str) -> Text { `,"text":` + json.quote(words) }
+
+const welcome = "Mira: Welcome."
+const list = `{"id":1,"type":"list"}`
+
+fn listing(entries: [Text]) -> Text {
+  `{"type":"breakpoints","id":1,"breakpoints":[` + entries.join(",") + "]}"
+}
+
+// A listed breakpoint with no condition, `skip` or `interval`.
+fn entry(line: Int, state: Str, more: Str = "", hits: Int = 0) -> Text {
+  "\{{place(line)},\"state\":\"{state}\"{more},\"skip\":0,\"interval\":1,\"hits\":{hits}}"
+}
+
+// The `hit` of a breakpoint that has a text, and was set at this line.
+fn hit_of(line: Int, hits: Int) -> Text { `,"hit":{"hits":` + "{hits},{place(line)}}" }
+
+test "a text may have 1,000 bytes, counting its padding, and can't be blank" {
+  with_team(() => {
+    bad = each("", "  ", " \t\r", "x".repeat(1001), "x".pad_end(1001), "é".repeat(501))
+    expect brief(send("ann", request("set", 2, text(bad))))
+      == [`{"type":"error","id":1,"reason":"bad_message","detail":…}`]
+    expect send("ann", request("set", 2, text("x".repeat(1000)))) == [ok]
+  })
+}
+
+test "with no source, a breakpoint with a text stays on its line, and is listed as it was given" {
+  with_team(() => {
+    given = text("  {welcome}\r")
+    set("ann", 2, given)
+    _ = send("game", about("installed", 2))
+    expect send("ann", list) == [about("installed", 2), listing([entry(2, "installed", given)])]
+    _ = send("game", reached(2))
+    expect receive("ann") == [holders([ann]), stopped(1, "breakpoint", 2, hit_of(2, hits: 1))]
   })
 }
 

@@ -76,7 +76,14 @@ pub Command is Json { tag = :member("type") }
 
 pub data Question { body: RawJson }
 
-pub data Wanted { at: Place, when: ConditionText? = none, skip: Size = 0, interval: Interval = 1 }
+pub data Wanted {
+  at: Place,
+  text: LineText? = none,
+  when: ConditionText? = none,
+  skip: Size = 0,
+  interval: Interval = 1,
+}
+
 pub type ConditionText = Text where it.size <= 1000
 pub type Interval = Int where it >= 1
 
@@ -147,7 +154,7 @@ pub data Tool { tool: ClientId, name: Text }
 pub data GameName { name: Text }
 pub data Holders { tools: List<Tool> }
 pub data Stopped { stop: Int, details: Flat<Stop>, hit: Hit? = none }
-pub data Hit { hits: Size, problem: Text? = none }
+pub data Hit { hits: Size, problem: Text? = none, at: Place? = none }
 pub data Done { id: Int }
 pub data Listing { id: Int, breakpoints: List<Listed> }
 
@@ -155,6 +162,7 @@ pub data Listed {
   at: Place,
   state: FitState,
   reason: Text?,
+  text: Text?,
   when: Text?,
   skip: Size,
   interval: Interval,

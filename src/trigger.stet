@@ -1,9 +1,10 @@
-// When one tool's breakpoint stops the game: its condition, and its count of hits.
+// When one tool's breakpoint stops the game: its text, its condition, and its count of hits.
 import json { RawJson }
 import ./conditions { Condition }
-import ./messages { Hit, Interval, Wanted }
+import ./messages { Hit, Interval, LineText, Wanted }
 
 pub type Trigger {
+  pub readonly text: LineText?,
   pub readonly condition: Condition?,
   pub readonly skip: Size,
   pub readonly interval: Interval,
@@ -12,7 +13,10 @@ pub type Trigger {
 
 // Whether the two differ in nothing but their counts.
 pub spec fn same_options(a: Trigger, b: Trigger) -> Bool {
-  identical(a.condition, b.condition) and a.skip == b.skip and a.interval == b.interval
+  a.text == b.text
+    and identical(a.condition, b.condition)
+    and a.skip == b.skip
+    and a.interval == b.interval
 }
 
 // Whether reaching the breakpoint with these variables is a hit.
@@ -30,7 +34,10 @@ pub spec fn Trigger.stops(self, variables: RawJson?) -> Bool {
 
 pub fn Trigger.new(wanted: Wanted) -> Trigger fails conditions.Problem {
   claim if succeeds {
-    result.skip == wanted.skip and result.interval == wanted.interval and result.hits == 0
+    result.text == wanted.text
+      and result.skip == wanted.skip
+      and result.interval == wanted.interval
+      and result.hits == 0
   }
 
   claim if wanted.when is some(source) {
@@ -42,7 +49,7 @@ pub fn Trigger.new(wanted: Wanted) -> Trigger fails conditions.Problem {
   }
 
   condition: Condition? = if wanted.when is some(source) { conditions.parse(source) } else { none }
-  Trigger { condition, skip: wanted.skip, interval: wanted.interval }
+  Trigger { text: wanted.text, condition, skip: wanted.skip, interval: wanted.interval }
 }
 
 // The game has reached the breakpoint. Returns none if it may go on.
