@@ -1,7 +1,10 @@
-// Every tool's breakpoints, merged by place. The game has one breakpoint for each site here.
+// Every tool's breakpoints, merged by where they land. The game has one breakpoint for each site
+// here.
 import json { RawJson }
 import shared_state { Table, Visitor }
-import ./messages { ClientId, Fit, Hit, LineNumber, Listed, Place }
+import ./messages { ClientId, FileName, Fit, Hit, LineNumber, Listed, Place }
+import ./source { Landing }
+import ./sources { Sources }
 import ./trigger { Trigger, same_options }
 
 pub const max_per_tool = 1000
@@ -10,10 +13,21 @@ pub const max_per_tool = 1000
 pub data Id { tool: ClientId, at: Place }
 pub Id is Ordered
 
-data Breakpoint { trigger: Trigger }
+data Breakpoint { trigger: Trigger, landing: Landing }
 
-// A place that the game is told of, and the breakpoints there. Their ids leave out the file, which
-// is the site's, since each change copies the whole row.
+// What a tool is told of its breakpoint.
+pub data Status { fit: Fit, now: LineNumber? }
+
+// What came of following the sources. Each list is in order.
+pub data Shift {
+  gained: List<Place> = [],  // The game has yet to be told of these.
+  left: List<Place> = [],    // A breakpoint has left each of these, though others may be there.
+  changed: List<Id> = [],    // These have a new status.
+}
+
+// A place that the game is told of, and the breakpoints that land there. Their ids leave out the
+// file, which is the site's, since each change copies the whole row. A site outlasts its users
+// until it's released, so that it keeps its fit when one breakpoint moves out and another moves in.
 data Site { fit: Fit = :pending, users: Set<(ClientId, LineNumber)> = Set() }
 
 pub type Breakpoints { all: Table<Id, Breakpoint> = Table(), sites: Table<Place, Site> = Table() }
@@ -71,13 +85,17 @@ pub spec fn Breakpoints.has_no_hits(self) -> Bool {
   }
 }
 
-// Whether the tool has a breakpoint here that stops the game. It reads no other tool's.
+// Whether the tool has a breakpoint that lands here and stops the game. It reads no other tool's.
 pub spec fn Breakpoints.stops(self, tool: ClientId, place: Place, variables: RawJson?) -> Bool {
-  @trigger(tool, place) is some(trigger) and trigger.stops(variables)
+  any at: Place {
+    @place_of(Id { tool, at }) == place
+      and @trigger(tool, at) is some(trigger)
+      and trigger.stops(variables)
+  }
 }
 
-// Whether each breakpoint at `reached` whose own condition is met has one more hit, and no other
-// count has changed.
+// Whether each breakpoint that lands at `reached`, and whose own condition is met, has one more
+// hit, and no other count has changed.
 pub spec fn counts_hits(
   before: Breakpoints,
   after: Breakpoints,
@@ -86,8 +104,9 @@ pub spec fn counts_hits(
 ) -> Bool {
   every tool: ClientId, place: Place {
     if before.trigger(tool, place) is some(was) {
+      is_reached = before.place_of(Id { tool, at: place }) == reached
       after.trigger(tool, place) is some(now)
-        and now.hits == was.hits + Int(place == reached and was.is_hit(variables))
+        and now.hits == was.hits + Int(is_reached and was.is_hit(variables))
     }
   }
 }
@@ -96,7 +115,19 @@ pub fn Breakpoints.has(self, tool: ClientId, place: Place) -> Bool {
   @all.has(Id { tool, at: place })
 }
 
-// Whether any tool has a breakpoint at this place.
+// Where a breakpoint lands, if there is one and it lands anywhere.
+pub fn Breakpoints.place_of(self, id: Id) -> Place? { (try @all.get(id)).landing.place(id.at) }
+
+pub fn Breakpoints.status(self, id: Id) -> Status {
+  match @all.at(id).landing {
+    :as_set => Status { fit: @sites.at(id.at).fit, now: none }
+    :found(line) => Status { fit: @sites.at(Place { ..id.at, line }).fit, now: line }
+    :text_gone => Status { fit: :unfit("text_gone"), now: none }
+    :text_ambiguous => Status { fit: :unfit("text_ambiguous"), now: none }
+  }
+}
+
+// Whether the game should have a breakpoint at this place.
 pub fn Breakpoints.is_wanted(self, place: Place) -> Bool { @sites.has(place) }
 
 pub fn Breakpoints.fit(self, place: Place) -> Fit? { @sites.get(place)?.fit }
@@ -107,28 +138,25 @@ pub fn Breakpoints.places(self) -> List<Place> {
   @sites.keys().sorted()
 }
 
-pub fn Breakpoints.places_of(self, tool: ClientId) -> List<Place> {
-  claim every place: Place {
-    if @has(tool, place) { result.has(place) }
-  }
-
-  @all.keys_where((id, _) => id.tool == tool).map(id => id.at).sorted()
+pub fn Breakpoints.ids_of(self, tool: ClientId) -> List<Id> {
+  @all.keys_where((id, _) => id.tool == tool).sorted()
 }
 
-// The breakpoints at a place, in order.
+// The breakpoints that land at a place, in order.
 fn Breakpoints.ids_at(self, place: Place) -> List<Id> {
   site = @sites.get(place) else return []
   site.users.keys().sorted().map(((tool, line)) => Id { tool, at: Place { ..place, line } })
 }
 
 pub fn Breakpoints.list(self, tool: ClientId) -> List<Listed> {
-  @places_of(tool).map(place => {
-    site = @sites.at(place)
-    trigger = @all.at(Id { tool, at: place }).trigger
+  @ids_of(tool).map(id => {
+    status = @status(id)
+    trigger = @all.at(id).trigger
     Listed {
-      at: place,
-      state: site.fit.state(),
-      reason: site.fit.reason(),
+      at: id.at,
+      now: status.now,
+      state: status.fit.state(),
+      reason: status.fit.reason(),
       text: trigger.text,
       when: trigger.condition?.source,
       skip: trigger.skip,
@@ -142,34 +170,70 @@ pub fn Breakpoints.has_room(self, tool: ClientId, place: Place) -> Bool {
   @has(tool, place) or @all.count((id, _) => id.tool == tool) < max_per_tool
 }
 
-// Replaces any breakpoint that the tool has there.
-pub fn Breakpoints.set(edit self, tool: ClientId, place: Place, take trigger: Trigger) {
-  claim identical(@trigger(tool, place), some(trigger))
+// Replaces any breakpoint with this id. Returns where it lands, if that's a new site.
+pub fn Breakpoints.set(edit self, id: Id, take trigger: Trigger, landing: Landing) -> Place? {
+  claim identical(@trigger(id.tool, id.at), some(trigger))
   claim every other: Place {
-    other == place or identical(@trigger(tool, other), (old self).trigger(tool, other))
+    other == id.at or identical(@trigger(id.tool, other), (old self).trigger(id.tool, other))
   }
 
-  claim same_for_others(self, old self, tool)
+  claim same_for_others(self, old self, id.tool)
 
-  @all.put(Id { tool, at: place }, Breakpoint { trigger })
-  @sites.get_or_insert(place, Site {}).users.add((tool, place.line))
+  @clear(id)
+  @all.put(id, Breakpoint { trigger, landing })
+  place = try landing.place(id.at)
+  is_new = not @sites.has(place)
+  @sites.get_or_insert(place, Site {}).users.add((id.tool, id.at.line))
+  if is_new { place } else { none }
 }
 
-pub fn Breakpoints.clear(edit self, tool: ClientId, place: Place) {
-  claim not @has(tool, place)
+pub fn Breakpoints.clear(edit self, id: Id) {
+  claim not @has(id.tool, id.at)
   claim every other: Place {
-    other == place or identical(@trigger(tool, other), (old self).trigger(tool, other))
+    other == id.at or identical(@trigger(id.tool, other), (old self).trigger(id.tool, other))
   }
 
-  claim same_for_others(self, old self, tool)
+  claim same_for_others(self, old self, id.tool)
 
-  @all.remove(Id { tool, at: place })
-  edit site = @sites.get_to_edit(place) else return
-  site.users.swap_remove((tool, place.line))
-  if site.users.is_empty() { @sites.remove(place) }
+  if @place_of(id) is some(place) {
+    @sites.at_to_edit(place).users.swap_remove((id.tool, id.at.line))
+  }
+
+  @all.remove(id)
 }
 
-// The game has reached a place. Returns the tools that want it to stay there.
+// Drops the site if no breakpoint lands there any more, and returns whether it did.
+pub fn Breakpoints.release(edit self, place: Place) -> Bool {
+  is_unused = @sites.get(place) is some(site) and site.users.is_empty()
+  if is_unused { @sites.remove(place) }
+  is_unused
+}
+
+// Works out afresh where each breakpoint lands, in one file or else in all of them.
+pub fn Breakpoints.follow(edit self, sources: Sources, file: FileName?) -> Shift {
+  strays = @all.keys_where((id, breakpoint) => {
+    breakpoint.trigger.text is not none
+      and (file is none or file == id.at.file)
+      and sources.land(id.at, breakpoint.trigger.text) != breakpoint.landing
+  })
+
+  var shift = Shift {}
+  for id in strays.sorted() {
+    before = @status(id)
+    if @place_of(id) is some(place) { shift.left.push(place) }
+    trigger = @all.at(id).trigger
+    landing = sources.land(id.at, trigger.text)
+    if @set(id, trigger, landing) is some(place) { shift.gained.push(place) }
+    if @status(id) != before { shift.changed.push(id) }
+  }
+
+  shift.gained.sort()
+  shift.left.sort()
+  shift
+}
+
+// The game has reached a place. Returns the tools that want it to stay there, each with the hit of
+// its first breakpoint that does.
 pub fn Breakpoints.reach(edit self, place: Place, variables: RawJson?) -> Map<ClientId, Hit> {
   claim every tool: ClientId { result.has(tool) == (old self).stops(tool, place, variables) }
   claim counts_hits(old self, self, place, variables)
@@ -180,26 +244,26 @@ pub fn Breakpoints.reach(edit self, place: Place, variables: RawJson?) -> Map<Cl
     edit trigger = @all.at_to_edit(id).trigger
     var hit = trigger.reach(variables) else continue
     if trigger.text is not none { hit.at = id.at }
-    hits[id.tool] = hit
+    if not hits.has(id.tool) { hits[id.tool] = hit }
   }
 
   hits
 }
 
-// Records what the game said of a place, and returns the tools for which that's news.
-pub fn Breakpoints.record_fit(edit self, place: Place, fit: Fit) -> List<ClientId> {
+// Records what the game said of a place, and returns the breakpoints for which that's news.
+pub fn Breakpoints.record_fit(edit self, place: Place, fit: Fit) -> List<Id> {
   claim same_triggers(self, old self)
   claim if @is_wanted(place) { @fit(place) == fit }
   claim every other: Place { other == place or @fit(other) == (old self).fit(other) }
-  claim every tool: ClientId {
-    result.has(tool) == (@has(tool, place) and (old self).fit(place) != fit)
+  claim every id: Id {
+    result.has(id) == (@place_of(id) == place and (old self).fit(place) != fit)
   }
 
   // The last breakpoint there may have been cleared while the game's report was on its way.
   edit site = @sites.get_to_edit(place) else return []
   if site.fit == fit { return [] }
   site.fit = fit
-  @ids_at(place).map(id => id.tool)
+  @ids_at(place)
 }
 
 // The next game may have other source files, so nothing is known of what fits it.

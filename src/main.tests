@@ -799,8 +799,8 @@ fn listing(entries: [Text]) -> Text {
 }
 
 // A listed breakpoint with no condition, `skip` or `interval`.
-fn entry(line: Int, state: Str, more: Str = "", hits: Int = 0) -> Text {
-  "\{{place(line)},\"state\":\"{state}\"{more},\"skip\":0,\"interval\":1,\"hits\":{hits}}"
+fn entry(line: Int, state: Str, more: Str = "", hits: Int = 0, now: Str = "") -> Text {
+  "\{{place(line)}{now},\"state\":\"{state}\"{more},\"skip\":0,\"interval\":1,\"hits\":{hits}}"
 }
 
 // The `hit` of a breakpoint that has a text, and was set at this line.
@@ -823,6 +823,117 @@ test "with no source, a breakpoint with a text stays on its line, and is listed 
     expect send("ann", list) == [about("installed", 2), listing([entry(2, "installed", given)])]
     _ = send("game", reached(2))
     expect receive("ann") == [holders([ann]), stopped(1, "breakpoint", 2, hit_of(2, hits: 1))]
+  })
+}
+
+const a_room = "Mira: A room?"
+const v1: List<Text> = ["== inn ==", welcome, a_room, "-> END"]
+const v2: List<Text> = ["== inn ==", "Rain falls.", "  Mira: Welcome.\r", a_room, "-> END"]
+const v3: List<Text> = ["-> END", "Mira: Hello.", "-> END"]
+
+fn source(lines: List<Text>, file: Str = "inn.ink") -> Text {
+  "\{\"type\":\"source\",\"file\":\"{file}\",\"lines\":{json.encode(lines)}}"
+}
+
+fn now(line: Int) -> Text { ",\"now\":{line}" }
+
+fn reason(words: Str) -> Text { ",\"reason\":\"{words}\"" }
+
+fn install(lines: [Int]) {
+  for line in lines { expect send("game", about("installed", line)) == [] }
+}
+
+// Like with_team, with a game that has sent this script.
+fn with_script(lines: List<Text>, scenario: fn()) {
+  with_team(() => {
+    expect send("game", source(lines)) == []
+    scenario()
+  })
+}
+
+test "breakpoints follow a reload with their counts, and the game stays held" {
+  with_script(v1, () => {
+    set("ann", 2, text(welcome) + `,"skip":1`)
+    set("ann", 3, text(a_room))
+    install([2, 3])
+    expect receive("ann") == [about("installed", 2, now(2)), about("installed", 3, now(3))]
+    expect send("game", reached(2)) == [resume]
+
+    stop_for_bo()
+    expect send("game", source(v2)) == [about("set", 4), about("clear", 2)]
+    expect receive("ann") == [about("installed", 2, now(3))]
+    expect send("ann", list)[0].ends_with(entry(3, "pending", text(a_room), now: now(4)) + "]}")
+    install([4])
+    expect receive("ann") == [about("installed", 3, now(4))]
+
+    expect send("game", source(v2)) == [] and receive("ann") == [] and receive("bo") == []
+    _ = send("bo", let_go)
+    _ = receive("ann")
+    expect send("game", reached(3)) == [resume]
+    expect receive("ann") == [holders([ann]), stopped(2, "breakpoint", 3, hit_of(2, hits: 2))]
+  })
+}
+
+test "a breakpoint that lands nowhere is reported and kept, and several may land on one line" {
+  with_script(v3, () => {
+    expect send("ann", request("set", 2, text(welcome)))
+      == [ok, about("unfit", 2, reason("text_gone"))]
+    expect send("bo", request("set", 2, text("-> END")))
+      == [ok, about("unfit", 2, reason("text_ambiguous"))]
+    expect send("game", reached(2)) == [resume]
+
+    expect send("bo", request("set", 3, text("-> END"))) == [ok]
+    expect send("game", about("installed", 3)) == [about("set", 3)]
+    expect receive("bo") == [about("installed", 3, now(3))]
+
+    expect send("game", source(v1)) == [about("set", 2), about("set", 4), about("clear", 3)]
+    install([2, 4])
+    expect receive("ann") == [about("installed", 2, now(2))]
+    expect receive("bo") == [about("installed", 2, now(4)), about("installed", 3, now(4))]
+
+    expect send("game", reached(4)) == []
+    expect receive("bo") == [holders([bo]), stopped(1, "breakpoint", 4, hit_of(2, hits: 1))]
+    entries = [2, 3].map(line => entry(line, "installed", text("-> END"), hits: 1, now: now(4)))
+    expect send("bo", list) == [listing(entries)]
+    expect send("bo", request("clear", 2)) == [ok] and receive("game") == []
+  })
+}
+
+test "a breakpoint that has moved shares its place with one that hasn't" {
+  with_script(v2, () => {
+    expect send("ann", request("set", 2, text(welcome) + `,"when":"gold >= 10"`)) == [ok]
+    expect send("bo", request("set", 3)) == [ok]
+    expect send("game", about("unfit", 3, reason("no code"))) == [about("set", 3)]
+    install([3])
+    expect receive("ann")
+      == [about("unfit", 2, now(3) + reason("no code")), about("installed", 2, now(3))]
+    expect receive("bo") == [about("unfit", 3, reason("no code")), about("installed", 3)]
+
+    expect send("game", reached(3, gold(3))) == []
+    expect receive("bo") == [holders([bo]), stopped(1, "breakpoint", 3, gold(3) + hit(1))]
+    close("bo")
+    expect receive("game") == [resume]
+    expect send("ann", request("set", 2, text(a_room))).last() == ok
+    expect receive("game") == [about("set", 4), about("clear", 3)]
+  })
+}
+
+test "sources leave with their game, and the next may send its own while it runs" {
+  with_script(v2, () => {
+    set("ann", 2, text(welcome))
+    install([3])
+    close("game")
+    expect send("ann", list)
+      == [about("installed", 2, now(3)), game_left, listing([entry(2, "pending", text(welcome))])]
+
+    expect join_game() == [about("set", 2), resume]
+    install([2])
+    expect receive("ann") == [game_joined, about("installed", 2)]
+    expect send("game", source(v1)) == [] and receive("ann") == [about("installed", 2, now(2))]
+    expect send("game", source(v3)) == [about("clear", 2)]
+    expect receive("ann") == [about("unfit", 2, reason("text_gone"))]
+    expect brief(send("game", `{"type":"ready"}`))
+      == [`{"type":"goodbye","reason":"bad_message","detail":…}`, "closed"]
   })
 }
 

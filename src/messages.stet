@@ -94,7 +94,7 @@ pub data Release { stop: Int? = none }
 pub data Parcel { id: Int, body: RawJson }
 
 // What the game sends after its hello.
-pub type Report = answer(Parcel) | installed(At) | unfit(Unfit) | stopped(Stop)
+pub type Report = answer(Parcel) | installed(At) | unfit(Unfit) | stopped(Stop) | source(Script)
 pub Report is Json { tag = :member("type") }
 
 // A file's source. `size` is the bytes of the line that it came in.
@@ -142,8 +142,8 @@ pub type Notice =
   | ok(Done)
   | error(Rejection)
   | breakpoints(Listing)
-  | installed(At)
-  | unfit(Unfit)
+  | installed(Fitted)
+  | unfit(Misfit)
   | holders(Holders)
   | stopped(Stopped)
   | running
@@ -152,6 +152,8 @@ pub Notice is Json { tag = :member("type") }
 
 pub data Tool { tool: ClientId, name: Text }
 pub data GameName { name: Text }
+pub data Fitted { at: Place, now: LineNumber? }
+pub data Misfit { at: Place, now: LineNumber?, reason: Text }
 pub data Holders { tools: List<Tool> }
 pub data Stopped { stop: Int, details: Flat<Stop>, hit: Hit? = none }
 pub data Hit { hits: Size, problem: Text? = none, at: Place? = none }
@@ -160,6 +162,7 @@ pub data Listing { id: Int, breakpoints: List<Listed> }
 
 pub data Listed {
   at: Place,
+  now: LineNumber?,
   state: FitState,
   reason: Text?,
   text: Text?,
@@ -220,7 +223,11 @@ pub fn parse_request(line: [u8]) -> Request fails Rejection {
   }
 }
 
-pub fn parse_report(line: [u8]) -> Report fails json.Error { decode<Report>(line) }
+pub fn parse_report(line: [u8]) -> Report fails json.Error {
+  var report = decode<Report>(line)
+  if edit report is :source(script) { script.size = line.size }
+  report
+}
 
 // Like `json.parse`, except that an object may repeat a name.
 pub fn parse_leniently(text: [u8]) -> json.Doc fails json.Error {

@@ -5,15 +5,16 @@ part relay_terms
 import format { Flat }
 import shared_state { Visitor }
 import ./breakpoints {
-  Breakpoints, counts_hits, learns_no_fit, same_but_for_hits, same_for_others, same_triggers,
+  Breakpoints, Id, counts_hits, learns_no_fit, same_but_for_hits, same_for_others, same_triggers,
 }
 import ./holds { Holds, Move }
 import ./messages {
-  At, BadLine, ClientId, Command, Done, Fit, Flaw, GameHello, GameName, Goodbye, Hello, Hit,
-  Holders, Listing, Notice, Order, Parcel, Place, Question, Refusal, Rejection, Release, Report,
-  Request, Stop, Stopped, Tool, Unfit, Wanted,
+  At, BadLine, ClientId, Command, Done, FileName, Fit, Fitted, Flaw, GameHello, GameName, Goodbye,
+  Hello, Hit, Holders, Listing, Misfit, Notice, Order, Parcel, Place, Question, Refusal, Rejection,
+  Release, Report, Request, Script, Stop, Stopped, Tool, Unfit, Wanted,
 }
 import ./questions { Asker, Questions }
+import ./sources { Sources }
 import ./trigger { Trigger }
 
 pub const max_tools = 16
@@ -27,6 +28,7 @@ pub type Relay {
   tools: Map<ClientId, Text> = Map(),  // Their names, in the order that they joined.
   game: Game? = none,
   breakpoints: Breakpoints = Breakpoints.new(),
+  sources: Sources = Sources.new(),
   holds: Holds = Holds.new(),
   stop: Frozen<Stopped>? = none,  // Where the game is, while it's stopped.
   last_stop_number: Int = 0,
@@ -69,6 +71,7 @@ pub fn Relay.new() -> Relay {
 
 pub fn Relay.visit_tables(edit self, edit visitor: Visitor) {
   @breakpoints.visit_tables(edit visitor)
+  @sources.visit_tables(edit visitor)
 }
 
 pub fn Relay.take_letters(edit self) -> List<Letter> { replace(edit @letters, []) }
@@ -175,12 +178,13 @@ pub fn Relay.handle_request(edit self, tool: ClientId, request: Request) {
     @letters.last() == :to_game(game.client, :pause)
   }
 
-  // The first breakpoint at a place is sent to the game.
+  // The first breakpoint to land at a place is sent to the game.
   claim if request.command.value is :set(wanted)
-      and not (old @breakpoints).is_wanted(wanted.at)
-      and @breakpoints.has(tool, wanted.at)
+      and @breakpoints.place_of(Id { tool, at: wanted.at }) is some(place)
+      and not (old @breakpoints).is_wanted(place)
       and @game is some(game) {
-    @letters.last() == :to_game(game.client, :set(At { at: wanted.at }))
+    letter: Letter = :to_game(game.client, :set(At { at: place }))
+    @letters.has(letter) and ((old @breakpoints).has(tool, wanted.at) or @letters.last() == letter)
   }
 
   // It has a step coming from when it asks for one until it takes that back.
@@ -310,6 +314,7 @@ pub fn Relay.handle_report(edit self, report: Report) {
     :installed(installed) => @record_fit(installed.at, :installed)
     :unfit(unfit) => @record_fit(unfit.at, :unfit(unfit.reason.first_bytes(max_reason_size)))
     :stopped(stop) => @judge_stop(stop)
+    :source(script) => @take_source(script)
   }
 }
 
@@ -428,14 +433,10 @@ fn Relay.remove_breakpoints(edit self, tool: ClientId) {
   claim only_edits_breakpoints(old self, self, tool)
   claim every place: Place { not @breakpoints.has(tool, place) }
 
-  places = @breakpoints.places_of(tool)
-  for index, place in places {
-    invariant every left: Place {
-      if @breakpoints.has(tool, left) { places[index..].has(left) }
-    }
-
-    @remove_breakpoint(tool, place)
-  }
+  ids = @breakpoints.ids_of(tool)
+  left = ids.filter_map(id => @breakpoints.place_of(id))
+  for id in ids { @breakpoints.clear(id) }
+  for place in left.sorted() { @release(place) }
 }
 
 fn Relay.add_game(edit self, client: ClientId, hello: GameHello) fails Goodbye {
@@ -475,6 +476,8 @@ fn Relay.remove_game(edit self) {
   @stop = none
   @game = none
   @breakpoints.forget_fits()
+  @sources = Sources.new()
+  @follow_sources(file: none)
   @refuse_questions(@questions.abandon())
   @announce_holders(holder_count)
   @tell_everyone(:game_left)
@@ -513,25 +516,43 @@ fn Relay.set(edit self, tool: ClientId, id: Int, wanted: Wanted) fails Refusal {
     return @reject(tool, Rejection { id, reason: :bad_condition, detail: problem.message })
   }
 
-  place = wanted.at
-  if not @breakpoints.has_room(tool, place) { fail :too_many }
-  known_fit = @breakpoints.fit(place)
-  @breakpoints.set(tool, place, trigger)
+  if not @breakpoints.has_room(tool, wanted.at) { fail :too_many }
+  breakpoint = Id { tool, at: wanted.at }
+  left = @breakpoints.place_of(breakpoint)
+  gained = @breakpoints.set(breakpoint, trigger, @sources.land(wanted.at, wanted.text))
   @tell(tool, :ok(Done { id }))
-  if known_fit is some(fit) { @tell_fit(tool, place, fit) } else { @order(:set(At { at: place })) }
+  @tell_status(breakpoint)
+  if gained is some(place) { @order(:set(At { at: place })) }
+  if left is some(place) { @release(place) }
 }
 
-fn Relay.clear(edit self, tool: ClientId, id: Int, place: Place) fails Refusal {
+fn Relay.clear(edit self, tool: ClientId, id: Int, at: Place) fails Refusal {
   claim only_edits_breakpoints(old self, self, tool)
 
-  if not @breakpoints.has(tool, place) { fail :no_breakpoint }
+  if not @breakpoints.has(tool, at) { fail :no_breakpoint }
+  breakpoint = Id { tool, at }
+  left = @breakpoints.place_of(breakpoint)
+  @breakpoints.clear(breakpoint)
   @tell(tool, :ok(Done { id }))
-  @remove_breakpoint(tool, place)
+  if left is some(place) { @release(place) }
 }
 
-fn Relay.remove_breakpoint(edit self, tool: ClientId, place: Place) {
-  @breakpoints.clear(tool, place)
-  if not @breakpoints.is_wanted(place) { @order(:clear(At { at: place })) }
+// Call this for each place that a breakpoint has left.
+fn Relay.release(edit self, place: Place) {
+  if @breakpoints.release(place) { @order(:clear(At { at: place })) }
+}
+
+fn Relay.take_source(edit self, script: Script) {
+  if not @sources.put(script) { @order(:error(Rejection { id: none, reason: :too_many })) }
+  @follow_sources(script.file)
+}
+
+// Moves the breakpoints to where they now land, in one file or else in all of them.
+fn Relay.follow_sources(edit self, file: FileName?) {
+  shift = @breakpoints.follow(@sources, file)
+  for place in shift.gained { @order(:set(At { at: place })) }
+  for place in shift.left { @release(place) }
+  for breakpoint in shift.changed { @tell_status(breakpoint) }
 }
 
 fn Relay.record_fit(edit self, place: Place, fit: Fit) {
@@ -541,23 +562,16 @@ fn Relay.record_fit(edit self, place: Place, fit: Fit) {
     @reports_unfit(Unfit { at: place, reason })
   }
 
-  tools = @breakpoints.record_fit(place, fit)
-  for index, tool in tools {
-    invariant if fit is :unfit(reason) {
-      every done in tools[..index] {
-        @letters.has(:to_tool(done, :unfit(Unfit { at: place, reason })))
-      }
-    }
-
-    @tell_fit(tool, place, fit)
-  }
+  for breakpoint in @breakpoints.record_fit(place, fit) { @tell_status(breakpoint) }
 }
 
-fn Relay.tell_fit(edit self, tool: ClientId, place: Place, fit: Fit) {
-  match fit {
+fn Relay.tell_status(edit self, breakpoint: Id) {
+  Id { tool, at } = breakpoint
+  status = @breakpoints.status(breakpoint)
+  match status.fit {
     :pending => {}
-    :installed => @tell(tool, :installed(At { at: place }))
-    :unfit(reason) => @tell(tool, :unfit(Unfit { at: place, reason }))
+    :installed => @tell(tool, :installed(Fitted { at, now: status.now }))
+    :unfit(reason) => @tell(tool, :unfit(Misfit { at, now: status.now, reason }))
   }
 }
 
@@ -670,7 +684,7 @@ fn Relay.order(edit self, take order: Order) {
 
   // The game doesn't lose a breakpoint that any tool still has.
   proved require if order is :clear(unwanted) {
-    every tool: ClientId { not @breakpoints.has(tool, unwanted.at) }
+    every id: Id { @breakpoints.place_of(id) != unwanted.at }
   }
 
   if @game is some(game) { @letters.push(:to_game(game.client, order)) }

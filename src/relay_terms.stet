@@ -98,17 +98,22 @@ spec fn Relay.shows_stop(self, tool: ClientId, stop: Stop) -> Bool {
   }
 }
 
-// Whether the letters tell this game to set every tool's every breakpoint.
+// Whether the letters tell this game to set every tool's every breakpoint, where it lands.
 spec fn Relay.installs_all(self, game: ClientId) -> Bool {
-  every tool: ClientId, place: Place {
-    if @breakpoints.has(tool, place) { @letters.has(:to_game(game, :set(At { at: place }))) }
+  every id: Id {
+    if @breakpoints.place_of(id) is some(place) {
+      @letters.has(:to_game(game, :set(At { at: place })))
+    }
   }
 }
 
-// Whether each tool with a breakpoint at this place is told that it doesn't fit.
+// Whether the tool of each breakpoint that lands at this place is told that it doesn't fit.
 spec fn Relay.reports_unfit(self, unfit: Unfit) -> Bool {
-  every tool: ClientId {
-    if @breakpoints.has(tool, unfit.at) { @letters.has(:to_tool(tool, :unfit(unfit))) }
+  every id: Id {
+    if @breakpoints.place_of(id) == unfit.at {
+      misfit = Misfit { at: id.at, now: @breakpoints.status(id).now, reason: unfit.reason }
+      @letters.has(:to_tool(id.tool, :unfit(misfit)))
+    }
   }
 }
 

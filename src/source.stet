@@ -1,8 +1,17 @@
 // One of the game's scripts, and where a breakpoint with a text lands in it.
-import ./messages { LineNumber, trim_line }
+import ./messages { LineNumber, Place, trim_line }
 
 // `as_set` is for a breakpoint that has no text, or whose file has no source.
 pub type Landing = as_set | found(now: LineNumber) | text_gone | text_ambiguous
+
+// Where the game should stop for a breakpoint that was set with `at`.
+pub fn Landing.place(self, at: Place) -> Place? {
+  match self {
+    :as_set => at
+    :found(line) => Place { ..at, line }
+    :text_gone | :text_ambiguous => none
+  }
+}
 
 // The lines share one buffer. With a Text for each, a script of short lines would take over ten
 // times the memory of its message.
