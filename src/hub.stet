@@ -65,6 +65,10 @@ pub fn Hub.receive(edit self, edit tx: Tx, client: ClientId, line: [u8]) {
     @relay.handle_report(messages.parse_report(line)) catch e {
       @receive_bad_line(edit tx, client, line, :bad_message(e.public_message()))
     }
+  } else if @relay.is_loading(client) {
+    @relay.handle_loading_report(messages.parse_loading_report(line)) catch e {
+      @dismiss(edit tx, client, messages.bad_message(e))
+    }
   } else {
     // A tool stays, since a typing mistake shouldn't cost it its breakpoints or its hold.
     @receive_request(client, line) catch rejection { @relay.reject(client, rejection) }
@@ -77,6 +81,8 @@ pub fn Hub.receive(edit self, edit tx: Tx, client: ClientId, line: [u8]) {
 pub fn Hub.receive_too_long(edit self, edit tx: Tx, client: ClientId, start: [u8]) {
   if @relay.is_game(client) {
     @receive_bad_line(edit tx, client, start, :too_long)
+  } else if @relay.is_loading(client) {
+    @dismiss(edit tx, client, Goodbye { reason: :too_long })
   } else {
     @relay.reject(client, Rejection { id: none, reason: :too_long })
   }
@@ -126,7 +132,7 @@ pub fn Hub.forget(edit self, edit tx: Tx, client: ClientId) {
 
 pub fn Hub.is_closed(self, client: ClientId) -> Bool { @outboxes.get(client)?.is_closed else true }
 
-pub fn Hub.has_game(self) -> Bool { @relay.game_client() is not none }
+pub fn Hub.has_game(self) -> Bool { @relay.connected_game() is not none }
 
 pub fn Hub.has_output(self, client: ClientId) -> Bool { not @outboxes.at(client).lines.is_empty() }
 
@@ -161,7 +167,7 @@ fn Hub.dismiss(edit self, edit tx: Tx, client: ClientId, goodbye: Goodbye?) {
   if goodbye is some(last) { outbox.push(last.line()) }
   outbox.is_closed = true
   tx.wake_all(changes_for(client))
-  if @relay.is_game(client) { tx.wake_all(game_left) }
+  if @relay.connected_game() == client { tx.wake_all(game_left) }
   @relay.leave(client)
 }
 

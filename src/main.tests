@@ -843,10 +843,25 @@ fn install(lines: [Int]) {
   for line in lines { expect send("game", about("installed", line)) == [] }
 }
 
-// Like with_team, with a game that has sent this script.
-fn with_script(lines: List<Text>, scenario: fn()) {
+const bad_goodbye = `{"type":"goodbye","reason":"bad_message","detail":…}`
+const too_many = `{"type":"error","reason":"too_many"}`
+const loading_hello = `{"type":"game","name":"Lantern","sources":true}`
+const ready = `{"type":"ready"}`
+
+// Starts the relay with ann and bo, and no game. They have the same numbers as in with_team.
+fn with_tools(scenario: fn()) {
   with_team(() => {
-    expect send("game", source(lines)) == []
+    close("game")
+    for tool in ["ann", "bo"] { _ = receive(tool) }
+    scenario()
+  })
+}
+
+// Like with_team, with a game that has loaded this script.
+fn with_script(lines: List<Text>, scenario: fn()) {
+  with_relay(() => {
+    expect send("game", [loading_hello, source(lines), ready].join("\n")) == [resume]
+    for tool in ["ann", "bo"] { _ = join_tool(tool) }
     scenario()
   })
 }
@@ -932,8 +947,135 @@ test "sources leave with their game, and the next may send its own while it runs
     expect send("game", source(v1)) == [] and receive("ann") == [about("installed", 2, now(2))]
     expect send("game", source(v3)) == [about("clear", 2)]
     expect receive("ann") == [about("unfit", 2, reason("text_gone"))]
-    expect brief(send("game", `{"type":"ready"}`))
-      == [`{"type":"goodbye","reason":"bad_message","detail":…}`, "closed"]
+    expect brief(send("game", ready)) == [bad_goodbye, "closed"]
+  })
+}
+
+test "a game that loads its sources has every breakpoint where it lands before it runs" {
+  with_tools(() => {
+    expect send("ann", request("set", 2, text(welcome))) == [ok]
+    expect send("bo", request("set", 2)) == [ok]
+    expect send("game", loading_hello) == [] and send("game", source(v2)) == []
+    expect send("ann", list) == [listing([entry(2, "pending", text(welcome))])]
+    expect send("bo", hold) == [`{"type":"error","id":1,"reason":"no_game"}`]
+
+    expect send("game", ready) == [about("set", 2), about("set", 3), resume]
+    install([2, 3])
+    expect receive("ann") == [game_joined, about("installed", 2, now(3))]
+    expect receive("bo") == [game_joined, about("installed", 2)]
+
+    expect send("game", reached(3)) == []
+    expect receive("ann") == [holders([ann]), stopped(1, "breakpoint", 3, hit_of(2, hits: 1))]
+    _ = send("ann", let_go)
+    _ = receive("bo")
+    expect send("game", reached(2)) == [resume]
+    expect receive("bo") == [holders([bo]), stopped(2, "breakpoint", 2, hit(1))]
+
+    expect send("ann", request("clear", 3)).last()
+      == `{"type":"error","id":1,"reason":"no_breakpoint"}`
+    expect send("ann", request("clear", 2)) == [ok] and receive("game") == [about("clear", 3)]
+  })
+}
+
+test "a tool hears that its text is gone once the game is ready, and not if it leaves first" {
+  with_tools(() => {
+    _ = send("game", "{loading_hello}\n{source(v3)}")
+    expect send("ann", request("set", 2, text(welcome))) == [ok]
+    if each(true, false) {
+      expect send("game", ready) == [resume]
+      expect receive("ann") == [game_joined, about("unfit", 2, reason("text_gone"))]
+    } else {
+      // The next game is already waiting when this one leaves.
+      _ = write_bytes("next", "{loading_hello}\n{ready}\n", 1ms)
+      close("game")
+      expect receive("next") == [about("set", 2), resume] and receive("ann") == [game_joined]
+    }
+  })
+}
+
+const replacing_hello = `{"type":"game","name":"Lantern","replace":true,"sources":true}`
+
+test "a loading game keeps others out or is replaced, and the tools hear of none of them" {
+  with_tools(() => {
+    _ = send("game", loading_hello)
+    expect send("second", `{"type":"game","name":"Copy"}`) == []
+    wait(1s)
+    expect receive("second") == [`{"type":"goodbye","reason":"game_running"}`, "closed"]
+
+    expect send("third", replacing_hello) == []
+    expect receive("game") == [`{"type":"goodbye","reason":"replaced"}`, "closed"]
+    expect brief(send("third", reached(2))) == [bad_goodbye, "closed"]
+    expect receive("ann") == [] and receive("bo") == []
+  })
+}
+
+test "a loading game ends the run that it replaces at once, and the counts when it's ready" {
+  with_team(() => {
+    set("ann", 12)
+    _ = send("game", reached(12))
+    _ = receive("ann")
+    expect send("new", replacing_hello) == []
+    expect send("ann", list) == [holders([]), game_left, listing([entry(12, "pending", hits: 1)])]
+    expect send("new", ready) == [about("set", 12), resume]
+    expect send("ann", list) == [game_joined, listing([entry(12, "pending")])]
+  })
+}
+
+test "any line but a good source or ready disconnects a loading game" {
+  with_tools(() => {
+    _ = send("game", loading_hello)
+    line = each(
+      about("installed", 2),
+      list,
+      `{"type":"answer","id":1,"body":NaN}`,
+      `{"type":"ready","now":1}`,
+      `{"type":"source","file":"inn.ink"}`,
+      `{"type":"source","file":"","lines":[]}`,
+      `{"type":"source","file":"inn.ink","lines":[1]}`,
+      `{"type":"source","file":"inn.ink","lines":[],"size":0}`,
+      source([huge_string()]),
+    )
+    is_long = line.size > messages.max_line_size
+    goodbye = if is_long { `{"type":"goodbye","reason":"too_long"}` } else { bad_goodbye }
+    expect brief(send("game", line)) == [goodbye, "closed"]
+    expect join_game() == [resume] and receive("ann") == [game_joined]
+  })
+}
+
+test "at a stop that's held, a ready or a bad source is skipped, and the last source stays" {
+  with_script(v2, () => {
+    set("ann", 2, text(welcome))
+    stop_for_bo()
+    line = each(ready, `{"type":"source","file":"inn.ink","lines":null}`)
+    expect brief(send("game", line)) == [bad_message]
+    expect send("ann", list) == [listing([entry(2, "pending", text(welcome), now: now(3))])]
+    expect send("bo", let_go) == [ok, holders([]), running]
+  })
+}
+
+test "a source for one file too many is refused, and the game stays, loading or held" {
+  with_tools(() => {
+    others = List.filled_by(1000, number => source(v1, "{number}.ink"))
+    expect send("game", "{loading_hello}\n{others.join("\n")}") == []
+    expect send("game", source(v2)) == [too_many] and send("game", ready) == [resume]
+    expect send("ann", request("set", 2, text(welcome))) == [game_joined, ok]
+    expect receive("game") == [about("set", 2)]
+
+    stop_for_bo()
+    expect send("game", source(v2)) == [too_many]
+    expect send("game", source(v2, "7.ink")) == []
+    expect receive("ann") == [] and send("bo", let_go) == [ok, holders([]), running]
+  })
+}
+
+test "a source that would pass 16 MiB is refused, and its breakpoints go back to their own lines" {
+  with_tools(() => {
+    _ = send("ann", request("set", 2, text(welcome)))
+    lines = List.filled_by(15, number => source([], "{number}.ink").pad_end(1 << 20))
+    last = source([], "last.ink").pad_end((1 << 20) - source(v2).size)
+    _ = send("game", "{loading_hello}\n{lines.join("\n")}\n{ready}")
+    expect send("game", "{last}\n{source(v2)}") == [about("set", 3), about("clear", 2)]
+    expect send("game", source(v2) + " ") == [too_many, about("set", 2), about("clear", 3)]
   })
 }
 

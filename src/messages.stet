@@ -51,7 +51,7 @@ pub type Hello = tool(ToolHello) | game(GameHello)
 pub Hello is Json { tag = :member("type") }
 
 pub data ToolHello { name: Name, token: Text? = none }
-pub data GameHello { name: Name, token: Text? = none, replace: Bool = false }
+pub data GameHello { name: Name, token: Text? = none, replace: Bool = false, sources: Bool = false }
 
 pub fn Hello.token(self) -> Text? {
   match self {
@@ -93,7 +93,11 @@ pub data Release { stop: Int? = none }
 // A question or an answer. The relay doesn't look inside the body.
 pub data Parcel { id: Int, body: RawJson }
 
-// What the game sends after its hello.
+// What a game sends while it's loading.
+pub type LoadingReport = source(Script) | ready
+pub LoadingReport is Json { tag = :member("type") }
+
+// What the game sends once it has joined.
 pub type Report = answer(Parcel) | installed(At) | unfit(Unfit) | stopped(Stop) | source(Script)
 pub Report is Json { tag = :member("type") }
 
@@ -225,6 +229,12 @@ pub fn parse_request(line: [u8]) -> Request fails Rejection {
 
 pub fn parse_report(line: [u8]) -> Report fails json.Error {
   var report = decode<Report>(line)
+  if edit report is :source(script) { script.size = line.size }
+  report
+}
+
+pub fn parse_loading_report(line: [u8]) -> LoadingReport fails json.Error {
+  var report = json.decode_strict<LoadingReport>(line)
   if edit report is :source(script) { script.size = line.size }
   report
 }

@@ -10,8 +10,8 @@ import ./breakpoints {
 import ./holds { Holds, Move }
 import ./messages {
   At, BadLine, ClientId, Command, Done, FileName, Fit, Fitted, Flaw, GameHello, GameName, Goodbye,
-  Hello, Hit, Holders, Listing, Misfit, Notice, Order, Parcel, Place, Question, Refusal, Rejection,
-  Release, Report, Request, Script, Stop, Stopped, Tool, Unfit, Wanted,
+  Hello, Hit, Holders, Listing, LoadingReport, Misfit, Notice, Order, Parcel, Place, Question,
+  Refusal, Rejection, Release, Report, Request, Script, Stop, Stopped, Tool, Unfit, Wanted,
 }
 import ./questions { Asker, Questions }
 import ./sources { Sources }
@@ -24,9 +24,15 @@ pub type Letter = to_tool(ClientId, Notice) | to_game(ClientId, Order) | dismiss
 
 data Game { client: ClientId, name: Text }
 
+// A game that has yet to say `ready`. It's kept apart, since to the tools there's no game.
+data Loading { game: Game, sources: Sources = Sources.new() }
+
+const no_room: Order = :error(Rejection { id: none, reason: :too_many })
+
 pub type Relay {
   tools: Map<ClientId, Text> = Map(),  // Their names, in the order that they joined.
   game: Game? = none,
+  loading: Loading? = none,
   breakpoints: Breakpoints = Breakpoints.new(),
   sources: Sources = Sources.new(),
   holds: Holds = Holds.new(),
@@ -57,7 +63,16 @@ pub type Relay {
   }
 
   // Only joining and leaving change who is connected.
-  claim every method except [join, add_tool, add_game, leave, remove_tool, remove_game] {
+  claim every method except [
+    join,
+    add_tool,
+    add_game,
+    handle_loading_report,
+    start_run,
+    leave,
+    remove_tool,
+    remove_game,
+  ] {
     identical(@tools, old @tools) and identical(@game, old @game)
   }
 
@@ -72,6 +87,7 @@ pub fn Relay.new() -> Relay {
 pub fn Relay.visit_tables(edit self, edit visitor: Visitor) {
   @breakpoints.visit_tables(edit visitor)
   @sources.visit_tables(edit visitor)
+  if edit @loading is some(loading) { loading.sources.visit_tables(edit visitor) }
 }
 
 pub fn Relay.take_letters(edit self) -> List<Letter> { replace(edit @letters, []) }
@@ -97,18 +113,20 @@ pub fn Relay.join(edit self, client: ClientId, hello: Hello) fails Goodbye {
   }
 
   // Only the game that's replaced is dismissed.
-  claim if hello is :game(_) and succeeds and old @game is some(running) {
+  claim if hello is :game(_) and succeeds and (old self).connected_game() is some(other) {
     goodbye = Goodbye { reason: :replaced }
-    identical(@dismissals(), (old self).dismissals() + [:dismiss(running.client, goodbye)])
+    identical(@dismissals(), (old self).dismissals() + [:dismiss(other, goodbye)])
   } else {
     identical(@dismissals(), (old self).dismissals())
   }
 
-  claim if hello is :game(game) { succeeds == (old @game is none or game.replace) }
+  claim if hello is :game(game) {
+    succeeds == ((old self).connected_game() is none or game.replace)
+  }
 
   // Rule 7: a new game is sent every breakpoint, and then one `resume`. What fitted the last run is
   // forgotten, so whatever this one says of a place is news.
-  claim if hello is :game(_) and succeeds {
+  claim if hello is :game(game) and not game.sources and succeeds {
     @is_game(client)
       and @installs_all(client)
       and sends_move(old self, self, :resume)
@@ -147,12 +165,18 @@ pub fn Relay.leave(edit self, client: ClientId) {
     }
   }
 
+  if @is_loading(client) { @loading = none }
   if @is_game(client) { @remove_game() } else { @remove_tool(client) }
 }
 
 pub fn Relay.game_client(self) -> ClientId? { @game?.client }
 
 pub fn Relay.is_game(self, client: ClientId) -> Bool { @game_client() == client }
+
+pub fn Relay.is_loading(self, client: ClientId) -> Bool { @loading?.game.client == client }
+
+// The game that keeps others out, whether it has joined or is loading.
+pub fn Relay.connected_game(self) -> ClientId? { @game_client() else @loading?.game.client }
 
 pub fn Relay.handle_request(edit self, tool: ClientId, request: Request) {
   require @tools.has(tool)
@@ -318,6 +342,17 @@ pub fn Relay.handle_report(edit self, report: Report) {
   }
 }
 
+pub fn Relay.handle_loading_report(edit self, report: LoadingReport) {
+  var loading = @loading.take() else panic("a game is loading")
+  match report {
+    :source(script) => {
+      if not loading.sources.put(script) { @letters.push(:to_game(loading.game.client, no_room)) }
+      @loading = loading
+    }
+    :ready => @start_run(loading.game, loading.sources)
+  }
+}
+
 // Fails if the game has to go.
 pub fn Relay.handle_bad_line(edit self, line: BadLine) fails Goodbye {
   proved require @game is not none and @is_consistent()
@@ -440,16 +475,25 @@ fn Relay.remove_breakpoints(edit self, tool: ClientId) {
 }
 
 fn Relay.add_game(edit self, client: ClientId, hello: GameHello) fails Goodbye {
-  if @game is some(running) {
+  if @connected_game() is some(other) {
     // A copy that someone starts by accident mustn't take the relay from the one being debugged.
     if not hello.replace { fail Goodbye { reason: :game_running } }
-    @letters.push(:dismiss(running.client, Goodbye { reason: :replaced }))
-    @remove_game()
+    @letters.push(:dismiss(other, Goodbye { reason: :replaced }))
+    if @game is none { @loading = none } else { @remove_game() }
   }
 
-  @game = Game { client, name: hello.name }
+  game = Game { client, name: hello.name }
+  if hello.sources { @loading = Loading { game } } else { @start_run(game, Sources.new()) }
+}
+
+fn Relay.start_run(edit self, game: Game, take sources: Sources) {
   @breakpoints.reset_hits()
-  @tell_everyone(:game_joined(GameName { name: hello.name }))
+  @tell_everyone(:game_joined(GameName { name: game.name }))
+
+  // The breakpoints move while there's no game to order, so it only hears of where they end up.
+  @sources = sources
+  @follow_sources(file: none)
+  @game = game
 
   // The game takes its orders in turn, so it has every breakpoint before it runs its first line.
   @install_breakpoints()
@@ -543,7 +587,7 @@ fn Relay.release(edit self, place: Place) {
 }
 
 fn Relay.take_source(edit self, script: Script) {
-  if not @sources.put(script) { @order(:error(Rejection { id: none, reason: :too_many })) }
+  if not @sources.put(script) { @order(no_room) }
   @follow_sources(script.file)
 }
 
