@@ -2,11 +2,22 @@
 // directions.
 import json
 import random
-import ./messages { Cause, ClientId, Order, Parcel, Place, Report, Stop, Unfit }
+import ./messages { Cause, ClientId, Order, Parcel, Place, Report, Script, Stop, Unfit }
 
 // There are few places, so that tools often share one. Some differ only in the case of a letter.
 pub fn pick_place(edit rng: random.Rng) -> Place {
-  Place { file: ["inn.ink", "Inn.ink", "cave.lua"][rng.below(3)], line: 1 + rng.below(2) }
+  Place { file: ["inn.ink", "Inn.ink", "cave.lua"][rng.below(3)], line: 1 + rng.below(3) }
+}
+
+// There are few texts too, so that they're often repeated or missing.
+pub fn pick_text(edit rng: random.Rng) -> Text {
+  ["Hello.", " Hello.\r", "Bye.", "\tBye."][rng.below(4)]
+}
+
+pub fn pick_script(edit rng: random.Rng) -> Script {
+  var script = Script { file: pick_place(edit rng).file, lines: [] }
+  for _ in 0..[0, 1, 2, 2, 3, 3][rng.below(6)] { script.lines.push(pick_text(edit rng)) }
+  script
 }
 
 pub fn raw(text: Str) -> json.RawJson { json.RawJson.read_json(text) else panic("it isn't JSON") }
@@ -81,4 +92,9 @@ pub fn FakeGame.run_line(edit self, place: Place, scene: Scene?) {
   @must_stop = none
   variables = scene.map(known => raw(json.encode(known)))
   @unsent.push_back(:stopped(Stop { cause, at: place, variables }))
+}
+
+pub fn FakeGame.run_to_breakpoint(edit self, pick: Size, scene: Scene?) {
+  if @installed.is_empty() { return }
+  @run_line(@installed.key_at(pick % @installed.size), scene)
 }

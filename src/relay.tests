@@ -4,14 +4,17 @@
 import json
 import random
 import ./bad_lines
-import ./fake_game { FakeGame, Scene, npc_names, pick_place, pick_scene, raw }
-import ./messages { Head, Interval, ToolHello }
+import ./fake_game {
+  FakeGame, Scene, npc_names, pick_place, pick_scene, pick_script, pick_text, raw,
+}
+import ./messages { Head, Interval, LineText, ToolHello }
 import ./wire { Wire }
 
 // One of the model's breakpoints. Its condition is met if all the clauses of any alternative are.
 data Mark {
   tool: ClientId,
   at: Place,
+  text: LineText?,
   alternatives: List<List<Clause>>,  // With none, it has no condition.
   skip: Size,
   interval: Interval,
@@ -68,6 +71,35 @@ fn Mark.is_met(self, scene: Scene?) -> Bool? {
   false
 }
 
+// Where a mark lands, and what its tool should know of it.
+data Standing { place: Place?, now: Int?, fit: Fit }
+
+fn Session.standing(self, mark: Mark) -> Standing {
+  (some(text), some(lines)) = (mark.text, @scripts.get(mark.at.file))
+    else return Standing { place: mark.at, now: none, fit: @verdicts.get(mark.at) else :pending }
+
+  var matches = List<Int>()
+  for index, line in lines {
+    if line.trim() == text.trim() { matches.push(index + 1) }
+  }
+
+  if matches.has(mark.at.line) { matches = [mark.at.line] }
+  [line] = matches else {
+    reason = if matches.is_empty() { "text_gone" } else { "text_ambiguous" }
+    return Standing { place: none, now: none, fit: :unfit(reason) }
+  }
+
+  place = Place { file: mark.at.file, line }
+  Standing { place, now: line, fit: @verdicts.get(place) else :pending }
+}
+
+fn Session.wanted_places(self) -> Set<Place> {
+  Set.of(@marks.filter_map(mark => @standing(mark).place))
+}
+
+// A game that has yet to say `ready`, and the scripts that it has sent.
+data Loader { client: ClientId, scripts: Map<Text, List<Text>> = Map() }
+
 // A question that's waiting for its answer. No two in a session have the same `topic`.
 data Asked { tool: ClientId, id: Int, topic: Text }
 
@@ -78,9 +110,11 @@ data Session {
   last_client: ClientId = 0,
   last_topic: Int = 0,
   game: FakeGame? = none,
+  loader: Loader? = none,
   dismissed_games: Int = 0,
   garbled_games: Int = 0,  // Those that were dismissed for a bad line, and not for being slow.
   dismissed_holders: Int = 0,
+  moved_hits: Int = 0,  // Those of a mark that isn't on its own line.
 
   // The model.
   tools: List<ClientId> = [],
@@ -90,23 +124,60 @@ data Session {
   is_stop_shown: Bool = false,
   last_stop: Int = 0,
   unanswered: List<Asked> = [],
+  scripts: Map<Text, List<Text>> = Map(),
+  ordered: Set<Place> = Set(),        // Where this run has been told to stop.
+  verdicts: Map<Place, Fit> = Map(),  // What it has said of those places.
 
-  // What each tool was last told of each place in this run: whether it's installed.
-  told: Map<(ClientId, Place), Bool> = Map(),
+  // How each mark stood after the last event, by its tool and its `at`.
+  told: Map<(ClientId, Place), Standing> = Map(),
 }
 
 // Hands out the relay's letters, checks each against the model, and returns the tools' notices.
 fn Session.deliver(edit self) -> List<(ClientId, Notice)> {
-  var notices = List<(ClientId, Notice)>()
+  var notices = List<(ClientId, Notice)>(), orders = List<Order>()
   for letter in @relay.take_letters() {
     @wire.expect_letter(letter)
     match letter {
-      :to_game(client, order) => @deliver_order(client, order)
+      :to_game(client, order) => {
+        @deliver_order(client, order)
+        orders.push(order)
+      }
       :to_tool(tool, notice) => {
         @deliver_notice(tool, notice)
         notices.push((tool, notice))
       }
-      :dismiss(client, _) => expect @game?.client != client and not @tools.has(client)
+      :dismiss(client, _) => {
+        expect @game?.client != client and @loader?.client != client and not @tools.has(client)
+      }
+    }
+  }
+
+  expect orders.filter(order => order is :set(_) | :clear(_)) == @take_due_orders()
+  expect notices.filter(((_, notice)) => notice is :installed(_) | :unfit(_)) == @take_due_notices()
+  notices
+}
+
+fn Session.take_due_orders(edit self) -> List<Order> {
+  if @game is none { return [] }
+  wanted = @wanted_places()
+  var orders = List<Order>()
+  for at in wanted.difference(@ordered).keys().sorted() { orders.push(:set(At { at })) }
+  for at in @ordered.difference(wanted).keys().sorted() { orders.push(:clear(At { at })) }
+  @verdicts.retain((place, _) => wanted.has(place))
+  @ordered = wanted
+  orders
+}
+
+fn Session.take_due_notices(edit self) -> List<(ClientId, Notice)> {
+  var notices = List<(ClientId, Notice)>()
+  for mark in @marks.sorted_by(mark => (mark.tool, mark.at)) {
+    standing = @standing(mark)
+    if @told.put((mark.tool, mark.at), standing) == standing { continue }
+    (at, now) = (mark.at, standing.now)
+    match standing.fit {
+      :pending => {}
+      :installed => notices.push((mark.tool, :installed(Fitted { at, now })))
+      :unfit(reason) => notices.push((mark.tool, :unfit(Misfit { at, now, reason })))
     }
   }
 
@@ -114,7 +185,6 @@ fn Session.deliver(edit self) -> List<(ClientId, Notice)> {
 }
 
 fn Session.deliver_order(edit self, client: ClientId, order: Order) {
-  if order is :clear(unwanted) { expect @marks.all(mark => mark.at != unwanted.at) }
   if order is :resume | :step {
     expect @holders.is_empty()
     expect (order is :step) == not @steppers.is_empty()
@@ -130,8 +200,6 @@ fn Session.deliver_notice(edit self, tool: ClientId, notice: Notice) {
   expect @tools.has(tool)
   match notice {
     :holders(holders) => expect Set.of(holders.tools.map(each => each.tool)) == @holders
-    :installed(installed) => @told[(tool, installed.at)] = true
-    :unfit(unfit) => @told[(tool, unfit.at)] = false
     :stopped(stopped) => expect stopped.stop == @last_stop
     :answer(answer) => {
       asked = @take_question(answer) else panic("an answer to no question")
@@ -218,7 +286,16 @@ fn Session.tool_sets(edit self, tool: ClientId, at: Place) {
     return
   }
 
-  var mark = Mark { tool, at, alternatives: [], skip: @rng.below(2), interval: 1 + @rng.below(2) }
+  text: LineText? = if @rng.below(3) > 0 { pick_text(edit @rng) } else { none }
+  var mark = Mark {
+    tool,
+    at,
+    text,
+    alternatives: [],
+    skip: @rng.below(2),
+    interval: 1 + @rng.below(2),
+  }
+
   for _ in 0..@rng.below(3) {
     var clauses = List<Clause>()
     for _ in 0..=@rng.below(2) { clauses.push(pick_clause(edit @rng)) }
@@ -227,7 +304,13 @@ fn Session.tool_sets(edit self, tool: ClientId, at: Place) {
 
   @unmark(tool, at)
   @marks.push(mark)
-  @request(tool, :set(Wanted { at, when: mark.when(), skip: mark.skip, interval: mark.interval }))
+  @request(tool, :set(Wanted {
+    at,
+    text,
+    when: mark.when(),
+    skip: mark.skip,
+    interval: mark.interval,
+  }))
 }
 
 fn Session.tool_clears(edit self, tool: ClientId, at: Place) {
@@ -243,11 +326,10 @@ fn Session.tool_lists(edit self, tool: ClientId) {
   marks = @marks.filter(mark => mark.tool == tool).sorted_by(mark => mark.at)
   expect listing.breakpoints.map(each => (each.at, each.when, each.skip, each.interval, each.hits))
     == marks.map(mark => (mark.at, mark.when(), mark.skip, mark.interval, mark.hits))
-  for listed in listing.breakpoints {
-    expect listed.state == match @told.get((tool, listed.at)) {
-      none => :pending
-      some(is_installed) => if is_installed { :installed } else { :unfit }
-    }
+  for index, listed in listing.breakpoints {
+    standing = @standing(marks[index])
+    expect listed.text == marks[index].text and listed.now == standing.now
+    expect listed.state == standing.fit.state() and listed.reason == standing.fit.reason()
   }
 }
 
@@ -324,19 +406,27 @@ fn Session.tool_acts(edit self) {
   }
 }
 
-// Returns each tool whose breakpoint stops the game here, with its count of hits, and whether
-// that's because its condition can't be evaluated.
-fn Session.count_hits(edit self, at: Place, scene: Scene?) -> Map<ClientId, (Int, Bool)> {
-  var due = Map<ClientId, (Int, Bool)>()
-  for edit mark in @marks {
-    if mark.at != at { continue }
+// Returns each tool with a breakpoint that stops the game here. For the lowest of those, it gives
+// the count of hits, whether the condition can't be evaluated, and the `at` if there's a text.
+fn Session.count_hits(
+  edit self,
+  place: Place,
+  scene: Scene?,
+) -> Map<ClientId, (Int, Bool, Place?)> {
+  var due = Map<ClientId, (Int, Bool, Place?)>()
+  @marks.sort_by(mark => -mark.at.line)
+  for index in 0..@marks.size {
+    if @standing(@marks[index]).place != place { continue }
+    edit mark = @marks[index]
+    at = mark.text.map(_ => mark.at)
     is_met = mark.is_met(scene)
-    if is_met is none { due[mark.tool] = (mark.hits, true) }
+    if is_met is none { due[mark.tool] = (mark.hits, true, at) }
     if is_met != true { continue }
     mark.hits += 1
+    if mark.at != place { @moved_hits += 1 }
     var next_stop = mark.skip + mark.interval
     while next_stop < mark.hits { next_stop += mark.interval }
-    if next_stop == mark.hits { due[mark.tool] = (mark.hits, false) }
+    if next_stop == mark.hits { due[mark.tool] = (mark.hits, false, at) }
   }
 
   due
@@ -351,6 +441,13 @@ fn Session.relay_reads_report(edit self) {
     (:stopped(_), 0 | 1) => @read_stray_line(client)  // The stop is garbled beyond recognition.
     (:stopped(stop), 2..=7) => @read_bad_stop(client, Stop { ..stop, variables: none })
     else => {
+      match report {
+        :installed(At { at }) if @ordered.has(at) => @verdicts[at] = :installed
+        :unfit(Unfit { at, reason }) if @ordered.has(at) => @verdicts[at] = :unfit(reason)
+        :source(script) => @scripts[script.file] = script.lines
+        else => {}
+      }
+
       @relay.handle_report(report)
       @wire.send(client, json.encode(report))
       if report is :stopped(stop) { @check_stop(stop) } else { _ = @deliver() }
@@ -399,7 +496,7 @@ fn Session.read_stray_line(edit self, game: ClientId) {
 
 // The relay has just read this stop.
 fn Session.check_stop(edit self, stop: Stop) {
-  var due = Map<ClientId, (Int, Bool)>()
+  var due = Map<ClientId, (Int, Bool, Place?)>()
   if stop.cause == :breakpoint and stop.at is some(at) {
     due = @count_hits(at, stop.variables.map(sent => json.decode<Scene>(sent.text())))
   }
@@ -415,7 +512,7 @@ fn Session.check_stop(edit self, stop: Stop) {
   for (tool, notice) in notices {
     :stopped(stopped) = notice else continue
     expect stopped.details.value == stop
-    expect stopped.hit.map(hit => (hit.hits, hit.problem is not none)) == due.get(tool)
+    expect stopped.hit.map(hit => (hit.hits, hit.problem is not none, hit.at)) == due.get(tool)
     shown.push(tool)
   }
 
@@ -424,17 +521,20 @@ fn Session.check_stop(edit self, stop: Stop) {
 
 // The game leaves, or another replaces it.
 fn Session.end_run(edit self, restarts: Bool) {
-  old_client = @game?.client
+  old_client = @game?.client else @loader?.client
   @game = none
+  @loader = none
   @holders = Set()
   @steppers = Set()
   @is_stop_shown = false
-  @told = Map()
+  @scripts = Map()
+  @ordered = Set()
+  @verdicts = Map()
   if restarts {
     @last_client += 1
-    @game = FakeGame { client: @last_client, missing: pick_place(edit @rng) }
-    for edit mark in @marks { mark.hits = 0 }
-    @join(:game(GameHello { name: "Lantern", replace: true }))
+    sources = @rng.below(2) == 0
+    if sources { @loader = Loader { client: @last_client } } else { @start_run(@last_client) }
+    @join(:game(GameHello { name: "Lantern", replace: true, sources }))
   } else if old_client is some(client) {
     @leave(client)
   }
@@ -448,9 +548,31 @@ fn Session.end_run(edit self, restarts: Bool) {
   }
 
   @unanswered = []
-  if @game is some(game) {
-    expect game.unread.last() == :resume
-    expect @marks.all(mark => game.unread.any(order => order == :set(At { at: mark.at })))
+  if @game is some(game) { expect game.unread.last() == :resume }
+}
+
+fn Session.start_run(edit self, client: ClientId) {
+  @game = FakeGame { client, missing: pick_place(edit @rng) }
+  for edit mark in @marks { mark.hits = 0 }
+}
+
+// The game reloads a script, or one that's loading sends its next line.
+fn Session.game_loads(edit self) {
+  script = pick_script(edit @rng)
+  if edit @game is some(game) { return game.unsent.push_back(:source(script)) }
+  var loader = @loader.take() else return
+  report: LoadingReport = if @rng.below(3) == 0 { :ready } else { :source(script) }
+  @relay.handle_loading_report(report)
+  @wire.send(loader.client, json.encode(report))
+  if report is :ready {
+    @scripts = loader.scripts
+    @start_run(loader.client)
+    _ = @deliver()
+    expect @game?.unread.last() == :resume
+  } else {
+    loader.scripts[script.file] = script.lines
+    @loader = loader
+    expect @deliver().is_empty()
   }
 }
 
@@ -485,8 +607,13 @@ fn Session.settle(edit self) {
 
   game = @game else return
   expect game.is_stopped == not @holders.is_empty()
-  expect game.installed == Set.of(@marks.map(mark => mark.at).filter(at => at != game.missing))
-  expect @marks.all(mark => @told.get((mark.tool, mark.at)) == (mark.at != game.missing))
+  expect game.installed == @wanted_places().filter(place => place != game.missing)
+  for mark in @marks {
+    standing = @told[(mark.tool, mark.at)]
+    expect standing.fit != :pending
+    expect (standing.fit == :installed) == (standing.place is some(place) and place != game.missing)
+  }
+
   expect @unanswered.is_empty()
 }
 
@@ -494,15 +621,16 @@ fn play(seed: u64) -> Session {
   var rng = random.new(seed)
   outbox_limit = if rng.below(3) == 0 { 1 << 20 } else { 300 + rng.below(1500) }
   var session = Session { wire: Wire(outbox_limit), rng }
-  for _ in 0..600 {
+  for _ in 0..1000 {
     at = pick_place(edit session.rng)
     scene = pick_scene(edit session.rng)
     pick = session.rng.below(60)
-    match session.rng.below(100) {
+    match session.rng.below(120) {
       0 => session.end_run(restarts: false)
       1..=3 => session.end_run(restarts: true)
       4..=7 => session.settle()
       8..=39 => session.tool_acts()
+      40..=59 if session.loader is not none => session.game_loads()
       40..=59 => session.relay_reads_report()
       60..=79 => if edit session.game is some(game) { game.read_order() }
       80..=82 => if edit session.game is some(game) { game.answer(pick) }
@@ -510,6 +638,8 @@ fn play(seed: u64) -> Session {
       85 if session.is_stop_shown => if session.game?.client is some(game) {
         session.read_stray_line(game)
       }
+      100..=109 => session.game_loads()
+      110..=119 => if edit session.game is some(game) { game.run_to_breakpoint(pick, scene) }
       else => if edit session.game is some(game) { game.run_line(at, scene) }
     }
 
@@ -522,9 +652,10 @@ fn play(seed: u64) -> Session {
 
 test "random sessions keep to the rules" (seed: u64) { _ = play(seed) }
 
-test "the random sessions do dismiss games, and tools that are holding one" {
+test "the random sessions do dismiss games and holders, and reach breakpoints that have moved" {
   sessions = List.filled_by(100, seed => play(u64(seed)))
   expect sessions.sum(session => session.dismissed_games - session.garbled_games) >= 25
   expect sessions.sum(session => session.garbled_games) >= 25
   expect sessions.sum(session => session.dismissed_holders) >= 25
+  expect sessions.sum(session => session.moved_hits) >= 50
 }
