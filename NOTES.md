@@ -2,9 +2,9 @@
 
 ## Open questions about the spec
 - **What if a held game reloads its scripts faster than it reads the orders that they cause?** Those
-  would fill its outbox, and disconnect it against rule 10. Decided: once it's 32 MiB behind, its
-  `set` and `clear` orders wait, and one that's undone meanwhile is never sent. It gets the rest
-  when it has caught up, or before any other order.
+  would fill its outbox, and disconnect it against rule 10. Decided: once a game is 32 MiB behind,
+  its `set` and `clear` orders wait, and a `set` that's undone meanwhile is never sent. It gets the
+  rest when it has caught up, or before any other order.
 - **What about a script whose `source` is over 1 MiB?** That's a bad line with no head, so the relay
   can't tell which file it was for. At a stop that's held it's skipped, and the file keeps its last
   source, which may be out of date. At any other time it disconnects the game.

@@ -2,8 +2,9 @@
 // change, so every client sees the events in the same order.
 import shared_state { Queue, SharedState, Table, Tx, Visitor }
 import tasks
+import ./backlog { Backlog }
 import ./heads { read_head }
-import ./messages { BadLine, ClientId, Command, Flaw, Goodbye, Hello, Rejection, line_of }
+import ./messages { BadLine, ClientId, Command, Flaw, Goodbye, Hello, Order, Rejection, line_of }
 import ./relay { Relay }
 
 // This counts those that have left the relay, since each keeps its outbox until it has read it.
@@ -26,14 +27,22 @@ pub type Hub {
 
 // What a client has yet to be sent. Once it's closed, the client has left the relay, and its
 // connection ends after these lines.
-type Outbox { lines: Queue<Text> = Queue(), size: Size = 0, is_closed: Bool = false }
+type Outbox {
+  lines: Queue<Text> = Queue(),
+  size: Size = 0,
+  backlog: Backlog = Backlog.new(),
+  is_closed: Bool = false,
+}
 
 fn Outbox.push(edit self, take line: Text) {
   @size += line.size
   @lines.push_back(line)
 }
 
-fn Outbox.visit_tables(edit self, edit visitor: Visitor) { @lines.visit(edit visitor) }
+fn Outbox.visit_tables(edit self, edit visitor: Visitor) {
+  @lines.visit(edit visitor)
+  @backlog.visit_tables(edit visitor)
+}
 
 fn Hub.visit_tables(edit self, edit visitor: Visitor) {
   @relay.visit_tables(edit visitor)
@@ -142,6 +151,10 @@ pub fn Hub.take_output(edit self, client: ClientId) -> Text {
   var batch = ""
   while batch.size < batch_size { batch.add(outbox.lines.pop_front() else break) }
   outbox.size -= batch.size
+  if outbox.lines.is_empty() and not outbox.is_closed {
+    for order in outbox.backlog.take_orders() { outbox.push(line_of(order)) }
+  }
+
   batch
 }
 
@@ -153,8 +166,7 @@ fn Hub.deliver(edit self, edit tx: Tx) {
     for letter in letters {
       match letter {
         :to_tool(tool, notice) => @post(edit tx, tool, line_of(notice))
-        :to_game(game, order) if order is :error(_) => @post_error(edit tx, game, line_of(order))
-        :to_game(game, order) => @post(edit tx, game, line_of(order))
+        :to_game(game, order) => @post_order(edit tx, game, order)
         :dismiss(client, goodbye) => @dismiss(edit tx, client, goodbye)
       }
     }
@@ -181,8 +193,29 @@ fn Hub.post(edit self, edit tx: Tx, client: ClientId, take line: Text) {
   tx.wake_all(changes_for(client))
 }
 
-// The game's own bad lines mustn't get it dismissed as too slow, which would end every hold. So
-// their errors leave half of its outbox for orders.
-fn Hub.post_error(edit self, edit tx: Tx, game: ClientId, take line: Text) {
-  if @outboxes.at(game).size + line.size <= @max_outbox_size / 2 { @post(edit tx, game, line) }
+// The game's own lines mustn't get it dismissed as too slow, which would end every hold. So once
+// its outbox is half full, their errors are left out, and the orders that a source can cause wait.
+fn Hub.post_order(edit self, edit tx: Tx, game: ClientId, order: Order) {
+  outbox = @outboxes.at(game)
+  room = @max_outbox_size / 2 - outbox.size
+  has_backlog = not outbox.backlog.is_empty()
+  is_behind = room < 0 or has_backlog
+  match order {
+    :error(_) => {
+      line = line_of(order)
+      if line.size <= room { @post(edit tx, game, line) }
+    }
+    :set(wanted) if is_behind => @outboxes.at_to_edit(game).backlog.set(wanted.at)
+    :clear(unwanted) if is_behind => @outboxes.at_to_edit(game).backlog.clear(unwanted.at)
+    else => {
+      if has_backlog { @post_backlog(edit tx, game) }
+      @post(edit tx, game, line_of(order))
+    }
+  }
+}
+
+fn Hub.post_backlog(edit self, edit tx: Tx, game: ClientId) {
+  for order in @outboxes.at_to_edit(game).backlog.take_orders() {
+    @post(edit tx, game, line_of(order))
+  }
 }

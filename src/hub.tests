@@ -1,5 +1,6 @@
+import json
 import ./breakpoints
-import ./messages { GameHello, ToolHello }
+import ./messages { GameHello, Order, ToolHello }
 
 const game = 1
 const ann = 2
@@ -82,6 +83,39 @@ test "no number of bad lines ends a hold, though the game is too busy writing to
 
   _ = hub.send(bo, `{"id":1,"type":"resume"}`)
   expect hub.take_output(game).lines().last() == `{"type":"resume"}`
+}
+
+type BlankLines = Int where 0 <= it <= 5
+
+test "no number of reloads ends a hold, and the game has the right places before it runs" (
+  offsets: List<BlankLines>,
+  reads_first: Bool,
+) {
+  var hub = team(max_outbox_size: 1000), tx = Tx.for_test()
+  _ = hub.send(ann, `{"id":1,"type":"set","at":{"file":"inn.ink","line":1},"text":"Hello."}`)
+  _ = hub.send(bo, `{"id":1,"type":"pause"}`)
+  _ = hub.send(game, `{"type":"stopped","cause":"pause"}`)
+
+  for offset in List.filled_by(30, count => count % 2) + offsets.map(each => Int(each)) + [1] {
+    lines = `"",`.repeat(offset) + `"Hello."`
+    hub.receive(edit tx, game, `{"type":"source","file":"inn.ink","lines":[` + lines + "]}")
+  }
+
+  expect not hub.is_closed(game)
+  if not reads_first { _ = hub.send(bo, `{"id":1,"type":"resume"}`) }
+  var output = ""
+  while hub.has_output(game) { output.add(hub.take_output(game)) }
+  var installed = Set.of([1]), orders = output.lines()
+  if not reads_first { expect orders.pop() == `{"type":"resume"}` }
+  for order in orders {
+    match json.decode<Order>(order) {
+      :set(wanted) => expect installed.add(wanted.at.line)
+      :clear(unwanted) => expect installed.swap_remove(unwanted.at.line)
+      else => panic("the game got {order}")
+    }
+  }
+
+  expect installed.keys() == [2]
 }
 
 test "a tool with all the breakpoints that it may have can still change one, and others add theirs" {

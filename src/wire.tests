@@ -3,11 +3,39 @@
 // when one of them doesn't fit in its outbox.
 import shared_state { Tx }
 import ./hub { Hub }
-import ./messages { ClientId, Goodbye, Hello, line_of }
+import ./messages { ClientId, Goodbye, Hello, Order, Place, line_of }
 import ./relay { Letter }
 
 // The model of an outbox.
-data Pipe { unread: Text = "", is_closed: Bool = false, is_stalled: Bool = false }
+data Pipe {
+  unread: Text = "",
+  waiting: List<Order> = [],
+  is_closed: Bool = false,
+  is_stalled: Bool = false,
+}
+
+fn place_in(order: Order) -> Place {
+  match order {
+    :set(about) | :clear(about) => about.at
+    else => panic("only these wait")
+  }
+}
+
+// What the waiting orders come to. Only a place's first and last matter.
+fn Pipe.due_lines(self) -> List<Text> {
+  var sets = List<Order>(), clears = List<Order>()
+  for place in Set.of(@waiting.map(place_in)).keys().sorted() {
+    orders = @waiting.filter(order => place_in(order) == place)
+    (first, last) = (orders[0], orders[orders.size - 1])
+    if first is :clear(_) {
+      if last is :set(_) { sets.push(first) } else { clears.push(first) }
+    }
+
+    if last is :set(_) { sets.push(last) }
+  }
+
+  (sets + clears).map(order => line_of(order))
+}
 
 pub type Wire {
   hub: Hub,
@@ -49,9 +77,20 @@ pub fn Wire.expect_letter(edit self, letter: Letter) {
       line = line_of(order)
       if @pipes[game].unread.size + line.size <= @limit / 2 { @expect_line(game, line) }
     }
-    :to_game(game, order) => @expect_line(game, line_of(order))
+    :to_game(game, order) if order is :set(_) | :clear(_) and @is_behind(game) => {
+      @pipes[game].waiting.push(order)
+    }
+    :to_game(game, order) => {
+      for line in @pipes[game].due_lines() { @expect_line(game, line) }
+      @pipes[game].waiting = []
+      @expect_line(game, line_of(order))
+    }
     :dismiss(client, goodbye) => @expect_goodbye(client, goodbye)
   }
+}
+
+fn Wire.is_behind(self, game: ClientId) -> Bool {
+  @pipes[game].unread.size > @limit / 2 or not @pipes[game].due_lines().is_empty()
 }
 
 fn Wire.expect_line(edit self, client: ClientId, line: Str) {
@@ -94,5 +133,8 @@ pub fn Wire.let_clients_read(edit self) {
 fn Wire.read(edit self, client: ClientId) {
   var output = ""
   while @hub.has_output(client) { output.add(@hub.take_output(client)) }
-  expect output == replace(edit @pipes[client].unread, "")
+  edit pipe = @pipes[client]
+  if not pipe.is_closed { pipe.unread.add(pipe.due_lines().join("")) }
+  pipe.waiting = []
+  expect output == replace(edit pipe.unread, "")
 }
