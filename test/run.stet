@@ -14,6 +14,8 @@ const silent_stops = 5000
 const stray_lines = 100_000
 const tool_hello = `{"type":"tool","name":"ann"}`
 const game_hello = `{"type":"game","name":"Lantern"}`
+const loading_hello = `{"type":"game","name":"Lantern","sources":true,"replace":true}`
+const breakpoint_count = tool_count * breakpoints_per_tool
 const resume = `{"type":"resume"}`
 
 type Client { _socket: net.Conn, connection: listener.Connection }
@@ -42,7 +44,9 @@ fn Client.skip(edit self, count: Int, kind: Str) {
   for _ in 0..count { _ = @receive("\{\"type\":\"{kind}\"") }
 }
 
-fn place(line: Int) -> Text { "\"at\":\{\"file\":\"{"f".repeat(512)}\",\"line\":{line}}" }
+const long_file: Text = "f".repeat(512)
+
+fn place(line: Int) -> Text { "\"at\":\{\"file\":\"{long_file}\",\"line\":{line}}" }
 
 // Makes a line of the largest size, by putting a long string between `start` and `end`.
 fn longest(start: Str, end: Str) -> Text {
@@ -183,6 +187,93 @@ fn send_bad_lines(port: net.Port, edit game: Client) {
   _ = game.receive(resume)
 }
 
+fn source(file: Str, lines: List<Text>) -> Text {
+  "\{\"type\":\"source\",\"file\":\"{file}\",\"lines\":{json.encode(lines)}}"
+}
+
+// Line N has the text `line N - shift`.
+fn numbered_source(shift: Int) -> Text {
+  source(long_file, List.filled_by(40_000, index => "line {index + 1 - shift}"))
+}
+
+// Joins tools whose breakpoints cover the lines from 1, each with the options for its line.
+fn cover_lines(port: net.Port, options: fn(Int) -> Text) -> List<Client> {
+  var tools = List<Client>()
+  for index in 0..tool_count {
+    var tool = connect(port, tool_hello)
+    for number in 1..=breakpoints_per_tool {
+      line = index * breakpoints_per_tool + number
+      tool.send("\{\"id\":1,\"type\":\"set\",{place(line)},{options(line)}}")
+    }
+
+    tool.skip(1, "welcome")
+    tool.skip(breakpoints_per_tool, "ok")
+    tools.push(tool)
+  }
+
+  tools
+}
+
+fn load_numbered_source(edit game: Client) {
+  start = Clock.monotonic()
+  game.send(numbered_source(shift: 1))
+  game.send(`{"type":"ready"}`)
+  for line in 2..=breakpoint_count + 1 { _ = game.receive("\{\"type\":\"set\",{place(line)}}") }
+  _ = game.receive(resume)
+  if Clock.monotonic() - start > 10s { panic("loading took over 10 seconds") }
+}
+
+// Each reload moves every breakpoint, and their orders would come to 180 MB. The game reads nothing
+// until the tool has the answer that it sends after them.
+fn reload_without_reading(edit game: Client, edit tool: Client) {
+  tool.send(`{"id":1,"type":"pause"}`)
+  tool.send(`{"id":2,"type":"ask","body":0}`)
+  game.skip(1, "pause")
+  question = game.receive(`{"type":"ask"`)
+  game.send(`{"type":"stopped","cause":"pause"}`)
+  for count in 1..=10 { game.send(numbered_source(shift: 1 + count % 2 * 20_000)) }
+  game.send(question.replace("ask", "answer"))
+  for kind in ["game_joined", "ok", "holders", "stopped", "answer"] { tool.skip(1, kind) }
+
+  tool.send(`{"id":3,"type":"resume"}`)
+  var installed = Set.of(List.filled_by(breakpoint_count, index => index + 2))
+  expected = copy installed
+  loop {
+    order = game.receive("")
+    if order == resume { break }
+    line = json.parse(order).at("at").at("line").int()
+    is_set = order.starts_with(`{"type":"set"`)
+    is_change = if is_set { installed.add(line) } else { installed.swap_remove(line) }
+    if not is_change { panic("the game didn't need {order}") }
+  }
+
+  if installed != expected { panic("the game has the wrong places") }
+}
+
+// Replaces the game with one that's loading.
+fn start_loading(port: net.Port, edit game: Client) {
+  var replaced = replace(edit game, connect(port, loading_hello))
+  _ = replaced.receive(`{"type":"goodbye","reason":"replaced"}`)
+}
+
+fn follow_texts(port: net.Port, edit game: Client) {
+  start_loading(port, edit game)
+  var tools = cover_lines(port, line => "\"text\":\"{"line {line}".pad_end(1000)}\"")
+  timed("loading 40,000 lines", () => load_numbered_source(edit game))
+  timed("reloading without reading", () => reload_without_reading(edit game, edit tools[0]))
+  tools.clear()
+  game.skip(breakpoint_count, "clear")
+}
+
+// The shortest lines cost the most to keep.
+fn send_largest_sources(port: net.Port, edit game: Client, lines: List<Text>) {
+  start_loading(port, edit game)
+  for number in 0..=16 { game.send(source("{number}", lines).pad_end(max_line_size)) }
+  game.send(`{"type":"ready"}`)
+  _ = game.receive(`{"type":"error","reason":"too_many"}`)
+  _ = game.receive(resume)
+}
+
 // The relay is still reading the old run's last lines when the new one's hello arrives.
 fn restart_at_once(port: net.Port, take old_game: Client) -> Client {
   late_answer = `{"type":"answer","id":0,"body":0}`
@@ -215,6 +306,11 @@ fn main() {
   timed("the largest stop, and leaving", () => hold_and_leave(edit game, edit tools))
   timed("the longest values", () => read_long_values(port, edit game))
   timed("the largest bad lines", () => send_bad_lines(port, edit game))
+  follow_texts(port, edit game)
+  blank_lines: List<Text> = List.filled(349_000, "")
+  timed("16 MiB of blank lines", () => send_largest_sources(port, edit game, blank_lines))
+  short_lines = List.filled_by(174_000, index => (index * 7919 % 46_656).to_radix(36, 3))
+  timed("16 MiB of short lines", () => send_largest_sources(port, edit game, short_lines))
   game = restart_at_once(port, game)
 
   if exec.stop(relay, :term, 10s) is not :exited(0) { panic("the relay didn't stop cleanly") }
