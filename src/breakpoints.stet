@@ -2,6 +2,7 @@
 // here.
 import json { RawJson }
 import shared_state { Table, Visitor }
+import ./conditions { read_variables }
 import ./messages { ClientId, FileName, Fit, Hit, LineNumber, Listed, Place }
 import ./source { Landing }
 import ./sources { Sources }
@@ -90,7 +91,7 @@ pub spec fn Breakpoints.stops(self, tool: ClientId, place: Place, variables: Raw
   any at: Place {
     @place_of(Id { tool, at }) == place
       and @trigger(tool, at) is some(trigger)
-      and trigger.stops(variables)
+      and trigger.stops(read_variables(variables))
   }
 }
 
@@ -106,7 +107,7 @@ pub spec fn counts_hits(
     if before.trigger(tool, place) is some(was) {
       is_reached = before.place_of(Id { tool, at: place }) == reached
       after.trigger(tool, place) is some(now)
-        and now.hits == was.hits + Int(is_reached and was.is_hit(variables))
+        and now.hits == was.hits + Int(is_reached and was.is_hit(read_variables(variables)))
     }
   }
 }
@@ -239,10 +240,12 @@ pub fn Breakpoints.reach(edit self, place: Place, variables: RawJson?) -> Map<Cl
   claim counts_hits(old self, self, place, variables)
   claim same_but_for_hits(self, old self)
 
-  var hits = Map<ClientId, Hit>()
+  // Thousands of breakpoints may land here, so they share one reading of the variables.
+  var hits = Map<ClientId, Hit>(), document: json.Doc? = none
   for id in @ids_at(place) {
     edit trigger = @all.at_to_edit(id).trigger
-    var hit = trigger.reach(variables) else continue
+    if trigger.condition is not none and document is none { document = read_variables(variables) }
+    var hit = trigger.reach(document) else continue
     if trigger.text is not none { hit.at = id.at }
     if not hits.has(id.tool) { hits[id.tool] = hit }
   }

@@ -129,13 +129,13 @@ fn is_name(name: Str) -> Bool {
 }
 
 // Goes from left to right, and only as far as it has to.
-pub fn Condition.is_met(self, variables: RawJson?) -> Bool fails Problem {
-  document: json.Doc? = if variables is some(sent) { read_variables(sent) } else { none }
+pub fn Condition.is_met(self, variables: json.Doc?) -> Bool fails Problem {
   alternatives = parse_alternatives(@source) catch _ { panic("it parsed when it was set") }
-  alternatives.any(checks => checks.all(check => check.passes(document)))
+  alternatives.any(checks => checks.all(check => check.passes(variables)))
 }
 
-fn read_variables(sent: RawJson) -> json.Doc {
+pub fn read_variables(variables: RawJson?) -> json.Doc? {
+  sent = try variables
   messages.parse_leniently(sent.text()) catch _ { panic("a RawJson is valid JSON") }
 }
 

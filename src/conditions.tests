@@ -2,7 +2,8 @@ const inn =
   `{"gold":12,"luck":0.5,"met":true,"sword":null,"npc":{"name":"Mira \"M\"","año":3},"bag":[]}`
 
 fn evaluate(source: Str, variables: Str = inn) -> Bool {
-  parse(source).is_met(RawJson.read_json(variables) else panic("the test's JSON is wrong"))
+  sent = RawJson.read_json(variables) else panic("the test's JSON is wrong")
+  parse(source).is_met(read_variables(sent))
 }
 
 expect evaluate("gold>=12") and not evaluate("gold > 12")
@@ -34,7 +35,7 @@ test "`and` binds tighter than `or`" {
 // Returns none if it can't be evaluated.
 fn outcome(source: Str, variables: RawJson?) -> Bool? {
   condition = parse(source)
-  condition.is_met(variables) catch _ { none }
+  condition.is_met(read_variables(variables)) catch _ { none }
 }
 
 test "a check and its opposite never agree, whatever the values are" {

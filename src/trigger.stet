@@ -1,5 +1,5 @@
 // When one tool's breakpoint stops the game: its text, its condition, and its count of hits.
-import json { RawJson }
+import json
 import ./conditions { Condition }
 import ./messages { Hit, Interval, LineText, Wanted }
 
@@ -20,13 +20,13 @@ pub spec fn same_options(a: Trigger, b: Trigger) -> Bool {
 }
 
 // Whether reaching the breakpoint with these variables is a hit.
-pub spec fn Trigger.is_hit(self, variables: RawJson?) -> Bool {
+pub spec fn Trigger.is_hit(self, variables: json.Doc?) -> Bool {
   if @condition is some(condition) { condition.is_met(variables) returns true } else { true }
 }
 
 // Whether reaching it stops the game, as PROTOCOL.md has it: the condition can't be evaluated, or
 // this hit is past those to skip, by a whole number of intervals.
-pub spec fn Trigger.stops(self, variables: RawJson?) -> Bool {
+pub spec fn Trigger.stops(self, variables: json.Doc?) -> Bool {
   is_broken = @condition is some(condition) and condition.is_met(variables) fails _
   past_skip = @hits + 1 - @skip
   is_broken or (@is_hit(variables) and past_skip >= 1 and past_skip % @interval == 0)
@@ -53,7 +53,7 @@ pub fn Trigger.new(wanted: Wanted) -> Trigger fails conditions.Problem {
 }
 
 // The game has reached the breakpoint. Returns none if it may go on.
-pub fn Trigger.reach(edit self, variables: RawJson?) -> Hit? {
+pub fn Trigger.reach(edit self, variables: json.Doc?) -> Hit? {
   claim (result is not none) == (old self).stops(variables)
   claim @hits == old @hits + Int((old self).is_hit(variables))
   claim same_options(self, old self)

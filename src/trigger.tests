@@ -10,7 +10,9 @@ fn stops(
   var trigger = Trigger(Wanted { at: Place { file: "inn.ink", line: 1 }, when, skip, interval })
   var visits = List<Int>()
   for index, gold in golds {
-    if trigger.reach(RawJson.read_json("\{\"gold\":{gold}}")) is not none { visits.push(index + 1) }
+    if trigger.reach(json.Doc.read_json("\{\"gold\":{gold}}")) is not none {
+      visits.push(index + 1)
+    }
   }
 
   visits

@@ -265,6 +265,20 @@ fn follow_texts(port: net.Port, edit game: Client) {
   game.skip(breakpoint_count, "clear")
 }
 
+// Every breakpoint lands on line 1, and has a condition of its own.
+fn crowd_one_line(port: net.Port, edit game: Client) {
+  start_loading(port, edit game)
+  var tools = cover_lines(port, line => "\"text\":\"-> END\",\"when\":\"gold > {line}\"")
+  game.send(source(long_file, ["-> END"]))
+  game.send(`{"type":"ready"}`)
+  game.skip(1, "set")
+  _ = game.receive(resume)
+  game.send(stop_at_line_1() + `{"gold":0,"seen":[` + "0,".repeat(500_000) + "0]}}")
+  _ = game.receive(resume)
+  tools.clear()
+  game.skip(1, "clear")
+}
+
 // The shortest lines cost the most to keep.
 fn send_largest_sources(port: net.Port, edit game: Client, lines: List<Text>) {
   start_loading(port, edit game)
@@ -307,6 +321,7 @@ fn main() {
   timed("the longest values", () => read_long_values(port, edit game))
   timed("the largest bad lines", () => send_bad_lines(port, edit game))
   follow_texts(port, edit game)
+  timed("every breakpoint on one line", () => crowd_one_line(port, edit game))
   blank_lines: List<Text> = List.filled(349_000, "")
   timed("16 MiB of blank lines", () => send_largest_sources(port, edit game, blank_lines))
   short_lines = List.filled_by(174_000, index => (index * 7919 % 46_656).to_radix(36, 3))
