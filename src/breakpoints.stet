@@ -288,5 +288,6 @@ pub fn Breakpoints.reset_hits(edit self) {
   claim same_but_for_hits(self, old self)
   claim @has_no_hits()
 
-  for id in @all.keys() { @all.at_to_edit(id).trigger.reset() }
+  counted = @all.keys_where((_, breakpoint) => breakpoint.trigger.hits > 0)
+  for id in counted { @all.at_to_edit(id).trigger.reset() }
 }
