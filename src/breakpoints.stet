@@ -32,7 +32,23 @@ pub data Shift {
 data Site { fit: Fit = :pending, users: Set<(ClientId, LineNumber)> = Set() }
 
 pub type Breakpoints { all: Table<Id, Breakpoint> = Table(), sites: Table<Place, Site> = Table() }
+  claim every id: Id, place: Place { (lands(@all, id) == place) == is_user(@sites, id, place) }
+  claim every id: Id {
+    if @all.get(id) is some(breakpoint) {
+      breakpoint.trigger.text is not none or breakpoint.landing == :as_set
+    }
+  }
   claim every method except [record_fit] { learns_no_fit(old self, self) }
+
+spec fn lands(all: Table<Id, Breakpoint>, id: Id) -> Place? {
+  (try all.get(id)).landing.place(id.at)
+}
+
+spec fn is_user(sites: Table<Place, Site>, id: Id, place: Place) -> Bool {
+  id.at.file == place.file
+    and sites.get(place) is some(site)
+    and site.users.has((id.tool, id.at.line))
+}
 
 pub fn Breakpoints.new() -> Breakpoints { Breakpoints {} }
 
@@ -46,11 +62,37 @@ pub spec fn Breakpoints.trigger(self, tool: ClientId, place: Place) -> Trigger? 
   @all.get(Id { tool, at: place })?.trigger
 }
 
+pub spec fn Breakpoints.landing(self, id: Id) -> Landing? { @all.get(id)?.landing }
+
+// Whether each breakpoint in this file, or else in every file, lands where the sources say.
+pub spec fn Breakpoints.follows(self, sources: Sources, file: FileName?) -> Bool {
+  every id: Id {
+    if file is none or file == id.at.file { @is_in_place(sources, id) }
+  }
+}
+
+pub spec fn Breakpoints.is_in_place(self, sources: Sources, id: Id) -> Bool {
+  if @all.get(id) is some(breakpoint) {
+    sources.agrees(id.at, breakpoint.trigger.text, breakpoint.landing)
+  }
+}
+
+// Whether this breakpoint is the same in both, in its options, its count and where it lands.
+pub spec fn same_at(a: Breakpoints, b: Breakpoints, id: Id) -> Bool {
+  identical(a.all.get(id), b.all.get(id))
+}
+
 // Whether the two are the same for every tool but this one.
 pub spec fn same_for_others(a: Breakpoints, b: Breakpoints, tool: ClientId) -> Bool {
-  every other: ClientId, place: Place {
-    other == tool or identical(a.trigger(other, place), b.trigger(other, place))
-  }
+  every id: Id { id.tool == tool or same_at(a, b, id) }
+}
+
+pub spec fn same_landings(a: Breakpoints, b: Breakpoints) -> Bool {
+  every id: Id { a.landing(id) == b.landing(id) }
+}
+
+pub spec fn same_fits(a: Breakpoints, b: Breakpoints) -> Bool {
+  every place: Place { a.fit(place) == b.fit(place) }
 }
 
 // Whether every tool has the same breakpoints in both, with the same counts.
@@ -117,10 +159,14 @@ pub fn Breakpoints.has(self, tool: ClientId, place: Place) -> Bool {
 }
 
 // Where a breakpoint lands, if there is one and it lands anywhere.
-pub fn Breakpoints.place_of(self, id: Id) -> Place? { (try @all.get(id)).landing.place(id.at) }
+pub fn Breakpoints.place_of(self, id: Id) -> Place? {
+  claim if result is some(place) { @is_wanted(place) }
 
-pub fn Breakpoints.status(self, id: Id) -> Status {
-  match @all.at(id).landing {
+  (try @all.get(id)).landing.place(id.at)
+}
+
+pub fn Breakpoints.status(self, id: Id) -> Status? {
+  match (try @all.get(id)).landing {
     :as_set => Status { fit: @sites.at(id.at).fit, now: none }
     :found(line) => Status { fit: @sites.at(Place { ..id.at, line }).fit, now: line }
     :text_gone => Status { fit: :unfit("text_gone"), now: none }
@@ -140,18 +186,27 @@ pub fn Breakpoints.places(self) -> List<Place> {
 }
 
 pub fn Breakpoints.ids_of(self, tool: ClientId) -> List<Id> {
-  @all.keys_where((id, _) => id.tool == tool).sorted()
+  claim every id: Id { result.has(id) == (id.tool == tool and @has(id.tool, id.at)) }
+
+  ids = @all.keys_where((id, _) => id.tool == tool)
+  prove every id: Id { ids.has(id) == (id.tool == tool and @has(id.tool, id.at)) }
+  ids.sorted()
 }
 
 // The breakpoints that land at a place, in order.
 fn Breakpoints.ids_at(self, place: Place) -> List<Id> {
+  claim every id: Id { result.has(id) == (@place_of(id) == place) }
+  claim every later in 0..result.size {
+    every index in 0..later { result[index] != result[later] }
+  }
+
   site = @sites.get(place) else return []
   site.users.keys().sorted().map(((tool, line)) => Id { tool, at: Place { ..place, line } })
 }
 
 pub fn Breakpoints.list(self, tool: ClientId) -> List<Listed> {
   @ids_of(tool).map(id => {
-    status = @status(id)
+    status = @status(id) else panic("it has just been found")
     trigger = @all.at(id).trigger
     Listed {
       at: id.at,
@@ -173,12 +228,16 @@ pub fn Breakpoints.has_room(self, tool: ClientId, place: Place) -> Bool {
 
 // Replaces any breakpoint with this id. Returns where it lands, if that's a new site.
 pub fn Breakpoints.set(edit self, id: Id, take trigger: Trigger, landing: Landing) -> Place? {
-  claim identical(@trigger(id.tool, id.at), some(trigger))
-  claim every other: Place {
-    other == id.at or identical(@trigger(id.tool, other), (old self).trigger(id.tool, other))
+  proved require trigger.text is not none or landing == :as_set
+  claim identical(@trigger(id.tool, id.at), some(trigger)) and @landing(id) == landing
+  claim every other: Id { other == id or same_at(self, old self, other) }
+  claim every place: Place {
+    (result == place) == (landing.place(id.at) == place and not (old self).is_wanted(place))
   }
 
-  claim same_for_others(self, old self, id.tool)
+  claim every place: Place {
+    @fit(place) == if result == place { some(:pending) } else { (old self).fit(place) }
+  }
 
   @clear(id)
   @all.put(id, Breakpoint { trigger, landing })
@@ -190,11 +249,8 @@ pub fn Breakpoints.set(edit self, id: Id, take trigger: Trigger, landing: Landin
 
 pub fn Breakpoints.clear(edit self, id: Id) {
   claim not @has(id.tool, id.at)
-  claim every other: Place {
-    other == id.at or identical(@trigger(id.tool, other), (old self).trigger(id.tool, other))
-  }
-
-  claim same_for_others(self, old self, id.tool)
+  claim every other: Id { other == id or same_at(self, old self, other) }
+  claim same_fits(self, old self)
 
   if @place_of(id) is some(place) {
     @sites.at_to_edit(place).users.swap_remove((id.tool, id.at.line))
@@ -205,6 +261,15 @@ pub fn Breakpoints.clear(edit self, id: Id) {
 
 // Drops the site if no breakpoint lands there any more, and returns whether it did.
 pub fn Breakpoints.release(edit self, place: Place) -> Bool {
+  claim every id: Id { same_at(self, old self, id) }
+  claim every other: Place {
+    @fit(other) == if result and other == place { none } else { (old self).fit(other) }
+  }
+
+  claim if result {
+    every id: Id { @place_of(id) != place }
+  }
+
   is_unused = @sites.get(place) is some(site) and site.users.is_empty()
   if is_unused { @sites.remove(place) }
   is_unused
@@ -212,14 +277,55 @@ pub fn Breakpoints.release(edit self, place: Place) -> Bool {
 
 // Works out afresh where each breakpoint lands, in one file or else in all of them.
 pub fn Breakpoints.follow(edit self, sources: Sources, file: FileName?) -> Shift {
+  claim @follows(sources, file)
+  claim same_triggers(self, old self)
+  claim every id: Id {
+    file is none or file == id.at.file or same_at(self, old self, id)
+  }
+
+  claim every place: Place {
+    if (old self).is_wanted(place) {
+      @fit(place) == (old self).fit(place)
+    } else {
+      if @is_wanted(place) { result.gained.has(place) }
+    }
+  }
+
+  claim every id: Id {
+    if @status(id) != (old self).status(id) { result.changed.has(id) }
+  }
+
   strays = @all.keys_where((id, breakpoint) => {
     breakpoint.trigger.text is not none
       and (file is none or file == id.at.file)
       and sources.land(id.at, breakpoint.trigger.text) != breakpoint.landing
   })
 
+  prove every id: Id {
+    if file is none or file == id.at.file { strays.has(id) or @is_in_place(sources, id) }
+  }
+
+  prove every id in strays { file is none or file == id.at.file }
+
+  ids = strays.sorted()
   var shift = Shift {}
-  for id in strays.sorted() {
+  for index, id in ids {
+    invariant same_triggers(self, old self)
+    invariant every other: Id { ids[..index].has(other) or same_at(self, old self, other) }
+    invariant every other in ids[..index] { @is_in_place(sources, other) }
+    invariant every place: Place {
+      if (old self).is_wanted(place) {
+        @fit(place) == (old self).fit(place)
+      } else {
+        if @is_wanted(place) { shift.gained.has(place) }
+      }
+    }
+
+    invariant learns_no_fit(old self, self)
+    invariant every other: Id {
+      if @status(other) != (old self).status(other) { shift.changed.has(other) }
+    }
+
     before = @status(id)
     if @place_of(id) is some(place) { shift.left.push(place) }
     trigger = @all.at(id).trigger
@@ -238,11 +344,31 @@ pub fn Breakpoints.follow(edit self, sources: Sources, file: FileName?) -> Shift
 pub fn Breakpoints.reach(edit self, place: Place, variables: RawJson?) -> Map<ClientId, Hit> {
   claim every tool: ClientId { result.has(tool) == (old self).stops(tool, place, variables) }
   claim counts_hits(old self, self, place, variables)
-  claim same_but_for_hits(self, old self)
+  claim same_but_for_hits(self, old self) and same_landings(self, old self)
+  claim same_fits(self, old self)
 
   // Thousands of breakpoints may land here, so they share one reading of the variables.
   var hits = Map<ClientId, Hit>(), document: json.Doc? = none
-  for id in @ids_at(place) {
+  ids = @ids_at(place)
+  for index, id in ids {
+    invariant document is none or identical(document, read_variables(variables))
+    invariant identical(@sites, old @sites)
+    invariant same_but_for_hits(self, old self) and same_landings(self, old self)
+    invariant every other: Id { ids[..index].has(other) or same_at(self, old self, other) }
+    invariant every other in ids[..index] {
+      (old self).trigger(other.tool, other.at) is some(was)
+        and @trigger(other.tool, other.at) is some(now)
+        and now.hits == was.hits + Int(was.is_hit(read_variables(variables)))
+    }
+
+    invariant every tool: ClientId {
+      hits.has(tool) == any other in ids[..index] {
+        other.tool == tool
+          and (old self).trigger(other.tool, other.at) is some(was)
+          and was.stops(read_variables(variables))
+      }
+    }
+
     edit trigger = @all.at_to_edit(id).trigger
     if trigger.condition is not none and document is none { document = read_variables(variables) }
     var hit = trigger.reach(document) else continue
@@ -255,7 +381,7 @@ pub fn Breakpoints.reach(edit self, place: Place, variables: RawJson?) -> Map<Cl
 
 // Records what the game said of a place, and returns the breakpoints for which that's news.
 pub fn Breakpoints.record_fit(edit self, place: Place, fit: Fit) -> List<Id> {
-  claim same_triggers(self, old self)
+  claim every id: Id { same_at(self, old self, id) }
   claim if @is_wanted(place) { @fit(place) == fit }
   claim every other: Place { other == place or @fit(other) == (old self).fit(other) }
   claim every id: Id {
@@ -271,7 +397,7 @@ pub fn Breakpoints.record_fit(edit self, place: Place, fit: Fit) -> List<Id> {
 
 // The next game may have other source files, so nothing is known of what fits it.
 pub fn Breakpoints.forget_fits(edit self) {
-  claim same_triggers(self, old self)
+  claim every id: Id { same_at(self, old self, id) }
   claim @is_all_pending()
 
   places = @sites.keys()
@@ -285,9 +411,24 @@ pub fn Breakpoints.forget_fits(edit self) {
 }
 
 pub fn Breakpoints.reset_hits(edit self) {
-  claim same_but_for_hits(self, old self)
+  claim same_but_for_hits(self, old self) and same_landings(self, old self)
+  claim same_fits(self, old self)
   claim @has_no_hits()
 
   counted = @all.keys_where((_, breakpoint) => breakpoint.trigger.hits > 0)
-  for id in counted { @all.at_to_edit(id).trigger.reset() }
+  prove every id: Id {
+    if @all.get(id) is some(breakpoint) { breakpoint.trigger.hits == 0 or counted.has(id) }
+  }
+
+  for index, id in counted {
+    invariant identical(@sites, old @sites)
+    invariant same_but_for_hits(self, old self) and same_landings(self, old self)
+    invariant every other: Id {
+      if @trigger(other.tool, other.at) is some(trigger) {
+        trigger.hits == 0 or counted[index..].has(other)
+      }
+    }
+
+    @all.at_to_edit(id).trigger.reset()
+  }
 }

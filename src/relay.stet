@@ -5,7 +5,8 @@ part relay_terms
 import format { Flat }
 import shared_state { Visitor }
 import ./breakpoints {
-  Breakpoints, Id, counts_hits, learns_no_fit, same_but_for_hits, same_for_others, same_triggers,
+  Breakpoints, Id, counts_hits, learns_no_fit, same_at, same_but_for_hits, same_for_others,
+  same_landings, same_triggers,
 }
 import ./holds { Holds, Move }
 import ./messages {
@@ -14,7 +15,8 @@ import ./messages {
   Refusal, Rejection, Release, Report, Request, Script, Stop, Stopped, Tool, Unfit, Wanted,
 }
 import ./questions { Asker, Questions }
-import ./sources { Sources }
+import ./source { has_text }
+import ./sources { Sources, takes_script }
 import ./trigger { Trigger }
 
 pub const max_tools = 16
@@ -42,6 +44,7 @@ pub type Relay {
   letters: List<Letter> = [],
 }
   claim if @game is none { @holds.holders.is_empty() and @breakpoints.is_all_pending() }
+  claim @game is none or @loading is none
 
   // Only the game can say whether a breakpoint fits.
   claim every method except [handle_report, record_fit] {
@@ -101,6 +104,7 @@ pub fn Relay.join(edit self, client: ClientId, hello: Hello) fails Goodbye {
   claim same_but_for_hits(@breakpoints, old @breakpoints)
   claim if hello is :tool(_) or fails {
     same_triggers(@breakpoints, old @breakpoints)
+      and identical(@sources, old @sources)
       and identical(@holds, old @holds)
       and identical(@questions, old @questions)
       and identical(@game, old @game)
@@ -124,15 +128,13 @@ pub fn Relay.join(edit self, client: ClientId, hello: Hello) fails Goodbye {
     succeeds == ((old self).connected_game() is none or game.replace)
   }
 
-  // Rule 7: a new game is sent every breakpoint, and then one `resume`. What fitted the last run is
-  // forgotten, so whatever this one says of a place is news.
-  claim if hello is :game(game) and not game.sources and succeeds {
-    @is_game(client)
-      and @installs_all(client)
-      and sends_move(old self, self, :resume)
-      and @letters.last() is some(:to_game(_, :resume))
-      and @breakpoints.is_all_pending()
-      and @breakpoints.has_no_hits()
+  // Rules 7 and 12: a game runs only once it has its breakpoints, so not while it's loading.
+  claim if hello is :game(game) and succeeds {
+    if game.sources {
+      @is_loading(client) and @game is none and identical(@moves(), (old self).moves())
+    } else {
+      starts_run(old self, self, client)
+    }
   }
 
   match hello {
@@ -155,6 +157,7 @@ pub fn Relay.leave(edit self, client: ClientId) {
   // Rules 1 to 3.
   claim not @holds.holders.has(client)
   claim if (old self).is_game(client) { same_triggers(@breakpoints, old @breakpoints) }
+  claim if not (old self).is_game(client) { identical(@sources, old @sources) }
   claim if not (old self).is_game(client) { spares_others(old self, self, client) }
   claim if not (old self).is_game(client) { moves_once_free(old self, self) }
 
@@ -203,12 +206,8 @@ pub fn Relay.handle_request(edit self, tool: ClientId, request: Request) {
   }
 
   // The first breakpoint to land at a place is sent to the game.
-  claim if request.command.value is :set(wanted)
-      and @breakpoints.place_of(Id { tool, at: wanted.at }) is some(place)
-      and not (old @breakpoints).is_wanted(place)
-      and @game is some(game) {
-    letter: Letter = :to_game(game.client, :set(At { at: place }))
-    @letters.has(letter) and ((old @breakpoints).has(tool, wanted.at) or @letters.last() == letter)
+  claim if request.command.value is :set(wanted) {
+    sends_new_place(old self, self, Id { tool, at: wanted.at })
   }
 
   // It has a step coming from when it asks for one until it takes that back.
@@ -223,15 +222,19 @@ pub fn Relay.handle_request(edit self, tool: ClientId, request: Request) {
   // A request changes no breakpoint but the one that it names.
   claim every place: Place {
     names_place(request.command.value, place)
-      or identical(@breakpoints.trigger(tool, place), (old @breakpoints).trigger(tool, place))
+      or same_at(@breakpoints, old @breakpoints, Id { tool, at: place })
   }
+
+  claim identical(@sources, old @sources)
 
   claim if request.command.value is :clear(unwanted) { not @breakpoints.has(tool, unwanted.at) }
 
-  // A well-formed breakpoint is accepted if the tool has room for it.
+  // A well-formed breakpoint is accepted if the tool has room for it, and the tool is told if it
+  // lands nowhere.
   claim if request.command.value is :set(wanted) and (old @breakpoints).has_room(tool, wanted.at) {
     if Trigger(wanted) returns trigger {
       identical(@breakpoints.trigger(tool, wanted.at), some(trigger))
+        and @shows_status(Id { tool, at: wanted.at })
     }
   }
 
@@ -333,6 +336,20 @@ pub fn Relay.handle_report(edit self, report: Report) {
     }
   }
 
+  // Rules 11 and 13: a source replaces its file's, or is refused with an error. Only that file's
+  // breakpoints move, and the game and their tools are told.
+  claim if report is :source(script) and @game is some(game) {
+    is_kept = @sources.source(script.file) is not none
+    takes_script(old @sources, @sources, script, is_kept)
+      and (is_kept or @letters.has(:to_game(game.client, no_room)))
+      and announces_moves(old self, self)
+      and every id: Id {
+        id.at.file == script.file or same_at(@breakpoints, old @breakpoints, id)
+      }
+  } else {
+    identical(@sources, old @sources) and same_landings(@breakpoints, old @breakpoints)
+  }
+
   match report {
     :answer(answer) => @pass_on_answer(answer)
     :installed(installed) => @record_fit(installed.at, :installed)
@@ -343,6 +360,35 @@ pub fn Relay.handle_report(edit self, report: Report) {
 }
 
 pub fn Relay.handle_loading_report(edit self, report: LoadingReport) {
+  proved require @loading is not none and @is_consistent()
+  claim @is_consistent()
+  claim same_but_for_hits(@breakpoints, old @breakpoints)
+  claim identical(@tools, old @tools)
+    and identical(@holds, old @holds)
+    and identical(@questions, old @questions)
+
+  // A source is put aside, and nobody is sent anything but the error if it's refused.
+  claim if report is :source(script) and old @loading is some(before) {
+    @loading is some(after)
+      and after.game == before.game
+      and only_tells(Relay { ..old self, loading: @loading }, self)
+      and if after.sources.source(script.file) is none {
+        takes_script(before.sources, after.sources, script, false)
+          and sends_only(old self, self, :to_game(before.game.client, no_room))
+      } else {
+        takes_script(before.sources, after.sources, script, true)
+          and identical(@letters, old @letters)
+      }
+  }
+
+  // Rules 11 and 12: the run starts with those sources, and a tool is told of each breakpoint that
+  // lands nowhere.
+  claim if report is :ready and old @loading is some(before) {
+    identical(@sources, before.sources)
+      and starts_run(old self, self, before.game.client)
+      and every id: Id { @shows_status(id) }
+  }
+
   var loading = @loading.take() else panic("a game is loading")
   match report {
     :source(script) => {
@@ -361,6 +407,7 @@ pub fn Relay.handle_bad_line(edit self, line: BadLine) fails Goodbye {
   // Rules 1 and 10: no bad line takes a hold away, or removes or changes a breakpoint, and a game
   // that's held at a stop stays there.
   claim same_but_for_hits(@breakpoints, old @breakpoints)
+  claim identical(@sources, old @sources) and same_landings(@breakpoints, old @breakpoints)
   claim every tool in old @holds.holders { @holds.holders.has(tool) }
   claim if old @holds.phase == :stopped {
     succeeds and @holds.phase == :stopped and identical(@moves(), (old self).moves())
@@ -470,11 +517,21 @@ fn Relay.remove_breakpoints(edit self, tool: ClientId) {
 
   ids = @breakpoints.ids_of(tool)
   left = ids.filter_map(id => @breakpoints.place_of(id))
-  for id in ids { @breakpoints.clear(id) }
-  for place in left.sorted() { @release(place) }
+  for index, id in ids {
+    invariant only_edits_breakpoints(old self, self, tool)
+    invariant every at: Place {
+      if @breakpoints.has(tool, at) { ids[index..].has(Id { tool, at }) }
+    }
+
+    @breakpoints.clear(id)
+  }
+
+  @release_all(left.sorted())
 }
 
 fn Relay.add_game(edit self, client: ClientId, hello: GameHello) fails Goodbye {
+  proved require @is_consistent()
+
   if @connected_game() is some(other) {
     // A copy that someone starts by accident mustn't take the relay from the one being debugged.
     if not hello.replace { fail Goodbye { reason: :game_running } }
@@ -487,24 +544,42 @@ fn Relay.add_game(edit self, client: ClientId, hello: GameHello) fails Goodbye {
 }
 
 fn Relay.start_run(edit self, game: Game, take sources: Sources) {
+  proved require @game is none and @loading is none and @is_consistent()
+  claim @is_consistent() and same_but_for_hits(@breakpoints, old @breakpoints)
+  claim identical(self, Relay {
+    ..old self,
+    game,
+    sources,
+    breakpoints: @breakpoints,
+    letters: @letters,
+  })
+
+  claim starts_run(old self, self, game.client)
+  claim every id: Id { @shows_status(id) }
+
   @breakpoints.reset_hits()
   @tell_everyone(:game_joined(GameName { name: game.name }))
 
   // The breakpoints move while there's no game to order, so it only hears of where they end up.
+  prove every id: Id { @breakpoints.landing(id) is none | some(:as_set) }
+  prove every id: Id { @breakpoints.status(id)?.fit is none | some(:pending) }
   @sources = sources
   @follow_sources(file: none)
+  prove every id: Id { @shows_status(id) }
+  prove identical(@moves(), (old self).moves())
   @game = game
 
   // The game takes its orders in turn, so it has every breakpoint before it runs its first line.
-  @install_breakpoints()
+  @install(@breakpoints.places())
   @order(:resume)
 }
 
-fn Relay.install_breakpoints(edit self) {
+fn Relay.install(edit self, places: [Place]) {
   claim only_tells(old self, self)
-  claim if @game is some(game) { @installs_all(game.client) }
+  claim if @game is some(game) {
+    every place in places { @letters.has(:to_game(game.client, :set(At { at: place }))) }
+  }
 
-  places = @breakpoints.places()
   for index, place in places {
     invariant if @game is some(game) {
       every done in places[..index] { @letters.has(:to_game(game.client, :set(At { at: done }))) }
@@ -515,6 +590,10 @@ fn Relay.install_breakpoints(edit self) {
 }
 
 fn Relay.remove_game(edit self) {
+  claim same_triggers(@breakpoints, old @breakpoints) and identical(@moves(), (old self).moves())
+  claim @game is none and identical(@loading, old @loading) and identical(@tools, old @tools)
+  claim if (old self).is_consistent() { @is_consistent() }
+
   holder_count = @holds.holders.size
   @holds = Holds.new()
   @stop = none
@@ -554,7 +633,15 @@ fn Relay.fail_question(edit self, number: Int, flaw: Flaw) {
 }
 
 fn Relay.set(edit self, tool: ClientId, id: Int, wanted: Wanted) fails Refusal {
-  claim only_edits_breakpoints(old self, self, tool)
+  claim only_edits(old self, self, Id { tool, at: wanted.at })
+  claim if (old @breakpoints).follows(@sources, none) { @breakpoints.follows(@sources, none) }
+  claim sends_new_place(old self, self, Id { tool, at: wanted.at })
+  claim if (old @breakpoints).has_room(tool, wanted.at) {
+    if Trigger(wanted) returns trigger {
+      identical(@breakpoints.trigger(tool, wanted.at), some(trigger))
+        and @shows_status(Id { tool, at: wanted.at })
+    }
+  }
 
   trigger = Trigger(wanted) catch problem {
     return @reject(tool, Rejection { id, reason: :bad_condition, detail: problem.message })
@@ -571,7 +658,7 @@ fn Relay.set(edit self, tool: ClientId, id: Int, wanted: Wanted) fails Refusal {
 }
 
 fn Relay.clear(edit self, tool: ClientId, id: Int, at: Place) fails Refusal {
-  claim only_edits_breakpoints(old self, self, tool)
+  claim only_edits(old self, self, Id { tool, at }) and not @breakpoints.has(tool, at)
 
   if not @breakpoints.has(tool, at) { fail :no_breakpoint }
   breakpoint = Id { tool, at }
@@ -583,7 +670,19 @@ fn Relay.clear(edit self, tool: ClientId, id: Int, at: Place) fails Refusal {
 
 // Call this for each place that a breakpoint has left.
 fn Relay.release(edit self, place: Place) {
+  claim only_releases(old self, self)
+
   if @breakpoints.release(place) { @order(:clear(At { at: place })) }
+}
+
+fn Relay.release_all(edit self, places: [Place]) {
+  claim only_releases(old self, self)
+
+  for place in places {
+    invariant only_releases(old self, self)
+
+    @release(place)
+  }
 }
 
 fn Relay.take_source(edit self, script: Script) {
@@ -593,10 +692,18 @@ fn Relay.take_source(edit self, script: Script) {
 
 // Moves the breakpoints to where they now land, in one file or else in all of them.
 fn Relay.follow_sources(edit self, file: FileName?) {
+  claim only_tells(Relay { ..old self, breakpoints: @breakpoints }, self)
+  claim @breakpoints.follows(@sources, file) and same_triggers(@breakpoints, old @breakpoints)
+  claim every id: Id {
+    file is none or file == id.at.file or same_at(@breakpoints, old @breakpoints, id)
+  }
+
+  claim announces_moves(old self, self)
+
   shift = @breakpoints.follow(@sources, file)
-  for place in shift.gained { @order(:set(At { at: place })) }
-  for place in shift.left { @release(place) }
-  for breakpoint in shift.changed { @tell_status(breakpoint) }
+  @install(shift.gained)
+  @release_all(shift.left)
+  @tell_statuses(shift.changed)
 }
 
 fn Relay.record_fit(edit self, place: Place, fit: Fit) {
@@ -606,12 +713,26 @@ fn Relay.record_fit(edit self, place: Place, fit: Fit) {
     @reports_unfit(Unfit { at: place, reason })
   }
 
-  for breakpoint in @breakpoints.record_fit(place, fit) { @tell_status(breakpoint) }
+  @tell_statuses(@breakpoints.record_fit(place, fit))
+}
+
+fn Relay.tell_statuses(edit self, ids: [Id]) {
+  claim only_tells(old self, self)
+  claim every id in ids { @shows_status(id) }
+
+  for index, id in ids {
+    invariant only_tells(old self, self)
+    invariant every done in ids[..index] { @shows_status(done) }
+
+    @tell_status(id)
+  }
 }
 
 fn Relay.tell_status(edit self, breakpoint: Id) {
+  claim only_tells(old self, self) and @shows_status(breakpoint)
+
   Id { tool, at } = breakpoint
-  status = @breakpoints.status(breakpoint)
+  status = @breakpoints.status(breakpoint) else panic("the breakpoint is set")
   match status.fit {
     :pending => {}
     :installed => @tell(tool, :installed(Fitted { at, now: status.now }))

@@ -2,9 +2,12 @@
 part of relay
 
 // This holds between events, though not in the middle of one. Only a tool that's connected can hold
-// the game, and a stop is on show just while the game is stopped.
+// the game, and a stop is on show just while the game is stopped. Each breakpoint lands where the
+// game's sources say, and those leave with the game.
 pub spec fn Relay.is_consistent(self) -> Bool {
   (@stop is not none) == (@holds.phase == :stopped)
+    and @breakpoints.follows(@sources, none)
+    and (@game is not none or @sources.is_empty())
     and every client: ClientId { @tools.has(client) or @has_no_stake(client) }
 }
 
@@ -107,11 +110,58 @@ spec fn Relay.installs_all(self, game: ClientId) -> Bool {
   }
 }
 
+// Whether this game has joined, and is sent every breakpoint and then one `resume`. What fitted the
+// last run is forgotten, so whatever this one says of a place is news.
+spec fn starts_run(before: Relay, after: Relay, game: ClientId) -> Bool {
+  after.is_game(game)
+    and after.installs_all(game)
+    and sends_move(before, after, :resume)
+    and after.letters.last() is some(:to_game(_, :resume))
+    and after.breakpoints.is_all_pending()
+    and after.breakpoints.has_no_hits()
+}
+
+// Whether a letter tells a breakpoint's tool how it stands, unless it's pending.
+spec fn Relay.shows_status(self, id: Id) -> Bool {
+  if @breakpoints.status(id) is some(status) {
+    match status.fit {
+      :pending => true
+      :installed =>
+        @letters.has(:to_tool(id.tool, :installed(Fitted { at: id.at, now: status.now })))
+      :unfit(reason) =>
+        @letters.has(:to_tool(id.tool, :unfit(Misfit { at: id.at, now: status.now, reason })))
+    }
+  }
+}
+
+// Whether any game is sent the place where this breakpoint lands, if that's new. Nothing follows
+// that order unless the breakpoint replaced another.
+spec fn sends_new_place(before: Relay, after: Relay, id: Id) -> Bool {
+  if after.breakpoints.place_of(id) is some(place)
+      and not before.breakpoints.is_wanted(place)
+      and after.game is some(game) {
+    letter: Letter = :to_game(game.client, :set(At { at: place }))
+    after.letters.has(letter)
+      and (before.breakpoints.has(id.tool, id.at) or after.letters.last() == letter)
+  }
+}
+
+// Whether any game is sent each new place where a breakpoint lands, and the tools each new status.
+spec fn announces_moves(before: Relay, after: Relay) -> Bool {
+  every id: Id {
+    (after.breakpoints.status(id) == before.breakpoints.status(id) or after.shows_status(id))
+      and if after.breakpoints.place_of(id) is some(place) and after.game is some(game) {
+        before.breakpoints.is_wanted(place)
+          or after.letters.has(:to_game(game.client, :set(At { at: place })))
+      }
+  }
+}
+
 // Whether the tool of each breakpoint that lands at this place is told that it doesn't fit.
 spec fn Relay.reports_unfit(self, unfit: Unfit) -> Bool {
   every id: Id {
     if @breakpoints.place_of(id) == unfit.at {
-      misfit = Misfit { at: id.at, now: @breakpoints.status(id).now, reason: unfit.reason }
+      misfit = Misfit { at: id.at, now: @breakpoints.status(id)?.now, reason: unfit.reason }
       @letters.has(:to_tool(id.tool, :unfit(misfit)))
     }
   }
@@ -127,4 +177,36 @@ spec fn only_tells(before: Relay, after: Relay) -> Bool {
 spec fn only_edits_breakpoints(before: Relay, after: Relay, tool: ClientId) -> Bool {
   only_tells(Relay { ..before, breakpoints: after.breakpoints }, after)
     and same_for_others(after.breakpoints, before.breakpoints, tool)
+}
+
+// The same, for just one breakpoint.
+spec fn only_edits(before: Relay, after: Relay, edited: Id) -> Bool {
+  only_tells(Relay { ..before, breakpoints: after.breakpoints }, after) and every id: Id {
+    id == edited or same_at(after.breakpoints, before.breakpoints, id)
+  }
+}
+
+// The same, except that places where no breakpoint lands may have been dropped.
+spec fn only_releases(before: Relay, after: Relay) -> Bool {
+  only_tells(Relay { ..before, breakpoints: after.breakpoints }, after) and every id: Id {
+    same_at(after.breakpoints, before.breakpoints, id)
+      and after.breakpoints.status(id) == before.breakpoints.status(id)
+  }
+}
+
+// Rule 11. Only a breakpoint that lands at a stop's place can hold it, so this says that none holds
+// the game at other words. One that lands nowhere has a status that its tool is shown.
+pub proof fn lands_on_its_text(relay: Relay, id: Id) {
+  require relay.is_consistent()
+
+  claim if relay.breakpoints.trigger(id.tool, id.at) is some(trigger)
+      and trigger.text is some(text)
+      and relay.breakpoints.place_of(id) is some(place)
+      and relay.sources.source(place.file) is some(script) {
+    has_text(script.lines, place.line, text)
+  }
+
+  claim if relay.breakpoints.has(id.tool, id.at) and relay.breakpoints.place_of(id) is none {
+    relay.breakpoints.status(id)?.fit is some(:unfit(_))
+  }
 }

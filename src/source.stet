@@ -13,19 +13,65 @@ pub fn Landing.place(self, at: Place) -> Place? {
   }
 }
 
+const spacing = ascii_set(" \t\r")
+
+spec fn words(line: Str) -> [u8] { line.trim_chars(spacing) }
+
+pub spec fn has_text(lines: [Text], line: Int, text: Str) -> Bool {
+  1 <= line <= lines.size and words(lines[line - 1]) == words(text)
+}
+
+// Whether a breakpoint that was set at `line` lands like this, as PROTOCOL.md has it.
+pub spec fn is_landing(lines: [Text], line: Int, text: Str, landing: Landing) -> Bool {
+  opaque
+
+  match landing {
+    :as_set => false
+    :found(now) => has_text(lines, now, text)
+      and (now == line
+        or every other in 1..=lines.size { other == now or not has_text(lines, other, text) })
+    :text_gone => every other in 1..=lines.size { not has_text(lines, other, text) }
+    :text_ambiguous => not has_text(lines, line, text) and any one in 1..=lines.size {
+      any other in 1..=lines.size {
+        one != other and has_text(lines, one, text) and has_text(lines, other, text)
+      }
+    }
+  }
+}
+
 // The lines share one buffer. With a Text for each, a script of short lines would take over ten
 // times the memory of its message.
 pub type Source {
   bytes: List<u8>,
   spans: List<Span>,   // Where each line is in `bytes`, without its padding.
   by_text: List<u32>,  // The lines' indexes, in order of their texts.
+  pub readonly lines: ProofOnly<List<Text>>,
 }
+  claim @spans.size == @lines.size
+  claim every span in @spans { span.start <= span.end <= @bytes.size }
+  claim every index, span in @spans { span.of(@bytes) == words(@lines[index]) }
+  claim every index in @by_text { index < @spans.size }
+  claim every index in 0..@spans.size {
+    any listed in @by_text { listed == index }
+  }
+  claim every later in 0..@by_text.size {
+    every rank in 0..later {
+      @by_text[rank] != @by_text[later]
+        and not (@spans[@by_text[later]].of(@bytes) < @spans[@by_text[rank]].of(@bytes))
+    }
+  }
 
 data Span { start: u32, end: u32 }
 
 pub fn Source.new(lines: [Text]) -> Source {
+  claim result.lines == lines
+
   var bytes = List<u8>(), spans = List<Span>()
-  for line in lines {
+  for count, line in lines {
+    invariant spans.size == count
+    invariant every span in spans { span.start <= span.end <= bytes.size }
+    invariant every index, span in spans { span.of(bytes) == words(lines[index]) }
+
     start = u32(bytes.size)
     bytes.extend(trim_line(line))
     spans.push(Span { start, end: u32(bytes.size) })
@@ -33,7 +79,7 @@ pub fn Source.new(lines: [Text]) -> Source {
 
   var by_text = List.filled_by(spans.size, index => u32(index))
   by_text.sort_with((a, b) => spans[a].of(bytes) < spans[b].of(bytes))
-  Source { bytes, spans, by_text }
+  Source { bytes, spans, by_text, lines: proof_only(lines) }
 }
 
 fn Span.of(self, bytes: [u8]) -> [u8] { bytes[@start..@end] }
@@ -42,10 +88,45 @@ fn Source.text_at(self, index: Int) -> [u8] { @spans[index].of(@bytes) }
 
 // Finds the line for a breakpoint that was set at `line`.
 pub fn Source.land(self, line: LineNumber, text: Str) -> Landing {
+  claim is_landing(@lines, line, text, result)
+
   wanted = trim_line(text).bytes
+  prove wanted == words(text)
+  prove every index in 0..@spans.size {
+    has_text(@lines, index + 1, text) == (@text_at(index) == wanted)
+  }
+
   if line <= @spans.size and @text_at(line - 1) == wanted { return :found(line) }
 
   first = @by_text.partition_point(index => @text_at(index) < wanted)
+  prove every rank in 0..first { @text_at(@by_text[rank]) < wanted }
+  prove every rank in first..@by_text.size { not (@text_at(@by_text[rank]) < wanted) }
+  prove every rank in 0..@by_text.size {
+    if @text_at(@by_text[rank]) == wanted {
+      rank >= first
+        and @has_at_rank(first, wanted)
+        and (rank == first or @has_at_rank(first + 1, wanted))
+    }
+  }
+
+  prove every index in 0..@spans.size {
+    if @text_at(index) == wanted {
+      @has_at_rank(first, wanted) and (index == @by_text[first] or @has_at_rank(first + 1, wanted))
+    }
+  }
+
+  prove every other in 1..=@lines.size {
+    if has_text(@lines, other, text) {
+      @has_at_rank(first, wanted)
+        and (other - 1 == @by_text[first] or @has_at_rank(first + 1, wanted))
+    }
+  }
+
+  prove if @has_at_rank(first, wanted) { has_text(@lines, @by_text[first] + 1, text) }
+  prove if @has_at_rank(first + 1, wanted) {
+    has_text(@lines, @by_text[first + 1] + 1, text) and @by_text[first] != @by_text[first + 1]
+  }
+
   if not @has_at_rank(first, wanted) { return :text_gone }
   if @has_at_rank(first + 1, wanted) { return :text_ambiguous }
   :found(Int(@by_text[first]) + 1)
