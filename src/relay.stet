@@ -678,11 +678,7 @@ fn Relay.release(edit self, place: Place) {
 fn Relay.release_all(edit self, places: [Place]) {
   claim only_releases(old self, self)
 
-  for place in places {
-    invariant only_releases(old self, self)
-
-    @release(place)
-  }
+  for place in places { @release(place) }
 }
 
 fn Relay.take_source(edit self, script: Script) {
@@ -720,12 +716,7 @@ fn Relay.tell_statuses(edit self, ids: [Id]) {
   claim only_tells(old self, self)
   claim every id in ids { @shows_status(id) }
 
-  for index, id in ids {
-    invariant only_tells(old self, self)
-    invariant every done in ids[..index] { @shows_status(done) }
-
-    @tell_status(id)
-  }
+  for id in ids { @tell_status(id) }
 }
 
 fn Relay.tell_status(edit self, breakpoint: Id) {

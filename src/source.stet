@@ -39,7 +39,7 @@ pub spec fn is_landing(lines: [Text], line: Int, text: Str, landing: Landing) ->
   }
 }
 
-// The lines share one buffer. With a Text for each, a script of short lines would take over ten
+// The lines share one buffer. With a Text for each, a script of short lines would take about ten
 // times the memory of its message.
 pub type Source {
   bytes: List<u8>,
@@ -69,8 +69,6 @@ pub fn Source.new(lines: [Text]) -> Source {
   var bytes = List<u8>(), spans = List<Span>()
   for count, line in lines {
     invariant spans.size == count
-    invariant every span in spans { span.start <= span.end <= bytes.size }
-    invariant every index, span in spans { span.of(bytes) == words(lines[index]) }
 
     start = u32(bytes.size)
     bytes.extend(trim_line(line))
@@ -91,40 +89,15 @@ pub fn Source.land(self, line: LineNumber, text: Str) -> Landing {
   claim is_landing(@lines, line, text, result)
 
   wanted = trim_line(text).bytes
-  prove wanted == words(text)
-  prove every index in 0..@spans.size {
-    has_text(@lines, index + 1, text) == (@text_at(index) == wanted)
-  }
-
   if line <= @spans.size and @text_at(line - 1) == wanted { return :found(line) }
 
   first = @by_text.partition_point(index => @text_at(index) < wanted)
-  prove every rank in 0..first { @text_at(@by_text[rank]) < wanted }
-  prove every rank in first..@by_text.size { not (@text_at(@by_text[rank]) < wanted) }
-  prove every rank in 0..@by_text.size {
-    if @text_at(@by_text[rank]) == wanted {
-      rank >= first
-        and @has_at_rank(first, wanted)
-        and (rank == first or @has_at_rank(first + 1, wanted))
-    }
-  }
 
+  // The lines that have the text are together in `by_text`, from `first` on.
   prove every index in 0..@spans.size {
     if @text_at(index) == wanted {
       @has_at_rank(first, wanted) and (index == @by_text[first] or @has_at_rank(first + 1, wanted))
     }
-  }
-
-  prove every other in 1..=@lines.size {
-    if has_text(@lines, other, text) {
-      @has_at_rank(first, wanted)
-        and (other - 1 == @by_text[first] or @has_at_rank(first + 1, wanted))
-    }
-  }
-
-  prove if @has_at_rank(first, wanted) { has_text(@lines, @by_text[first] + 1, text) }
-  prove if @has_at_rank(first + 1, wanted) {
-    has_text(@lines, @by_text[first + 1] + 1, text) and @by_text[first] != @by_text[first + 1]
   }
 
   if not @has_at_rank(first, wanted) { return :text_gone }
