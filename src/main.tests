@@ -1079,6 +1079,27 @@ test "a source that would pass 16 MiB is refused, and its breakpoints go back to
   })
 }
 
+test "tools that set breakpoints while the game reloads end up on their words" {
+  with_script(v1, () => {
+    lines: List<(Text, Text)> = [
+      ("ann", request("set", 2, text(welcome))),
+      ("bo", request("set", 3, text(a_room))),
+      ("game", source(v2)),
+    ]
+    replies = simulate(only: [], () => tasks.map(lines, ((name, line)) => send(name, line)))
+    orders = replies[2] + receive("game")
+    for line in 1..=5 {
+      balance = orders.count(order => order == about("set", line))
+        - orders.count(order => order == about("clear", line))
+      expect balance == Int(line is 3 | 4)
+    }
+
+    install([3, 4])
+    expect receive("ann") == [about("installed", 2, now(3))]
+    expect receive("bo") == [about("installed", 3, now(4))]
+  })
+}
+
 test "with TOKENS set, neither a tool nor a game joins without one" {
   arguments: List<Text> = ["--listen", "0.0.0.0:8090", "TOKENS=team:0123456789abcdef"]
   scenarios.run(main, settings: arguments, () => {
