@@ -8,6 +8,10 @@
 - **What about a script whose `source` is over 1 MiB?** That's a bad line with no head, so the relay
   can't tell which file it was for. At a stop that's held it's skipped, and the file keeps its last
   source, which may be out of date. At any other time it disconnects the game.
+- **Should there be a limit on the conditions that land on one line?** The ticket gives none, so all
+  16,000 may. Nobody is served while a stop's conditions are evaluated, and after 10 seconds the
+  game is disconnected. 16,000 short ones took 0.1 s with 1,000 variables, and 6 s with 60,000.
+  16,000 of 100 checks each passed the limit with 1,000 variables.
 
 ## Rules that must always hold
 1. Nobody else can remove or change my breakpoint, even if theirs is at the same place.

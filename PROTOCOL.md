@@ -12,7 +12,8 @@ The game's first line is `{"type":"game","name":"Lantern"}`. It then waits for `
 before it runs. Tools get `{"type":"game_joined","name":"Lantern"}`, also if they join later, and
 `{"type":"game_left"}`. There's one game at a time. A second waits up to 2 seconds for the first to
 leave, and is then turned away. One that adds `"replace":true` takes the place of the one that's
-connected, which is useful when that one's machine has crashed.
+connected, which is useful when that one's machine has crashed. One that adds `"sources":true`
+sends its scripts before it joins (see Loading).
 
 If the relay was started with tokens, each first line also needs one, as `"token":"…"`.
 
@@ -62,8 +63,8 @@ The game answers every question, in any order. It must not resume or change its 
 of one, since the relay wouldn't know.
 
 ## Breakpoints
-A place is a file and a line from 1. Each tool has at most one breakpoint at a place, and its
-breakpoints go when it disconnects.
+A place is a file and a line from 1. Each tool has at most one breakpoint that's set at a place, and
+its breakpoints go when it disconnects.
 
 | Request | Reply |
 |-|-|
@@ -80,6 +81,49 @@ later. A listed breakpoint has its options, its `hits`, a `state` of `pending`, 
 
 Places are compared exactly. So the game must know each file by one name, and answer `unfit` to any
 other spelling. Likewise it must not move a breakpoint to a nearby line.
+
+## Breakpoints that follow their text
+A `set` may have the words of its line, as `"text":"Mira: Welcome."`. Texts and lines are compared
+exactly, after dropping spaces, tabs and carriage returns from both ends. A blank text is a
+`bad_message`. Wherever it lands, a breakpoint is known by the `at` that it was set with, in `set`,
+`clear`, `list`, `installed` and `unfit`.
+
+The game may send `{"type":"source","file":"inn.ink","lines":["…","…"]}` at any time. That replaces
+the file's last source, gets no reply, and changes no hold or count. Sources are forgotten when the
+game leaves. One that would pass a limit on sources gets `{"type":"error","reason":"too_many"}`. The
+game stays, and that file then has no source.
+
+With no text, or no source for its file, a breakpoint lands on its own line. Otherwise it lands:
+1. on its own line, if that has the text
+2. or else on the file's only line that has it
+3. or else nowhere. It's kept, and is `unfit` with the reason `text_gone` if no line has the text,
+   or `text_ambiguous` if several do.
+
+This is worked out afresh, from its `at`, whenever it's set or its file's source changes. The game
+only hears of places where breakpoints land. After any change, it gets `set` for each newly wanted
+place, and then `clear` for each that nobody wants any more, both in order of place. A stop counts
+for just the breakpoints that land at its place.
+
+A breakpoint has the state that the game gave the place where it lands. One that landed by rule 1 or
+2 has `now`, that line, in `installed`, `unfit` and `list`. Its tool is told whenever its state,
+reason or `now` changes, unless it's then `pending`. `list` also shows `text`, as it was given.
+
+    game  > {"type":"source","file":"inn.ink","lines":["== inn ==","Rain falls.","Mira: Welcome."]}
+    tool  > {"id":1,"type":"set","at":{"file":"inn.ink","line":2},"text":"Mira: Welcome."}
+    game  < {"type":"set","at":{"file":"inn.ink","line":3}}
+    game  > {"type":"installed","at":{"file":"inn.ink","line":3}}
+    tool  < {"type":"installed","at":{"file":"inn.ink","line":2},"now":3}
+
+Several of one tool's breakpoints may land on one line. Each counts, and is judged, alone. Of those
+that stop the game, `hit` describes the one whose `at` is lowest. For a breakpoint with a text,
+`hit` also has its `at`.
+
+## Loading
+A game with `"sources":true` in its hello is *loading* until it sends `{"type":"ready"}`. Meanwhile
+it keeps other games out, or replaces one, as usual, but gets no orders, and to the tools there's no
+game. Any line but a good `source` or `ready` disconnects it, even one with a readable head. At
+`ready` it joins, so it has every breakpoint where it lands before it runs. At any other time,
+`ready` is a bad line.
 
 ## Conditions and hit counts
 A `set` may have these options, which belong to that tool alone. Setting a place again replaces
@@ -171,9 +215,14 @@ reading misses some (see Limits).
 | A line sent to the relay | 1 MiB, or 4 KiB for the first |
 | Nesting in a line | About 10,000 levels |
 | A name, a file's name, a condition | 100, 512 and 1,000 bytes. A file's name has no character below U+0020 |
+| A breakpoint's `text` | 1,000 bytes, as it's given |
+| Sources | 1,000 files, and 16 MiB of their `source` lines |
 | A number that a condition reads | 1,000 bytes, and a longer one is a `problem` |
 | The `reason` of an `unfit` | 1,000 bytes, and a longer one is cut there |
 | Output that a client has yet to read | 64 MiB. The game is busy from 8 MiB, and isn't sent an `error` that would take it past 32 MiB |
+
+Once the game is 32 MiB behind, its `set` and `clear` orders wait until it has caught up or is sent
+any other order. A `set` that's undone meanwhile is never sent, and nor is its `clear`.
 
 A client is also disconnected if it's silent for a minute before its hello, or if its network
 buffers stay full for 30 seconds.
