@@ -1,17 +1,13 @@
 # Notes
 
 ## Open questions about the spec
-- **What if a held game reloads its scripts faster than it reads the orders that they cause?** Those
-  would fill its outbox, and disconnect it against rule 10. Decided: once a game is 32 MiB behind,
-  its `set` and `clear` orders wait, and a `set` that's undone meanwhile is never sent. It gets the
-  rest when it has caught up, or before any other order.
-- **What about a script whose `source` is over 1 MiB?** That's a bad line with no head, so the relay
-  can't tell which file it was for. At a stop that's held it's skipped, and the file keeps its last
-  source, which may be out of date. At any other time it disconnects the game.
-- **Should there be a limit on the conditions that land on one line?** The ticket gives none, so all
-  16,000 may. Nobody is served while a stop's conditions are evaluated, and after 10 seconds the
-  game is disconnected. 16,000 short ones took 0.1 s with 1,000 variables, and 6 s with 60,000.
-  16,000 of 100 checks each passed the limit with 1,000 variables.
+- **What if a tool jumps while another is holding the game?** The ticket has the game get the `jump`,
+  but that would move it against rule 2. Decided: the tool gets `ok` and lets go, and its jump waits
+  for the other holders, as a step does. Its `pause`, `resume`, `step`, next `jump` or leaving takes
+  it back. Its place is still passed on as it was given, even if the script is reloaded meanwhile.
+- **What if several tools are waiting to step or jump?** The game can only make one move. Decided:
+  it gets the latest jump that hasn't been taken back, and no step. The other moves are dropped, and
+  all of those tools hold the new stop, so they see where it went.
 
 ## Rules that must always hold
 1. Nobody else can remove or change my breakpoint, even if theirs is at the same place.
@@ -29,6 +25,8 @@
     with that text. If it lands nowhere, I'm told.
 12. A game that loads its sources has every breakpoint where it lands before it runs.
 13. Wherever other breakpoints move from or to, mine keeps its place, its options and its count.
+14. A stop whose cause is `jump` is no hit for any breakpoint.
+15. A game that hasn't said that it can jump is never sent a `jump`.
 
 ## Other rules that a user would notice
 - The relay speaks only its own protocol, so an existing game or editor needs a small adapter.
@@ -42,6 +40,13 @@
 - A line that's too long is judged by its first 1 MiB, without waiting for its end.
 - A game's bad lines get no errors once it's 32 MiB behind in reading. One that reads nothing for
   30 seconds with its buffers full is still disconnected, even if it's held.
+- Once a game is 32 MiB behind, its `set` and `clear` orders wait, and a `set` that's undone
+  meanwhile is never sent. It gets the rest when it has caught up, or before any other order. So a
+  held game that reloads faster than it reads isn't disconnected.
+- A `source` over 1 MiB is a bad line with no head. At a stop that's held it's skipped, and the file
+  keeps its last source, which may be out of date. At any other time it disconnects the game.
+- There's no limit on the conditions that land on one line, so all 16,000 may. Nobody is served
+  while a stop's conditions are evaluated, and after 10 seconds the game is disconnected.
 - A line with neither `body` nor `variables` has no head. So `{"type":"answer","id":1}` is skipped
   at a held stop, and otherwise disconnects the game.
 - A stop that follows an answer with no line break is one bad answer, and the game waits at a stop
@@ -59,6 +64,10 @@
   loading game is at `ready`.
 - A pause or a step that ends on a line with a breakpoint is a hit only if the game gives
   `breakpoint` as its cause.
+- A jump's place is a line of the script as that is now. It doesn't follow a text, and isn't checked
+  against the source.
+- A tool may jump a stopped game that it isn't holding, as it may step one.
+- A loading game hasn't joined, so a jump gets `not_stopped` then, whatever its hello said.
 - Any valid token lets a client join under any name, as a tool or as the game.
 - Without TOKENS, the relay refuses to start on anything but a loopback address, and exits with 2.
   An empty TOKENS counts as none.
