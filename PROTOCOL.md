@@ -149,7 +149,7 @@ stops for it with no hit counted, and `hit` has a `problem` too.
 ## Stops and holds
 Whenever the game stops, it says so and waits for `resume` or `step`, answering other messages
 meanwhile. The `cause` is `breakpoint` if it has just reached one, even in a step. Otherwise it's
-`pause` or `step`, and `at` may be left out. The game stops as soon as it can after
+`pause`, `step` or `jump`, and `at` may be left out. The game stops as soon as it can after
 `{"type":"pause"}`, which it ignores if it's stopped already. If it loses the relay, it should drop
 its breakpoints and run on.
 

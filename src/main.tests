@@ -423,11 +423,11 @@ test "a stop that nobody wants any more is resumed, and no tool hears of it" {
   })
 }
 
-test "a pause or a step that ends on a breakpoint's line isn't a hit" {
+test "a pause, a step or a jump that ends on a breakpoint's line isn't a hit" {
   with_team(() => {
     set("ann", 12)
-    expect send("game", about("stopped", 12, each(`,"cause":"pause"`, `,"cause":"step"`)))
-      == [resume]
+    cause = each("pause", "step", "jump")
+    expect send("game", about("stopped", 12, ",\"cause\":\"{cause}\"")) == [resume]
     [listing] = send("ann", `{"id":1,"type":"list"}`) else panic("it heard of the stop")
     expect listing.ends_with(`"hits":0}]}`)
   })

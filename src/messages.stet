@@ -105,7 +105,7 @@ pub Report is Json { tag = :member("type") }
 pub data Script { file: FileName, lines: List<Text>, size: Size = 0 }
 pub Script is Json { skip size }
 
-pub type Cause = breakpoint | pause | step
+pub type Cause = breakpoint | pause | step | jump
 
 pub data Stop { cause: Cause, at: Place? = none, variables: RawJson? = none }
   where cause != :breakpoint or at is not none, "a stop at a breakpoint needs `at`"
