@@ -13,7 +13,8 @@ before it runs. Tools get `{"type":"game_joined","name":"Lantern"}`, also if the
 `{"type":"game_left"}`. There's one game at a time. A second waits up to 2 seconds for the first to
 leave, and is then turned away. One that adds `"replace":true` takes the place of the one that's
 connected, which is useful when that one's machine has crashed. One that adds `"sources":true`
-sends its scripts before it joins (see Loading).
+sends its scripts before it joins (see Loading), and one that adds `"jumps":true` can be moved to a
+line (see Jumps).
 
 If the relay was started with tokens, each first line also needs one, as `"token":"…"`.
 
@@ -43,12 +44,13 @@ gets exactly one reply with that id. A request that's refused changes nothing, a
 | `bad_condition` | The condition couldn't be parsed |
 | `no_game` | No game is connected, or it left before it answered |
 | `no_breakpoint` | The tool has no breakpoint at that place |
-| `not_stopped` | A step needs a stopped game |
+| `not_stopped` | A step or a jump needs a stopped game |
 | `stale_stop` | The game is no longer at the stop that the request names |
 | `too_many` | The tool is at one of its limits |
 | `too_long` | The line was over the limit, and was skipped. The reply has no id |
 | `game_busy` | The game is far behind in reading, so try this `ask` or `set` later |
 | `bad_answer` | The game got this `ask`, but its answer couldn't be carried. The `detail` says why |
+| `unsupported` | The game that has joined can't jump |
 
 ## Questions
 Anything that doesn't move the game, such as reading a variable or the stack, is a question. Its
@@ -147,11 +149,11 @@ names a variable that's missing or that the game sent twice, or compares differe
 stops for it with no hit counted, and `hit` has a `problem` too.
 
 ## Stops and holds
-Whenever the game stops, it says so and waits for `resume` or `step`, answering other messages
-meanwhile. The `cause` is `breakpoint` if it has just reached one, even in a step. Otherwise it's
-`pause`, `step` or `jump`, and `at` may be left out. The game stops as soon as it can after
-`{"type":"pause"}`, which it ignores if it's stopped already. If it loses the relay, it should drop
-its breakpoints and run on.
+Whenever the game stops, it says so and waits for `resume`, `step` or `jump`, answering other
+messages meanwhile. The `cause` is `breakpoint` if it has just reached one, even in a step.
+Otherwise it's `pause`, `step` or `jump`, and `at` may be left out. The game stops as soon as it can
+after `{"type":"pause"}`, which it ignores if it's stopped already. If it loses the relay, it should
+drop its breakpoints and run on.
 
     game  > {"type":"stopped","cause":"breakpoint","at":…,"variables":{"gold":3}}
     tools < {"type":"holders","tools":[{"tool":2,"name":"ann"}]}
@@ -172,6 +174,27 @@ Each is answered with `ok`. Disconnecting lets go too, but clearing a breakpoint
 last holder lets go, the game gets `resume` and the tools get `{"type":"running"}`. If a tool asked
 to step, the game gets `{"type":"step"}` instead, and stops at its next line. A `pause` or a `resume`
 takes back that tool's step.
+
+## Jumps
+A tool may move a stopped game straight to a line, if the game's hello had `"jumps":true`. The place
+is passed on as it's given, since it's a line of the script as that is now.
+
+    tool  > {"id":7,"type":"jump","at":{"file":"inn.ink","line":2}}
+    tool  < {"type":"ok","id":7}
+    game  < {"type":"jump","at":{"file":"inn.ink","line":2}}
+    game  > {"type":"stopped","cause":"jump","at":{"file":"inn.ink","line":2},"variables":{"gold":3}}
+
+The game goes there without running anything, and stops with the cause `jump`. If it can't go there,
+it sends the same with its old place. The relay doesn't check which, and that stop is no hit for any
+breakpoint. The tool holds it, unless it has sent `resume` or left meanwhile. Between the two stops,
+the tools hear what they do in a step.
+
+A jump may have a `stop`, as a step may. It's refused with the first of these that applies:
+`bad_message`, `unsupported` if a game that can't jump has joined, `not_stopped` and `stale_stop`.
+
+Like a step, a jump lets go, and **waits until nobody else is holding the game.** Until then, the
+tool's `pause`, `resume`, `step`, next `jump` or leaving takes it back. If several tools are waiting
+to step or jump, the game gets only the latest jump, and they all hold the new stop.
 
 ## Restarts
 Tools may set and clear breakpoints while no game is connected. A game that joins gets a `set` for
@@ -195,7 +218,7 @@ it. The order and spacing of its members don't matter, and nothing after it is u
 | An answer with a readable head | Whoever is waiting for it gets `bad_answer` as the question's one reply. No other tool hears of it |
 | A stop with a readable head | It counts as the same stop with no `variables`, so a condition that reads one has a `problem` |
 | Any other, at a stop that's held | It's skipped. No tool hears of it, and questions keep waiting |
-| Any other, at any other time | It may have been a stop, so the game is disconnected, even with a `pause` or a `step` on its way |
+| Any other, at any other time | It may have been a stop, so the game is disconnected, even with a `pause`, a `step` or a `jump` on its way |
 
 A game that stays gets `{"type":"error","reason":"too_long"}`, or `bad_message` with a `detail`,
 once for each bad line, and before anything else that the line causes. One that's far behind in

@@ -64,6 +64,7 @@ pub fn FakeGame.read_order(edit self) {
     :pause => if not @is_stopped { @must_stop = :pause }
     :resume => @go(none)
     :step => @go(:step)
+    :jump(_) => panic("this game can't jump")
     :error(_) => {}
   }
 }

@@ -1,16 +1,22 @@
 // Who is holding the game, and so whether it may run.
-import ./messages { ClientId }
+import ./messages { ClientId, Place }
 
 // `pausing` means that the game has been asked to stop, and hasn't yet said that it has.
 pub type Phase = running | pausing | stopped
 
 // What the game has to be told.
-pub type Move = pause | resume | step
+pub type Move = pause | resume | step | jump(Place)
+
+// What a tool that lets go wants the game to do, once nobody is holding it.
+pub type Wish = resume | step | jump(Place)
+
+pub data WaitingJump { tool: ClientId, to: Place }
 
 pub type Holds {
   pub readonly phase: Phase = :running,
   pub readonly holders: Set<ClientId> = Set(),
   pub readonly steppers: Set<ClientId> = Set(),  // They've let go, and will hold the next stop.
+  pub readonly jumps: List<WaitingJump> = [],    // Those of the steppers that jump, oldest first.
 }
   // The game is never left stopped with nobody holding it.
   claim if @phase == :stopped { not @holders.is_empty() }
@@ -36,18 +42,20 @@ pub fn Holds.hold(edit self, tool: ClientId) -> Move? {
 
   @holders.add(tool)
   @steppers.swap_remove(tool)
+  @jumps.retain(jump => jump.tool != tool)
   if @phase != :running { return none }
   @phase = :pausing
   :pause
 }
 
-// With `wants_step`, the game will only go as far as its next line.
-pub fn Holds.let_go(edit self, tool: ClientId, wants_step: Bool) -> Move? {
+// The latest jump comes before any step, and a step before resuming.
+pub fn Holds.let_go(edit self, tool: ClientId, wish: Wish) -> Move? {
   claim every other: ClientId {
     @holders.has(other) == (other != tool and (old @holders).has(other))
   }
 
-  claim (result is some(:resume | :step)) == (old @phase == :stopped and @holders.is_empty())
+  claim (result is some(:resume | :step | :jump(_)))
+    == (old @phase == :stopped and @holders.is_empty())
   claim result != :pause
   claim if result is none {
     @phase == old @phase
@@ -56,13 +64,17 @@ pub fn Holds.let_go(edit self, tool: ClientId, wants_step: Bool) -> Move? {
   }
 
   claim every other: ClientId {
-    @steppers.has(other) == if other == tool { wants_step } else { (old @steppers).has(other) }
+    @steppers.has(other) == if other == tool { wish != :resume } else { (old @steppers).has(other) }
   }
 
   @holders.swap_remove(tool)
-  if wants_step { @steppers.add(tool) } else { @steppers.swap_remove(tool) }
+  @steppers.swap_remove(tool)
+  @jumps.retain(jump => jump.tool != tool)
+  if wish != :resume { @steppers.add(tool) }
+  if wish is :jump(to) { @jumps.push(WaitingJump { tool, to }) }
   if @phase != :stopped or not @holders.is_empty() { return none }
   @phase = :running
+  if replace(edit @jumps, []).last() is some(latest) { return :jump(latest.to) }
   if @steppers.is_empty() { :resume } else { :step }
 }
 
@@ -79,6 +91,7 @@ pub fn Holds.stop(edit self, interested: [ClientId]) -> Move? {
   @holders.extend(interested)
   @holders.add_all(@steppers)
   @steppers = Set()
+  @jumps = []
   if @holders.is_empty() {
     @phase = :running
     return :resume

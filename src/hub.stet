@@ -117,10 +117,10 @@ fn Hub.receive_request(edit self, tool: ClientId, line: [u8]) fails Rejection {
 }
 
 // Refusing these while the game is behind keeps any tool from getting it dismissed. The others can
-// only undo a `set`, or send the game two short lines for each stop.
+// only undo a `set`, or send the game two small orders for each stop.
 table can_flood(command: Command) -> Bool {
-  :ask(_) or :set(_)                                     => true
-  :clear(_) or :list or :pause or :resume(_) or :step(_) => false
+  :ask(_) or :set(_) => true
+  :clear(_) or :list or :pause or :resume(_) or :step(_) or :jump(_) => false
 }
 
 fn Hub.is_game_busy(self) -> Bool {

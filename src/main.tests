@@ -60,6 +60,7 @@ const pause = `{"type":"pause"}`
 const running = `{"type":"running"}`
 const hold = `{"id":1,"type":"pause"}`
 const let_go = `{"id":1,"type":"resume"}`
+const step = `{"id":1,"type":"step"}`
 
 // The game's report that it has reached a breakpoint.
 fn reached(line: Int, more: Str = "") -> Text {
@@ -506,7 +507,6 @@ test "a malformed condition is refused, and one that can't be evaluated stops th
 
 test "a step waits for the other holders, and only the stepper holds the next line" {
   with_team(() => {
-    step = `{"id":1,"type":"step"}`
     expect send("ann", step) == [`{"type":"error","id":1,"reason":"not_stopped"}`]
     set("ann", 12)
     set("bo", 12)
@@ -1097,6 +1097,163 @@ test "tools that set breakpoints while the game reloads end up on their words" {
     install([3, 4])
     expect receive("ann") == [about("installed", 2, now(3))]
     expect receive("bo") == [about("installed", 3, now(4))]
+  })
+}
+
+const jumping_hello = `{"type":"game","name":"Lantern","jumps":true}`
+const refusal_of_bad_message = `{"type":"error","id":1,"reason":"bad_message","detail":…}`
+
+fn refusal(words: Str) -> Text { "\{\"type\":\"error\",\"id\":1{reason(words)}}" }
+
+// The game's report that a jump has ended on this line.
+fn jumped(line: Int, more: Str = "") -> Text { about("stopped", line, `,"cause":"jump"` + more) }
+
+// Like with_team, with a game that can jump.
+fn with_jumping_game(scenario: fn()) {
+  with_relay(() => {
+    expect send("game", jumping_hello) == [resume]
+    for tool in ["ann", "bo"] { _ = join_tool(tool) }
+    scenario()
+  })
+}
+
+// Has these tools hold the game at line 5, and leaves Ann and Bo nothing to read.
+fn hold_at_line_5(tools: [Str]) {
+  for tool in tools { _ = send(tool, hold) }
+  expect send("game", about("stopped", 5, `,"cause":"pause"`)) == [pause]
+  for tool in ["ann", "bo"] { _ = receive(tool) }
+}
+
+test "a jump moves the game, and its tool holds the new stop" {
+  with_jumping_game(() => {
+    hold_at_line_5(["ann"])
+    expect send("ann", request("jump", 2)) == [ok, holders([]), running]
+    expect receive("bo") == [holders([]), running]
+    expect receive("game") == [about("jump", 2)]
+
+    expect send("game", jumped(2, gold(3))) == []
+    for tool in ["ann", "bo"] {
+      expect receive(tool) == [holders([ann]), stopped(2, "jump", 2, gold(3))]
+    }
+
+    _ = send("ann", let_go)
+    expect receive("game") == [resume]
+  })
+}
+
+test "a jump to a line with breakpoints is no hit for any of them" {
+  with_jumping_game(() => {
+    set("ann", 2, `,"skip":1`)
+    set("bo", 2)
+    install([2])
+    hold_at_line_5(["ann"])
+    _ = send("ann", request("jump", 2))
+    expect send("game", jumped(2)) == [about("jump", 2)]
+    for tool in ["ann", "bo"] {
+      expect receive(tool).last_items(2) == [holders([ann]), stopped(2, "jump", 2)]
+      expect send(tool, list)[0].ends_with(`"hits":0}]}`)
+    }
+
+    _ = send("ann", let_go)
+    expect send("game", reached(2)) == [resume]
+    expect receive("ann") == [holders([bo]), stopped(3, "breakpoint", 2)]
+    expect receive("bo")[2..] == [holders([bo]), stopped(3, "breakpoint", 2, hit(1))]
+    for tool in ["ann", "bo"] { expect send(tool, list)[0].ends_with(`"hits":1}]}`) }
+  })
+}
+
+test "a jump needs a place and the stop that it names, and one that's refused changes nothing" {
+  with_tools(() => {
+    expect send("ann", request("jump", 2)) == [refusal("not_stopped")]
+    _ = send("game", jumping_hello)
+    expect send("ann", request("jump", 2)) == [game_joined, refusal("not_stopped")]
+
+    hold_at_line_5(["ann"])
+    expect send("ann", request("jump", 2, `,"stop":2`)) == [refusal("stale_stop")]
+    for line in [`{"id":1,"type":"jump"}`, request("jump", 0)] {
+      expect brief(send("ann", line)) == [refusal_of_bad_message]
+    }
+
+    expect receive("game") == [] and receive("bo") == []
+    expect send("ann", request("jump", 2, `,"stop":1`)) == [ok, holders([]), running]
+    expect receive("game") == [about("jump", 2)]
+  })
+}
+
+test "a game that hasn't said that it can jump is never sent a jump" {
+  with_jumping_game(() => {
+    close("game")
+    _ = send(
+      "game",
+      each(`{"type":"game","name":"Lantern"}`, jumping_hello.replace("true", "false")),
+    )
+    _ = receive("ann")
+    expect send("ann", request("jump", 2)) == [refusal("unsupported")]
+
+    hold_at_line_5(["ann"])
+    expect send("ann", request("jump", 2, each("", `,"stop":9`))) == [refusal("unsupported")]
+    expect brief(send("ann", request("jump", 0))) == [refusal_of_bad_message]
+    expect send("ann", step) == [ok, holders([]), running]
+    expect receive("game") == [`{"type":"step"}`]
+  })
+}
+
+test "a game that can't go there stops where it was, and a step then is just a step" {
+  with_jumping_game(() => {
+    hold_at_line_5(["ann"])
+    _ = send("ann", request("jump", 99))
+    expect send("game", jumped(5)) == [about("jump", 99)]
+    expect send("ann", step) == [holders([ann]), stopped(2, "jump", 5), ok, holders([]), running]
+    expect receive("game") == [`{"type":"step"}`]
+  })
+}
+
+test "a jump that its tool has walked away from isn't held" {
+  with_jumping_game(() => {
+    hold_at_line_5(["ann"])
+    _ = send("ann", request("jump", 2))
+    if each(true, false) { close("ann") } else { expect send("ann", let_go) == [ok] }
+    expect send("game", jumped(2)) == [about("jump", 2), resume]
+    expect receive("bo") == [holders([]), running]
+  })
+}
+
+test "a jump ends with the run that it was on" {
+  with_jumping_game(() => {
+    hold_at_line_5(["ann"])
+    _ = send("ann", request("jump", 2))
+    close("game")
+    expect send("next", jumping_hello) == [resume]
+    expect send("next", jumped(2)) == [resume]
+    expect receive("ann") == [game_left, game_joined]
+    expect receive("bo") == [holders([]), running, game_left, game_joined]
+  })
+}
+
+test "a jump's place is passed on as it's given, though a breakpoint that was set there has moved" {
+  with_tools(() => {
+    _ = send("game", `{"type":"game","name":"Lantern","sources":true,"jumps":true}`)
+    _ = send("game", source(["== inn ==", "Rain falls.", welcome]))
+    expect send("ann", request("jump", 2)) == [refusal("not_stopped")]
+    expect send("game", ready) == [resume]
+
+    _ = send("ann", request("set", 2, text(welcome)))
+    expect send("game", about("installed", 3)) == [about("set", 3)]
+    expect send("game", reached(3)) == []
+    _ = send("ann", request("jump", 2))
+    expect receive("game") == [about("jump", 2)]
+  })
+}
+
+test "a jump waits until the other holders have let go or disconnected" {
+  with_jumping_game(() => {
+    hold_at_line_5(if each(true, false) { ["ann", "bo"][..] } else { ["bo"][..] })
+    expect send("ann", request("jump", 2)).first() == ok
+    expect receive("game") == []
+
+    if each(true, false) { close("bo") } else { _ = send("bo", let_go) }
+    expect send("game", jumped(2)) == [about("jump", 2)]
+    expect receive("ann") == [holders([]), running, holders([ann]), stopped(2, "jump", 2)]
   })
 }
 

@@ -51,7 +51,14 @@ pub type Hello = tool(ToolHello) | game(GameHello)
 pub Hello is Json { tag = :member("type") }
 
 pub data ToolHello { name: Name, token: Text? = none }
-pub data GameHello { name: Name, token: Text? = none, replace: Bool = false, sources: Bool = false }
+
+pub data GameHello {
+  name: Name,
+  token: Text? = none,
+  replace: Bool = false,
+  sources: Bool = false,
+  jumps: Bool = false,
+}
 
 pub fn Hello.token(self) -> Text? {
   match self {
@@ -71,6 +78,7 @@ pub type Command =
   | pause
   | resume(Release)
   | step(Release)
+  | jump(Jump)
 
 pub Command is Json { tag = :member("type") }
 
@@ -89,6 +97,7 @@ pub type Interval = Int where it >= 1
 
 // With a stop's number, this lets go of that stop only, and not of one that came in the meantime.
 pub data Release { stop: Int? = none }
+pub data Jump { at: Place, stop: Int? = none }
 
 // A question or an answer. The relay doesn't look inside the body.
 pub data Parcel { id: Int, body: RawJson }
@@ -189,9 +198,19 @@ pub type Refusal =
   | too_long
   | game_busy
   | bad_answer
+  | unsupported
 
 // What the relay sends to the game.
-pub type Order = pause | resume | step | ask(Parcel) | set(At) | clear(At) | error(Rejection)
+pub type Order =
+  | pause
+  | resume
+  | step
+  | jump(At)
+  | ask(Parcel)
+  | set(At)
+  | clear(At)
+  | error(Rejection)
+
 pub Order is Json { tag = :member("type") }
 
 // The last line of a connection that the relay ends.

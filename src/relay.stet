@@ -8,11 +8,11 @@ import ./breakpoints {
   Breakpoints, Id, counts_hits, learns_no_fit, same_at, same_but_for_hits, same_for_others,
   same_landings, same_triggers,
 }
-import ./holds { Holds, Move }
+import ./holds { Holds, Move, Wish }
 import ./messages {
   At, BadLine, ClientId, Command, Done, FileName, Fit, Fitted, Flaw, GameHello, GameName, Goodbye,
-  Hello, Hit, Holders, Listing, LoadingReport, Misfit, Notice, Order, Parcel, Place, Question,
-  Refusal, Rejection, Release, Report, Request, Script, Stop, Stopped, Tool, Unfit, Wanted,
+  Hello, Hit, Holders, Jump, Listing, LoadingReport, Misfit, Notice, Order, Parcel, Place, Question,
+  Refusal, Rejection, Report, Request, Script, Stop, Stopped, Tool, Unfit, Wanted,
 }
 import ./questions { Asker, Questions }
 import ./source { has_text }
@@ -24,7 +24,7 @@ const max_reason_size = 1000
 
 pub type Letter = to_tool(ClientId, Notice) | to_game(ClientId, Order) | dismiss(ClientId, Goodbye)
 
-data Game { client: ClientId, name: Text }
+data Game { client: ClientId, name: Text, can_jump: Bool }
 
 // A game that has yet to say `ready`. It's kept apart, since to the tools there's no game.
 data Loading { game: Game, sources: Sources = Sources.new() }
@@ -210,10 +210,10 @@ pub fn Relay.handle_request(edit self, tool: ClientId, request: Request) {
     sends_new_place(old self, self, Id { tool, at: wanted.at })
   }
 
-  // It has a step coming from when it asks for one until it takes that back.
+  // It has a step or a jump coming from when it asks for one until it takes that back.
   claim @holds.steppers.has(tool)
     == if (old self).is_release(request.command.value) {
-      request.command.value is :step(_)
+      request.command.value is :step(_) | :jump(_)
     } else {
       (old @holds.steppers).has(tool)
         and not (request.command.value is :pause and @game is not none)
@@ -264,8 +264,9 @@ fn Relay.obey(edit self, tool: ClientId, id: Int, command: Command) fails Refusa
     :clear(unwanted) => @clear(tool, id, unwanted.at)
     :list => @tell(tool, :breakpoints(Listing { id, breakpoints: @breakpoints.list(tool) }))
     :pause => @pause(tool, id)
-    :resume(release) => @resume(tool, id, release, wants_step: false)
-    :step(release) => @resume(tool, id, release, wants_step: true)
+    :resume(release) => @resume(tool, id, release.stop, :resume)
+    :step(release) => @resume(tool, id, release.stop, :step)
+    :jump(jump) => @jump(tool, id, jump)
   }
 }
 
@@ -508,7 +509,7 @@ fn Relay.remove_tool(edit self, tool: ClientId) {
   @remove_breakpoints(tool)
 
   // This comes last, or the game could run into a breakpoint that's about to be cleared.
-  @let_go(tool, wants_step: false)
+  @let_go(tool, :resume)
 }
 
 fn Relay.remove_breakpoints(edit self, tool: ClientId) {
@@ -539,7 +540,7 @@ fn Relay.add_game(edit self, client: ClientId, hello: GameHello) fails Goodbye {
     if @game is none { @loading = none } else { @remove_game() }
   }
 
-  game = Game { client, name: hello.name }
+  game = Game { client, name: hello.name, can_jump: hello.jumps }
   if hello.sources { @loading = Loading { game } } else { @start_run(game, Sources.new()) }
 }
 
@@ -742,21 +743,25 @@ fn Relay.pause(edit self, tool: ClientId, id: Int) fails Refusal {
   @make(move)
 }
 
-fn Relay.resume(edit self, tool: ClientId, id: Int, release: Release, wants_step: Bool)
-    fails Refusal {
-  claim moves_once_free(old self, self)
-
-  if wants_step and @stop is none { fail :not_stopped }
-  if release.stop is some(number) and @stop?.stop != number { fail :stale_stop }
-  @tell(tool, :ok(Done { id }))
-  @let_go(tool, wants_step)
+fn Relay.jump(edit self, tool: ClientId, id: Int, jump: Jump) fails Refusal {
+  if @game is some(game) and not game.can_jump { fail :unsupported }
+  @resume(tool, id, jump.stop, :jump(jump.at))
 }
 
-fn Relay.let_go(edit self, tool: ClientId, wants_step: Bool) {
+fn Relay.resume(edit self, tool: ClientId, id: Int, stop: Int?, wish: Wish) fails Refusal {
+  claim moves_once_free(old self, self)
+
+  if wish != :resume and @stop is none { fail :not_stopped }
+  if stop is some(number) and @stop?.stop != number { fail :stale_stop }
+  @tell(tool, :ok(Done { id }))
+  @let_go(tool, wish)
+}
+
+fn Relay.let_go(edit self, tool: ClientId, wish: Wish) {
   claim moves_once_free(old self, self)
 
   holder_count = @holds.holders.size
-  move = @holds.let_go(tool, wants_step)
+  move = @holds.let_go(tool, wish)
   @announce_holders(holder_count)
   @make(move)
 }
@@ -797,7 +802,7 @@ fn Relay.announce_stop(edit self, stopped: Stopped, hits: Map<ClientId, Hit>) {
 }
 
 fn Relay.make(edit self, move: Move?) {
-  proved require if move is some(:resume | :step) { @holds.holders.is_empty() }
+  proved require if move is some(:resume | :step | :jump(_)) { @holds.holders.is_empty() }
   claim identical(self, Relay { ..old self, letters: @letters, stop: @stop })
   claim if move == :pause and old @stop is none and @game is some(game) {
     @letters.last() == :to_game(game.client, :pause)
@@ -815,6 +820,7 @@ fn Relay.make(edit self, move: Move?) {
     some(:pause) => @order(:pause)
     some(:resume) => @order(:resume)
     some(:step) => @order(:step)
+    some(:jump(at)) => @order(:jump(At { at }))
   }
 
   // Tools only hear that the game runs if they heard that it had stopped.
@@ -836,7 +842,7 @@ fn Relay.holders_notice(self) -> Notice {
 // Every order to the game goes through here. With no game, there's nobody to tell.
 fn Relay.order(edit self, take order: Order) {
   // The game doesn't move while anyone is holding it.
-  proved require if order is :resume | :step { @holds.holders.is_empty() }
+  proved require if order is :resume | :step | :jump(_) { @holds.holders.is_empty() }
 
   // The game doesn't lose a breakpoint that any tool still has.
   proved require if order is :clear(unwanted) {

@@ -32,6 +32,9 @@ spec fn Relay.is_release(self, command: Command) -> Bool {
   match command {
     :resume(release) => release.stop is none or release.stop == @stop?.stop
     :step(release) => @stop is some(stop) and (release.stop is none or release.stop == stop.stop)
+    :jump(jump) => @game?.can_jump == true
+      and @stop is some(stop)
+      and (jump.stop is none or jump.stop == stop.stop)
     :ask(_) | :set(_) | :clear(_) | :list | :pause => false
   }
 }
@@ -40,7 +43,7 @@ spec fn names_place(command: Command, place: Place) -> Bool {
   match command {
     :set(wanted) => wanted.at == place
     :clear(unwanted) => unwanted.at == place
-    :ask(_) | :list | :pause | :resume(_) | :step(_) => false
+    :ask(_) | :list | :pause | :resume(_) | :step(_) | :jump(_) => false
   }
 }
 
@@ -55,7 +58,7 @@ spec fn Relay.wants(self, tool: ClientId, stop: Stop) -> Bool {
 
 // The letters that tell the game to move.
 spec fn Relay.moves(self) -> [Letter] {
-  @letters.filter(letter => letter is :to_game(_, :resume | :step))
+  @letters.filter(letter => letter is :to_game(_, :resume | :step | :jump(_)))
 }
 
 // The letters that answer a question.
