@@ -1257,6 +1257,76 @@ test "a jump waits until the other holders have let go or disconnected" {
   })
 }
 
+test "a jump that's waiting is taken back by its tool's next move, its pause or its leaving" {
+  with_jumping_game(() => {
+    hold_at_line_5(["ann", "bo"])
+    _ = send("ann", request("jump", 2))
+    (lines, order): (Text?, Text) = each(
+      (let_go, resume),
+      (step, `{"type":"step"}`),
+      (request("jump", 3), about("jump", 3)),
+      ("{hold}\n{let_go}", resume),
+      (request("jump", 3, `,"stop":9`), about("jump", 2)),  // This one is refused.
+      (none, resume),
+    )
+    if lines is some(sent) { _ = send("ann", sent) } else { close("ann") }
+    expect receive("game") == []
+    _ = send("bo", let_go)
+    expect receive("game") == [order]
+  })
+}
+
+test "a jump comes before a step, whichever was asked for first, and both tools hold the new stop" {
+  with_jumping_game(() => {
+    hold_at_line_5(["ann", "bo"])
+    moves: List<(Text, Text)> = [("ann", request("jump", 2)), ("bo", step)]
+    _ = simulate(only: [], () => tasks.map(moves, ((name, line)) => send(name, line)))
+    expect send("game", jumped(2)) == [about("jump", 2)]
+    expect receive("bo").last_items(2) == [holders([ann, bo]), stopped(2, "jump", 2)]
+  })
+}
+
+test "the game gets the latest jump that hasn't been taken back, and no other then or later" {
+  with_jumping_game(() => {
+    _ = join_tool("cy")
+    hold_at_line_5(["cy"])
+    _ = send("ann", request("jump", 2))
+    _ = send("bo", request("jump", 3))
+    is_taken_back = each(true, false)
+    if is_taken_back { _ = send("bo", let_go) }
+    _ = send("cy", let_go)
+
+    line = if is_taken_back { 2 } else { 3 }
+    expect send("game", jumped(line)) == [about("jump", line)]
+    expect receive("cy")
+      == [if is_taken_back { holders([ann]) } else { holders([ann, bo]) }, stopped(2, "jump", line)]
+    for tool in ["bo", "ann"] { _ = send(tool, let_go) }
+    expect receive("game") == [resume]
+  })
+}
+
+test "tools that jump at the same time move the game once" {
+  with_jumping_game(() => {
+    hold_at_line_5(["ann", "bo"])
+    moves: List<(Text, Text)> = [("ann", request("jump", 2)), ("bo", request("jump", 3))]
+    replies = simulate(only: [], () => tasks.map(moves, ((name, line)) => send(name, line)))
+    is_ann_last = replies[0].first() == holders([ann])
+    expect receive("game") == [about("jump", if is_ann_last { 2 } else { 3 })]
+  })
+}
+
+test "a jump that's waiting isn't sent to the next game" {
+  with_jumping_game(() => {
+    hold_at_line_5(["ann", "bo"])
+    _ = send("ann", request("jump", 2))
+    close("game")
+    _ = send("game", each(`{"type":"game","name":"Lantern"}`, jumping_hello))
+    hold_at_line_5(["bo"])
+    _ = send("bo", let_go)
+    expect receive("game") == [resume]
+  })
+}
+
 test "with TOKENS set, neither a tool nor a game joins without one" {
   arguments: List<Text> = ["--listen", "0.0.0.0:8090", "TOKENS=team:0123456789abcdef"]
   scenarios.run(main, settings: arguments, () => {
