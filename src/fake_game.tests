@@ -41,6 +41,8 @@ pub fn pick_scene(edit rng: random.Rng) -> Scene? {
 pub data FakeGame {
   client: ClientId,
   missing: Place,
+  can_jump: Bool,
+  last_stop: Stop = Stop { cause: :pause },
   installed: Set<Place> = Set(),
   is_stopped: Bool = true,
   must_stop: Cause? = none,
@@ -64,7 +66,7 @@ pub fn FakeGame.read_order(edit self) {
     :pause => if not @is_stopped { @must_stop = :pause }
     :resume => @go(none)
     :step => @go(:step)
-    :jump(_) => panic("this game can't jump")
+    :jump(target) => @jump(target.at)
     :error(_) => {}
   }
 }
@@ -86,13 +88,24 @@ fn FakeGame.go(edit self, must_stop: Cause?) {
   @must_stop = must_stop
 }
 
+fn FakeGame.jump(edit self, place: Place) {
+  expect @can_jump and @is_stopped
+  at = if place == @missing { @last_stop.at } else { place }
+  @stop(Stop { cause: :jump, at, variables: @last_stop.variables })
+}
+
+fn FakeGame.stop(edit self, stop: Stop) {
+  @is_stopped = true
+  @must_stop = none
+  @last_stop = stop
+  @unsent.push_back(:stopped(stop))
+}
+
 pub fn FakeGame.run_line(edit self, place: Place, scene: Scene?) {
   if @is_stopped { return }
   cause: Cause = if @installed.has(place) { :breakpoint } else { @must_stop else return }
-  @is_stopped = true
-  @must_stop = none
   variables = scene.map(known => raw(json.encode(known)))
-  @unsent.push_back(:stopped(Stop { cause, at: place, variables }))
+  @stop(Stop { cause, at: place, variables })
 }
 
 pub fn FakeGame.run_to_breakpoint(edit self, pick: Size, scene: Scene?) {

@@ -98,7 +98,10 @@ fn Session.wanted_places(self) -> Set<Place> {
 }
 
 // A game that has yet to say `ready`, and the scripts that it has sent.
-data Loader { client: ClientId, scripts: Map<Text, List<Text>> = Map() }
+data Loader { client: ClientId, can_jump: Bool, scripts: Map<Text, List<Text>> = Map() }
+
+// A jump that the game has yet to be sent. A later one has a higher `turn`.
+data Leap { to: Place, turn: Int }
 
 // A question that's waiting for its answer. No two in a session have the same `topic`.
 data Asked { tool: ClientId, id: Int, topic: Text }
@@ -109,18 +112,22 @@ data Session {
   rng: random.Rng,
   last_client: ClientId = 0,
   last_topic: Int = 0,
+  last_turn: Int = 0,
   game: FakeGame? = none,
   loader: Loader? = none,
   dismissed_games: Int = 0,
   garbled_games: Int = 0,  // Those that were dismissed for a bad line, and not for being slow.
   dismissed_holders: Int = 0,
   moved_hits: Int = 0,  // Those of a mark that isn't on its own line.
+  waiting_jumps: Int = 0,
+  rival_jumps: Int = 0,  // Those that were sent while another tool was waiting to step or jump.
 
   // The model.
   tools: List<ClientId> = [],
   marks: List<Mark> = [],
   holders: Set<ClientId> = Set(),
   steppers: Set<ClientId> = Set(),
+  leaps: Map<ClientId, Leap> = Map(),
   is_stop_shown: Bool = false,
   last_stop: Int = 0,
   unanswered: List<Asked> = [],
@@ -185,9 +192,16 @@ fn Session.take_due_notices(edit self) -> List<(ClientId, Notice)> {
 }
 
 fn Session.deliver_order(edit self, client: ClientId, order: Order) {
-  if order is :resume | :step {
+  if order is :resume | :step | :jump(_) {
     expect @holders.is_empty()
-    expect (order is :step) == not @steppers.is_empty()
+    if @leaps.values().max_by(leap => leap.turn) is some(latest) {
+      expect order == :jump(At { at: latest.to })
+      if @steppers.size > 1 { @rival_jumps += 1 }
+    } else {
+      expect order == if @steppers.is_empty() { :resume } else { :step }
+    }
+
+    @leaps = Map()
     @is_stop_shown = false
   }
 
@@ -274,6 +288,7 @@ fn Session.unmark(edit self, tool: ClientId, at: Place) {
 fn Session.let_go(edit self, tool: ClientId) {
   @holders.swap_remove(tool)
   @steppers.swap_remove(tool)
+  @leaps.swap_remove(tool)
 }
 
 fn Session.tool_sets(edit self, tool: ClientId, at: Place) {
@@ -334,13 +349,16 @@ fn Session.tool_lists(edit self, tool: ClientId) {
 }
 
 // It may name the latest stop, whether or not the game is still there, or the one before or after.
-fn Session.tool_lets_go(edit self, tool: ClientId, wants_step: Bool) {
-  stop: Int? = match @rng.below(6) {
+fn Session.pick_stop(edit self) -> Int? {
+  match @rng.below(6) {
     0..=2 => none
     3 | 4 => @last_stop
     else => @last_stop - 1 + 2 * @rng.below(2)
   }
+}
 
+fn Session.tool_lets_go(edit self, tool: ClientId, wants_step: Bool) {
+  stop = @pick_stop()
   command: Command = if wants_step { :step(Release { stop }) } else { :resume(Release { stop }) }
   if wants_step and not @is_stop_shown { return @request(tool, command, :not_stopped) }
   if stop is not none and not (@is_stop_shown and stop == @last_stop) {
@@ -349,6 +367,21 @@ fn Session.tool_lets_go(edit self, tool: ClientId, wants_step: Bool) {
 
   @let_go(tool)
   if wants_step { @steppers.add(tool) }
+  @request(tool, command)
+}
+
+fn Session.tool_jumps(edit self, tool: ClientId, at: Place) {
+  stop = @pick_stop()
+  command: Command = :jump(Jump { at, stop })
+  if @game?.can_jump == false { return @request(tool, command, :unsupported) }
+  if not @is_stop_shown { return @request(tool, command, :not_stopped) }
+  if stop is not none and stop != @last_stop { return @request(tool, command, :stale_stop) }
+
+  @let_go(tool)
+  @steppers.add(tool)
+  @last_turn += 1
+  @leaps[tool] = Leap { to: at, turn: @last_turn }
+  if not @holders.is_empty() { @waiting_jumps += 1 }
   @request(tool, command)
 }
 
@@ -390,7 +423,7 @@ fn Session.tool_acts(edit self) {
 
   tool = @tools[@rng.below(@tools.size)]
   at = pick_place(edit @rng)
-  match @rng.below(22) {
+  match @rng.below(26) {
     0 => @tool_leaves(tool)
     1..=6 => @tool_sets(tool, at)
     7 => @tool_clears(tool, at)
@@ -402,6 +435,8 @@ fn Session.tool_acts(edit self) {
       @request(tool, :pause, if @game is none { :no_game } else { none })
     }
     12 | 13 => @tool_lets_go(tool, wants_step: true)
+    14..=17 => @tool_jumps(tool, at)
+    18..=21 if not @steppers.is_empty() => @tool_jumps(tool, at)  // So that moves often meet.
     else => @tool_lets_go(tool, wants_step: false)
   }
 }
@@ -503,6 +538,7 @@ fn Session.check_stop(edit self, stop: Stop) {
 
   @holders.extend(due.keys() + @steppers.keys())
   @steppers = Set()
+  @leaps = Map()
   @is_stop_shown = not @holders.is_empty()
   if @is_stop_shown { @last_stop += 1 }
 
@@ -526,6 +562,7 @@ fn Session.end_run(edit self, restarts: Bool) {
   @loader = none
   @holders = Set()
   @steppers = Set()
+  @leaps = Map()
   @is_stop_shown = false
   @scripts = Map()
   @ordered = Set()
@@ -533,8 +570,14 @@ fn Session.end_run(edit self, restarts: Bool) {
   if restarts {
     @last_client += 1
     sources = @rng.below(2) == 0
-    if sources { @loader = Loader { client: @last_client } } else { @start_run(@last_client) }
-    @join(:game(GameHello { name: "Lantern", replace: true, sources }))
+    can_jump = @rng.below(4) > 0
+    if sources {
+      @loader = Loader { client: @last_client, can_jump }
+    } else {
+      @start_run(@last_client, can_jump)
+    }
+
+    @join(:game(GameHello { name: "Lantern", replace: true, sources, jumps: can_jump }))
   } else if old_client is some(client) {
     @leave(client)
   }
@@ -551,8 +594,8 @@ fn Session.end_run(edit self, restarts: Bool) {
   if @game is some(game) { expect game.unread.last() == :resume }
 }
 
-fn Session.start_run(edit self, client: ClientId) {
-  @game = FakeGame { client, missing: pick_place(edit @rng) }
+fn Session.start_run(edit self, client: ClientId, can_jump: Bool) {
+  @game = FakeGame { client, missing: pick_place(edit @rng), can_jump }
   for edit mark in @marks { mark.hits = 0 }
 }
 
@@ -566,7 +609,7 @@ fn Session.game_loads(edit self) {
   @wire.send(loader.client, json.encode(report))
   if report is :ready {
     @scripts = loader.scripts
-    @start_run(loader.client)
+    @start_run(loader.client, loader.can_jump)
     _ = @deliver()
     expect @game?.unread.last() == :resume
   } else {
@@ -652,10 +695,12 @@ fn play(seed: u64) -> Session {
 
 test "random sessions keep to the rules" (seed: u64) { _ = play(seed) }
 
-test "the random sessions do dismiss games and holders, and reach breakpoints that have moved" {
+test "the random sessions do dismiss games and holders, reach breakpoints that have moved, and jump" {
   sessions = List.filled_by(100, seed => play(u64(seed)))
   expect sessions.sum(session => session.dismissed_games - session.garbled_games) >= 25
   expect sessions.sum(session => session.garbled_games) >= 25
   expect sessions.sum(session => session.dismissed_holders) >= 25
   expect sessions.sum(session => session.moved_hits) >= 50
+  expect sessions.sum(session => session.waiting_jumps) >= 50
+  expect sessions.sum(session => session.rival_jumps) >= 25
 }
