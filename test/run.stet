@@ -14,7 +14,7 @@ const silent_stops = 5000
 const stray_lines = 100_000
 const tool_hello = `{"type":"tool","name":"ann"}`
 const game_hello = `{"type":"game","name":"Lantern"}`
-const loading_hello = `{"type":"game","name":"Lantern","sources":true,"replace":true}`
+const loading_hello = `{"type":"game","name":"Lantern","sources":true,"replace":true,"jumps":true}`
 const breakpoint_count = tool_count * breakpoints_per_tool
 const resume = `{"type":"resume"}`
 
@@ -279,6 +279,36 @@ fn crowd_one_line(port: net.Port, edit game: Client) {
   game.skip(1, "clear")
 }
 
+// Every tool jumps, to lines that all have a breakpoint, and then holds the largest stop.
+fn jump_together(port: net.Port, edit game: Client) {
+  start_loading(port, edit game)
+  var tools = cover_lines(port, _ => `"skip":0`)
+  game.send(`{"type":"ready"}`)
+  game.skip(breakpoint_count, "set")
+  _ = game.receive(resume)
+
+  // The tool with the breakpoint at line 1 holds the game, and is the last to jump.
+  game.send(stop_at_line_1() + `{}}`)
+  for index in reverse 0..tool_count {
+    edit tool = tools[index]
+    for kind in ["game_joined", "holders", "stopped"] { tool.skip(1, kind) }
+    tool.send("\{\"id\":1,\"type\":\"jump\",{place(index + 2)}}".pad_end(max_line_size))
+    tool.skip(1, "ok")
+  }
+
+  _ = game.receive("\{\"type\":\"jump\",{place(2)}}")
+  game.send(longest(`{"type":"stopped","cause":"jump",` + place(2) + `,"variables":`, "}"))
+  for edit tool in tools {
+    for kind in ["holders", "running"] { tool.skip(1, kind) }
+    if tool.receive(`{"type":"holders"`).count("ann") != tool_count { panic("a holder is missing") }
+    if tool.receive(`{"type":"stopped"`).contains(`"hit"`) { panic("the jump was a hit") }
+  }
+
+  tools.clear()
+  game.skip(breakpoint_count, "clear")
+  _ = game.receive(resume)
+}
+
 // The shortest lines cost the most to keep.
 fn send_largest_sources(port: net.Port, edit game: Client, lines: List<Text>) {
   start_loading(port, edit game)
@@ -322,6 +352,7 @@ fn main() {
   timed("the largest bad lines", () => send_bad_lines(port, edit game))
   follow_texts(port, edit game)
   timed("every breakpoint on one line", () => crowd_one_line(port, edit game))
+  timed("every tool jumping", () => jump_together(port, edit game))
   blank_lines: List<Text> = List.filled(349_000, "")
   timed("16 MiB of blank lines", () => send_largest_sources(port, edit game, blank_lines))
   short_lines = List.filled_by(174_000, index => (index * 7919 % 46_656).to_radix(36, 3))
