@@ -22,6 +22,14 @@ pub type Holds {
   claim if @phase == :stopped { not @holders.is_empty() }
   // Nor is it left running while somebody is.
   claim if @phase == :running { @holders.is_empty() }
+  // Whoever is waiting to jump will hold the stop that follows.
+  claim every jump in @jumps { @steppers.has(jump.tool) }
+
+// The jumps that stand once this tool's wish has replaced its last.
+pub spec fn Holds.jumps_with(self, tool: ClientId, wish: Wish) -> [WaitingJump] {
+  others = @jumps.filter(jump => jump.tool != tool)
+  if wish is :jump(to) { others + [WaitingJump { tool, to }] } else { others }
+}
 
 pub fn Holds.new() -> Holds { Holds {} }
 
@@ -34,6 +42,7 @@ pub fn Holds.hold(edit self, tool: ClientId) -> Move? {
     @steppers.has(other) == (other != tool and (old @steppers).has(other))
   }
 
+  claim @jumps == (old self).jumps_with(tool, :resume)
   claim if old @phase == :running {
     result == :pause and @phase == :pausing
   } else {
@@ -58,9 +67,17 @@ pub fn Holds.let_go(edit self, tool: ClientId, wish: Wish) -> Move? {
     == (old @phase == :stopped and @holders.is_empty())
   claim result != :pause
   claim if result is none {
-    @phase == old @phase
+    @phase == old @phase and @jumps == (old self).jumps_with(tool, wish)
   } else {
-    @phase == :running and (result == :resume) == @steppers.is_empty()
+    @phase == :running and @jumps.is_empty() and (result == :resume) == @steppers.is_empty()
+  }
+
+  claim if result is not none {
+    if (old self).jumps_with(tool, wish).last() is some(latest) {
+      result == :jump(latest.to)
+    } else {
+      result is some(:resume | :step)
+    }
   }
 
   claim every other: ClientId {
@@ -85,7 +102,7 @@ pub fn Holds.stop(edit self, interested: [ClientId]) -> Move? {
       == (interested.has(tool) or (old @holders).has(tool) or (old @steppers).has(tool))
   }
 
-  claim @steppers.is_empty()
+  claim @steppers.is_empty() and @jumps.is_empty()
   claim if @holders.is_empty() { result == :resume } else { result is none and @phase == :stopped }
 
   @holders.extend(interested)

@@ -8,10 +8,10 @@ import ./breakpoints {
   Breakpoints, Id, counts_hits, learns_no_fit, same_at, same_but_for_hits, same_for_others,
   same_landings, same_triggers,
 }
-import ./holds { Holds, Move, Wish }
+import ./holds { Holds, Move, WaitingJump, Wish }
 import ./messages {
   At, BadLine, ClientId, Command, Done, FileName, Fit, Fitted, Flaw, GameHello, GameName, Goodbye,
-  Hello, Hit, Holders, Jump, Listing, LoadingReport, Misfit, Notice, Order, Parcel, Place, Question,
+  Hello, Hit, Holders, Listing, LoadingReport, Misfit, Notice, Order, Parcel, Place, Question,
   Refusal, Rejection, Report, Request, Script, Stop, Stopped, Tool, Unfit, Wanted,
 }
 import ./questions { Asker, Questions }
@@ -76,7 +76,9 @@ pub type Relay {
     remove_tool,
     remove_game,
   ] {
-    identical(@tools, old @tools) and identical(@game, old @game)
+    identical(@tools, old @tools)
+      and identical(@game, old @game)
+      and @loading?.game == (old @loading)?.game
   }
 
   claim every method { @questions.last_number >= old @questions.last_number }
@@ -137,6 +139,11 @@ pub fn Relay.join(edit self, client: ClientId, hello: Hello) fails Goodbye {
     }
   }
 
+  // Rule 15: a game can jump just if its own hello said so.
+  claim if hello is :game(game) and succeeds { (@game else @loading?.game)?.can_jump == game.jumps }
+
+  claim if hello is :tool(_) or fails { identical(@loading, old @loading) }
+
   match hello {
     :tool(tool) => @add_tool(client, tool.name)
     :game(game) => @add_game(client, game)
@@ -154,12 +161,16 @@ pub fn Relay.leave(edit self, client: ClientId) {
     }
   }
 
+  claim @loading is none or identical(@loading, old @loading)
+
   // Rules 1 to 3.
   claim not @holds.holders.has(client)
   claim if (old self).is_game(client) { same_triggers(@breakpoints, old @breakpoints) }
   claim if not (old self).is_game(client) { identical(@sources, old @sources) }
   claim if not (old self).is_game(client) { spares_others(old self, self, client) }
-  claim if not (old self).is_game(client) { moves_once_free(old self, self) }
+  claim if not (old self).is_game(client) {
+    moves_once_free(old self, self, (old @holds).jumps_with(client, :resume))
+  }
 
   // Rule 6: the others' questions are still waiting.
   claim if not (old self).is_game(client) {
@@ -188,7 +199,7 @@ pub fn Relay.handle_request(edit self, tool: ClientId, request: Request) {
 
   // Rules 1 to 3.
   claim spares_others(old self, self, tool)
-  claim moves_once_free(old self, self)
+  claim moves_once_free(old self, self, (old self).jumps_after(tool, request.command.value))
 
   // A tool's hold begins with its `pause`, and lasts until it lets go.
   claim @holds.holders.has(tool)
@@ -218,6 +229,13 @@ pub fn Relay.handle_request(edit self, tool: ClientId, request: Request) {
       (old @holds.steppers).has(tool)
         and not (request.command.value is :pause and @game is not none)
     }
+
+  // A jump that's refused gets the right error, and changes nothing.
+  claim if request.command.value is :jump(jump)
+      and (old self).refusal_of(:jump(jump.at), jump.stop) is some(reason) {
+    only_tells(old self, self)
+      and sends_only(old self, self, :to_tool(tool, :error(Rejection { id: request.id, reason })))
+  }
 
   // A request changes no breakpoint but the one that it names.
   claim every place: Place {
@@ -258,6 +276,8 @@ pub fn Relay.handle_request(edit self, tool: ClientId, request: Request) {
 
 // Each command checks everything that could refuse it before it changes anything.
 fn Relay.obey(edit self, tool: ClientId, id: Int, command: Command) fails Refusal {
+  proved require @is_consistent()
+
   match command {
     :ask(question) => @ask(tool, id, question)
     :set(wanted) => @set(tool, id, wanted)
@@ -266,7 +286,7 @@ fn Relay.obey(edit self, tool: ClientId, id: Int, command: Command) fails Refusa
     :pause => @pause(tool, id)
     :resume(release) => @resume(tool, id, release.stop, :resume)
     :step(release) => @resume(tool, id, release.stop, :step)
-    :jump(jump) => @jump(tool, id, jump)
+    :jump(jump) => @resume(tool, id, jump.stop, :jump(jump.at))
   }
 }
 
@@ -302,12 +322,22 @@ pub fn Relay.handle_report(edit self, report: Report) {
     every tool: ClientId { @holds.holders.has(tool) == (old self).wants(tool, stop) }
   }
 
+  // Rule 14: after a jump, no breakpoint counts a hit or holds the game.
+  claim if report is :stopped(stop) and stop.cause == :jump {
+    same_triggers(@breakpoints, old @breakpoints) and every tool in @holds.holders {
+      (old @holds.holders).has(tool) or (old @holds.steppers).has(tool)
+    }
+  }
+
   // Only reaching a breakpoint changes a count.
   claim if report is :stopped(stop) and stop.cause == :breakpoint and stop.at is some(place) {
     counts_hits(old @breakpoints, @breakpoints, place, stop.variables)
   } else {
     same_triggers(@breakpoints, old @breakpoints)
   }
+
+  // No jump outlasts the stop that it was asked at.
+  claim if report is :stopped(_) { @holds.jumps.is_empty() }
 
   // Rule 6: an answer goes to whoever asked, under their own id, and to nobody else.
   claim if report is :answer(answer) and (old @questions.waiting).get(answer.id) is some(asker) {
@@ -385,7 +415,8 @@ pub fn Relay.handle_loading_report(edit self, report: LoadingReport) {
   // Rules 11 and 12: the run starts with those sources, and a tool is told of each breakpoint that
   // lands nowhere.
   claim if report is :ready and old @loading is some(before) {
-    identical(@sources, before.sources)
+    @game == before.game
+      and identical(@sources, before.sources)
       and starts_run(old self, self, before.game.client)
       and every id: Id { @shows_status(id) }
   }
@@ -504,6 +535,8 @@ fn Relay.add_tool(edit self, tool: ClientId, name: Str) fails Goodbye {
 }
 
 fn Relay.remove_tool(edit self, tool: ClientId) {
+  proved require @can_jump() or @holds.jumps.is_empty()
+
   @tools.retain((other, _) => other != tool)
   @questions.forget_tool(tool)
   @remove_breakpoints(tool)
@@ -733,7 +766,11 @@ fn Relay.tell_status(edit self, breakpoint: Id) {
 }
 
 fn Relay.pause(edit self, tool: ClientId, id: Int) fails Refusal {
-  claim moves_once_free(old self, self)
+  claim moves_once_free(
+    old self,
+    self,
+    if fails { old @holds.jumps } else { (old @holds).jumps_with(tool, :resume) },
+  )
 
   if @game is none { fail :no_game }
   @tell(tool, :ok(Done { id }))
@@ -743,14 +780,31 @@ fn Relay.pause(edit self, tool: ClientId, id: Int) fails Refusal {
   @make(move)
 }
 
-fn Relay.jump(edit self, tool: ClientId, id: Int, jump: Jump) fails Refusal {
-  if @game is some(game) and not game.can_jump { fail :unsupported }
-  @resume(tool, id, jump.stop, :jump(jump.at))
-}
-
 fn Relay.resume(edit self, tool: ClientId, id: Int, stop: Int?, wish: Wish) fails Refusal {
-  claim moves_once_free(old self, self)
+  proved require @is_consistent()
+  claim identical(self, Relay { ..old self, holds: @holds, stop: @stop, letters: @letters })
+  claim (@stop is not none) == (@holds.phase == :stopped)
+  claim @can_jump() or @holds.jumps.is_empty()
+  claim succeeds == ((old self).refusal_of(wish, stop) is none)
+  claim if fails reason {
+    (old self).refusal_of(wish, stop) == reason and identical(self, old self)
+  }
 
+  claim if succeeds {
+    every other: ClientId {
+      @holds.holders.has(other) == (other != tool and (old @holds.holders).has(other))
+        and @holds.steppers.has(other)
+          == if other == tool { wish != :resume } else { (old @holds.steppers).has(other) }
+    }
+  }
+
+  claim moves_once_free(
+    old self,
+    self,
+    if fails { old @holds.jumps } else { (old @holds).jumps_with(tool, wish) },
+  )
+
+  if wish is :jump(_) and @game is some(game) and not game.can_jump { fail :unsupported }
   if wish != :resume and @stop is none { fail :not_stopped }
   if stop is some(number) and @stop?.stop != number { fail :stale_stop }
   @tell(tool, :ok(Done { id }))
@@ -758,7 +812,8 @@ fn Relay.resume(edit self, tool: ClientId, id: Int, stop: Int?, wish: Wish) fail
 }
 
 fn Relay.let_go(edit self, tool: ClientId, wish: Wish) {
-  claim moves_once_free(old self, self)
+  proved require @can_jump() or (@holds.jumps.is_empty() and wish is not :jump(_))
+  claim moves_once_free(old self, self, (old @holds).jumps_with(tool, wish))
 
   holder_count = @holds.holders.size
   move = @holds.let_go(tool, wish)
@@ -803,6 +858,7 @@ fn Relay.announce_stop(edit self, stopped: Stopped, hits: Map<ClientId, Hit>) {
 
 fn Relay.make(edit self, move: Move?) {
   proved require if move is some(:resume | :step | :jump(_)) { @holds.holders.is_empty() }
+  proved require if move is some(:jump(_)) { @can_jump() }
   claim identical(self, Relay { ..old self, letters: @letters, stop: @stop })
   claim if move == :pause and old @stop is none and @game is some(game) {
     @letters.last() == :to_game(game.client, :pause)
@@ -812,6 +868,7 @@ fn Relay.make(edit self, move: Move?) {
   claim match move {
     some(:resume) if @game is not none => sends_move(old self, self, :resume)
     some(:step) if @game is not none => sends_move(old self, self, :step)
+    some(:jump(at)) if @game is not none => sends_move(old self, self, :jump(At { at }))
     else => identical(@moves(), (old self).moves())
   }
 
@@ -843,6 +900,9 @@ fn Relay.holders_notice(self) -> Notice {
 fn Relay.order(edit self, take order: Order) {
   // The game doesn't move while anyone is holding it.
   proved require if order is :resume | :step | :jump(_) { @holds.holders.is_empty() }
+
+  // A game that hasn't said that it can jump is never sent a `jump`.
+  proved require if order is :jump(_) { @can_jump() }
 
   // The game doesn't lose a breakpoint that any tool still has.
   proved require if order is :clear(unwanted) {

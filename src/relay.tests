@@ -7,7 +7,7 @@ import ./bad_lines
 import ./fake_game {
   FakeGame, Scene, npc_names, pick_place, pick_scene, pick_script, pick_text, raw,
 }
-import ./messages { Head, Interval, LineText, Release, ToolHello }
+import ./messages { Head, Interval, Jump, LineText, Release, ToolHello }
 import ./wire { Wire }
 
 // One of the model's breakpoints. Its condition is met if all the clauses of any alternative are.

@@ -3,13 +3,16 @@ part of relay
 
 // This holds between events, though not in the middle of one. Only a tool that's connected can hold
 // the game, and a stop is on show just while the game is stopped. Each breakpoint lands where the
-// game's sources say, and those leave with the game.
+// game's sources say, and those leave with the game. A jump only waits for a game that can make it.
 pub spec fn Relay.is_consistent(self) -> Bool {
   (@stop is not none) == (@holds.phase == :stopped)
     and @breakpoints.follows(@sources, none)
     and (@game is not none or @sources.is_empty())
+    and (@can_jump() or @holds.jumps.is_empty())
     and every client: ClientId { @tools.has(client) or @has_no_stake(client) }
 }
+
+spec fn Relay.can_jump(self) -> Bool { @game is some(game) and game.can_jump }
 
 // Whether a client has nothing here that could hold the game, now or at a later stop.
 spec fn Relay.has_no_stake(self, client: ClientId) -> Bool {
@@ -32,10 +35,34 @@ spec fn Relay.is_release(self, command: Command) -> Bool {
   match command {
     :resume(release) => release.stop is none or release.stop == @stop?.stop
     :step(release) => @stop is some(stop) and (release.stop is none or release.stop == stop.stop)
-    :jump(jump) => @game?.can_jump == true
-      and @stop is some(stop)
-      and (jump.stop is none or jump.stop == stop.stop)
+    :jump(jump) =>
+      @can_jump() and @stop is some(stop) and (jump.stop is none or jump.stop == stop.stop)
     :ask(_) | :set(_) | :clear(_) | :list | :pause => false
+  }
+}
+
+// The jumps that stand after this command. Whatever else a tool does to its hold takes back its
+// jump.
+spec fn Relay.jumps_after(self, tool: ClientId, command: Command) -> [WaitingJump] {
+  if @is_release(command) {
+    @holds.jumps_with(tool, if command is :jump(jump) { :jump(jump.at) } else { :resume })
+  } else if command is :pause and @game is not none {
+    @holds.jumps_with(tool, :resume)
+  } else {
+    @holds.jumps
+  }
+}
+
+// Why PROTOCOL.md has a `resume`, a `step` or a `jump` refused, if it does.
+spec fn Relay.refusal_of(self, wish: Wish, stop: Int?) -> Refusal? {
+  if wish is :jump(_) and @game is not none and not @can_jump() {
+    :unsupported
+  } else if wish != :resume and @holds.phase != :stopped {
+    :not_stopped
+  } else if stop is not none and stop != @stop?.stop {
+    :stale_stop
+  } else {
+    none
   }
 }
 
@@ -86,12 +113,20 @@ spec fn sends_move(before: Relay, after: Relay, order: Order) -> Bool {
 }
 
 // Whether a stopped game was sent on if its last holder has gone, and otherwise left as it was.
-spec fn moves_once_free(before: Relay, after: Relay) -> Bool {
+// `jumps` are those that stand. The game gets the latest, or else they all keep waiting.
+spec fn moves_once_free(before: Relay, after: Relay, jumps: [WaitingJump]) -> Bool {
   was_stopped = before.holds.phase == :stopped
   if was_stopped and after.holds.holders.is_empty() {
-    sends_move(before, after, if after.holds.steppers.is_empty() { :resume } else { :step })
+    after.holds.jumps.is_empty()
+      and if jumps.last() is some(latest) {
+        sends_move(before, after, :jump(At { at: latest.to }))
+      } else {
+        sends_move(before, after, if after.holds.steppers.is_empty() { :resume } else { :step })
+      }
   } else {
-    identical(after.moves(), before.moves()) and (after.holds.phase == :stopped) == was_stopped
+    identical(after.moves(), before.moves())
+      and (after.holds.phase == :stopped) == was_stopped
+      and after.holds.jumps == jumps
   }
 }
 
