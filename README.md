@@ -3,7 +3,8 @@
 A TCP relay that lets several debugging tools share a running game's single debug connection. It
 merges their breakpoints, keeps each tool's own conditions and hit counts, tracks who is holding the
 game, and sends each answer to whoever asked. When the game restarts, it reinstalls every breakpoint
-and reports the ones that no longer fit. A breakpoint can follow its text through edits.
+and reports the ones that no longer fit. A breakpoint can follow its text through edits, and a tool
+can move the game straight to a line.
 
 ## Running it
 
@@ -66,6 +67,19 @@ If the words are gone, she's told so, and the breakpoint is kept in case they co
 even if an edit has moved another copy of the words there. If it hasn't, and several others have,
 the breakpoint lands nowhere, and is reported as `text_ambiguous`.
 
+## Jumping to a line
+To hear a line again after rewording it, move the stopped game back there. The game has to have
+`"jumps":true` in its hello. It runs nothing on the way, and Ann holds it when it arrives.
+
+    ann  > {"id":4,"type":"jump","at":{"file":"inn.ink","line":1}}
+    game < {"type":"jump","at":{"file":"inn.ink","line":1}}
+    game > {"type":"stopped","cause":"jump","at":{"file":"inn.ink","line":1}}
+    ann  < {"type":"holders","tools":[{"tool":2,"name":"ann"}]}
+    ann  < {"type":"stopped","stop":2,"cause":"jump","at":{"file":"inn.ink","line":1}}
+
+**If Bo is holding the game too, her jump waits until he lets go,** as a step does. If he jumps
+instead, the game goes to his line, and they both hold it there.
+
 ## When something goes wrong
 The relay can't carry a line of over 1 MiB, or one with `NaN`, a byte that isn't UTF-8 or too much
 nesting. If that's an answer, only its question fails. If it's a stop, it counts as one with no
@@ -95,16 +109,18 @@ from there to the socket is only tested.
    holds for what goes through `Relay.order`, as every order does.
 2. **Holds.** A hold begins with a tool's `pause` or a stop that it wants. It lasts until the tool
    lets go or leaves, or the run ends. A `pause` is sent on to a running game that hasn't been asked
-   to stop yet. The game is never sent `resume` or `step` while it's held.
+   to stop yet. The game is never sent `resume`, `step` or `jump` while it's held.
 3. **Resuming.** Every stop is either held or resumed. When a stopped game's last holder lets go or
-   leaves, the game is sent one `resume`, or one `step` if a tool is waiting for that. A tool that
-   has left has no hold, step or breakpoint left to stop the game with.
+   leaves, the game is sent one move: the latest `jump` that's waiting, with its place as it was
+   given, or else `step` if a tool is waiting for that, or else `resume`. A tool that has left has
+   no hold, step, jump or breakpoint left to stop the game with.
 4. **Silent stops.** If no tool wants a stop, the only message is the game's `resume`. Otherwise
    every tool is sent the stop.
-5. **Conditions and counts.** A stop is held by exactly the tools that were holding or stepping, and
-   those with a breakpoint that lands there, and is due or has a condition that can't be evaluated.
-   Reaching a place adds one to the count of each breakpoint that lands there whose own condition is
-   met, and no report changes any other count. Parsing and evaluating a condition are only tested.
+5. **Conditions and counts.** A stop is held by exactly the tools that were holding, stepping or
+   jumping, and those with a breakpoint that lands there, and is due or has a condition that can't
+   be evaluated. Reaching a place adds one to the count of each breakpoint that lands there whose
+   own condition is met, and no report changes any other count. Parsing and evaluating a condition
+   are only tested.
 6. **Answers.** If there's a game and the tool has room, its question goes to the game under a
    number that was never used before. The answer with that number is addressed to that tool alone,
    once, with its own id and the game's body. Nothing else sends an answer. A question waits until
@@ -131,6 +147,12 @@ from there to the socket is only tested.
     file. No source changes any options, count or hold. After one, the game is sent each new place,
     and each tool any new state, reason or `now` that isn't `pending`. Working those out from where
     the breakpoint lands is only tested.
+14. **A jump is no hit.** A stop whose cause is `jump` changes no count, and no breakpoint holds it.
+    That the tools are shown no `hit` is only tested.
+15. **Who can jump.** Only a game whose own hello had `"jumps":true` is sent a `jump` through
+    `Relay.order`. A jump is accepted just if such a game is stopped, and at the stop that it names,
+    if it names one. Any other gets `unsupported`, `not_stopped` or `stale_stop`, in that order, and
+    changes nothing.
 
 The rules dismiss nobody but a game that's replaced. The hub also dismisses a client that falls too
 far behind, a game whose bad line may have been a stop, and a loading game that sends a wrong line,
@@ -143,12 +165,13 @@ that or any other check panics, the event changes nothing, and only its sender i
 ## What's only tested
 Everything else. That's what goes in the hub's outboxes and whom it dismisses, a new game's wait for
 the old one to leave, conditions, the `clear` for an unwanted breakpoint, the order of `set` and
-`clear`, the orders that wait for a slow game, replies other than answers, the other notices and the
-`hit` in a stop, tokens, the other limits (including whether a tool has room), JSON and sockets.
+`clear`, the orders that wait for a slow game, replies other than answers and a jump's refusal, the
+other notices and the `hit` in a stop, tokens, the other limits (including whether a tool has room),
+JSON and sockets.
 
 - Random sessions, with a game whose messages lag and are sometimes bad, and which reloads its
-  scripts, are compared with a model of the rules. They also go through the hub as lines of JSON,
-  where clients stall and are dismissed in the middle of events.
+  scripts and jumps, are compared with a model of the rules. They also go through the hub as lines
+  of JSON, where clients stall and are dismissed in the middle of events.
 - Simulated connections check the exact lines, races and slow clients, and that nothing that's sent
   depends on the token.
 - Generated JSON has to get through unchanged as a question, an answer or a stop's variables.
