@@ -1,10 +1,11 @@
 # Notes
 
 ## Open questions about the spec
-- **What if a tool jumps while another is holding the game?** The ticket has the game get the `jump`,
-  but that would move it against rule 2. Decided: the tool gets `ok` and lets go, and its jump waits
-  for the other holders, as a step does. Its `pause`, `resume`, `step`, next `jump` or leaving takes
-  it back. Its place is still passed on as it was given, even if the script is reloaded meanwhile.
+- **What if a tool jumps while another is holding the game?** The ticket has the game get the
+  `jump`, but that would move it against rule 2. Decided: the tool gets `ok` and lets go, and its
+  jump waits for the other holders, as a step does. Its `pause`, `resume`, `step`, next `jump` or
+  leaving takes it back, and so does a second stop from the game. Its place is still passed on as it
+  was given, even if the script is reloaded meanwhile.
 - **What if several tools are waiting to step or jump?** The game can only make one move. Decided:
   it gets the latest jump that hasn't been taken back, and no step. The other moves are dropped, and
   all of those tools hold the new stop, so they see where it went.
