@@ -97,81 +97,88 @@ There are no heartbeats. A holder whose machine vanishes keeps the game stopped 
 or the game is restarted.
 
 ## What's proved
-These are proved of the relay's rules (src/relay.stet and the modules that it uses), for any event
-that's handled without a panic. The numbers are those of the rules in NOTES.md. Each proof starts at
-a message that has been parsed, and ends when the relay has addressed what it sends. Getting that
-from there to the socket is only tested.
+The proofs cover what the relay decides (src/relay.stet and the modules that it uses): from a
+message that has been parsed, to the messages that it chooses to send, unless it panics on the way.
+Reading and delivering messages are only tested. The numbers are those of the rules in NOTES.md.
 
-1. **Breakpoints.** A tool's breakpoint and its options are changed by nothing but that tool's `set`
-   or `clear` of that place, and its leaving: not by another tool, a report, the game's leaving, or
-   anyone's joining. A well-formed one is accepted if the tool has room, and the first to land at a
-   place is sent to the game. The game is never told to clear a place where any still lands. That
-   holds for what goes through `Relay.order`, as every order does.
+1. **Breakpoints.** A tool's breakpoint and its options change only when that tool sets it, clears
+   it or leaves. A well-formed one is accepted if the tool has room and the game isn't far behind in
+   reading. The game is sent the place where it lands, unless the relay has that down as sent
+   already. The game is never told to clear a place where a breakpoint still lands.
 2. **Holds.** A hold begins with a tool's `pause` or a stop that it wants. It lasts until the tool
-   lets go or leaves, or the run ends. A `pause` is sent on to a running game that hasn't been asked
-   to stop yet. The game is never sent `resume`, `step` or `jump` while it's held.
+   lets go or leaves, or the game leaves. The game is never sent `resume`, `step` or `jump` while
+   it's held. A `pause` is sent on to a running game, unless the relay has one down as on its way.
 3. **Resuming.** Every stop is either held or resumed. When a stopped game's last holder lets go or
    leaves, the game is sent one move: the latest `jump` that's waiting, with its place as it was
    given, or else `step` if a tool is waiting for that, or else `resume`. A tool that has left has
    no hold, step, jump or breakpoint left to stop the game with.
 4. **Silent stops.** If no tool wants a stop, the only message is the game's `resume`. Otherwise
    every tool is sent the stop.
-5. **Conditions and counts.** A stop is held by exactly the tools that were holding, stepping or
-   jumping, and those with a breakpoint that lands there, and is due or has a condition that can't
-   be evaluated. Reaching a place adds one to the count of each breakpoint that lands there whose
-   own condition is met, and no report changes any other count. Parsing and evaluating a condition
-   are only tested.
-6. **Answers.** If there's a game and the tool has room, its question goes to the game under a
-   number that was never used before. The answer with that number is addressed to that tool alone,
-   once, with its own id and the game's body. Nothing else sends an answer. A question waits until
-   then, until a bad answer fails it, or until its tool or the game leaves.
+5. **Conditions and counts.** A stop is held by just the tools that were holding, stepping or
+   jumping, and those whose breakpoints stop the game there. A breakpoint does that if its own
+   condition, `skip` and `interval` say so, or its condition can't be evaluated. Its count goes up
+   by one when the game reaches it and its condition is met, and by nothing else that the game
+   reports. Parsing and evaluating a condition are only tested.
+6. **Answers.** If the tool has room, and there's a game that isn't far behind in reading, its
+   question goes to the game under a new number. The answer with that number goes to that tool
+   alone, once, with its own id and the game's body. Nothing else sends an answer. A question waits
+   until it gets an answer, good or bad, or its tool or the game leaves.
 7. **Restarts.** A game that joins is sent a `set` for every place where a breakpoint lands, and
-   then its one `resume`, and the counts are back at zero. The first time that this run says a place
-   doesn't fit, the tool of each breakpoint that lands there is told.
-8. **Bad answers.** A bad line with an answer's head ends that question, and changes nothing else.
-   The game is addressed its error, whoever is waiting is addressed `bad_answer` with its own id,
-   and there's no other message.
-9. **Bad stops.** One with a stop's head is counted, and then held and shown or silently resumed, as
-   in 4 and 5, after the game's error. One with no readable head has the rules ask for the game's
-   dismissal, unless it's at a stop that's held. There, its only effect is the game's error.
-10. **Bad lines and holds.** No report or bad line has the rules take a hold from a stopped game,
-    move it or ask for its dismissal. In 8 to 10, finding and reading the head are only tested.
-11. **Texts.** Between events, every breakpoint lands where PROTOCOL.md's three rules put it, by the
-    source that the relay has for its file. So one with a text holds the game only at a line with
-    that text. A source either replaces its file's, or gets an error and leaves the file with none.
-    A tool is told if its breakpoint lands nowhere, whether at its `set`, at a source or at `ready`.
-    Whether there's room for a source is only tested.
-12. **Loading.** A loading game's source is put aside, and nobody is sent anything but its error. At
-    `ready`, the game joins as in 7, with the breakpoints landed by those sources.
+   then one `resume`, and the counts are back at zero. The first time that this game says a place
+   doesn't fit, every tool with a breakpoint that lands there is told.
+8. **Bad answers.** A bad answer with a readable head ends its own question, and changes nothing
+   else. The game gets an error, whoever asked gets `bad_answer` with their own id, and nobody else
+   hears of it.
+9. **Bad stops.** A bad stop with a readable head gets an error, and is then treated like any stop,
+   as in 4 and 5. A bad line with no readable head is skipped with an error at a stop that's held.
+   At any other time, the relay decides to disconnect the game.
+10. **Bad lines and holds.** Whatever a held, stopped game sends, the relay doesn't decide to end a
+    hold, move the game or disconnect it. In 8 to 10, finding and reading the head are only tested.
+11. **Texts.** Every breakpoint lands where PROTOCOL.md's three rules put it. So while the relay has
+    a file's source, a breakpoint with a text holds the game only at a line that has that text in
+    that source. A new source either replaces the file's last, or gets `too_many` and leaves the
+    file with none. A tool is told when its breakpoint comes to land nowhere. A source that's a bad
+    line, such as one over 1 MiB, changes nothing, so the relay's copy can be out of date.
+12. **Loading.** While a game is loading, the tools hear nothing of its sources, and it's sent
+    nothing but an error for one with no room. At `ready` it joins as in 7, with the breakpoints
+    where those sources put them.
 13. **Moves.** Nothing that another tool does moves a breakpoint, and nor does a source for another
-    file. No source changes any options, count or hold. After one, the game is sent each new place,
-    and each tool any new state, reason or `now` that isn't `pending`. Working those out from where
-    the breakpoint lands is only tested.
+    file. No source changes any options, count or hold. After a source, the game is sent each new
+    place as in 1. A tool is told if its breakpoint's state, reason or `now` has changed, unless
+    it's then `pending`. That those three values are right is only tested.
 14. **A jump is no hit.** A stop whose cause is `jump` changes no count, and no breakpoint holds it.
     That the tools are shown no `hit` is only tested.
-15. **Who can jump.** Only a game whose own hello had `"jumps":true` is sent a `jump` through
-    `Relay.order`. A jump is accepted just if such a game is stopped, and at the stop that it names,
-    if it names one. Any other gets `unsupported`, `not_stopped` or `stale_stop`, in that order, and
-    changes nothing.
+15. **Who can jump.** Only a game whose own hello had `"jumps":true` is sent a `jump`. A jump is
+    accepted just if such a game is stopped, and at the stop that it names, if it names one. Any
+    other gets `unsupported`, `not_stopped` or `stale_stop`, in that order, and changes nothing.
 
-The rules dismiss nobody but a game that's replaced. The hub also dismisses a client that falls too
-far behind, a game whose bad line may have been a stop, and a loading game that sends a wrong line,
-and the rules above count that as leaving. It's proved to keep at most 32 outboxes.
+It's also proved that the relay keeps output for at most 32 clients.
+
+Several of these rules share the same gaps:
+- **What the relay has down about the game.** It's only tested that it forgets a place that it has
+  cleared, a `pause` once the game has gone on, and a step once the game has left. So it isn't
+  proved that every new breakpoint or `pause` reaches the game.
+- **Limits.** Whether a tool or a source has room, and whether the game is far behind, are only
+  tested.
+- **Being disconnected counts as leaving.** The proved code only decides that for a game that's
+  replaced, or as in 9. The other causes aren't proved, such as a client that falls too far
+  behind, a loading game's wrong line, and conditions that take too long.
+- **Orders.** What 1, 2 and 15 say the game is never sent is proved of `Relay.order`. Every such
+  order goes through that function today, but that isn't proved.
 
 ## What's checked as it runs
 Each request is checked to come from a tool that's still connected, which the proofs rely on. If
 that or any other check panics, the event changes nothing, and only its sender is disconnected.
 
 ## What's only tested
-Everything else. That's what goes in the hub's outboxes and whom it dismisses, a new game's wait for
-the old one to leave, conditions, the `clear` for an unwanted breakpoint, the order of `set` and
-`clear`, the orders that wait for a slow game, replies other than answers and a jump's refusal, the
-other notices and the `hit` in a stop, tokens, the other limits (including whether a tool has room),
-JSON and sockets.
+Everything else. Besides the gaps above, that's a new game's wait for the old one to leave, the
+`clear` for an unwanted breakpoint, the order of `set` and `clear`, the orders that wait for a slow
+game, the replies and notices that aren't named above, the `hit` in a stop, tokens, the other
+limits, JSON and sockets.
 
 - Random sessions, with a game whose messages lag and are sometimes bad, and which reloads its
-  scripts and jumps, are compared with a model of the rules. They also go through the hub as lines
-  of JSON, where clients stall and are dismissed in the middle of events.
+  scripts and jumps, are compared with a model of the rules. They also run as lines of JSON, with
+  clients that stall and are disconnected in the middle of events.
 - Simulated connections check the exact lines, races and slow clients, and that nothing that's sent
   depends on the token.
 - Generated JSON has to get through unchanged as a question, an answer or a stop's variables.
