@@ -1,14 +1,7 @@
 # Notes
 
 ## Open questions about the spec
-- **What if a tool jumps while another is holding the game?** The ticket has the game get the
-  `jump`, but that would move it against rule 2. Decided: the tool gets `ok` and lets go, and its
-  jump waits for the other holders, as a step does. Its `pause`, `resume`, `step`, next `jump` or
-  leaving takes it back, and so does a second stop from the game. Its place is still passed on as it
-  was given, even if the script is reloaded meanwhile.
-- **What if several tools are waiting to step or jump?** The game can only make one move. Decided:
-  it gets the latest jump that hasn't been taken back, and no step. The other moves are dropped, and
-  all of those tools hold the new stop, so they see where it went.
+None.
 
 ## Rules that must always hold
 1. Nobody else can remove or change my breakpoint, even if theirs is at the same place.
@@ -65,6 +58,12 @@
   loading game is at `ready`.
 - A pause or a step that ends on a line with a breakpoint is a hit only if the game gives
   `breakpoint` as its cause.
+- A tool that jumps while another is holding the game gets `ok` and lets go, and its jump waits for
+  the other holders, as a step does. Its `pause`, `resume`, `step`, next `jump` or leaving takes it
+  back, and so does a second stop from the game. It keeps its line number, even if the script is
+  reloaded meanwhile.
+- Of several waiting moves, the game gets only the latest jump that hasn't been taken back, and no
+  step. All of those tools hold the new stop, so they see where it went.
 - A jump's place is a line of the script as that is now. It doesn't follow a text, and isn't checked
   against the source.
 - A tool may jump a stopped game that it isn't holding, as it may step one.
