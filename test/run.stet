@@ -1,48 +1,16 @@
 // Runs the built relay on real sockets, at the largest sizes that PROTOCOL.md allows, and logs how
-// long each part takes. The program's path is in PROGRAM, and a free port in PORT.
-import exec
+// long each part takes.
 import json
 import net
-import settings
-import server/listener
+import ./harness { Client, connect, game_hello, max_line_size, resume, source, timed, tool_hello }
 
 const tool_count = 16
 const breakpoints_per_tool = 1000
 const questions_per_tool = 32
-const max_line_size = 1 << 20
 const silent_stops = 5000
 const stray_lines = 100_000
-const tool_hello = `{"type":"tool","name":"ann"}`
-const game_hello = `{"type":"game","name":"Lantern"}`
 const loading_hello = `{"type":"game","name":"Lantern","sources":true,"replace":true,"jumps":true}`
 const breakpoint_count = tool_count * breakpoints_per_tool
-const resume = `{"type":"resume"}`
-
-type Client { _socket: net.Conn, connection: listener.Connection }
-
-fn connect(port: net.Port, hello: Str) -> Client {
-  socket = net.connect("127.0.0.1", port)
-  connection = listener.wrap_outgoing(socket.id(), 60s)
-  var client = Client { _socket: socket, connection }
-  client.send(hello)
-  client
-}
-
-fn Client.send(edit self, line: Str) {
-  @connection.send("{line}\n")
-  @connection.flush()
-}
-
-// Reads a line, which has to begin with `start`.
-fn Client.receive(edit self, start: Str) -> Text {
-  line = @connection.read_line(16 * max_line_size).utf8_lossy()
-  if not line.starts_with(start) { panic("wanted {start}, but got {line.first_bytes(200)}") }
-  line
-}
-
-fn Client.skip(edit self, count: Int, kind: Str) {
-  for _ in 0..count { _ = @receive("\{\"type\":\"{kind}\"") }
-}
 
 const long_file: Text = "f".repeat(512)
 
@@ -51,12 +19,6 @@ fn place(line: Int) -> Text { "\"at\":\{\"file\":\"{long_file}\",\"line\":{line}
 // Makes a line of the largest size, by putting a long string between `start` and `end`.
 fn longest(start: Str, end: Str) -> Text {
   "{start}\"{"x".repeat(max_line_size - start.size - end.size - 2)}\"{end}"
-}
-
-fn timed<E>(part: Str, run: fn() fails E) {
-  start = Clock.monotonic()
-  run()
-  Log.line("{part}: {Clock.monotonic() - start}")
 }
 
 // Every tool has a breakpoint at line 1, and its others are at places of their own.
@@ -185,10 +147,6 @@ fn send_bad_lines(port: net.Port, edit game: Client) {
   tool.send(`{"id":2,"type":"resume"}`)
   tool.skip(1, "ok")
   _ = game.receive(resume)
-}
-
-fn source(file: Str, lines: List<Text>) -> Text {
-  "\{\"type\":\"source\",\"file\":\"{file}\",\"lines\":{json.encode(lines)}}"
 }
 
 // Line N has the text `line N - shift`.
@@ -329,15 +287,10 @@ fn restart_at_once(port: net.Port, take old_game: Client) -> Client {
 }
 
 fn main() {
-  program = Env.get("PROGRAM") else panic("PROGRAM isn't set")
-  port = settings.port("PORT") else panic("PORT isn't set")
-  command = exec.any_program(program, ["--listen", "127.0.0.1:{port}"])
+  port = harness.relay_port()
 
   // The breakpoints come to 25 MB of text, and what's kept has to be in proportion.
-  memory = exec.EnvVar { name: "STET_MEMORY", value: "400M" }
-  start = exec.Start { output: :pipe, error: :inherit, settings: [memory] }
-  :started(relay) = exec.start(command, start) else panic("the relay didn't start")
-  if Exec.stream(relay, :output)?.next() is none { panic("the relay didn't start") }
+  relay = harness.start_relay(memory: "400M")
 
   var tools = List<Client>()
   for _ in 0..tool_count { tools.push(connect(port, tool_hello)) }
@@ -359,6 +312,6 @@ fn main() {
   timed("16 MiB of short lines", () => send_largest_sources(port, edit game, short_lines))
   game = restart_at_once(port, game)
 
-  if exec.stop(relay, :term, 10s) is not :exited(0) { panic("the relay didn't stop cleanly") }
+  harness.stop_relay(relay)
   _ = game.receive(`{"type":"goodbye","reason":"shutting_down"}`)
 }
