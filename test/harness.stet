@@ -66,3 +66,31 @@ pub fn timed<E>(part: Str, run: fn() fails E) {
   run()
   Log.line("{part}: {Clock.monotonic() - start}")
 }
+
+// Reads up to the next line of this kind, and returns it.
+pub fn Client.skip_to(edit self, kind: Str) -> Text {
+  loop {
+    line = @receive("")
+    if line.starts_with("\{\"type\":\"{kind}\"") { return line }
+  }
+}
+
+pub fn join_tool() -> Client {
+  var tool = connect(relay_port(), tool_hello)
+  tool.skip(1, "welcome")
+  tool
+}
+
+// The game has to be let in, though it doesn't ask to replace another.
+pub fn join_game() -> Client {
+  var game = connect(relay_port(), game_hello)
+  _ = game.skip_to("resume")
+  game
+}
+
+pub fn hold(edit tool: Client, edit game: Client) {
+  tool.send(`{"id":1,"type":"pause"}`)
+  game.skip(1, "pause")
+  game.send(`{"type":"stopped","cause":"pause"}`)
+  _ = tool.skip_to("stopped")
+}
