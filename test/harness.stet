@@ -31,20 +31,24 @@ pub fn stop_relay(relay: exec.Child) {
   if exec.stop(relay, :term, 10s) is not :exited(0) { panic("the relay didn't stop cleanly") }
 }
 
-pub type Client { _socket: net.Conn, connection: listener.Connection }
+pub type Client { socket: net.Conn, connection: listener.Connection }
 
 pub fn connect(port: net.Port, hello: Str) -> Client {
   socket = net.connect("127.0.0.1", port)
   connection = listener.wrap_outgoing(socket.id(), 60s)
-  var client = Client { _socket: socket, connection }
+  var client = Client { socket, connection }
   client.send(hello)
   client
 }
 
-pub fn Client.send(edit self, line: Str) {
-  @connection.send("{line}\n")
+pub fn Client.send(edit self, line: Str) { @write("{line}\n") }
+
+pub fn Client.write(edit self, text: Str) {
+  @connection.send(text)
   @connection.flush()
 }
+
+pub fn Client.stop_sending(self) { Net.shutdown(@socket) }
 
 // Reads a line, which has to begin with `start`.
 pub fn Client.receive(edit self, start: Str) -> Text {
