@@ -1,7 +1,10 @@
 # Notes
 
 ## Open questions about the spec
-None.
+- **What if the tool that's furthest behind is reading, but slowly?** The ticket has that tool
+  disconnected when memory runs short, though idle tools may hold most of it, against rule 16.
+  Decided: it's disconnected. Tools are compared by the memory that their unread lines take, before
+  the new line is added, so one that keeps up isn't picked for a single long line.
 
 ## Rules that must always hold
 1. Nobody else can remove or change my breakpoint, even if theirs is at the same place.
@@ -21,6 +24,7 @@ None.
 13. Wherever other breakpoints move from or to, mine keeps its place, its options and its count.
 14. A stop whose cause is `jump` is no hit for any breakpoint.
 15. A game that hasn't said that it can jump is never sent a `jump`.
+16. A tool that doesn't read never gets another client disconnected.
 
 ## Other rules that a user would notice
 - The relay speaks only its own protocol, so an existing game or editor needs a small adapter.

@@ -249,3 +249,8 @@ any other order. A `set` that's undone meanwhile is never sent, and nor is its `
 
 A client is also disconnected if it's silent for a minute before its hello, or if its network
 buffers stay full for 30 seconds.
+
+When unread output would use up the relay's memory, the tool that's furthest behind is disconnected
+at once, without its unread lines or a goodbye. A client that has left, but is still being sent its
+last lines, counts as such a tool. Nobody is disconnected for this while all of those lines take
+20 MiB or less.

@@ -4,14 +4,17 @@ import shared_state { Queue, SharedState, Table, Tx, Visitor }
 import tasks
 import ./backlog { Backlog }
 import ./heads { read_head }
+import ./memory
 import ./messages { BadLine, ClientId, Command, Flaw, Goodbye, Hello, Order, Rejection, line_of }
 import ./relay { Relay }
 
 // This counts those that have left the relay, since each keeps its outbox until it has read it.
 const max_clients = 32
 
-const batch_size = 64 << 10
+pub const batch_size = 64 << 10
+const line_overhead = 96  // About what it takes to keep a line, besides its bytes.
 const outbox_changed = tasks.Notify.new()
+const outbox_dropped = tasks.Notify.new()
 pub const game_left = tasks.Notify.new()
 
 pub shared port Shared = SharedState<Hub>
@@ -20,7 +23,8 @@ pub type Hub {
   relay: Relay = Relay.new(),
   outboxes: Table<ClientId, Outbox> = Table(),
   last_client: ClientId = 0,
-  max_outbox_size: Size,  // A client that falls further behind is dismissed.
+  max_outbox_size: Size,                // A client that falls further behind is dismissed.
+  free_memory: Int = Size.max_items(),  // As measured before this event, less what it has posted.
 }
   claim @relay.is_consistent()
   claim @outboxes.size() <= max_clients
@@ -28,16 +32,19 @@ pub type Hub {
 // What a client has yet to be sent. Once it's closed, the client has left the relay, and its
 // connection ends after these lines.
 type Outbox {
-  lines: Queue<Text> = Queue(),
+  lines: Queue<Frozen<Text>> = Queue(),  // Otherwise a change would hold two copies of each.
   size: Size = 0,
+  sending: Size = 0,  // The size of a large batch that's still being written.
   backlog: Backlog = Backlog.new(),
   is_closed: Bool = false,
 }
 
 fn Outbox.push(edit self, take line: Text) {
   @size += line.size
-  @lines.push_back(line)
+  @lines.push_back(Frozen.of(line))
 }
+
+fn Outbox.memory(self) -> Int { @size + @lines.size() * line_overhead + @sending }
 
 fn Outbox.visit_tables(edit self, edit visitor: Visitor) {
   @lines.visit(edit visitor)
@@ -56,6 +63,19 @@ pub fn new() -> SharedState<Hub> { shared_state.new(Hub.new(), Hub.visit_tables)
 
 // Is woken when the client's outbox gets a line or is closed.
 pub fn changes_for(client: ClientId) -> tasks.Notify { outbox_changed.derive(client) }
+
+// Is woken when the client's outbox is dropped, and its connection has to end at once.
+pub fn drop_of(client: ClientId) -> tasks.Notify { outbox_dropped.derive(client) }
+
+// Call this before each event, with what `memory.free` has just returned.
+pub fn Hub.begin_event(edit self, edit tx: Tx, free: Int) {
+  @free_memory = free - @sending()
+  @make_room(edit tx)
+  @deliver(edit tx)
+}
+
+// Whether that call would find too little memory.
+pub fn Hub.would_be_short(self, free: Int) -> Bool { @is_short(free - @sending()) }
 
 pub fn Hub.join(edit self, edit tx: Tx, hello: Hello) -> ClientId fails Goodbye {
   if @outboxes.size() >= max_clients { fail Goodbye { reason: :full } }
@@ -141,16 +161,22 @@ pub fn Hub.forget(edit self, edit tx: Tx, client: ClientId) {
 
 pub fn Hub.is_closed(self, client: ClientId) -> Bool { @outboxes.get(client)?.is_closed else true }
 
+pub fn Hub.is_dropped(self, client: ClientId) -> Bool { not @outboxes.has(client) }
+
 pub fn Hub.has_game(self) -> Bool { @relay.connected_game() is not none }
 
-pub fn Hub.has_output(self, client: ClientId) -> Bool { not @outboxes.at(client).lines.is_empty() }
+pub fn Hub.has_output(self, client: ClientId) -> Bool {
+  @outboxes.get(client) is some(outbox) and not outbox.lines.is_empty()
+}
 
-// Returns the next whole lines to send.
+// Returns the next whole lines to send. If they're over `batch_size`, they count as unread until
+// `finish_sending` is called.
 pub fn Hub.take_output(edit self, client: ClientId) -> Text {
-  edit outbox = @outboxes.at_to_edit(client)
+  edit outbox = @outboxes.get_to_edit(client) else return ""
   var batch = ""
-  while batch.size < batch_size { batch.add(outbox.lines.pop_front() else break) }
+  while batch.size < batch_size { batch.add((outbox.lines.pop_front() else break).value) }
   outbox.size -= batch.size
+  outbox.sending = if batch.size > batch_size { batch.size } else { 0 }
   if outbox.lines.is_empty() and not outbox.is_closed {
     for order in outbox.backlog.take_orders() { outbox.push(line_of(order)) }
   }
@@ -158,13 +184,48 @@ pub fn Hub.take_output(edit self, client: ClientId) -> Text {
   batch
 }
 
+pub fn Hub.finish_sending(edit self, client: ClientId) {
+  if edit @outboxes.get_to_edit(client) is some(outbox) { outbox.sending = 0 }
+}
+
+// Drops the clients that are furthest behind, with their lines, until there's enough memory. That's
+// never the game, and nobody is dropped while the lines are within what's set aside for them.
+fn Hub.make_room(edit self, edit tx: Tx) {
+  while @is_short(@free_memory) and @droppable_memory() > memory.for_lines {
+    client = @droppable().max_by(each => @outboxes.at(each).memory()) else panic("there are lines")
+    @free_memory += @outboxes.at(client).memory()
+    @dismiss(edit tx, client, none)
+    @outboxes.remove(client)
+    tx.wake_all(drop_of(client))
+    tx.log_after_commit("memory is short, so client {client} is dropped for being furthest behind")
+  }
+}
+
+fn Hub.is_short(self, free: Int) -> Bool { free < memory.for_event + memory.for_lines }
+
+// The tools, and whoever has left but is still being sent their last lines.
+fn Hub.droppable(self) -> List<ClientId> {
+  @outboxes.keys_where((client, _) => @relay.connected_game() != client)
+}
+
+fn Hub.droppable_memory(self) -> Int { @droppable().sum(client => @outboxes.at(client).memory()) }
+
+// These bytes are held by the connections, so `memory.free` leaves them out.
+fn Hub.sending(self) -> Int {
+  var total = 0
+  @outboxes.each((_, outbox) => total += outbox.sending)
+  total
+}
+
 fn Hub.deliver(edit self, edit tx: Tx) {
   // Delivering may dismiss a client, and then the relay has more to say.
   loop {
     letters = @relay.take_letters()
     if letters.is_empty() { return }
-    for letter in letters {
-      match letter {
+
+    // Each letter is freed as it's posted, since each has its own copy of a stop's variables.
+    for letter in take letters {
+      match take letter {
         :to_tool(tool, notice) => @post(edit tx, tool, line_of(notice))
         :to_game(game, order) => @post_order(edit tx, game, order)
         :dismiss(client, goodbye) => @dismiss(edit tx, client, goodbye)
@@ -189,6 +250,10 @@ fn Hub.post(edit self, edit tx: Tx, client: ClientId, take line: Text) {
     return @dismiss(edit tx, client, Goodbye { reason: :too_slow })
   }
 
+  // This comes first, so that a tool that keeps up isn't taken to be behind by its new line.
+  @free_memory -= line.size + line_overhead
+  @make_room(edit tx)
+  if @is_closed(client) { return }
   @outboxes.at_to_edit(client).push(line)
   tx.wake_all(changes_for(client))
 }
@@ -196,7 +261,7 @@ fn Hub.post(edit self, edit tx: Tx, client: ClientId, take line: Text) {
 // The game's own lines mustn't get it dismissed as too slow, which would end every hold. So once
 // its outbox is half full, their errors are left out, and the orders that a source can cause wait.
 fn Hub.post_order(edit self, edit tx: Tx, game: ClientId, order: Order) {
-  outbox = @outboxes.at(game)
+  outbox = @outboxes.get(game) else return
   room = @max_outbox_size / 2 - outbox.size
   has_backlog = not outbox.backlog.is_empty()
   is_behind = room < 0 or has_backlog

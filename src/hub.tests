@@ -140,3 +140,59 @@ test "tools that leave without reading can't pile up their outboxes without end"
   hub.forget(edit tx, bo + 1)
   _ = hub.join(edit tx, :tool(ToolHello { name: "cy" }))
 }
+
+const mib = 1 << 20
+
+// Puts a line of this size in the client's outbox.
+fn Hub.fall_behind(edit self, client: ClientId, size: Int) {
+  var tx = Tx.for_test()
+  @post(edit tx, client, "x".repeat(size))
+}
+
+// Begins an event with this many bytes too few.
+fn Hub.run_short(edit self, missing: Int) {
+  var tx = Tx.for_test()
+  @begin_event(edit tx, memory.for_event + memory.for_lines + @sending() - missing)
+}
+
+test "when memory is short, just the tool that's furthest behind is dropped, and it lets go" {
+  var hub = team(max_outbox_size: 64 * mib), tx = Tx.for_test()
+  (worst, other) = each((ann, bo), (bo, ann))
+  _ = hub.send(worst, request("set", 1))
+  _ = hub.send(worst, `{"id":1,"type":"pause"}`)
+  _ = hub.send(game, `{"type":"stopped","cause":"pause"}`)
+  hub.fall_behind(worst, 22 * mib)
+  hub.fall_behind(other, 21 * mib)
+
+  // It makes no difference that its lines are being written, or that it has left.
+  if each(true, false) { _ = hub.take_output(worst) }
+  if each(true, false) { hub.close(edit tx, worst) }
+  hub.run_short(missing: 0)
+  expect not hub.is_dropped(worst)
+
+  hub.run_short(missing: 1)
+  expect hub.is_dropped(worst) and not hub.is_closed(other)
+  expect hub.take_output(game).lines()
+    == [`{"type":"clear","at":{"file":"inn.ink","line":1}}`, `{"type":"resume"}`]
+}
+
+test "a tool that keeps up isn't dropped for the size of its next line, or of its last" {
+  var hub = team(max_outbox_size: 64 * mib)
+  hub.fall_behind(ann, 22 * mib)
+  _ = hub.take_output(ann)
+  hub.finish_sending(ann)
+  hub.fall_behind(bo, 21 * mib)
+  hub.run_short(missing: 0)
+  hub.fall_behind(ann, 22 * mib)
+  expect hub.is_dropped(bo) and not hub.is_closed(ann)
+}
+
+test "however short memory is, the game stays, and so do tools with one long line each" {
+  var hub = team(max_outbox_size: 64 * mib), tx = Tx.for_test()
+  for _ in 2..relay.max_tools { _ = hub.join(edit tx, :tool(ToolHello { name: "cy" })) }
+  hub.fall_behind(game, 30 * mib)
+  hub.run_short(missing: 100 * mib)
+  for tool in ann..ann + relay.max_tools { hub.fall_behind(tool, mib + 1000) }
+  hub.run_short(missing: 100 * mib)
+  for client in game..ann + relay.max_tools { expect not hub.is_closed(client) }
+}

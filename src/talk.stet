@@ -1,12 +1,13 @@
 // Handles one connection, whether it's the game's or a tool's.
 import json
 import net
-import shared_state
+import shared_state { Tx }
 import tasks
 import server/auth_throttle
 import server/config
 import server/listener
-import ./hub { Shared }
+import ./hub { Hub, Shared }
+import ./memory
 import ./messages { ClientId, Farewell, Goodbye, Hello, max_line_size }
 
 const max_hello_size = 4096
@@ -22,12 +23,27 @@ pub const options: listener.Options = listener.Options {
 // However the connection ends, even in a panic, the client leaves the relay.
 unique type Member { client: ClientId } cleanup forget(client)
 
-fn forget(client: ClientId) {
-  shared_state.change(Shared, (state, tx) => state.forget(edit tx, client))
+fn forget(client: ClientId) { run_event((state, tx) => state.forget(edit tx, client)) }
+
+fn close(client: ClientId) { run_event((state, tx) => state.close(edit tx, client)) }
+
+// Makes a change that may post lines, which the hub has to find memory for.
+fn run_event<R: Owned, E>(event: pure fn(edit Hub, edit Tx) -> R fails E) -> R fails E {
+  var free = memory.free()
+  if shared_state.read(Shared, state => state.would_be_short(free)) {
+    // What one change removes is only freed by the next.
+    shared_state.change(Shared, (_, _) => {})
+    free = memory.free()
+  }
+
+  shared_state.change(Shared, (state, tx) => {
+    state.begin_event(edit tx, free)
+    event(edit state, edit tx)
+  })
 }
 
-fn close(client: ClientId) {
-  shared_state.change(Shared, (state, tx) => state.close(edit tx, client))
+fn is_dropped(client: ClientId) -> Bool {
+  shared_state.read(Shared, state => state.is_dropped(client))
 }
 
 fn is_closed(client: ClientId) -> Bool {
@@ -48,14 +64,24 @@ pub fn handle_connection(edit connection: listener.Connection, tokens: config.To
   // Someone may look at one stop for hours. TCP keepalive drops a client that has vanished.
   connection.idle_timeout = forever
 
-  // Reading and writing have a task each. With one, a game that's busy writing a large answer and a
-  // relay that's busy writing a large question would each wait for the other.
+  // A write that's waiting for a client that has been dropped would hold on to its lines.
+  ending = tasks.cancel_when(
+    () => serve(edit connection, member.client),
+    () => _ = hub.drop_of(client).wait_until(forever, () => is_dropped(client)),
+  )
+  if is_dropped(client) { fail listener.EndReason.aborted }
+  if ending is some(reason) { fail reason }
+}
+
+// Reading and writing have a task each. With one, a game that's busy writing a large answer and a
+// relay that's busy writing a large question would each wait for the other.
+fn serve(edit connection: listener.Connection, client: ClientId) -> listener.EndReason? {
   socket = connection.socket
   (ending, _) = tasks.all(
-    () => read_until_closed(edit connection, member.client),
+    () => read_until_closed(edit connection, client),
     () => write_until_closed(socket, client),
   )
-  if ending is some(reason) { fail reason }
+  ending
 }
 
 fn join(socket: net.Conn, line: [u8], tokens: config.Tokens?) -> ClientId fails Goodbye {
@@ -67,7 +93,7 @@ fn join(socket: net.Conn, line: [u8], tokens: config.Tokens?) -> ClientId fails 
     _ = hub.game_left.wait_until(restart_wait, () => not has_game())
   }
 
-  shared_state.change(Shared, (state, tx) => state.join(edit tx, hello))
+  run_event((state, tx) => state.join(edit tx, hello))
 }
 
 fn check_token(socket: net.Conn, hello: Hello, tokens: config.Tokens) fails Goodbye {
@@ -102,12 +128,12 @@ fn read_one_line(edit connection: listener.Connection, client: ClientId) {
     () => is_closed(client),
   ) catch :too_long {
     start = connection.buffered().first_items(max_line_size)
-    shared_state.change(Shared, (state, tx) => state.receive_too_long(edit tx, client, start))
+    run_event((state, tx) => state.receive_too_long(edit tx, client, start))
     return skip_line(edit connection, client)
   }
 
   line = arrived else return
-  shared_state.change(Shared, (state, tx) => state.receive(edit tx, client, line))
+  run_event((state, tx) => state.receive(edit tx, client, line))
 }
 
 // Unlike `Connection.skip_line`, this gives up when the hub closes the client.
@@ -124,6 +150,9 @@ fn write_until_closed(socket: net.ConnId, client: ClientId) {
   while hub.changes_for(client).wait_until(forever, () => has_work(client)) {
     batch = shared_state.change(Shared, (state, _) => state.take_output(client))
     if batch.is_empty() or Net.write(socket, batch) is not :sent { break }
+    if batch.size > hub.batch_size {
+      shared_state.change(Shared, (state, _) => state.finish_sending(client))
+    }
   }
 
   close(client)

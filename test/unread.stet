@@ -61,6 +61,14 @@ fn step_and_restart(take team: Team) {
 
 fn step_through_large_stops(take team: Team) { team.step(count: 200, size: 1_000_000) }
 
+// There's only memory for one of two idle tools. The later one stays, though it's 60 MB behind.
+fn catch_up(take team: Team) {
+  team.step(count: 20, size: 1_000_000)
+  var late = join_tool()
+  team.step(count: 60, size: 1_000_000)
+  for _ in 0..=60 { _ = late.skip_to("stopped") }
+}
+
 // Each is a way for the idle tools to fall behind.
 type Pile = small_stops | large_stops | answers | lists | replies
 
@@ -136,6 +144,7 @@ fn main() {
   timed("eight idle tools", () => with_team("400M", 8, step_and_leave))
   timed("six idle tools", () => with_team("200M", 6, step_and_restart))
   timed("four idle tools", () => with_team("256M", 4, step_through_large_stops))
+  timed("a tool that catches up", () => with_team("200M", 1, catch_up))
 
   var rng = random.new(1)
   for pile in Pile.all {

@@ -1,0 +1,16 @@
+// What the relay knows of its memory. Once three quarters of the limit is in use, the runtime ends
+// whichever connection next needs more, so the hub has to act before that.
+import runtime
+
+// What an event may need while it runs. The largest stop, with a line for each tool, takes 21 MiB.
+pub const for_event = 24 << 20
+
+// Enough for the game and every tool to have one of the longest lines on its way.
+pub const for_lines = 20 << 20
+
+// Returns how many bytes the shared state could grow by before the runtime acts.
+pub fn free() -> Int {
+  limit = runtime.read(:memory_limit) else return Size.max_items()
+  kept = runtime.read(:memory_long_lived) else panic("a runtime that has a limit measures its use")
+  limit / 4 * 3 - kept
+}
