@@ -1,7 +1,9 @@
 // These tests run the real main on a simulated network and clock, and check the exact lines that
 // cross the wire.
 import json
+import runtime
 import shlex
+import sim
 import tasks
 import server/scenarios { checkpoint, close, send_sigterm, wait, write_bytes }
 import ./bad_lines { Fault }
@@ -786,6 +788,20 @@ test "a tool that stops reading is disconnected, however far it has got with a l
     _ = receive("bo")
     wait(3m)
     expect receive("ann").last() == "closed"
+  })
+}
+
+test "a holder that closes while memory is short still lets go" {
+  sim.allow_panics(100)  // That's how a change is refused.
+  with_team(() => {
+    stop_for_bo()
+    set("bo", 2)
+    runtime.simulate_memory_shortage(true)
+    close("bo")
+    wait(1m)
+    runtime.simulate_memory_shortage(false)
+    wait(1s)
+    expect receive("game") == [about("clear", 2), resume]
   })
 }
 
