@@ -1,5 +1,6 @@
 // These tests run the real main on a simulated network and clock, and check the exact lines that
 // cross the wire.
+import arrays
 import json
 import runtime
 import shlex
@@ -803,6 +804,53 @@ test "a holder that closes while memory is short still lets go" {
     wait(1s)
     expect receive("game") == [about("clear", 2), resume]
   })
+}
+
+// A client's connection ends because it closes, or because there's no memory for its line.
+type Exit = stays | closes | is_stopped
+
+fn exit_from(client: Str, exit: Exit) {
+  line = if client == "game" { "?" } else { list }
+  match exit {
+    :stays => {}
+    :closes => close(client)
+    :is_stopped => expect send(client, line).last() == "closed"
+  }
+}
+
+// Returns what a new tool and a new game find, once Ann, Bo and the game have had these exits.
+fn found_after(exits: [Exit; 3], situation: Situation, is_short: Bool) -> List<List<Text>> {
+  var lines = List<List<Text>>()
+  with_team(() => {
+    set("ann", 2)
+    set("bo", 3)
+    bring_about(situation)
+    _ = receive("bo")
+
+    runtime.simulate_memory_shortage(is_short)
+    clients = ["ann", "bo", "game"]
+    _ = tasks.map_index(3, index => exit_from(clients[index], exits[index]))
+    wait(10s)
+    runtime.simulate_memory_shortage(false)
+    wait(1s)
+
+    if exits[2] == :stays { lines.push(receive("game").sorted()) }
+    lines.push(join_tool("cy"))
+    lines.push(send("next", `{"type":"game","name":"Next"}`))
+    wait(3s)
+    lines.push(receive("next"))
+  })
+
+  lines
+}
+
+test "however connections end, and however short memory is, their clients leave as if they'd closed" {
+  sim.allow_panics(100)
+  exits = [each(Exit.all), each(Exit.all), each(Exit.all)]
+  situation = each(Situation.all)
+  closings = arrays.map(exits, exit => if exit == :stays { exit } else { Exit.closes })
+  expect found_after(exits, situation, is_short: true)
+    == found_after(closings, situation, is_short: false)
 }
 
 fn text(words: Str) -> Text { `,"text":` + json.quote(words) }

@@ -1,15 +1,16 @@
 // Fills the built relay until it has no memory to spare, and then ends connections. Their clients
 // have to leave.
+import random
 import ./harness { Client, hold, join_game, join_tool, source, timed }
 
 const tool_count = 15
 const condition: Text = "gold < 1" + " or a<1".repeat(119)
 
 // The tools hold the game, which has been told to stop at `places`.
-type Team { game: Client, tools: List<Client> = [], places: Set<Text> = Set() }
+type Team { name_size: Int, game: Client, tools: List<Client> = [], places: Set<Text> = Set() }
 
-fn gather() -> Team {
-  var team = Team { game: join_game() }
+fn gather(name_size: Int = 8) -> Team {
+  var team = Team { name_size, game: join_game() }
   for _ in 0..tool_count { team.tools.push(join_tool()) }
   hold(edit team.tools[0], edit team.game)
   for edit tool in team.tools {
@@ -20,15 +21,19 @@ fn gather() -> Team {
   team
 }
 
+fn Team.file(self, number: Int) -> Text { "{number}".pad_end(@name_size, fill: 'f') }
+
 // Each tool sets 1,000 breakpoints in a file of its own, until one is refused or disconnected.
 fn Team.set_breakpoints(edit self) {
-  for number, edit tool in @tools {
+  for number in 0..tool_count {
+    file = @file(number)
+    edit tool = @tools[number]
     for line in 1..=1000 {
-      at = "\"at\":\{\"file\":\"{number}.ink\",\"line\":{line}}"
+      at = "\"at\":\{\"file\":\"{file}\",\"line\":{line}}"
       text = "line {line}".pad_end(1000)
       tool.send("\{\"id\":1,\"type\":\"set\",{at},\"text\":\"{text}\",\"when\":\"{condition}\"}")
       if not is_accepted(edit tool) { return }
-      @places.add(@game.receive(`{"type":"set"`).cut(',').1 else panic("it has a place"))
+      @places.add(@game.skip_to("set").cut(',').1 else panic("it has a place"))
     }
   }
 }
@@ -45,11 +50,11 @@ fn is_accepted(edit tool: Client) -> Bool {
 fn Team.end_tools(edit self) {
   @tools.clear()
   while not @places.is_empty() {
-    place = @game.receive(`{"type":"clear"`).cut(',').1 else panic("it has a place")
+    place = @game.skip_to("clear").cut(',').1 else panic("it has a place")
     if not @places.swap_remove(place) { panic("the game didn't have {place}") }
   }
 
-  @game.skip(1, "resume")
+  _ = @game.skip_to("resume")
   _ = join_tool()
 }
 
@@ -69,7 +74,7 @@ fn Team.wait_for_game(edit self) {
 // With these sources, every breakpoint lands a line further on, until the game leaves.
 fn Team.move_lines(edit self) {
   lines = List.filled_by(1001, index => "line {index}")
-  for number in 0..tool_count { @game.send(source("{number}.ink", lines)) }
+  for number in 0..tool_count { @game.send(source(@file(number), lines)) }
   @wait_for_game()
 }
 
@@ -80,6 +85,35 @@ fn restart_with_moved_breakpoints() {
   team.set_breakpoints()
   if team.places.size != tool_count * 1000 { panic("there was room for {team.places.size}") }
   team.end_game()
+  harness.stop_relay(relay)
+}
+
+// Each is something that the relay has to keep. They come in any order.
+type Load = breakpoints | moves | reasons | sources | unread_errors
+
+fn Team.add(edit self, load: Load) {
+  match load {
+    :breakpoints => @set_breakpoints()
+    :moves => @move_lines()
+    :reasons => for index, place in @places.keys() {
+      @game.send("\{\"type\":\"unfit\",\"reason\":\"{"x".repeat(1000)}\",{place}")
+      _ = @tools[index / 1000].skip_to("unfit")
+    }
+    :sources => for number in 0..16 { @game.send(source("{number}.lua", List.filled(349_000, ""))) }
+    :unread_errors => @game.write("?\n".repeat(300_000))
+  }
+
+  @wait_for_game()
+}
+
+fn leave_when_full(name_size: Int, is_game_first: Bool, edit rng: random.Rng) {
+  var loads = copy Load.all
+  rng.shuffle(edit loads)
+  Log.line("names of {name_size} bytes, and {loads}")
+  relay = harness.start_relay(memory: "128M")
+  var team = gather(name_size)
+  for load in loads { team.add(load) }
+  if is_game_first { team.end_game() } else { team.end_tools() }
   harness.stop_relay(relay)
 }
 
@@ -94,4 +128,9 @@ fn leave_with_little_memory() {
 fn main() {
   timed("32 MB", leave_with_little_memory)
   timed("15,000 breakpoints that move back", restart_with_moved_breakpoints)
+
+  var rng = random.new(1)
+  for name_size in [8, 512] {
+    for is_game_first in [false, true] { leave_when_full(name_size, is_game_first, edit rng) }
+  }
 }
