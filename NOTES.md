@@ -25,6 +25,7 @@
 14. A stop whose cause is `jump` is no hit for any breakpoint.
 15. A game that hasn't said that it can jump is never sent a `jump`.
 16. A tool that doesn't read never gets another client disconnected.
+17. A client whose connection has ended holds nothing, has no breakpoints, and keeps no game out.
 
 ## Other rules that a user would notice
 - The relay speaks only its own protocol, so an existing game or editor needs a small adapter.

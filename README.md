@@ -14,6 +14,10 @@ can move the game straight to a line.
 The game and the tools all connect to that port, and send lines of JSON.
 [PROTOCOL.md](PROTOCOL.md) describes them. The relay saves nothing.
 
+**It needs a memory limit of at least 128M,** and under a lower one it refuses to start, and exits
+with 2. The limit is `STET_MEMORY`, as in `STET_MEMORY=400M`, or else the container's or the
+machine's memory.
+
 For other machines to connect, it needs a token, which each client then puts in its first line.
 If any token in TOKENS is under 16 bytes, the relay refuses to start, on any address, and exits
 with 2. Nothing is encrypted, so use a network that you trust, or a tunnel.

@@ -153,6 +153,12 @@ pub fn Hub.close(edit self, edit tx: Tx, client: ClientId) {
   @deliver(edit tx)
 }
 
+// Frees the lines of a client whose connection has ended, since they may be what fills the memory.
+pub fn Hub.discard_output(edit self, client: ClientId) {
+  edit outbox = @outboxes.get_to_edit(client) else return
+  outbox = Outbox { is_closed: outbox.is_closed }
+}
+
 // Drops all that's left of a client whose connection has ended.
 pub fn Hub.forget(edit self, edit tx: Tx, client: ClientId) {
   @close(edit tx, client)

@@ -11,6 +11,7 @@ import tasks
 import server/config
 import server/listener
 import ./hub { Shared }
+import ./memory
 import ./talk
 
 const min_token_size = 16
@@ -43,10 +44,14 @@ fn token_sizes() -> List<Int> {
   text.split(',').map(pair => (pair.cut(':').1 else panic("each pair has a colon")).size)
 }
 
-// The exit code is 2 for a bad option, and 1 for any other failure.
+// The exit code is 2 for a bad option or setting, and 1 for any other failure.
 fn main() {
   Options { listen: address } = cli.read<Options>("relay")
   tokens = read_tokens(address)
+  if memory.is_limit_too_low() {
+    fail config.exit_error(2, "the memory limit has to be at least {memory.least_limit >> 20}M")
+  }
+
   with Shared = hub.new() {
     has_listened = listener.serve(
       address.host,

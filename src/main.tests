@@ -793,7 +793,7 @@ test "a tool that stops reading is disconnected, however far it has got with a l
 }
 
 test "a holder that closes while memory is short still lets go" {
-  sim.allow_panics(100)  // That's how a change is refused.
+  sim.allow_panics(1000)  // That's how a change is refused.
   with_team(() => {
     stop_for_bo()
     set("bo", 2)
@@ -806,15 +806,32 @@ test "a holder that closes while memory is short still lets go" {
   })
 }
 
+test "a client that can't leave yet doesn't hold up a shutdown" {
+  sim.allow_panics(1000)
+  with_team(() => {
+    stop_for_bo()
+    runtime.simulate_memory_shortage(true)
+    close("bo")
+    wait(10s)
+    since = checkpoint()
+    send_sigterm()
+    expect since.exit_codes() == [0]
+    expect checkpoint().at - since.at < 1000
+  })
+}
+
 // A client's connection ends because it closes, or because there's no memory for its line.
 type Exit = stays | closes | is_stopped
 
-fn exit_from(client: Str, exit: Exit) {
-  line = if client == "game" { "?" } else { list }
+// Returns what the client reads meanwhile.
+fn exit_from(client: Str, exit: Exit) -> List<Text> {
   match exit {
-    :stays => {}
-    :closes => close(client)
-    :is_stopped => expect send(client, line).last() == "closed"
+    :stays => []
+    :closes => {
+      close(client)
+      []
+    }
+    :is_stopped => send(client, if client == "game" { "?" } else { list })
   }
 }
 
@@ -829,10 +846,16 @@ fn found_after(exits: [Exit; 3], situation: Situation, is_short: Bool) -> List<L
 
     runtime.simulate_memory_shortage(is_short)
     clients = ["ann", "bo", "game"]
-    _ = tasks.map_index(3, index => exit_from(clients[index], exits[index]))
+    early = tasks.map_index(3, index => exit_from(clients[index], exits[index]))
     wait(10s)
     runtime.simulate_memory_shortage(false)
     wait(1s)
+
+    for index, client in clients {
+      if exits[index] == :is_stopped {
+        expect early[index].has("closed") or receive(client).has("closed")
+      }
+    }
 
     if exits[2] == :stays { lines.push(receive("game").sorted()) }
     lines.push(join_tool("cy"))
@@ -845,7 +868,7 @@ fn found_after(exits: [Exit; 3], situation: Situation, is_short: Bool) -> List<L
 }
 
 test "however connections end, and however short memory is, their clients leave as if they'd closed" {
-  sim.allow_panics(100)
+  sim.allow_panics(1000)
   exits = [each(Exit.all), each(Exit.all), each(Exit.all)]
   situation = each(Situation.all)
   closings = arrays.map(exits, exit => if exit == :stays { exit } else { Exit.closes })

@@ -15,6 +15,8 @@ const max_hello_size = 4096
 // How long a new game waits for the one that's connected to leave.
 const restart_wait = 2s
 
+const retry_wait = 500ms
+
 pub const options: listener.Options = listener.Options {
   shutdown_timeout: 4s,
   files_per_connection: 0,
@@ -23,7 +25,24 @@ pub const options: listener.Options = listener.Options {
 // However the connection ends, even in a panic, the client leaves the relay.
 unique type Member { client: ClientId } cleanup forget(client)
 
-fn forget(client: ClientId) { run_event((state, tx) => state.forget(edit tx, client)) }
+// Leaving takes memory too, and the runtime may refuse it. Nothing else would remove the client.
+fn forget(client: ClientId) {
+  // Otherwise a cleanup only gets 5 seconds.
+  tasks.uncanceled(forever, () => {
+    while not try_to_forget(client) and not listener.is_draining() { _ = tasks.sleep(retry_wait) }
+  })
+}
+
+fn try_to_forget(client: ClientId) -> Bool {
+  tasks.isolated(() => {
+    shared_state.change(Shared, (state, _) => state.discard_output(client))
+    run_event((state, tx) => state.forget(edit tx, client))
+  }) catch tasks.StopReport(_) {
+    return false
+  }
+
+  true
+}
 
 fn close(client: ClientId) { run_event((state, tx) => state.close(edit tx, client)) }
 

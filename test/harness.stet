@@ -12,19 +12,19 @@ pub const resume = `{"type":"resume"}`
 
 pub fn relay_port() -> net.Port { settings.port("PORT") else panic("PORT isn't set") }
 
-// Returns none if the relay exits without listening.
-pub fn try_to_start(memory: Setting) -> exec.Child? {
+pub fn launch(memory: Setting) -> exec.Child {
   program = Env.get("PROGRAM") else panic("PROGRAM isn't set")
   command = exec.any_program(program, ["--listen", "127.0.0.1:{relay_port()}"])
   limit = exec.EnvVar { name: "STET_MEMORY", value: memory }
   start = exec.Start { output: :pipe, error: :inherit, settings: [limit] }
   :started(relay) = exec.start(command, start) else panic("the relay didn't start")
-  if Exec.stream(relay, :output)?.next() is none { return none }
   relay
 }
 
 pub fn start_relay(memory: Setting) -> exec.Child {
-  try_to_start(memory) else panic("the relay didn't start")
+  relay = launch(memory)
+  if Exec.stream(relay, :output)?.next() is none { panic("the relay didn't start") }
+  relay
 }
 
 pub fn stop_relay(relay: exec.Child) {

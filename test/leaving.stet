@@ -1,5 +1,6 @@
 // Fills the built relay until it has no memory to spare, and then ends connections. Their clients
 // have to leave.
+import exec
 import random
 import ./harness { Client, hold, join_game, join_tool, source, timed }
 
@@ -117,8 +118,12 @@ fn leave_when_full(name_size: Int, is_game_first: Bool, edit rng: random.Rng) {
   harness.stop_relay(relay)
 }
 
-fn leave_with_little_memory() {
-  relay = harness.try_to_start(memory: "32M") else return
+fn refuse_to_start(memory: Setting) {
+  if exec.wait_for_end(harness.launch(memory)) is not :exited(2) { panic("it didn't exit with 2") }
+}
+
+fn leave_with_least_memory() {
+  relay = harness.start_relay(memory: "128M")
   var team = gather()
   team.set_breakpoints()
   team.end_tools()
@@ -126,7 +131,9 @@ fn leave_with_little_memory() {
 }
 
 fn main() {
-  timed("32 MB", leave_with_little_memory)
+  refuse_to_start(memory: "32M")
+  refuse_to_start(memory: "127M")
+  timed("15,000 breakpoints", leave_with_least_memory)
   timed("15,000 breakpoints that move back", restart_with_moved_breakpoints)
 
   var rng = random.new(1)
