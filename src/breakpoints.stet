@@ -35,7 +35,7 @@ pub type Breakpoints { all: Table<Id, Breakpoint> = Table(), sites: Table<Place,
   claim every id: Id, place: Place { (lands(@all, id) == place) == is_user(@sites, id, place) }
   claim every id: Id {
     if @all.get(id) is some(breakpoint) {
-      breakpoint.trigger.text is not none or breakpoint.landing == :as_set
+      breakpoint.trigger.text() is not none or breakpoint.landing == :as_set
     }
   }
   claim every method except [record_fit] { learns_no_fit(old self, self) }
@@ -73,7 +73,7 @@ pub spec fn Breakpoints.follows(self, sources: Sources, file: FileName?) -> Bool
 
 pub spec fn Breakpoints.is_in_place(self, sources: Sources, id: Id) -> Bool {
   if @all.get(id) is some(breakpoint) {
-    sources.agrees(id.at, breakpoint.trigger.text, breakpoint.landing)
+    sources.agrees(id.at, breakpoint.trigger.text(), breakpoint.landing)
   }
 }
 
@@ -213,8 +213,8 @@ pub fn Breakpoints.list(self, tool: ClientId) -> List<Listed> {
       now: status.now,
       state: status.fit.state(),
       reason: status.fit.reason(),
-      text: trigger.text,
-      when: trigger.condition?.source,
+      text: trigger.text(),
+      when: trigger.condition?.source.value,
       skip: trigger.skip,
       interval: trigger.interval,
       hits: trigger.hits,
@@ -228,7 +228,7 @@ pub fn Breakpoints.has_room(self, tool: ClientId, place: Place) -> Bool {
 
 // Replaces any breakpoint with this id. Returns where it lands, if that's a new site.
 pub fn Breakpoints.set(edit self, id: Id, take trigger: Trigger, landing: Landing) -> Place? {
-  proved require trigger.text is not none or landing == :as_set
+  proved require trigger.text() is not none or landing == :as_set
   claim identical(@trigger(id.tool, id.at), some(trigger)) and @landing(id) == landing
   claim every other: Id { other == id or same_at(self, old self, other) }
   claim every place: Place {
@@ -296,9 +296,9 @@ pub fn Breakpoints.follow(edit self, sources: Sources, file: FileName?) -> Shift
   }
 
   strays = @all.keys_where((id, breakpoint) => {
-    breakpoint.trigger.text is not none
+    breakpoint.trigger.text() is not none
       and (file is none or file == id.at.file)
-      and sources.land(id.at, breakpoint.trigger.text) != breakpoint.landing
+      and sources.land(id.at, breakpoint.trigger.text()) != breakpoint.landing
   })
 
   prove every id: Id {
@@ -329,7 +329,7 @@ pub fn Breakpoints.follow(edit self, sources: Sources, file: FileName?) -> Shift
     before = @status(id)
     if @place_of(id) is some(place) { shift.left.push(place) }
     trigger = @all.at(id).trigger
-    landing = sources.land(id.at, trigger.text)
+    landing = sources.land(id.at, trigger.text())
     if @set(id, trigger, landing) is some(place) { shift.gained.push(place) }
     if @status(id) != before { shift.changed.push(id) }
   }
@@ -372,7 +372,7 @@ pub fn Breakpoints.reach(edit self, place: Place, variables: RawJson?) -> Map<Cl
     edit trigger = @all.at_to_edit(id).trigger
     if trigger.condition is not none and document is none { document = read_variables(variables) }
     var hit = trigger.reach(document) else continue
-    if trigger.text is not none { hit.at = id.at }
+    if trigger.text() is not none { hit.at = id.at }
     if not hits.has(id.tool) { hits[id.tool] = hit }
   }
 

@@ -4,7 +4,7 @@ import json { RawJson }
 import ./messages
 
 // It's parsed again for each stop, since its checks can take 25 times the memory of its text.
-pub type Condition { pub readonly source: Text }
+pub type Condition { pub readonly source: Frozen<Text> }
 
 // Why a condition can't be parsed or evaluated, in words for whoever wrote it.
 pub data Problem { message: Text }
@@ -36,7 +36,7 @@ const word_bytes =
 
 pub fn parse(source: Str) -> Condition fails Problem {
   _ = parse_alternatives(source)
-  Condition { source }
+  Condition { source: Frozen.of(source) }
 }
 
 // A condition is met if all the checks of any of these pass.
@@ -130,7 +130,7 @@ fn is_name(name: Str) -> Bool {
 
 // Goes from left to right, and only as far as it has to.
 pub fn Condition.is_met(self, variables: json.Doc?) -> Bool fails Problem {
-  alternatives = parse_alternatives(@source) catch _ { panic("it parsed when it was set") }
+  alternatives = parse_alternatives(@source.value) catch _ { panic("it parsed when it was set") }
   alternatives.any(checks => checks.all(check => check.passes(variables)))
 }
 

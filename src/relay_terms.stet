@@ -238,7 +238,7 @@ pub proof fn lands_on_its_text(relay: Relay, id: Id) {
   require relay.is_consistent()
 
   claim if relay.breakpoints.trigger(id.tool, id.at) is some(trigger)
-      and trigger.text is some(text)
+      and trigger.text() is some(text)
       and relay.breakpoints.place_of(id) is some(place)
       and relay.sources.source(place.file) is some(script) {
     has_text(script.lines, place.line, text)

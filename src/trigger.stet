@@ -3,8 +3,9 @@ import json
 import ./conditions { Condition }
 import ./messages { Hit, Interval, LineText, Wanted }
 
+// One event may edit thousands of these, and a change copies each. So the long parts are Frozen.
 pub type Trigger {
-  pub readonly text: LineText?,
+  given_text: Frozen<LineText>?,
   pub readonly condition: Condition?,
   pub readonly skip: Size,
   pub readonly interval: Interval,
@@ -13,7 +14,7 @@ pub type Trigger {
 
 // Whether the two differ in nothing but their counts.
 pub spec fn same_options(a: Trigger, b: Trigger) -> Bool {
-  a.text == b.text
+  a.text() == b.text()
     and identical(a.condition, b.condition)
     and a.skip == b.skip
     and a.interval == b.interval
@@ -34,7 +35,7 @@ pub spec fn Trigger.stops(self, variables: json.Doc?) -> Bool {
 
 pub fn Trigger.new(wanted: Wanted) -> Trigger fails conditions.Problem {
   claim if succeeds {
-    result.text == wanted.text
+    result.text() == wanted.text
       and result.skip == wanted.skip
       and result.interval == wanted.interval
       and result.hits == 0
@@ -49,8 +50,11 @@ pub fn Trigger.new(wanted: Wanted) -> Trigger fails conditions.Problem {
   }
 
   condition: Condition? = if wanted.when is some(source) { conditions.parse(source) } else { none }
-  Trigger { text: wanted.text, condition, skip: wanted.skip, interval: wanted.interval }
+  given_text = wanted.text.map(text => Frozen.of(text))
+  Trigger { given_text, condition, skip: wanted.skip, interval: wanted.interval }
 }
+
+pub fn Trigger.text(self) -> read LineText? { (try @given_text).value }
 
 // The game has reached the breakpoint. Returns none if it may go on.
 pub fn Trigger.reach(edit self, variables: json.Doc?) -> Hit? {
