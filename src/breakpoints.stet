@@ -31,7 +31,11 @@ pub data Shift {
 // until it's released, so that it keeps its fit when one breakpoint moves out and another moves in.
 data Site { fit: Fit = :pending, users: Set<(ClientId, LineNumber)> = Set() }
 
-pub type Breakpoints { all: Table<Id, Breakpoint> = Table(), sites: Table<Place, Site> = Table() }
+pub type Breakpoints {
+  all: Table<Id, Breakpoint> = Table(),
+  sites: Table<Place, Site> = Table(),
+  name_bytes: Size = 0,  // The size of each breakpoint's file name, added up.
+}
   claim every id: Id, place: Place { (lands(@all, id) == place) == is_user(@sites, id, place) }
   claim every id: Id {
     if @all.get(id) is some(breakpoint) {
@@ -222,6 +226,10 @@ pub fn Breakpoints.list(self, tool: ClientId) -> List<Listed> {
   })
 }
 
+// What one change needs in order to move them all, as a reload or the game's leaving may. These
+// numbers were measured. Each place and id that it handles has its own copy of the file's name.
+pub fn Breakpoints.memory_to_move(self) -> Int { 1500 * @all.size() + 15 * @name_bytes }
+
 pub fn Breakpoints.has_room(self, tool: ClientId, place: Place) -> Bool {
   @has(tool, place) or @all.count((id, _) => id.tool == tool) < max_per_tool
 }
@@ -240,6 +248,7 @@ pub fn Breakpoints.set(edit self, id: Id, take trigger: Trigger, landing: Landin
   }
 
   @clear(id)
+  @name_bytes += id.at.file.size
   @all.put(id, Breakpoint { trigger, landing })
   place = try landing.place(id.at)
   is_new = not @sites.has(place)
@@ -256,6 +265,7 @@ pub fn Breakpoints.clear(edit self, id: Id) {
     @sites.at_to_edit(place).users.swap_remove((id.tool, id.at.line))
   }
 
+  if @all.has(id) { @name_bytes -= id.at.file.size }
   @all.remove(id)
 }
 

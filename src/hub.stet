@@ -11,6 +11,7 @@ import ./relay { Relay }
 // This counts those that have left the relay, since each keeps its outbox until it has read it.
 const max_clients = 32
 
+const allowance_when_full = 2 << 20
 pub const batch_size = 64 << 10
 const line_overhead = 96  // About what it takes to keep a line, besides its bytes.
 const outbox_changed = tasks.Notify.new()
@@ -91,11 +92,11 @@ pub fn Hub.join(edit self, edit tx: Tx, hello: Hello) -> ClientId fails Goodbye 
 pub fn Hub.receive(edit self, edit tx: Tx, client: ClientId, line: [u8]) {
   if @is_closed(client) { return }
   if @relay.is_game(client) {
-    @relay.handle_report(messages.parse_report(line)) catch e {
+    @relay.handle_report(messages.parse_report(line), is_full: @is_full()) catch e {
       @receive_bad_line(edit tx, client, line, :bad_message(e.public_message()))
     }
   } else if @relay.is_loading(client) {
-    @relay.handle_loading_report(messages.parse_loading_report(line)) catch e {
+    @relay.handle_loading_report(messages.parse_loading_report(line), is_full: @is_full()) catch e {
       @dismiss(edit tx, client, messages.bad_message(e))
     }
   } else {
@@ -133,6 +134,10 @@ fn Hub.receive_request(edit self, tool: ClientId, line: [u8]) fails Rejection {
     fail Rejection { id: request.id, reason: :game_busy }
   }
 
+  if request.command.value is :set(_) and @is_full() {
+    fail Rejection { id: request.id, reason: :too_many, detail: "the relay is short of memory" }
+  }
+
   @relay.handle_request(tool, request)
 }
 
@@ -144,7 +149,12 @@ table can_flood(command: Command) -> Bool {
 }
 
 fn Hub.is_game_busy(self) -> Bool {
-  @relay.game_client() is some(game) and @outboxes.at(game).size > @max_outbox_size / 8
+  @relay.game_client() is some(game) and @outboxes.at(game).size > @game_allowance() / 8
+}
+
+// The game is busy once it has an eighth of this to read, and behind once it has half.
+fn Hub.game_allowance(self) -> Size {
+  if @is_full() { min(@max_outbox_size, allowance_when_full) } else { @max_outbox_size }
 }
 
 // Takes the client out of the relay. It's safe to call this again.
@@ -207,7 +217,15 @@ fn Hub.make_room(edit self, edit tx: Tx) {
   }
 }
 
-fn Hub.is_short(self, free: Int) -> Bool { free < memory.for_event + memory.for_lines }
+fn Hub.is_short(self, free: Int) -> Bool {
+  free < max(memory.for_event, @relay.memory_to_move()) + memory.for_lines
+}
+
+// Whether memory would be short even if the tools had read everything. Then the relay mustn't keep
+// any more, or a client might have no room to leave.
+fn Hub.is_full(self) -> Bool {
+  @is_short(@free_memory) and @is_short(@free_memory + @droppable_memory())
+}
 
 // The tools, and whoever has left but is still being sent their last lines.
 fn Hub.droppable(self) -> List<ClientId> {
@@ -268,7 +286,7 @@ fn Hub.post(edit self, edit tx: Tx, client: ClientId, take line: Text) {
 // its outbox is half full, their errors are left out, and the orders that a source can cause wait.
 fn Hub.post_order(edit self, edit tx: Tx, game: ClientId, order: Order) {
   outbox = @outboxes.get(game) else return
-  room = @max_outbox_size / 2 - outbox.size
+  room = @game_allowance() / 2 - outbox.size
   has_backlog = not outbox.backlog.is_empty()
   is_behind = room < 0 or has_backlog
   match order {

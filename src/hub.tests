@@ -196,3 +196,40 @@ test "however short memory is, the game stays, and so do tools with one long lin
   hub.run_short(missing: 100 * mib)
   for client in game..ann + relay.max_tools { expect not hub.is_closed(client) }
 }
+
+const script = `{"type":"source","file":"inn.ink","lines":["","Hello."]}`
+
+test "a full relay keeps no more, and what it has can still be used and cleared" {
+  var hub = team(max_outbox_size: 64 * mib)
+  _ = hub.send(game, script)
+  _ = hub.send(ann, `{"id":1,"type":"set","at":{"file":"inn.ink","line":1},"text":"Hello."}`)
+  _ = hub.take_output(game)
+
+  hub.run_short(missing: 1000)
+  expect hub.send(bo, request("set", 5)).contains(`"reason":"too_many"`)
+  expect hub.send(game, script).lines() == [
+    `{"type":"error","reason":"too_many"}`,
+    `{"type":"set","at":{"file":"inn.ink","line":1}}`,
+    `{"type":"clear","at":{"file":"inn.ink","line":2}}`,
+  ]
+  expect hub.send(bo, `{"id":1,"type":"ask","body":0}`) == ""
+  expect hub.send(ann, request("clear", 1)) == ok
+}
+
+test "lines that a tool hasn't read don't make the relay full" {
+  var hub = team(max_outbox_size: 64 * mib)
+  hub.fall_behind(bo, 10 * mib)
+  hub.run_short(missing: 9 * mib)
+  expect hub.send(game, script) == "" and hub.send(ann, request("set", 1)) == ok
+}
+
+test "a held game that doesn't read stays, and adds little to a full relay" {
+  var hub = team(max_outbox_size: 64 * mib), tx = Tx.for_test()
+  _ = hub.send(bo, `{"id":1,"type":"pause"}`)
+  _ = hub.send(game, `{"type":"stopped","cause":"pause"}`)
+  hub.fall_behind(game, mib)
+  hub.run_short(missing: mib)
+  for _ in 0..100 { hub.receive(edit tx, game, "autosave done") }
+  expect hub.send(ann, `{"id":1,"type":"ask","body":0}`).contains("game_busy")
+  expect not hub.is_closed(game) and hub.outboxes.at(game).size == mib
+}

@@ -5,7 +5,8 @@ import runtime
 // With less, there would be little room for breakpoints beside what's set aside below.
 pub const least_limit = 128 << 20
 
-// What an event may need while it runs. The largest stop, with a line for each tool, takes 21 MiB.
+// What an event may need while it runs, unless it moves many breakpoints. The largest stop, with a
+// line for each tool, takes 21 MiB.
 pub const for_event = 24 << 20
 
 // Enough for the game and every tool to have one of the longest lines on its way.

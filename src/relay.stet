@@ -183,6 +183,8 @@ pub fn Relay.leave(edit self, client: ClientId) {
   if @is_game(client) { @remove_game() } else { @remove_tool(client) }
 }
 
+pub fn Relay.memory_to_move(self) -> Int { @breakpoints.memory_to_move() }
+
 pub fn Relay.game_client(self) -> ClientId? { @game?.client }
 
 pub fn Relay.is_game(self, client: ClientId) -> Bool { @game_client() == client }
@@ -290,7 +292,8 @@ fn Relay.obey(edit self, tool: ClientId, id: Int, command: Command) fails Refusa
   }
 }
 
-pub fn Relay.handle_report(edit self, report: Report) {
+// `is_full` means that there's no memory for a source.
+pub fn Relay.handle_report(edit self, report: Report, is_full: Bool = false) {
   proved require @game is not none and @is_consistent()
   claim @is_consistent()
 
@@ -386,11 +389,11 @@ pub fn Relay.handle_report(edit self, report: Report) {
     :installed(installed) => @record_fit(installed.at, :installed)
     :unfit(unfit) => @record_fit(unfit.at, :unfit(unfit.reason.first_bytes(max_reason_size)))
     :stopped(stop) => @judge_stop(stop)
-    :source(script) => @take_source(script)
+    :source(script) => @take_source(script, is_full)
   }
 }
 
-pub fn Relay.handle_loading_report(edit self, report: LoadingReport) {
+pub fn Relay.handle_loading_report(edit self, report: LoadingReport, is_full: Bool = false) {
   proved require @loading is not none and @is_consistent()
   claim @is_consistent()
   claim same_but_for_hits(@breakpoints, old @breakpoints)
@@ -424,7 +427,10 @@ pub fn Relay.handle_loading_report(edit self, report: LoadingReport) {
   var loading = @loading.take() else panic("a game is loading")
   match report {
     :source(script) => {
-      if not loading.sources.put(script) { @letters.push(:to_game(loading.game.client, no_room)) }
+      if not loading.sources.put(script, is_full) {
+        @letters.push(:to_game(loading.game.client, no_room))
+      }
+
       @loading = loading
     }
     :ready => @start_run(loading.game, loading.sources)
@@ -715,8 +721,8 @@ fn Relay.release_all(edit self, places: [Place]) {
   for place in places { @release(place) }
 }
 
-fn Relay.take_source(edit self, script: Script) {
-  if not @sources.put(script) { @order(no_room) }
+fn Relay.take_source(edit self, script: Script, is_full: Bool) {
+  if not @sources.put(script, is_full) { @order(no_room) }
   @follow_sources(script.file)
 }
 

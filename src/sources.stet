@@ -46,7 +46,7 @@ pub spec fn Sources.agrees(self, at: Place, text: LineText?, landing: Landing) -
 pub fn Sources.visit_tables(edit self, edit visitor: Visitor) { @files.visit(edit visitor) }
 
 // Replaces the file's source. Returns false if there's no room, and then the file has none.
-pub fn Sources.put(edit self, script: Script) -> Bool {
+pub fn Sources.put(edit self, script: Script, is_full: Bool = false) -> Bool {
   claim takes_script(old self, self, script, result)
 
   if @files.get(script.file)?.message_size is some(size) {
@@ -54,6 +54,7 @@ pub fn Sources.put(edit self, script: Script) -> Bool {
     @files.remove(script.file)
   }
 
+  if is_full { return false }
   if @files.size() >= max_files or @total_size + script.size > max_total_size { return false }
   @total_size += script.size
   @files.put(script.file, Kept {

@@ -24,38 +24,46 @@ fn gather(name_size: Int = 8) -> Team {
 
 fn Team.file(self, number: Int) -> Text { "{number}".pad_end(@name_size, fill: 'f') }
 
-// Each tool sets 1,000 breakpoints in a file of its own, until one is refused or disconnected.
+// Each tool sets 1,000 breakpoints in a file of its own, until one is refused.
 fn Team.set_breakpoints(edit self) {
   for number in 0..tool_count {
     file = @file(number)
-    edit tool = @tools[number]
     for line in 1..=1000 {
       at = "\"at\":\{\"file\":\"{file}\",\"line\":{line}}"
       text = "line {line}".pad_end(1000)
-      tool.send("\{\"id\":1,\"type\":\"set\",{at},\"text\":\"{text}\",\"when\":\"{condition}\"}")
-      if not is_accepted(edit tool) { return }
-      @places.add(@game.skip_to("set").cut(',').1 else panic("it has a place"))
+      @tools[number].send(
+        "\{\"id\":1,\"type\":\"set\",{at},\"text\":\"{text}\",\"when\":\"{condition}\"}"
+      )
+      if not is_accepted(edit @tools[number]) { return }
+      _ = @read_order()
     }
   }
 }
 
 fn is_accepted(edit tool: Client) -> Bool {
   loop {
-    line = tool.receive("") catch _ { return false }
+    line = tool.receive("")
     if line.starts_with(`{"type":"ok"`) { return true }
     if line.starts_with(`{"type":"error"`) { return false }
   }
 }
 
+// Has the game read one order. Returns false if that's `resume`.
+fn Team.read_order(edit self) -> Bool {
+  order = @game.receive("")
+  if order.strip_prefix(`{"type":"set",`) is some(place) { @places.add(place) }
+  if order.strip_prefix(`{"type":"clear",`) is some(place) and not @places.swap_remove(place) {
+    panic("the game didn't have {place}")
+  }
+
+  order != harness.resume
+}
+
 // The game has to get a `clear` for every place, and then `resume`.
 fn Team.end_tools(edit self) {
   @tools.clear()
-  while not @places.is_empty() {
-    place = @game.skip_to("clear").cut(',').1 else panic("it has a place")
-    if not @places.swap_remove(place) { panic("the game didn't have {place}") }
-  }
-
-  _ = @game.skip_to("resume")
+  while @read_order() {}
+  if not @places.is_empty() { panic("the game still has {@places.size} places") }
   _ = join_tool()
 }
 
@@ -89,31 +97,47 @@ fn restart_with_moved_breakpoints() {
   harness.stop_relay(relay)
 }
 
-// Each is something that the relay has to keep. They come in any order.
-type Load = breakpoints | moves | reasons | sources | unread_errors
-
-fn Team.add(edit self, load: Load) {
-  match load {
-    :breakpoints => @set_breakpoints()
-    :moves => @move_lines()
-    :reasons => for index, place in @places.keys() {
-      @game.send("\{\"type\":\"unfit\",\"reason\":\"{"x".repeat(1000)}\",{place}")
-      _ = @tools[index / 1000].skip_to("unfit")
-    }
-    :sources => for number in 0..16 { @game.send(source("{number}.lua", List.filled(349_000, ""))) }
-    :unread_errors => @game.write("?\n".repeat(300_000))
+// Each of these takes 4 MB to keep.
+fn Team.send_sources(edit self, first: Int, count: Int) {
+  for number in first..first + count {
+    @game.send(source("{number}.lua", List.filled(349_000, "")))
   }
 
   @wait_for_game()
 }
 
+fn Team.send_reasons(edit self) {
+  places = @places.keys()
+  for some_places in places.chunks(1000) {
+    for place in some_places {
+      @game.send("\{\"type\":\"unfit\",\"reason\":\"{"x".repeat(1000)}\",{place}")
+    }
+
+    @wait_for_game()
+  }
+}
+
+type Load = breakpoints | moves | sources
+
+// What can be refused comes first, in any order, and then what can't.
 fn leave_when_full(name_size: Int, is_game_first: Bool, edit rng: random.Rng) {
   var loads = copy Load.all
   rng.shuffle(edit loads)
-  Log.line("names of {name_size} bytes, and {loads}")
   relay = harness.start_relay(memory: "128M")
   var team = gather(name_size)
-  for load in loads { team.add(load) }
+  for load in loads {
+    match load {
+      :breakpoints => team.set_breakpoints()
+      :moves => team.move_lines()
+      :sources => team.send_sources(first: 0, count: rng.below(4))
+    }
+  }
+
+  team.send_sources(first: 4, count: 12)
+  team.send_reasons()
+  team.game.write("?\n".repeat(100_000))
+  team.wait_for_game()
+  Log.line("{loads}, with {team.places.size} places in names of {name_size} bytes")
   if is_game_first { team.end_game() } else { team.end_tools() }
   harness.stop_relay(relay)
 }
