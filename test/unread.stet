@@ -1,7 +1,7 @@
 // Runs the built relay with little memory, and tools that don't read. They mustn't get anyone else
 // disconnected.
 import random
-import ./harness { Client, hold, join_game, join_tool, max_line_size, timed }
+import ./harness { Client, hold, join_game, join_tool, max_line_size, source, timed }
 
 const largest = max_line_size - 100
 const list = `{"id":1,"type":"list"}`
@@ -67,6 +67,37 @@ fn catch_up(take team: Team) {
   var late = join_tool()
   team.step(count: 60, size: 1_000_000)
   for _ in 0..=60 { _ = late.skip_to("stopped") }
+}
+
+// Line N has the text `line N - shift`.
+fn numbered_source(shift: Int) -> Text {
+  source("inn.ink", List.filled_by(15_000, index => "line {index + 1 - shift}"))
+}
+
+// While a tool falls behind, each reload moves 14,000 breakpoints to places that don't fit.
+fn reload_with_reasons(take team: Team) {
+  var readers = List<Client>()
+  for number in 0..14 {
+    var reader = join_tool()
+    for line in number * 1000 + 1..=number * 1000 + 1000 {
+      at = "\"at\":\{\"file\":\"inn.ink\",\"line\":{line}}"
+      reader.send("\{\"id\":1,\"type\":\"set\",{at},\"text\":\"{"line {line}".pad_end(1000)}\"}")
+    }
+
+    for _ in 0..1000 {
+      misfit = `"unfit","reason":"` + "x".repeat(1000) + `"`
+      team.game.send(team.game.skip_to("set").replace(`"set"`, misfit))
+    }
+
+    for _ in 0..1000 { _ = reader.skip_to("unfit") }
+    readers.push(reader)
+  }
+
+  for round in 0..70 {
+    if round % 7 == 0 { team.game.send(numbered_source(shift: round / 7)) }
+    team.step(count: 1, size: 1_000_000)
+    for edit reader in readers { _ = reader.skip_to("stopped") }
+  }
 }
 
 // Each is a way for the idle tools to fall behind.
@@ -145,6 +176,7 @@ fn main() {
   timed("six idle tools", () => with_team("200M", 6, step_and_restart))
   timed("four idle tools", () => with_team("256M", 4, step_through_large_stops))
   timed("a tool that catches up", () => with_team("200M", 1, catch_up))
+  timed("the longest reasons", () => with_team("180M", 1, reload_with_reasons))
 
   var rng = random.new(1)
   for pile in Pile.all {
