@@ -5,6 +5,9 @@
   disconnected when memory runs short, though idle tools may hold most of it, against rule 16.
   Decided: it's disconnected. Tools are compared by the memory that their unread lines take, before
   the new line is added, so one that keeps up isn't picked for a single long line.
+- **What if breakpoints and sources alone would fill the memory?** The ticket gives no limit, but
+  leaving takes memory too, so rule 17 needs one. Decided: a `set` or a `source` then gets
+  `too_many`, where its sender used to be disconnected a little later. README.md says what fits.
 
 ## Rules that must always hold
 1. Nobody else can remove or change my breakpoint, even if theirs is at the same place.

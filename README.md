@@ -16,7 +16,10 @@ The game and the tools all connect to that port, and send lines of JSON.
 
 **It needs a memory limit of at least 128M,** and under a lower one it refuses to start, and exits
 with 2. The limit is `STET_MEMORY`, as in `STET_MEMORY=400M`, or else the container's or the
-machine's memory.
+machine's memory. When memory runs short, the tool that's furthest behind in reading is
+disconnected, and if breakpoints and sources are what fills it, any more get `too_many`. 128M holds
+about 50 MB of those, such as 15,000 of the longest breakpoints in files with short names. 400M
+holds all the breakpoints or all the sources that PROTOCOL.md allows.
 
 For other machines to connect, it needs a token, which each client then puts in its first line.
 If any token in TOKENS is under 16 bytes, the relay refuses to start, on any address, and exits

@@ -34,7 +34,8 @@ data Site { fit: Fit = :pending, users: Set<(ClientId, LineNumber)> = Set() }
 pub type Breakpoints {
   all: Table<Id, Breakpoint> = Table(),
   sites: Table<Place, Site> = Table(),
-  name_bytes: Size = 0,  // The size of each breakpoint's file name, added up.
+  name_bytes: Size = 0,      // The size of each breakpoint's file name, added up.
+  longest_reason: Size = 0,  // Of those that this game has given.
 }
   claim every id: Id, place: Place { (lands(@all, id) == place) == is_user(@sites, id, place) }
   claim every id: Id {
@@ -227,8 +228,11 @@ pub fn Breakpoints.list(self, tool: ClientId) -> List<Listed> {
 }
 
 // What one change needs in order to move them all, as a reload or the game's leaving may. These
-// numbers were measured. Each place and id that it handles has its own copy of the file's name.
-pub fn Breakpoints.memory_to_move(self) -> Int { 1500 * @all.size() + 15 * @name_bytes }
+// numbers were measured. Each place and id that it handles has its own copy of the file's name, and
+// each site and notice has one of the reason.
+pub fn Breakpoints.memory_to_move(self) -> Int {
+  (1500 + 2 * @longest_reason) * @all.size() + 15 * @name_bytes
+}
 
 pub fn Breakpoints.has_room(self, tool: ClientId, place: Place) -> Bool {
   @has(tool, place) or @all.count((id, _) => id.tool == tool) < max_per_tool
@@ -402,6 +406,7 @@ pub fn Breakpoints.record_fit(edit self, place: Place, fit: Fit) -> List<Id> {
   edit site = @sites.get_to_edit(place) else return []
   if site.fit == fit { return [] }
   site.fit = fit
+  if fit is :unfit(reason) { @longest_reason = max(@longest_reason, reason.size) }
   @ids_at(place)
 }
 
@@ -410,6 +415,7 @@ pub fn Breakpoints.forget_fits(edit self) {
   claim every id: Id { same_at(self, old self, id) }
   claim @is_all_pending()
 
+  @longest_reason = 0
   places = @sites.keys()
   for index, place in places {
     invariant every other: Place {

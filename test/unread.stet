@@ -93,9 +93,9 @@ fn reload_with_reasons(take team: Team) {
     readers.push(reader)
   }
 
-  for round in 0..70 {
-    if round % 7 == 0 { team.game.send(numbered_source(shift: round / 7)) }
-    team.step(count: 1, size: 1_000_000)
+  for round in 0..240 {
+    if round % 20 == 0 { team.game.send(numbered_source(shift: round / 20)) }
+    team.step(count: 1, size: 250_000)
     for edit reader in readers { _ = reader.skip_to("stopped") }
   }
 }
@@ -176,7 +176,7 @@ fn main() {
   timed("six idle tools", () => with_team("200M", 6, step_and_restart))
   timed("four idle tools", () => with_team("256M", 4, step_through_large_stops))
   timed("a tool that catches up", () => with_team("200M", 1, catch_up))
-  timed("the longest reasons", () => with_team("180M", 1, reload_with_reasons))
+  timed("the longest reasons", () => with_team("200M", 1, reload_with_reasons))
 
   var rng = random.new(1)
   for pile in Pile.all {
