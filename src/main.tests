@@ -1020,6 +1020,43 @@ test "a breakpoint that has moved shares its place with one that hasn't" {
   })
 }
 
+test "a new breakpoint doesn't replace one that has moved away, unless it has the same text" {
+  with_script(["A", "B"], () => {
+    set("ann", 2, text("B"))
+    expect send("game", source(["N", "A", "B"])) == [about("set", 3), about("clear", 2)]
+    install([3])
+    _ = receive("ann")
+
+    for more in [text("A"), ""] {
+      expect send("ann", request("set", 2, more)) == [refusal("moved")]
+    }
+
+    expect send("ann", request("set", 2, `,"when":"gold >"`))[0].contains("bad_condition")
+    expect receive("game") == []
+    expect send("ann", list) == [listing([entry(2, "installed", text("B"), now: now(3))])]
+
+    expect send("ann", request("set", 2, text(" B ") + `,"skip":1`))
+      == [ok, about("installed", 2, now(3))]
+    expect send("bo", request("set", 2, text("A"))) == [ok]
+    expect send("ann", request("clear", 2)) == [ok]
+    expect send("ann", request("set", 2, text("A"))) == [ok]
+  })
+}
+
+test "a new breakpoint replaces one that lands nowhere, or whose file has no source" {
+  with_script(["A", "B"], () => {
+    set("ann", 2, text("B"))
+    _ = send("game", source(["A", "C"]))
+    expect send("ann", request("set", 2, text("C"))) == [about("unfit", 2, reason("text_gone")), ok]
+    expect send("ann", list) == [listing([entry(2, "pending", text("C"), now: now(2))])]
+
+    _ = send("game", source(["N", "A", "C"]))
+    close("game")
+    expect send("ann", request("set", 2, text("A"))) == [game_left, ok]
+    expect send("ann", list) == [listing([entry(2, "pending", text("A"))])]
+  })
+}
+
 test "sources leave with their game, and the next may send its own while it runs" {
   with_script(v2, () => {
     set("ann", 2, text(welcome))
