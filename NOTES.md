@@ -29,6 +29,7 @@
 15. A game that hasn't said that it can jump is never sent a `jump`.
 16. A tool that doesn't read never gets another client disconnected.
 17. A client whose connection has ended holds nothing, has no breakpoints, and keeps no game out.
+18. My `set` never removes a breakpoint of mine that lands on another line.
 
 ## Other rules that a user would notice
 - The relay speaks only its own protocol, so an existing game or editor needs a small adapter.

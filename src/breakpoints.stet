@@ -96,6 +96,13 @@ pub spec fn same_landings(a: Breakpoints, b: Breakpoints) -> Bool {
   every id: Id { a.landing(id) == b.landing(id) }
 }
 
+// Whether each breakpoint that landed on a line other than its own still lands there.
+pub spec fn keeps_moved(before: Breakpoints, after: Breakpoints) -> Bool {
+  every id: Id {
+    if before.place_of(id) is some(place) and place != id.at { after.place_of(id) == place }
+  }
+}
+
 pub spec fn same_fits(a: Breakpoints, b: Breakpoints) -> Bool {
   every place: Place { a.fit(place) == b.fit(place) }
 }

@@ -5,8 +5,8 @@ part relay_terms
 import format { Flat }
 import shared_state { Visitor }
 import ./breakpoints {
-  Breakpoints, Id, counts_hits, learns_no_fit, same_at, same_but_for_hits, same_for_others,
-  same_landings, same_triggers,
+  Breakpoints, Id, counts_hits, keeps_moved, learns_no_fit, same_at, same_but_for_hits,
+  same_for_others, same_landings, same_triggers,
 }
 import ./holds { Holds, Move, WaitingJump, Wish }
 import ./messages {
@@ -244,6 +244,9 @@ pub fn Relay.handle_request(edit self, tool: ClientId, request: Request) {
     names_place(request.command.value, place)
       or same_at(@breakpoints, old @breakpoints, Id { tool, at: place })
   }
+
+  // Rule 18: a breakpoint that lands on another line stays there, whatever its tool sets.
+  claim if request.command.value is :set(_) { keeps_moved(old @breakpoints, @breakpoints) }
 
   claim identical(@sources, old @sources)
 
