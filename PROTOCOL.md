@@ -51,6 +51,7 @@ gets exactly one reply with that id. A request that's refused changes nothing, a
 | `game_busy` | The game is far behind in reading, so try this `ask` or `set` later |
 | `bad_answer` | The game got this `ask`, but its answer couldn't be carried. The `detail` says why |
 | `unsupported` | The game that has joined can't jump |
+| `moved` | The breakpoint that the tool set at that place now lands on another line |
 
 ## Questions
 Anything that doesn't move the game, such as reading a variable or the stack, is a question. Its
@@ -115,6 +116,9 @@ reason or `now` changes, unless it's then `pending`. `list` also shows `text`, a
     game  < {"type":"set","at":{"file":"inn.ink","line":3}}
     game  > {"type":"installed","at":{"file":"inn.ink","line":3}}
     tool  < {"type":"installed","at":{"file":"inn.ink","line":2},"now":3}
+
+While a breakpoint lands on a line other than its `at`, its tool's `set` at that `at` gets `moved`,
+unless it has the same text. Any other refusal comes first. To replace it, `clear` it first.
 
 Several of one tool's breakpoints may land on one line. Each counts, and is judged, alone. Of those
 that stop the game, `hit` describes the one whose `at` is lowest. For a breakpoint with a text,

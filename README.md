@@ -70,6 +70,11 @@ when it reloads one. Here a line has been inserted above Ann's breakpoint, and t
 
 If the words are gone, she's told so, and the breakpoint is kept in case they come back.
 
+**A breakpoint that has moved keeps its old line as its name.** While it's on line 2, Ann's `set` at
+line 1 gets the error `moved`, unless it has the same text. Any other `set` replaces her breakpoint
+at that place. That includes one for a file with no source, as between two runs of the game, since
+the relay can't know then that the words have moved.
+
 **Repeated lines can't be told apart.** A breakpoint stays on its own line if that has its text,
 even if an edit has moved another copy of the words there. If it hasn't, and several others have,
 the breakpoint lands nowhere, and is reported as `text_ambiguous`.

@@ -3,8 +3,8 @@
 import json { RawJson }
 import shared_state { Table, Visitor }
 import ./conditions { read_variables }
-import ./messages { ClientId, FileName, Fit, Hit, LineNumber, Listed, Place }
-import ./source { Landing }
+import ./messages { ClientId, FileName, Fit, Hit, LineNumber, LineText, Listed, Place, trim_line }
+import ./source { Landing, words }
 import ./sources { Sources }
 import ./trigger { Trigger, same_options }
 
@@ -101,6 +101,15 @@ pub spec fn keeps_moved(before: Breakpoints, after: Breakpoints) -> Bool {
   every id: Id {
     if before.place_of(id) is some(place) and place != id.at { after.place_of(id) == place }
   }
+}
+
+// Whether PROTOCOL.md has a `set` with this text refused as `moved`.
+pub spec fn Breakpoints.is_taken(self, id: Id, text: LineText?) -> Bool {
+  @place_of(id) is some(place)
+    and place != id.at
+    and not (@trigger(id.tool, id.at)?.text() is some(kept)
+      and text is some(given)
+      and words(kept) == words(given))
 }
 
 pub spec fn same_fits(a: Breakpoints, b: Breakpoints) -> Bool {
@@ -243,6 +252,17 @@ pub fn Breakpoints.memory_to_move(self) -> Int {
 
 pub fn Breakpoints.has_room(self, tool: ClientId, place: Place) -> Bool {
   @has(tool, place) or @all.count((id, _) => id.tool == tool) < max_per_tool
+}
+
+// A breakpoint that has moved is still known by its old line, where its tool may now see other
+// words. Returns whether setting this text there would replace it with a different one.
+pub fn Breakpoints.would_lose(self, id: Id, text: LineText?) -> Bool {
+  claim result == @is_taken(id, text)
+
+  breakpoint = @all.get(id) else return false
+  :found(line) = breakpoint.landing else return false
+  kept = breakpoint.trigger.text() else panic("only a text can be found")
+  line != id.at.line and not (text is some(given) and trim_line(given) == trim_line(kept))
 }
 
 // Replaces any breakpoint with this id. Returns where it lands, if that's a new site.

@@ -1015,8 +1015,12 @@ test "a breakpoint that has moved shares its place with one that hasn't" {
     expect receive("bo") == [holders([bo]), stopped(1, "breakpoint", 3, gold(3) + hit(1))]
     close("bo")
     expect receive("game") == [resume]
-    expect send("ann", request("set", 2, text(a_room))).last() == ok
-    expect receive("game") == [about("set", 4), about("clear", 3)]
+    expect send("ann", request("set", 2, text(a_room))).last() == refusal("moved")
+
+    // One that's on its own line can be replaced by one that lands elsewhere.
+    set("ann", 1)
+    expect send("ann", request("set", 1, text(a_room))) == [ok]
+    expect receive("game") == [about("set", 4), about("clear", 1)]
   })
 }
 

@@ -199,6 +199,7 @@ pub type Refusal =
   | game_busy
   | bad_answer
   | unsupported
+  | moved
 
 // What the relay sends to the game.
 pub type Order =

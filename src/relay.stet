@@ -253,11 +253,16 @@ pub fn Relay.handle_request(edit self, tool: ClientId, request: Request) {
   claim if request.command.value is :clear(unwanted) { not @breakpoints.has(tool, unwanted.at) }
 
   // A well-formed breakpoint is accepted if the tool has room for it, and the tool is told if it
-  // lands nowhere.
+  // lands nowhere. But if another has moved from there, it gets `moved` and nothing changes.
   claim if request.command.value is :set(wanted) and (old @breakpoints).has_room(tool, wanted.at) {
     if Trigger(wanted) returns trigger {
-      identical(@breakpoints.trigger(tool, wanted.at), some(trigger))
-        and @shows_status(Id { tool, at: wanted.at })
+      if (old @breakpoints).is_taken(Id { tool, at: wanted.at }, wanted.text) {
+        rejection = Rejection { id: request.id, reason: :moved }
+        only_tells(old self, self) and sends_only(old self, self, :to_tool(tool, :error(rejection)))
+      } else {
+        identical(@breakpoints.trigger(tool, wanted.at), some(trigger))
+          and @shows_status(Id { tool, at: wanted.at })
+      }
     }
   }
 
@@ -681,9 +686,17 @@ fn Relay.set(edit self, tool: ClientId, id: Int, wanted: Wanted) fails Refusal {
   claim sends_new_place(old self, self, Id { tool, at: wanted.at })
   claim if (old @breakpoints).has_room(tool, wanted.at) {
     if Trigger(wanted) returns trigger {
-      identical(@breakpoints.trigger(tool, wanted.at), some(trigger))
-        and @shows_status(Id { tool, at: wanted.at })
+      if (old @breakpoints).is_taken(Id { tool, at: wanted.at }, wanted.text) {
+        fails :moved and identical(self, old self)
+      } else {
+        identical(@breakpoints.trigger(tool, wanted.at), some(trigger))
+          and @shows_status(Id { tool, at: wanted.at })
+      }
     }
+  }
+
+  claim if (old @breakpoints).follows(@sources, none) {
+    keeps_moved(old @breakpoints, @breakpoints)
   }
 
   trigger = Trigger(wanted) catch problem {
@@ -692,6 +705,7 @@ fn Relay.set(edit self, tool: ClientId, id: Int, wanted: Wanted) fails Refusal {
 
   if not @breakpoints.has_room(tool, wanted.at) { fail :too_many }
   breakpoint = Id { tool, at: wanted.at }
+  if @breakpoints.would_lose(breakpoint, wanted.text) { fail :moved }
   left = @breakpoints.place_of(breakpoint)
   gained = @breakpoints.set(breakpoint, trigger, @sources.land(wanted.at, wanted.text))
   @tell(tool, :ok(Done { id }))

@@ -119,6 +119,7 @@ data Session {
   garbled_games: Int = 0,  // Those that were dismissed for a bad line, and not for being slow.
   dismissed_holders: Int = 0,
   moved_hits: Int = 0,  // Those of a mark that isn't on its own line.
+  moved_refusals: Int = 0,
   waiting_jumps: Int = 0,
   rival_jumps: Int = 0,  // Those that were sent while another tool was waiting to step or jump.
 
@@ -317,15 +318,18 @@ fn Session.tool_sets(edit self, tool: ClientId, at: Place) {
     mark.alternatives.push(clauses)
   }
 
+  wanted = Wanted { at, text, when: mark.when(), skip: mark.skip, interval: mark.interval }
+  if @marks.first_where(other => other.tool == tool and other.at == at) is some(earlier)
+      and @standing(earlier).place is some(place)
+      and place != at
+      and earlier.text?.trim() != text?.trim() {
+    @moved_refusals += 1
+    return @request(tool, :set(wanted), :moved)
+  }
+
   @unmark(tool, at)
   @marks.push(mark)
-  @request(tool, :set(Wanted {
-    at,
-    text,
-    when: mark.when(),
-    skip: mark.skip,
-    interval: mark.interval,
-  }))
+  @request(tool, :set(wanted))
 }
 
 fn Session.tool_clears(edit self, tool: ClientId, at: Place) {
@@ -701,6 +705,7 @@ test "the random sessions do dismiss games and holders, reach breakpoints that h
   expect sessions.sum(session => session.garbled_games) >= 25
   expect sessions.sum(session => session.dismissed_holders) >= 25
   expect sessions.sum(session => session.moved_hits) >= 50
+  expect sessions.sum(session => session.moved_refusals) >= 10
   expect sessions.sum(session => session.waiting_jumps) >= 50
   expect sessions.sum(session => session.rival_jumps) >= 25
 }

@@ -15,7 +15,7 @@ pub fn Landing.place(self, at: Place) -> Place? {
 
 const spacing = ascii_set(" \t\r")
 
-spec fn words(line: Str) -> [u8] { line.trim_chars(spacing) }
+pub spec fn words(line: Str) -> [u8] { line.trim_chars(spacing) }
 
 pub spec fn has_text(lines: [Text], line: Int, text: Str) -> Bool {
   1 <= line <= lines.size and words(lines[line - 1]) == words(text)
