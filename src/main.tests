@@ -508,6 +508,25 @@ test "a malformed condition is refused, and one that can't be evaluated stops th
   })
 }
 
+test "a condition can read a variable that has a dot in its name" {
+  with_team(() => {
+    set("ann", 2, `,"when":"inn.cellar >= 1"`)
+    for unmet in [`{"inn":2,"inn.cellar":0}`, `{"inn":{"cellar":0},"inn.cellar":5}`] {
+      expect send("game", reached(2, `,"variables":` + unmet)) == [resume]
+    }
+
+    met = `,"variables":{"inn.cellar":1}`
+    expect send("game", reached(2, met)) == []
+    expect receive("ann") == [holders([ann]), stopped(1, "breakpoint", 2, met + hit(1))]
+    _ = send("ann", let_go)
+
+    twice = `,"variables":{"inn.cellar":1,"inn.cellar":1}`
+    problem = `,"hit":{"hits":1,"problem":"there's more than one inn.cellar"}`
+    expect send("game", reached(2, twice)) == [resume]
+    expect receive("ann") == [holders([ann]), stopped(2, "breakpoint", 2, twice + problem)]
+  })
+}
+
 test "a step waits for the other holders, and only the stepper holds the next line" {
   with_team(() => {
     expect send("ann", step) == [`{"type":"error","id":1,"reason":"not_stopped"}`]
