@@ -90,6 +90,38 @@ test "a repeated name is a problem only for a condition that reads it" (
   }
 }
 
+// Each is a member of the variables. Those that hold `a.b.c` in some way give it a value of its
+// own.
+table Member   | json: Str {
+  whole        | `"a.b.c":1`
+  nested       | `"a":{"b":{"c":2}}`
+  nested_null  | `"a":{"b":{"c":null}}`
+  twice_inside | `"a":{"b":{"c":3,"c":3}}`
+  dotted_start | `"a.b":{"c":4}`
+  dotted_end   | `"a":{"b.c":5}`
+  whole_inside | `"a":{"a.b.c":6}`
+  dead_end     | `"a":{"b":7}`
+}
+
+test "a dotted name is a path, or if that leads nowhere a whole name, and never anything else" {
+  var members = List<Member>()
+  for _ in 0..each(0..=3) { members.push(each(Member.all)) }
+  variables = "\{{members.map(member => member.json).join(",")}}"
+  starts = members.filter(member => member.json.starts_with(`"a":`))
+  value: Str? = match starts {
+    [:nested] => "2"
+    [:nested_null] => "null"
+    [:twice_inside] | [_, _, ..] => none
+    else => if members.count(member => member == :whole) == 1 { "1" } else { none }
+  }
+
+  if value is some(known) {
+    expect evaluate("a.b.c == {known}", variables)
+  } else {
+    expect evaluate("a.b.c != null", variables) fails Problem { .. }
+  }
+}
+
 test "a malformed condition is refused" {
   source = each(
     "",
