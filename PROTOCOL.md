@@ -148,6 +148,10 @@ game sends with the stop, as in `npc.name == "Mira"`. Numbers and strings can be
 anything can be tested against `null`. A flag has to be `true`, `false` or `null`, which counts as
 `false`.
 
+A name with dots is a path into nested objects. If that leads to nothing, it's the member of
+`variables` with that whole name, as in `{"inn.cellar":0}`. Nothing else is tried, so `a.b.c` isn't
+found in `{"a.b":{"c":1}}`.
+
 A tool whose breakpoint stops the game gets `"hit":{"hits":3}` in its `stopped`. If its condition
 names a variable that's missing or that the game sent twice, or compares different kinds, the game
 stops for it with no hit counted, and `hit` has a `problem` too.

@@ -173,6 +173,7 @@ fn look_up(path: Str, variables: json.Doc?) -> Value fails Problem {
   document = variables else fail Problem { message: "the game sent no variables" }
   var node = document.root()
   for name in path.split('.') { node = only_member(node, name) }
+  if node.value() is :missing { node = only_member(document.root(), path) }
   match node.value() {
     :missing => fail Problem { message: "there's no variable {path}" }
     :null => :null
