@@ -233,3 +233,13 @@ test "a held game that doesn't read stays, and adds little to a full relay" {
   expect hub.send(ann, `{"id":1,"type":"ask","body":0}`).contains("game_busy")
   expect not hub.is_closed(game) and hub.outboxes.at(game).size == mib
 }
+
+test "a condition is told why there are no variables, though the game misses its error" {
+  var hub = team(max_outbox_size: 1000), tx = Tx.for_test()
+  _ = hub.send(ann, `{"id":1,"type":"set","at":{"file":"inn.ink","line":1},"when":"gold > 1"}`)
+  hub.fall_behind(game, 500)
+  head = `{"type":"stopped","cause":"breakpoint","at":{"file":"inn.ink","line":1},"variables":`
+  hub.receive_too_long(edit tx, game, head)
+  expect not hub.take_output(game).contains("error")
+  expect hub.take_output(ann).contains(`"the variables couldn't be carried: the line was too long"`)
+}

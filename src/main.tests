@@ -666,18 +666,44 @@ test "a bad answer affects no tool but the one that asked" (
 
 const with_nan = `,"variables":{"gold":3,"speed":NaN}`
 
-test "a stop whose variables can't be carried is shown without them" {
-  with_team(() => {
-    set("ann", 12)
-    set("bo", 12, `,"when":"gold > 5"`)
-    with_scene = `,"variables":{"gold":3,"scene":` + huge_string() + "}"
-    is_long = each(false, true)
-    expect brief(send("game", reached(12, if is_long { with_scene } else { with_nan })))
-      == [if is_long { too_long } else { bad_message }]
+const no_variables = "the game sent no variables"
 
-    problem = `,"hit":{"hits":0,"problem":"the game sent no variables"}`
-    expect receive("ann") == [holders([ann, bo]), stopped(1, "breakpoint", 12, hit(1))]
-    expect receive("bo") == [holders([ann, bo]), stopped(1, "breakpoint", 12, problem)]
+// What a condition that reads a variable is told, at a stop that got the game this error.
+fn problem_after(error: Str) -> Text {
+  detail = json.parse(error).at("detail").as_text().map(words => copy words)
+  "the variables couldn't be carried: {detail else "the line was too long"}"
+}
+
+fn broken_hit(problem: Str) -> Text { `,"hit":{"hits":0,"problem":` + json.quote(problem) + "}" }
+
+test "a stop whose variables can't be carried is shown without them, and a condition is told why" {
+  with_team(() => {
+    set("ann", 2, `,"when":"gold >= 10"`)
+    set("bo", 2)
+    with_infinity = `,"variables":{"gold":3,"far":Infinity}`
+    with_scene = `,"variables":{"gold":3,"scene":` + huge_string() + "}"
+    stops: List<(Text, List<Text>)> = [
+      (with_infinity, [bad_message]),
+      (with_scene, [too_long]),
+      ("", []),
+    ]
+    for index, (variables, expected) in stops {
+      errors = send("game", reached(2, variables))
+      expect brief(errors) == expected
+
+      problem: Text = if errors.first() is some(error) {
+        problem_after(error)
+      } else {
+        no_variables
+      }
+
+      for (tool, more) in [("ann", broken_hit(problem)), ("bo", hit(index + 1))] {
+        expect receive(tool) == [holders([ann, bo]), stopped(index + 1, "breakpoint", 2, more)]
+      }
+
+      for tool in ["ann", "bo"] { _ = send(tool, let_go) }
+      expect receive("game") == [resume] and receive("ann").last() == running
+    }
   })
 }
 
