@@ -717,7 +717,7 @@ test "a stop whose variables can't be carried is counted, and resumed if nobody 
 }
 
 // What Ann has at the place where the game stops.
-type Interest = no_breakpoint | always | second_hit | if_rich
+type Interest = no_breakpoint | always | second_hit | if_rich | if_true | if_nonsense
 
 // Returns what the game, Ann, Bo and a newcomer are sent, from this line on.
 fn lines_after(line: [u8], situation: Situation, interest: Interest) -> List<List<Text>> {
@@ -728,10 +728,12 @@ fn lines_after(line: [u8], situation: Situation, interest: Interest) -> List<Lis
       :always => set("ann", 12)
       :second_hit => set("ann", 12, `,"skip":1`)
       :if_rich => set("ann", 12, `,"when":"gold > 5"`)
+      :if_true => set("ann", 12, `,"when":"true or gold > 5"`)
+      :if_nonsense => set("ann", 12, `,"when":"1 > true or gold > 5"`)
     }
 
     bring_about(situation)
-    lines.push(brief(send("game", line)))
+    lines.push(send("game", line))
     lines.push(send("ann", `{"id":1,"type":"list"}`))
     lines.push(receive("bo"))
     lines.push(join_tool("cy"))
@@ -740,20 +742,28 @@ fn lines_after(line: [u8], situation: Situation, interest: Interest) -> List<Lis
   lines
 }
 
-test "a bad stop is the same as one with no variables, after the game's error" (
+test "a bad stop is the same as one with no variables, except that the game and a condition are told why" (
   situation: Situation,
-  interest: Interest,
-  cause: messages.Cause,
+  drawn: (Interest, messages.Cause),
   has_place: Bool,
   fault: Fault,
   seed: u64,
 ) {
+  // Few draws would reach a condition that reads a variable.
+  (interest, cause) = each(drawn, (:if_rich, :breakpoint))
   at = if has_place or cause == :breakpoint { ",{place(12)}" } else { "" }
   head = "\{\"type\":\"stopped\",\"cause\":\"{cause.name}\"{at}}"
+  sent = lines_after(bad_lines.write(head, "variables", fault, seed), situation, interest)
+  error = sent[0].first() else panic("the game got no error")
+  expect brief([error]) == [error_for(fault)]
+
   var expected = lines_after(head, situation, interest)
-  expected[0].insert(0, error_for(fault))
-  line = bad_lines.write(head, "variables", fault, seed)
-  expect lines_after(line, situation, interest) == expected
+  expected[0].insert(0, error)
+  for edit line in expected[1] {
+    line = line.replace(json.quote(no_variables), json.quote(problem_after(error)))
+  }
+
+  expect sent == expected
 }
 
 test "a bad line that may have been a stop ends the game's connection" {
