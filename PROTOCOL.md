@@ -224,7 +224,7 @@ it. The order and spacing of its members don't matter, and nothing after it is u
 | Bad line | What happens |
 |-|-|
 | An answer with a readable head | Whoever is waiting for it gets `bad_answer` as the question's one reply. No other tool hears of it |
-| A stop with a readable head | It counts as the same stop with no `variables`, so a condition that reads one has a `problem` |
+| A stop with a readable head | It counts as the same stop with no `variables`, so a condition that reads one has a `problem`. That's `the variables couldn't be carried: `, and then the `detail` of the game's error, or `the line was too long` |
 | Any other, at a stop that's held | It's skipped. No tool hears of it, and questions keep waiting |
 | Any other, at any other time | It may have been a stop, so the game is disconnected, even with a `pause`, a `step` or a `jump` on its way |
 

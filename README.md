@@ -95,7 +95,7 @@ instead, the game goes to his line, and they both hold it there.
 ## When something goes wrong
 The relay can't carry a line of over 1 MiB, or one with `NaN`, a byte that isn't UTF-8 or too much
 nesting. If that's an answer, only its question fails. If it's a stop, it counts as one with no
-variables. Either way the game is sent an error, and stays.
+variables, and a condition that reads one is told why. Either way the game is sent an error, and stays.
 
 The game is still disconnected, which ends every hold, when:
 - it isn't at a stop that's held, and sends a bad line whose head can't be read, since that may have

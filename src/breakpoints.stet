@@ -3,7 +3,9 @@
 import json { RawJson }
 import shared_state { Table, Visitor }
 import ./conditions { read_variables }
-import ./messages { ClientId, FileName, Fit, Hit, LineNumber, LineText, Listed, Place, trim_line }
+import ./messages {
+  ClientId, FileName, Fit, Flaw, Hit, LineNumber, LineText, Listed, Place, trim_line,
+}
 import ./source { Landing, words }
 import ./sources { Sources }
 import ./trigger { Trigger, same_options }
@@ -382,7 +384,12 @@ pub fn Breakpoints.follow(edit self, sources: Sources, file: FileName?) -> Shift
 
 // The game has reached a place. Returns the tools that want it to stay there, each with the hit of
 // its first breakpoint that does.
-pub fn Breakpoints.reach(edit self, place: Place, variables: RawJson?) -> Map<ClientId, Hit> {
+pub fn Breakpoints.reach(
+  edit self,
+  place: Place,
+  variables: RawJson?,
+  flaw: Flaw?,
+) -> Map<ClientId, Hit> {
   claim every tool: ClientId { result.has(tool) == (old self).stops(tool, place, variables) }
   claim counts_hits(old self, self, place, variables)
   claim same_but_for_hits(self, old self) and same_landings(self, old self)
@@ -412,7 +419,7 @@ pub fn Breakpoints.reach(edit self, place: Place, variables: RawJson?) -> Map<Cl
 
     edit trigger = @all.at_to_edit(id).trigger
     if trigger.condition is not none and document is none { document = read_variables(variables) }
-    var hit = trigger.reach(document) else continue
+    var hit = trigger.reach(document, flaw) else continue
     if trigger.text() is not none { hit.at = id.at }
     if not hits.has(id.tool) { hits[id.tool] = hit }
   }

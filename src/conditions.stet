@@ -1,13 +1,25 @@
 // A breakpoint's condition, such as `gold >= 10 and npc.name == "Mira"`. The relay evaluates it on
 // the variables that come with a stop, so one tool's condition can't have an effect on the game.
 import json { RawJson }
-import ./messages
+import ./messages { Flaw }
 
 // It's parsed again for each stop, since its checks can take 25 times the memory of its text.
 pub type Condition { pub readonly source: Frozen<Text> }
 
 // Why a condition can't be parsed or evaluated, in words for whoever wrote it.
 pub data Problem { message: Text }
+
+const no_variables: Problem = Problem { message: "the game sent no variables" }
+
+// `flaw` is what was wrong with the stop's line, if that's why it has no variables.
+pub fn Problem.explain(self, flaw: Flaw?) -> Text {
+  if self != no_variables { return @message }
+  match flaw {
+    none => @message
+    some(:too_long) => "the variables couldn't be carried: the line was too long"
+    some(:bad_message(detail)) => "the variables couldn't be carried: {detail}"
+  }
+}
 
 data Check { left: Operand, operator: Operator, right: Operand }
 type Operand = variable(path: Text) | literal(Value)
@@ -170,7 +182,7 @@ fn Operand.value(self, variables: json.Doc?) -> Value fails Problem {
 }
 
 fn look_up(path: Str, variables: json.Doc?) -> Value fails Problem {
-  document = variables else fail Problem { message: "the game sent no variables" }
+  document = variables else fail no_variables
   var node = document.root()
   for name in path.split('.') { node = only_member(node, name) }
   if node.value() is :missing { node = only_member(document.root(), path) }

@@ -396,7 +396,7 @@ pub fn Relay.handle_report(edit self, report: Report, is_full: Bool = false) {
     :answer(answer) => @pass_on_answer(answer)
     :installed(installed) => @record_fit(installed.at, :installed)
     :unfit(unfit) => @record_fit(unfit.at, :unfit(unfit.reason.first_bytes(max_reason_size)))
-    :stopped(stop) => @judge_stop(stop)
+    :stopped(stop) => @judge_stop(stop, flaw: none)
     :source(script) => @take_source(script, is_full)
   }
 }
@@ -528,7 +528,7 @@ pub fn Relay.handle_bad_line(edit self, line: BadLine) fails Goodbye {
   @order(line.flaw.error())
   match line.head {
     some(:answer(number)) => @fail_question(number, line.flaw)
-    some(:stopped(stop)) => @handle_report(:stopped(stop))
+    some(:stopped(stop)) => @judge_stop(stop, line.flaw)
     none => {}
   }
 }
@@ -844,7 +844,8 @@ fn Relay.let_go(edit self, tool: ClientId, wish: Wish) {
   @make(move)
 }
 
-fn Relay.judge_stop(edit self, stop: Stop) {
+// `flaw` is what was wrong with the stop's line, if anything was.
+fn Relay.judge_stop(edit self, stop: Stop, flaw: Flaw?) {
   proved require @game is not none
 
   // If nobody holds this stop, the only letter is the one that resumes the game.
@@ -856,7 +857,7 @@ fn Relay.judge_stop(edit self, stop: Stop) {
 
   var hits = Map<ClientId, Hit>()
   if stop.cause == :breakpoint and stop.at is some(place) {
-    hits = @breakpoints.reach(place, stop.variables)
+    hits = @breakpoints.reach(place, stop.variables, flaw)
   }
 
   holder_count = @holds.holders.size

@@ -1,7 +1,7 @@
 // When one tool's breakpoint stops the game: its text, its condition, and its count of hits.
 import json
 import ./conditions { Condition }
-import ./messages { Hit, Interval, LineText, Wanted }
+import ./messages { Flaw, Hit, Interval, LineText, Wanted }
 
 // One event may edit thousands of these, and a change copies each. So the long parts are Frozen.
 pub type Trigger {
@@ -57,7 +57,7 @@ pub fn Trigger.new(wanted: Wanted) -> Trigger fails conditions.Problem {
 pub fn Trigger.text(self) -> read LineText? { (try @given_text).value }
 
 // The game has reached the breakpoint. Returns none if it may go on.
-pub fn Trigger.reach(edit self, variables: json.Doc?) -> Hit? {
+pub fn Trigger.reach(edit self, variables: json.Doc?, flaw: Flaw? = none) -> Hit? {
   claim (result is not none) == (old self).stops(variables)
   claim @hits == old @hits + Int((old self).is_hit(variables))
   claim same_options(self, old self)
@@ -65,7 +65,7 @@ pub fn Trigger.reach(edit self, variables: json.Doc?) -> Hit? {
   if @condition is some(condition) {
     // Going on would hide the mistake, and its author would wait for a stop that never comes.
     is_met = condition.is_met(variables) catch problem {
-      return Hit { hits: @hits, problem: problem.message }
+      return Hit { hits: @hits, problem: problem.explain(flaw) }
     }
 
     if not is_met { return none }

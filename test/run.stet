@@ -126,8 +126,9 @@ fn read_long_values(port: net.Port, edit game: Client) {
 fn send_bad_lines(port: net.Port, edit game: Client) {
   var tool = connect(port, tool_hello)
   tool.send(`{"id":1,"type":"pause"}`)
-  for kind in ["welcome", "game_joined", "ok", "holders"] { tool.skip(1, kind) }
-  game.skip(1, "pause")
+  tool.send("\{\"id\":1,\"type\":\"set\",{place(1)},\"when\":\"gold > 5\"}")
+  for kind in ["welcome", "game_joined", "ok", "holders", "ok"] { tool.skip(1, kind) }
+  for kind in ["pause", "set"] { game.skip(1, kind) }
 
   values = [
     "x".repeat(100 * max_line_size),
@@ -137,7 +138,10 @@ fn send_bad_lines(port: net.Port, edit game: Client) {
   ]
   for value in values {
     game.send(stop_at_line_1() + value + "}")
-    tool.skip(1, "stopped")
+    if not tool.receive(`{"type":"stopped"`).contains("couldn't be carried") {
+      panic("the tool wasn't told why")
+    }
+
     game.send(",".repeat(4000) + value)
     game.skip(2, "error")
   }
@@ -147,6 +151,8 @@ fn send_bad_lines(port: net.Port, edit game: Client) {
   tool.send(`{"id":2,"type":"resume"}`)
   tool.skip(1, "ok")
   _ = game.receive(resume)
+  _ = take tool
+  game.skip(1, "clear")
 }
 
 // Line N has the text `line N - shift`.
