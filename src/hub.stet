@@ -11,7 +11,9 @@ import ./relay { Relay }
 // This counts those that have left the relay, since each keeps its outbox until it has read it.
 const max_clients = 32
 
+// In place of `max_outbox_size`, for when the game counts as busy or behind in a full relay.
 const allowance_when_full = 2 << 20
+
 pub const batch_size = 64 << 10
 const line_overhead = 96  // About what it takes to keep a line, besides its bytes.
 const outbox_changed = tasks.Notify.new()
@@ -207,7 +209,11 @@ pub fn Hub.finish_sending(edit self, client: ClientId) {
 // Drops the clients that are furthest behind, with their lines, until there's enough memory. That's
 // never the game, and nobody is dropped while the lines are within what's set aside for them.
 fn Hub.make_room(edit self, edit tx: Tx) {
+  claim @relay.game_client() == (old @relay).game_client()
+
   while @is_short(@free_memory) and @droppable_memory() > memory.for_lines {
+    invariant @relay.game_client() == (old @relay).game_client()
+
     client = @droppable().max_by(each => @outboxes.at(each).memory()) else panic("there are lines")
     @free_memory += @outboxes.at(client).memory()
     @dismiss(edit tx, client, none)
@@ -229,6 +235,8 @@ fn Hub.is_full(self) -> Bool {
 
 // The tools, and whoever has left but is still being sent their last lines.
 fn Hub.droppable(self) -> List<ClientId> {
+  claim every client in result { not @relay.is_game(client) }
+
   @outboxes.keys_where((client, _) => @relay.connected_game() != client)
 }
 
@@ -259,6 +267,8 @@ fn Hub.deliver(edit self, edit tx: Tx) {
 }
 
 fn Hub.dismiss(edit self, edit tx: Tx, client: ClientId, goodbye: Goodbye?) {
+  claim (old @relay).is_game(client) or @relay.game_client() == (old @relay).game_client()
+
   if @is_closed(client) { return }
   edit outbox = @outboxes.at_to_edit(client)
   if goodbye is some(last) { outbox.push(last.line()) }

@@ -739,6 +739,11 @@ fn Relay.release_all(edit self, places: [Place]) {
 }
 
 fn Relay.take_source(edit self, script: Script, is_full: Bool) {
+  claim identical(@moves(), (old self).moves())
+  claim if @sources.source(script.file) is none and @game is some(game) {
+    @letters.has(:to_game(game.client, no_room))
+  }
+
   if not @sources.put(script, is_full) { @order(no_room) }
   @follow_sources(script.file)
 }
@@ -847,6 +852,7 @@ fn Relay.let_go(edit self, tool: ClientId, wish: Wish) {
 // `flaw` is what was wrong with the stop's line, if anything was.
 fn Relay.judge_stop(edit self, stop: Stop, flaw: Flaw?) {
   proved require @game is not none
+  claim every tool: ClientId { @holds.holders.has(tool) == (old self).wants(tool, stop) }
 
   // If nobody holds this stop, the only letter is the one that resumes the game.
   claim if @holds.holders.is_empty() and old @stop is none and @game is some(game) {
