@@ -34,12 +34,17 @@
 ## Other rules that a user would notice
 - The relay speaks only its own protocol, so an existing game or editor needs a small adapter.
 - The relay evaluates conditions itself, on the variables that the game sends with a stop. If one
-  can't be evaluated, the game stops for that tool, which is told why.
+  can't be evaluated, the game stops for that tool, which is told why. If that's because the stop's
+  variables couldn't be carried, it's told what the game is told of them.
+- A dotted name in a condition is a path. Only if that leads nowhere is it the variable with that
+  whole name.
 - Holds and hit counts belong to one run of the game.
 - A breakpoint "no longer fits" when the game refuses its place. It's kept, and is tried again at
   the next restart.
 - Every tool gets every held stop with its variables. One that falls too far behind is disconnected,
-  and loses its breakpoints.
+  and loses its breakpoints. If that's to free memory, it loses its unread lines and its goodbye too.
+- If there's no memory for a client to leave just then, that's tried again twice a second.
+- While breakpoints and sources fill the memory, the game counts as behind from 1 MiB, and not 32.
 - A line that's too long is judged by its first 1 MiB, without waiting for its end.
 - A game's bad lines get no errors once it's 32 MiB behind in reading. One that reads nothing for
   30 seconds with its buffers full is still disconnected, even if it's held.

@@ -103,6 +103,8 @@ The game is still disconnected, which ends every hold, when:
   (see "Bad lines" in PROTOCOL.md)
 - it falls too far behind in reading
 - a stop's conditions take over 10 seconds, as thousands on one line can (see NOTES.md)
+- there's no memory for one of its lines, as when it moves thousands of breakpoints that have long
+  reasons in 128M
 - another game replaces it, or the relay shuts down.
 
 There are no heartbeats. A holder whose machine vanishes keeps the game stopped until TCP gives up,
@@ -114,9 +116,10 @@ message that has been parsed, to the messages that it chooses to send, unless it
 Reading and delivering messages are only tested. The numbers are those of the rules in NOTES.md.
 
 1. **Breakpoints.** A tool's breakpoint and its options change only when that tool sets it, clears
-   it or leaves. A well-formed one is accepted if the tool has room and the game isn't far behind in
-   reading. The game is sent the place where it lands, unless the relay has that down as sent
-   already. The game is never told to clear a place where a breakpoint still lands.
+   it or leaves. A well-formed one is accepted if the tool and the relay have room, the game isn't
+   far behind in reading, and it isn't refused as `moved`. The game is sent the place where it lands,
+   unless the relay has that down as sent already. The game is never told to clear a place where a
+   breakpoint still lands.
 2. **Holds.** A hold begins with a tool's `pause` or a stop that it wants. It lasts until the tool
    lets go or leaves, or the game leaves. The game is never sent `resume`, `step` or `jump` while
    it's held. A `pause` is sent on to a running game, unless the relay has one down as on its way.
@@ -164,14 +167,19 @@ Reading and delivering messages are only tested. The numbers are those of the ru
     accepted just if such a game is stopped, and at the stop that it names, if it names one. Any
     other gets `unsupported`, `not_stopped` or `stale_stop`, in that order, and changes nothing.
 
-It's also proved that the relay keeps output for at most 32 clients.
+Rule 18 is proved too. After any `set`, each breakpoint that landed on a line other than its own
+still lands there. A `set` at its `at` that would otherwise be accepted gets `moved`, and changes
+nothing, unless it has the same text.
+
+It's also proved that the relay keeps output for at most 32 clients, and that the client that it
+drops to free memory is never the game that has joined. The rest of rules 16 and 17 is only tested.
 
 Several of these rules share the same gaps:
 - **What the relay has down about the game.** It's only tested that it forgets a place that it has
   cleared, a `pause` once the game has gone on, and a step once the game has left. So it isn't
   proved that every new breakpoint or `pause` reaches the game.
-- **Limits.** Whether a tool or a source has room, and whether the game is far behind, are only
-  tested.
+- **Limits.** Whether a tool or a source has room, whether memory is short, and whether the game is
+  far behind, are only tested.
 - **Being disconnected counts as leaving.** The proved code only decides that for a game that's
   replaced, or as in 9. The other causes aren't proved, such as a client that falls too far
   behind, a loading game's wrong line, and conditions that take too long.
@@ -198,8 +206,11 @@ limits, JSON and sockets.
   hold alone. A flood of them mustn't fill the game's outbox.
 - Generated reloads from a held game that doesn't read mustn't fill it either, and have to leave the
   game with the right places.
-- test/run.stet runs the built relay at its largest sizes, in 400 MB. Clients that don't read can
-  make it use more, up to 64 MiB each.
+- Simulated connections that end while memory is short have to leave as if they had closed.
+- test/run.stet runs the built relay at its largest sizes, in 400 MB. test/unread.stet gives it less
+  memory than its idle tools would need, and test/leaving.stet fills it and then ends connections.
+  They set `STET_MEMORY`, and no test uses a container's limit. The memory that the relay sets aside
+  for an event was measured, and isn't a proved bound.
 
 No test reaches the goodbye `try_later`, which only a public address gets, or the listener's own
 `full` for too many sockets. The relay can't check that the game keeps to its side of the protocol.
