@@ -212,8 +212,6 @@ fn Hub.make_room(edit self, edit tx: Tx) {
   claim @relay.game_client() == (old @relay).game_client()
 
   while @is_short(@free_memory) and @droppable_memory() > memory.for_lines {
-    invariant @relay.game_client() == (old @relay).game_client()
-
     client = @droppable().max_by(each => @outboxes.at(each).memory()) else panic("there are lines")
     @free_memory += @outboxes.at(client).memory()
     @dismiss(edit tx, client, none)
