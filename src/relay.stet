@@ -708,6 +708,9 @@ fn Relay.set(edit self, tool: ClientId, id: Int, wanted: Wanted) fails Refusal {
   if @breakpoints.would_lose(breakpoint, wanted.text) { fail :moved }
   left = @breakpoints.place_of(breakpoint)
   gained = @breakpoints.set(breakpoint, trigger, @sources.land(wanted.at, wanted.text))
+
+  // Without this step, the first claim takes a much longer search.
+  prove only_edits(old self, self, breakpoint)
   @tell(tool, :ok(Done { id }))
   @tell_status(breakpoint)
   if gained is some(place) { @order(:set(At { at: place })) }
