@@ -1,6 +1,5 @@
 // These tests run the real main on a simulated network and clock, and check the exact lines that
 // cross the wire.
-import arrays
 import json
 import runtime
 import shlex
@@ -891,7 +890,7 @@ fn exit_from(client: Str, exit: Exit) -> List<Text> {
 }
 
 // Returns what a new tool and a new game find, once Ann, Bo and the game have had these exits.
-fn found_after(exits: [Exit; 3], situation: Situation, is_short: Bool) -> List<List<Text>> {
+fn found_after(exits: [Exit], situation: Situation, is_short: Bool) -> List<List<Text>> {
   var lines = List<List<Text>>()
   with_team(() => {
     set("ann", 2)
@@ -926,7 +925,7 @@ test "however connections end, and however short memory is, their clients leave 
   sim.allow_panics(1000)
   exits = [each(Exit.all), each(Exit.all), each(Exit.all)]
   situation = each(Situation.all)
-  closings = arrays.map(exits, exit => if exit == :stays { exit } else { Exit.closes })
+  closings = exits.map(exit => if exit == :stays { exit } else { Exit.closes })
   expect found_after(exits, situation, is_short: true)
     == found_after(closings, situation, is_short: false)
 }
