@@ -707,13 +707,22 @@ fn Relay.set(edit self, tool: ClientId, id: Int, wanted: Wanted) fails Refusal {
   breakpoint = Id { tool, at: wanted.at }
   if @breakpoints.would_lose(breakpoint, wanted.text) { fail :moved }
   left = @breakpoints.place_of(breakpoint)
-  gained = @breakpoints.set(breakpoint, trigger, @sources.land(wanted.at, wanted.text))
+  landing = @sources.land(wanted.at, wanted.text)
 
-  // Without this step, the first claim takes a much longer search.
-  prove only_edits(old self, self, breakpoint)
+  // If it had moved, then the text is the same, and so it lands on the same line.
+  prove if @breakpoints.is_in_place(@sources, breakpoint) and left is some(place) {
+    place == wanted.at or landing.place(wanted.at) == place
+  }
+
+  gained = @breakpoints.set(breakpoint, trigger, landing)
   @tell(tool, :ok(Done { id }))
+  prove only_edits(old self, self, breakpoint)
   @tell_status(breakpoint)
+  prove only_edits(old self, self, breakpoint)
   if gained is some(place) { @order(:set(At { at: place })) }
+
+  // Without these steps, the first claim takes a much longer search.
+  prove only_edits(old self, self, breakpoint)
   if left is some(place) { @release(place) }
 }
 
