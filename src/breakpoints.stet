@@ -356,6 +356,8 @@ pub fn Breakpoints.follow(edit self, sources: Sources, file: FileName?) -> Shift
     invariant same_triggers(self, old self)
     invariant every other: Id { ids[..index].has(other) or same_at(self, old self, other) }
     invariant every other in ids[..index] { @is_in_place(sources, other) }
+
+    // No site is dropped here, so each keeps its fit, and each new one is in `gained`.
     invariant every place: Place {
       if (old self).is_wanted(place) {
         @fit(place) == (old self).fit(place)
@@ -364,6 +366,7 @@ pub fn Breakpoints.follow(edit self, sources: Sources, file: FileName?) -> Shift
       }
     }
 
+    // A new site is pending.
     invariant learns_no_fit(old self, self)
     invariant every other: Id {
       if @status(other) != (old self).status(other) { shift.changed.has(other) }
