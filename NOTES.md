@@ -1,35 +1,31 @@
 # Notes
 
 ## Open questions about the spec
-- **What if the tool that's furthest behind is reading, but slowly?** The ticket has that tool
-  disconnected when memory runs short, though idle tools may hold most of it, against rule 16.
-  Decided: it's disconnected. Tools are compared by the memory that their unread lines take, before
-  the new line is added, so one that keeps up isn't picked for a single long line.
-- **What if breakpoints and sources alone would fill the memory?** The ticket gives no limit, but
-  leaving takes memory too, so rule 17 needs one. Decided: a `set` or a `source` then gets
-  `too_many`, where its sender used to be disconnected a little later. README.md says what fits.
+None.
 
 ## Rules that must always hold
-1. Nobody else can remove or change my breakpoint, even if theirs is at the same place.
-2. While I'm holding the game, it doesn't move until I let go or disconnect.
-3. The game is never left stopped with nobody holding it.
+1. Nobody else can remove or change my breakpoint, even if theirs is at the same place. Wherever
+   other breakpoints move from or to, mine keeps its place, its options and its count.
+2. While I'm holding the game, it stays where it is until I let go or disconnect. Once it has
+   stopped, no line that it sends ends my hold.
+3. The game is never left stopped with nobody holding it. That goes for a bad line too, so long as
+   each message has a line of its own.
 4. A stop that meets nobody's conditions is resumed, and no tool hears of it.
 5. My conditions and hit counts are mine: what others set has no effect on when I stop.
-6. The answer to my question comes to me, and to nobody else.
-7. After a restart, all my breakpoints are back before the game runs, and I'm told of each one that
-   no longer fits.
-8. An answer that can't be carried affects no tool but the one that asked.
-9. A bad line never leaves the game stopped with nobody holding it.
-10. While I'm holding a stopped game, no line that it sends ends my hold.
-11. While the relay has my file's source, my breakpoint with a text stops the game only on a line
-    with that text. If it lands nowhere, I'm told.
-12. A game that loads its sources has every breakpoint where it lands before it runs.
-13. Wherever other breakpoints move from or to, mine keeps its place, its options and its count.
-14. A stop whose cause is `jump` is no hit for any breakpoint.
-15. A game that hasn't said that it can jump is never sent a `jump`.
-16. A tool that doesn't read never gets another client disconnected.
-17. A client whose connection has ended holds nothing, has no breakpoints, and keeps no game out.
-18. My `set` never removes a breakpoint of mine that lands on another line.
+6. The answer to my question comes to me, and to nobody else. If it can't be carried, that affects
+   no other tool.
+7. After a restart, all my breakpoints are back before the game runs, each where it lands in any
+   sources that the game loads. I'm told of each one that no longer fits.
+8. While the relay has my file's source, my breakpoint with a text stops the game only on a line
+   with that text. If it lands nowhere, I'm told.
+9. A stop whose cause is `jump` is no hit for any breakpoint.
+10. A game that hasn't said that it can jump is never sent a `jump`.
+11. A tool that doesn't read never gets another client disconnected, with one exception. When memory
+    is short, the tool that's furthest behind is disconnected, even if it's reading.
+12. A client whose connection has ended holds nothing, has no breakpoints, and keeps no game out.
+    So that there's always memory for it to leave, a relay whose memory is full refuses a `set` or a
+    `source` with `too_many`.
+13. My `set` never removes a breakpoint of mine that lands on another line.
 
 ## Other rules that a user would notice
 - The relay speaks only its own protocol, so an existing game or editor needs a small adapter.
@@ -43,6 +39,8 @@
   the next restart.
 - Every tool gets every held stop with its variables. One that falls too far behind is disconnected,
   and loses its breakpoints. If that's to free memory, it loses its unread lines and its goodbye too.
+- The tool that's furthest behind is the one whose unread lines take the most memory, before the new
+  line is added. So one that keeps up isn't picked for a single long line.
 - If there's no memory for a client to leave just then, that's tried again twice a second.
 - While breakpoints and sources fill the memory, the game counts as behind from 1 MiB, and not 32.
 - A line that's too long is judged by its first 1 MiB, without waiting for its end.
@@ -58,7 +56,7 @@
 - A line with neither `body` nor `variables` has no head. So `{"type":"answer","id":1}` is skipped
   at a held stop, and otherwise disconnects the game.
 - A stop that follows an answer with no line break is one bad answer, and the game waits at a stop
-  that the relay never saw. So rule 9 relies on each message having its own line.
+  that the relay never saw. So rule 3 relies on each message having its own line.
 - A hold has no time limit. A tool that stays connected and keeps reading can hold the game all day.
 - A tool that reconnects is a new tool, and has to set its breakpoints again.
 - A breakpoint follows its text only if it was set with one, and the game sends its file's source.

@@ -111,80 +111,78 @@ There are no heartbeats. A holder whose machine vanishes keeps the game stopped 
 or the game is restarted.
 
 ## What's proved
-The proofs cover what the relay decides (src/relay.stet and the modules that it uses): from a
-message that has been parsed, to the messages that it chooses to send, unless it panics on the way.
-Reading and delivering messages are only tested. The numbers are those of the rules in NOTES.md.
+The proofs cover what the relay decides, from a message that has been parsed to the messages that it
+chooses to send, unless it panics on the way. Reading and delivering messages are only tested. The
+list has the same numbers as the rules in [NOTES.md](NOTES.md), and says how much of each is proved.
 
-1. **Breakpoints.** A tool's breakpoint and its options change only when that tool sets it, clears
-   it or leaves. A well-formed one is accepted if the tool and the relay have room, the game isn't
-   far behind in reading, and it isn't refused as `moved`. The game is sent the place where it lands,
-   unless the relay has that down as sent already. The game is never told to clear a place where a
-   breakpoint still lands.
-2. **Holds.** A hold begins with a tool's `pause` or a stop that it wants. It lasts until the tool
-   lets go or leaves, or the game leaves. The game is never sent `resume`, `step` or `jump` while
-   it's held. A `pause` is sent on to a running game, unless the relay has one down as on its way.
-3. **Resuming.** Every stop is either held or resumed. When a stopped game's last holder lets go or
-   leaves, the game is sent one move: the latest `jump` that's waiting, with its place as it was
-   given, or else `step` if a tool is waiting for that, or else `resume`. A tool that has left has
-   no hold, step, jump or breakpoint left to stop the game with.
-4. **Silent stops.** If no tool wants a stop, the only message is the game's `resume`. Otherwise
-   every tool is sent the stop.
-5. **Conditions and counts.** A stop is held by just the tools that were holding, stepping or
-   jumping, and those whose breakpoints stop the game there. A breakpoint does that if its own
-   condition, `skip` and `interval` say so, or its condition can't be evaluated. Its count goes up
-   by one when the game reaches it and its condition is met, and by nothing else that the game
-   reports. Parsing and evaluating a condition are only tested.
-6. **Answers.** If the tool has room, and there's a game that isn't far behind in reading, its
-   question goes to the game under a new number. The answer with that number goes to that tool
-   alone, once, with its own id and the game's body. Nothing else sends an answer. A question waits
-   until it gets an answer, good or bad, or its tool or the game leaves.
-7. **Restarts.** A game that joins is sent a `set` for every place where a breakpoint lands, and
-   then one `resume`, and the counts are back at zero. The first time that this game says a place
-   doesn't fit, every tool with a breakpoint that lands there is told.
-8. **Bad answers.** A bad answer with a readable head ends its own question, and changes nothing
-   else. The game gets an error, whoever asked gets `bad_answer` with their own id, and nobody else
-   hears of it.
-9. **Bad stops.** A bad stop with a readable head gets an error, and is then treated like any stop,
-   as in 4 and 5. A bad line with no readable head is skipped with an error at a stop that's held.
-   At any other time, the relay decides to disconnect the game.
-10. **Bad lines and holds.** Whatever a held, stopped game sends, the relay doesn't decide to end a
-    hold, move the game or disconnect it. In 8 to 10, finding and reading the head are only tested.
-11. **Texts.** Every breakpoint lands where PROTOCOL.md's three rules put it. So while the relay has
-    a file's source, a breakpoint with a text holds the game only at a line that has that text in
-    that source. A new source either replaces the file's last, or gets `too_many` and leaves the
-    file with none. A tool is told when its breakpoint comes to land nowhere. A source that's a bad
-    line, such as one over 1 MiB, changes nothing, so the relay's copy can be out of date.
-12. **Loading.** While a game is loading, the tools hear nothing of its sources, and it's sent
-    nothing but an error for one with no room. At `ready` it joins as in 7, with the breakpoints
-    where those sources put them.
-13. **Moves.** Nothing that another tool does moves a breakpoint, and nor does a source for another
-    file. No source changes any options, count or hold. After a source, the game is sent each new
-    place as in 1. A tool is told if its breakpoint's state, reason or `now` has changed, unless
-    it's then `pending`. That those three values are right is only tested.
-14. **A jump is no hit.** A stop whose cause is `jump` changes no count, and no breakpoint holds it.
-    That the tools are shown no `hit` is only tested.
-15. **Who can jump.** Only a game whose own hello had `"jumps":true` is sent a `jump`. A jump is
-    accepted just if such a game is stopped, and at the stop that it names, if it names one. Any
-    other gets `unsupported`, `not_stopped` or `stale_stop`, in that order, and changes nothing.
+1. **Your breakpoints are yours.** A breakpoint and its options change only when its own tool sets
+   it, clears it or leaves. Nothing that another tool does moves it, and nor does a source for
+   another file. No source changes any options or count. A well-formed `set` is kept, unless there's
+   no room for it, the game is far behind in reading, or it gets `moved`. After a `set` or a source,
+   the game is sent each place where a breakpoint has come to land, unless the relay has that down
+   as sent already. The game is never told to clear a place where a breakpoint still lands.
+2. **A held game stays where it is.** A hold begins with a tool's `pause` or a stop that it wants.
+   It lasts until the tool lets go or leaves, or the game leaves. The game is never sent `resume`,
+   `step` or `jump` while it's held. A `pause` is sent on to a running game, unless the relay has one
+   down as on its way. Whatever a held, stopped game sends, the relay doesn't decide to end a hold
+   or to disconnect the game.
+3. **A game that nobody holds runs on.** Every stop is either held or resumed. When a stopped game's
+   last holder lets go or leaves, the game is sent just one of these: the latest `jump` that's
+   waiting, with its place as it was given, or else `step` if a tool is waiting for that, or else
+   `resume`. A bad stop with a readable head gets an error, and is then treated like any stop. A bad
+   line with no readable head is skipped with an error at a stop that's held, and at any other time
+   the relay decides to disconnect the game. Finding and reading a head are only tested.
+4. **Unwanted stops are silent.** If no tool wants a stop, the game is sent `resume` and the tools
+   are sent nothing. Otherwise every tool is sent the stop.
+5. **Your conditions and counts are yours.** A stop is held by just the tools that were holding,
+   stepping or jumping, and those whose breakpoints stop the game there. A breakpoint does that if
+   its own condition, `skip` and `interval` say so, or its condition can't be evaluated. Its count
+   goes up by one when the game reaches it and its condition is met, and by nothing else that the
+   game reports. Parsing and evaluating a condition are only tested.
+6. **An answer goes to whoever asked.** If the tool has room, and there's a game that isn't far
+   behind in reading, its question goes to the game under a new number. The answer with that number
+   goes to that tool alone, once, with its own id and the game's body. Nothing else sends an answer.
+   A bad answer with a readable head ends its own question and changes nothing else: the game gets
+   an error, and whoever asked gets `bad_answer`. A question waits until it gets an answer, good or
+   bad, or its tool or the game leaves.
+7. **A restart brings every breakpoint back.** A game that joins is sent a `set` for every place
+   where a breakpoint lands, and then one `resume`, and the counts are back at zero. A game that
+   loads its sources joins at `ready`, with the breakpoints where those sources put them. Until
+   then, a source causes no message but an error if there's no room for it. The first time that a
+   game says a place doesn't fit, every tool with a breakpoint that lands there is told.
+8. **A breakpoint stays with its text.** Every breakpoint lands where PROTOCOL.md's three rules put
+   it. So while the relay has a file's source, a breakpoint with a text holds the game only at a
+   line that has that text in that source. A new source either replaces the file's last, or gets
+   `too_many` and leaves the file with none. A tool is told when its breakpoint comes to land
+   nowhere. It's also told when a source changes the breakpoint's state, reason or `now`, unless
+   it's then `pending`. That those three values are right is only tested.
+9. **A jump is no hit.** A stop whose cause is `jump` changes no count, and no breakpoint holds it.
+   That the tools are shown no `hit` is only tested.
+10. **Only a game that can jump is sent a jump.** That's one whose own hello had `"jumps":true`. A
+    jump is accepted just if such a game is stopped, and at the stop that it names, if it names one.
+    Any other gets `unsupported`, `not_stopped` or `stale_stop`, in that order, and changes nothing.
+11. **A tool that doesn't read is the one that pays.** Little of this is proved: the relay keeps
+    output for at most 32 clients, and the client that it disconnects to free memory is never the
+    game that has joined. Which tool it picks, and that this frees enough memory, are only tested.
+12. **A client that has gone leaves nothing behind.** A tool that has left has no hold, step, jump
+    or breakpoint. Once the game that had joined has left, it keeps no other out. That a loading
+    game keeps none out either, and that a client does leave whenever its connection ends, are only
+    tested.
+13. **A `set` doesn't replace a breakpoint that has moved.** After any `set`, each breakpoint that
+    landed on a line other than its own still lands there. A `set` at its `at` that would otherwise
+    be kept gets `moved`, and changes nothing, unless it has the same text.
 
-Rule 18 is proved too. After any `set`, each breakpoint that landed on a line other than its own
-still lands there. A `set` at its `at` that would otherwise be accepted gets `moved`, and changes
-nothing, unless it has the same text.
-
-It's also proved that the relay keeps output for at most 32 clients, and that the client that it
-drops to free memory is never the game that has joined. The rest of rules 16 and 17 is only tested.
-
-Several of these rules share the same gaps:
-- **What the relay has down about the game.** It's only tested that it forgets a place that it has
-  cleared, a `pause` once the game has gone on, and a step once the game has left. So it isn't
-  proved that every new breakpoint or `pause` reaches the game.
-- **Limits.** Whether a tool or a source has room, whether memory is short, and whether the game is
-  far behind, are only tested.
-- **Being disconnected counts as leaving.** The proved code only decides that for a game that's
-  replaced, or as in 9. The other causes aren't proved, such as a client that falls too far
-  behind, a loading game's wrong line, and conditions that take too long.
-- **Orders.** What 1, 2 and 15 say the game is never sent is proved of `Relay.order`. Every such
-  order goes through that function today, but that isn't proved.
+Four things are left out of all of these proofs.
+- **The relay's record of the game could be wrong.** It's only tested that the relay forgets a place
+  that it has cleared, a `pause` once the game has gone on, and a step once the game has left. So it
+  isn't proved that every new breakpoint or `pause` reaches the game.
+- **The limits are only tested.** That covers whether a tool or a source has room, whether memory is
+  short or full, and whether the game is far behind.
+- **Being disconnected counts as leaving.** The proofs only cover disconnecting a game that's
+  replaced, or as in 3. The other causes aren't proved, such as a client that falls too far behind,
+  a loading game's wrong line, and conditions that take too long.
+- **What the game is never sent is proved of one function.** In 1, 2 and 10, that's `Relay.order`.
+  Every such order goes through it today, but that isn't proved.
 
 ## What's checked as it runs
 Each request is checked to come from a tool that's still connected, which the proofs rely on. If

@@ -130,7 +130,7 @@ pub fn Relay.join(edit self, client: ClientId, hello: Hello) fails Goodbye {
     succeeds == ((old self).connected_game() is none or game.replace)
   }
 
-  // Rules 7 and 12: a game runs only once it has its breakpoints, so not while it's loading.
+  // Rule 7: a game runs only once it has its breakpoints, so not while it's loading.
   claim if hello is :game(game) and succeeds {
     if game.sources {
       @is_loading(client) and @game is none and identical(@moves(), (old self).moves())
@@ -139,7 +139,7 @@ pub fn Relay.join(edit self, client: ClientId, hello: Hello) fails Goodbye {
     }
   }
 
-  // Rule 15: a game can jump just if its own hello said so.
+  // Rule 10: a game can jump just if its own hello said so.
   claim if hello is :game(game) and succeeds { (@game else @loading?.game)?.can_jump == game.jumps }
 
   claim if hello is :tool(_) or fails { identical(@loading, old @loading) }
@@ -163,7 +163,7 @@ pub fn Relay.leave(edit self, client: ClientId) {
 
   claim @loading is none or identical(@loading, old @loading)
 
-  // Rules 1 to 3.
+  // Rules 1 to 3, and 12.
   claim not @holds.holders.has(client)
   claim if (old self).is_game(client) { same_triggers(@breakpoints, old @breakpoints) }
   claim if not (old self).is_game(client) { identical(@sources, old @sources) }
@@ -245,7 +245,7 @@ pub fn Relay.handle_request(edit self, tool: ClientId, request: Request) {
       or same_at(@breakpoints, old @breakpoints, Id { tool, at: place })
   }
 
-  // Rule 18: a breakpoint that lands on another line stays there, whatever its tool sets.
+  // Rule 13: a breakpoint that lands on another line stays there, whatever its tool sets.
   claim if request.command.value is :set(_) { keeps_moved(old @breakpoints, @breakpoints) }
 
   claim identical(@sources, old @sources)
@@ -333,7 +333,7 @@ pub fn Relay.handle_report(edit self, report: Report, is_full: Bool = false) {
     every tool: ClientId { @holds.holders.has(tool) == (old self).wants(tool, stop) }
   }
 
-  // Rule 14: after a jump, no breakpoint counts a hit or holds the game.
+  // Rule 9: after a jump, no breakpoint counts a hit or holds the game.
   claim if report is :stopped(stop) and stop.cause == :jump {
     same_triggers(@breakpoints, old @breakpoints) and every tool in @holds.holders {
       (old @holds.holders).has(tool) or (old @holds.steppers).has(tool)
@@ -378,7 +378,7 @@ pub fn Relay.handle_report(edit self, report: Report, is_full: Bool = false) {
     }
   }
 
-  // Rules 11 and 13: a source replaces its file's, or is refused with an error. Only that file's
+  // Rules 1 and 8: a source replaces its file's, or is refused with an error. Only that file's
   // breakpoints move, and the game and their tools are told.
   claim if report is :source(script) and @game is some(game) {
     is_kept = @sources.source(script.file) is not none
@@ -423,7 +423,7 @@ pub fn Relay.handle_loading_report(edit self, report: LoadingReport, is_full: Bo
       }
   }
 
-  // Rules 11 and 12: the run starts with those sources, and a tool is told of each breakpoint that
+  // Rules 7 and 8: the run starts with those sources, and a tool is told of each breakpoint that
   // lands nowhere.
   claim if report is :ready and old @loading is some(before) {
     @game == before.game
@@ -450,7 +450,7 @@ pub fn Relay.handle_bad_line(edit self, line: BadLine) fails Goodbye {
   proved require @game is not none and @is_consistent()
   claim @is_consistent()
 
-  // Rules 1 and 10: no bad line takes a hold away, or removes or changes a breakpoint, and a game
+  // Rules 1 and 2: no bad line takes a hold away, or removes or changes a breakpoint, and a game
   // that's held at a stop stays there.
   claim same_but_for_hits(@breakpoints, old @breakpoints)
   claim identical(@sources, old @sources) and same_landings(@breakpoints, old @breakpoints)
@@ -459,7 +459,7 @@ pub fn Relay.handle_bad_line(edit self, line: BadLine) fails Goodbye {
     succeeds and @holds.phase == :stopped and identical(@moves(), (old self).moves())
   }
 
-  // Rule 9: after any line that may have been a stop, the game goes, is held or is resumed.
+  // Rule 3: after any line that may have been a stop, the game goes, is held or is resumed.
   claim if line.head is not some(:answer(_)) {
     fails
       or (@holds.phase == :stopped and not @holds.holders.is_empty())
@@ -474,7 +474,7 @@ pub fn Relay.handle_bad_line(edit self, line: BadLine) fails Goodbye {
 
   claim if fails { identical(self, old self) }
 
-  // Rule 8: a bad answer ends its own question, and only whoever asked is told.
+  // Rule 6: a bad answer ends its own question, and only whoever asked is told.
   claim if line.head is some(:answer(_)) {
     only_tells(Relay { ..old self, questions: @questions }, self)
   }

@@ -232,7 +232,7 @@ spec fn only_releases(before: Relay, after: Relay) -> Bool {
   }
 }
 
-// Rule 11. Only a breakpoint that lands at a stop's place can hold it, so this says that none holds
+// Rule 8. Only a breakpoint that lands at a stop's place can hold it, so this says that none holds
 // the game at other words. One that lands nowhere has a status that its tool is shown.
 pub proof fn lands_on_its_text(relay: Relay, id: Id) {
   require relay.is_consistent()
