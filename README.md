@@ -4,7 +4,8 @@ A TCP relay that lets several debugging tools share a running game's single debu
 merges their breakpoints, keeps each tool's own conditions and hit counts, tracks who is holding the
 game, and sends each answer to whoever asked. When the game restarts, it reinstalls every breakpoint
 and reports the ones that no longer fit. A breakpoint can follow its text through edits, and a tool
-can move the game straight to a line.
+can move the game straight to a line. The relay speaks only its own protocol, so an existing game or
+editor needs a small adapter.
 
 ## Running it
 
@@ -21,9 +22,11 @@ disconnected, and if breakpoints and sources are what fills it, any more get `to
 about 50 MB of those, such as 15,000 of the longest breakpoints in files with short names. 400M
 holds all the breakpoints or all the sources that PROTOCOL.md allows.
 
-For other machines to connect, it needs a token, which each client then puts in its first line.
-If any token in TOKENS is under 16 bytes, the relay refuses to start, on any address, and exits
-with 2. Nothing is encrypted, so use a network that you trust, or a tunnel.
+For other machines to connect, it needs a token, which each client then puts in its first line. Any
+valid token lets a client join under any name, as a tool or as the game. The relay refuses to start,
+and exits with 2, if a token is under 16 bytes, or if it has none and its address isn't a loopback
+one. An empty TOKENS counts as none. Nothing is encrypted, so use a network that you trust, or a
+tunnel.
 
     export TOKEN=$(python3 -c 'import secrets; print(secrets.token_hex(16))')
     TOKENS=team:$TOKEN tmp/main --listen 0.0.0.0:4711
@@ -75,10 +78,6 @@ line 1 gets the error `moved`, unless it has the same text. Any other `set` repl
 at that place. That includes one for a file with no source, as between two runs of the game, since
 the relay can't know then that the words have moved.
 
-**Repeated lines can't be told apart.** A breakpoint stays on its own line if that has its text,
-even if an edit has moved another copy of the words there. If it hasn't, and several others have,
-the breakpoint lands nowhere, and is reported as `text_ambiguous`.
-
 ## Jumping to a line
 To hear a line again after rewording it, move the stopped game back there. The game has to have
 `"jumps":true` in its hello. It runs nothing on the way, and Ann holds it when it arrives.
@@ -89,8 +88,7 @@ To hear a line again after rewording it, move the stopped game back there. The g
     ann  < {"type":"holders","tools":[{"tool":2,"name":"ann"}]}
     ann  < {"type":"stopped","stop":2,"cause":"jump","at":{"file":"inn.ink","line":1}}
 
-**If Bo is holding the game too, her jump waits until he lets go,** as a step does. If he jumps
-instead, the game goes to his line, and they both hold it there.
+**If Bo is holding the game too, her jump waits until he lets go,** as a step does.
 
 ## When something goes wrong
 The relay can't carry a line of over 1 MiB, or one with `NaN`, a byte that isn't UTF-8 or too much
@@ -101,14 +99,52 @@ The game is still disconnected, which ends every hold, when:
 - it isn't at a stop that's held, and sends a bad line whose head can't be read, since that may have
   been a stop. The head is the members before `body` or `variables`, so a game should put those last
   (see "Bad lines" in PROTOCOL.md)
-- it falls too far behind in reading
-- a stop's conditions take over 10 seconds, as thousands on one line can (see NOTES.md)
+- it falls too far behind in reading, or a stop's conditions take too long (see "Known gaps")
 - there's no memory for one of its lines, as when it moves thousands of breakpoints that have long
   reasons in 128M
 - another game replaces it, or the relay shuts down.
 
-There are no heartbeats. A holder whose machine vanishes keeps the game stopped until TCP gives up,
-or the game is restarted.
+## Known gaps
+These can catch you out, and there's no plan to change them.
+
+### When you edit a script
+- **Repeated lines can't be told apart.** A breakpoint stays on its own line if that has its text,
+  even if an edit has moved another copy of the words there. If it hasn't, and several others have,
+  the breakpoint lands nowhere, and is reported as `text_ambiguous`.
+- **Rewording a line can send its breakpoint to another scene.** If lines 2 and 4 are both `Bye.`,
+  and you reword line 2, your breakpoint there goes to line 4. It's reported as `installed` with
+  `"now":4`, and not as `text_gone`.
+- **A script of over 1 MiB can leave breakpoints on the wrong words.** At a stop that's held, such a
+  `source` is skipped, and only the game gets an error. The breakpoints stay where the file's last
+  source put them. At any other time, including while it loads, the game is disconnected.
+- **A source with no room sends its breakpoints back to their own lines,** whatever words are there
+  now. They're reported as `installed` with no `now`, and only the game is told why.
+
+### When you jump
+- **A jump that's waiting can go to the wrong words.** It keeps its line number, even if the script
+  is reloaded while it waits for the other holders.
+- **A jump that got `ok` can be dropped.** If Bo jumps while Ann's jump is waiting, the game goes to
+  his line. They both hold it there, and nothing tells her that it wasn't her jump.
+
+### When you write the game's side
+- **A missing line break hangs the game.** An answer and a stop on one line count as one bad answer.
+  The game then waits at a stop that no tool sees or holds, and a `pause` doesn't help, since a
+  stopped game ignores it. A stray blank line from a running game disconnects it.
+- **A game that sorts its keys can use up a tool's questions.** Its answers have `body` first, so at
+  a stop that's held a bad one is skipped, and its question gets no reply. After 32 of those, each
+  `ask` of that tool gets `too_many`, even once it has resumed, until the tool or the game leaves.
+
+### When a client is slow or gone
+- **One tool's questions can end another's hold.** A game that reads nothing for 30 seconds with its
+  buffers full is disconnected, even if it's held, and then runs on. A few large questions can do
+  that to a game that's frozen in a native debugger.
+- **One tool's conditions can disconnect the game.** Any number of them may land on one line, and
+  nobody is served while they're evaluated. After 10 seconds the game is disconnected. That took
+  1,000 conditions of 120 checks each, and a stop with 100,000 variables.
+- **A client that doesn't read can cost far more memory than its 64 MiB of output.** Each line also
+  takes about 100 bytes to keep, so three million unread `ok` replies take about 300 MB.
+- **There are no heartbeats.** A holder whose machine vanishes keeps the game stopped until TCP
+  gives up, or the game is restarted.
 
 ## What's proved
 The proofs cover what the relay decides, from a message that has been parsed to the messages that it
