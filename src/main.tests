@@ -10,84 +10,19 @@ import ./bad_lines { Fault }
 import ./messages
 import ./questions
 import ./relay
+import ./scenes/lines {
+  a_room, about, ann, answer_line, bad_answer, bad_goodbye, bad_message, bo, brief, broken_hit,
+  entry, game_joined, game_left, gold, hit, hit_of, hold, holders, huge_string, jumped,
+  jumping_hello, let_go, list, listing, loading_hello, now, ok, pause, place, reached, ready,
+  reason, refusal, refusal_of_bad_message, replacing_hello, request, resume, running, source, step,
+  stopped, text, too_long, too_many, v1, v2, v3, welcome,
+}
+import ./scenes/team {
+  Situation, ask, bring_about, exchange, hold_at_line_5, install, join_game, join_tool, receive,
+  send, set, stop_for_bo, with_jumping_game, with_relay, with_script, with_team, with_tools,
+}
 
 with scenarios
-
-fn with_relay(scenario: fn()) {
-  scenarios.run(main, settings: ["--listen", "127.0.0.1:8090"], scenario)
-}
-
-// Sends text on the named connection, and returns the lines that arrive within a second, followed
-// by "closed" if the relay has closed it.
-fn exchange(connection: Str, text: [u8]) -> List<Text> {
-  reply = write_bytes(connection, text, 1s)
-  var lines: List<Text> = reply.bytes().utf8_lossy().lines().map(line => copy line)
-  if reply.is_closed() { lines.push("closed") }
-  lines
-}
-
-fn send(connection: Str, line: [u8]) -> List<Text> { exchange(connection, concat([line, "\n"])) }
-
-fn receive(connection: Str) -> List<Text> { exchange(connection, "") }
-
-fn join_tool(name: Str) -> List<Text> { send(name, "\{\"type\":\"tool\",\"name\":\"{name}\"}") }
-
-fn join_game() -> List<Text> { send("game", `{"type":"game","name":"Lantern"}`) }
-
-const resume = `{"type":"resume"}`
-const game_joined = `{"type":"game_joined","name":"Lantern"}`
-const game_left = `{"type":"game_left"}`
-
-// Starts the relay with the game and two tools, ann and bo, connected and nothing left to read.
-fn with_team(scenario: fn()) {
-  with_relay(() => {
-    _ = join_game()
-    _ = join_tool("ann")
-    _ = join_tool("bo")
-    scenario()
-  })
-}
-
-// These build messages about a line of inn.ink. `more` is JSON for any further members.
-fn place(line: Int) -> Text { `"at":{"file":"inn.ink","line":` + "{line}}" }
-
-fn about(kind: Str, line: Int, more: Str = "") -> Text {
-  "\{\"type\":\"{kind}\",{place(line)}{more}}"
-}
-
-fn request(kind: Str, line: Int, more: Str = "") -> Text { about(kind, line, `,"id":1` + more) }
-
-const ok = `{"type":"ok","id":1}`
-const pause = `{"type":"pause"}`
-const running = `{"type":"running"}`
-const hold = `{"id":1,"type":"pause"}`
-const let_go = `{"id":1,"type":"resume"}`
-const step = `{"id":1,"type":"step"}`
-
-// The game's report that it has reached a breakpoint.
-fn reached(line: Int, more: Str = "") -> Text {
-  about("stopped", line, `,"cause":"breakpoint"` + more)
-}
-
-fn stopped(number: Int, cause: Str, line: Int, more: Str = "") -> Text {
-  "\{\"type\":\"stopped\",\"stop\":{number},\"cause\":\"{cause}\",{place(line)}{more}}"
-}
-
-fn hit(hits: Int) -> Text { `,"hit":{"hits":` + "{hits}}" }
-
-fn gold(coins: Int) -> Text { `,"variables":{"gold":` + "{coins}}" }
-
-// These have the numbers that with_team's tools get.
-const ann = `{"tool":2,"name":"ann"}`
-const bo = `{"tool":3,"name":"bo"}`
-
-fn holders(tools: [Str]) -> Text { `{"type":"holders","tools":[` + tools.join(",") + "]}" }
-
-// Sets a breakpoint, and reads what that sends to the game.
-fn set(tool: Str, line: Int, more: Str = "") {
-  expect send(tool, request("set", line, more)) == [ok]
-  _ = receive("game")
-}
 
 test "each tool is welcomed with a number of its own, and may then stay silent" {
   with_relay(() => {
@@ -555,39 +490,6 @@ test "a line that's too long gets a tool an error, and with no head ends a runni
   })
 }
 
-// Puts … in place of each `detail`, since its words are only for people.
-fn brief(lines: [Text]) -> List<Text> {
-  lines.map(line => {
-    (start, detail) = line.cut_text(`"detail":"`)
-    if detail is none { line } else { start + `"detail":…}` }
-  })
-}
-
-const too_long = `{"type":"error","reason":"too_long"}`
-const bad_message = `{"type":"error","reason":"bad_message","detail":…}`
-
-fn bad_answer(id: Int) -> Text {
-  `{"type":"error","id":` + "{id}" + `,"reason":"bad_answer","detail":…}`
-}
-
-fn ask(tool: Str, id: Int) {
-  expect send(tool, "\{\"id\":{id},\"type\":\"ask\",\"body\":0}") == []
-  expect receive("game").size == 1
-}
-
-fn answer_line(id: Int, body: [u8]) -> List<u8> {
-  concat(["\{\"type\":\"answer\",\"id\":{id},\"body\":", body, "}"])
-}
-
-fn huge_string() -> Text { `"` + "x".repeat(2 << 20) + `"` }
-
-// Has Bo hold the game at a stop, and leaves nothing to read.
-fn stop_for_bo() {
-  _ = send("bo", hold)
-  expect send("game", `{"type":"stopped","cause":"pause"}`) == [pause]
-  for tool in ["ann", "bo"] { _ = receive(tool) }
-}
-
 test "an answer that's too long fails its own question, and the game stays held" {
   with_team(() => {
     stop_for_bo()
@@ -624,22 +526,6 @@ test "an answer that can't be parsed fails its own question, which makes room fo
   })
 }
 
-// What the game may be doing when it sends a line. Any hold or step is Bo's.
-type Situation = running | pausing | held | stepping | resumed
-
-// Leaves nothing to read.
-fn bring_about(situation: Situation) {
-  if situation is :held | :stepping | :resumed { stop_for_bo() }
-  match situation {
-    :running | :held => {}
-    :pausing => _ = send("bo", hold)
-    :stepping => _ = send("bo", `{"id":1,"type":"step"}`)
-    :resumed => _ = send("bo", let_go)
-  }
-
-  for client in ["game", "ann"] { _ = receive(client) }
-}
-
 fn error_for(fault: Fault) -> Text {
   if fault == :too_long { too_long } else { bad_message }
 }
@@ -664,7 +550,6 @@ test "a bad answer affects no tool but the one that asked" (
 }
 
 const with_nan = `,"variables":{"gold":3,"speed":NaN}`
-
 const no_variables = "the game sent no variables"
 
 // What a condition that reads a variable is told, at a stop that got the game this error.
@@ -672,8 +557,6 @@ fn problem_after(error: Str) -> Text {
   detail = json.parse(error).at("detail").as_text().map(words => copy words)
   "the variables couldn't be carried: {detail else "the line was too long"}"
 }
-
-fn broken_hit(problem: Str) -> Text { `,"hit":{"hits":0,"problem":` + json.quote(problem) + "}" }
 
 test "a stop whose variables can't be carried is shown without them, and a condition is told why" {
   with_team(() => {
@@ -930,23 +813,6 @@ test "however connections end, and however short memory is, their clients leave 
     == found_after(closings, situation, is_short: false)
 }
 
-fn text(words: Str) -> Text { `,"text":` + json.quote(words) }
-
-const welcome = "Mira: Welcome."
-const list = `{"id":1,"type":"list"}`
-
-fn listing(entries: [Text]) -> Text {
-  `{"type":"breakpoints","id":1,"breakpoints":[` + entries.join(",") + "]}"
-}
-
-// A listed breakpoint with no condition, `skip` or `interval`.
-fn entry(line: Int, state: Str, more: Str = "", hits: Int = 0, now: Str = "") -> Text {
-  "\{{place(line)}{now},\"state\":\"{state}\"{more},\"skip\":0,\"interval\":1,\"hits\":{hits}}"
-}
-
-// The `hit` of a breakpoint that has a text, and was set at this line.
-fn hit_of(line: Int, hits: Int) -> Text { `,"hit":{"hits":` + "{hits},{place(line)}}" }
-
 test "a text may have 1,000 bytes, counting its padding, and can't be blank" {
   with_team(() => {
     bad = each("", "  ", " \t\r", "x".repeat(1001), "x".pad_end(1001), "é".repeat(501))
@@ -964,46 +830,6 @@ test "with no source, a breakpoint with a text stays on its line, and is listed 
     expect send("ann", list) == [about("installed", 2), listing([entry(2, "installed", given)])]
     _ = send("game", reached(2))
     expect receive("ann") == [holders([ann]), stopped(1, "breakpoint", 2, hit_of(2, hits: 1))]
-  })
-}
-
-const a_room = "Mira: A room?"
-const v1: List<Text> = ["== inn ==", welcome, a_room, "-> END"]
-const v2: List<Text> = ["== inn ==", "Rain falls.", "  Mira: Welcome.\r", a_room, "-> END"]
-const v3: List<Text> = ["-> END", "Mira: Hello.", "-> END"]
-
-fn source(lines: List<Text>, file: Str = "inn.ink") -> Text {
-  "\{\"type\":\"source\",\"file\":\"{file}\",\"lines\":{json.encode(lines)}}"
-}
-
-fn now(line: Int) -> Text { ",\"now\":{line}" }
-
-fn reason(words: Str) -> Text { ",\"reason\":\"{words}\"" }
-
-fn install(lines: [Int]) {
-  for line in lines { expect send("game", about("installed", line)) == [] }
-}
-
-const bad_goodbye = `{"type":"goodbye","reason":"bad_message","detail":…}`
-const too_many = `{"type":"error","reason":"too_many"}`
-const loading_hello = `{"type":"game","name":"Lantern","sources":true}`
-const ready = `{"type":"ready"}`
-
-// Starts the relay with ann and bo, and no game. They have the same numbers as in with_team.
-fn with_tools(scenario: fn()) {
-  with_team(() => {
-    close("game")
-    for tool in ["ann", "bo"] { _ = receive(tool) }
-    scenario()
-  })
-}
-
-// Like with_team, with a game that has loaded this script.
-fn with_script(lines: List<Text>, scenario: fn()) {
-  with_relay(() => {
-    expect send("game", [loading_hello, source(lines), ready].join("\n")) == [resume]
-    for tool in ["ann", "bo"] { _ = join_tool(tool) }
-    scenario()
   })
 }
 
@@ -1175,8 +1001,6 @@ test "a tool hears that its text is gone once the game is ready, and not if it l
   })
 }
 
-const replacing_hello = `{"type":"game","name":"Lantern","replace":true,"sources":true}`
-
 test "a loading game keeps others out or is replaced, and the tools hear of none of them" {
   with_tools(() => {
     _ = send("game", loading_hello)
@@ -1280,30 +1104,6 @@ test "tools that set breakpoints while the game reloads end up on their words" {
     expect receive("ann") == [about("installed", 2, now(3))]
     expect receive("bo") == [about("installed", 3, now(4))]
   })
-}
-
-const jumping_hello = `{"type":"game","name":"Lantern","jumps":true}`
-const refusal_of_bad_message = `{"type":"error","id":1,"reason":"bad_message","detail":…}`
-
-fn refusal(words: Str) -> Text { "\{\"type\":\"error\",\"id\":1{reason(words)}}" }
-
-// The game's report that a jump has ended on this line.
-fn jumped(line: Int, more: Str = "") -> Text { about("stopped", line, `,"cause":"jump"` + more) }
-
-// Like with_team, with a game that can jump.
-fn with_jumping_game(scenario: fn()) {
-  with_relay(() => {
-    expect send("game", jumping_hello) == [resume]
-    for tool in ["ann", "bo"] { _ = join_tool(tool) }
-    scenario()
-  })
-}
-
-// Has these tools hold the game at line 5, and leaves Ann and Bo nothing to read.
-fn hold_at_line_5(tools: [Str]) {
-  for tool in tools { _ = send(tool, hold) }
-  expect send("game", about("stopped", 5, `,"cause":"pause"`)) == [pause]
-  for tool in ["ann", "bo"] { _ = receive(tool) }
 }
 
 test "a jump moves the game, and its tool holds the new stop" {
@@ -1542,6 +1342,7 @@ test "it won't start with a token of under 16 bytes, even on loopback" {
 
 // A token of `size` bytes. Its parts may be taken for a name, or be miscounted.
 data DrawnToken { size: TokenSize, has_colon: Bool, has_accent: Bool, has_long_name: Bool }
+
 type TokenSize = Int where 14 <= it <= 20
 
 fn write_tokens(tokens: [DrawnToken], as_json: Bool) -> Text {

@@ -1,0 +1,111 @@
+// Writes the lines that the scenes send and expect, without using the relay's own types.
+import json
+
+pub const loading_hello = `{"type":"game","name":"Lantern","sources":true}`
+pub const replacing_hello = `{"type":"game","name":"Lantern","replace":true,"sources":true}`
+pub const jumping_hello = `{"type":"game","name":"Lantern","jumps":true}`
+pub const ready = `{"type":"ready"}`
+
+pub const hold = `{"id":1,"type":"pause"}`
+pub const let_go = `{"id":1,"type":"resume"}`
+pub const step = `{"id":1,"type":"step"}`
+pub const list = `{"id":1,"type":"list"}`
+
+pub const pause = `{"type":"pause"}`
+pub const resume = `{"type":"resume"}`
+
+pub const ok = `{"type":"ok","id":1}`
+pub const running = `{"type":"running"}`
+pub const game_joined = `{"type":"game_joined","name":"Lantern"}`
+pub const game_left = `{"type":"game_left"}`
+
+// These build messages about a line of inn.ink. `more` is JSON for any further members.
+pub fn place(line: Int) -> Text { `"at":{"file":"inn.ink","line":` + "{line}}" }
+
+pub fn about(kind: Str, line: Int, more: Str = "") -> Text {
+  "\{\"type\":\"{kind}\",{place(line)}{more}}"
+}
+
+pub fn request(kind: Str, line: Int, more: Str = "") -> Text { about(kind, line, `,"id":1` + more) }
+
+// The game's report that it has reached a breakpoint.
+pub fn reached(line: Int, more: Str = "") -> Text {
+  about("stopped", line, `,"cause":"breakpoint"` + more)
+}
+
+// The game's report that a jump has ended on this line.
+pub fn jumped(line: Int, more: Str = "") -> Text {
+  about("stopped", line, `,"cause":"jump"` + more)
+}
+
+pub fn stopped(number: Int, cause: Str, line: Int, more: Str = "") -> Text {
+  "\{\"type\":\"stopped\",\"stop\":{number},\"cause\":\"{cause}\",{place(line)}{more}}"
+}
+
+pub fn hit(hits: Int) -> Text { `,"hit":{"hits":` + "{hits}}" }
+
+// The `hit` of a breakpoint that has a text, and was set at this line.
+pub fn hit_of(line: Int, hits: Int) -> Text { `,"hit":{"hits":` + "{hits},{place(line)}}" }
+
+pub fn broken_hit(problem: Str) -> Text {
+  `,"hit":{"hits":0,"problem":` + json.quote(problem) + "}"
+}
+
+pub fn gold(coins: Int) -> Text { `,"variables":{"gold":` + "{coins}}" }
+
+pub fn text(words: Str) -> Text { `,"text":` + json.quote(words) }
+
+pub fn now(line: Int) -> Text { ",\"now\":{line}" }
+
+pub fn reason(words: Str) -> Text { ",\"reason\":\"{words}\"" }
+
+// These have the numbers that with_team's tools get.
+pub const ann = `{"tool":2,"name":"ann"}`
+pub const bo = `{"tool":3,"name":"bo"}`
+
+pub fn holders(tools: [Str]) -> Text { `{"type":"holders","tools":[` + tools.join(",") + "]}" }
+
+pub fn listing(entries: [Text]) -> Text {
+  `{"type":"breakpoints","id":1,"breakpoints":[` + entries.join(",") + "]}"
+}
+
+// A listed breakpoint with no condition, `skip` or `interval`.
+pub fn entry(line: Int, state: Str, more: Str = "", hits: Int = 0, now: Str = "") -> Text {
+  "\{{place(line)}{now},\"state\":\"{state}\"{more},\"skip\":0,\"interval\":1,\"hits\":{hits}}"
+}
+
+pub fn answer_line(id: Int, body: [u8]) -> List<u8> {
+  concat(["\{\"type\":\"answer\",\"id\":{id},\"body\":", body, "}"])
+}
+
+pub fn huge_string() -> Text { `"` + "x".repeat(2 << 20) + `"` }
+
+pub const welcome = "Mira: Welcome."
+pub const a_room = "Mira: A room?"
+pub const v1: List<Text> = ["== inn ==", welcome, a_room, "-> END"]
+pub const v2: List<Text> = ["== inn ==", "Rain falls.", "  Mira: Welcome.\r", a_room, "-> END"]
+pub const v3: List<Text> = ["-> END", "Mira: Hello.", "-> END"]
+
+pub fn source(lines: List<Text>, file: Str = "inn.ink") -> Text {
+  "\{\"type\":\"source\",\"file\":\"{file}\",\"lines\":{json.encode(lines)}}"
+}
+
+// Puts … in place of each `detail`, since its words are only for people.
+pub fn brief(lines: [Text]) -> List<Text> {
+  lines.map(line => {
+    (start, detail) = line.cut_text(`"detail":"`)
+    if detail is none { line } else { start + `"detail":…}` }
+  })
+}
+
+pub const too_long = `{"type":"error","reason":"too_long"}`
+pub const bad_message = `{"type":"error","reason":"bad_message","detail":…}`
+pub const too_many = `{"type":"error","reason":"too_many"}`
+pub const refusal_of_bad_message = `{"type":"error","id":1,"reason":"bad_message","detail":…}`
+pub const bad_goodbye = `{"type":"goodbye","reason":"bad_message","detail":…}`
+
+pub fn refusal(words: Str) -> Text { "\{\"type\":\"error\",\"id\":1{reason(words)}}" }
+
+pub fn bad_answer(id: Int) -> Text {
+  `{"type":"error","id":` + "{id}" + `,"reason":"bad_answer","detail":…}`
+}
