@@ -11,15 +11,15 @@ import ./messages
 import ./questions
 import ./relay
 import ./scenes/lines {
-  a_room, about, ann, answer_line, bad_answer, bad_goodbye, bad_message, bo, brief, broken_hit,
-  entry, game_joined, game_left, gold, hit, hit_of, hold, holders, huge_string, jumped,
-  jumping_hello, let_go, list, listing, loading_hello, now, ok, pause, place, reached, ready,
-  reason, refusal, refusal_of_bad_message, replacing_hello, request, resume, running, source, step,
-  stopped, text, too_long, too_many, v1, v2, v3, welcome,
+  a_room, about, ann, answer_line, bad_answer, bad_goodbye, bad_message, bo, brief, entry,
+  game_hello, game_joined, game_left, gold, hit, hold, holders, huge_string, jumped, jumping,
+  let_go, list, listing, loading, now, ok, pause, paused, place, reached, ready, reason, refusal,
+  refusal_of_bad_message, replacing, request, resume, running, source, step, stopped, take_step,
+  text, too_long, too_many, tool_hello, v1, v2, v3, welcome,
 }
 import ./scenes/team {
-  Situation, ask, bring_about, exchange, hold_at_line_5, install, join_game, join_tool, receive,
-  send, set, stop_for_bo, with_jumping_game, with_relay, with_script, with_team, with_tools,
+  Situation, ask, bring_about, exchange, install, join_game, join_tool, receive, send, set,
+  stop_for, with_relay, with_team, with_tools,
 }
 
 with scenarios
@@ -43,7 +43,7 @@ test "a connection that doesn't begin with a hello is closed" {
 
 test "a hello may have 4 KiB, and no more" {
   with_relay(() => {
-    hello = `{"type":"tool","name":"ann"}`
+    hello = tool_hello("ann")
     expect send("ann", hello.pad_end(4096)) == [`{"type":"welcome","tool":1,"name":"ann"}`]
     expect send("bo", hello.pad_end(4097)) == [`{"type":"goodbye","reason":"too_long"}`, "closed"]
   })
@@ -89,7 +89,7 @@ test "a second game is turned away, unless it asks to replace the first" {
     expect receive("copy") == [`{"type":"goodbye","reason":"game_running"}`, "closed"]
     expect receive("ann") == []
 
-    expect send("new", `{"type":"game","name":"Lantern","replace":true}`) == [resume]
+    expect send("new", game_hello(replacing)) == [resume]
     expect receive("game") == [`{"type":"goodbye","reason":"replaced"}`, "closed"]
     expect receive("ann") == [game_left, game_joined]
   })
@@ -113,7 +113,7 @@ test "answers go to whoever asked, in any order, though both used the same id" {
 test "an answer that repeats a name is passed on, and costs nobody their hold" {
   with_team(() => {
     _ = send("bo", hold)
-    _ = send("game", `{"type":"stopped","cause":"pause"}`)
+    _ = send("game", paused)
     _ = send("ann", `{"id":1,"type":"ask","body":"locals"}`)
     _ = receive("bo")
     _ = receive("game")
@@ -211,18 +211,12 @@ test "a tool lists only its own breakpoints, in order, with what the game said o
     for line in [30, 4, 12] { _ = send("ann", request("set", line)) }
     _ = send("bo", request("set", 99))
     _ = send("game", about("installed", 4))
-    _ = send("game", about("unfit", 12, `,"reason":"a comment"`))
+    _ = send("game", about("unfit", 12, reason("a comment")))
     expect receive("bo") == []
-    expect receive("ann") == [about("installed", 4), about("unfit", 12, `,"reason":"a comment"`)]
+    expect receive("ann") == [about("installed", 4), about("unfit", 12, reason("a comment"))]
 
-    plain = `"skip":0,"interval":1,"hits":0}`
-    entries = [
-      "\{{place(4)}," + `"state":"installed",` + plain,
-      "\{{place(12)}," + `"state":"unfit","reason":"a comment",` + plain,
-      "\{{place(30)}," + `"state":"pending",` + plain,
-    ]
-    expect send("ann", `{"id":2,"type":"list"}`)
-      == [`{"type":"breakpoints","id":2,"breakpoints":[` + entries.join(",") + "]}"]
+    entries = [entry(4, "installed"), entry(12, "unfit", reason("a comment")), entry(30, "pending")]
+    expect send("ann", `{"id":2,"type":"list"}`) == [listing(entries, id: 2)]
   })
 }
 
@@ -258,7 +252,7 @@ test "a restart reinstalls everything before the game runs, and reports what no 
     expect send("bo", request("set", 4)) == [ok]
 
     expect join_game() == [about("set", 4), about("set", 12), about("set", 30), resume]
-    gone = about("unfit", 30, `,"reason":"the file has 25 lines"`)
+    gone = about("unfit", 30, reason("the file has 25 lines"))
     for report in [about("installed", 4), about("installed", 12), gone] { _ = send("game", report) }
     expect receive("ann") == [game_joined, about("installed", 12), gone]
     expect receive("bo") == [game_joined, about("installed", 4), about("installed", 12)]
@@ -283,7 +277,7 @@ test "a restart gets its breakpoints, though the runs before it are slow to leav
   with_team(() => {
     set("ann", 12)
     if is_held { _ = send("game", reached(12)) }
-    hello = `{"type":"game","name":"Lantern"}` + "\n"
+    hello = game_hello() + "\n"
     if has_failed_start {
       _ = write_bytes("failed", hello, 1ms)
       close("failed")
@@ -345,7 +339,7 @@ test "a pause is sent once, and holds the game wherever it stops" {
   with_team(() => {
     expect send("ann", hold) == [ok, holders([ann])]
     _ = send("bo", hold)
-    expect send("game", `{"type":"stopped","cause":"pause"}`) == [pause]
+    expect send("game", paused) == [pause]
     expect receive("bo") == [`{"type":"stopped","stop":1,"cause":"pause"}`]
   })
 }
@@ -366,7 +360,7 @@ test "a pause, a step or a jump that ends on a breakpoint's line isn't a hit" {
     set("ann", 12)
     cause = each("pause", "step", "jump")
     expect send("game", about("stopped", 12, ",\"cause\":\"{cause}\"")) == [resume]
-    [listing] = send("ann", `{"id":1,"type":"list"}`) else panic("it heard of the stop")
+    [listing] = send("ann", list) else panic("it heard of the stop")
     expect listing.ends_with(`"hits":0}]}`)
   })
 }
@@ -437,7 +431,7 @@ test "a malformed condition is refused, and one that can't be evaluated stops th
     expect send("ann", request("set", 12, bad_option))[0].contains("bad_message")
 
     expect send("game", reached(12, gold(3))) == []
-    problem = `,"hit":{"hits":0,"problem":"there's no variable glod"}`
+    problem = hit(0, problem: "there's no variable glod")
     expect receive("ann") == [holders([ann]), stopped(1, "breakpoint", 12, gold(3) + problem)]
   })
 }
@@ -455,7 +449,7 @@ test "a condition can read a variable that has a dot in its name" {
     _ = send("ann", let_go)
 
     twice = `,"variables":{"inn.cellar":1,"inn.cellar":1}`
-    problem = `,"hit":{"hits":1,"problem":"there's more than one inn.cellar"}`
+    problem = hit(1, problem: "there's more than one inn.cellar")
     expect send("game", reached(2, twice)) == [resume]
     expect receive("ann") == [holders([ann]), stopped(2, "breakpoint", 2, twice + problem)]
   })
@@ -463,21 +457,21 @@ test "a condition can read a variable that has a dot in its name" {
 
 test "a step waits for the other holders, and only the stepper holds the next line" {
   with_team(() => {
-    expect send("ann", step) == [`{"type":"error","id":1,"reason":"not_stopped"}`]
+    expect send("ann", take_step) == [`{"type":"error","id":1,"reason":"not_stopped"}`]
     set("ann", 12)
     set("bo", 12)
     _ = send("game", reached(12))
-    _ = send("ann", step)
+    _ = send("ann", take_step)
     expect receive("game") == []
 
     _ = send("bo", let_go)
-    expect send("game", about("stopped", 13, `,"cause":"step"`)) == [`{"type":"step"}`]
+    expect send("game", about("stopped", 13, `,"cause":"step"`)) == [step]
     expect receive("bo") == [holders([ann]), stopped(2, "step", 13)]
 
     // A step that its tool has walked away from isn't held.
-    _ = send("ann", step)
+    _ = send("ann", take_step)
     close("ann")
-    expect send("game", about("stopped", 14, `,"cause":"step"`)) == [`{"type":"step"}`, resume]
+    expect send("game", about("stopped", 14, `,"cause":"step"`)) == [step, resume]
     expect receive("bo") == [holders([]), running]
   })
 }
@@ -492,7 +486,7 @@ test "a line that's too long gets a tool an error, and with no head ends a runni
 
 test "an answer that's too long fails its own question, and the game stays held" {
   with_team(() => {
-    stop_for_bo()
+    stop_for(["bo"])
     for tool in ["ann", "bo"] { ask(tool, 7) }
     expect send("game", answer_line(1, huge_string())) == [too_long]
     expect brief(receive("ann")) == [bad_answer(7)] and receive("bo") == []
@@ -579,7 +573,7 @@ test "a stop whose variables can't be carried is shown without them, and a condi
         no_variables
       }
 
-      for (tool, more) in [("ann", broken_hit(problem)), ("bo", hit(index + 1))] {
+      for (tool, more) in [("ann", hit(0, problem)), ("bo", hit(index + 1))] {
         expect receive(tool) == [holders([ann, bo]), stopped(index + 1, "breakpoint", 2, more)]
       }
 
@@ -594,7 +588,7 @@ test "a stop whose variables can't be carried is counted, and resumed if nobody 
     set("ann", 12, `,"skip":1`)
     expect brief(send("game", reached(12, with_nan))) == [bad_message, resume]
     expect receive("ann") == [] and receive("bo") == []
-    expect send("ann", `{"id":1,"type":"list"}`)[0].ends_with(`"hits":1}]}`)
+    expect send("ann", list)[0].ends_with(`"hits":1}]}`)
   })
 }
 
@@ -616,7 +610,7 @@ fn lines_after(line: [u8], situation: Situation, interest: Interest) -> List<Lis
 
     bring_about(situation)
     lines.push(send("game", line))
-    lines.push(send("ann", `{"id":1,"type":"list"}`))
+    lines.push(send("ann", list))
     lines.push(receive("bo"))
     lines.push(join_tool("cy"))
   })
@@ -663,7 +657,7 @@ test "a bad line that may have been a stop ends the game's connection" {
 
 test "a bad line with no readable head is skipped at a stop that's held" {
   with_team(() => {
-    stop_for_bo()
+    stop_for(["bo"])
     ask("ann", 7)
     for line in ["autosave done", `{"body":NaN,"id":1,"type":"answer"}`] {
       expect brief(send("game", line)) == [bad_message]
@@ -678,7 +672,7 @@ test "a bad line with no readable head is skipped at a stop that's held" {
 
 test "no line from a game that's held ends the hold" (lines: [bad_lines.Damaged; 3]) {
   with_team(() => {
-    stop_for_bo()
+    stop_for(["bo"])
     ask("ann", 7)
     for damaged in lines {
       orders = send("game", damaged.line())
@@ -692,7 +686,7 @@ test "no line from a game that's held ends the hold" (lines: [bad_lines.Damaged;
 
 test "a bad line gets one error, however slowly it arrives, and the next line is read" {
   with_team(() => {
-    stop_for_bo()
+    stop_for(["bo"])
     for tool in ["ann", "bo"] { ask(tool, 7) }
     lines = concat([answer_line(1, huge_string()), "\n", answer_line(2, "12")])
     split = each(10, messages.max_line_size, messages.max_line_size + 100)
@@ -732,7 +726,7 @@ test "a tool that stops reading is disconnected, however far it has got with a l
 test "a holder that closes while memory is short still lets go" {
   sim.allow_panics(1000)  // That's how a change is refused.
   with_team(() => {
-    stop_for_bo()
+    stop_for(["bo"])
     set("bo", 2)
     runtime.simulate_memory_shortage(true)
     close("bo")
@@ -746,7 +740,7 @@ test "a holder that closes while memory is short still lets go" {
 test "a client that can't leave yet doesn't hold up a shutdown" {
   sim.allow_panics(1000)
   with_team(() => {
-    stop_for_bo()
+    stop_for(["bo"])
     runtime.simulate_memory_shortage(true)
     close("bo")
     wait(10s)
@@ -829,19 +823,19 @@ test "with no source, a breakpoint with a text stays on its line, and is listed 
     _ = send("game", about("installed", 2))
     expect send("ann", list) == [about("installed", 2), listing([entry(2, "installed", given)])]
     _ = send("game", reached(2))
-    expect receive("ann") == [holders([ann]), stopped(1, "breakpoint", 2, hit_of(2, hits: 1))]
+    expect receive("ann") == [holders([ann]), stopped(1, "breakpoint", 2, hit(1, at: 2))]
   })
 }
 
 test "breakpoints follow a reload with their counts, and the game stays held" {
-  with_script(v1, () => {
+  with_team(script: v1, () => {
     set("ann", 2, text(welcome) + `,"skip":1`)
     set("ann", 3, text(a_room))
     install([2, 3])
     expect receive("ann") == [about("installed", 2, now(2)), about("installed", 3, now(3))]
     expect send("game", reached(2)) == [resume]
 
-    stop_for_bo()
+    stop_for(["bo"])
     expect send("game", source(v2)) == [about("set", 4), about("clear", 2)]
     expect receive("ann") == [about("installed", 2, now(3))]
     expect send("ann", list)[0].ends_with(entry(3, "pending", text(a_room), now: now(4)) + "]}")
@@ -852,12 +846,12 @@ test "breakpoints follow a reload with their counts, and the game stays held" {
     _ = send("bo", let_go)
     _ = receive("ann")
     expect send("game", reached(3)) == [resume]
-    expect receive("ann") == [holders([ann]), stopped(2, "breakpoint", 3, hit_of(2, hits: 2))]
+    expect receive("ann") == [holders([ann]), stopped(2, "breakpoint", 3, hit(2, at: 2))]
   })
 }
 
 test "a breakpoint that lands nowhere is reported and kept, and several may land on one line" {
-  with_script(v3, () => {
+  with_team(script: v3, () => {
     expect send("ann", request("set", 2, text(welcome)))
       == [ok, about("unfit", 2, reason("text_gone"))]
     expect send("bo", request("set", 2, text("-> END")))
@@ -874,7 +868,7 @@ test "a breakpoint that lands nowhere is reported and kept, and several may land
     expect receive("bo") == [about("installed", 2, now(4)), about("installed", 3, now(4))]
 
     expect send("game", reached(4)) == []
-    expect receive("bo") == [holders([bo]), stopped(1, "breakpoint", 4, hit_of(2, hits: 1))]
+    expect receive("bo") == [holders([bo]), stopped(1, "breakpoint", 4, hit(1, at: 2))]
     entries = [2, 3].map(line => entry(line, "installed", text("-> END"), hits: 1, now: now(4)))
     expect send("bo", list) == [listing(entries)]
     expect send("bo", request("clear", 2)) == [ok] and receive("game") == []
@@ -882,7 +876,7 @@ test "a breakpoint that lands nowhere is reported and kept, and several may land
 }
 
 test "a breakpoint that has moved shares its place with one that hasn't" {
-  with_script(v2, () => {
+  with_team(script: v2, () => {
     expect send("ann", request("set", 2, text(welcome) + `,"when":"gold >= 10"`)) == [ok]
     expect send("bo", request("set", 3)) == [ok]
     expect send("game", about("unfit", 3, reason("no code"))) == [about("set", 3)]
@@ -905,7 +899,7 @@ test "a breakpoint that has moved shares its place with one that hasn't" {
 }
 
 test "a new breakpoint doesn't replace one that has moved away, unless it has the same text" {
-  with_script(["A", "B"], () => {
+  with_team(script: ["A", "B"], () => {
     set("ann", 2, text("B"))
     expect send("game", source(["N", "A", "B"])) == [about("set", 3), about("clear", 2)]
     install([3])
@@ -928,7 +922,7 @@ test "a new breakpoint doesn't replace one that has moved away, unless it has th
 }
 
 test "a new breakpoint replaces one that lands nowhere, or whose file has no source" {
-  with_script(["A", "B"], () => {
+  with_team(script: ["A", "B"], () => {
     set("ann", 2, text("B"))
     _ = send("game", source(["A", "C"]))
     expect send("ann", request("set", 2, text("C"))) == [about("unfit", 2, reason("text_gone")), ok]
@@ -942,7 +936,7 @@ test "a new breakpoint replaces one that lands nowhere, or whose file has no sou
 }
 
 test "sources leave with their game, and the next may send its own while it runs" {
-  with_script(v2, () => {
+  with_team(script: v2, () => {
     set("ann", 2, text(welcome))
     install([3])
     close("game")
@@ -963,7 +957,7 @@ test "a game that loads its sources has every breakpoint where it lands before i
   with_tools(() => {
     expect send("ann", request("set", 2, text(welcome))) == [ok]
     expect send("bo", request("set", 2)) == [ok]
-    expect send("game", loading_hello) == [] and send("game", source(v2)) == []
+    expect join_game(loading) == [] and send("game", source(v2)) == []
     expect send("ann", list) == [listing([entry(2, "pending", text(welcome))])]
     expect send("bo", hold) == [`{"type":"error","id":1,"reason":"no_game"}`]
 
@@ -973,7 +967,7 @@ test "a game that loads its sources has every breakpoint where it lands before i
     expect receive("bo") == [game_joined, about("installed", 2)]
 
     expect send("game", reached(3)) == []
-    expect receive("ann") == [holders([ann]), stopped(1, "breakpoint", 3, hit_of(2, hits: 1))]
+    expect receive("ann") == [holders([ann]), stopped(1, "breakpoint", 3, hit(1, at: 2))]
     _ = send("ann", let_go)
     _ = receive("bo")
     expect send("game", reached(2)) == [resume]
@@ -987,14 +981,14 @@ test "a game that loads its sources has every breakpoint where it lands before i
 
 test "a tool hears that its text is gone once the game is ready, and not if it leaves first" {
   with_tools(() => {
-    _ = send("game", "{loading_hello}\n{source(v3)}")
+    _ = send("game", "{game_hello(loading)}\n{source(v3)}")
     expect send("ann", request("set", 2, text(welcome))) == [ok]
     if each(true, false) {
       expect send("game", ready) == [resume]
       expect receive("ann") == [game_joined, about("unfit", 2, reason("text_gone"))]
     } else {
       // The next game is already waiting when this one leaves.
-      _ = write_bytes("next", "{loading_hello}\n{ready}\n", 1ms)
+      _ = write_bytes("next", "{game_hello(loading)}\n{ready}\n", 1ms)
       close("game")
       expect receive("next") == [about("set", 2), resume] and receive("ann") == [game_joined]
     }
@@ -1003,12 +997,12 @@ test "a tool hears that its text is gone once the game is ready, and not if it l
 
 test "a loading game keeps others out or is replaced, and the tools hear of none of them" {
   with_tools(() => {
-    _ = send("game", loading_hello)
+    _ = join_game(loading)
     expect send("second", `{"type":"game","name":"Copy"}`) == []
     wait(1s)
     expect receive("second") == [`{"type":"goodbye","reason":"game_running"}`, "closed"]
 
-    expect send("third", replacing_hello) == []
+    expect send("third", game_hello(replacing + loading)) == []
     expect receive("game") == [`{"type":"goodbye","reason":"replaced"}`, "closed"]
     expect brief(send("third", reached(2))) == [bad_goodbye, "closed"]
     expect receive("ann") == [] and receive("bo") == []
@@ -1020,7 +1014,7 @@ test "a loading game ends the run that it replaces at once, and the counts when 
     set("ann", 12)
     _ = send("game", reached(12))
     _ = receive("ann")
-    expect send("new", replacing_hello) == []
+    expect send("new", game_hello(replacing + loading)) == []
     expect send("ann", list) == [holders([]), game_left, listing([entry(12, "pending", hits: 1)])]
     expect send("new", ready) == [about("set", 12), resume]
     expect send("ann", list) == [game_joined, listing([entry(12, "pending")])]
@@ -1029,7 +1023,7 @@ test "a loading game ends the run that it replaces at once, and the counts when 
 
 test "any line but a good source or ready disconnects a loading game" {
   with_tools(() => {
-    _ = send("game", loading_hello)
+    _ = join_game(loading)
     line = each(
       about("installed", 2),
       list,
@@ -1049,9 +1043,9 @@ test "any line but a good source or ready disconnects a loading game" {
 }
 
 test "at a stop that's held, a ready or a bad source is skipped, and the last source stays" {
-  with_script(v2, () => {
+  with_team(script: v2, () => {
     set("ann", 2, text(welcome))
-    stop_for_bo()
+    stop_for(["bo"])
     line = each(ready, `{"type":"source","file":"inn.ink","lines":null}`)
     expect brief(send("game", line)) == [bad_message]
     expect send("ann", list) == [listing([entry(2, "pending", text(welcome), now: now(3))])]
@@ -1062,12 +1056,12 @@ test "at a stop that's held, a ready or a bad source is skipped, and the last so
 test "a source for one file too many is refused, and the game stays, loading or held" {
   with_tools(() => {
     others = List.filled_by(1000, number => source(v1, "{number}.ink"))
-    expect send("game", "{loading_hello}\n{others.join("\n")}") == []
+    expect send("game", "{game_hello(loading)}\n{others.join("\n")}") == []
     expect send("game", source(v2)) == [too_many] and send("game", ready) == [resume]
     expect send("ann", request("set", 2, text(welcome))) == [game_joined, ok]
     expect receive("game") == [about("set", 2)]
 
-    stop_for_bo()
+    stop_for(["bo"])
     expect send("game", source(v2)) == [too_many]
     expect send("game", source(v2, "7.ink")) == []
     expect receive("ann") == [] and send("bo", let_go) == [ok, holders([]), running]
@@ -1079,14 +1073,14 @@ test "a source that would pass 16 MiB is refused, and its breakpoints go back to
     _ = send("ann", request("set", 2, text(welcome)))
     lines = List.filled_by(15, number => source([], "{number}.ink").pad_end(1 << 20))
     last = source([], "last.ink").pad_end((1 << 20) - source(v2).size)
-    _ = send("game", "{loading_hello}\n{lines.join("\n")}\n{ready}")
+    _ = send("game", "{game_hello(loading)}\n{lines.join("\n")}\n{ready}")
     expect send("game", "{last}\n{source(v2)}") == [about("set", 3), about("clear", 2)]
     expect send("game", source(v2) + " ") == [too_many, about("set", 2), about("clear", 3)]
   })
 }
 
 test "tools that set breakpoints while the game reloads end up on their words" {
-  with_script(v1, () => {
+  with_team(script: v1, () => {
     lines: List<(Text, Text)> = [
       ("ann", request("set", 2, text(welcome))),
       ("bo", request("set", 3, text(a_room))),
@@ -1107,8 +1101,8 @@ test "tools that set breakpoints while the game reloads end up on their words" {
 }
 
 test "a jump moves the game, and its tool holds the new stop" {
-  with_jumping_game(() => {
-    hold_at_line_5(["ann"])
+  with_team(can_jump: true, () => {
+    stop_for(["ann"], at: 5)
     expect send("ann", request("jump", 2)) == [ok, holders([]), running]
     expect receive("bo") == [holders([]), running]
     expect receive("game") == [about("jump", 2)]
@@ -1124,11 +1118,11 @@ test "a jump moves the game, and its tool holds the new stop" {
 }
 
 test "a jump to a line with breakpoints is no hit for any of them" {
-  with_jumping_game(() => {
+  with_team(can_jump: true, () => {
     set("ann", 2, `,"skip":1`)
     set("bo", 2)
     install([2])
-    hold_at_line_5(["ann"])
+    stop_for(["ann"], at: 5)
     _ = send("ann", request("jump", 2))
     expect send("game", jumped(2)) == [about("jump", 2)]
     for tool in ["ann", "bo"] {
@@ -1147,10 +1141,10 @@ test "a jump to a line with breakpoints is no hit for any of them" {
 test "a jump needs a place and the stop that it names, and one that's refused changes nothing" {
   with_tools(() => {
     expect send("ann", request("jump", 2)) == [refusal("not_stopped")]
-    _ = send("game", jumping_hello)
+    _ = join_game(jumping)
     expect send("ann", request("jump", 2)) == [game_joined, refusal("not_stopped")]
 
-    hold_at_line_5(["ann"])
+    stop_for(["ann"], at: 5)
     expect send("ann", request("jump", 2, `,"stop":2`)) == [refusal("stale_stop")]
     for line in [`{"id":1,"type":"jump"}`, request("jump", 0)] {
       expect brief(send("ann", line)) == [refusal_of_bad_message]
@@ -1163,36 +1157,34 @@ test "a jump needs a place and the stop that it names, and one that's refused ch
 }
 
 test "a game that hasn't said that it can jump is never sent a jump" {
-  with_jumping_game(() => {
+  with_team(can_jump: true, () => {
     close("game")
-    _ = send(
-      "game",
-      each(`{"type":"game","name":"Lantern"}`, jumping_hello.replace("true", "false")),
-    )
+    _ = join_game(each("", `,"jumps":false`))
     _ = receive("ann")
     expect send("ann", request("jump", 2)) == [refusal("unsupported")]
 
-    hold_at_line_5(["ann"])
+    stop_for(["ann"], at: 5)
     expect send("ann", request("jump", 2, each("", `,"stop":9`))) == [refusal("unsupported")]
     expect brief(send("ann", request("jump", 0))) == [refusal_of_bad_message]
-    expect send("ann", step) == [ok, holders([]), running]
-    expect receive("game") == [`{"type":"step"}`]
+    expect send("ann", take_step) == [ok, holders([]), running]
+    expect receive("game") == [step]
   })
 }
 
 test "a game that can't go there stops where it was, and a step then is just a step" {
-  with_jumping_game(() => {
-    hold_at_line_5(["ann"])
+  with_team(can_jump: true, () => {
+    stop_for(["ann"], at: 5)
     _ = send("ann", request("jump", 99))
     expect send("game", jumped(5)) == [about("jump", 99)]
-    expect send("ann", step) == [holders([ann]), stopped(2, "jump", 5), ok, holders([]), running]
-    expect receive("game") == [`{"type":"step"}`]
+    expect send("ann", take_step)
+      == [holders([ann]), stopped(2, "jump", 5), ok, holders([]), running]
+    expect receive("game") == [step]
   })
 }
 
 test "a jump that its tool has walked away from isn't held" {
-  with_jumping_game(() => {
-    hold_at_line_5(["ann"])
+  with_team(can_jump: true, () => {
+    stop_for(["ann"], at: 5)
     _ = send("ann", request("jump", 2))
     if each(true, false) { close("ann") } else { expect send("ann", let_go) == [ok] }
     expect send("game", jumped(2)) == [about("jump", 2), resume]
@@ -1201,11 +1193,11 @@ test "a jump that its tool has walked away from isn't held" {
 }
 
 test "a jump ends with the run that it was on" {
-  with_jumping_game(() => {
-    hold_at_line_5(["ann"])
+  with_team(can_jump: true, () => {
+    stop_for(["ann"], at: 5)
     _ = send("ann", request("jump", 2))
     close("game")
-    expect send("next", jumping_hello) == [resume]
+    expect send("next", game_hello(jumping)) == [resume]
     expect send("next", jumped(2)) == [resume]
     expect receive("ann") == [game_left, game_joined]
     expect receive("bo") == [holders([]), running, game_left, game_joined]
@@ -1214,7 +1206,7 @@ test "a jump ends with the run that it was on" {
 
 test "a jump's place is passed on as it's given, though a breakpoint that was set there has moved" {
   with_tools(() => {
-    _ = send("game", `{"type":"game","name":"Lantern","sources":true,"jumps":true}`)
+    _ = join_game(loading + jumping)
     _ = send("game", source(["== inn ==", "Rain falls.", welcome]))
     expect send("ann", request("jump", 2)) == [refusal("not_stopped")]
     expect send("game", ready) == [resume]
@@ -1228,8 +1220,8 @@ test "a jump's place is passed on as it's given, though a breakpoint that was se
 }
 
 test "a jump waits until the other holders have let go or disconnected" {
-  with_jumping_game(() => {
-    hold_at_line_5(if each(true, false) { ["ann", "bo"][..] } else { ["bo"][..] })
+  with_team(can_jump: true, () => {
+    stop_for(if each(true, false) { ["ann", "bo"][..] } else { ["bo"][..] }, at: 5)
     expect send("ann", request("jump", 2)).first() == ok
     expect receive("game") == []
 
@@ -1240,12 +1232,12 @@ test "a jump waits until the other holders have let go or disconnected" {
 }
 
 test "a jump that's waiting is taken back by its tool's next move, its pause or its leaving" {
-  with_jumping_game(() => {
-    hold_at_line_5(["ann", "bo"])
+  with_team(can_jump: true, () => {
+    stop_for(["ann", "bo"], at: 5)
     _ = send("ann", request("jump", 2))
     (lines, order): (Text?, Text) = each(
       (let_go, resume),
-      (step, `{"type":"step"}`),
+      (take_step, step),
       (request("jump", 3), about("jump", 3)),
       ("{hold}\n{let_go}", resume),
       (request("jump", 3, `,"stop":9`), about("jump", 2)),  // This one is refused.
@@ -1259,9 +1251,9 @@ test "a jump that's waiting is taken back by its tool's next move, its pause or 
 }
 
 test "a jump comes before a step, whichever was asked for first, and both tools hold the new stop" {
-  with_jumping_game(() => {
-    hold_at_line_5(["ann", "bo"])
-    moves: List<(Text, Text)> = [("ann", request("jump", 2)), ("bo", step)]
+  with_team(can_jump: true, () => {
+    stop_for(["ann", "bo"], at: 5)
+    moves: List<(Text, Text)> = [("ann", request("jump", 2)), ("bo", take_step)]
     _ = simulate(only: [], () => tasks.map(moves, ((name, line)) => send(name, line)))
     expect send("game", jumped(2)) == [about("jump", 2)]
     expect receive("bo").last_items(2) == [holders([ann, bo]), stopped(2, "jump", 2)]
@@ -1269,9 +1261,9 @@ test "a jump comes before a step, whichever was asked for first, and both tools 
 }
 
 test "the game gets the latest jump that hasn't been taken back, and no other then or later" {
-  with_jumping_game(() => {
+  with_team(can_jump: true, () => {
     _ = join_tool("cy")
-    hold_at_line_5(["cy"])
+    stop_for(["cy"], at: 5)
     _ = send("ann", request("jump", 2))
     _ = send("bo", request("jump", 3))
     is_taken_back = each(true, false)
@@ -1288,8 +1280,8 @@ test "the game gets the latest jump that hasn't been taken back, and no other th
 }
 
 test "tools that jump at the same time move the game once" {
-  with_jumping_game(() => {
-    hold_at_line_5(["ann", "bo"])
+  with_team(can_jump: true, () => {
+    stop_for(["ann", "bo"], at: 5)
     moves: List<(Text, Text)> = [("ann", request("jump", 2)), ("bo", request("jump", 3))]
     replies = simulate(only: [], () => tasks.map(moves, ((name, line)) => send(name, line)))
     is_ann_last = replies[0].first() == holders([ann])
@@ -1298,12 +1290,12 @@ test "tools that jump at the same time move the game once" {
 }
 
 test "a jump that's waiting isn't sent to the next game" {
-  with_jumping_game(() => {
-    hold_at_line_5(["ann", "bo"])
+  with_team(can_jump: true, () => {
+    stop_for(["ann", "bo"], at: 5)
     _ = send("ann", request("jump", 2))
     close("game")
-    _ = send("game", each(`{"type":"game","name":"Lantern"}`, jumping_hello))
-    hold_at_line_5(["bo"])
+    _ = join_game(each("", jumping))
+    stop_for(["bo"], at: 5)
     _ = send("bo", let_go)
     expect receive("game") == [resume]
   })
@@ -1312,9 +1304,9 @@ test "a jump that's waiting isn't sent to the next game" {
 test "with TOKENS set, neither a tool nor a game joins without one" {
   arguments: List<Text> = ["--listen", "0.0.0.0:8090", "TOKENS=team:0123456789abcdef"]
   scenarios.run(main, settings: arguments, () => {
-    token = `,"token":"0123456789abcdef"}`
-    expect send("game", `{"type":"game","name":"Lantern"` + token) == [resume]
-    expect send("ann", `{"type":"tool","name":"ann"` + token).last() == game_joined
+    token = `,"token":"0123456789abcdef"`
+    expect join_game(token) == [resume]
+    expect send("ann", tool_hello("ann", token)).last() == game_joined
 
     hello = each(`{"type":"tool","name":"eve"`, `{"type":"game","name":"Eve","replace":true`)
     expect send("eve", hello + each("}", `,"token":"0123456789abcdeX"}`, `,"token":""}`))
@@ -1382,11 +1374,11 @@ fn lines_sent_with(token: Str) -> List<List<Text>> {
   scenarios.run(main, settings: arguments, () => {
     since = checkpoint()
     member = ",\"token\":\"{token}\""
-    lines.push(send("game", `{"type":"game","name":"Lantern"` + member + "}"))
-    lines.push(send("ann", `{"type":"tool","name":"ann"` + member + "}"))
+    lines.push(join_game(member))
+    lines.push(send("ann", tool_hello("ann", member)))
     lines.push(send("typo", `{"type":"tool","nmae":"bo"` + member + "}"))
     for number, guess in ["", `,"token":"0123"`, `,"token":"0123456789abcdeX"`, `,"token":7`] {
-      lines.push(send("eve{number}", `{"type":"tool","name":"eve"` + guess + "}"))
+      lines.push(send("eve{number}", tool_hello("eve", guess)))
     }
 
     lines.push(send("ann", hold))

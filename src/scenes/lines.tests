@@ -1,25 +1,39 @@
 // Writes the lines that the scenes send and expect, without using the relay's own types.
 import json
 
-pub const loading_hello = `{"type":"game","name":"Lantern","sources":true}`
-pub const replacing_hello = `{"type":"game","name":"Lantern","replace":true,"sources":true}`
-pub const jumping_hello = `{"type":"game","name":"Lantern","jumps":true}`
-pub const ready = `{"type":"ready"}`
+// Here and below, `more` is JSON for any further members.
+pub fn tool_hello(name: Str, more: Str = "") -> Text {
+  "\{\"type\":\"tool\",\"name\":\"{name}\"{more}}"
+}
 
+pub fn game_hello(more: Str = "") -> Text { `{"type":"game","name":"Lantern"` + more + "}" }
+
+pub const replacing = `,"replace":true`
+pub const loading = `,"sources":true`
+pub const jumping = `,"jumps":true`
+
+// What the game sends.
+pub const ready = `{"type":"ready"}`
+pub const paused = `{"type":"stopped","cause":"pause"}`
+
+// What a tool sends.
 pub const hold = `{"id":1,"type":"pause"}`
 pub const let_go = `{"id":1,"type":"resume"}`
-pub const step = `{"id":1,"type":"step"}`
+pub const take_step = `{"id":1,"type":"step"}`
 pub const list = `{"id":1,"type":"list"}`
 
+// What the game is sent.
 pub const pause = `{"type":"pause"}`
 pub const resume = `{"type":"resume"}`
+pub const step = `{"type":"step"}`
 
+// What a tool is sent.
 pub const ok = `{"type":"ok","id":1}`
 pub const running = `{"type":"running"}`
 pub const game_joined = `{"type":"game_joined","name":"Lantern"}`
 pub const game_left = `{"type":"game_left"}`
 
-// These build messages about a line of inn.ink. `more` is JSON for any further members.
+// These build messages about a line of inn.ink.
 pub fn place(line: Int) -> Text { `"at":{"file":"inn.ink","line":` + "{line}}" }
 
 pub fn about(kind: Str, line: Int, more: Str = "") -> Text {
@@ -42,13 +56,12 @@ pub fn stopped(number: Int, cause: Str, line: Int, more: Str = "") -> Text {
   "\{\"type\":\"stopped\",\"stop\":{number},\"cause\":\"{cause}\",{place(line)}{more}}"
 }
 
-pub fn hit(hits: Int) -> Text { `,"hit":{"hits":` + "{hits}}" }
-
-// The `hit` of a breakpoint that has a text, and was set at this line.
-pub fn hit_of(line: Int, hits: Int) -> Text { `,"hit":{"hits":` + "{hits},{place(line)}}" }
-
-pub fn broken_hit(problem: Str) -> Text {
-  `,"hit":{"hits":0,"problem":` + json.quote(problem) + "}"
+// `at` is the line that a breakpoint with a text was set at.
+pub fn hit(hits: Int, problem: Str? = none, at: Int? = none) -> Text {
+  var members = "\"hits\":{hits}"
+  if problem is some(words) { members.add(",\"problem\":{json.quote(words)}") }
+  if at is some(line) { members.add(",{place(line)}") }
+  ",\"hit\":\{{members}}"
 }
 
 pub fn gold(coins: Int) -> Text { `,"variables":{"gold":` + "{coins}}" }
@@ -65,8 +78,8 @@ pub const bo = `{"tool":3,"name":"bo"}`
 
 pub fn holders(tools: [Str]) -> Text { `{"type":"holders","tools":[` + tools.join(",") + "]}" }
 
-pub fn listing(entries: [Text]) -> Text {
-  `{"type":"breakpoints","id":1,"breakpoints":[` + entries.join(",") + "]}"
+pub fn listing(entries: [Text], id: Int = 1) -> Text {
+  "\{\"type\":\"breakpoints\",\"id\":{id},\"breakpoints\":[{entries.join(",")}]}"
 }
 
 // A listed breakpoint with no condition, `skip` or `interval`.
@@ -80,6 +93,7 @@ pub fn answer_line(id: Int, body: [u8]) -> List<u8> {
 
 pub fn huge_string() -> Text { `"` + "x".repeat(2 << 20) + `"` }
 
+// Three versions of inn.ink, and two of their lines.
 pub const welcome = "Mira: Welcome."
 pub const a_room = "Mira: A room?"
 pub const v1: List<Text> = ["== inn ==", welcome, a_room, "-> END"]

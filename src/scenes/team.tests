@@ -2,8 +2,8 @@
 import server/scenarios { close, write_bytes }
 import ../main
 import ./lines {
-  about, hold, jumping_hello, let_go, loading_hello, ok, pause, ready, request, resume, running,
-  source, text,
+  about, game_hello, hold, jumping, let_go, loading, ok, pause, paused, ready, request, resume,
+  running, source, take_step, text, tool_hello,
 }
 
 pub fn with_relay(scenario: fn()) {
@@ -11,28 +11,16 @@ pub fn with_relay(scenario: fn()) {
 }
 
 // Starts the relay with the game and two tools, ann and bo, connected and nothing left to read.
-pub fn with_team(scenario: fn()) {
+// With a script, the game has loaded that as inn.ink.
+pub fn with_team(script: List<Text>? = none, can_jump: Bool = false, scenario: fn()) {
   with_relay(() => {
-    _ = join_game()
-    _ = join_tool("ann")
-    _ = join_tool("bo")
-    scenario()
-  })
-}
+    options = if can_jump { jumping } else { "" }
+    opening = match script {
+      some(lines) => [game_hello(loading + options), source(lines), ready].join("\n")
+      none => game_hello(options)
+    }
 
-// Like with_team, with a game that has loaded this script.
-pub fn with_script(lines: List<Text>, scenario: fn()) {
-  with_relay(() => {
-    expect send("game", [loading_hello, source(lines), ready].join("\n")) == [resume]
-    for tool in ["ann", "bo"] { _ = join_tool(tool) }
-    scenario()
-  })
-}
-
-// Like with_team, with a game that can jump.
-pub fn with_jumping_game(scenario: fn()) {
-  with_relay(() => {
-    expect send("game", jumping_hello) == [resume]
+    expect send("game", opening) == [resume]
     for tool in ["ann", "bo"] { _ = join_tool(tool) }
     scenario()
   })
@@ -62,9 +50,9 @@ pub fn send(connection: Str, line: [u8]) -> List<Text> {
 
 pub fn receive(connection: Str) -> List<Text> { exchange(connection, "") }
 
-pub fn join_tool(name: Str) -> List<Text> { send(name, "\{\"type\":\"tool\",\"name\":\"{name}\"}") }
+pub fn join_tool(name: Str) -> List<Text> { send(name, tool_hello(name)) }
 
-pub fn join_game() -> List<Text> { send("game", `{"type":"game","name":"Lantern"}`) }
+pub fn join_game(more: Str = "") -> List<Text> { send("game", game_hello(more)) }
 
 // Sets a breakpoint, and reads what that sends to the game.
 pub fn set(tool: Str, line: Int, more: Str = "") {
@@ -81,17 +69,11 @@ pub fn ask(tool: Str, id: Int) {
   expect receive("game").size == 1
 }
 
-// Has Bo hold the game at a stop, and leaves nothing to read.
-pub fn stop_for_bo() {
-  _ = send("bo", hold)
-  expect send("game", `{"type":"stopped","cause":"pause"}`) == [pause]
-  for tool in ["ann", "bo"] { _ = receive(tool) }
-}
-
-// Has these tools hold the game at line 5, and leaves Ann and Bo nothing to read.
-pub fn hold_at_line_5(tools: [Str]) {
+// Has these tools hold the game at a stop, and leaves Ann and Bo nothing to read.
+pub fn stop_for(tools: [Str], at: Int? = none) {
   for tool in tools { _ = send(tool, hold) }
-  expect send("game", about("stopped", 5, `,"cause":"pause"`)) == [pause]
+  stop: Text = if at is some(line) { about("stopped", line, `,"cause":"pause"`) } else { paused }
+  expect send("game", stop) == [pause]
   for tool in ["ann", "bo"] { _ = receive(tool) }
 }
 
@@ -100,11 +82,11 @@ pub type Situation = running | pausing | held | stepping | resumed
 
 // Leaves nothing to read.
 pub fn bring_about(situation: Situation) {
-  if situation is :held | :stepping | :resumed { stop_for_bo() }
+  if situation is :held | :stepping | :resumed { stop_for(["bo"]) }
   match situation {
     :running | :held => {}
     :pausing => _ = send("bo", hold)
-    :stepping => _ = send("bo", `{"id":1,"type":"step"}`)
+    :stepping => _ = send("bo", take_step)
     :resumed => _ = send("bo", let_go)
   }
 
