@@ -11,11 +11,10 @@ import ./messages
 import ./questions
 import ./relay
 import ./scenes/lines {
-  a_room, about, ann, answer_line, bad_answer, bad_goodbye, bad_message, bo, brief, entry,
-  game_hello, game_joined, game_left, gold, hit, hold, holders, huge_string, jumped, jumping,
-  let_go, list, listing, loading, now, ok, pause, paused, place, reached, ready, reason, refusal,
-  refusal_of_bad_message, replacing, request, resume, running, source, step, stopped, take_step,
-  text, too_long, too_many, tool_hello, v1, v2, v3, welcome,
+  a_room, about, ann, answer_line, bo, brief, entry, error, game_hello, game_joined, game_left,
+  gold, goodbye, hit, hold, holders, huge_string, jumped, jumping, let_go, list, listing, loading,
+  now, ok, pause, paused, place, reached, ready, reason, replacing, request, resume, running,
+  source, step, stopped, take_step, text, tool_hello, v1, v2, v3, welcome,
 }
 import ./scenes/team {
   Situation, ask, bring_about, exchange, install, join_game, join_tool, receive, send, set,
@@ -35,9 +34,8 @@ test "each tool is welcomed with a number of its own, and may then stay silent" 
 
 test "a connection that doesn't begin with a hello is closed" {
   with_relay(() => {
-    [goodbye, "closed"] = send("stranger", each("hello", `{"type":"tool","name":""}`, `{}`))
-      else panic("it wasn't closed")
-    expect goodbye.starts_with(`{"type":"goodbye","reason":"bad_message","detail":`)
+    line = each("hello", tool_hello(""), `{}`)
+    expect brief(send("stranger", line)) == [goodbye("bad_message", detail: "…"), "closed"]
   })
 }
 
@@ -45,14 +43,14 @@ test "a hello may have 4 KiB, and no more" {
   with_relay(() => {
     hello = tool_hello("ann")
     expect send("ann", hello.pad_end(4096)) == [`{"type":"welcome","tool":1,"name":"ann"}`]
-    expect send("bo", hello.pad_end(4097)) == [`{"type":"goodbye","reason":"too_long"}`, "closed"]
+    expect send("bo", hello.pad_end(4097)) == [goodbye("too_long"), "closed"]
   })
 }
 
 test "one tool too many is turned away, until another leaves" {
   with_relay(() => {
     for number in 0..relay.max_tools { _ = join_tool("tool{number}") }
-    expect join_tool("late") == [`{"type":"goodbye","reason":"full"}`, "closed"]
+    expect join_tool("late") == [goodbye("full"), "closed"]
     close("tool0")
     expect join_tool("later") == [`{"type":"welcome","tool":17,"name":"later"}`]
   })
@@ -65,7 +63,7 @@ test "a shutdown says goodbye, and doesn't wait for a silent tool" {
     send_sigterm()
     expect since.exit_codes() == [0]
     expect checkpoint().at - since.at < 1000
-    expect receive("ann") == [`{"type":"goodbye","reason":"shutting_down"}`, "closed"]
+    expect receive("ann") == [goodbye("shutting_down"), "closed"]
   })
 }
 
@@ -86,11 +84,11 @@ test "a second game is turned away, unless it asks to replace the first" {
     _ = join_tool("ann")
     expect send("copy", `{"type":"game","name":"Copy"}`) == []
     wait(1s)
-    expect receive("copy") == [`{"type":"goodbye","reason":"game_running"}`, "closed"]
+    expect receive("copy") == [goodbye("game_running"), "closed"]
     expect receive("ann") == []
 
     expect send("new", game_hello(replacing)) == [resume]
-    expect receive("game") == [`{"type":"goodbye","reason":"replaced"}`, "closed"]
+    expect receive("game") == [goodbye("replaced"), "closed"]
     expect receive("ann") == [game_left, game_joined]
   })
 }
@@ -148,9 +146,8 @@ test "a question fails if the game leaves, and its answer is dropped if the tool
     _ = send("game", `{"type":"answer","id":1,"body":"for ann"}`)
     close("game")
     expect receive("cy") == [game_left]
-    expect receive("bo") == [`{"type":"error","id":2,"reason":"no_game"}`, game_left]
-    expect send("bo", `{"id":3,"type":"ask","body":1}`)
-      == [`{"type":"error","id":3,"reason":"no_game"}`]
+    expect receive("bo") == [error("no_game", id: 2), game_left]
+    expect send("bo", `{"id":3,"type":"ask","body":1}`) == [error("no_game", id: 3)]
   })
 }
 
@@ -158,7 +155,7 @@ test "a tool with too many questions waiting doesn't crowd out another" {
   with_team(() => {
     question = `{"id":1,"type":"ask","body":0}` + "\n"
     expect exchange("ann", question.repeat(questions.max_per_tool + 1))
-      == [`{"type":"error","id":1,"reason":"too_many"}`]
+      == [error("too_many", id: 1)]
     expect exchange("bo", question) == []
     expect receive("game").size == questions.max_per_tool + 1
   })
@@ -166,13 +163,12 @@ test "a tool with too many questions waiting doesn't crowd out another" {
 
 test "a bad line gets a tool an error, and with no head ends a running game's connection" {
   with_team(() => {
-    [misspelled] = send("ann", `{"id":4,"type":"ask","body":1,"bodie":2}`) else panic("no reply")
-    expect misspelled.starts_with(`{"type":"error","id":4,"reason":"bad_message","detail":`)
-    [garbled] = send("ann", "help") else panic("no reply")
-    expect garbled.starts_with(`{"type":"error","reason":"bad_message","detail":`)
+    expect brief(send("ann", `{"id":4,"type":"ask","body":1,"bodie":2}`))
+      == [error("bad_message", id: 4, detail: "…")]
+    expect brief(send("ann", "help")) == [error("bad_message", detail: "…")]
 
-    [goodbye, "closed"] = send("game", `{"type":"answer"}`) else panic("it wasn't closed")
-    expect goodbye.starts_with(`{"type":"goodbye","reason":"bad_message","detail":`)
+    expect brief(send("game", `{"type":"answer"}`))
+      == [goodbye("bad_message", detail: "…"), "closed"]
     expect receive("ann") == [game_left]
   })
 }
@@ -185,7 +181,7 @@ test "the game has one breakpoint for a place, until the last tool clears it or 
     expect send("bo", request("set", 12)) == [ok, about("installed", 12)]
 
     expect send("ann", request("clear", 12)) == [ok]
-    expect send("ann", request("clear", 12)) == [`{"type":"error","id":1,"reason":"no_breakpoint"}`]
+    expect send("ann", request("clear", 12)) == [error("no_breakpoint", id: 1)]
     expect receive("game") == []
 
     if each(true, false) { close("bo") } else { _ = send("bo", request("clear", 12)) }
@@ -235,8 +231,8 @@ test "the game may change its answer about a place, and a long reason is cut bet
 test "a place needs a file and a line from 1" {
   with_team(() => {
     bad = each(`{"file":"","line":1}`, `{"file":"a","line":0}`, `{"file":"a\n","line":1}`, `{}`)
-    [reply] = send("ann", `{"id":1,"type":"set","at":` + bad + "}") else panic("no reply")
-    expect reply.starts_with(`{"type":"error","id":1,"reason":"bad_message"`)
+    expect brief(send("ann", `{"id":1,"type":"set","at":` + bad + "}"))
+      == [error("bad_message", id: 1, detail: "…")]
     expect receive("game") == []
   })
 }
@@ -372,7 +368,7 @@ test "a late resume that names its stop doesn't let go of the next" {
     first = `{"id":1,"type":"resume","stop":1}`
     _ = send("ann", first)
     expect send("game", reached(12)) == [resume]
-    expect send("ann", first).last() == `{"type":"error","id":1,"reason":"stale_stop"}`
+    expect send("ann", first).last() == error("stale_stop", id: 1)
     expect receive("game") == []
   })
 }
@@ -384,7 +380,7 @@ test "holds end with the run that they were on" {
     _ = receive("ann")
     close("game")
     expect receive("ann") == [holders([]), game_left]
-    expect send("ann", hold) == [`{"type":"error","id":1,"reason":"no_game"}`]
+    expect send("ann", hold) == [error("no_game", id: 1)]
     expect join_game() == [about("set", 12), resume]
     expect join_tool("cy")[1..] == [game_joined]
   })
@@ -424,11 +420,11 @@ test "setting a breakpoint again starts its count again, and so does a restart" 
 test "a malformed condition is refused, and one that can't be evaluated stops the game" {
   with_team(() => {
     set("ann", 12, `,"when":"glod > 1"`)
-    expect send("ann", request("set", 12, `,"when":"gold = 1"`)) == [
-      "\{\"type\":\"error\",\"id\":1,\"reason\":\"bad_condition\",\"detail\":\"didn't expect `=`\"}",
-    ]
+    expect send("ann", request("set", 12, `,"when":"gold = 1"`))
+      == [error("bad_condition", id: 1, detail: "didn't expect `=`")]
     bad_option = each(`,"interval":0`, `,"skip":-1`, `,"wen":"gold > 1"`)
-    expect send("ann", request("set", 12, bad_option))[0].contains("bad_message")
+    expect brief(send("ann", request("set", 12, bad_option)))
+      == [error("bad_message", id: 1, detail: "…")]
 
     expect send("game", reached(12, gold(3))) == []
     problem = hit(0, problem: "there's no variable glod")
@@ -457,7 +453,7 @@ test "a condition can read a variable that has a dot in its name" {
 
 test "a step waits for the other holders, and only the stepper holds the next line" {
   with_team(() => {
-    expect send("ann", take_step) == [`{"type":"error","id":1,"reason":"not_stopped"}`]
+    expect send("ann", take_step) == [error("not_stopped", id: 1)]
     set("ann", 12)
     set("bo", 12)
     _ = send("game", reached(12))
@@ -479,8 +475,8 @@ test "a step waits for the other holders, and only the stepper holds the next li
 test "a line that's too long gets a tool an error, and with no head ends a running game's connection" {
   with_team(() => {
     long = "x".repeat(messages.max_line_size + 1)
-    expect send("ann", "{long}\n{let_go}") == [`{"type":"error","reason":"too_long"}`, ok]
-    expect send("game", long) == [`{"type":"goodbye","reason":"too_long"}`, "closed"]
+    expect send("ann", "{long}\n{let_go}") == [error("too_long"), ok]
+    expect send("game", long) == [goodbye("too_long"), "closed"]
   })
 }
 
@@ -488,8 +484,9 @@ test "an answer that's too long fails its own question, and the game stays held"
   with_team(() => {
     stop_for(["bo"])
     for tool in ["ann", "bo"] { ask(tool, 7) }
-    expect send("game", answer_line(1, huge_string())) == [too_long]
-    expect brief(receive("ann")) == [bad_answer(7)] and receive("bo") == []
+    expect send("game", answer_line(1, huge_string())) == [error("too_long")]
+    expect brief(receive("ann")) == [error("bad_answer", id: 7, detail: "…")]
+      and receive("bo") == []
 
     expect send("game", answer_line(2, "12")) == []
     expect send("game", answer_line(1, "0")) == []
@@ -509,19 +506,19 @@ test "an answer that can't be parsed fails its own question, which makes room fo
     for number in 1..=40 {
       ask("ann", 3)
       line = concat(["\{ \"id\": {number}, \"type\": \"answer\", \"body\": ", body, " }"])
-      expect brief(send("game", line)) == [bad_message]
-      expect brief(receive("ann")) == [bad_answer(3)]
+      expect brief(send("game", line)) == [error("bad_message", detail: "…")]
+      expect brief(receive("ann")) == [error("bad_answer", id: 3, detail: "…")]
     }
 
     ask("ann", 3)
     close("ann")
-    expect brief(send("game", answer_line(41, body))) == [bad_message]
+    expect brief(send("game", answer_line(41, body))) == [error("bad_message", detail: "…")]
     expect receive("bo") == []
   })
 }
 
 fn error_for(fault: Fault) -> Text {
-  if fault == :too_long { too_long } else { bad_message }
+  if fault == :too_long { error("too_long") } else { error("bad_message", detail: "…") }
 }
 
 test "a bad answer affects no tool but the one that asked" (
@@ -537,7 +534,7 @@ test "a bad answer affects no tool but the one that asked" (
     // The second time, nobody is waiting for it.
     for _ in 0..2 { expect brief(send("game", line)) == [error_for(fault)] }
     for number in [1, 2] { expect send("game", answer_line(number, "12")) == [] }
-    expect brief(receive("ann")) == [bad_answer(7)]
+    expect brief(receive("ann")) == [error("bad_answer", id: 7, detail: "…")]
     expect receive("bo") == [`{"type":"answer","id":7,"body":12}`]
     expect join_tool("cy").has(holders([bo])) == (situation is :pausing | :held)
   })
@@ -547,8 +544,8 @@ const with_nan = `,"variables":{"gold":3,"speed":NaN}`
 const no_variables = "the game sent no variables"
 
 // What a condition that reads a variable is told, at a stop that got the game this error.
-fn problem_after(error: Str) -> Text {
-  detail = json.parse(error).at("detail").as_text().map(words => copy words)
+fn problem_after(reply: Str) -> Text {
+  detail = json.parse(reply).at("detail").as_text().map(words => copy words)
   "the variables couldn't be carried: {detail else "the line was too long"}"
 }
 
@@ -559,16 +556,16 @@ test "a stop whose variables can't be carried is shown without them, and a condi
     with_infinity = `,"variables":{"gold":3,"far":Infinity}`
     with_scene = `,"variables":{"gold":3,"scene":` + huge_string() + "}"
     stops: List<(Text, List<Text>)> = [
-      (with_infinity, [bad_message]),
-      (with_scene, [too_long]),
+      (with_infinity, [error("bad_message", detail: "…")]),
+      (with_scene, [error("too_long")]),
       ("", []),
     ]
     for index, (variables, expected) in stops {
       errors = send("game", reached(2, variables))
       expect brief(errors) == expected
 
-      problem: Text = if errors.first() is some(error) {
-        problem_after(error)
+      problem: Text = if errors.first() is some(reply) {
+        problem_after(reply)
       } else {
         no_variables
       }
@@ -586,7 +583,7 @@ test "a stop whose variables can't be carried is shown without them, and a condi
 test "a stop whose variables can't be carried is counted, and resumed if nobody wants it" {
   with_team(() => {
     set("ann", 12, `,"skip":1`)
-    expect brief(send("game", reached(12, with_nan))) == [bad_message, resume]
+    expect brief(send("game", reached(12, with_nan))) == [error("bad_message", detail: "…"), resume]
     expect receive("ann") == [] and receive("bo") == []
     expect send("ann", list)[0].ends_with(`"hits":1}]}`)
   })
@@ -630,13 +627,13 @@ test "a bad stop is the same as one with no variables, except that the game and 
   at = if has_place or cause == :breakpoint { ",{place(12)}" } else { "" }
   head = "\{\"type\":\"stopped\",\"cause\":\"{cause.name}\"{at}}"
   sent = lines_after(bad_lines.write(head, "variables", fault, seed), situation, interest)
-  error = sent[0].first() else panic("the game got no error")
-  expect brief([error]) == [error_for(fault)]
+  reply = sent[0].first() else panic("the game got no error")
+  expect brief([reply]) == [error_for(fault)]
 
   var expected = lines_after(head, situation, interest)
-  expected[0].insert(0, error)
+  expected[0].insert(0, reply)
   for edit line in expected[1] {
-    line = line.replace(json.quote(no_variables), json.quote(problem_after(error)))
+    line = line.replace(json.quote(no_variables), json.quote(problem_after(reply)))
   }
 
   expect sent == expected
@@ -649,8 +646,7 @@ test "a bad line that may have been a stop ends the game's connection" {
       `{"variables":{"speed":NaN},"type":"stopped","cause":"pause"}`,
       `{"type":"stopped","cause":"breakpoint","variables":NaN,"at":{"file":"inn.ink","line":12}}`,
     )
-    expect brief(send("game", line))
-      == [`{"type":"goodbye","reason":"bad_message","detail":…}`, "closed"]
+    expect brief(send("game", line)) == [goodbye("bad_message", detail: "…"), "closed"]
     for tool in ["ann", "bo"] { expect receive(tool).last() == game_left }
   })
 }
@@ -660,7 +656,7 @@ test "a bad line with no readable head is skipped at a stop that's held" {
     stop_for(["bo"])
     ask("ann", 7)
     for line in ["autosave done", `{"body":NaN,"id":1,"type":"answer"}`] {
-      expect brief(send("game", line)) == [bad_message]
+      expect brief(send("game", line)) == [error("bad_message", detail: "…")]
     }
 
     expect receive("ann") == [] and receive("bo") == []
@@ -692,8 +688,8 @@ test "a bad line gets one error, however slowly it arrives, and the next line is
     split = each(10, messages.max_line_size, messages.max_line_size + 100)
     early = exchange("game", lines[..split])
     wait(3h)
-    expect early + send("game", lines[split..]) == [too_long]
-    expect brief(receive("ann")) == [bad_answer(7)]
+    expect early + send("game", lines[split..]) == [error("too_long")]
+    expect brief(receive("ann")) == [error("bad_answer", id: 7, detail: "…")]
     expect receive("bo") == [`{"type":"answer","id":7,"body":12}`]
   })
 }
@@ -811,7 +807,7 @@ test "a text may have 1,000 bytes, counting its padding, and can't be blank" {
   with_team(() => {
     bad = each("", "  ", " \t\r", "x".repeat(1001), "x".pad_end(1001), "é".repeat(501))
     expect brief(send("ann", request("set", 2, text(bad))))
-      == [`{"type":"error","id":1,"reason":"bad_message","detail":…}`]
+      == [error("bad_message", id: 1, detail: "…")]
     expect send("ann", request("set", 2, text("x".repeat(1000)))) == [ok]
   })
 }
@@ -889,7 +885,7 @@ test "a breakpoint that has moved shares its place with one that hasn't" {
     expect receive("bo") == [holders([bo]), stopped(1, "breakpoint", 3, gold(3) + hit(1))]
     close("bo")
     expect receive("game") == [resume]
-    expect send("ann", request("set", 2, text(a_room))).last() == refusal("moved")
+    expect send("ann", request("set", 2, text(a_room))).last() == error("moved", id: 1)
 
     // One that's on its own line can be replaced by one that lands elsewhere.
     set("ann", 1)
@@ -906,10 +902,11 @@ test "a new breakpoint doesn't replace one that has moved away, unless it has th
     _ = receive("ann")
 
     for more in [text("A"), ""] {
-      expect send("ann", request("set", 2, more)) == [refusal("moved")]
+      expect send("ann", request("set", 2, more)) == [error("moved", id: 1)]
     }
 
-    expect send("ann", request("set", 2, `,"when":"gold >"`))[0].contains("bad_condition")
+    expect brief(send("ann", request("set", 2, `,"when":"gold >"`)))
+      == [error("bad_condition", id: 1, detail: "…")]
     expect receive("game") == []
     expect send("ann", list) == [listing([entry(2, "installed", text("B"), now: now(3))])]
 
@@ -949,7 +946,7 @@ test "sources leave with their game, and the next may send its own while it runs
     expect send("game", source(v1)) == [] and receive("ann") == [about("installed", 2, now(2))]
     expect send("game", source(v3)) == [about("clear", 2)]
     expect receive("ann") == [about("unfit", 2, reason("text_gone"))]
-    expect brief(send("game", ready)) == [bad_goodbye, "closed"]
+    expect brief(send("game", ready)) == [goodbye("bad_message", detail: "…"), "closed"]
   })
 }
 
@@ -959,7 +956,7 @@ test "a game that loads its sources has every breakpoint where it lands before i
     expect send("bo", request("set", 2)) == [ok]
     expect join_game(loading) == [] and send("game", source(v2)) == []
     expect send("ann", list) == [listing([entry(2, "pending", text(welcome))])]
-    expect send("bo", hold) == [`{"type":"error","id":1,"reason":"no_game"}`]
+    expect send("bo", hold) == [error("no_game", id: 1)]
 
     expect send("game", ready) == [about("set", 2), about("set", 3), resume]
     install([2, 3])
@@ -973,8 +970,7 @@ test "a game that loads its sources has every breakpoint where it lands before i
     expect send("game", reached(2)) == [resume]
     expect receive("bo") == [holders([bo]), stopped(2, "breakpoint", 2, hit(1))]
 
-    expect send("ann", request("clear", 3)).last()
-      == `{"type":"error","id":1,"reason":"no_breakpoint"}`
+    expect send("ann", request("clear", 3)).last() == error("no_breakpoint", id: 1)
     expect send("ann", request("clear", 2)) == [ok] and receive("game") == [about("clear", 3)]
   })
 }
@@ -1000,11 +996,11 @@ test "a loading game keeps others out or is replaced, and the tools hear of none
     _ = join_game(loading)
     expect send("second", `{"type":"game","name":"Copy"}`) == []
     wait(1s)
-    expect receive("second") == [`{"type":"goodbye","reason":"game_running"}`, "closed"]
+    expect receive("second") == [goodbye("game_running"), "closed"]
 
     expect send("third", game_hello(replacing + loading)) == []
-    expect receive("game") == [`{"type":"goodbye","reason":"replaced"}`, "closed"]
-    expect brief(send("third", reached(2))) == [bad_goodbye, "closed"]
+    expect receive("game") == [goodbye("replaced"), "closed"]
+    expect brief(send("third", reached(2))) == [goodbye("bad_message", detail: "…"), "closed"]
     expect receive("ann") == [] and receive("bo") == []
   })
 }
@@ -1036,8 +1032,8 @@ test "any line but a good source or ready disconnects a loading game" {
       source([huge_string()]),
     )
     is_long = line.size > messages.max_line_size
-    goodbye = if is_long { `{"type":"goodbye","reason":"too_long"}` } else { bad_goodbye }
-    expect brief(send("game", line)) == [goodbye, "closed"]
+    last = if is_long { goodbye("too_long") } else { goodbye("bad_message", detail: "…") }
+    expect brief(send("game", line)) == [last, "closed"]
     expect join_game() == [resume] and receive("ann") == [game_joined]
   })
 }
@@ -1047,7 +1043,7 @@ test "at a stop that's held, a ready or a bad source is skipped, and the last so
     set("ann", 2, text(welcome))
     stop_for(["bo"])
     line = each(ready, `{"type":"source","file":"inn.ink","lines":null}`)
-    expect brief(send("game", line)) == [bad_message]
+    expect brief(send("game", line)) == [error("bad_message", detail: "…")]
     expect send("ann", list) == [listing([entry(2, "pending", text(welcome), now: now(3))])]
     expect send("bo", let_go) == [ok, holders([]), running]
   })
@@ -1057,12 +1053,12 @@ test "a source for one file too many is refused, and the game stays, loading or 
   with_tools(() => {
     others = List.filled_by(1000, number => source(v1, "{number}.ink"))
     expect send("game", "{game_hello(loading)}\n{others.join("\n")}") == []
-    expect send("game", source(v2)) == [too_many] and send("game", ready) == [resume]
+    expect send("game", source(v2)) == [error("too_many")] and send("game", ready) == [resume]
     expect send("ann", request("set", 2, text(welcome))) == [game_joined, ok]
     expect receive("game") == [about("set", 2)]
 
     stop_for(["bo"])
-    expect send("game", source(v2)) == [too_many]
+    expect send("game", source(v2)) == [error("too_many")]
     expect send("game", source(v2, "7.ink")) == []
     expect receive("ann") == [] and send("bo", let_go) == [ok, holders([]), running]
   })
@@ -1075,7 +1071,7 @@ test "a source that would pass 16 MiB is refused, and its breakpoints go back to
     last = source([], "last.ink").pad_end((1 << 20) - source(v2).size)
     _ = send("game", "{game_hello(loading)}\n{lines.join("\n")}\n{ready}")
     expect send("game", "{last}\n{source(v2)}") == [about("set", 3), about("clear", 2)]
-    expect send("game", source(v2) + " ") == [too_many, about("set", 2), about("clear", 3)]
+    expect send("game", source(v2) + " ") == [error("too_many"), about("set", 2), about("clear", 3)]
   })
 }
 
@@ -1140,14 +1136,14 @@ test "a jump to a line with breakpoints is no hit for any of them" {
 
 test "a jump needs a place and the stop that it names, and one that's refused changes nothing" {
   with_tools(() => {
-    expect send("ann", request("jump", 2)) == [refusal("not_stopped")]
+    expect send("ann", request("jump", 2)) == [error("not_stopped", id: 1)]
     _ = join_game(jumping)
-    expect send("ann", request("jump", 2)) == [game_joined, refusal("not_stopped")]
+    expect send("ann", request("jump", 2)) == [game_joined, error("not_stopped", id: 1)]
 
     stop_for(["ann"], at: 5)
-    expect send("ann", request("jump", 2, `,"stop":2`)) == [refusal("stale_stop")]
+    expect send("ann", request("jump", 2, `,"stop":2`)) == [error("stale_stop", id: 1)]
     for line in [`{"id":1,"type":"jump"}`, request("jump", 0)] {
-      expect brief(send("ann", line)) == [refusal_of_bad_message]
+      expect brief(send("ann", line)) == [error("bad_message", id: 1, detail: "…")]
     }
 
     expect receive("game") == [] and receive("bo") == []
@@ -1161,11 +1157,11 @@ test "a game that hasn't said that it can jump is never sent a jump" {
     close("game")
     _ = join_game(each("", `,"jumps":false`))
     _ = receive("ann")
-    expect send("ann", request("jump", 2)) == [refusal("unsupported")]
+    expect send("ann", request("jump", 2)) == [error("unsupported", id: 1)]
 
     stop_for(["ann"], at: 5)
-    expect send("ann", request("jump", 2, each("", `,"stop":9`))) == [refusal("unsupported")]
-    expect brief(send("ann", request("jump", 0))) == [refusal_of_bad_message]
+    expect send("ann", request("jump", 2, each("", `,"stop":9`))) == [error("unsupported", id: 1)]
+    expect brief(send("ann", request("jump", 0))) == [error("bad_message", id: 1, detail: "…")]
     expect send("ann", take_step) == [ok, holders([]), running]
     expect receive("game") == [step]
   })
@@ -1208,7 +1204,7 @@ test "a jump's place is passed on as it's given, though a breakpoint that was se
   with_tools(() => {
     _ = join_game(loading + jumping)
     _ = send("game", source(["== inn ==", "Rain falls.", welcome]))
-    expect send("ann", request("jump", 2)) == [refusal("not_stopped")]
+    expect send("ann", request("jump", 2)) == [error("not_stopped", id: 1)]
     expect send("game", ready) == [resume]
 
     _ = send("ann", request("set", 2, text(welcome)))
@@ -1310,7 +1306,7 @@ test "with TOKENS set, neither a tool nor a game joins without one" {
 
     hello = each(`{"type":"tool","name":"eve"`, `{"type":"game","name":"Eve","replace":true`)
     expect send("eve", hello + each("}", `,"token":"0123456789abcdeX"}`, `,"token":""}`))
-      == [`{"type":"goodbye","reason":"bad_token"}`, "closed"]
+      == [goodbye("bad_token"), "closed"]
     expect receive("game") == [] and receive("ann") == []
   })
 }

@@ -104,22 +104,23 @@ pub fn source(lines: List<Text>, file: Str = "inn.ink") -> Text {
   "\{\"type\":\"source\",\"file\":\"{file}\",\"lines\":{json.encode(lines)}}"
 }
 
+pub fn error(why: Str, id: Int? = none, detail: Str? = none) -> Text {
+  request_id: Text = if id is some(number) { ",\"id\":{number}" } else { "" }
+  "\{\"type\":\"error\"{request_id}{reason(why)}{detail_member(detail)}}"
+}
+
+pub fn goodbye(why: Str, detail: Str? = none) -> Text {
+  "\{\"type\":\"goodbye\"{reason(why)}{detail_member(detail)}}"
+}
+
+fn detail_member(detail: Str?) -> Text {
+  if detail is some(words) { `,"detail":` + json.quote(words) } else { "" }
+}
+
 // Puts … in place of each `detail`, since its words are only for people.
 pub fn brief(lines: [Text]) -> List<Text> {
   lines.map(line => {
-    (start, detail) = line.cut_text(`"detail":"`)
-    if detail is none { line } else { start + `"detail":…}` }
+    (start, detail) = line.cut_text(`,"detail":"`)
+    if detail is none { line } else { start + detail_member("…") + "}" }
   })
-}
-
-pub const too_long = `{"type":"error","reason":"too_long"}`
-pub const bad_message = `{"type":"error","reason":"bad_message","detail":…}`
-pub const too_many = `{"type":"error","reason":"too_many"}`
-pub const refusal_of_bad_message = `{"type":"error","id":1,"reason":"bad_message","detail":…}`
-pub const bad_goodbye = `{"type":"goodbye","reason":"bad_message","detail":…}`
-
-pub fn refusal(words: Str) -> Text { "\{\"type\":\"error\",\"id\":1{reason(words)}}" }
-
-pub fn bad_answer(id: Int) -> Text {
-  `{"type":"error","id":` + "{id}" + `,"reason":"bad_answer","detail":…}`
 }
