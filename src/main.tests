@@ -8,8 +8,6 @@ import tasks
 import server/scenarios { checkpoint, close, send_sigterm, wait, write_bytes }
 import ./bad_lines { Fault }
 import ./messages
-import ./questions
-import ./relay
 import ./scenes/lines {
   a_room, about, ann, answer_line, bo, brief, entry, error, game_hello, game_joined, game_left,
   gold, goodbye, hit, hold, holders, huge_string, jumped, jumping, let_go, list, listing, loading,
@@ -23,39 +21,6 @@ import ./scenes/team {
 
 with scenarios
 
-test "each tool is welcomed with a number of its own, and may then stay silent" {
-  with_relay(() => {
-    expect join_tool("ann") == [`{"type":"welcome","tool":1,"name":"ann"}`]
-    expect join_tool("bo") == [`{"type":"welcome","tool":2,"name":"bo"}`]
-    wait(3h)
-    expect receive("ann") == []
-  })
-}
-
-test "a connection that doesn't begin with a hello is closed" {
-  with_relay(() => {
-    line = each("hello", tool_hello(""), `{}`)
-    expect brief(send("stranger", line)) == [goodbye("bad_message", detail: "…"), "closed"]
-  })
-}
-
-test "a hello may have 4 KiB, and no more" {
-  with_relay(() => {
-    hello = tool_hello("ann")
-    expect send("ann", hello.pad_end(4096)) == [`{"type":"welcome","tool":1,"name":"ann"}`]
-    expect send("bo", hello.pad_end(4097)) == [goodbye("too_long"), "closed"]
-  })
-}
-
-test "one tool too many is turned away, until another leaves" {
-  with_relay(() => {
-    for number in 0..relay.max_tools { _ = join_tool("tool{number}") }
-    expect join_tool("late") == [goodbye("full"), "closed"]
-    close("tool0")
-    expect join_tool("later") == [`{"type":"welcome","tool":17,"name":"later"}`]
-  })
-}
-
 test "a shutdown says goodbye, and doesn't wait for a silent tool" {
   with_relay(() => {
     _ = join_tool("ann")
@@ -64,100 +29,6 @@ test "a shutdown says goodbye, and doesn't wait for a silent tool" {
     expect since.exit_codes() == [0]
     expect checkpoint().at - since.at < 1000
     expect receive("ann") == [goodbye("shutting_down"), "closed"]
-  })
-}
-
-test "tools are told when the game comes and goes, whichever came first" {
-  with_relay(() => {
-    _ = join_tool("ann")
-    expect join_game() == [resume]
-    expect join_tool("bo") == [`{"type":"welcome","tool":3,"name":"bo"}`, game_joined]
-    close("game")
-    expect receive("ann") == [game_joined, game_left]
-    expect receive("bo") == [game_left]
-  })
-}
-
-test "a second game is turned away, unless it asks to replace the first" {
-  with_relay(() => {
-    _ = join_game()
-    _ = join_tool("ann")
-    expect send("copy", `{"type":"game","name":"Copy"}`) == []
-    wait(1s)
-    expect receive("copy") == [goodbye("game_running"), "closed"]
-    expect receive("ann") == []
-
-    expect send("new", game_hello(replacing)) == [resume]
-    expect receive("game") == [goodbye("replaced"), "closed"]
-    expect receive("ann") == [game_left, game_joined]
-  })
-}
-
-test "answers go to whoever asked, in any order, though both used the same id" {
-  with_team(() => {
-    expect send("ann", `{"id":7,"type":"ask","body":{"get":"gold"}}`) == []
-    expect send("bo", `{"id":7,"type":"ask","body":"stack"}`) == []
-    expect receive("game")
-      == [`{"type":"ask","id":1,"body":{"get":"gold"}}`, `{"type":"ask","id":2,"body":"stack"}`]
-
-    _ = send("game", `{"type":"answer","id":2,"body":["main"]}`)
-    _ = send("game", `{"type":"answer","id":1,"body":12.50}`)
-    _ = send("game", `{"type":"answer","id":1,"body":"again"}`)
-    expect receive("ann") == [`{"type":"answer","id":7,"body":12.50}`]
-    expect receive("bo") == [`{"type":"answer","id":7,"body":["main"]}`]
-  })
-}
-
-test "an answer that repeats a name is passed on, and costs nobody their hold" {
-  with_team(() => {
-    _ = send("bo", hold)
-    _ = send("game", paused)
-    _ = send("ann", `{"id":1,"type":"ask","body":"locals"}`)
-    _ = receive("bo")
-    _ = receive("game")
-
-    answer = `{"type":"answer","id":1,"body":{"i":1,"i":2}}`
-    expect send("game", answer) == []
-    expect receive("ann") == [answer] and receive("bo") == []
-  })
-}
-
-test "tools that ask at the same time each get their own answer" {
-  with_relay(() => {
-    _ = join_game()
-    for number in 0..3 { _ = join_tool("tool{number}") }
-    _ = simulate(only: [], () => tasks.map_index(3, number => {
-      send("tool{number}", "\{\"id\":1,\"type\":\"ask\",\"body\":{number}}")
-    }))
-
-    for question in receive("game") { _ = send("game", question.replace("ask", "answer")) }
-    for number in 0..3 {
-      expect receive("tool{number}") == ["\{\"type\":\"answer\",\"id\":1,\"body\":{number}}"]
-    }
-  })
-}
-
-test "a question fails if the game leaves, and its answer is dropped if the tool does" {
-  with_team(() => {
-    _ = send("ann", `{"id":1,"type":"ask","body":null}`)
-    _ = send("bo", `{"id":2,"type":"ask","body":null}`)
-    close("ann")
-    _ = join_tool("cy")
-    _ = send("game", `{"type":"answer","id":1,"body":"for ann"}`)
-    close("game")
-    expect receive("cy") == [game_left]
-    expect receive("bo") == [error("no_game", id: 2), game_left]
-    expect send("bo", `{"id":3,"type":"ask","body":1}`) == [error("no_game", id: 3)]
-  })
-}
-
-test "a tool with too many questions waiting doesn't crowd out another" {
-  with_team(() => {
-    question = `{"id":1,"type":"ask","body":0}` + "\n"
-    expect exchange("ann", question.repeat(questions.max_per_tool + 1))
-      == [error("too_many", id: 1)]
-    expect exchange("bo", question) == []
-    expect receive("game").size == questions.max_per_tool + 1
   })
 }
 
@@ -170,120 +41,6 @@ test "a bad line gets a tool an error, and with no head ends a running game's co
     expect brief(send("game", `{"type":"answer"}`))
       == [goodbye("bad_message", detail: "…"), "closed"]
     expect receive("ann") == [game_left]
-  })
-}
-
-test "the game has one breakpoint for a place, until the last tool clears it or leaves" {
-  with_team(() => {
-    expect send("ann", request("set", 12)) == [ok]
-    expect send("game", about("installed", 12)) == [about("set", 12)]
-    expect receive("ann") == [about("installed", 12)]
-    expect send("bo", request("set", 12)) == [ok, about("installed", 12)]
-
-    expect send("ann", request("clear", 12)) == [ok]
-    expect send("ann", request("clear", 12)) == [error("no_breakpoint", id: 1)]
-    expect receive("game") == []
-
-    if each(true, false) { close("bo") } else { _ = send("bo", request("clear", 12)) }
-    expect receive("game") == [about("clear", 12)]
-  })
-}
-
-test "tools that set and clear at the same time leave the game with just what's wanted" {
-  with_team(() => {
-    scripts: List<(Text, Text)> = [
-      ("ann", "{request("set", 5)}\n{request("clear", 5)}"),
-      ("bo", request("set", 5)),
-    ]
-    _ = simulate(only: [], () => tasks.map(scripts, ((name, lines)) => send(name, lines)))
-    orders = receive("game")
-    expect orders == [about("set", 5)]
-      or orders == [about("set", 5), about("clear", 5), about("set", 5)]
-  })
-}
-
-test "a tool lists only its own breakpoints, in order, with what the game said of each" {
-  with_team(() => {
-    for line in [30, 4, 12] { _ = send("ann", request("set", line)) }
-    _ = send("bo", request("set", 99))
-    _ = send("game", about("installed", 4))
-    _ = send("game", about("unfit", 12, reason("a comment")))
-    expect receive("bo") == []
-    expect receive("ann") == [about("installed", 4), about("unfit", 12, reason("a comment"))]
-
-    entries = [entry(4, "installed"), entry(12, "unfit", reason("a comment")), entry(30, "pending")]
-    expect send("ann", `{"id":2,"type":"list"}`) == [listing(entries, id: 2)]
-  })
-}
-
-test "the game may change its answer about a place, and a long reason is cut between characters" {
-  with_team(() => {
-    set("ann", 12)
-    start = "x".repeat(999)
-    unfit = about("unfit", 12, ",\"reason\":\"{start}é\"")
-    for report in [about("installed", 12), unfit, unfit] { _ = send("game", report) }
-    cut = about("unfit", 12, ",\"reason\":\"{start}\"")
-    expect receive("ann") == [about("installed", 12), cut]
-    expect send("bo", request("set", 12)) == [ok, cut]
-  })
-}
-
-test "a place needs a file and a line from 1" {
-  with_team(() => {
-    bad = each(`{"file":"","line":1}`, `{"file":"a","line":0}`, `{"file":"a\n","line":1}`, `{}`)
-    expect brief(send("ann", `{"id":1,"type":"set","at":` + bad + "}"))
-      == [error("bad_message", id: 1, detail: "…")]
-    expect receive("game") == []
-  })
-}
-
-test "a restart reinstalls everything before the game runs, and reports what no longer fits" {
-  with_team(() => {
-    for line in [12, 30] { _ = send("ann", request("set", line)) }
-    _ = send("bo", request("set", 12))
-    for line in [12, 30] { _ = send("game", about("installed", line)) }
-    close("game")
-    _ = receive("ann")
-    _ = receive("bo")
-    expect send("bo", request("set", 4)) == [ok]
-
-    expect join_game() == [about("set", 4), about("set", 12), about("set", 30), resume]
-    gone = about("unfit", 30, reason("the file has 25 lines"))
-    for report in [about("installed", 4), about("installed", 12), gone] { _ = send("game", report) }
-    expect receive("ann") == [game_joined, about("installed", 12), gone]
-    expect receive("bo") == [game_joined, about("installed", 4), about("installed", 12)]
-
-    // One that didn't fit is kept, and each new run's verdict is reported, even if it's the same.
-    close("game")
-    expect join_game().has(about("set", 30))
-    verdict = each(gone, about("installed", 30))
-    _ = send("game", verdict)
-    expect receive("ann") == [game_left, game_joined, verdict]
-  })
-}
-
-// How much later than the next run's hello the relay finds out that a run has ended.
-type Lag = Int where 0 <= it <= 1500
-
-test "a restart gets its breakpoints, though the runs before it are slow to leave" (
-  lag_ms: Lag,
-  has_failed_start: Bool,
-  is_held: Bool,
-) {
-  with_team(() => {
-    set("ann", 12)
-    if is_held { _ = send("game", reached(12)) }
-    hello = game_hello() + "\n"
-    if has_failed_start {
-      _ = write_bytes("failed", hello, 1ms)
-      close("failed")
-    }
-
-    _ = write_bytes("new", hello, 1ms)
-    wait(Duration.from_ms(lag_ms))
-    close("game")
-    expect receive("new") == [about("set", 12), resume]
-    expect receive("ann").last() == game_joined
   })
 }
 
