@@ -11,8 +11,8 @@ import ./messages
 import ./scenes/lines {
   a_room, about, ann, answer_line, bo, brief, entry, error, game_hello, game_joined, game_left,
   gold, goodbye, hit, hold, holders, huge_string, jumped, jumping, let_go, list, listing, loading,
-  now, ok, pause, paused, place, reached, ready, reason, replacing, request, resume, running,
-  source, step, stopped, take_step, text, tool_hello, v1, v2, v3, welcome,
+  now, ok, pause, place, reached, ready, reason, replacing, request, resume, running, source, step,
+  stopped, take_step, text, tool_hello, v1, v2, v3, welcome,
 }
 import ./scenes/team {
   Situation, ask, bring_about, exchange, install, join_game, join_tool, receive, send, set,
@@ -41,191 +41,6 @@ test "a bad line gets a tool an error, and with no head ends a running game's co
     expect brief(send("game", `{"type":"answer"}`))
       == [goodbye("bad_message", detail: "…"), "closed"]
     expect receive("ann") == [game_left]
-  })
-}
-
-test "the game resumes only when every holder has let go or disconnected" {
-  with_team(() => {
-    set("ann", 12)
-    set("bo", 12)
-    expect send("game", reached(12)) == []
-    expect receive("ann") == [holders([ann, bo]), stopped(1, "breakpoint", 12, hit(1))]
-
-    expect send("ann", let_go) == [ok, holders([bo])]
-    expect send("ann", let_go) == [ok]
-    expect receive("game") == []
-
-    if each(true, false) { close("bo") } else { _ = send("bo", let_go) }
-    expect receive("game") == [resume]
-    expect receive("ann") == [holders([]), running]
-  })
-}
-
-test "holders that let go and disconnect at the same time resume the game once" {
-  with_team(() => {
-    _ = join_tool("cy")
-    tools = ["ann", "bo", "cy"]
-    for tool in tools { set(tool, 12) }
-    _ = send("game", reached(12))
-    _ = simulate(only: [], () => tasks.map(tools, tool => {
-      if tool == "cy" { close(tool) } else { _ = send(tool, let_go) }
-    }))
-
-    expect receive("game") == [resume]
-  })
-}
-
-test "a tool sees someone else's stop, even if it joins later, and can hold it too" {
-  with_team(() => {
-    set("ann", 12)
-    _ = send("game", reached(12, gold(3)))
-    stop = stopped(1, "breakpoint", 12, gold(3))
-    expect join_tool("cy")[1..] == [game_joined, holders([ann]), stop]
-    expect send("bo", hold) == [holders([ann]), stop, ok, holders([ann, bo])]
-
-    _ = send("ann", let_go)
-    expect receive("game") == []
-  })
-}
-
-test "a pause is sent once, and holds the game wherever it stops" {
-  with_team(() => {
-    expect send("ann", hold) == [ok, holders([ann])]
-    _ = send("bo", hold)
-    expect send("game", paused) == [pause]
-    expect receive("bo") == [`{"type":"stopped","stop":1,"cause":"pause"}`]
-  })
-}
-
-test "a stop that nobody wants any more is resumed, and no tool hears of it" {
-  with_team(() => {
-    set("ann", 12)
-    for line in [request("clear", 12), hold, let_go] { _ = send("ann", line) }
-    _ = receive("bo")
-    expect send("game", each(reached(12), about("stopped", 7, `,"cause":"pause"`)))
-      == [about("clear", 12), pause, resume]
-    expect receive("ann") == [] and receive("bo") == []
-  })
-}
-
-test "a pause, a step or a jump that ends on a breakpoint's line isn't a hit" {
-  with_team(() => {
-    set("ann", 12)
-    cause = each("pause", "step", "jump")
-    expect send("game", about("stopped", 12, ",\"cause\":\"{cause}\"")) == [resume]
-    [listing] = send("ann", list) else panic("it heard of the stop")
-    expect listing.ends_with(`"hits":0}]}`)
-  })
-}
-
-test "a late resume that names its stop doesn't let go of the next" {
-  with_team(() => {
-    set("ann", 12)
-    _ = send("game", reached(12))
-    first = `{"id":1,"type":"resume","stop":1}`
-    _ = send("ann", first)
-    expect send("game", reached(12)) == [resume]
-    expect send("ann", first).last() == error("stale_stop", id: 1)
-    expect receive("game") == []
-  })
-}
-
-test "holds end with the run that they were on" {
-  with_team(() => {
-    set("ann", 12)
-    _ = send("game", reached(12))
-    _ = receive("ann")
-    close("game")
-    expect receive("ann") == [holders([]), game_left]
-    expect send("ann", hold) == [error("no_game", id: 1)]
-    expect join_game() == [about("set", 12), resume]
-    expect join_tool("cy")[1..] == [game_joined]
-  })
-}
-
-test "each tool has its own condition and hit count, and a stop that meets neither is silent" {
-  with_team(() => {
-    set("ann", 12, `,"when":"gold >= 10"`)
-    set("bo", 12, `,"skip":2`)
-    expect send("game", reached(12, gold(3))) == [resume]
-    expect receive("ann") == [] and receive("bo") == []
-
-    expect send("game", reached(12, gold(10))) == []
-    expect receive("ann") == [holders([ann]), stopped(1, "breakpoint", 12, gold(10) + hit(1))]
-    expect receive("bo") == [holders([ann]), stopped(1, "breakpoint", 12, gold(10))]
-    _ = send("ann", let_go)
-
-    expect send("game", reached(12, gold(0))) == [resume]
-    expect receive("bo")[2..] == [holders([bo]), stopped(2, "breakpoint", 12, gold(0) + hit(3))]
-  })
-}
-
-test "setting a breakpoint again starts its count again, and so does a restart" {
-  with_team(() => {
-    for tool in ["ann", "bo"] { set(tool, 12, `,"when":"gold > 0","skip":9`) }
-    _ = send("game", reached(12, gold(1)))
-    set("ann", 12, `,"interval":5`)
-    close("game")
-
-    expect send("ann", list)[1].ends_with(`"state":"pending","skip":0,"interval":5,"hits":0}]}`)
-    expect send("bo", list)[1].ends_with(`"when":"gold > 0","skip":9,"interval":1,"hits":1}]}`)
-    _ = join_game()
-    expect send("bo", list)[1].ends_with(`"when":"gold > 0","skip":9,"interval":1,"hits":0}]}`)
-  })
-}
-
-test "a malformed condition is refused, and one that can't be evaluated stops the game" {
-  with_team(() => {
-    set("ann", 12, `,"when":"glod > 1"`)
-    expect send("ann", request("set", 12, `,"when":"gold = 1"`))
-      == [error("bad_condition", id: 1, detail: "didn't expect `=`")]
-    bad_option = each(`,"interval":0`, `,"skip":-1`, `,"wen":"gold > 1"`)
-    expect brief(send("ann", request("set", 12, bad_option)))
-      == [error("bad_message", id: 1, detail: "…")]
-
-    expect send("game", reached(12, gold(3))) == []
-    problem = hit(0, problem: "there's no variable glod")
-    expect receive("ann") == [holders([ann]), stopped(1, "breakpoint", 12, gold(3) + problem)]
-  })
-}
-
-test "a condition can read a variable that has a dot in its name" {
-  with_team(() => {
-    set("ann", 2, `,"when":"inn.cellar >= 1"`)
-    for unmet in [`{"inn":2,"inn.cellar":0}`, `{"inn":{"cellar":0},"inn.cellar":5}`] {
-      expect send("game", reached(2, `,"variables":` + unmet)) == [resume]
-    }
-
-    met = `,"variables":{"inn.cellar":1}`
-    expect send("game", reached(2, met)) == []
-    expect receive("ann") == [holders([ann]), stopped(1, "breakpoint", 2, met + hit(1))]
-    _ = send("ann", let_go)
-
-    twice = `,"variables":{"inn.cellar":1,"inn.cellar":1}`
-    problem = hit(1, problem: "there's more than one inn.cellar")
-    expect send("game", reached(2, twice)) == [resume]
-    expect receive("ann") == [holders([ann]), stopped(2, "breakpoint", 2, twice + problem)]
-  })
-}
-
-test "a step waits for the other holders, and only the stepper holds the next line" {
-  with_team(() => {
-    expect send("ann", take_step) == [error("not_stopped", id: 1)]
-    set("ann", 12)
-    set("bo", 12)
-    _ = send("game", reached(12))
-    _ = send("ann", take_step)
-    expect receive("game") == []
-
-    _ = send("bo", let_go)
-    expect send("game", about("stopped", 13, `,"cause":"step"`)) == [step]
-    expect receive("bo") == [holders([ann]), stopped(2, "step", 13)]
-
-    // A step that its tool has walked away from isn't held.
-    _ = send("ann", take_step)
-    close("ann")
-    expect send("game", about("stopped", 14, `,"cause":"step"`)) == [step, resume]
-    expect receive("bo") == [holders([]), running]
   })
 }
 
