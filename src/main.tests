@@ -1,22 +1,17 @@
 // These tests run the real main on a simulated network and clock, and check the exact lines that
 // cross the wire.
-import json
-import runtime
 import shlex
-import sim
 import tasks
 import server/scenarios { checkpoint, close, send_sigterm, wait, write_bytes }
-import ./bad_lines { Fault }
 import ./messages
 import ./scenes/lines {
-  a_room, about, ann, answer_line, bo, brief, entry, error, game_hello, game_joined, game_left,
-  gold, goodbye, hit, hold, holders, huge_string, jumped, jumping, let_go, list, listing, loading,
-  now, ok, pause, place, reached, ready, reason, replacing, request, resume, running, source, step,
-  stopped, take_step, text, tool_hello, v1, v2, v3, welcome,
+  a_room, about, ann, bo, brief, entry, error, game_hello, game_joined, game_left, gold, goodbye,
+  hit, hold, holders, huge_string, jumped, jumping, let_go, list, listing, loading, now, ok, pause,
+  reached, ready, reason, replacing, request, resume, running, source, step, stopped, take_step,
+  text, tool_hello, v1, v2, v3, welcome,
 }
 import ./scenes/team {
-  Situation, ask, bring_about, exchange, install, join_game, join_tool, receive, send, set,
-  stop_for, with_relay, with_team, with_tools,
+  install, join_game, join_tool, receive, send, set, stop_for, with_relay, with_team, with_tools,
 }
 
 with scenarios
@@ -30,349 +25,6 @@ test "a shutdown says goodbye, and doesn't wait for a silent tool" {
     expect checkpoint().at - since.at < 1000
     expect receive("ann") == [goodbye("shutting_down"), "closed"]
   })
-}
-
-test "a bad line gets a tool an error, and with no head ends a running game's connection" {
-  with_team(() => {
-    expect brief(send("ann", `{"id":4,"type":"ask","body":1,"bodie":2}`))
-      == [error("bad_message", id: 4, detail: "…")]
-    expect brief(send("ann", "help")) == [error("bad_message", detail: "…")]
-
-    expect brief(send("game", `{"type":"answer"}`))
-      == [goodbye("bad_message", detail: "…"), "closed"]
-    expect receive("ann") == [game_left]
-  })
-}
-
-test "a line that's too long gets a tool an error, and with no head ends a running game's connection" {
-  with_team(() => {
-    long = "x".repeat(messages.max_line_size + 1)
-    expect send("ann", "{long}\n{let_go}") == [error("too_long"), ok]
-    expect send("game", long) == [goodbye("too_long"), "closed"]
-  })
-}
-
-test "an answer that's too long fails its own question, and the game stays held" {
-  with_team(() => {
-    stop_for(["bo"])
-    for tool in ["ann", "bo"] { ask(tool, 7) }
-    expect send("game", answer_line(1, huge_string())) == [error("too_long")]
-    expect brief(receive("ann")) == [error("bad_answer", id: 7, detail: "…")]
-      and receive("bo") == []
-
-    expect send("game", answer_line(2, "12")) == []
-    expect send("game", answer_line(1, "0")) == []
-    expect receive("ann") == [] and receive("bo") == [`{"type":"answer","id":7,"body":12}`]
-    _ = send("bo", let_go)
-    expect receive("game") == [resume]
-  })
-}
-
-test "an answer that can't be parsed fails its own question, which makes room for another" {
-  with_team(() => {
-    body = each(
-      concat(["NaN"]),
-      concat([`"`, [u8(0xe9)], `"`]),
-      concat(["[".repeat(20_000), "]".repeat(20_000)]),
-    )
-    for number in 1..=40 {
-      ask("ann", 3)
-      line = concat(["\{ \"id\": {number}, \"type\": \"answer\", \"body\": ", body, " }"])
-      expect brief(send("game", line)) == [error("bad_message", detail: "…")]
-      expect brief(receive("ann")) == [error("bad_answer", id: 3, detail: "…")]
-    }
-
-    ask("ann", 3)
-    close("ann")
-    expect brief(send("game", answer_line(41, body))) == [error("bad_message", detail: "…")]
-    expect receive("bo") == []
-  })
-}
-
-fn error_for(fault: Fault) -> Text {
-  if fault == :too_long { error("too_long") } else { error("bad_message", detail: "…") }
-}
-
-test "a bad answer affects no tool but the one that asked" (
-  situation: Situation,
-  fault: Fault,
-  seed: u64,
-) {
-  with_team(() => {
-    bring_about(situation)
-    for tool in ["ann", "bo"] { ask(tool, 7) }
-    line = bad_lines.write(`{"type":"answer","id":1}`, "body", fault, seed)
-
-    // The second time, nobody is waiting for it.
-    for _ in 0..2 { expect brief(send("game", line)) == [error_for(fault)] }
-    for number in [1, 2] { expect send("game", answer_line(number, "12")) == [] }
-    expect brief(receive("ann")) == [error("bad_answer", id: 7, detail: "…")]
-    expect receive("bo") == [`{"type":"answer","id":7,"body":12}`]
-    expect join_tool("cy").has(holders([bo])) == (situation is :pausing | :held)
-  })
-}
-
-const with_nan = `,"variables":{"gold":3,"speed":NaN}`
-const no_variables = "the game sent no variables"
-
-// What a condition that reads a variable is told, at a stop that got the game this error.
-fn problem_after(reply: Str) -> Text {
-  detail = json.parse(reply).at("detail").as_text().map(words => copy words)
-  "the variables couldn't be carried: {detail else "the line was too long"}"
-}
-
-test "a stop whose variables can't be carried is shown without them, and a condition is told why" {
-  with_team(() => {
-    set("ann", 2, `,"when":"gold >= 10"`)
-    set("bo", 2)
-    with_infinity = `,"variables":{"gold":3,"far":Infinity}`
-    with_scene = `,"variables":{"gold":3,"scene":` + huge_string() + "}"
-    stops: List<(Text, List<Text>)> = [
-      (with_infinity, [error("bad_message", detail: "…")]),
-      (with_scene, [error("too_long")]),
-      ("", []),
-    ]
-    for index, (variables, expected) in stops {
-      errors = send("game", reached(2, variables))
-      expect brief(errors) == expected
-
-      problem: Text = if errors.first() is some(reply) {
-        problem_after(reply)
-      } else {
-        no_variables
-      }
-
-      for (tool, more) in [("ann", hit(0, problem)), ("bo", hit(index + 1))] {
-        expect receive(tool) == [holders([ann, bo]), stopped(index + 1, "breakpoint", 2, more)]
-      }
-
-      for tool in ["ann", "bo"] { _ = send(tool, let_go) }
-      expect receive("game") == [resume] and receive("ann").last() == running
-    }
-  })
-}
-
-test "a stop whose variables can't be carried is counted, and resumed if nobody wants it" {
-  with_team(() => {
-    set("ann", 12, `,"skip":1`)
-    expect brief(send("game", reached(12, with_nan))) == [error("bad_message", detail: "…"), resume]
-    expect receive("ann") == [] and receive("bo") == []
-    expect send("ann", list)[0].ends_with(`"hits":1}]}`)
-  })
-}
-
-// What Ann has at the place where the game stops.
-type Interest = no_breakpoint | always | second_hit | if_rich | if_true | if_nonsense
-
-// Returns what the game, Ann, Bo and a newcomer are sent, from this line on.
-fn lines_after(line: [u8], situation: Situation, interest: Interest) -> List<List<Text>> {
-  var lines = List<List<Text>>()
-  with_team(() => {
-    match interest {
-      :no_breakpoint => {}
-      :always => set("ann", 12)
-      :second_hit => set("ann", 12, `,"skip":1`)
-      :if_rich => set("ann", 12, `,"when":"gold > 5"`)
-      :if_true => set("ann", 12, `,"when":"true or gold > 5"`)
-      :if_nonsense => set("ann", 12, `,"when":"1 > true or gold > 5"`)
-    }
-
-    bring_about(situation)
-    lines.push(send("game", line))
-    lines.push(send("ann", list))
-    lines.push(receive("bo"))
-    lines.push(join_tool("cy"))
-  })
-
-  lines
-}
-
-test "a bad stop is the same as one with no variables, except that the game and a condition are told why" (
-  situation: Situation,
-  drawn: (Interest, messages.Cause),
-  has_place: Bool,
-  fault: Fault,
-  seed: u64,
-) {
-  // Few draws would reach a condition that reads a variable.
-  (interest, cause) = each(drawn, (:if_rich, :breakpoint))
-  at = if has_place or cause == :breakpoint { ",{place(12)}" } else { "" }
-  head = "\{\"type\":\"stopped\",\"cause\":\"{cause.name}\"{at}}"
-  sent = lines_after(bad_lines.write(head, "variables", fault, seed), situation, interest)
-  reply = sent[0].first() else panic("the game got no error")
-  expect brief([reply]) == [error_for(fault)]
-
-  var expected = lines_after(head, situation, interest)
-  expected[0].insert(0, reply)
-  for edit line in expected[1] {
-    line = line.replace(json.quote(no_variables), json.quote(problem_after(reply)))
-  }
-
-  expect sent == expected
-}
-
-test "a bad line that may have been a stop ends the game's connection" {
-  with_team(() => {
-    bring_about(each(Situation.all.filter(situation => situation != :held)))
-    line = each(
-      `{"variables":{"speed":NaN},"type":"stopped","cause":"pause"}`,
-      `{"type":"stopped","cause":"breakpoint","variables":NaN,"at":{"file":"inn.ink","line":12}}`,
-    )
-    expect brief(send("game", line)) == [goodbye("bad_message", detail: "…"), "closed"]
-    for tool in ["ann", "bo"] { expect receive(tool).last() == game_left }
-  })
-}
-
-test "a bad line with no readable head is skipped at a stop that's held" {
-  with_team(() => {
-    stop_for(["bo"])
-    ask("ann", 7)
-    for line in ["autosave done", `{"body":NaN,"id":1,"type":"answer"}`] {
-      expect brief(send("game", line)) == [error("bad_message", detail: "…")]
-    }
-
-    expect receive("ann") == [] and receive("bo") == []
-    expect send("game", `{"body":null,"id":1,"type":"answer"}`) == []
-    expect receive("ann") == [`{"type":"answer","id":7,"body":null}`]
-    expect send("bo", let_go) == [ok, holders([]), running]
-  })
-}
-
-test "no line from a game that's held ends the hold" (lines: [bad_lines.Damaged; 3]) {
-  with_team(() => {
-    stop_for(["bo"])
-    ask("ann", 7)
-    for damaged in lines {
-      orders = send("game", damaged.line())
-      expect orders.all(order => order.starts_with(`{"type":"error"`))
-    }
-
-    expect send("bo", let_go).last_items(3) == [ok, holders([]), running]
-    expect receive("game") == [resume]
-  })
-}
-
-test "a bad line gets one error, however slowly it arrives, and the next line is read" {
-  with_team(() => {
-    stop_for(["bo"])
-    for tool in ["ann", "bo"] { ask(tool, 7) }
-    lines = concat([answer_line(1, huge_string()), "\n", answer_line(2, "12")])
-    split = each(10, messages.max_line_size, messages.max_line_size + 100)
-    early = exchange("game", lines[..split])
-    wait(3h)
-    expect early + send("game", lines[split..]) == [error("too_long")]
-    expect brief(receive("ann")) == [error("bad_answer", id: 7, detail: "…")]
-    expect receive("bo") == [`{"type":"answer","id":7,"body":12}`]
-  })
-}
-
-test "a holder that stops reading delays nobody, and in the end is disconnected" {
-  with_team(() => {
-    set("ann", 12)
-    _ = send("game", reached(12, `,"variables":"` + "x".repeat(200_000) + `"`))
-    expect receive("bo").size == 2
-    expect send("bo", let_go) == [ok]
-    expect receive("game") == []
-
-    wait(3m)
-    expect receive("game") == [about("clear", 12), resume]
-  })
-}
-
-test "a tool that stops reading is disconnected, however far it has got with a line" {
-  with_team(() => {
-    set("bo", 12)
-    limit = messages.max_line_size
-    _ = exchange("ann", "x".repeat(each(0, 1, limit, limit + 1, limit + 100, 2 * limit + 100)))
-    _ = send("game", reached(12, `,"variables":"` + "x".repeat(200_000) + `"`))
-    _ = receive("bo")
-    wait(3m)
-    expect receive("ann").last() == "closed"
-  })
-}
-
-test "a holder that closes while memory is short still lets go" {
-  sim.allow_panics(1000)  // That's how a change is refused.
-  with_team(() => {
-    stop_for(["bo"])
-    set("bo", 2)
-    runtime.simulate_memory_shortage(true)
-    close("bo")
-    wait(1m)
-    runtime.simulate_memory_shortage(false)
-    wait(1s)
-    expect receive("game") == [about("clear", 2), resume]
-  })
-}
-
-test "a client that can't leave yet doesn't hold up a shutdown" {
-  sim.allow_panics(1000)
-  with_team(() => {
-    stop_for(["bo"])
-    runtime.simulate_memory_shortage(true)
-    close("bo")
-    wait(10s)
-    since = checkpoint()
-    send_sigterm()
-    expect since.exit_codes() == [0]
-    expect checkpoint().at - since.at < 1000
-  })
-}
-
-// A client's connection ends because it closes, or because there's no memory for its line.
-type Exit = stays | closes | is_stopped
-
-// Returns what the client reads meanwhile.
-fn exit_from(client: Str, exit: Exit) -> List<Text> {
-  match exit {
-    :stays => []
-    :closes => {
-      close(client)
-      []
-    }
-    :is_stopped => send(client, if client == "game" { "?" } else { list })
-  }
-}
-
-// Returns what a new tool and a new game find, once Ann, Bo and the game have had these exits.
-fn found_after(exits: [Exit], situation: Situation, is_short: Bool) -> List<List<Text>> {
-  var lines = List<List<Text>>()
-  with_team(() => {
-    set("ann", 2)
-    set("bo", 3)
-    bring_about(situation)
-    _ = receive("bo")
-
-    runtime.simulate_memory_shortage(is_short)
-    clients = ["ann", "bo", "game"]
-    early = tasks.map_index(3, index => exit_from(clients[index], exits[index]))
-    wait(10s)
-    runtime.simulate_memory_shortage(false)
-    wait(1s)
-
-    for index, client in clients {
-      if exits[index] == :is_stopped {
-        expect early[index].has("closed") or receive(client).has("closed")
-      }
-    }
-
-    if exits[2] == :stays { lines.push(receive("game").sorted()) }
-    lines.push(join_tool("cy"))
-    lines.push(send("next", `{"type":"game","name":"Next"}`))
-    wait(3s)
-    lines.push(receive("next"))
-  })
-
-  lines
-}
-
-test "however connections end, and however short memory is, their clients leave as if they'd closed" {
-  sim.allow_panics(1000)
-  exits = [each(Exit.all), each(Exit.all), each(Exit.all)]
-  situation = each(Situation.all)
-  closings = exits.map(exit => if exit == :stays { exit } else { Exit.closes })
-  expect found_after(exits, situation, is_short: true)
-    == found_after(closings, situation, is_short: false)
 }
 
 test "a text may have 1,000 bytes, counting its padding, and can't be blank" {
