@@ -28,6 +28,14 @@ test "without TOKENS, it won't listen where other machines can connect" {
   })
 }
 
+test "an empty TOKENS counts as none" {
+  scenarios.run(main, settings: ["--listen", "127.0.0.1:8090", "TOKENS="], () => {
+    expect join_tool("ann") == [`{"type":"welcome","tool":1,"name":"ann"}`]
+    result = scenarios.run_command("TOKENS= --listen 0.0.0.0:8091")
+    expect result.exit_code == 2 and result.stderr.contains("set TOKENS")
+  })
+}
+
 test "it won't start with a token of under 16 bytes, even on loopback" {
   scenarios.run(main, autostart: false, () => {
     tokens = each("", "ann:another-token-of-another-size,") + "team:0123456789abcde"

@@ -3,12 +3,14 @@ import json
 import server/scenarios { close, wait }
 import ../bad_lines { Fault }
 import ../messages
+import ../questions
 import ./lines {
-  ann, answer_line, bo, brief, error, game_left, goodbye, hit, holders, huge_string, let_go, list,
-  ok, place, reached, resume, running, stopped,
+  ann, answer_line, bo, brief, error, game_joined, game_left, goodbye, hit, holders, huge_string,
+  let_go, list, ok, paused, place, reached, resume, running, stopped,
 }
 import ./team {
-  Situation, ask, bring_about, exchange, join_tool, receive, send, set, stop_for, with_team,
+  Situation, ask, bring_about, exchange, join_game, join_tool, receive, send, set, stop_for,
+  with_team,
 }
 
 with scenarios
@@ -122,6 +124,33 @@ test "an answer that can't be parsed fails its own question, which makes room fo
     close("ann")
     expect brief(send("game", answer_line(41, body))) == [error("bad_message", detail: "…")]
     expect receive("bo") == []
+  })
+}
+
+test "an answer and a stop on one line count as one bad answer" {
+  with_team(() => {
+    ask("ann", 7)
+    expect brief(send("game", concat([answer_line(1, "1"), paused])))
+      == [error("bad_message", detail: "…")]
+    expect brief(receive("ann")) == [error("bad_answer", id: 7, detail: "…")]
+    expect receive("bo") == [] and join_tool("cy")[1..] == [game_joined]
+  })
+}
+
+test "bad answers that have their bodies first use up a tool's questions, until the game leaves" {
+  with_team(() => {
+    stop_for(["ann"])
+    for number in 1..=questions.max_per_tool {
+      ask("ann", 7)
+      _ = send("game", "\{\"body\":NaN,\"id\":{number},\"type\":\"answer\"}")
+    }
+
+    expect send("ann", let_go) == [ok, holders([]), running]
+    expect send("ann", `{"id":7,"type":"ask","body":0}`) == [error("too_many", id: 7)]
+    close("game")
+    _ = join_game()
+    _ = receive("ann")
+    ask("ann", 7)
   })
 }
 

@@ -73,6 +73,15 @@ test "a place needs a file and a line from 1" {
   })
 }
 
+fn set_in(file: Str) -> Text { request("set", 2).replace("inn.ink", file) }
+
+test "a file's name may have 512 bytes, and no more" {
+  with_team(() => {
+    expect send("ann", set_in("f".repeat(512))) == [ok]
+    expect brief(send("ann", set_in("f".repeat(513)))) == [error("bad_message", id: 1, detail: "…")]
+  })
+}
+
 test "a restart reinstalls everything before the game runs, and reports what no longer fits" {
   with_team(() => {
     for line in [12, 30] { _ = send("ann", request("set", line)) }

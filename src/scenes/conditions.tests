@@ -1,8 +1,8 @@
 // Each tool's own conditions and hit counts.
 import server/scenarios { close }
 import ./lines {
-  about, ann, bo, brief, error, gold, hit, holders, let_go, list, listing, reached, request, resume,
-  stopped,
+  about, ann, bo, brief, error, gold, hit, holders, let_go, list, listing, ok, reached, request,
+  resume, stopped,
 }
 import ./team { join_game, receive, send, set, with_team }
 
@@ -61,6 +61,16 @@ test "a malformed condition is refused, and one that can't be evaluated stops th
     expect send("game", reached(12, gold(3))) == []
     problem = hit(0, problem: "there's no variable glod")
     expect receive("ann") == [holders([ann]), stopped(1, "breakpoint", 12, gold(3) + problem)]
+  })
+}
+
+fn padded_condition(size: Int) -> Text { `,"when":"` + "gold > 1".pad_end(size) + `"` }
+
+test "a condition may have 1,000 bytes, counting its padding, and no more" {
+  with_team(() => {
+    expect send("ann", request("set", 2, padded_condition(1000))) == [ok]
+    expect brief(send("ann", request("set", 2, padded_condition(1001))))
+      == [error("bad_message", id: 1, detail: "…")]
   })
 }
 

@@ -1,8 +1,11 @@
 // Tools and games saying hello, and being let in or turned away.
 import server/scenarios { close, wait }
 import ../relay
-import ./lines { brief, game_hello, game_joined, game_left, goodbye, replacing, resume, tool_hello }
-import ./team { join_game, join_tool, receive, send, with_relay }
+import ./lines {
+  ann, brief, game_hello, game_joined, game_left, goodbye, hold, holders, ok, pause, replacing,
+  resume, tool_hello,
+}
+import ./team { exchange, join_game, join_tool, receive, send, with_relay }
 
 with scenarios
 
@@ -22,11 +25,32 @@ test "a connection that doesn't begin with a hello is closed" {
   })
 }
 
+test "a name may have 100 bytes, and no more" {
+  with_relay(() => {
+    name = "n".repeat(100)
+    expect send("ann", tool_hello(name)) == [`{"type":"welcome","tool":1,"name":"` + name + `"}`]
+    expect brief(send("bo", tool_hello(name + "n")))
+      == [goodbye("bad_message", detail: "…"), "closed"]
+  })
+}
+
 test "a hello may have 4 KiB, and no more" {
   with_relay(() => {
     hello = tool_hello("ann")
     expect send("ann", hello.pad_end(4096)) == [`{"type":"welcome","tool":1,"name":"ann"}`]
     expect send("bo", hello.pad_end(4097)) == [goodbye("too_long"), "closed"]
+  })
+}
+
+test "lines may end in CR LF, and tools with the same name are told apart by their numbers" {
+  with_relay(() => {
+    expect exchange("game", "{game_hello()}\r\n") == [resume]
+    for tool in ["first", "second"] { _ = exchange(tool, "{tool_hello("ann")}\r\n") }
+    _ = exchange("second", "{hold}\r\n")
+    other_ann = `{"tool":3,"name":"ann"}`
+    expect receive("first") == [holders([other_ann])]
+    expect exchange("first", "{hold}\r\n") == [ok, holders([ann, other_ann])]
+    expect receive("game") == [pause]
   })
 }
 

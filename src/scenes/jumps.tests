@@ -3,8 +3,8 @@ import tasks
 import server/scenarios { close }
 import ./lines {
   about, ann, bo, brief, error, game_hello, game_joined, game_left, gold, hit, hold, holders,
-  jumped, jumping, let_go, list, loading, ok, reached, ready, request, resume, running, source,
-  step, stopped, take_step, text, welcome,
+  jumped, jumping, let_go, list, loading, ok, paused, reached, ready, request, resume, running,
+  source, step, stopped, take_step, text, welcome,
 }
 import ./team { install, join_game, join_tool, receive, send, set, stop_for, with_team, with_tools }
 
@@ -157,6 +157,29 @@ test "a jump that's waiting is taken back by its tool's next move, its pause or 
     expect receive("game") == []
     _ = send("bo", let_go)
     expect receive("game") == [order]
+  })
+}
+
+test "a jump that's waiting keeps its line number, though the script is reloaded" {
+  with_team(script: ["A", "B", "C"], can_jump: true, () => {
+    stop_for(["ann", "bo"])
+    _ = send("ann", request("jump", 2))
+    expect send("game", source(["N", "A", "B", "C"])) == []
+    _ = send("bo", let_go)
+    expect receive("game") == [about("jump", 2)]
+  })
+}
+
+test "a jump that's waiting is taken back by a second stop" {
+  with_team(can_jump: true, () => {
+    stop_for(["ann", "bo"])
+    _ = send("ann", request("jump", 2))
+    expect send("game", paused) == []
+    expect receive("ann") == [holders([ann, bo]), `{"type":"stopped","stop":2,"cause":"pause"}`]
+    _ = send("bo", let_go)
+    expect receive("game") == []
+    _ = send("ann", let_go)
+    expect receive("game") == [resume]
   })
 }
 

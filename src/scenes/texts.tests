@@ -78,6 +78,18 @@ test "a breakpoint that lands nowhere is reported and kept, and several may land
   })
 }
 
+test "a breakpoint whose line is reworded goes to the only other line with its text" {
+  with_team(script: ["A", "Bye.", "C", "Bye."], () => {
+    set("ann", 2, text("Bye."))
+    install([2])
+    _ = receive("ann")
+    expect send("game", source(["A", "Farewell.", "C", "Bye."]))
+      == [about("set", 4), about("clear", 2)]
+    install([4])
+    expect receive("ann") == [about("installed", 2, now(4))]
+  })
+}
+
 test "a breakpoint that has moved shares its place with one that hasn't" {
   with_team(script: v2, () => {
     expect send("ann", request("set", 2, text(welcome) + `,"when":"gold >= 10"`)) == [ok]
@@ -186,6 +198,19 @@ test "at a stop that's held, a ready or a bad source is skipped, and the last so
     expect brief(send("game", line)) == [error("bad_message", detail: "…")]
     expect send("ann", list) == [listing([entry(2, "pending", text(welcome), now: now(3))])]
     expect send("bo", let_go) == [ok, holders([]), running]
+  })
+}
+
+test "at a stop that's held, a source of over 1 MiB is skipped, and only the game is told" {
+  with_team(script: ["A", "B"], () => {
+    set("ann", 2, text("B"))
+    install([2])
+    stop_for(["ann"])
+    expect send("game", source(["N", "A", "B", "x".repeat(1 << 20)])) == [error("too_long")]
+    expect receive("ann") == []
+    expect send("ann", list) == [listing([entry(2, "installed", text("B"), now: now(2))])]
+    _ = send("ann", let_go)
+    expect receive("game") == [resume]
   })
 }
 
