@@ -2,17 +2,19 @@
 // have to leave.
 import exec
 import random
-import ./harness { Client, hold, join_game, join_tool, source, timed }
+import ./harness {
+  Client, about, follow_order, hold, join_game, join_tool, join_tools, member, numbered_source,
+  numbered_text, place, request, source, timed,
+}
 
 const tool_count = 15
 const condition: Text = "gold < 1" + " or a<1".repeat(119)
 
 // The tools hold the game, which has been told to stop at `places`.
-type Team { name_size: Int, game: Client, tools: List<Client> = [], places: Set<Text> = Set() }
+type Team { name_size: Int, game: Client, tools: List<Client>, places: Set<Text> = Set() }
 
 fn gather(name_size: Int = 8) -> Team {
-  var team = Team { name_size, game: join_game() }
-  for _ in 0..tool_count { team.tools.push(join_tool()) }
+  var team = Team { name_size, game: join_game(), tools: join_tools(tool_count) }
   hold(edit team.tools[0], edit team.game)
   for edit tool in team.tools {
     tool.send(`{"id":1,"type":"pause"}`)
@@ -29,11 +31,8 @@ fn Team.set_breakpoints(edit self) {
   for number in 0..tool_count {
     file = @file(number)
     for line in 1..=1000 {
-      at = "\"at\":\{\"file\":\"{file}\",\"line\":{line}}"
-      text = "line {line}".pad_end(1000)
-      @tools[number].send(
-        "\{\"id\":1,\"type\":\"set\",{at},\"text\":\"{text}\",\"when\":\"{condition}\"}"
-      )
+      options = numbered_text(line) + member("when", condition)
+      @tools[number].send(request("set", place(file, line), options))
       if not is_accepted(edit @tools[number]) { return }
       _ = @read_order()
     }
@@ -51,11 +50,7 @@ fn is_accepted(edit tool: Client) -> Bool {
 // Has the game read one order. Returns false if that's `resume`.
 fn Team.read_order(edit self) -> Bool {
   order = @game.receive("")
-  if order.strip_prefix(`{"type":"set",`) is some(place) { @places.add(place) }
-  if order.strip_prefix(`{"type":"clear",`) is some(place) and not @places.swap_remove(place) {
-    panic("the game didn't have {place}")
-  }
-
+  _ = follow_order(edit @places, order)
   order != harness.resume
 }
 
@@ -82,8 +77,7 @@ fn Team.wait_for_game(edit self) {
 
 // With these sources, every breakpoint lands a line further on, until the game leaves.
 fn Team.move_lines(edit self) {
-  lines = List.filled_by(1001, index => "line {index}")
-  for number in 0..tool_count { @game.send(source(@file(number), lines)) }
+  for number in 0..tool_count { @game.send(numbered_source(@file(number), 1001, shift: 1)) }
   @wait_for_game()
 }
 
@@ -109,8 +103,8 @@ fn Team.send_sources(edit self, first: Int, count: Int) {
 fn Team.send_reasons(edit self) {
   places = @places.keys()
   for some_places in places.chunks(1000) {
-    for place in some_places {
-      @game.send("\{\"type\":\"unfit\",\"reason\":\"{"x".repeat(1000)}\",{place}")
+    for at in some_places {
+      @game.send(about("unfit", at, member("reason", "x".repeat(1000))))
     }
 
     @wait_for_game()

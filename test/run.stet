@@ -1,20 +1,21 @@
 // Runs the built relay on real sockets, at the largest sizes that PROTOCOL.md allows, and logs how
 // long each part takes.
 import json
-import net
-import ./harness { Client, connect, game_hello, max_line_size, resume, source, timed, tool_hello }
+import ./harness {
+  Client, about, connect, follow_order, game_hello, join_tool, join_tools, max_line_size, member,
+  numbered_source, numbered_text, place, request, resume, source, timed,
+}
 
 const tool_count = 16
 const breakpoints_per_tool = 1000
 const questions_per_tool = 32
 const silent_stops = 5000
 const stray_lines = 100_000
+const source_size = 40_000
 const loading_hello = `{"type":"game","name":"Lantern","sources":true,"replace":true,"jumps":true}`
 const breakpoint_count = tool_count * breakpoints_per_tool
 
 const long_file: Text = "f".repeat(512)
-
-fn place(line: Int) -> Text { "\"at\":\{\"file\":\"{long_file}\",\"line\":{line}}" }
 
 // Makes a line of the largest size, by putting a long string between `start` and `end`.
 fn longest(start: Str, end: Str) -> Text {
@@ -28,15 +29,15 @@ fn set_breakpoints(edit tools: List<Client>) {
     when = ("gold > 5" + more.repeat(992 / more.size)).pad_end(1000)
     for number in 0..breakpoints_per_tool {
       line = if number == 0 { 1 } else { 1 + index * breakpoints_per_tool + number }
-      tool.send("\{\"id\":1,\"type\":\"set\",{place(line)},\"when\":\"{when}\"}")
+      tool.send(request("set", place(long_file, line), member("when", when)))
     }
 
     tool.skip(breakpoints_per_tool, "ok")
   }
 }
 
-fn start_game(port: net.Port, edit tools: List<Client>) -> Client {
-  var game = connect(port, game_hello)
+fn start_game(edit tools: List<Client>) -> Client {
+  var game = connect(game_hello)
   for _ in 0..1 + tool_count * (breakpoints_per_tool - 1) {
     game.send(game.receive(`{"type":"set"`).replace(`"set"`, `"unfit","reason":"gone"`))
   }
@@ -67,7 +68,7 @@ fn cross_questions(edit game: Client, edit tools: List<Client>) {
 }
 
 fn stop_at_line_1() -> Text {
-  `{"type":"stopped","cause":"breakpoint",` + place(1) + `,"variables":`
+  `{"type":"stopped","cause":"breakpoint",` + place(long_file, 1) + `,"variables":`
 }
 
 fn pass_silent_stops(edit game: Client) {
@@ -90,14 +91,12 @@ fn hold_and_leave(edit game: Client, edit tools: List<Client>) {
 }
 
 // Every tool's condition reads one variable as often as it can, and the game sends this for it.
-fn read_long_value(port: net.Port, edit game: Client, value: Str) {
+fn read_long_value(edit game: Client, value: Str) {
   when = "a<a or ".repeat(142) + "true"
-  var tools = List<Client>()
-  for _ in 0..tool_count {
-    var tool = connect(port, tool_hello)
-    tool.send("\{\"id\":1,\"type\":\"set\",{place(1)},\"when\":\"{when}\"}")
-    for kind in ["welcome", "game_joined", "ok"] { tool.skip(1, kind) }
-    tools.push(tool)
+  var tools = join_tools(tool_count)
+  for edit tool in tools {
+    tool.send(request("set", place(long_file, 1), member("when", when)))
+    for kind in ["game_joined", "ok"] { tool.skip(1, kind) }
   }
 
   game.skip(1, "set")
@@ -112,22 +111,22 @@ fn read_long_value(port: net.Port, edit game: Client, value: Str) {
   _ = game.receive(resume)
 }
 
-fn read_long_values(port: net.Port, edit game: Client) {
+fn read_long_values(edit game: Client) {
   for size in [1000, 1_000_000] {
     digits = "1".repeat(size - 2)
     text = json.quote("\n".repeat(size / 2))
     for value in ["11{digits}", "0.{digits}", "1e{digits}", text, "[{text}]"] {
-      read_long_value(port, edit game, value)
+      read_long_value(edit game, value)
     }
   }
 }
 
 // The game is held throughout, and sends the largest bad lines of each kind, and then a great many.
-fn send_bad_lines(port: net.Port, edit game: Client) {
-  var tool = connect(port, tool_hello)
+fn send_bad_lines(edit game: Client) {
+  var tool = join_tool()
   tool.send(`{"id":1,"type":"pause"}`)
-  tool.send("\{\"id\":1,\"type\":\"set\",{place(1)},\"when\":\"gold > 5\"}")
-  for kind in ["welcome", "game_joined", "ok", "holders", "ok"] { tool.skip(1, kind) }
+  tool.send(request("set", place(long_file, 1), member("when", "gold > 5")))
+  for kind in ["game_joined", "ok", "holders", "ok"] { tool.skip(1, kind) }
   for kind in ["pause", "set"] { game.skip(1, kind) }
 
   values = [
@@ -155,24 +154,16 @@ fn send_bad_lines(port: net.Port, edit game: Client) {
   game.skip(1, "clear")
 }
 
-// Line N has the text `line N - shift`.
-fn numbered_source(shift: Int) -> Text {
-  source(long_file, List.filled_by(40_000, index => "line {index + 1 - shift}"))
-}
-
 // Joins tools whose breakpoints cover the lines from 1, each with the options for its line.
-fn cover_lines(port: net.Port, options: fn(Int) -> Text) -> List<Client> {
-  var tools = List<Client>()
-  for index in 0..tool_count {
-    var tool = connect(port, tool_hello)
+fn cover_lines(options: fn(Int) -> Text) -> List<Client> {
+  var tools = join_tools(tool_count)
+  for index, edit tool in tools {
     for number in 1..=breakpoints_per_tool {
       line = index * breakpoints_per_tool + number
-      tool.send("\{\"id\":1,\"type\":\"set\",{place(line)},{options(line)}}")
+      tool.send(request("set", place(long_file, line), options(line)))
     }
 
-    tool.skip(1, "welcome")
     tool.skip(breakpoints_per_tool, "ok")
-    tools.push(tool)
   }
 
   tools
@@ -180,9 +171,9 @@ fn cover_lines(port: net.Port, options: fn(Int) -> Text) -> List<Client> {
 
 fn load_numbered_source(edit game: Client) {
   start = Clock.monotonic()
-  game.send(numbered_source(shift: 1))
+  game.send(numbered_source(long_file, source_size, shift: 1))
   game.send(`{"type":"ready"}`)
-  for line in 2..=breakpoint_count + 1 { _ = game.receive("\{\"type\":\"set\",{place(line)}}") }
+  for line in 2..=breakpoint_count + 1 { _ = game.receive(about("set", place(long_file, line))) }
   _ = game.receive(resume)
   if Clock.monotonic() - start > 10s { panic("loading took over 10 seconds") }
 }
@@ -195,34 +186,34 @@ fn reload_without_reading(edit game: Client, edit tool: Client) {
   game.skip(1, "pause")
   question = game.receive(`{"type":"ask"`)
   game.send(`{"type":"stopped","cause":"pause"}`)
-  for count in 1..=10 { game.send(numbered_source(shift: 1 + count % 2 * 20_000)) }
+  for count in 1..=10 {
+    game.send(numbered_source(long_file, source_size, shift: 1 + count % 2 * 20_000))
+  }
+
   game.send(question.replace("ask", "answer"))
   for kind in ["game_joined", "ok", "holders", "stopped", "answer"] { tool.skip(1, kind) }
 
   tool.send(`{"id":3,"type":"resume"}`)
-  var installed = Set.of(List.filled_by(breakpoint_count, index => index + 2))
+  var installed = Set.of(List.filled_by(breakpoint_count, index => place(long_file, index + 2)))
   expected = copy installed
   loop {
     order = game.receive("")
     if order == resume { break }
-    line = json.parse(order).at("at").at("line").int()
-    is_set = order.starts_with(`{"type":"set"`)
-    is_change = if is_set { installed.add(line) } else { installed.swap_remove(line) }
-    if not is_change { panic("the game didn't need {order}") }
+    if not follow_order(edit installed, order) { panic("the game got {order}") }
   }
 
   if installed != expected { panic("the game has the wrong places") }
 }
 
 // Replaces the game with one that's loading.
-fn start_loading(port: net.Port, edit game: Client) {
-  var replaced = replace(edit game, connect(port, loading_hello))
+fn start_loading(edit game: Client) {
+  var replaced = replace(edit game, connect(loading_hello))
   _ = replaced.receive(`{"type":"goodbye","reason":"replaced"}`)
 }
 
-fn follow_texts(port: net.Port, edit game: Client) {
-  start_loading(port, edit game)
-  var tools = cover_lines(port, line => "\"text\":\"{"line {line}".pad_end(1000)}\"")
+fn follow_texts(edit game: Client) {
+  start_loading(edit game)
+  var tools = cover_lines(numbered_text)
   timed("loading 40,000 lines", () => load_numbered_source(edit game))
   timed("reloading without reading", () => reload_without_reading(edit game, edit tools[0]))
   tools.clear()
@@ -230,9 +221,9 @@ fn follow_texts(port: net.Port, edit game: Client) {
 }
 
 // Every breakpoint lands on line 1, and has a condition of its own.
-fn crowd_one_line(port: net.Port, edit game: Client) {
-  start_loading(port, edit game)
-  var tools = cover_lines(port, line => "\"text\":\"-> END\",\"when\":\"gold > {line}\"")
+fn crowd_one_line(edit game: Client) {
+  start_loading(edit game)
+  var tools = cover_lines(line => member("text", "-> END") + member("when", "gold > {line}"))
   game.send(source(long_file, ["-> END"]))
   game.send(`{"type":"ready"}`)
   game.skip(1, "set")
@@ -244,9 +235,9 @@ fn crowd_one_line(port: net.Port, edit game: Client) {
 }
 
 // Every tool jumps, to lines that all have a breakpoint, and then holds the largest stop.
-fn jump_together(port: net.Port, edit game: Client) {
-  start_loading(port, edit game)
-  var tools = cover_lines(port, _ => `"skip":0`)
+fn jump_together(edit game: Client) {
+  start_loading(edit game)
+  var tools = cover_lines(_ => `,"skip":0`)
   game.send(`{"type":"ready"}`)
   game.skip(breakpoint_count, "set")
   _ = game.receive(resume)
@@ -256,12 +247,14 @@ fn jump_together(port: net.Port, edit game: Client) {
   for index in reverse 0..tool_count {
     edit tool = tools[index]
     for kind in ["game_joined", "holders", "stopped"] { tool.skip(1, kind) }
-    tool.send("\{\"id\":1,\"type\":\"jump\",{place(index + 2)}}".pad_end(max_line_size))
+    tool.send(request("jump", place(long_file, index + 2)).pad_end(max_line_size))
     tool.skip(1, "ok")
   }
 
-  _ = game.receive("\{\"type\":\"jump\",{place(2)}}")
-  game.send(longest(`{"type":"stopped","cause":"jump",` + place(2) + `,"variables":`, "}"))
+  _ = game.receive(about("jump", place(long_file, 2)))
+  game.send(
+    longest(`{"type":"stopped","cause":"jump",` + place(long_file, 2) + `,"variables":`, "}")
+  )
   for edit tool in tools {
     for kind in ["holders", "running"] { tool.skip(1, kind) }
     if tool.receive(`{"type":"holders"`).count("ann") != tool_count { panic("a holder is missing") }
@@ -274,8 +267,8 @@ fn jump_together(port: net.Port, edit game: Client) {
 }
 
 // The shortest lines cost the most to keep.
-fn send_largest_sources(port: net.Port, edit game: Client, lines: List<Text>) {
-  start_loading(port, edit game)
+fn send_largest_sources(edit game: Client, lines: List<Text>) {
+  start_loading(edit game)
   for number in 0..=16 { game.send(source("{number}", lines).pad_end(max_line_size)) }
   game.send(`{"type":"ready"}`)
   _ = game.receive(`{"type":"error","reason":"too_many"}`)
@@ -283,40 +276,35 @@ fn send_largest_sources(port: net.Port, edit game: Client, lines: List<Text>) {
 }
 
 // The relay is still reading the old run's last lines when the new one's hello arrives.
-fn restart_at_once(port: net.Port, take old_game: Client) -> Client {
+fn restart_at_once(take old_game: Client) -> Client {
   late_answer = `{"type":"answer","id":0,"body":0}`
   old_game.send("{late_answer}\n".repeat(5000) + late_answer)
   _ = take old_game
-  var game = connect(port, game_hello)
+  var game = connect(game_hello)
   _ = game.receive(resume)
   game
 }
 
 fn main() {
-  port = harness.relay_port()
-
   // The breakpoints come to 25 MB of text, and what's kept has to be in proportion.
   relay = harness.start_relay(memory: "400M")
 
-  var tools = List<Client>()
-  for _ in 0..tool_count { tools.push(connect(port, tool_hello)) }
-  for edit tool in tools { tool.skip(1, "welcome") }
-
+  var tools = join_tools(tool_count)
   timed("setting every breakpoint", () => set_breakpoints(edit tools))
-  var game = start_game(port, edit tools)
+  var game = start_game(edit tools)
   timed("the largest questions and answers", () => cross_questions(edit game, edit tools))
   timed("{silent_stops} silent stops", () => pass_silent_stops(edit game))
   timed("the largest stop, and leaving", () => hold_and_leave(edit game, edit tools))
-  timed("the longest values", () => read_long_values(port, edit game))
-  timed("the largest bad lines", () => send_bad_lines(port, edit game))
-  follow_texts(port, edit game)
-  timed("every breakpoint on one line", () => crowd_one_line(port, edit game))
-  timed("every tool jumping", () => jump_together(port, edit game))
+  timed("the longest values", () => read_long_values(edit game))
+  timed("the largest bad lines", () => send_bad_lines(edit game))
+  follow_texts(edit game)
+  timed("every breakpoint on one line", () => crowd_one_line(edit game))
+  timed("every tool jumping", () => jump_together(edit game))
   blank_lines: List<Text> = List.filled(349_000, "")
-  timed("16 MiB of blank lines", () => send_largest_sources(port, edit game, blank_lines))
+  timed("16 MiB of blank lines", () => send_largest_sources(edit game, blank_lines))
   short_lines = List.filled_by(174_000, index => (index * 7919 % 46_656).to_radix(36, 3))
-  timed("16 MiB of short lines", () => send_largest_sources(port, edit game, short_lines))
-  game = restart_at_once(port, game)
+  timed("16 MiB of short lines", () => send_largest_sources(edit game, short_lines))
+  game = restart_at_once(game)
 
   harness.stop_relay(relay)
   _ = game.receive(`{"type":"goodbye","reason":"shutting_down"}`)

@@ -1,7 +1,10 @@
 // Runs the built relay with little memory, and tools that don't read. They mustn't get anyone else
 // disconnected.
 import random
-import ./harness { Client, hold, join_game, join_tool, max_line_size, source, timed }
+import ./harness {
+  Client, about, hold, join_game, join_tool, join_tools, max_line_size, member, numbered_source,
+  numbered_text, place, request, timed,
+}
 
 const largest = max_line_size - 100
 const list = `{"id":1,"type":"list"}`
@@ -9,11 +12,11 @@ const list = `{"id":1,"type":"list"}`
 // Ann holds the game, and both of them read all that they're sent. The idle tools read nothing.
 type Team { game: Client, ann: Client, idle: List<Client> = [] }
 
-fn with_team<E>(memory: Setting, idle_count: Int, run: fn(take Team) fails E) {
+fn with_team<E>(memory: Setting, idle_count: Size, run: fn(take Team) fails E) {
   relay = harness.start_relay(memory)
   var team = Team { game: join_game(), ann: join_tool() }
   hold(edit team.ann, edit team.game)
-  for _ in 0..idle_count { team.idle.push(join_tool()) }
+  team.idle = join_tools(idle_count)
   run(team)
   harness.stop_relay(relay)
 }
@@ -43,12 +46,12 @@ fn Team.step(edit self, count: Int, size: Int) {
 }
 
 fn step_and_leave(take team: Team) {
-  at = `"at":{"file":"inn.ink","line":2}}`
-  team.ann.send(`{"id":1,"type":"set",` + at)
-  team.game.send(team.game.receive(`{"type":"set",` + at).replace("set", "installed"))
+  at = place("inn.ink", 2)
+  team.ann.send(request("set", at))
+  team.game.send(team.game.receive(about("set", at)).replace("set", "installed"))
   team.step(count: 6000, size: 20_000)
   _ = take team.ann
-  _ = team.game.receive(`{"type":"clear",` + at)
+  _ = team.game.receive(about("clear", at))
   team.game.skip(1, "resume")
 }
 
@@ -69,19 +72,13 @@ fn catch_up(take team: Team) {
   for _ in 0..=60 { _ = late.skip_to("stopped") }
 }
 
-// Line N has the text `line N - shift`.
-fn numbered_source(shift: Int) -> Text {
-  source("inn.ink", List.filled_by(15_000, index => "line {index + 1 - shift}"))
-}
-
 // While a tool falls behind, each reload moves 14,000 breakpoints to places that don't fit.
 fn reload_with_reasons(take team: Team) {
   var readers = List<Client>()
   for number in 0..14 {
     var reader = join_tool()
     for line in number * 1000 + 1..=number * 1000 + 1000 {
-      at = "\"at\":\{\"file\":\"inn.ink\",\"line\":{line}}"
-      reader.send("\{\"id\":1,\"type\":\"set\",{at},\"text\":\"{"line {line}".pad_end(1000)}\"}")
+      reader.send(request("set", place("inn.ink", line), numbered_text(line)))
     }
 
     for _ in 0..1000 {
@@ -94,7 +91,10 @@ fn reload_with_reasons(take team: Team) {
   }
 
   for round in 0..240 {
-    if round % 20 == 0 { team.game.send(numbered_source(shift: round / 20)) }
+    if round % 20 == 0 {
+      team.game.send(numbered_source("inn.ink", 15_000, shift: round / 20))
+    }
+
     team.step(count: 1, size: 250_000)
     for edit reader in readers { _ = reader.skip_to("stopped") }
   }
@@ -115,9 +115,10 @@ fn Team.send_from_idle(edit self, text: Str) {
 
 // A tool with these has a list of about 2 MB.
 fn long_breakpoints() -> Text {
-  options = "\"text\":\"{"x".repeat(1000)}\",\"when\":\"{"gold > 1".pad_end(1000)}\"}\n"
-  start = `{"id":1,"type":"set","at":{"file":"inn.ink","line":`
-  List.filled_by(1000, index => "{start}{index + 1}},{options}").join("")
+  options = member("text", "x".repeat(1000)) + member("when", "gold > 1".pad_end(1000))
+  List
+    .filled_by(1000, index => request("set", place("inn.ink", index + 1), options) + "\n")
+    .join("")
 }
 
 // Gives each idle tool another 2 MB or so to keep.
