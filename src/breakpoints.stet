@@ -12,7 +12,8 @@ import ./trigger { Trigger, same_options }
 
 pub const max_per_tool = 1000
 
-// A breakpoint is known by its tool and the place that it was set with.
+// A breakpoint is known by its tool and the place that it was set with. Here and in the relay, `id`
+// is always one of these, and a request's number is `request_id`.
 pub data Id { tool: ClientId, at: Place }
 pub Id is Ordered
 
@@ -64,10 +65,8 @@ pub fn Breakpoints.visit_tables(edit self, edit visitor: Visitor) {
   @sites.visit(edit visitor)
 }
 
-// A tool's breakpoint at a place, with its condition and its count.
-pub spec fn Breakpoints.trigger(self, tool: ClientId, place: Place) -> Trigger? {
-  @all.get(Id { tool, at: place })?.trigger
-}
+// A breakpoint's condition and its count.
+pub spec fn Breakpoints.trigger(self, id: Id) -> Trigger? { @all.get(id)?.trigger }
 
 pub spec fn Breakpoints.landing(self, id: Id) -> Landing? { @all.get(id)?.landing }
 
@@ -109,7 +108,7 @@ pub spec fn keeps_moved(before: Breakpoints, after: Breakpoints) -> Bool {
 pub spec fn Breakpoints.is_taken(self, id: Id, text: LineText?) -> Bool {
   @place_of(id) is some(place)
     and place != id.at
-    and not (@trigger(id.tool, id.at)?.text() is some(kept)
+    and not (@trigger(id)?.text() is some(kept)
       and text is some(given)
       and words(kept) == words(given))
 }
@@ -120,13 +119,13 @@ pub spec fn same_fits(a: Breakpoints, b: Breakpoints) -> Bool {
 
 // Whether every tool has the same breakpoints in both, with the same counts.
 pub spec fn same_triggers(a: Breakpoints, b: Breakpoints) -> Bool {
-  every tool: ClientId, place: Place { identical(a.trigger(tool, place), b.trigger(tool, place)) }
+  every id: Id { identical(a.trigger(id), b.trigger(id)) }
 }
 
 // The same, except that the counts may differ.
 pub spec fn same_but_for_hits(a: Breakpoints, b: Breakpoints) -> Bool {
-  every tool: ClientId, place: Place {
-    match (a.trigger(tool, place), b.trigger(tool, place)) {
+  every id: Id {
+    match (a.trigger(id), b.trigger(id)) {
       (some(one), some(other)) => same_options(one, other)
       (none, none) => true
       else => false
@@ -146,16 +145,17 @@ pub spec fn Breakpoints.is_all_pending(self) -> Bool {
 }
 
 pub spec fn Breakpoints.has_no_hits(self) -> Bool {
-  every tool: ClientId, place: Place {
-    if @trigger(tool, place) is some(trigger) { trigger.hits == 0 }
+  every id: Id {
+    if @trigger(id) is some(trigger) { trigger.hits == 0 }
   }
 }
 
 // Whether the tool has a breakpoint that lands here and stops the game. It reads no other tool's.
 pub spec fn Breakpoints.stops(self, tool: ClientId, place: Place, variables: RawJson?) -> Bool {
-  any at: Place {
-    @place_of(Id { tool, at }) == place
-      and @trigger(tool, at) is some(trigger)
+  any id: Id {
+    id.tool == tool
+      and @place_of(id) == place
+      and @trigger(id) is some(trigger)
       and trigger.stops(read_variables(variables))
   }
 }
@@ -168,18 +168,16 @@ pub spec fn counts_hits(
   reached: Place,
   variables: RawJson?,
 ) -> Bool {
-  every tool: ClientId, place: Place {
-    if before.trigger(tool, place) is some(was) {
-      is_reached = before.place_of(Id { tool, at: place }) == reached
-      after.trigger(tool, place) is some(now)
+  every id: Id {
+    if before.trigger(id) is some(was) {
+      is_reached = before.place_of(id) == reached
+      after.trigger(id) is some(now)
         and now.hits == was.hits + Int(is_reached and was.is_hit(read_variables(variables)))
     }
   }
 }
 
-pub fn Breakpoints.has(self, tool: ClientId, place: Place) -> Bool {
-  @all.has(Id { tool, at: place })
-}
+pub fn Breakpoints.has(self, id: Id) -> Bool { @all.has(id) }
 
 // Where a breakpoint lands, if there is one and it lands anywhere.
 pub fn Breakpoints.place_of(self, id: Id) -> Place? {
@@ -209,10 +207,10 @@ pub fn Breakpoints.places(self) -> List<Place> {
 }
 
 pub fn Breakpoints.ids_of(self, tool: ClientId) -> List<Id> {
-  claim every id: Id { result.has(id) == (id.tool == tool and @has(id.tool, id.at)) }
+  claim every id: Id { result.has(id) == (id.tool == tool and @has(id)) }
 
   ids = @all.keys_where((id, _) => id.tool == tool)
-  prove every id: Id { ids.has(id) == (id.tool == tool and @has(id.tool, id.at)) }
+  prove every id: Id { ids.has(id) == (id.tool == tool and @has(id)) }
   ids.sorted()
 }
 
@@ -252,8 +250,8 @@ pub fn Breakpoints.memory_to_move(self) -> Int {
   (1500 + 2 * @longest_reason) * @all.size() + 15 * @name_bytes
 }
 
-pub fn Breakpoints.has_room(self, tool: ClientId, place: Place) -> Bool {
-  @has(tool, place) or @all.count((id, _) => id.tool == tool) < max_per_tool
+pub fn Breakpoints.has_room(self, id: Id) -> Bool {
+  @has(id) or @all.count((other, _) => other.tool == id.tool) < max_per_tool
 }
 
 // A breakpoint that has moved is still known by its old line, where its tool may now see other
@@ -270,7 +268,7 @@ pub fn Breakpoints.would_lose(self, id: Id, text: LineText?) -> Bool {
 // Replaces any breakpoint with this id. Returns where it lands, if that's a new site.
 pub fn Breakpoints.set(edit self, id: Id, take trigger: Trigger, landing: Landing) -> Place? {
   proved require trigger.text() is not none or landing == :as_set
-  claim identical(@trigger(id.tool, id.at), some(trigger)) and @landing(id) == landing
+  claim identical(@trigger(id), some(trigger)) and @landing(id) == landing
   claim every other: Id { other == id or same_at(self, old self, other) }
   claim every place: Place {
     (result == place) == (landing.place(id.at) == place and not (old self).is_wanted(place))
@@ -290,7 +288,7 @@ pub fn Breakpoints.set(edit self, id: Id, take trigger: Trigger, landing: Landin
 }
 
 pub fn Breakpoints.clear(edit self, id: Id) {
-  claim not @has(id.tool, id.at)
+  claim not @has(id)
   claim every other: Id { other == id or same_at(self, old self, other) }
   claim same_fits(self, old self)
 
@@ -407,15 +405,15 @@ pub fn Breakpoints.reach(
     invariant same_but_for_hits(self, old self) and same_landings(self, old self)
     invariant every other: Id { ids[..index].has(other) or same_at(self, old self, other) }
     invariant every other in ids[..index] {
-      (old self).trigger(other.tool, other.at) is some(was)
-        and @trigger(other.tool, other.at) is some(now)
+      (old self).trigger(other) is some(was)
+        and @trigger(other) is some(now)
         and now.hits == was.hits + Int(was.is_hit(read_variables(variables)))
     }
 
     invariant every tool: ClientId {
       hits.has(tool) == any other in ids[..index] {
         other.tool == tool
-          and (old self).trigger(other.tool, other.at) is some(was)
+          and (old self).trigger(other) is some(was)
           and was.stops(read_variables(variables))
       }
     }
@@ -477,9 +475,7 @@ pub fn Breakpoints.reset_hits(edit self) {
     invariant identical(@sites, old @sites)
     invariant same_but_for_hits(self, old self) and same_landings(self, old self)
     invariant every other: Id {
-      if @trigger(other.tool, other.at) is some(trigger) {
-        trigger.hits == 0 or counted[index..].has(other)
-      }
+      if @trigger(other) is some(trigger) { trigger.hits == 0 or counted[index..].has(other) }
     }
 
     @all.at_to_edit(id).trigger.reset()

@@ -5,7 +5,7 @@ import ./messages { ClientId }
 pub const max_per_tool = 32
 
 // Who asked a question, and the id that they gave it.
-pub data Asker { tool: ClientId, id: Int }
+pub data Asker { tool: ClientId, request_id: Int }
 
 pub type Questions {
   pub readonly waiting: Map<Int, Asker> = Map(),

@@ -240,9 +240,9 @@ pub fn Relay.handle_request(edit self, tool: ClientId, request: Request) {
   }
 
   // A request changes no breakpoint but the one that it names.
-  claim every place: Place {
-    names_place(request.command.value, place)
-      or same_at(@breakpoints, old @breakpoints, Id { tool, at: place })
+  claim every id: Id {
+    (id.tool == tool and names_place(request.command.value, id.at))
+      or same_at(@breakpoints, old @breakpoints, id)
   }
 
   // Rule 13: a breakpoint that lands on another line stays there, whatever its tool sets.
@@ -250,18 +250,20 @@ pub fn Relay.handle_request(edit self, tool: ClientId, request: Request) {
 
   claim identical(@sources, old @sources)
 
-  claim if request.command.value is :clear(unwanted) { not @breakpoints.has(tool, unwanted.at) }
+  claim if request.command.value is :clear(unwanted) {
+    not @breakpoints.has(Id { tool, at: unwanted.at })
+  }
 
   // A well-formed breakpoint is accepted if the tool has room for it, and the tool is told if it
   // lands nowhere. But if another has moved from there, it gets `moved` and nothing changes.
-  claim if request.command.value is :set(wanted) and (old @breakpoints).has_room(tool, wanted.at) {
-    if Trigger(wanted) returns trigger {
-      if (old @breakpoints).is_taken(Id { tool, at: wanted.at }, wanted.text) {
+  claim if request.command.value is :set(wanted) {
+    id = Id { tool, at: wanted.at }
+    if (old @breakpoints).has_room(id) and Trigger(wanted) returns trigger {
+      if (old @breakpoints).is_taken(id, wanted.text) {
         rejection = Rejection { id: request.id, reason: :moved }
         only_tells(old self, self) and sends_only(old self, self, :to_tool(tool, :error(rejection)))
       } else {
-        identical(@breakpoints.trigger(tool, wanted.at), some(trigger))
-          and @shows_status(Id { tool, at: wanted.at })
+        identical(@breakpoints.trigger(id), some(trigger)) and @shows_status(id)
       }
     }
   }
@@ -274,29 +276,31 @@ pub fn Relay.handle_request(edit self, tool: ClientId, request: Request) {
     number = @questions.last_number
     parcel = Parcel { id: number, body: question.body }
     number > old @questions.last_number
-      and @questions.waiting.get(number) == Asker { tool, id: request.id }
+      and @questions.waiting.get(number) == Asker { tool, request_id: request.id }
       and sends_only(old self, self, :to_game(game.client, :ask(parcel)))
   }
 
   claim every number, asker in old @questions.waiting { @questions.waiting.get(number) == asker }
 
-  id = request.id
-  @obey(tool, id, request.command.value) catch reason { @reject(tool, Rejection { id, reason }) }
+  @obey(tool, request.id, request.command.value) catch reason {
+    @reject(tool, Rejection { id: request.id, reason })
+  }
 }
 
 // Each command checks everything that could refuse it before it changes anything.
-fn Relay.obey(edit self, tool: ClientId, id: Int, command: Command) fails Refusal {
+fn Relay.obey(edit self, tool: ClientId, request_id: Int, command: Command) fails Refusal {
   proved require @is_consistent()
 
   match command {
-    :ask(question) => @ask(tool, id, question)
-    :set(wanted) => @set(tool, id, wanted)
-    :clear(unwanted) => @clear(tool, id, unwanted.at)
-    :list => @tell(tool, :breakpoints(Listing { id, breakpoints: @breakpoints.list(tool) }))
-    :pause => @pause(tool, id)
-    :resume(release) => @resume(tool, id, release.stop, :resume)
-    :step(release) => @resume(tool, id, release.stop, :step)
-    :jump(jump) => @resume(tool, id, jump.stop, :jump(jump.at))
+    :ask(question) => @ask(tool, request_id, question)
+    :set(wanted) => @set(Id { tool, at: wanted.at }, request_id, wanted)
+    :clear(unwanted) => @clear(Id { tool, at: unwanted.at }, request_id)
+    :list =>
+      @tell(tool, :breakpoints(Listing { id: request_id, breakpoints: @breakpoints.list(tool) }))
+    :pause => @pause(tool, request_id)
+    :resume(release) => @resume(tool, request_id, release.stop, :resume)
+    :step(release) => @resume(tool, request_id, release.stop, :step)
+    :jump(jump) => @resume(tool, request_id, jump.stop, :jump(jump.at))
   }
 }
 
@@ -352,7 +356,7 @@ pub fn Relay.handle_report(edit self, report: Report, is_full: Bool = false) {
 
   // Rule 6: an answer goes to whoever asked, under their own id, and to nobody else.
   claim if report is :answer(answer) and (old @questions.waiting).get(answer.id) is some(asker) {
-    parcel = Parcel { id: asker.id, body: answer.body }
+    parcel = Parcel { id: asker.request_id, body: answer.body }
     sends_only(old self, self, :to_tool(asker.tool, :answer(parcel)))
   } else {
     identical(@answers(), (old self).answers())
@@ -487,7 +491,12 @@ pub fn Relay.handle_bad_line(edit self, line: BadLine) fails Goodbye {
 
   claim if line.head is some(:answer(number)) and @game is some(game) {
     if (old @questions.waiting).get(number) is some(asker) {
-      rejection = Rejection { id: asker.id, reason: :bad_answer, detail: line.flaw.detail() }
+      rejection = Rejection {
+        id: asker.request_id,
+        reason: :bad_answer,
+        detail: line.flaw.detail(),
+      }
+
       identical(
         @letters,
         old @letters + [error_letter(game, line), :to_tool(asker.tool, :error(rejection))],
@@ -561,14 +570,14 @@ fn Relay.remove_tool(edit self, tool: ClientId) {
 
 fn Relay.remove_breakpoints(edit self, tool: ClientId) {
   claim only_edits_breakpoints(old self, self, tool)
-  claim every place: Place { not @breakpoints.has(tool, place) }
+  claim every id: Id { id.tool != tool or not @breakpoints.has(id) }
 
   ids = @breakpoints.ids_of(tool)
   left = ids.filter_map(id => @breakpoints.place_of(id))
   for index, id in ids {
     invariant only_edits_breakpoints(old self, self, tool)
-    invariant every at: Place {
-      if @breakpoints.has(tool, at) { ids[index..].has(Id { tool, at }) }
+    invariant every other: Id {
+      if other.tool == tool and @breakpoints.has(other) { ids[index..].has(other) }
     }
 
     @breakpoints.clear(id)
@@ -658,39 +667,42 @@ fn Relay.refuse_questions(edit self, askers: [Asker]) {
   claim only_tells(old self, self)
 
   for asker in askers {
-    @reject(asker.tool, Rejection { id: asker.id, reason: :no_game })
+    @reject(asker.tool, Rejection { id: asker.request_id, reason: :no_game })
   }
 }
 
-fn Relay.ask(edit self, tool: ClientId, id: Int, question: Question) fails Refusal {
+fn Relay.ask(edit self, tool: ClientId, request_id: Int, question: Question) fails Refusal {
   claim only_tells(Relay { ..old self, questions: @questions }, self)
 
   if @game is none { fail :no_game }
-  number = @questions.ask(Asker { tool, id }) else fail :too_many
+  number = @questions.ask(Asker { tool, request_id }) else fail :too_many
   @order(:ask(Parcel { id: number, body: question.body }))
 }
 
 fn Relay.pass_on_answer(edit self, answer: Parcel) {
   asker = @questions.answer(answer.id) else return
-  @tell(asker.tool, :answer(Parcel { id: asker.id, body: answer.body }))
+  @tell(asker.tool, :answer(Parcel { id: asker.request_id, body: answer.body }))
 }
 
 fn Relay.fail_question(edit self, number: Int, flaw: Flaw) {
   asker = @questions.answer(number) else return
-  @reject(asker.tool, Rejection { id: asker.id, reason: :bad_answer, detail: flaw.detail() })
+  @reject(asker.tool, Rejection {
+    id: asker.request_id,
+    reason: :bad_answer,
+    detail: flaw.detail(),
+  })
 }
 
-fn Relay.set(edit self, tool: ClientId, id: Int, wanted: Wanted) fails Refusal {
-  claim only_edits(old self, self, Id { tool, at: wanted.at })
+fn Relay.set(edit self, id: Id, request_id: Int, wanted: Wanted) fails Refusal {
+  claim only_edits(old self, self, id)
   claim if (old @breakpoints).follows(@sources, none) { @breakpoints.follows(@sources, none) }
-  claim sends_new_place(old self, self, Id { tool, at: wanted.at })
-  claim if (old @breakpoints).has_room(tool, wanted.at) {
+  claim sends_new_place(old self, self, id)
+  claim if (old @breakpoints).has_room(id) {
     if Trigger(wanted) returns trigger {
-      if (old @breakpoints).is_taken(Id { tool, at: wanted.at }, wanted.text) {
+      if (old @breakpoints).is_taken(id, wanted.text) {
         fails :moved and identical(self, old self)
       } else {
-        identical(@breakpoints.trigger(tool, wanted.at), some(trigger))
-          and @shows_status(Id { tool, at: wanted.at })
+        identical(@breakpoints.trigger(id), some(trigger)) and @shows_status(id)
       }
     }
   }
@@ -700,40 +712,39 @@ fn Relay.set(edit self, tool: ClientId, id: Int, wanted: Wanted) fails Refusal {
   }
 
   trigger = Trigger(wanted) catch problem {
-    return @reject(tool, Rejection { id, reason: :bad_condition, detail: problem.message })
+    rejection = Rejection { id: request_id, reason: :bad_condition, detail: problem.message }
+    return @reject(id.tool, rejection)
   }
 
-  if not @breakpoints.has_room(tool, wanted.at) { fail :too_many }
-  breakpoint = Id { tool, at: wanted.at }
-  if @breakpoints.would_lose(breakpoint, wanted.text) { fail :moved }
-  left = @breakpoints.place_of(breakpoint)
-  landing = @sources.land(wanted.at, wanted.text)
+  if not @breakpoints.has_room(id) { fail :too_many }
+  if @breakpoints.would_lose(id, wanted.text) { fail :moved }
+  left = @breakpoints.place_of(id)
+  landing = @sources.land(id.at, wanted.text)
 
   // If it had moved, then the text is the same, and so it lands on the same line.
-  prove if @breakpoints.is_in_place(@sources, breakpoint) and left is some(place) {
-    place == wanted.at or landing.place(wanted.at) == place
+  prove if @breakpoints.is_in_place(@sources, id) and left is some(place) {
+    place == id.at or landing.place(id.at) == place
   }
 
-  gained = @breakpoints.set(breakpoint, trigger, landing)
-  @tell(tool, :ok(Done { id }))
-  prove only_edits(old self, self, breakpoint)
-  @tell_status(breakpoint)
-  prove only_edits(old self, self, breakpoint)
+  gained = @breakpoints.set(id, trigger, landing)
+  @tell(id.tool, :ok(Done { id: request_id }))
+  prove only_edits(old self, self, id)
+  @tell_status(id)
+  prove only_edits(old self, self, id)
   if gained is some(place) { @order(:set(At { at: place })) }
 
   // Without these steps, the first claim takes a much longer search.
-  prove only_edits(old self, self, breakpoint)
+  prove only_edits(old self, self, id)
   if left is some(place) { @release(place) }
 }
 
-fn Relay.clear(edit self, tool: ClientId, id: Int, at: Place) fails Refusal {
-  claim only_edits(old self, self, Id { tool, at }) and not @breakpoints.has(tool, at)
+fn Relay.clear(edit self, id: Id, request_id: Int) fails Refusal {
+  claim only_edits(old self, self, id) and not @breakpoints.has(id)
 
-  if not @breakpoints.has(tool, at) { fail :no_breakpoint }
-  breakpoint = Id { tool, at }
-  left = @breakpoints.place_of(breakpoint)
-  @breakpoints.clear(breakpoint)
-  @tell(tool, :ok(Done { id }))
+  if not @breakpoints.has(id) { fail :no_breakpoint }
+  left = @breakpoints.place_of(id)
+  @breakpoints.clear(id)
+  @tell(id.tool, :ok(Done { id: request_id }))
   if left is some(place) { @release(place) }
 }
 
@@ -793,11 +804,11 @@ fn Relay.tell_statuses(edit self, ids: [Id]) {
   for id in ids { @tell_status(id) }
 }
 
-fn Relay.tell_status(edit self, breakpoint: Id) {
-  claim only_tells(old self, self) and @shows_status(breakpoint)
+fn Relay.tell_status(edit self, id: Id) {
+  claim only_tells(old self, self) and @shows_status(id)
 
-  Id { tool, at } = breakpoint
-  status = @breakpoints.status(breakpoint) else panic("the breakpoint is set")
+  Id { tool, at } = id
+  status = @breakpoints.status(id) else panic("the breakpoint is set")
   match status.fit {
     :pending => {}
     :installed => @tell(tool, :installed(Fitted { at, now: status.now }))
@@ -805,7 +816,7 @@ fn Relay.tell_status(edit self, breakpoint: Id) {
   }
 }
 
-fn Relay.pause(edit self, tool: ClientId, id: Int) fails Refusal {
+fn Relay.pause(edit self, tool: ClientId, request_id: Int) fails Refusal {
   claim moves_once_free(
     old self,
     self,
@@ -813,14 +824,14 @@ fn Relay.pause(edit self, tool: ClientId, id: Int) fails Refusal {
   )
 
   if @game is none { fail :no_game }
-  @tell(tool, :ok(Done { id }))
+  @tell(tool, :ok(Done { id: request_id }))
   holder_count = @holds.holders.size
   move = @holds.hold(tool)
   @announce_holders(holder_count)
   @make(move)
 }
 
-fn Relay.resume(edit self, tool: ClientId, id: Int, stop: Int?, wish: Wish) fails Refusal {
+fn Relay.resume(edit self, tool: ClientId, request_id: Int, stop: Int?, wish: Wish) fails Refusal {
   proved require @is_consistent()
   claim identical(self, Relay { ..old self, holds: @holds, stop: @stop, letters: @letters })
   claim (@stop is not none) == (@holds.phase == :stopped)
@@ -847,7 +858,7 @@ fn Relay.resume(edit self, tool: ClientId, id: Int, stop: Int?, wish: Wish) fail
   if wish is :jump(_) and @game is some(game) and not game.can_jump { fail :unsupported }
   if wish != :resume and @stop is none { fail :not_stopped }
   if stop is some(number) and @stop?.stop != number { fail :stale_stop }
-  @tell(tool, :ok(Done { id }))
+  @tell(tool, :ok(Done { id: request_id }))
   @let_go(tool, wish)
 }
 

@@ -18,7 +18,7 @@ spec fn Relay.can_jump(self) -> Bool { @game is some(game) and game.can_jump }
 spec fn Relay.has_no_stake(self, client: ClientId) -> Bool {
   not @holds.holders.has(client)
     and not @holds.steppers.has(client)
-    and every place: Place { not @breakpoints.has(client, place) }
+    and every id: Id { id.tool != client or not @breakpoints.has(id) }
 }
 
 // Whether every tool but this one still has the same breakpoints, hold and step.
@@ -179,8 +179,7 @@ spec fn sends_new_place(before: Relay, after: Relay, id: Id) -> Bool {
       and not before.breakpoints.is_wanted(place)
       and after.game is some(game) {
     letter: Letter = :to_game(game.client, :set(At { at: place }))
-    after.letters.has(letter)
-      and (before.breakpoints.has(id.tool, id.at) or after.letters.last() == letter)
+    after.letters.has(letter) and (before.breakpoints.has(id) or after.letters.last() == letter)
   }
 }
 
@@ -237,14 +236,14 @@ spec fn only_releases(before: Relay, after: Relay) -> Bool {
 pub proof fn lands_on_its_text(relay: Relay, id: Id) {
   require relay.is_consistent()
 
-  claim if relay.breakpoints.trigger(id.tool, id.at) is some(trigger)
+  claim if relay.breakpoints.trigger(id) is some(trigger)
       and trigger.text() is some(text)
       and relay.breakpoints.place_of(id) is some(place)
       and relay.sources.source(place.file) is some(script) {
     has_text(script.lines, place.line, text)
   }
 
-  claim if relay.breakpoints.has(id.tool, id.at) and relay.breakpoints.place_of(id) is none {
+  claim if relay.breakpoints.has(id) and relay.breakpoints.place_of(id) is none {
     relay.breakpoints.status(id)?.fit is some(:unfit(_))
   }
 }
