@@ -76,8 +76,8 @@ pub type Command =
   | clear(At)
   | list
   | pause
-  | resume(Release)
-  | step(Release)
+  | resume(LetGo)
+  | step(LetGo)
   | jump(Jump)
 
 pub Command is Json { tag = :member("type") }
@@ -96,7 +96,7 @@ pub type ConditionText = Text where it.size <= 1000
 pub type Interval = Int where it >= 1
 
 // With a stop's number, this lets go of that stop only, and not of one that came in the meantime.
-pub data Release { stop: Int? = none }
+pub data LetGo { stop: Int? = none }
 pub data Jump { at: Place, stop: Int? = none }
 
 // A question or an answer. The relay doesn't look inside the body.

@@ -8,7 +8,7 @@ import ./breakpoints {
   Breakpoints, Id, counts_hits, keeps_moved, learns_no_fit, same_at, same_but_for_hits,
   same_for_others, same_landings, same_triggers,
 }
-import ./holds { Holds, Move, WaitingJump, Wish }
+import ./holds { Control, Holds, WaitingJump, Wish }
 import ./messages {
   At, BadLine, ClientId, Command, Done, FileName, Fit, Fitted, Flaw, GameHello, GameName, Goodbye,
   Hello, Hit, Holders, Listing, LoadingReport, Misfit, Notice, Order, Parcel, Place, Question,
@@ -110,7 +110,7 @@ pub fn Relay.join(edit self, client: ClientId, hello: Hello) fails Goodbye {
       and identical(@holds, old @holds)
       and identical(@questions, old @questions)
       and identical(@game, old @game)
-      and identical(@moves(), (old self).moves())
+      and identical(@orders_to_proceed(), (old self).orders_to_proceed())
   }
 
   claim every tool: ClientId {
@@ -133,7 +133,9 @@ pub fn Relay.join(edit self, client: ClientId, hello: Hello) fails Goodbye {
   // Rule 7: a game runs only once it has its breakpoints, so not while it's loading.
   claim if hello is :game(game) and succeeds {
     if game.sources {
-      @is_loading(client) and @game is none and identical(@moves(), (old self).moves())
+      @is_loading(client)
+        and @game is none
+        and identical(@orders_to_proceed(), (old self).orders_to_proceed())
     } else {
       starts_run(old self, self, client)
     }
@@ -169,7 +171,7 @@ pub fn Relay.leave(edit self, client: ClientId) {
   claim if not (old self).is_game(client) { identical(@sources, old @sources) }
   claim if not (old self).is_game(client) { spares_others(old self, self, client) }
   claim if not (old self).is_game(client) {
-    moves_once_free(old self, self, (old @holds).jumps_with(client, :resume))
+    proceeds_once_free(old self, self, (old @holds).jumps_with(client, :resume))
   }
 
   // Rule 6: the others' questions are still waiting.
@@ -201,14 +203,14 @@ pub fn Relay.handle_request(edit self, tool: ClientId, request: Request) {
 
   // Rules 1 to 3.
   claim spares_others(old self, self, tool)
-  claim moves_once_free(old self, self, (old self).jumps_after(tool, request.command.value))
+  claim proceeds_once_free(old self, self, (old self).jumps_after(tool, request.command.value))
 
   // A tool's hold begins with its `pause`, and lasts until it lets go.
   claim @holds.holders.has(tool)
     == if request.command.value is :pause {
       @game is not none
     } else {
-      (old @holds.holders).has(tool) and not (old self).is_release(request.command.value)
+      (old @holds.holders).has(tool) and not (old self).lets_go(request.command.value)
     }
 
   // A hold on a running game tells it to stop.
@@ -224,11 +226,11 @@ pub fn Relay.handle_request(edit self, tool: ClientId, request: Request) {
   }
 
   // It has a step or a jump coming from when it asks for one until it takes that back.
-  claim @holds.steppers.has(tool)
-    == if (old self).is_release(request.command.value) {
+  claim @holds.next_holders.has(tool)
+    == if (old self).lets_go(request.command.value) {
       request.command.value is :step(_) | :jump(_)
     } else {
-      (old @holds.steppers).has(tool)
+      (old @holds.next_holders).has(tool)
         and not (request.command.value is :pause and @game is not none)
     }
 
@@ -298,9 +300,9 @@ fn Relay.obey(edit self, tool: ClientId, request_id: Int, command: Command) fail
     :list =>
       @tell(tool, :breakpoints(Listing { id: request_id, breakpoints: @breakpoints.list(tool) }))
     :pause => @pause(tool, request_id)
-    :resume(release) => @resume(tool, request_id, release.stop, :resume)
-    :step(release) => @resume(tool, request_id, release.stop, :step)
-    :jump(jump) => @resume(tool, request_id, jump.stop, :jump(jump.at))
+    :resume(letting_go) => @try_to_let_go(tool, request_id, letting_go.stop, :resume)
+    :step(letting_go) => @try_to_let_go(tool, request_id, letting_go.stop, :step)
+    :jump(jump) => @try_to_let_go(tool, request_id, jump.stop, :jump(jump.at))
   }
 }
 
@@ -316,11 +318,12 @@ pub fn Relay.handle_report(edit self, report: Report, is_full: Bool = false) {
 
   // Rule 3: every stop is either resumed or held.
   claim if report is not :stopped(_) {
-    identical(@holds, old @holds) and identical(@moves(), (old self).moves())
+    identical(@holds, old @holds)
+      and identical(@orders_to_proceed(), (old self).orders_to_proceed())
   } else if @holds.holders.is_empty() {
-    sends_move(old self, self, :resume)
+    sends_to_proceed(old self, self, :resume)
   } else {
-    @holds.phase == :stopped and identical(@moves(), (old self).moves())
+    @holds.phase == :stopped and identical(@orders_to_proceed(), (old self).orders_to_proceed())
   }
 
   // Rule 4: every tool hears of a stop that's held, and none hears of one that isn't.
@@ -340,7 +343,7 @@ pub fn Relay.handle_report(edit self, report: Report, is_full: Bool = false) {
   // Rule 9: after a jump, no breakpoint counts a hit or holds the game.
   claim if report is :stopped(stop) and stop.cause == :jump {
     same_triggers(@breakpoints, old @breakpoints) and every tool in @holds.holders {
-      (old @holds.holders).has(tool) or (old @holds.steppers).has(tool)
+      (old @holds.holders).has(tool) or (old @holds.next_holders).has(tool)
     }
   }
 
@@ -460,14 +463,16 @@ pub fn Relay.handle_bad_line(edit self, line: BadLine) fails Goodbye {
   claim identical(@sources, old @sources) and same_landings(@breakpoints, old @breakpoints)
   claim every tool in old @holds.holders { @holds.holders.has(tool) }
   claim if old @holds.phase == :stopped {
-    succeeds and @holds.phase == :stopped and identical(@moves(), (old self).moves())
+    succeeds
+      and @holds.phase == :stopped
+      and identical(@orders_to_proceed(), (old self).orders_to_proceed())
   }
 
   // Rule 3: after any line that may have been a stop, the game goes, is held or is resumed.
   claim if line.head is not some(:answer(_)) {
     fails
       or (@holds.phase == :stopped and not @holds.holders.is_empty())
-      or sends_move(old self, self, :resume)
+      or sends_to_proceed(old self, self, :resume)
   }
 
   // A game that stays is sent its error before anything else.
@@ -623,7 +628,7 @@ fn Relay.start_run(edit self, game: Game, take sources: Sources) {
   @sources = sources
   @follow_sources(file: none)
   prove every id: Id { @shows_status(id) }
-  prove identical(@moves(), (old self).moves())
+  prove identical(@orders_to_proceed(), (old self).orders_to_proceed())
   @game = game
 
   // The game takes its orders in turn, so it has every breakpoint before it runs its first line.
@@ -647,7 +652,8 @@ fn Relay.install(edit self, places: [Place]) {
 }
 
 fn Relay.remove_game(edit self) {
-  claim same_triggers(@breakpoints, old @breakpoints) and identical(@moves(), (old self).moves())
+  claim same_triggers(@breakpoints, old @breakpoints)
+    and identical(@orders_to_proceed(), (old self).orders_to_proceed())
   claim @game is none and identical(@loading, old @loading) and identical(@tools, old @tools)
   claim if (old self).is_consistent() { @is_consistent() }
 
@@ -762,7 +768,7 @@ fn Relay.release_all(edit self, places: [Place]) {
 }
 
 fn Relay.take_source(edit self, script: Script, is_full: Bool) {
-  claim identical(@moves(), (old self).moves())
+  claim identical(@orders_to_proceed(), (old self).orders_to_proceed())
   claim if @sources.source(script.file) is none and @game is some(game) {
     @letters.has(:to_game(game.client, no_room))
   }
@@ -789,7 +795,7 @@ fn Relay.follow_sources(edit self, file: FileName?) {
 
 fn Relay.record_fit(edit self, place: Place, fit: Fit) {
   proved require @game is not none
-  claim identical(@moves(), (old self).moves())
+  claim identical(@orders_to_proceed(), (old self).orders_to_proceed())
   claim if fit is :unfit(reason) and (old @breakpoints).fit(place) != fit {
     @reports_unfit(Unfit { at: place, reason })
   }
@@ -817,7 +823,7 @@ fn Relay.tell_status(edit self, id: Id) {
 }
 
 fn Relay.pause(edit self, tool: ClientId, request_id: Int) fails Refusal {
-  claim moves_once_free(
+  claim proceeds_once_free(
     old self,
     self,
     if fails { old @holds.jumps } else { (old @holds).jumps_with(tool, :resume) },
@@ -826,12 +832,14 @@ fn Relay.pause(edit self, tool: ClientId, request_id: Int) fails Refusal {
   if @game is none { fail :no_game }
   @tell(tool, :ok(Done { id: request_id }))
   holder_count = @holds.holders.size
-  move = @holds.hold(tool)
+  control = @holds.hold(tool)
   @announce_holders(holder_count)
-  @make(move)
+  @send_control(control)
 }
 
-fn Relay.resume(edit self, tool: ClientId, request_id: Int, stop: Int?, wish: Wish) fails Refusal {
+// Acts on a `resume`, a `step` or a `jump`.
+fn Relay.try_to_let_go(edit self, tool: ClientId, request_id: Int, stop: Int?, wish: Wish)
+    fails Refusal {
   proved require @is_consistent()
   claim identical(self, Relay { ..old self, holds: @holds, stop: @stop, letters: @letters })
   claim (@stop is not none) == (@holds.phase == :stopped)
@@ -844,12 +852,12 @@ fn Relay.resume(edit self, tool: ClientId, request_id: Int, stop: Int?, wish: Wi
   claim if succeeds {
     every other: ClientId {
       @holds.holders.has(other) == (other != tool and (old @holds.holders).has(other))
-        and @holds.steppers.has(other)
-          == if other == tool { wish != :resume } else { (old @holds.steppers).has(other) }
+        and @holds.next_holders.has(other)
+          == if other == tool { wish != :resume } else { (old @holds.next_holders).has(other) }
     }
   }
 
-  claim moves_once_free(
+  claim proceeds_once_free(
     old self,
     self,
     if fails { old @holds.jumps } else { (old @holds).jumps_with(tool, wish) },
@@ -864,12 +872,12 @@ fn Relay.resume(edit self, tool: ClientId, request_id: Int, stop: Int?, wish: Wi
 
 fn Relay.let_go(edit self, tool: ClientId, wish: Wish) {
   proved require @can_jump() or (@holds.jumps.is_empty() and wish is not :jump(_))
-  claim moves_once_free(old self, self, (old @holds).jumps_with(tool, wish))
+  claim proceeds_once_free(old self, self, (old @holds).jumps_with(tool, wish))
 
   holder_count = @holds.holders.size
-  move = @holds.let_go(tool, wish)
+  control = @holds.let_go(tool, wish)
   @announce_holders(holder_count)
-  @make(move)
+  @send_control(control)
 }
 
 // `flaw` is what was wrong with the stop's line, if anything was.
@@ -890,8 +898,8 @@ fn Relay.judge_stop(edit self, stop: Stop, flaw: Flaw?) {
   }
 
   holder_count = @holds.holders.size
-  move = @holds.stop(hits.keys())
-  if move is not none { return @make(move) }
+  control = @holds.stop(hits.keys())
+  if control is not none { return @send_control(control) }
 
   @last_stop_number += 1
   stopped = Stopped { stop: @last_stop_number, details: Flat(stop) }
@@ -909,23 +917,23 @@ fn Relay.announce_stop(edit self, stopped: Stopped, hits: Map<ClientId, Hit>) {
   }
 }
 
-fn Relay.make(edit self, move: Move?) {
-  proved require if move is some(:resume | :step | :jump(_)) { @holds.holders.is_empty() }
-  proved require if move is some(:jump(_)) { @can_jump() }
+fn Relay.send_control(edit self, control: Control?) {
+  proved require if control is some(:resume | :step | :jump(_)) { @holds.holders.is_empty() }
+  proved require if control is some(:jump(_)) { @can_jump() }
   claim identical(self, Relay { ..old self, letters: @letters, stop: @stop })
-  claim if move == :pause and old @stop is none and @game is some(game) {
+  claim if control == :pause and old @stop is none and @game is some(game) {
     @letters.last() == :to_game(game.client, :pause)
   }
 
-  claim (@stop is none) == (old @stop is none or (move is not none and @holds.phase != :stopped))
-  claim match move {
-    some(:resume) if @game is not none => sends_move(old self, self, :resume)
-    some(:step) if @game is not none => sends_move(old self, self, :step)
-    some(:jump(at)) if @game is not none => sends_move(old self, self, :jump(At { at }))
-    else => identical(@moves(), (old self).moves())
+  claim (@stop is none) == (old @stop is none or (control is not none and @holds.phase != :stopped))
+  claim match control {
+    some(:resume) if @game is not none => sends_to_proceed(old self, self, :resume)
+    some(:step) if @game is not none => sends_to_proceed(old self, self, :step)
+    some(:jump(at)) if @game is not none => sends_to_proceed(old self, self, :jump(At { at }))
+    else => identical(@orders_to_proceed(), (old self).orders_to_proceed())
   }
 
-  match move {
+  match control {
     none => return
     some(:pause) => @order(:pause)
     some(:resume) => @order(:resume)
@@ -951,7 +959,7 @@ fn Relay.holders_notice(self) -> Notice {
 
 // Every order to the game goes through here. With no game, there's nobody to tell.
 fn Relay.order(edit self, take order: Order) {
-  // The game doesn't move while anyone is holding it.
+  // The game doesn't proceed while anyone is holding it.
   proved require if order is :resume | :step | :jump(_) { @holds.holders.is_empty() }
 
   // A game that hasn't said that it can jump is never sent a `jump`.

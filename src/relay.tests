@@ -7,7 +7,7 @@ import ./bad_lines
 import ./fake_game {
   FakeGame, Scene, npc_names, pick_place, pick_scene, pick_script, pick_text, raw,
 }
-import ./messages { Head, Interval, Jump, LineText, Release, ToolHello }
+import ./messages { Head, Interval, Jump, LineText, LetGo, ToolHello }
 import ./wire { Wire }
 
 // One of the model's breakpoints. Its condition is met if all the clauses of any alternative are.
@@ -127,7 +127,7 @@ data Session {
   tools: List<ClientId> = [],
   marks: List<Mark> = [],
   holders: Set<ClientId> = Set(),
-  steppers: Set<ClientId> = Set(),
+  next_holders: Set<ClientId> = Set(),
   leaps: Map<ClientId, Leap> = Map(),
   is_stop_shown: Bool = false,
   last_stop: Int = 0,
@@ -197,9 +197,9 @@ fn Session.deliver_order(edit self, client: ClientId, order: Order) {
     expect @holders.is_empty()
     if @leaps.values().max_by(leap => leap.turn) is some(latest) {
       expect order == :jump(At { at: latest.to })
-      if @steppers.size > 1 { @rival_jumps += 1 }
+      if @next_holders.size > 1 { @rival_jumps += 1 }
     } else {
-      expect order == if @steppers.is_empty() { :resume } else { :step }
+      expect order == if @next_holders.is_empty() { :resume } else { :step }
     }
 
     @leaps = Map()
@@ -288,7 +288,7 @@ fn Session.unmark(edit self, tool: ClientId, at: Place) {
 
 fn Session.let_go(edit self, tool: ClientId) {
   @holders.swap_remove(tool)
-  @steppers.swap_remove(tool)
+  @next_holders.swap_remove(tool)
   @leaps.swap_remove(tool)
 }
 
@@ -363,14 +363,14 @@ fn Session.pick_stop(edit self) -> Int? {
 
 fn Session.tool_lets_go(edit self, tool: ClientId, wants_step: Bool) {
   stop = @pick_stop()
-  command: Command = if wants_step { :step(Release { stop }) } else { :resume(Release { stop }) }
+  command: Command = if wants_step { :step(LetGo { stop }) } else { :resume(LetGo { stop }) }
   if wants_step and not @is_stop_shown { return @request(tool, command, :not_stopped) }
   if stop is not none and not (@is_stop_shown and stop == @last_stop) {
     return @request(tool, command, :stale_stop)
   }
 
   @let_go(tool)
-  if wants_step { @steppers.add(tool) }
+  if wants_step { @next_holders.add(tool) }
   @request(tool, command)
 }
 
@@ -382,7 +382,7 @@ fn Session.tool_jumps(edit self, tool: ClientId, at: Place) {
   if stop is not none and stop != @last_stop { return @request(tool, command, :stale_stop) }
 
   @let_go(tool)
-  @steppers.add(tool)
+  @next_holders.add(tool)
   @last_turn += 1
   @leaps[tool] = Leap { to: at, turn: @last_turn }
   if not @holders.is_empty() { @waiting_jumps += 1 }
@@ -440,7 +440,7 @@ fn Session.tool_acts(edit self) {
     }
     12 | 13 => @tool_lets_go(tool, wants_step: true)
     14..=17 => @tool_jumps(tool, at)
-    18..=21 if not @steppers.is_empty() => @tool_jumps(tool, at)  // So that moves often meet.
+    18..=21 if not @next_holders.is_empty() => @tool_jumps(tool, at)  // So that they often meet.
     else => @tool_lets_go(tool, wants_step: false)
   }
 }
@@ -540,8 +540,8 @@ fn Session.check_stop(edit self, stop: Stop) {
     due = @count_hits(at, stop.variables.map(sent => json.decode<Scene>(sent.text())))
   }
 
-  @holders.extend(due.keys() + @steppers.keys())
-  @steppers = Set()
+  @holders.extend(due.keys() + @next_holders.keys())
+  @next_holders = Set()
   @leaps = Map()
   @is_stop_shown = not @holders.is_empty()
   if @is_stop_shown { @last_stop += 1 }
@@ -565,7 +565,7 @@ fn Session.end_run(edit self, restarts: Bool) {
   @game = none
   @loader = none
   @holders = Set()
-  @steppers = Set()
+  @next_holders = Set()
   @leaps = Map()
   @is_stop_shown = false
   @scripts = Map()

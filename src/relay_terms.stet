@@ -17,7 +17,7 @@ spec fn Relay.can_jump(self) -> Bool { @game is some(game) and game.can_jump }
 // Whether a client has nothing here that could hold the game, now or at a later stop.
 spec fn Relay.has_no_stake(self, client: ClientId) -> Bool {
   not @holds.holders.has(client)
-    and not @holds.steppers.has(client)
+    and not @holds.next_holders.has(client)
     and every id: Id { id.tool != client or not @breakpoints.has(id) }
 }
 
@@ -26,15 +26,16 @@ spec fn spares_others(before: Relay, after: Relay, tool: ClientId) -> Bool {
   same_for_others(after.breakpoints, before.breakpoints, tool) and every other: ClientId {
     other == tool
       or (after.holds.holders.has(other) == before.holds.holders.has(other)
-        and after.holds.steppers.has(other) == before.holds.steppers.has(other))
+        and after.holds.next_holders.has(other) == before.holds.next_holders.has(other))
   }
 }
 
 // Whether PROTOCOL.md has this command let go of the game.
-spec fn Relay.is_release(self, command: Command) -> Bool {
+spec fn Relay.lets_go(self, command: Command) -> Bool {
   match command {
-    :resume(release) => release.stop is none or release.stop == @stop?.stop
-    :step(release) => @stop is some(stop) and (release.stop is none or release.stop == stop.stop)
+    :resume(letting_go) => letting_go.stop is none or letting_go.stop == @stop?.stop
+    :step(letting_go) =>
+      @stop is some(stop) and (letting_go.stop is none or letting_go.stop == stop.stop)
     :jump(jump) =>
       @can_jump() and @stop is some(stop) and (jump.stop is none or jump.stop == stop.stop)
     :ask(_) | :set(_) | :clear(_) | :list | :pause => false
@@ -44,7 +45,7 @@ spec fn Relay.is_release(self, command: Command) -> Bool {
 // The jumps that stand after this command. Whatever else a tool does to its hold takes back its
 // jump.
 spec fn Relay.jumps_after(self, tool: ClientId, command: Command) -> [WaitingJump] {
-  if @is_release(command) {
+  if @lets_go(command) {
     @holds.jumps_with(tool, if command is :jump(jump) { :jump(jump.at) } else { :resume })
   } else if command is :pause and @game is not none {
     @holds.jumps_with(tool, :resume)
@@ -77,14 +78,14 @@ spec fn names_place(command: Command, place: Place) -> Bool {
 // Whether a tool wants this stop, going by nothing but its own hold, step and breakpoint.
 spec fn Relay.wants(self, tool: ClientId, stop: Stop) -> Bool {
   @holds.holders.has(tool)
-    or @holds.steppers.has(tool)
+    or @holds.next_holders.has(tool)
     or (stop.cause == :breakpoint
       and stop.at is some(place)
       and @breakpoints.stops(tool, place, stop.variables))
 }
 
-// The letters that tell the game to move.
-spec fn Relay.moves(self) -> [Letter] {
+// The letters that tell a stopped game to proceed, by resuming, stepping or jumping.
+spec fn Relay.orders_to_proceed(self) -> [Letter] {
   @letters.filter(letter => letter is :to_game(_, :resume | :step | :jump(_)))
 }
 
@@ -106,25 +107,32 @@ spec fn sends_only(before: Relay, after: Relay, letter: Letter) -> Bool {
   identical(after.letters, before.letters + [letter])
 }
 
-// Whether the game has been sent this move, once, and no other.
-spec fn sends_move(before: Relay, after: Relay, order: Order) -> Bool {
+// Whether the game has been sent this order to proceed, once, and no other.
+spec fn sends_to_proceed(before: Relay, after: Relay, order: Order) -> Bool {
   after.game is some(game)
-    and identical(after.moves(), before.moves() + [:to_game(game.client, order)])
+    and identical(
+      after.orders_to_proceed(),
+      before.orders_to_proceed() + [:to_game(game.client, order)],
+    )
 }
 
 // Whether a stopped game was sent on if its last holder has gone, and otherwise left as it was.
 // `jumps` are those that stand. The game gets the latest, or else they all keep waiting.
-spec fn moves_once_free(before: Relay, after: Relay, jumps: [WaitingJump]) -> Bool {
+spec fn proceeds_once_free(before: Relay, after: Relay, jumps: [WaitingJump]) -> Bool {
   was_stopped = before.holds.phase == :stopped
   if was_stopped and after.holds.holders.is_empty() {
     after.holds.jumps.is_empty()
       and if jumps.last() is some(latest) {
-        sends_move(before, after, :jump(At { at: latest.to }))
+        sends_to_proceed(before, after, :jump(At { at: latest.to }))
       } else {
-        sends_move(before, after, if after.holds.steppers.is_empty() { :resume } else { :step })
+        sends_to_proceed(
+          before,
+          after,
+          if after.holds.next_holders.is_empty() { :resume } else { :step },
+        )
       }
   } else {
-    identical(after.moves(), before.moves())
+    identical(after.orders_to_proceed(), before.orders_to_proceed())
       and (after.holds.phase == :stopped) == was_stopped
       and after.holds.jumps == jumps
   }
@@ -153,7 +161,7 @@ spec fn Relay.installs_all(self, game: ClientId) -> Bool {
 spec fn starts_run(before: Relay, after: Relay, game: ClientId) -> Bool {
   after.is_game(game)
     and after.installs_all(game)
-    and sends_move(before, after, :resume)
+    and sends_to_proceed(before, after, :resume)
     and after.letters.last() is some(:to_game(_, :resume))
     and after.breakpoints.is_all_pending()
     and after.breakpoints.has_no_hits()
@@ -204,10 +212,10 @@ spec fn Relay.reports_unfit(self, unfit: Unfit) -> Bool {
   }
 }
 
-// Whether nothing has changed but the letters, and none of the new ones moves the game.
+// Whether nothing has changed but the letters, and none of the new ones has the game proceed.
 spec fn only_tells(before: Relay, after: Relay) -> Bool {
   identical(after, Relay { ..before, letters: after.letters })
-    and identical(after.moves(), before.moves())
+    and identical(after.orders_to_proceed(), before.orders_to_proceed())
 }
 
 // The same, except that this tool's breakpoints may have changed too.

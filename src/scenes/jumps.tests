@@ -141,7 +141,7 @@ test "a jump waits until the other holders have let go or disconnected" {
   })
 }
 
-test "a jump that's waiting is taken back by its tool's next move, its pause or its leaving" {
+test "a jump that's waiting is taken back by its tool's next step, jump or resume, its pause or its leaving" {
   with_team(can_jump: true, () => {
     stop_for(["ann", "bo"], at: 5)
     _ = send("ann", request("jump", 2))
@@ -186,8 +186,8 @@ test "a jump that's waiting is taken back by a second stop" {
 test "a jump comes before a step, whichever was asked for first, and both tools hold the new stop" {
   with_team(can_jump: true, () => {
     stop_for(["ann", "bo"], at: 5)
-    moves: List<(Text, Text)> = [("ann", request("jump", 2)), ("bo", take_step)]
-    _ = simulate(only: [], () => tasks.map(moves, ((name, line)) => send(name, line)))
+    requests: List<(Text, Text)> = [("ann", request("jump", 2)), ("bo", take_step)]
+    _ = simulate(only: [], () => tasks.map(requests, ((name, line)) => send(name, line)))
     expect send("game", jumped(2)) == [about("jump", 2)]
     expect receive("bo").last_items(2) == [holders([ann, bo]), stopped(2, "jump", 2)]
   })
@@ -215,8 +215,8 @@ test "the game gets the latest jump that hasn't been taken back, and no other th
 test "tools that jump at the same time move the game once" {
   with_team(can_jump: true, () => {
     stop_for(["ann", "bo"], at: 5)
-    moves: List<(Text, Text)> = [("ann", request("jump", 2)), ("bo", request("jump", 3))]
-    replies = simulate(only: [], () => tasks.map(moves, ((name, line)) => send(name, line)))
+    requests: List<(Text, Text)> = [("ann", request("jump", 2)), ("bo", request("jump", 3))]
+    replies = simulate(only: [], () => tasks.map(requests, ((name, line)) => send(name, line)))
     is_ann_last = replies[0].first() == holders([ann])
     expect receive("game") == [about("jump", if is_ann_last { 2 } else { 3 })]
   })
