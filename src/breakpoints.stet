@@ -23,7 +23,7 @@ data Breakpoint { trigger: Trigger, landing: Landing }
 pub data Status { fit: Fit, now: LineNumber? }
 
 // What came of following the sources. Each list is in order.
-pub data Shift {
+pub data Moves {
   gained: List<Place> = [],  // The game has yet to be told of these.
   left: List<Place> = [],    // A breakpoint has left each of these, though others may be there.
   changed: List<Id> = [],    // These have a new status.
@@ -31,7 +31,8 @@ pub data Shift {
 
 // A place that the game is told of, and the breakpoints that land there. Their ids leave out the
 // file, which is the site's, since each change copies the whole row. A site outlasts its users
-// until it's released, so that it keeps its fit when one breakpoint moves out and another moves in.
+// until it's uninstalled, so that it keeps its fit when one breakpoint moves out and another moves
+// in.
 data Site { fit: Fit = :pending, users: Set<(ClientId, LineNumber)> = Set() }
 
 pub type Breakpoints {
@@ -105,7 +106,7 @@ pub spec fn keeps_moved(before: Breakpoints, after: Breakpoints) -> Bool {
 }
 
 // Whether PROTOCOL.md has a `set` with this text refused as `moved`.
-pub spec fn Breakpoints.is_taken(self, id: Id, text: LineText?) -> Bool {
+pub spec fn Breakpoints.is_refused_as_moved(self, id: Id, text: LineText?) -> Bool {
   @place_of(id) is some(place)
     and place != id.at
     and not (@trigger(id)?.text() is some(kept)
@@ -256,8 +257,8 @@ pub fn Breakpoints.has_room(self, id: Id) -> Bool {
 
 // A breakpoint that has moved is still known by its old line, where its tool may now see other
 // words. Returns whether setting this text there would replace it with a different one.
-pub fn Breakpoints.would_lose(self, id: Id, text: LineText?) -> Bool {
-  claim result == @is_taken(id, text)
+pub fn Breakpoints.would_replace_moved(self, id: Id, text: LineText?) -> Bool {
+  claim result == @is_refused_as_moved(id, text)
 
   breakpoint = @all.get(id) else return false
   :found(line) = breakpoint.landing else return false
@@ -300,8 +301,8 @@ pub fn Breakpoints.clear(edit self, id: Id) {
   @all.remove(id)
 }
 
-// Drops the site if no breakpoint lands there any more, and returns whether it did.
-pub fn Breakpoints.release(edit self, place: Place) -> Bool {
+// Removes the site if no breakpoint lands there any more, and returns whether it did.
+pub fn Breakpoints.uninstall_if_unused(edit self, place: Place) -> Bool {
   claim every id: Id { same_at(self, old self, id) }
   claim every other: Place {
     @fit(other) == if result and other == place { none } else { (old self).fit(other) }
@@ -317,7 +318,7 @@ pub fn Breakpoints.release(edit self, place: Place) -> Bool {
 }
 
 // Works out afresh where each breakpoint lands, in one file or else in all of them.
-pub fn Breakpoints.follow(edit self, sources: Sources, file: FileName?) -> Shift {
+pub fn Breakpoints.follow(edit self, sources: Sources, file: FileName?) -> Moves {
   claim @follows(sources, file)
   claim same_triggers(self, old self)
   claim every id: Id {
@@ -349,7 +350,7 @@ pub fn Breakpoints.follow(edit self, sources: Sources, file: FileName?) -> Shift
   prove every id in strays { file is none or file == id.at.file }
 
   ids = strays.sorted()
-  var shift = Shift {}
+  var moves = Moves {}
   for index, id in ids {
     invariant same_triggers(self, old self)
     invariant every other: Id { ids[..index].has(other) or same_at(self, old self, other) }
@@ -360,27 +361,27 @@ pub fn Breakpoints.follow(edit self, sources: Sources, file: FileName?) -> Shift
       if (old self).is_wanted(place) {
         @fit(place) == (old self).fit(place)
       } else {
-        if @is_wanted(place) { shift.gained.has(place) }
+        if @is_wanted(place) { moves.gained.has(place) }
       }
     }
 
     // A new site is pending.
     invariant learns_no_fit(old self, self)
     invariant every other: Id {
-      if @status(other) != (old self).status(other) { shift.changed.has(other) }
+      if @status(other) != (old self).status(other) { moves.changed.has(other) }
     }
 
     before = @status(id)
-    if @place_of(id) is some(place) { shift.left.push(place) }
+    if @place_of(id) is some(place) { moves.left.push(place) }
     trigger = @all.at(id).trigger
     landing = sources.land(id.at, trigger.text())
-    if @set(id, trigger, landing) is some(place) { shift.gained.push(place) }
-    if @status(id) != before { shift.changed.push(id) }
+    if @set(id, trigger, landing) is some(place) { moves.gained.push(place) }
+    if @status(id) != before { moves.changed.push(id) }
   }
 
-  shift.gained.sort()
-  shift.left.sort()
-  shift
+  moves.gained.sort()
+  moves.left.sort()
+  moves
 }
 
 // The game has reached a place. Returns the tools that want it to stay there, each with the hit of

@@ -261,7 +261,7 @@ pub fn Relay.handle_request(edit self, tool: ClientId, request: Request) {
   claim if request.command.value is :set(wanted) {
     id = Id { tool, at: wanted.at }
     if (old @breakpoints).has_room(id) and Trigger(wanted) returns trigger {
-      if (old @breakpoints).is_taken(id, wanted.text) {
+      if (old @breakpoints).is_refused_as_moved(id, wanted.text) {
         rejection = Rejection { id: request.id, reason: :moved }
         only_tells(old self, self) and sends_only(old self, self, :to_tool(tool, :error(rejection)))
       } else {
@@ -588,7 +588,7 @@ fn Relay.remove_breakpoints(edit self, tool: ClientId) {
     @breakpoints.clear(id)
   }
 
-  @release_all(left.sorted())
+  @uninstall_unused(left.sorted())
 }
 
 fn Relay.add_game(edit self, client: ClientId, hello: GameHello) fails Goodbye {
@@ -705,7 +705,7 @@ fn Relay.set(edit self, id: Id, request_id: Int, wanted: Wanted) fails Refusal {
   claim sends_new_place(old self, self, id)
   claim if (old @breakpoints).has_room(id) {
     if Trigger(wanted) returns trigger {
-      if (old @breakpoints).is_taken(id, wanted.text) {
+      if (old @breakpoints).is_refused_as_moved(id, wanted.text) {
         fails :moved and identical(self, old self)
       } else {
         identical(@breakpoints.trigger(id), some(trigger)) and @shows_status(id)
@@ -723,7 +723,7 @@ fn Relay.set(edit self, id: Id, request_id: Int, wanted: Wanted) fails Refusal {
   }
 
   if not @breakpoints.has_room(id) { fail :too_many }
-  if @breakpoints.would_lose(id, wanted.text) { fail :moved }
+  if @breakpoints.would_replace_moved(id, wanted.text) { fail :moved }
   left = @breakpoints.place_of(id)
   landing = @sources.land(id.at, wanted.text)
 
@@ -741,7 +741,7 @@ fn Relay.set(edit self, id: Id, request_id: Int, wanted: Wanted) fails Refusal {
 
   // Without these steps, the first claim takes a much longer search.
   prove only_edits(old self, self, id)
-  if left is some(place) { @release(place) }
+  if left is some(place) { @uninstall_if_unused(place) }
 }
 
 fn Relay.clear(edit self, id: Id, request_id: Int) fails Refusal {
@@ -751,20 +751,20 @@ fn Relay.clear(edit self, id: Id, request_id: Int) fails Refusal {
   left = @breakpoints.place_of(id)
   @breakpoints.clear(id)
   @tell(id.tool, :ok(Done { id: request_id }))
-  if left is some(place) { @release(place) }
+  if left is some(place) { @uninstall_if_unused(place) }
 }
 
 // Call this for each place that a breakpoint has left.
-fn Relay.release(edit self, place: Place) {
-  claim only_releases(old self, self)
+fn Relay.uninstall_if_unused(edit self, place: Place) {
+  claim only_uninstalls(old self, self)
 
-  if @breakpoints.release(place) { @order(:clear(At { at: place })) }
+  if @breakpoints.uninstall_if_unused(place) { @order(:clear(At { at: place })) }
 }
 
-fn Relay.release_all(edit self, places: [Place]) {
-  claim only_releases(old self, self)
+fn Relay.uninstall_unused(edit self, places: [Place]) {
+  claim only_uninstalls(old self, self)
 
-  for place in places { @release(place) }
+  for place in places { @uninstall_if_unused(place) }
 }
 
 fn Relay.take_source(edit self, script: Script, is_full: Bool) {
@@ -787,10 +787,10 @@ fn Relay.follow_sources(edit self, file: FileName?) {
 
   claim announces_moves(old self, self)
 
-  shift = @breakpoints.follow(@sources, file)
-  @install(shift.gained)
-  @release_all(shift.left)
-  @tell_statuses(shift.changed)
+  moves = @breakpoints.follow(@sources, file)
+  @install(moves.gained)
+  @uninstall_unused(moves.left)
+  @tell_statuses(moves.changed)
 }
 
 fn Relay.record_fit(edit self, place: Place, fit: Fit) {

@@ -231,8 +231,8 @@ spec fn only_edits(before: Relay, after: Relay, edited: Id) -> Bool {
   }
 }
 
-// The same, except that places where no breakpoint lands may have been dropped.
-spec fn only_releases(before: Relay, after: Relay) -> Bool {
+// The same, except that places where no breakpoint lands may have been uninstalled.
+spec fn only_uninstalls(before: Relay, after: Relay) -> Bool {
   only_tells(Relay { ..before, breakpoints: after.breakpoints }, after) and every id: Id {
     same_at(after.breakpoints, before.breakpoints, id)
       and after.breakpoints.status(id) == before.breakpoints.status(id)
