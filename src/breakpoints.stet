@@ -1,11 +1,8 @@
 // Every tool's breakpoints, merged by where they land. The game has one breakpoint for each site
 // here.
-import json { RawJson }
 import shared_state { Table, Visitor }
-import ./conditions { read_variables }
-import ./messages {
-  ClientId, FileName, Fit, Flaw, Hit, LineNumber, LineText, Listed, Place, trim_line,
-}
+import ./arrival { Scope, Variables }
+import ./messages { ClientId, FileName, Fit, Hit, LineNumber, LineText, Listed, Place, trim_line }
 import ./source { Landing, words }
 import ./sources { Sources }
 import ./trigger { Trigger, same_options }
@@ -152,12 +149,12 @@ pub spec fn Breakpoints.has_no_hits(self) -> Bool {
 }
 
 // Whether the tool has a breakpoint that lands here and stops the game. It reads no other tool's.
-pub spec fn Breakpoints.stops(self, tool: ClientId, place: Place, variables: RawJson?) -> Bool {
+pub spec fn Breakpoints.stops(self, tool: ClientId, place: Place, variables: Variables) -> Bool {
   any id: Id {
     id.tool == tool
       and @place_of(id) == place
       and @trigger(id) is some(trigger)
-      and trigger.stops(read_variables(variables))
+      and trigger.stops(variables.parse())
   }
 }
 
@@ -167,13 +164,13 @@ pub spec fn counts_hits(
   before: Breakpoints,
   after: Breakpoints,
   reached: Place,
-  variables: RawJson?,
+  variables: Variables,
 ) -> Bool {
   every id: Id {
     if before.trigger(id) is some(was) {
       is_reached = before.place_of(id) == reached
       after.trigger(id) is some(now)
-        and now.hits == was.hits + Int(is_reached and was.is_hit(read_variables(variables)))
+        and now.hits == was.hits + Int(is_reached and was.is_hit(variables.parse()))
     }
   }
 }
@@ -386,42 +383,38 @@ pub fn Breakpoints.follow(edit self, sources: Sources, file: FileName?) -> Moves
 
 // The game has reached a place. Returns the tools that want it to stay there, each with the hit of
 // its first breakpoint that does.
-pub fn Breakpoints.reach(
-  edit self,
-  place: Place,
-  variables: RawJson?,
-  flaw: Flaw?,
-) -> Map<ClientId, Hit> {
+pub fn Breakpoints.reach(edit self, place: Place, variables: Variables) -> Map<ClientId, Hit> {
   claim every tool: ClientId { result.has(tool) == (old self).stops(tool, place, variables) }
   claim counts_hits(old self, self, place, variables)
   claim same_but_for_hits(self, old self) and same_landings(self, old self)
   claim same_fits(self, old self)
 
-  // Thousands of breakpoints may land here, so they share one reading of the variables.
-  var hits = Map<ClientId, Hit>(), document: json.Doc? = none
+  // Thousands of breakpoints may land here, so the first with a condition parses the variables for
+  // them all.
+  var hits = Map<ClientId, Hit>(), scope: Scope = :missing(:not_sent)
   ids = @ids_at(place)
   for index, id in ids {
-    invariant document is none or identical(document, read_variables(variables))
+    invariant scope is :missing(_) or identical(scope, variables.parse())
     invariant identical(@sites, old @sites)
     invariant same_but_for_hits(self, old self) and same_landings(self, old self)
     invariant every other: Id { ids[..index].has(other) or same_at(self, old self, other) }
     invariant every other in ids[..index] {
       (old self).trigger(other) is some(was)
         and @trigger(other) is some(now)
-        and now.hits == was.hits + Int(was.is_hit(read_variables(variables)))
+        and now.hits == was.hits + Int(was.is_hit(variables.parse()))
     }
 
     invariant every tool: ClientId {
       hits.has(tool) == any other in ids[..index] {
         other.tool == tool
           and (old self).trigger(other) is some(was)
-          and was.stops(read_variables(variables))
+          and was.stops(variables.parse())
       }
     }
 
     edit trigger = @all.at_to_edit(id).trigger
-    if trigger.condition is not none and document is none { document = read_variables(variables) }
-    var hit = trigger.reach(document, flaw) else continue
+    if trigger.condition is not none and scope is :missing(_) { scope = variables.parse() }
+    var hit = trigger.reach(scope) else continue
     if trigger.text() is not none { hit.at = id.at }
     if not hits.has(id.tool) { hits[id.tool] = hit }
   }

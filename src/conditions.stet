@@ -1,7 +1,6 @@
 // A breakpoint's condition, such as `gold >= 10 and npc.name == "Mira"`. The relay evaluates it on
 // the variables that come with a stop, so one tool's condition can't have an effect on the game.
-import json { RawJson }
-import ./messages { Flaw }
+import json
 
 // It's parsed again for each stop, since its checks can take 25 times the memory of its text.
 pub type Condition { pub readonly source: Frozen<Text> }
@@ -9,17 +8,8 @@ pub type Condition { pub readonly source: Frozen<Text> }
 // Why a condition can't be parsed or evaluated, in words for whoever wrote it.
 pub data Problem { message: Text }
 
-const no_variables: Problem = Problem { message: "the game sent no variables" }
-
-// `flaw` is what was wrong with the stop's line, if that's why it has no variables.
-pub fn Problem.explain(self, flaw: Flaw?) -> Text {
-  if self != no_variables { return @message }
-  match flaw {
-    none => @message
-    some(:too_long) => "the variables couldn't be carried: the line was too long"
-    some(:bad_message(detail)) => "the variables couldn't be carried: {detail}"
-  }
-}
+// A condition has to read a variable, and the stop has none.
+pub data NoVariables {}
 
 data Check { left: Operand, operator: Operator, right: Operand }
 type Operand = variable(path: Text) | literal(Value)
@@ -141,17 +131,12 @@ fn is_name(name: Str) -> Bool {
 }
 
 // Goes from left to right, and only as far as it has to.
-pub fn Condition.is_met(self, variables: json.Doc?) -> Bool fails Problem {
+pub fn Condition.is_met(self, variables: read json.Doc?) -> Bool fails Problem | NoVariables {
   alternatives = parse_alternatives(@source.value) catch _ { panic("it parsed when it was set") }
   alternatives.any(checks => checks.all(check => check.passes(variables)))
 }
 
-pub fn read_variables(variables: RawJson?) -> json.Doc? {
-  sent = try variables
-  messages.parse_leniently(sent.text()) catch _ { panic("a RawJson is valid JSON") }
-}
-
-fn Check.passes(self, variables: json.Doc?) -> Bool fails Problem {
+fn Check.passes(self, variables: read json.Doc?) -> Bool fails Problem | NoVariables {
   left = @left.value(variables)
   right = @right.value(variables)
   order = match (left, right) {
@@ -174,15 +159,15 @@ fn Check.passes(self, variables: json.Doc?) -> Bool fails Problem {
   }
 }
 
-fn Operand.value(self, variables: json.Doc?) -> Value fails Problem {
+fn Operand.value(self, variables: read json.Doc?) -> Value fails Problem | NoVariables {
   match self {
     :literal(value) => value
     :variable(path) => look_up(path, variables)
   }
 }
 
-fn look_up(path: Str, variables: json.Doc?) -> Value fails Problem {
-  document = variables else fail no_variables
+fn look_up(path: Str, variables: read json.Doc?) -> Value fails Problem | NoVariables {
+  document = variables else fail NoVariables {}
   var node = document.root()
   for name in path.split('.') { node = only_member(node, name) }
   if node.value() is :missing { node = only_member(document.root(), path) }

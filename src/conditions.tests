@@ -1,9 +1,11 @@
+import ./messages { parse_leniently }
+
 const inn =
   `{"gold":12,"luck":0.5,"met":true,"sword":null,"npc":{"name":"Mira \"M\"","año":3},"bag":[]}`
 
 fn evaluate(source: Str, variables: Str = inn) -> Bool {
-  sent = RawJson.read_json(variables) else panic("the test's JSON is wrong")
-  parse(source).is_met(read_variables(sent))
+  document = parse_leniently(variables) catch _ { panic("the test's JSON is wrong") }
+  parse(source).is_met(document)
 }
 
 expect evaluate("gold>=12") and not evaluate("gold > 12")
@@ -33,14 +35,14 @@ test "`and` binds tighter than `or`" {
 }
 
 // Returns none if it can't be evaluated.
-fn outcome(source: Str, variables: RawJson?) -> Bool? {
+fn outcome(source: Str, variables: json.Doc?) -> Bool? {
   condition = parse(source)
-  condition.is_met(read_variables(variables)) catch _ { none }
+  condition.is_met(variables) catch _ { none }
 }
 
 test "a check and its opposite never agree, whatever the values are" {
   values = ["null", "true", "false", "0", "1", `""`, `"a"`, "[]", `{}`]
-  variables = RawJson.read_json("\{\"a\":{each(values)},\"b\":{each(values)}}")
+  variables = json.parse("\{\"a\":{each(values)},\"b\":{each(values)}}")
   (check, opposite) =
     each(("a", "not a"), ("a == b", "a != b"), ("a < b", "a >= b"), ("a > b", "a <= b"))
   expect outcome(opposite, variables) == outcome(check, variables).map(is_met => not is_met)
@@ -49,7 +51,7 @@ test "a check and its opposite never agree, whatever the values are" {
 test "a stop with no variables is judged like one whose variables are empty" {
   checks = ["true", "false", "not null", "1 > 2", `"a" < "b"`, "met", "gold > 1"]
   source = each(checks) + each(" and ", " or ") + each(checks)
-  expect outcome(source, none) == outcome(source, RawJson.read_json(`{}`))
+  expect outcome(source, none) == outcome(source, json.parse(`{}`))
 }
 
 test "a check that isn't needed isn't evaluated" {
@@ -72,7 +74,7 @@ test "a condition that can't be evaluated says why" {
 
   expect evaluate(each("gold", "met < true", "sword >= 1", "bag == bag")) fails Problem { .. }
   expect evaluate("met", each("[]", `{"met":true,"met":false}`)) fails Problem { .. }
-  expect parse("met").is_met(none) fails Problem { message: "the game sent no variables" }
+  expect parse("met").is_met(none) fails NoVariables {}
 }
 
 type Variable = gold | luck | i

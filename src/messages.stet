@@ -122,7 +122,8 @@ pub data Stop { cause: Cause, at: Place? = none, variables: RawJson? = none }
 // A line from the game that can't be read as a Report, with its head if that's readable.
 pub data BadLine { flaw: Flaw, head: Head? }
 pub type Flaw = too_long | bad_message(detail: Text)
-pub type Head = answer(number: Int) | stopped(Stop)
+pub type Head = answer(number: Int) | stopped(StopHead)
+pub type StopHead = Stop where it.variables is none
 
 // What the game is told if it stays.
 pub fn Flaw.error(self) -> Order {

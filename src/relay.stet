@@ -4,6 +4,7 @@ part relay_terms
 
 import format { Flat }
 import shared_state { Visitor }
+import ./arrival { Arrival }
 import ./breakpoints {
   Breakpoints, Id, counts_hits, keeps_moved, learns_no_fit, same_at, same_but_for_hits,
   same_for_others, same_landings, same_triggers,
@@ -337,7 +338,9 @@ pub fn Relay.handle_report(edit self, report: Report, is_full: Bool = false) {
 
   // Rule 5: a stop is held by just the tools that want it.
   claim if report is :stopped(stop) {
-    every tool: ClientId { @holds.holders.has(tool) == (old self).wants(tool, stop) }
+    every tool: ClientId {
+      @holds.holders.has(tool) == (old self).wants(tool, Arrival(stop))
+    }
   }
 
   // Rule 9: after a jump, no breakpoint counts a hit or holds the game.
@@ -349,7 +352,7 @@ pub fn Relay.handle_report(edit self, report: Report, is_full: Bool = false) {
 
   // Only reaching a breakpoint changes a count.
   claim if report is :stopped(stop) and stop.cause == :breakpoint and stop.at is some(place) {
-    counts_hits(old @breakpoints, @breakpoints, place, stop.variables)
+    counts_hits(old @breakpoints, @breakpoints, place, Arrival(stop).variables)
   } else {
     same_triggers(@breakpoints, old @breakpoints)
   }
@@ -403,7 +406,7 @@ pub fn Relay.handle_report(edit self, report: Report, is_full: Bool = false) {
     :answer(answer) => @pass_on_answer(answer)
     :installed(installed) => @record_fit(installed.at, :installed)
     :unfit(unfit) => @record_fit(unfit.at, :unfit(unfit.reason.first_bytes(max_reason_size)))
-    :stopped(stop) => @judge_stop(stop, flaw: none)
+    :stopped(stop) => @judge_stop(Arrival(stop))
     :source(script) => @take_source(script, is_full)
   }
 }
@@ -513,7 +516,9 @@ pub fn Relay.handle_bad_line(edit self, line: BadLine) fails Goodbye {
 
   // Rules 4 and 5: a bad stop is held by just the tools that want it, and shown only if it's held.
   claim if line.head is some(:stopped(stop)) {
-    every tool: ClientId { @holds.holders.has(tool) == (old self).wants(tool, stop) }
+    every tool: ClientId {
+      @holds.holders.has(tool) == (old self).wants(tool, Arrival(stop))
+    }
   }
 
   claim if line.head is some(:stopped(stop)) and @game is some(game) {
@@ -527,7 +532,7 @@ pub fn Relay.handle_bad_line(edit self, line: BadLine) fails Goodbye {
   claim if line.head is some(:stopped(stop))
       and stop.cause == :breakpoint
       and stop.at is some(place) {
-    counts_hits(old @breakpoints, @breakpoints, place, stop.variables)
+    counts_hits(old @breakpoints, @breakpoints, place, Arrival(stop).variables)
   } else {
     same_triggers(@breakpoints, old @breakpoints)
   }
@@ -542,7 +547,7 @@ pub fn Relay.handle_bad_line(edit self, line: BadLine) fails Goodbye {
   @order(line.flaw.error())
   match line.head {
     some(:answer(number)) => @fail_question(number, line.flaw)
-    some(:stopped(stop)) => @judge_stop(stop, line.flaw)
+    some(:stopped(stop)) => @judge_stop(Arrival.of_bad_line(stop, line.flaw))
     none => {}
   }
 }
@@ -880,10 +885,9 @@ fn Relay.let_go(edit self, tool: ClientId, wish: Wish) {
   @send_control(control)
 }
 
-// `flaw` is what was wrong with the stop's line, if anything was.
-fn Relay.judge_stop(edit self, stop: Stop, flaw: Flaw?) {
+fn Relay.judge_stop(edit self, arrival: Arrival) {
   proved require @game is not none
-  claim every tool: ClientId { @holds.holders.has(tool) == (old self).wants(tool, stop) }
+  claim every tool: ClientId { @holds.holders.has(tool) == (old self).wants(tool, arrival) }
 
   // If nobody holds this stop, the only letter is the one that resumes the game.
   claim if @holds.holders.is_empty() and old @stop is none and @game is some(game) {
@@ -893,8 +897,8 @@ fn Relay.judge_stop(edit self, stop: Stop, flaw: Flaw?) {
   }
 
   var hits = Map<ClientId, Hit>()
-  if stop.cause == :breakpoint and stop.at is some(place) {
-    hits = @breakpoints.reach(place, stop.variables, flaw)
+  if arrival.cause == :breakpoint and arrival.at is some(place) {
+    hits = @breakpoints.reach(place, arrival.variables)
   }
 
   holder_count = @holds.holders.size
@@ -902,7 +906,7 @@ fn Relay.judge_stop(edit self, stop: Stop, flaw: Flaw?) {
   if control is not none { return @send_control(control) }
 
   @last_stop_number += 1
-  stopped = Stopped { stop: @last_stop_number, details: Flat(stop) }
+  stopped = Stopped { stop: @last_stop_number, details: Flat(arrival.stop()) }
   @stop = Frozen.of(stopped)
   @announce_holders(holder_count)
   @announce_stop(stopped, hits)

@@ -76,12 +76,12 @@ spec fn names_place(command: Command, place: Place) -> Bool {
 }
 
 // Whether a tool wants this stop, going by nothing but its own hold, step and breakpoint.
-spec fn Relay.wants(self, tool: ClientId, stop: Stop) -> Bool {
+spec fn Relay.wants(self, tool: ClientId, arrival: Arrival) -> Bool {
   @holds.holders.has(tool)
     or @holds.next_holders.has(tool)
-    or (stop.cause == :breakpoint
-      and stop.at is some(place)
-      and @breakpoints.stops(tool, place, stop.variables))
+    or (arrival.cause == :breakpoint
+      and arrival.at is some(place)
+      and @breakpoints.stops(tool, place, arrival.variables))
 }
 
 // The letters that tell a stopped game to proceed, by resuming, stepping or jumping.

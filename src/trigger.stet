@@ -1,7 +1,7 @@
 // When one tool's breakpoint stops the game: its text, its condition, and its count of hits.
-import json
+import ./arrival { Scope }
 import ./conditions { Condition }
-import ./messages { Flaw, Hit, Interval, LineText, Wanted }
+import ./messages { Hit, Interval, LineText, Wanted }
 
 // One event may edit thousands of these, and a change copies each. So the long parts are Frozen.
 pub type Trigger {
@@ -21,16 +21,16 @@ pub spec fn same_options(a: Trigger, b: Trigger) -> Bool {
 }
 
 // Whether reaching the breakpoint with these variables is a hit.
-pub spec fn Trigger.is_hit(self, variables: json.Doc?) -> Bool {
-  if @condition is some(condition) { condition.is_met(variables) returns true } else { true }
+pub spec fn Trigger.is_hit(self, scope: Scope) -> Bool {
+  if @condition is some(condition) { condition.is_met(scope.document()) returns true } else { true }
 }
 
 // Whether reaching it stops the game, as PROTOCOL.md has it: the condition can't be evaluated, or
 // this hit is past those to skip, by a whole number of intervals.
-pub spec fn Trigger.stops(self, variables: json.Doc?) -> Bool {
-  is_broken = @condition is some(condition) and condition.is_met(variables) fails _
+pub spec fn Trigger.stops(self, scope: Scope) -> Bool {
+  is_broken = @condition is some(condition) and condition.is_met(scope.document()) fails _
   past_skip = @hits + 1 - @skip
-  is_broken or (@is_hit(variables) and past_skip >= 1 and past_skip % @interval == 0)
+  is_broken or (@is_hit(scope) and past_skip >= 1 and past_skip % @interval == 0)
 }
 
 pub fn Trigger.new(wanted: Wanted) -> Trigger fails conditions.Problem {
@@ -57,15 +57,15 @@ pub fn Trigger.new(wanted: Wanted) -> Trigger fails conditions.Problem {
 pub fn Trigger.text(self) -> read LineText? { (try @given_text).value }
 
 // The game has reached the breakpoint. Returns none if it may go on.
-pub fn Trigger.reach(edit self, variables: json.Doc?, flaw: Flaw? = none) -> Hit? {
-  claim (result is not none) == (old self).stops(variables)
-  claim @hits == old @hits + Int((old self).is_hit(variables))
+pub fn Trigger.reach(edit self, scope: Scope) -> Hit? {
+  claim (result is not none) == (old self).stops(scope)
+  claim @hits == old @hits + Int((old self).is_hit(scope))
   claim same_options(self, old self)
 
   if @condition is some(condition) {
     // Going on would hide the mistake, and its author would wait for a stop that never comes.
-    is_met = condition.is_met(variables) catch problem {
-      return Hit { hits: @hits, problem: problem.explain(flaw) }
+    is_met = scope.meets(condition) catch problem {
+      return Hit { hits: @hits, problem: problem.message }
     }
 
     if not is_met { return none }

@@ -1,3 +1,4 @@
+import json
 import ./messages { Place }
 
 // Returns the visits, counted from 1, at which the game stops.
@@ -10,7 +11,7 @@ fn stops(
   var trigger = Trigger(Wanted { at: Place { file: "inn.ink", line: 1 }, when, skip, interval })
   var visits = List<Int>()
   for index, gold in golds {
-    if trigger.reach(json.Doc.read_json("\{\"gold\":{gold}}")) is not none {
+    if trigger.reach(:parsed(json.parse("\{\"gold\":{gold}}"))) is not none {
       visits.push(index + 1)
     }
   }
