@@ -1,11 +1,11 @@
 // The state that all connections share: the relay, and an outbox for each client. Each event is one
 // change, so every client sees the events in the same order.
-import shared_state { Queue, SharedState, Table, Tx, Visitor }
+import shared_state { SharedState, Table, Tx, Visitor }
 import tasks
-import ./backlog { Backlog }
 import ./heads { read_head }
 import ./memory
 import ./messages { BadLine, ClientId, Command, Flaw, Goodbye, Hello, Order, Rejection, line_of }
+import ./outbox { Outbox }
 import ./relay { Relay }
 
 // This counts those that have left the relay, since each keeps its outbox until it has read it.
@@ -14,7 +14,6 @@ const max_clients = 32
 // In place of `max_outbox_size`, for when the game counts as busy or behind in a full relay.
 const allowance_when_full = 2 << 20
 
-pub const batch_size = 64 << 10
 const line_overhead = 96  // About what it takes to keep a line, besides its bytes.
 const outbox_changed = tasks.Notify.new()
 const outbox_dropped = tasks.Notify.new()
@@ -32,26 +31,8 @@ pub type Hub {
   claim @relay.is_consistent()
   claim @outboxes.size() <= max_clients
 
-// What a client has yet to be sent. Once it's closed, the client has left the relay, and its
-// connection ends after these lines.
-type Outbox {
-  lines: Queue<Frozen<Text>> = Queue(),  // Otherwise a change would hold two copies of each.
-  size: Size = 0,
-  sending: Size = 0,  // The size of a large batch that's still being written.
-  backlog: Backlog = Backlog.new(),
-  is_closed: Bool = false,
-}
-
-fn Outbox.push(edit self, take line: Text) {
-  @size += line.size
-  @lines.push_back(Frozen.of(line))
-}
-
-fn Outbox.memory(self) -> Int { @size + @lines.size() * line_overhead + @sending }
-
-fn Outbox.visit_tables(edit self, edit visitor: Visitor) {
-  @lines.visit(edit visitor)
-  @backlog.visit_tables(edit visitor)
+fn memory_of(outbox: Outbox) -> Int {
+  outbox.size + outbox.line_count() * line_overhead + outbox.sending
 }
 
 fn Hub.visit_tables(edit self, edit visitor: Visitor) {
@@ -84,7 +65,7 @@ pub fn Hub.join(edit self, edit tx: Tx, hello: Hello) -> ClientId fails Goodbye 
   if @outboxes.size() >= max_clients { fail Goodbye { reason: :full } }
   @last_client += 1
   client = @last_client
-  @outboxes.put(client, Outbox {})
+  @outboxes.put(client, Outbox())
   @relay.join(client, hello)
   @deliver(edit tx)
   client
@@ -167,8 +148,7 @@ pub fn Hub.close(edit self, edit tx: Tx, client: ClientId) {
 
 // Frees the lines of a client whose connection has ended, since they may be what fills the memory.
 pub fn Hub.discard_output(edit self, client: ClientId) {
-  edit outbox = @outboxes.get_to_edit(client) else return
-  outbox = Outbox { is_closed: outbox.is_closed }
+  if edit @outboxes.get_to_edit(client) is some(outbox) { outbox.empty() }
 }
 
 // Drops all that's left of a client whose connection has ended.
@@ -184,26 +164,16 @@ pub fn Hub.is_dropped(self, client: ClientId) -> Bool { not @outboxes.has(client
 pub fn Hub.has_game(self) -> Bool { @relay.connected_game() is not none }
 
 pub fn Hub.has_output(self, client: ClientId) -> Bool {
-  @outboxes.get(client) is some(outbox) and not outbox.lines.is_empty()
+  @outboxes.get(client) is some(outbox) and outbox.line_count() > 0
 }
 
-// Returns the next whole lines to send. If they're over `batch_size`, they count as unread until
-// `finish_sending` is called.
 pub fn Hub.take_output(edit self, client: ClientId) -> Text {
   edit outbox = @outboxes.get_to_edit(client) else return ""
-  var batch = ""
-  while batch.size < batch_size { batch.add((outbox.lines.pop_front() else break).value) }
-  outbox.size -= batch.size
-  outbox.sending = if batch.size > batch_size { batch.size } else { 0 }
-  if outbox.lines.is_empty() and not outbox.is_closed {
-    for order in outbox.backlog.take_orders() { outbox.push(line_of(order)) }
-  }
-
-  batch
+  outbox.take_batch()
 }
 
 pub fn Hub.finish_sending(edit self, client: ClientId) {
-  if edit @outboxes.get_to_edit(client) is some(outbox) { outbox.sending = 0 }
+  if edit @outboxes.get_to_edit(client) is some(outbox) { outbox.finish_sending() }
 }
 
 // Drops the clients that are furthest behind, with their lines, until there's enough memory. That's
@@ -212,8 +182,9 @@ fn Hub.make_room(edit self, edit tx: Tx) {
   claim @relay.game_client() == (old @relay).game_client()
 
   while @is_short(@free_memory) and @droppable_memory() > memory.for_lines {
-    client = @droppable().max_by(each => @outboxes.at(each).memory()) else panic("there are lines")
-    @free_memory += @outboxes.at(client).memory()
+    client =
+      @droppable().max_by(each => memory_of(@outboxes.at(each))) else panic("there are lines")
+    @free_memory += memory_of(@outboxes.at(client))
     @dismiss(edit tx, client, none)
     @outboxes.remove(client)
     tx.wake_all(drop_of(client))
@@ -238,7 +209,7 @@ fn Hub.droppable(self) -> List<ClientId> {
   @outboxes.keys_where((client, _) => @relay.connected_game() != client)
 }
 
-fn Hub.droppable_memory(self) -> Int { @droppable().sum(client => @outboxes.at(client).memory()) }
+fn Hub.droppable_memory(self) -> Int { @droppable().sum(client => memory_of(@outboxes.at(client))) }
 
 // These bytes are held by the connections, so `memory.free` leaves them out.
 fn Hub.sending(self) -> Int {
@@ -270,7 +241,7 @@ fn Hub.dismiss(edit self, edit tx: Tx, client: ClientId, goodbye: Goodbye?) {
   if @is_closed(client) { return }
   edit outbox = @outboxes.at_to_edit(client)
   if goodbye is some(last) { outbox.push(last.line()) }
-  outbox.is_closed = true
+  outbox.close()
   tx.wake_all(changes_for(client))
   if @relay.connected_game() == client { tx.wake_all(game_left) }
   @relay.leave(client)

@@ -9,6 +9,7 @@ import server/listener
 import ./hub { Hub, Shared }
 import ./memory
 import ./messages { ClientId, Farewell, Goodbye, Hello, max_line_size }
+import ./outbox { batch_size }
 
 const max_hello_size = 4096
 
@@ -169,7 +170,7 @@ fn write_until_closed(socket: net.ConnId, client: ClientId) {
   while hub.changes_for(client).wait_until(forever, () => has_work(client)) {
     batch = shared_state.change(Shared, (state, _) => state.take_output(client))
     if batch.is_empty() or Net.write(socket, batch) is not :sent { break }
-    if batch.size > hub.batch_size {
+    if batch.size > batch_size {
       shared_state.change(Shared, (state, _) => state.finish_sending(client))
     }
   }
