@@ -16,7 +16,7 @@ const allowance_when_full = 2 << 20
 
 const line_overhead = 96  // About what it takes to keep a line, besides its bytes.
 const outbox_changed = tasks.Notify.new()
-const outbox_dropped = tasks.Notify.new()
+const client_removed = tasks.Notify.new()
 pub const game_left = tasks.Notify.new()
 
 pub shared port Shared = SharedState<Hub>
@@ -48,8 +48,8 @@ pub fn new() -> SharedState<Hub> { shared_state.new(Hub.new(), Hub.visit_tables)
 // Is woken when the client's outbox gets a line or is closed.
 pub fn changes_for(client: ClientId) -> tasks.Notify { outbox_changed.derive(client) }
 
-// Is woken when the client's outbox is dropped, and its connection has to end at once.
-pub fn drop_of(client: ClientId) -> tasks.Notify { outbox_dropped.derive(client) }
+// Is woken when the client is removed, and its connection has to end at once.
+pub fn removal_of(client: ClientId) -> tasks.Notify { client_removed.derive(client) }
 
 // Call this before each event, with what `memory.free` has just returned.
 pub fn Hub.begin_event(edit self, edit tx: Tx, free: Int) {
@@ -61,19 +61,18 @@ pub fn Hub.begin_event(edit self, edit tx: Tx, free: Int) {
 // Whether that call would find too little memory.
 pub fn Hub.would_be_short(self, free: Int) -> Bool { @is_short(free - @sending()) }
 
-pub fn Hub.join(edit self, edit tx: Tx, hello: Hello) -> ClientId fails Goodbye {
+pub fn Hub.join(edit self, hello: Hello) -> ClientId fails Goodbye {
   if @outboxes.size() >= max_clients { fail Goodbye { reason: :full } }
   @last_client += 1
   client = @last_client
   @outboxes.put(client, Outbox())
   @relay.join(client, hello)
-  @deliver(edit tx)
   client
 }
 
 // Acts on a line that a client sent after its hello.
 pub fn Hub.receive(edit self, edit tx: Tx, client: ClientId, line: [u8]) {
-  if @is_closed(client) { return }
+  if @has_left(client) { return }
   if @relay.is_game(client) {
     @relay.handle_report(messages.parse_report(line), is_full: @is_full()) catch e {
       @receive_bad_line(edit tx, client, line, :bad_message(e.public_message()))
@@ -86,8 +85,6 @@ pub fn Hub.receive(edit self, edit tx: Tx, client: ClientId, line: [u8]) {
     // A tool stays, since a typing mistake shouldn't cost it its breakpoints or its hold.
     @receive_request(client, line) catch rejection { @relay.reject(client, rejection) }
   }
-
-  @deliver(edit tx)
 }
 
 // The same, for a line that was too long to read more than the start of.
@@ -99,8 +96,6 @@ pub fn Hub.receive_too_long(edit self, edit tx: Tx, client: ClientId, start: [u8
   } else {
     @relay.reject(client, Rejection { id: none, reason: :too_long })
   }
-
-  @deliver(edit tx)
 }
 
 fn Hub.receive_bad_line(edit self, edit tx: Tx, game: ClientId, line: [u8], flaw: Flaw) {
@@ -140,26 +135,42 @@ fn Hub.game_allowance(self) -> Size {
   if @is_full() { min(@max_outbox_size, allowance_when_full) } else { @max_outbox_size }
 }
 
-// Takes the client out of the relay. It's safe to call this again.
-pub fn Hub.close(edit self, edit tx: Tx, client: ClientId) {
-  @dismiss(edit tx, client, none)
-  @deliver(edit tx)
+// A client goes in two steps. First it leaves, which takes it out of the relay with its hold and
+// its breakpoints, though it's still sent the lines in its outbox. It's safe to call this again.
+pub fn Hub.leave(edit self, edit tx: Tx, client: ClientId) {
+  claim (old @relay).is_game(client) or @relay.game_client() == (old @relay).game_client()
+
+  if @has_left(client) { return }
+  @outboxes.at_to_edit(client).close()
+  tx.wake_all(changes_for(client))
+  if @relay.connected_game() == client { tx.wake_all(game_left) }
+  @relay.leave(client)
 }
 
-// Frees the lines of a client whose connection has ended, since they may be what fills the memory.
-pub fn Hub.discard_output(edit self, client: ClientId) {
+// The same, with a goodbye as the client's last line.
+fn Hub.dismiss(edit self, edit tx: Tx, client: ClientId, goodbye: Goodbye) {
+  if @has_left(client) { return }
+  @outboxes.at_to_edit(client).push(goodbye.line())
+  @leave(edit tx, client)
+}
+
+// Second, it's removed with any lines that are left, and its connection ends if it hasn't already.
+// This takes the first step too, if that's still needed.
+pub fn Hub.remove(edit self, edit tx: Tx, client: ClientId) {
+  claim (old @relay).is_game(client) or @relay.game_client() == (old @relay).game_client()
+
+  @leave(edit tx, client)
+  @outboxes.remove(client)
+  tx.wake_all(removal_of(client))
+}
+
+pub fn Hub.has_left(self, client: ClientId) -> Bool { @outboxes.get(client)?.is_closed else true }
+
+pub fn Hub.is_removed(self, client: ClientId) -> Bool { not @outboxes.has(client) }
+
+pub fn Hub.empty_outbox(edit self, client: ClientId) {
   if edit @outboxes.get_to_edit(client) is some(outbox) { outbox.empty() }
 }
-
-// Drops all that's left of a client whose connection has ended.
-pub fn Hub.forget(edit self, edit tx: Tx, client: ClientId) {
-  @close(edit tx, client)
-  @outboxes.remove(client)
-}
-
-pub fn Hub.is_closed(self, client: ClientId) -> Bool { @outboxes.get(client)?.is_closed else true }
-
-pub fn Hub.is_dropped(self, client: ClientId) -> Bool { not @outboxes.has(client) }
 
 pub fn Hub.has_game(self) -> Bool { @relay.connected_game() is not none }
 
@@ -176,18 +187,17 @@ pub fn Hub.finish_sending(edit self, client: ClientId) {
   if edit @outboxes.get_to_edit(client) is some(outbox) { outbox.finish_sending() }
 }
 
-// Drops the clients that are furthest behind, with their lines, until there's enough memory. That's
-// never the game, and nobody is dropped while the lines are within what's set aside for them.
+// Removes the clients that are furthest behind, with their lines, until there's enough memory.
+// That's never the game, and nobody is removed while the lines are within what's set aside for
+// them.
 fn Hub.make_room(edit self, edit tx: Tx) {
   claim @relay.game_client() == (old @relay).game_client()
 
-  while @is_short(@free_memory) and @droppable_memory() > memory.for_lines {
+  while @is_short(@free_memory) and @removable_memory() > memory.for_lines {
     client =
-      @droppable().max_by(each => memory_of(@outboxes.at(each))) else panic("there are lines")
+      @removable().max_by(each => memory_of(@outboxes.at(each))) else panic("there are lines")
     @free_memory += memory_of(@outboxes.at(client))
-    @dismiss(edit tx, client, none)
-    @outboxes.remove(client)
-    tx.wake_all(drop_of(client))
+    @remove(edit tx, client)
     tx.log_after_commit("memory is short, so client {client} is dropped for being furthest behind")
   }
 }
@@ -199,17 +209,17 @@ fn Hub.is_short(self, free: Int) -> Bool {
 // Whether memory would be short even if the tools had read everything. Then the relay mustn't keep
 // any more, or a client might have no room to leave.
 fn Hub.is_full(self) -> Bool {
-  @is_short(@free_memory) and @is_short(@free_memory + @droppable_memory())
+  @is_short(@free_memory) and @is_short(@free_memory + @removable_memory())
 }
 
 // The tools, and whoever has left but is still being sent their last lines.
-fn Hub.droppable(self) -> List<ClientId> {
+fn Hub.removable(self) -> List<ClientId> {
   claim every client in result { not @relay.is_game(client) }
 
   @outboxes.keys_where((client, _) => @relay.connected_game() != client)
 }
 
-fn Hub.droppable_memory(self) -> Int { @droppable().sum(client => memory_of(@outboxes.at(client))) }
+fn Hub.removable_memory(self) -> Int { @removable().sum(client => memory_of(@outboxes.at(client))) }
 
 // These bytes are held by the connections, so `memory.free` leaves them out.
 fn Hub.sending(self) -> Int {
@@ -218,7 +228,8 @@ fn Hub.sending(self) -> Int {
   total
 }
 
-fn Hub.deliver(edit self, edit tx: Tx) {
+// Posts the letters that the relay has written. Call this after each event.
+pub fn Hub.deliver(edit self, edit tx: Tx) {
   // Delivering may dismiss a client, and then the relay has more to say.
   loop {
     letters = @relay.take_letters()
@@ -235,20 +246,8 @@ fn Hub.deliver(edit self, edit tx: Tx) {
   }
 }
 
-fn Hub.dismiss(edit self, edit tx: Tx, client: ClientId, goodbye: Goodbye?) {
-  claim (old @relay).is_game(client) or @relay.game_client() == (old @relay).game_client()
-
-  if @is_closed(client) { return }
-  edit outbox = @outboxes.at_to_edit(client)
-  if goodbye is some(last) { outbox.push(last.line()) }
-  outbox.close()
-  tx.wake_all(changes_for(client))
-  if @relay.connected_game() == client { tx.wake_all(game_left) }
-  @relay.leave(client)
-}
-
 fn Hub.post(edit self, edit tx: Tx, client: ClientId, take line: Text) {
-  if @is_closed(client) { return }
+  if @has_left(client) { return }
   if @outboxes.at(client).size + line.size > @max_outbox_size {
     return @dismiss(edit tx, client, Goodbye { reason: :too_slow })
   }
@@ -256,7 +255,7 @@ fn Hub.post(edit self, edit tx: Tx, client: ClientId, take line: Text) {
   // This comes first, so that a tool that keeps up isn't taken to be behind by its new line.
   @free_memory -= line.size + line_overhead
   @make_room(edit tx)
-  if @is_closed(client) { return }
+  if @has_left(client) { return }
   @outboxes.at_to_edit(client).push(line)
   tx.wake_all(changes_for(client))
 }

@@ -23,21 +23,22 @@ pub const options: listener.Options = listener.Options {
   files_per_connection: 0,
 }
 
-// However the connection ends, even in a panic, the client leaves the relay.
-unique type Member { client: ClientId } cleanup forget(client)
+// However the connection ends, even in a panic, the client is removed.
+unique type Member { client: ClientId } cleanup remove(client)
 
-// Leaving takes memory too, and the runtime may refuse it. Nothing else would remove the client.
-fn forget(client: ClientId) {
+// This takes memory too, and the runtime may refuse it. Nothing else would remove the client.
+fn remove(client: ClientId) {
   // Otherwise a cleanup only gets 5 seconds.
   tasks.uncanceled(forever, () => {
-    while not try_to_forget(client) and not listener.is_draining() { _ = tasks.sleep(retry_wait) }
+    while not try_to_remove(client) and not listener.is_draining() { _ = tasks.sleep(retry_wait) }
   })
 }
 
-fn try_to_forget(client: ClientId) -> Bool {
+fn try_to_remove(client: ClientId) -> Bool {
   tasks.isolated(() => {
-    shared_state.change(Shared, (state, _) => state.discard_output(client))
-    run_event((state, tx) => state.forget(edit tx, client))
+    // This is a change of its own, since the client's lines may be what fills the memory.
+    shared_state.change(Shared, (state, _) => state.empty_outbox(client))
+    run_event((state, tx) => state.remove(edit tx, client))
   }) catch tasks.StopReport(_) {
     return false
   }
@@ -45,7 +46,7 @@ fn try_to_forget(client: ClientId) -> Bool {
   true
 }
 
-fn close(client: ClientId) { run_event((state, tx) => state.close(edit tx, client)) }
+fn leave(client: ClientId) { run_event((state, tx) => state.leave(edit tx, client)) }
 
 // Makes a change that may post lines, which the hub has to find memory for.
 fn run_event<R: Owned, E>(event: pure fn(edit Hub, edit Tx) -> R fails E) -> R fails E {
@@ -58,17 +59,17 @@ fn run_event<R: Owned, E>(event: pure fn(edit Hub, edit Tx) -> R fails E) -> R f
 
   shared_state.change(Shared, (state, tx) => {
     state.begin_event(edit tx, free)
-    event(edit state, edit tx)
+    outcome = event(edit state, edit tx)
+    state.deliver(edit tx)
+    outcome
   })
 }
 
-fn is_dropped(client: ClientId) -> Bool {
-  shared_state.read(Shared, state => state.is_dropped(client))
+fn is_removed(client: ClientId) -> Bool {
+  shared_state.read(Shared, state => state.is_removed(client))
 }
 
-fn is_closed(client: ClientId) -> Bool {
-  shared_state.read(Shared, state => state.is_closed(client))
-}
+fn has_left(client: ClientId) -> Bool { shared_state.read(Shared, state => state.has_left(client)) }
 
 fn has_game() -> Bool { shared_state.read(Shared, state => state.has_game()) }
 
@@ -84,12 +85,12 @@ pub fn handle_connection(edit connection: listener.Connection, tokens: config.To
   // Someone may look at one stop for hours. TCP keepalive drops a client that has vanished.
   connection.idle_timeout = forever
 
-  // A write that's waiting for a client that has been dropped would hold on to its lines.
+  // A write that's waiting for a client that has been removed would hold on to its lines.
   ending = tasks.cancel_when(
     () => serve(edit connection, member.client),
-    () => _ = hub.drop_of(client).wait_until(forever, () => is_dropped(client)),
+    () => _ = hub.removal_of(client).wait_until(forever, () => is_removed(client)),
   )
-  if is_dropped(client) { fail listener.EndReason.aborted }
+  if is_removed(client) { fail listener.EndReason.aborted }
   if ending is some(reason) { fail reason }
 }
 
@@ -97,10 +98,8 @@ pub fn handle_connection(edit connection: listener.Connection, tokens: config.To
 // relay that's busy writing a large question would each wait for the other.
 fn serve(edit connection: listener.Connection, client: ClientId) -> listener.EndReason? {
   socket = connection.socket
-  (ending, _) = tasks.all(
-    () => read_until_closed(edit connection, client),
-    () => write_until_closed(socket, client),
-  )
+  (ending, _) =
+    tasks.all(() => read_lines(edit connection, client), () => write_lines(socket, client))
   ending
 }
 
@@ -113,7 +112,7 @@ fn join(socket: net.Conn, line: [u8], tokens: config.Tokens?) -> ClientId fails 
     _ = hub.game_left.wait_until(restart_wait, () => not has_game())
   }
 
-  run_event((state, tx) => state.join(edit tx, hello))
+  run_event((state, _) => state.join(hello))
 }
 
 fn check_token(socket: net.Conn, hello: Hello, tokens: config.Tokens) fails Goodbye {
@@ -125,14 +124,11 @@ fn check_token(socket: net.Conn, hello: Hello, tokens: config.Tokens) fails Good
   }
 }
 
-// Returns why the connection ended, or none if the hub closed it.
-fn read_until_closed(
-  edit connection: listener.Connection,
-  client: ClientId,
-) -> listener.EndReason? {
-  while not is_closed(client) {
+// Returns why the connection ended, or none if the client had left the relay first.
+fn read_lines(edit connection: listener.Connection, client: ClientId) -> listener.EndReason? {
+  while not has_left(client) {
     read_one_line(edit connection, client) catch reason {
-      close(client)
+      leave(client)
       return reason
     }
   }
@@ -145,7 +141,7 @@ fn read_one_line(edit connection: listener.Connection, client: ClientId) {
   arrived = connection.read_line_or(
     max_line_size,
     hub.changes_for(client),
-    () => is_closed(client),
+    () => has_left(client),
   ) catch :too_long {
     start = connection.buffered().first_items(max_line_size)
     run_event((state, tx) => state.receive_too_long(edit tx, client, start))
@@ -156,17 +152,17 @@ fn read_one_line(edit connection: listener.Connection, client: ClientId) {
   run_event((state, tx) => state.receive(edit tx, client, line))
 }
 
-// Unlike `Connection.skip_line`, this gives up when the hub closes the client.
+// Unlike `Connection.skip_line`, this gives up once the client has left the relay.
 fn skip_line(edit connection: listener.Connection, client: ClientId) {
-  while not is_closed(client) {
+  while not has_left(client) {
     if connection.buffered().find('\n') is some(end) { return connection.skip(end + 1) }
     connection.skip(connection.buffered_size())
     connection.mark_idle()
-    _ = connection.wait_for_input_or(hub.changes_for(client), forever, () => is_closed(client))
+    _ = connection.wait_for_input_or(hub.changes_for(client), forever, () => has_left(client))
   }
 }
 
-fn write_until_closed(socket: net.ConnId, client: ClientId) {
+fn write_lines(socket: net.ConnId, client: ClientId) {
   while hub.changes_for(client).wait_until(forever, () => has_work(client)) {
     batch = shared_state.change(Shared, (state, _) => state.take_output(client))
     if batch.is_empty() or Net.write(socket, batch) is not :sent { break }
@@ -175,11 +171,11 @@ fn write_until_closed(socket: net.ConnId, client: ClientId) {
     }
   }
 
-  close(client)
+  leave(client)
 }
 
 fn has_work(client: ClientId) -> Bool {
-  shared_state.read(Shared, state => state.has_output(client) or state.is_closed(client))
+  shared_state.read(Shared, state => state.has_output(client) or state.has_left(client))
 }
 
 // The listener calls this whenever a connection ends, unless handle_connection returned normally.

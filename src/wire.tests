@@ -48,13 +48,15 @@ pub fn Wire.new(limit: Size) -> Wire { Wire { hub: Hub.new(limit), limit } }
 
 pub fn Wire.connect(edit self, client: ClientId, hello: Hello) {
   var tx = Tx.for_test()
-  expect @hub.join(edit tx, hello) == client
+  expect @hub.join(hello) == client
+  @hub.deliver(edit tx)
   @pipes[client] = Pipe {}
 }
 
 pub fn Wire.send(edit self, client: ClientId, line: [u8]) {
   var tx = Tx.for_test()
   @hub.receive(edit tx, client, line)
+  @hub.deliver(edit tx)
 }
 
 // A dismissed client's connection lasts until it has read its goodbye. Nobody else may have to wait
@@ -66,7 +68,8 @@ pub fn Wire.leave(edit self, client: ClientId) {
 fn Wire.disconnect(edit self, client: ClientId) {
   @read(client)
   var tx = Tx.for_test()
-  @hub.forget(edit tx, client)
+  @hub.remove(edit tx, client)
+  @hub.deliver(edit tx)
   @pipes.swap_remove(client)
 }
 
@@ -121,7 +124,7 @@ pub fn Wire.toggle_stall(edit self, pick: Size) {
 // Call this once the session has acted on every dismissal.
 pub fn Wire.let_clients_read(edit self) {
   for client in @pipes.keys() {
-    expect @hub.is_closed(client) == @pipes[client].is_closed
+    expect @hub.has_left(client) == @pipes[client].is_closed
     if not @pipes[client].is_stalled { @read(client) }
   }
 
