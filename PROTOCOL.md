@@ -46,7 +46,7 @@ gets exactly one reply with that id. A request that's refused changes nothing, a
 | `no_breakpoint` | The tool has no breakpoint at that place |
 | `not_stopped` | A step or a jump needs a stopped game |
 | `stale_stop` | The game is no longer at the stop that the request names |
-| `too_many` | The tool is at one of its limits, or the relay is full (see Limits) |
+| `too_many` | The tool is at one of its limits, or the relay's memory is full (see Limits) |
 | `too_long` | The line was over the limit, and was skipped. The reply has no id |
 | `game_busy` | The game is far behind in reading, so try this `ask` or `set` later |
 | `bad_answer` | The game got this `ask`, but its answer couldn't be carried. The `detail` says why |
@@ -263,6 +263,6 @@ at once, without its unread lines or a goodbye. A client that has left, but is s
 last lines, counts as such a tool. Nobody is disconnected for this while all of those lines take
 20 MiB or less.
 
-The relay is *full* if what it keeps leaves too little memory for its work, not counting the tools'
+The relay's memory is *full* if what it keeps leaves too little for its work, not counting the tools'
 unread lines. Then a `set` or a `source` gets `too_many`, and the game is busy from 256 KiB and
 behind from 1 MiB, in place of 8 and 32 MiB.

@@ -74,13 +74,9 @@ pub fn Hub.join(edit self, hello: Hello) -> ClientId fails Goodbye {
 pub fn Hub.receive(edit self, edit tx: Tx, client: ClientId, line: [u8]) {
   if @has_left(client) { return }
   if @relay.is_game(client) {
-    @relay.handle_report(messages.parse_report(line), is_full: @is_full()) catch e {
-      @receive_bad_line(edit tx, client, line, :bad_message(e.public_message()))
-    }
+    @receive_report(edit tx, client, line)
   } else if @relay.is_loading(client) {
-    @relay.handle_loading_report(messages.parse_loading_report(line), is_full: @is_full()) catch e {
-      @dismiss(edit tx, client, messages.bad_message(e))
-    }
+    @receive_loading_report(edit tx, client, line)
   } else {
     // A tool stays, since a typing mistake shouldn't cost it its breakpoints or its hold.
     @receive_request(client, line) catch rejection { @relay.reject(client, rejection) }
@@ -106,13 +102,35 @@ fn Hub.receive_bad_line(edit self, edit tx: Tx, game: ClientId, line: [u8], flaw
   }
 }
 
+fn Hub.receive_report(edit self, edit tx: Tx, game: ClientId, line: [u8]) {
+  proved require @relay.is_game(game)
+
+  report = messages.parse_report(line) catch e {
+    return @receive_bad_line(edit tx, game, line, :bad_message(e.public_message()))
+  }
+
+  if report is :source(script) and @is_memory_full() { return @relay.refuse_source(script.file) }
+  @relay.handle_report(report)
+}
+
+fn Hub.receive_loading_report(edit self, edit tx: Tx, game: ClientId, line: [u8]) {
+  proved require @relay.is_loading(game)
+
+  report = messages.parse_loading_report(line) catch e {
+    return @dismiss(edit tx, game, messages.bad_message(e))
+  }
+
+  if report is :source(script) and @is_memory_full() { return @relay.refuse_source(script.file) }
+  @relay.handle_loading_report(report)
+}
+
 fn Hub.receive_request(edit self, tool: ClientId, line: [u8]) fails Rejection {
   request = messages.parse_request(line)
   if can_flood(request.command.value) and @is_game_busy() {
     fail Rejection { id: request.id, reason: :game_busy }
   }
 
-  if request.command.value is :set(_) and @is_full() {
+  if request.command.value is :set(_) and @is_memory_full() {
     fail Rejection { id: request.id, reason: :too_many, detail: "the relay is short of memory" }
   }
 
@@ -132,7 +150,7 @@ fn Hub.is_game_busy(self) -> Bool {
 
 // The game is busy once it has an eighth of this to read, and behind once it has half.
 fn Hub.game_allowance(self) -> Size {
-  if @is_full() { min(@max_outbox_size, allowance_when_full) } else { @max_outbox_size }
+  if @is_memory_full() { min(@max_outbox_size, allowance_when_full) } else { @max_outbox_size }
 }
 
 // A client goes in two steps. First it leaves, which takes it out of the relay with its hold and
@@ -208,7 +226,7 @@ fn Hub.is_short(self, free: Int) -> Bool {
 
 // Whether memory would be short even if the tools had read everything. Then the relay mustn't keep
 // any more, or a client might have no room to leave.
-fn Hub.is_full(self) -> Bool {
+fn Hub.is_memory_full(self) -> Bool {
   @is_short(@free_memory) and @is_short(@free_memory + @removable_memory())
 }
 

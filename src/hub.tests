@@ -229,6 +229,18 @@ test "a full relay keeps no more, and what it has can still be used and cleared"
   expect hub.send(ann, request("clear", 1)) == ok
 }
 
+test "a full relay refuses a loading game's source too, and that file then has none" {
+  var hub = team(max_outbox_size: 64 * mib)
+  _ = hub.send(ann, `{"id":1,"type":"set","at":{"file":"inn.ink","line":1},"text":"Hello."}`)
+  new_game = hub.add(:game(GameHello { name: "Lantern", replace: true, sources: true }))
+  expect hub.send(new_game, script) == ""
+
+  hub.run_short(missing: 1000)
+  expect hub.send(new_game, script).lines() == [`{"type":"error","reason":"too_many"}`]
+  expect hub.send(new_game, `{"type":"ready"}`).lines()
+    == [`{"type":"set","at":{"file":"inn.ink","line":1}}`, `{"type":"resume"}`]
+}
+
 test "lines that a tool hasn't read don't make the relay full" {
   var hub = team(max_outbox_size: 64 * mib)
   hub.fall_behind(bo, 10 * mib)

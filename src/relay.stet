@@ -17,7 +17,7 @@ import ./messages {
 }
 import ./questions { Asker, Questions }
 import ./source { has_text }
-import ./sources { Sources, takes_script }
+import ./sources { Sources, forgets_source, takes_script }
 import ./trigger { Trigger }
 
 pub const max_tools = 16
@@ -307,8 +307,7 @@ fn Relay.obey(edit self, tool: ClientId, request_id: Int, command: Command) fail
   }
 }
 
-// `is_full` means that there's no memory for a source.
-pub fn Relay.handle_report(edit self, report: Report, is_full: Bool = false) {
+pub fn Relay.handle_report(edit self, report: Report) {
   proved require @game is not none and @is_consistent()
   claim @is_consistent()
 
@@ -407,11 +406,11 @@ pub fn Relay.handle_report(edit self, report: Report, is_full: Bool = false) {
     :installed(installed) => @record_fit(installed.at, :installed)
     :unfit(unfit) => @record_fit(unfit.at, :unfit(unfit.reason.first_bytes(max_reason_size)))
     :stopped(stop) => @judge_stop(Arrival(stop))
-    :source(script) => @take_source(script, is_full)
+    :source(script) => @take_source(script)
   }
 }
 
-pub fn Relay.handle_loading_report(edit self, report: LoadingReport, is_full: Bool = false) {
+pub fn Relay.handle_loading_report(edit self, report: LoadingReport) {
   proved require @loading is not none and @is_consistent()
   claim @is_consistent()
   claim same_but_for_hits(@breakpoints, old @breakpoints)
@@ -445,13 +444,46 @@ pub fn Relay.handle_loading_report(edit self, report: LoadingReport, is_full: Bo
   var loading = @loading.take() else panic("a game is loading")
   match report {
     :source(script) => {
-      if not loading.sources.put(script, is_full) {
-        @letters.push(:to_game(loading.game.client, no_room))
-      }
+      if not loading.sources.put(script) { @letters.push(:to_game(loading.game.client, no_room)) }
 
       @loading = loading
     }
     :ready => @start_run(loading.game, loading.sources)
+  }
+}
+
+// Call this in place of handling a source that there's no memory for, whether its game has joined
+// or is loading. It comes to the same as a source that's over a limit.
+pub fn Relay.refuse_source(edit self, file: FileName) {
+  proved require @connected_game() is not none and @is_consistent()
+  claim @is_consistent() and same_triggers(@breakpoints, old @breakpoints)
+
+  // Rules 1 and 8: only that file's breakpoints move, and the game and their tools are told.
+  claim if old @game is some(game) {
+    forgets_source(old @sources, @sources, file)
+      and only_tells(Relay { ..old self, sources: @sources, breakpoints: @breakpoints }, self)
+      and @letters.has(:to_game(game.client, no_room))
+      and announces_moves(old self, self)
+      and every id: Id {
+        id.at.file == file or same_at(@breakpoints, old @breakpoints, id)
+      }
+  }
+
+  // Rule 7: nobody is sent anything but the error while the game is loading.
+  claim if old @loading is some(before) {
+    @loading is some(after)
+      and forgets_source(before.sources, after.sources, file)
+      and only_tells(Relay { ..old self, loading: @loading }, self)
+      and sends_only(old self, self, :to_game(before.game.client, no_room))
+  }
+
+  if edit @loading is some(loading) {
+    loading.sources.forget(file)
+    @letters.push(:to_game(loading.game.client, no_room))
+  } else {
+    @sources.forget(file)
+    @order(no_room)
+    @follow_sources(file)
   }
 }
 
@@ -772,13 +804,13 @@ fn Relay.uninstall_unused(edit self, places: [Place]) {
   for place in places { @uninstall_if_unused(place) }
 }
 
-fn Relay.take_source(edit self, script: Script, is_full: Bool) {
+fn Relay.take_source(edit self, script: Script) {
   claim identical(@orders_to_proceed(), (old self).orders_to_proceed())
   claim if @sources.source(script.file) is none and @game is some(game) {
     @letters.has(:to_game(game.client, no_room))
   }
 
-  if not @sources.put(script, is_full) { @order(no_room) }
+  if not @sources.put(script) { @order(no_room) }
   @follow_sources(script.file)
 }
 

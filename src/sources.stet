@@ -34,6 +34,11 @@ pub spec fn takes_script(before: Sources, after: Sources, script: Script, is_kep
   }
 }
 
+// Whether this file has no source, and the others are as they were.
+pub spec fn forgets_source(before: Sources, after: Sources, forgotten: FileName) -> Bool {
+  takes_script(before, after, Script { file: forgotten, lines: [] }, is_kept: false)
+}
+
 // Whether a breakpoint lands like this.
 pub spec fn Sources.agrees(self, at: Place, text: LineText?, landing: Landing) -> Bool {
   if text is some(wanted) and @source(at.file) is some(kept) {
@@ -46,15 +51,10 @@ pub spec fn Sources.agrees(self, at: Place, text: LineText?, landing: Landing) -
 pub fn Sources.visit_tables(edit self, edit visitor: Visitor) { @files.visit(edit visitor) }
 
 // Replaces the file's source. Returns false if there's no room, and then the file has none.
-pub fn Sources.put(edit self, script: Script, is_full: Bool = false) -> Bool {
+pub fn Sources.put(edit self, script: Script) -> Bool {
   claim takes_script(old self, self, script, result)
 
-  if @files.get(script.file)?.message_size is some(size) {
-    @total_size -= size
-    @files.remove(script.file)
-  }
-
-  if is_full { return false }
+  @forget(script.file)
   if @files.size() >= max_files or @total_size + script.size > max_total_size { return false }
   @total_size += script.size
   @files.put(script.file, Kept {
@@ -63,6 +63,14 @@ pub fn Sources.put(edit self, script: Script, is_full: Bool = false) -> Bool {
   })
 
   true
+}
+
+pub fn Sources.forget(edit self, file: FileName) {
+  claim forgets_source(old self, self, file)
+
+  size = @files.get(file)?.message_size else return
+  @total_size -= size
+  @files.remove(file)
 }
 
 pub fn Sources.land(self, at: Place, text: LineText?) -> Landing {
