@@ -1,9 +1,11 @@
 // The state that all connections share: the relay, and an outbox for each client. Each event is one
 // change, so every client sees the events in the same order.
+part hub_memory
+
+import runtime
 import shared_state { SharedState, Table, Tx, Visitor }
 import tasks
 import ./heads { read_head }
-import ./memory
 import ./messages { BadLine, ClientId, Command, Flaw, Goodbye, Hello, Order, Rejection, line_of }
 import ./outbox { Outbox }
 import ./relay { Relay }
@@ -14,7 +16,6 @@ const max_clients = 32
 // In place of `max_outbox_size`, for when the game counts as busy or behind in a full relay.
 const allowance_when_full = 2 << 20
 
-const line_overhead = 96  // About what it takes to keep a line, besides its bytes.
 const outbox_changed = tasks.Notify.new()
 const client_removed = tasks.Notify.new()
 pub const game_left = tasks.Notify.new()
@@ -30,10 +31,6 @@ pub type Hub {
 }
   claim @relay.is_consistent()
   claim @outboxes.size() <= max_clients
-
-fn memory_of(outbox: Outbox) -> Int {
-  outbox.size + outbox.line_count() * line_overhead + outbox.sending
-}
 
 fn Hub.visit_tables(edit self, edit visitor: Visitor) {
   @relay.visit_tables(edit visitor)
@@ -51,15 +48,16 @@ pub fn changes_for(client: ClientId) -> tasks.Notify { outbox_changed.derive(cli
 // Is woken when the client is removed, and its connection has to end at once.
 pub fn removal_of(client: ClientId) -> tasks.Notify { client_removed.derive(client) }
 
-// Call this before each event, with what `memory.free` has just returned.
-pub fn Hub.begin_event(edit self, edit tx: Tx, free: Int) {
-  @free_memory = free - @sending()
-  @make_room(edit tx)
-  @deliver(edit tx)
+// Makes a change that may write letters, within the memory that's free.
+pub fn run_event<R: Owned, E>(event: pure fn(edit Hub, edit Tx) -> R fails E) -> R fails E {
+  headroom = measure_headroom()
+  shared_state.change(Shared, (state, tx) => {
+    state.begin_event(edit tx, headroom)
+    outcome = event(edit state, edit tx)
+    state.deliver(edit tx)
+    outcome
+  })
 }
-
-// Whether that call would find too little memory.
-pub fn Hub.would_be_short(self, free: Int) -> Bool { @is_short(free - @sending()) }
 
 pub fn Hub.join(edit self, hello: Hello) -> ClientId fails Goodbye {
   if @outboxes.size() >= max_clients { fail Goodbye { reason: :full } }
@@ -205,47 +203,6 @@ pub fn Hub.finish_sending(edit self, client: ClientId) {
   if edit @outboxes.get_to_edit(client) is some(outbox) { outbox.finish_sending() }
 }
 
-// Removes the clients that are furthest behind, with their lines, until there's enough memory.
-// That's never the game, and nobody is removed while the lines are within what's set aside for
-// them.
-fn Hub.make_room(edit self, edit tx: Tx) {
-  claim @relay.game_client() == (old @relay).game_client()
-
-  while @is_short(@free_memory) and @removable_memory() > memory.for_lines {
-    client =
-      @removable().max_by(each => memory_of(@outboxes.at(each))) else panic("there are lines")
-    @free_memory += memory_of(@outboxes.at(client))
-    @remove(edit tx, client)
-    tx.log_after_commit("memory is short, so client {client} is dropped for being furthest behind")
-  }
-}
-
-fn Hub.is_short(self, free: Int) -> Bool {
-  free < max(memory.for_event, @relay.memory_to_move()) + memory.for_lines
-}
-
-// Whether memory would be short even if the tools had read everything. Then the relay mustn't keep
-// any more, or a client might have no room to leave.
-fn Hub.is_memory_full(self) -> Bool {
-  @is_short(@free_memory) and @is_short(@free_memory + @removable_memory())
-}
-
-// The tools, and whoever has left but is still being sent their last lines.
-fn Hub.removable(self) -> List<ClientId> {
-  claim every client in result { not @relay.is_game(client) }
-
-  @outboxes.keys_where((client, _) => @relay.connected_game() != client)
-}
-
-fn Hub.removable_memory(self) -> Int { @removable().sum(client => memory_of(@outboxes.at(client))) }
-
-// These bytes are held by the connections, so `memory.free` leaves them out.
-fn Hub.sending(self) -> Int {
-  var total = 0
-  @outboxes.each((_, outbox) => total += outbox.sending)
-  total
-}
-
 // Posts the letters that the relay has written. Call this after each event.
 pub fn Hub.deliver(edit self, edit tx: Tx) {
   // Delivering may dismiss a client, and then the relay has more to say.
@@ -270,9 +227,7 @@ fn Hub.post(edit self, edit tx: Tx, client: ClientId, take line: Text) {
     return @dismiss(edit tx, client, Goodbye { reason: :too_slow })
   }
 
-  // This comes first, so that a tool that keeps up isn't taken to be behind by its new line.
-  @free_memory -= line.size + line_overhead
-  @make_room(edit tx)
+  @make_room_for(edit tx, line)
   if @has_left(client) { return }
   @outboxes.at_to_edit(client).push(line)
   tx.wake_all(changes_for(client))

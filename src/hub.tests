@@ -165,7 +165,7 @@ fn Hub.fall_behind(edit self, client: ClientId, size: Int) {
 // Begins an event with this many bytes too few.
 fn Hub.run_short(edit self, missing: Int) {
   var tx = Tx.for_test()
-  @begin_event(edit tx, memory.for_event + memory.for_lines + @sending() - missing)
+  @begin_event(edit tx, memory_for_event + memory_for_lines + @memory_being_sent() - missing)
 }
 
 test "when memory is short, just the tool that's furthest behind is removed, and it lets go" {

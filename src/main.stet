@@ -11,7 +11,6 @@ import tasks
 import server/config
 import server/listener
 import ./hub { Shared }
-import ./memory
 import ./talk
 
 const min_token_size = 16
@@ -48,8 +47,8 @@ fn token_sizes() -> List<Int> {
 fn main() {
   Options { listen: address } = cli.read<Options>("relay")
   tokens = read_tokens(address)
-  if memory.is_limit_too_low() {
-    fail config.exit_error(2, "the memory limit has to be at least {memory.least_limit >> 20}M")
+  if hub.is_memory_limit_too_low() {
+    fail config.exit_error(2, "the memory limit has to be at least {hub.least_memory_limit >> 20}M")
   }
 
   with Shared = hub.new() {

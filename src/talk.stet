@@ -1,13 +1,12 @@
 // Handles one connection, whether it's the game's or a tool's.
 import json
 import net
-import shared_state { Tx }
+import shared_state
 import tasks
 import server/auth_throttle
 import server/config
 import server/listener
-import ./hub { Hub, Shared }
-import ./memory
+import ./hub { Shared, run_event }
 import ./messages { ClientId, Farewell, Goodbye, Hello, max_line_size }
 import ./outbox { batch_size }
 
@@ -47,23 +46,6 @@ fn try_to_remove(client: ClientId) -> Bool {
 }
 
 fn leave(client: ClientId) { run_event((state, tx) => state.leave(edit tx, client)) }
-
-// Makes a change that may post lines, which the hub has to find memory for.
-fn run_event<R: Owned, E>(event: pure fn(edit Hub, edit Tx) -> R fails E) -> R fails E {
-  var free = memory.free()
-  if shared_state.read(Shared, state => state.would_be_short(free)) {
-    // What one change removes is only freed by the next.
-    shared_state.change(Shared, (_, _) => {})
-    free = memory.free()
-  }
-
-  shared_state.change(Shared, (state, tx) => {
-    state.begin_event(edit tx, free)
-    outcome = event(edit state, edit tx)
-    state.deliver(edit tx)
-    outcome
-  })
-}
 
 fn is_removed(client: ClientId) -> Bool {
   shared_state.read(Shared, state => state.is_removed(client))
