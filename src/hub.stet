@@ -1,6 +1,7 @@
 // The state that all connections share: the relay, and an outbox for each client. Each event is one
-// change, so every client sees the events in the same order.
-part hub_memory
+// change, so every client sees the events in the same order. This file has the clients' coming and
+// going, and the posting of their lines. Its parts budget the memory, pace the game and read lines.
+part hub_memory, hub_pacing, hub_reading
 
 import runtime
 import shared_state { SharedState, Table, Tx, Visitor }
@@ -12,9 +13,6 @@ import ./relay { Relay }
 
 // This counts those that have left the relay, since each keeps its outbox until it has read it.
 const max_clients = 32
-
-// In place of `max_outbox_size`, for when the game counts as busy or behind in a full relay.
-const allowance_when_full = 2 << 20
 
 const outbox_changed = tasks.Notify.new()
 const client_removed = tasks.Notify.new()
@@ -66,89 +64,6 @@ pub fn Hub.join(edit self, hello: Hello) -> ClientId fails Goodbye {
   @outboxes.put(client, Outbox())
   @relay.join(client, hello)
   client
-}
-
-// Acts on a line that a client sent after its hello.
-pub fn Hub.receive(edit self, edit tx: Tx, client: ClientId, line: [u8]) {
-  if @has_left(client) { return }
-  if @relay.is_game(client) {
-    @receive_report(edit tx, client, line)
-  } else if @relay.is_loading(client) {
-    @receive_loading_report(edit tx, client, line)
-  } else {
-    // A tool stays, since a typing mistake shouldn't cost it its breakpoints or its hold.
-    @receive_request(client, line) catch rejection { @relay.reject(client, rejection) }
-  }
-}
-
-// The same, for a line that was too long to read more than the start of.
-pub fn Hub.receive_too_long(edit self, edit tx: Tx, client: ClientId, start: [u8]) {
-  if @relay.is_game(client) {
-    @receive_bad_line(edit tx, client, start, :too_long)
-  } else if @relay.is_loading(client) {
-    @dismiss(edit tx, client, Goodbye { reason: :too_long })
-  } else {
-    @relay.reject(client, Rejection { id: none, reason: :too_long })
-  }
-}
-
-fn Hub.receive_bad_line(edit self, edit tx: Tx, game: ClientId, line: [u8], flaw: Flaw) {
-  proved require @relay.is_game(game)
-
-  @relay.handle_bad_line(BadLine { flaw, head: read_head(line) }) catch goodbye {
-    @dismiss(edit tx, game, goodbye)
-  }
-}
-
-fn Hub.receive_report(edit self, edit tx: Tx, game: ClientId, line: [u8]) {
-  proved require @relay.is_game(game)
-
-  report = messages.parse_report(line) catch e {
-    return @receive_bad_line(edit tx, game, line, :bad_message(e.public_message()))
-  }
-
-  if report is :source(script) and @is_memory_full() { return @relay.refuse_source(script.file) }
-  @relay.handle_report(report)
-}
-
-fn Hub.receive_loading_report(edit self, edit tx: Tx, game: ClientId, line: [u8]) {
-  proved require @relay.is_loading(game)
-
-  report = messages.parse_loading_report(line) catch e {
-    return @dismiss(edit tx, game, messages.bad_message(e))
-  }
-
-  if report is :source(script) and @is_memory_full() { return @relay.refuse_source(script.file) }
-  @relay.handle_loading_report(report)
-}
-
-fn Hub.receive_request(edit self, tool: ClientId, line: [u8]) fails Rejection {
-  request = messages.parse_request(line)
-  if can_flood(request.command.value) and @is_game_busy() {
-    fail Rejection { id: request.id, reason: :game_busy }
-  }
-
-  if request.command.value is :set(_) and @is_memory_full() {
-    fail Rejection { id: request.id, reason: :too_many, detail: "the relay is short of memory" }
-  }
-
-  @relay.handle_request(tool, request)
-}
-
-// Refusing these while the game is behind keeps any tool from getting it dismissed. The others can
-// only undo a `set`, or send the game two small orders for each stop.
-table can_flood(command: Command) -> Bool {
-  :ask(_) or :set(_) => true
-  :clear(_) or :list or :pause or :resume(_) or :step(_) or :jump(_) => false
-}
-
-fn Hub.is_game_busy(self) -> Bool {
-  @relay.game_client() is some(game) and @outboxes.at(game).size > @game_allowance() / 8
-}
-
-// The game is busy once it has an eighth of this to read, and behind once it has half.
-fn Hub.game_allowance(self) -> Size {
-  if @is_memory_full() { min(@max_outbox_size, allowance_when_full) } else { @max_outbox_size }
 }
 
 // A client goes in two steps. First it leaves, which takes it out of the relay with its hold and
@@ -231,31 +146,4 @@ fn Hub.post(edit self, edit tx: Tx, client: ClientId, take line: Text) {
   if @has_left(client) { return }
   @outboxes.at_to_edit(client).push(line)
   tx.wake_all(changes_for(client))
-}
-
-// The game's own lines mustn't get it dismissed as too slow, which would end every hold. So once
-// its outbox is half full, their errors are left out, and the orders that a source can cause wait.
-fn Hub.post_order(edit self, edit tx: Tx, game: ClientId, order: Order) {
-  outbox = @outboxes.get(game) else return
-  room = @game_allowance() / 2 - outbox.size
-  has_backlog = not outbox.backlog.is_empty()
-  is_behind = room < 0 or has_backlog
-  match order {
-    :error(_) => {
-      line = line_of(order)
-      if line.size <= room { @post(edit tx, game, line) }
-    }
-    :set(wanted) if is_behind => @outboxes.at_to_edit(game).backlog.set(wanted.at)
-    :clear(unwanted) if is_behind => @outboxes.at_to_edit(game).backlog.clear(unwanted.at)
-    else => {
-      if has_backlog { @post_backlog(edit tx, game) }
-      @post(edit tx, game, line_of(order))
-    }
-  }
-}
-
-fn Hub.post_backlog(edit self, edit tx: Tx, game: ClientId) {
-  for order in @outboxes.at_to_edit(game).backlog.take_orders() {
-    @post(edit tx, game, line_of(order))
-  }
 }
