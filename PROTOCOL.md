@@ -263,6 +263,6 @@ at once, without its unread lines or a goodbye. A client that has left, but is s
 last lines, counts as such a tool. Nobody is disconnected for this while all of those lines take
 20 MiB or less.
 
-The relay's memory is *full* if what it keeps leaves too little for its work, not counting the tools'
-unread lines. Then a `set` or a `source` gets `too_many`, and the game is busy from 256 KiB and
-behind from 1 MiB, in place of 8 and 32 MiB.
+The relay's memory is *full* if what it keeps leaves too little for its work, not counting the
+tools' unread lines. Then a `set` or a `source` gets `too_many`, and the game is busy from 256 KiB
+and behind from 1 MiB, in place of 8 and 32 MiB.

@@ -1,108 +1,190 @@
 # One Game, Many Debuggers
 
-A TCP relay that lets several debugging tools share a running game's single debug connection. It
-merges their breakpoints, keeps each tool's own conditions and hit counts, tracks who is holding the
-game, and sends each answer to whoever asked. When the game restarts, it reinstalls every breakpoint
-and reports the ones that no longer fit. A breakpoint can follow its text through edits, and a tool
-can move the game straight to a line. The relay speaks only its own protocol, so an existing game or
-editor needs a small adapter.
+A running game usually has room for one debugger. This relay lets several people debug the same copy
+at once, such as one who writes the dialogue and one who writes the code. The game and their tools
+all connect to the relay, which:
+- merges their breakpoints, and keeps each tool's own conditions and hit counts
+- keeps the game stopped until every tool that's holding it has let go
+- sends the answer to each question to whoever asked
+- puts every breakpoint back when the game restarts, and reports those that no longer fit.
 
-## Running it
+A breakpoint can also follow its text through edits, and a tool can send the game straight to a
+line.
+
+The relay speaks only its own protocol, which is lines of JSON over TCP, so an existing game or
+editor needs a small adapter. [PROTOCOL.md](PROTOCOL.md) describes every message. The relay saves
+nothing.
+
+## A first session
+Build the relay, and start it.
 
     stet build
     tmp/main --listen 127.0.0.1:4711
 
-The game and the tools all connect to that port, and send lines of JSON.
-[PROTOCOL.md](PROTOCOL.md) describes them. The relay saves nothing.
+You can play the game and two people, Ann and Bo, by hand. Run `nc 127.0.0.1 4711` in a terminal for
+each of them, and send its first line within a minute. Type what follows each `>` in that client's
+terminal. What follows a `<` is what it receives, and every such line is shown.
 
-**It needs a memory limit of at least 128M,** and under a lower one it refuses to start, and exits
-with 2. The limit is `STET_MEMORY`, as in `STET_MEMORY=400M`, or else the container's or the
-machine's memory. When memory runs short, the tool that's furthest behind in reading is
-disconnected, and if breakpoints and sources are what fills it, any more get `too_many`. 128M holds
-about 50 MB of those, such as 15,000 of the longest breakpoints in files with short names. 400M
-holds all the breakpoints or all the sources that PROTOCOL.md allows.
-
-For other machines to connect, it needs a token, which each client then puts in its first line. Any
-valid token lets a client join under any name, as a tool or as the game. The relay refuses to start,
-and exits with 2, if a token is under 16 bytes, or if it has none and its address isn't a loopback
-one. An empty TOKENS counts as none. Nothing is encrypted, so use a network that you trust, or a
-tunnel.
-
-    export TOKEN=$(python3 -c 'import secrets; print(secrets.token_hex(16))')
-    TOKENS=team:$TOKEN tmp/main --listen 0.0.0.0:4711
-
-## A session
-To try it by hand, open three connections, as with `nc 127.0.0.1 4711`, and type the lines marked
-`>`. Ann wants to stop only when the player is rich, and Bo from the second visit on.
+First they all say hello.
 
     game > {"type":"game","name":"Lantern"}
     game < {"type":"resume"}
     ann  > {"type":"tool","name":"ann"}
+    ann  < {"type":"welcome","tool":2,"name":"ann"}
+    ann  < {"type":"game_joined","name":"Lantern"}
     bo   > {"type":"tool","name":"bo"}
+    bo   < {"type":"welcome","tool":3,"name":"bo"}
+    bo   < {"type":"game_joined","name":"Lantern"}
+
+Ann wants to stop at line 12 only when the player is rich, and Bo from the second visit on. The game
+is asked for just one breakpoint.
+
     ann  > {"id":1,"type":"set","at":{"file":"inn.ink","line":12},"when":"gold >= 10"}
-    bo   > {"id":1,"type":"set","at":{"file":"inn.ink","line":12},"skip":1}
+    ann  < {"type":"ok","id":1}
     game < {"type":"set","at":{"file":"inn.ink","line":12}}
+    bo   > {"id":1,"type":"set","at":{"file":"inn.ink","line":12},"skip":1}
+    bo   < {"type":"ok","id":1}
     game > {"type":"installed","at":{"file":"inn.ink","line":12}}
+    ann  < {"type":"installed","at":{"file":"inn.ink","line":12}}
+    bo   < {"type":"installed","at":{"file":"inn.ink","line":12}}
 
 The first visit suits neither of them, so they never hear of it.
 
     game > {"type":"stopped","cause":"breakpoint","at":{"file":"inn.ink","line":12},"variables":{"gold":3}}
     game < {"type":"resume"}
 
-The second suits both, and the game waits for both.
+The second visit suits both, so they both hold the game.
 
     game > {"type":"stopped","cause":"breakpoint","at":{"file":"inn.ink","line":12},"variables":{"gold":25}}
     ann  < {"type":"holders","tools":[{"tool":2,"name":"ann"},{"tool":3,"name":"bo"}]}
+    ann  < {"type":"stopped","stop":1,"cause":"breakpoint","at":{"file":"inn.ink","line":12},"variables":{"gold":25},"hit":{"hits":1}}
+    bo   < {"type":"holders","tools":[{"tool":2,"name":"ann"},{"tool":3,"name":"bo"}]}
+    bo   < {"type":"stopped","stop":1,"cause":"breakpoint","at":{"file":"inn.ink","line":12},"variables":{"gold":25},"hit":{"hits":2}}
+
+The game goes on only when both have let go.
+
     ann  > {"id":2,"type":"resume"}
+    ann  < {"type":"ok","id":2}
+    ann  < {"type":"holders","tools":[{"tool":3,"name":"bo"}]}
     bo   < {"type":"holders","tools":[{"tool":3,"name":"bo"}]}
     bo   > {"id":2,"type":"resume"}
+    bo   < {"type":"ok","id":2}
+    bo   < {"type":"holders","tools":[]}
+    bo   < {"type":"running"}
+    ann  < {"type":"holders","tools":[]}
+    ann  < {"type":"running"}
     game < {"type":"resume"}
 
-## Keeping a breakpoint on its words
-Give a `set` the text of its line, and have the game send its scripts before it runs, and again
-when it reloads one. Here a line has been inserted above Ann's breakpoint, and the game restarts.
+The next three sections carry on with this session.
+
+### Restarting the game
+End the game's `nc` with Ctrl-C, and run it again. The new game gets the breakpoint before it runs.
+Its script has been cut short, so Ann and Bo are told that line 12 no longer fits. This game also
+says that it can jump, which Ann will need later.
+
+    game hangs up
+    ann  < {"type":"game_left"}
+    bo   < {"type":"game_left"}
+    game > {"type":"game","name":"Lantern","jumps":true}
+    game < {"type":"set","at":{"file":"inn.ink","line":12}}
+    game < {"type":"resume"}
+    ann  < {"type":"game_joined","name":"Lantern"}
+    bo   < {"type":"game_joined","name":"Lantern"}
+    game > {"type":"unfit","at":{"file":"inn.ink","line":12},"reason":"no such line"}
+    ann  < {"type":"unfit","at":{"file":"inn.ink","line":12},"reason":"no such line"}
+    bo   < {"type":"unfit","at":{"file":"inn.ink","line":12},"reason":"no such line"}
+
+### Keeping a breakpoint on its words
+A plain breakpoint is just a line number, and nobody is told when an edit puts other words there. So
+Ann gives her next one the text of its line. When the game reloads the script with a new first line,
+it sends the source, and her breakpoint moves to line 2.
 
     ann  > {"id":3,"type":"set","at":{"file":"inn.ink","line":1},"text":"Mira: Welcome."}
-    game > {"type":"game","name":"Lantern","sources":true}
+    ann  < {"type":"ok","id":3}
+    game < {"type":"set","at":{"file":"inn.ink","line":1}}
+    game > {"type":"installed","at":{"file":"inn.ink","line":1}}
+    ann  < {"type":"installed","at":{"file":"inn.ink","line":1}}
     game > {"type":"source","file":"inn.ink","lines":["Rain falls.","Mira: Welcome."]}
-    game > {"type":"ready"}
     game < {"type":"set","at":{"file":"inn.ink","line":2}}
-    game < {"type":"resume"}
+    game < {"type":"clear","at":{"file":"inn.ink","line":1}}
     game > {"type":"installed","at":{"file":"inn.ink","line":2}}
     ann  < {"type":"installed","at":{"file":"inn.ink","line":1},"now":2}
 
-If the words are gone, she's told so, and the breakpoint is kept in case they come back.
+If the words are gone, she's told so, and the breakpoint is kept in case they come back. A game can
+also send its scripts before it first runs, as "Loading" in PROTOCOL.md describes.
 
-**A breakpoint that has moved keeps its old line as its name.** While it's on line 2, Ann's `set` at
+A breakpoint that has moved keeps its old line as its name. While it's on line 2, Ann's `set` at
 line 1 gets the error `moved`, unless it has the same text. Any other `set` replaces her breakpoint
 at that place. That includes one for a file with no source, as between two runs of the game, since
 the relay can't know then that the words have moved.
 
-## Jumping to a line
-To hear a line again after rewording it, move the stopped game back there. The game has to have
-`"jumps":true` in its hello. It runs nothing on the way, and Ann holds it when it arrives.
+### Jumping to a line
+The game stops at Ann's breakpoint. Bo is shown the stop, but isn't holding the game.
+
+    game > {"type":"stopped","cause":"breakpoint","at":{"file":"inn.ink","line":2}}
+    ann  < {"type":"holders","tools":[{"tool":2,"name":"ann"}]}
+    ann  < {"type":"stopped","stop":2,"cause":"breakpoint","at":{"file":"inn.ink","line":2},"hit":{"hits":1,"at":{"file":"inn.ink","line":1}}}
+    bo   < {"type":"holders","tools":[{"tool":2,"name":"ann"}]}
+    bo   < {"type":"stopped","stop":2,"cause":"breakpoint","at":{"file":"inn.ink","line":2}}
+
+Ann wants to hear line 1 again, so she sends the game back there. It runs nothing on the way, and
+she holds it when it arrives.
 
     ann  > {"id":4,"type":"jump","at":{"file":"inn.ink","line":1}}
+    ann  < {"type":"ok","id":4}
+    ann  < {"type":"holders","tools":[]}
+    ann  < {"type":"running"}
+    bo   < {"type":"holders","tools":[]}
+    bo   < {"type":"running"}
     game < {"type":"jump","at":{"file":"inn.ink","line":1}}
     game > {"type":"stopped","cause":"jump","at":{"file":"inn.ink","line":1}}
     ann  < {"type":"holders","tools":[{"tool":2,"name":"ann"}]}
-    ann  < {"type":"stopped","stop":2,"cause":"jump","at":{"file":"inn.ink","line":1}}
+    ann  < {"type":"stopped","stop":3,"cause":"jump","at":{"file":"inn.ink","line":1}}
+    bo   < {"type":"holders","tools":[{"tool":2,"name":"ann"}]}
+    bo   < {"type":"stopped","stop":3,"cause":"jump","at":{"file":"inn.ink","line":1}}
 
-**If Bo is holding the game too, her jump waits until he lets go,** as a step does.
+If Bo had been holding the game too, her jump would have waited until he let go, as a step does.
+
+## Letting other machines connect
+For other machines to connect, the relay needs a token. Stop the relay with Ctrl-C, and start it
+like this. Each client then adds `"token":"…"` to its first line, with the token that was printed.
+
+    TOKEN=$(python3 -c 'import secrets; print(secrets.token_hex(16))')
+    echo $TOKEN
+    TOKENS=team:$TOKEN tmp/main --listen 0.0.0.0:4711
+
+Any valid token lets a client join under any name, as a tool or as the game. Nothing is encrypted,
+so use a network that you trust, or a tunnel.
+
+The relay refuses to start, and exits with 2, if a token is under 16 bytes, or if it has no token
+and its address isn't a loopback one. An empty TOKENS counts as none.
+
+## Memory
+The relay needs a memory limit of at least 128M. Under a lower one it refuses to start, and exits
+with 2. The limit is `STET_MEMORY`, as in `STET_MEMORY=400M`, or else the container's or the
+machine's memory.
+
+When memory runs short, the tool that's furthest behind in reading is disconnected, even if it's
+still reading. If breakpoints and sources are what fills the memory, any more get `too_many`. 128M
+holds about 50 MB of those, such as 15,000 of the longest breakpoints in files with short names.
+400M holds all the breakpoints or all the sources that PROTOCOL.md allows.
 
 ## When something goes wrong
 The relay can't carry a line of over 1 MiB, or one with `NaN`, a byte that isn't UTF-8 or too much
 nesting. If that's an answer, only its question fails. If it's a stop, it counts as one with no
-variables, and a condition that reads one is told why. Either way the game is sent an error, and stays.
+variables, and a condition that reads one is told why. Either way the game is sent an error, and
+stays.
 
-The game is still disconnected, which ends every hold, when:
-- it isn't at a stop that's held, and sends a bad line whose head can't be read, since that may have
-  been a stop. The head is the members before `body` or `variables`, so a game should put those last
-  (see "Bad lines" in PROTOCOL.md)
-- it falls too far behind in reading, or a stop's conditions take too long (see "Known gaps")
-- there's no memory for one of its lines, as when it moves thousands of breakpoints that have long
-  reasons in 128M
-- another game replaces it, or the relay shuts down.
+The relay tells what such a line was by its *head*, which is the members before `body` or
+`variables`. So a game should put those last, as "Bad lines" in PROTOCOL.md explains.
+
+The game is disconnected, which ends every hold, in these cases:
+- It sends a bad line whose head can't be read, and isn't at a stop that's held. That line may have
+  been a stop. While it's loading, any line but a good `source` or `ready` has the same effect.
+- It falls too far behind in reading, or a stop's conditions take too long (see "Known gaps").
+- There's no memory for one of its lines, as when it moves thousands of breakpoints that have long
+  reasons in 128M.
+- Another game replaces it, or the relay shuts down.
 
 ## Known gaps
 These can catch you out, and there's no plan to change them.
@@ -159,9 +241,9 @@ list has the same numbers as the rules in [NOTES.md](NOTES.md), and says how muc
    as sent already. The game is never told to clear a place where a breakpoint still lands.
 2. **A held game stays where it is.** A hold begins with a tool's `pause` or a stop that it wants.
    It lasts until the tool lets go or leaves, or the game leaves. The game is never sent `resume`,
-   `step` or `jump` while it's held. A `pause` is sent on to a running game, unless the relay has one
-   down as on its way. Whatever a held, stopped game sends, the relay doesn't decide to end a hold
-   or to disconnect the game.
+   `step` or `jump` while it's held. A `pause` is sent on to a running game, unless the relay has
+   one down as on its way. Whatever a held, stopped game sends, the relay doesn't decide to end a
+   hold or to disconnect the game.
 3. **A game that nobody holds runs on.** Every stop is either held or resumed. When a stopped game's
    last holder lets go or leaves, the game is sent just one of these: the latest `jump` that's
    waiting, with its place as it was given, or else `step` if a tool is waiting for that, or else
@@ -225,16 +307,16 @@ Each request is checked to come from a tool that's still connected, which the pr
 that or any other check panics, the event changes nothing, and only its sender is disconnected.
 
 ## What's only tested
-Everything else. Besides the gaps above, that's a new game's wait for the old one to leave, the
-`clear` for an unwanted breakpoint, the order of `set` and `clear`, the orders that wait for a slow
-game, the replies and notices that aren't named above, the `hit` in a stop, tokens, the other
-limits, JSON and sockets.
+Everything else is only tested. Besides what's named above, that's a new game's wait for the old one
+to leave, the `clear` for an unwanted breakpoint, the order of `set` and `clear`, the orders that
+wait for a slow game, the replies and notices that aren't named above, the `hit` in a stop, tokens,
+the other limits, JSON and sockets.
 
 - Random sessions, with a game whose messages lag and are sometimes bad, and which reloads its
   scripts and jumps, are compared with a model of the rules. They also run as lines of JSON, with
   clients that stall and are disconnected in the middle of events.
 - Simulated connections check the exact lines, races and slow clients, and that nothing that's sent
-  depends on the token.
+  depends on the token. They also play this page's session, and compare every line.
 - Generated JSON has to get through unchanged as a question, an answer or a stop's variables.
 - Generated bad lines have to fail just one question, count as a stop with no variables, or leave a
   hold alone. A flood of them mustn't fill the game's outbox.
