@@ -224,7 +224,7 @@ These can catch you out, and there's no plan to change them.
   nobody is served while they're evaluated. After 10 seconds the game is disconnected. That took
   1,000 conditions of 120 checks each, and a stop with 100,000 variables.
 - **A client that doesn't read can cost far more memory than its 64 MiB of output.** Each line also
-  takes about 100 bytes to keep, so three million unread `ok` replies take about 300 MB.
+  takes about 80 bytes to keep, so three million unread `ok` replies take about 300 MB.
 - **There are no heartbeats.** A holder whose machine vanishes keeps the game stopped until TCP
   gives up, or the game is restarted.
 
